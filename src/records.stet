@@ -1,0 +1,84 @@
+// What's kept in .printouts: an origin for each export, in origins/, and the texts of the versions
+// that those refer to, in texts/. Each file is named by a digest, and is written whole.
+import codec
+import io
+import json
+import sha256
+import ./origin { Digest, Origin, Version }
+
+pub const folder_name = ".printouts"
+
+pub fn digest_of(bytes: [u8]) -> Digest { codec.hex(sha256.sha256(bytes)) }
+
+// A version with its texts.
+pub data Snapshot { version: Version, master: Text, contents: Text }
+
+pub fn Snapshot.new(take master: Text, take contents: Text) -> Snapshot {
+  version = Version { master: digest_of(master), contents: digest_of(contents) }
+  Snapshot { version, master, contents }
+}
+
+pub type Records { pub readonly folder: Path }
+
+pub fn Records.of(project: Path) -> Records { Records { folder: "{project}/.printouts" } }
+
+pub fn Records.create(self) {
+  io.make_folders("{@folder}/origins")
+  io.make_folders("{@folder}/texts")
+}
+
+fn Records.origin_path(self, export: Str) -> Path { "{@folder}/origins/{export}" }
+
+pub type Lookup = found(Origin) | absent | damaged
+
+pub fn Records.origin(self, export: Str) -> Lookup {
+  saved = io.read(@origin_path(export)) catch io.Error { reason: :missing, .. } { return :absent }
+  :found(json.decode_saved<Origin>(saved) catch _ { return :damaged })
+}
+
+// Returns none if the text is missing or damaged.
+pub fn Records.text(self, digest: Str) -> Text? {
+  saved = io.read("{@folder}/texts/{digest}") catch io.Error { reason: :missing, .. } {
+    return none
+  }
+
+  if digest_of(saved) == digest { saved.into_text() } else { none }
+}
+
+// Call this before saving an origin that refers to the snapshot.
+pub fn Records.keep_texts(self, snapshot: Snapshot) {
+  @keep_text(snapshot.version.master, snapshot.master)
+  @keep_text(snapshot.version.contents, snapshot.contents)
+}
+
+fn Records.keep_text(self, digest: Str, text: Str) {
+  if @text(digest) is none { io.save("{@folder}/texts/{digest}", text) }
+}
+
+// Records an export's origin, unless those bytes have a record already, even a damaged one.
+// Returns whether they were new.
+pub fn Records.add(self, export: Str, made: Origin) -> Bool {
+  claim never uses files except [io.save_new]
+
+  io.save_new(@origin_path(export), json.encode(made)) catch io.Error { reason: :exists, .. } {
+    return false
+  }
+
+  true
+}
+
+// Replaces an origin, unless another process has changed it since `had` was read.
+pub fn Records.amend(self, export: Str, had: Origin, amended: Origin) {
+  proved require amended.history == had.history
+
+  io.update(@origin_path(export), saved => {
+    bytes = saved else fail io.error(@origin_path(export), :missing)
+    latest = json.decode_saved<Origin>(bytes) catch _ { return copy bytes }
+    if latest == had { json.encode(amended).into_bytes() } else { copy bytes }
+  })
+}
+
+// Replaces whatever was known about an export. Only the designer's own word may do that.
+pub fn Records.overrule(self, export: Str, made: Origin) {
+  io.update(@origin_path(export), _ => json.encode(made).into_bytes())
+}
