@@ -1,0 +1,67 @@
+// Reads the designer's files. Nothing here changes them.
+import codec
+import io
+import sha256 { Sha256 }
+import system { FsError }
+import ./origin { Digest }
+import ./records { Snapshot }
+
+pub const master_name = "master.txt"
+pub const contents_name = "contents.txt"
+pub const exports_name = "exports"
+
+// The result of reading the master and the contents list.
+pub type Sources = found(Snapshot) | unreadable(name: Text, reason: FsError) | being_saved
+
+pub fn read_sources(folder: io.Folder) -> Sources {
+  master = folder.read_text(master_name) catch e { return :unreadable(master_name, e.reason) }
+
+  // She may export before she has written any list.
+  contents = folder.read_text(contents_name) catch e {
+    if e.reason is not :missing { return :unreadable(contents_name, e.reason) }
+    ""
+  }
+
+  :found(Snapshot.new(master, contents))
+}
+
+// Returns none if the system can't tell.
+pub fn is_open_for_writing(folder: io.Folder, path: Str) -> Bool? {
+  // Reading the file meets the same failure, and reports it.
+  folder.is_open_for_writing(path) catch _ { none }
+}
+
+// Reads the sources for a command that has no events to tell it about a save in progress.
+pub fn read_sources_at_rest(folder: io.Folder) -> Sources {
+  is_saving = [master_name, contents_name].any(name => is_open_for_writing(folder, name) == true)
+  if is_saving { :being_saved } else { read_sources(folder) }
+}
+
+pub data Scan { digest: Digest, size: Int }
+
+// What's under a name in exports/.
+pub type Export = absent | unfinished | unreadable(FsError) | whole(Scan)
+
+pub fn export_path(name: Str) -> Text { "{exports_name}/{name}" }
+
+pub fn read_export(folder: io.Folder, name: Str) -> Export {
+  :whole(scan(folder.open(export_path(name))) catch e {
+    return match e.reason {
+      :missing | :not_folder => :absent
+      :changed | :busy => :unfinished
+      else => :unreadable(e.reason)
+    }
+  })
+}
+
+// Reads an export for a command that has no events to tell it about a write in progress.
+pub fn read_export_at_rest(folder: io.Folder, name: Str) -> Export {
+  is_open = is_open_for_writing(folder, export_path(name)) == true
+  if is_open { :unfinished } else { read_export(folder, name) }
+}
+
+fn scan(file: io.File) -> Scan {
+  var hash = Sha256.new()
+  file.fail_if_changed(() => file.read_with(chunk => hash.add(chunk)))
+  Scan { digest: codec.hex(hash.digest()), size: hash.size() }
+}
