@@ -1,0 +1,85 @@
+import system { FakeDisk }
+import ./origin { Seen }
+import ./project { Scan }
+import ./records { Records, Snapshot }
+
+with Fs, Disk, FileInfo, FileControl = FakeDisk.new()
+
+const shirt = "sizes: S M L\npiece: front\nwidth 40\npiece: sleeve\n[S] length 58\n[M L] length 61"
+const longer = shirt.replace("61", "62")
+const list = "a.pdf | * | S..L"
+
+// Returns the checklist for a project in which every file has the bytes that were exported as
+// a.pdf from the versions `made_from`. The last two arguments are the sources now.
+fn after(made_from: List<(Text, Text)>, master_text: Str, list_text: Str) -> Text {
+  kept = Records.of("shirt")
+  kept.create()
+  snapshots = made_from.map(version => Snapshot.new(version.0, version.1))
+  for snapshot in snapshots { kept.keep_texts(snapshot) }
+  seen = Seen { began: snapshots[0].version, during: snapshots[1..].map(later => later.version) }
+  kept.overrule("1f", Origin { history: :seen(seen), names: ["a.pdf"] })
+  checklist_of(:whole(Scan { digest: "1f", size: 1 }), master_text, list_text)
+}
+
+fn checklist_of(export: Export, master_text: Str, list_text: Str) -> Text {
+  var past = Archive.new(Records.of("shirt"))
+  build(edit past, Design.parse(Snapshot.new(master_text, list_text)), _ => export).text()
+}
+
+fn to_do(status: Str, reasons: [Str]) -> Text {
+  "[ ] a.pdf {status}\n{reasons.map(reason => "      {reason}\n").join("")}Current: 0 of 1 bundle.\n"
+}
+
+const all_current = "Current: 1 of 1 bundle.\n"
+
+test "a change is named by its piece and sizes" {
+  expect after([(shirt, list)], shirt, list) == all_current
+  expect after([(shirt, list)], longer, list)
+    == to_do("is stale", ["sleeve changed in the two largest sizes (M, L)"])
+}
+
+test "a bundle is stale when other parts come to belong in it" {
+  expect after([(shirt, list)], "{shirt}\npiece: cuff", list)
+    == to_do("is stale", ["cuff must be added in every size"])
+  expect after([(shirt, list)], shirt, "a.pdf | * | S M")
+    == to_do("is stale", ["front and sleeve must be dropped in size L"])
+  expect after([(shirt, list)], shirt, "a.pdf | sleeve, front | *\n") == all_current
+}
+
+test "a copy under another bundle's name holds what it was exported with" {
+  both = "a.pdf | sleeve | S\nb.pdf | sleeve | S M"
+  expect after([(shirt, both)], shirt, both)
+    == "[ ] b.pdf is stale\n      sleeve must be added in size M\nCurrent: 1 of 2 bundles.\n"
+}
+
+test "an export that's listed afterward is judged from its own master" {
+  expect after([(shirt, "")], shirt, list) == all_current
+  expect after([(shirt, "")], longer, list).contains("is stale")
+}
+
+test "a save of the master or the list during an export" {
+  small = "a.pdf | * | S"
+  expect after([(shirt, small), (longer, small)], longer, small) == all_current
+  expect after([(shirt, list), (longer, list)], longer, list)
+    == to_do("is uncertain", ["sleeve changed in the two largest sizes (M, L) during the export"])
+  expect after([(shirt, small), (shirt, list)], shirt, list).contains("is uncertain")
+  expect after([(shirt, list), ("broken", list), (shirt, list)], shirt, list)
+    == to_do("is uncertain", [Doubt.unread_save.reason])
+}
+
+test "a bundle that can't be judged isn't current" {
+  expect checklist_of(:absent, shirt, list) == to_do("is missing", [])
+  expect checklist_of(:unfinished, shirt, list) == to_do("is being exported", [])
+  expect checklist_of(:unreadable(:denied), shirt, list)
+    .contains("it can't be read: access is denied")
+  expect checklist_of(:whole(Scan { digest: "e3", size: 0 }), shirt, list)
+    == to_do("is missing", ["the file is empty"])
+  expect checklist_of(:whole(Scan { digest: "2e", size: 1 }), shirt, list)
+    == to_do("is uncertain", ["the watcher didn't see it being made"])
+  expect after([(shirt, list)], shirt, "a.pdf | hood | S")
+    == to_do("can't be checked", ["the master has no piece hood"])
+}
+
+test "a name can't move the cursor" {
+  expect not checklist_of(:absent, shirt, "\u{1b}[2J | * | *").contains("\u{1b}")
+}
