@@ -2,7 +2,7 @@
 import ./contents { Contents }
 import ./master { Drawings, Master, Mistake }
 import ./origin { Digest, Label, Origin, Version }
-import ./project
+import ./project { Sources }
 import ./records { Records, Snapshot }
 
 // A version that has been parsed.
@@ -73,4 +73,13 @@ pub fn Archive.held(edit self, made: Origin, label: Label, version: Version) -> 
   }
 
   contents.drawings_of(contents.resolve(selections, pattern).parts, pattern.drawings)
+}
+
+// Fails with what keeps the bundles from being checked, unless both sources can be used.
+pub fn usable(sources: Sources) -> (Snapshot, Design) {
+  match sources {
+    :found(snapshot) => (snapshot, Design.parse(snapshot))
+    :unreadable(name, reason) => fail Mistake { message: "{name}: {reason}" }
+    :being_saved => fail Mistake { message: "the master or the contents list is being saved" }
+  }
 }

@@ -1,0 +1,39 @@
+// Takes the designer's word that some exports match the master as it is now.
+import io
+import ./archive
+import ./master { Mistake }
+import ./origin { Origin, Seen }
+import ./project
+import ./records { Records }
+
+pub fn run(top: Path, bundles: [Text]) {
+  folder = io.Folder.open_to_read(top)
+  (snapshot, design) = archive.usable(project.read_sources_at_rest(folder))
+
+  // Every name is checked before any is recorded.
+  var names_by_digest = Map<Text, Text>()
+  for name in bundles {
+    if not design.contents.bundles.has(name) { fail refusal(name, "it isn't in the contents list") }
+    scan = match project.read_export_at_rest(folder, name) {
+      :absent => fail refusal(name, "there's no such export")
+      :unfinished => fail refusal(name, "it's being exported")
+      :unreadable(reason) => fail refusal(name, "{reason}")
+      :whole(whole) => whole
+    }
+
+    if scan.size == 0 { fail refusal(name, "the file is empty") }
+    names_by_digest[scan.digest] = name
+  }
+
+  kept = Records.of(top)
+  kept.create()
+  kept.keep_texts(snapshot)
+  for digest, name in names_by_digest {
+    made = Origin { history: :seen(Seen { began: snapshot.version }), names: [name] }
+    kept.overrule(digest, made.labeled(name, design.contents, snapshot.version.contents))
+  }
+}
+
+fn refusal(name: Str, reason: Str) -> Mistake {
+  Mistake { message: "can't confirm {name}: {reason}" }
+}
