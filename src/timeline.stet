@@ -1,0 +1,61 @@
+// The versions of the sources while the watcher runs.
+//
+// Events say in what order things happened, but not what a file held. So each save starts a new
+// *era*, and an era's version is known only if the sources were read before the next save.
+import ./records { Snapshot }
+
+pub type Source = master | contents
+
+pub type Timeline {
+  pub readonly era: Int = 0,
+  pub readonly is_read: Bool = false,  // whether the sources have been read in this era
+  saving: Set<Source> = Set(),
+  known: Map<Int, Frozen<Snapshot>> = Map(),
+}
+
+pub fn Timeline.new() -> Timeline { Timeline {} }
+
+pub fn Timeline.is_saving(self) -> Bool { not @saving.is_empty() }
+
+// A save lasts from its first change until the file is closed or renamed into place.
+pub fn Timeline.note_change(edit self, source: Source) {
+  if not @is_saving() { @begin_era() }
+  @saving.add(source)
+}
+
+pub fn Timeline.note_end(edit self, source: Source) { @saving.swap_remove(source) }
+
+// Events were lost, so there may have been any number of saves.
+pub fn Timeline.note_gap(edit self) {
+  @era += 1
+  @begin_era()
+  @saving.clear()
+}
+
+fn Timeline.begin_era(edit self) {
+  @era += 1
+  @is_read = false
+}
+
+// Takes what the sources held in this era, or none if they couldn't be read. If they differ from
+// the last reading, they were saved with no event, as through a hard link, and a new era begins.
+pub fn Timeline.note_reading(edit self, take snapshot: Snapshot?) {
+  if @is_read and @known.get(@era)?.version != snapshot?.version { @begin_era() }
+  if take snapshot is some(found) { @known[@era] = Frozen.of(found) }
+  @is_read = true
+  @saving.clear()
+}
+
+// Returns every version from one era to another, or none if any of them isn't known.
+pub fn Timeline.span(self, first: Int, last: Int) -> List<Frozen<Snapshot>>? {
+  claim (result is not none) == every era in first..last + 1 { @known.has(era) }
+  claim if result is some(versions) {
+    every era in first..last + 1 { versions.get(era - first) == @known.get(era) }
+  }
+
+  var versions = List<Frozen<Snapshot>>()
+  for era in first..last + 1 { versions.push(try @known.get(era)) }
+  versions
+}
+
+pub fn Timeline.forget_before(edit self, first: Int) { @known.retain((era, _) => era >= first) }

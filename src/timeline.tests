@@ -1,0 +1,50 @@
+fn Timeline.save(edit self) {
+  @note_change(:master)
+  @note_end(:master)
+}
+
+fn Timeline.see(edit self, master: Str) { @note_reading(Snapshot.new(master, "")) }
+
+fn Timeline.masters(self, first: Int) -> Text {
+  versions = @span(first, @era) else return "unknown"
+  versions.map(version => version.master).join(" ")
+}
+
+fn started() -> Timeline {
+  var timeline = Timeline.new()
+  timeline.see("a")
+  timeline
+}
+
+test "a save is one era, however many writes it takes" {
+  var timeline = started()
+  for _ in 0..3 { timeline.note_change(:master) }
+  expect timeline.is_saving()
+  timeline.note_end(:master)
+  timeline.see("b")
+  expect timeline.masters(0) == "a b"
+}
+
+test "a version that was saved over before it was read is unknown" {
+  var timeline = started()
+  timeline.save()
+  timeline.save()
+  timeline.see("a")
+  expect timeline.masters(0) == "unknown" and timeline.masters(timeline.era) == "a"
+}
+
+test "so is whatever happened while events were lost, or while the master was missing" {
+  var timeline = started()
+  if each(true, false) { timeline.note_gap() } else { timeline.note_reading(none) }
+  timeline.see("a")
+  expect timeline.masters(0) == "unknown" and timeline.masters(timeline.era) == "a"
+}
+
+test "a change that had no event begins an era too" {
+  var timeline = started()
+  timeline.see("a")
+  timeline.see("b")
+  expect timeline.masters(0) == "a b"
+  timeline.forget_before(1)
+  expect timeline.masters(0) == "unknown" and timeline.masters(1) == "b"
+}
