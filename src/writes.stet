@@ -1,0 +1,140 @@
+// The files in exports/ that have changed and haven't been read since.
+import ./origin { Doubt }
+
+// The era in which a write began, or why that isn't known.
+pub type Start = at(Int) | doubted(Doubt)
+
+fn earlier(a: Start, b: Start) -> Start {
+  // Combining two starts never makes either of them look later or surer.
+  claim if result is :at(era) {
+    a is :at(first) and b is :at(second) and era == min(first, second)
+  }
+
+  match (a, b) {
+    (:at(first), :at(second)) => :at(min(first, second))
+    (:doubted(_), _) => a
+    (_, :doubted(_)) => b
+  }
+}
+
+// When an event came. `number` counts the events.
+pub data Instant { number: Int, time: MonotonicTime, era: Int, start: Start }
+
+pub type Stage =
+  | touched  // It was renamed, opened or given other metadata, so its bytes are likely the same.
+  | created  // Nothing has been written. If it has bytes, it's a link to a file from elsewhere.
+  | written
+
+pub data Write {
+  id: Int,  // the number of its first event
+  stage: Stage,
+  start: Start,
+  last_era: Int,
+  names: List<Text>,
+  // The names of earlier writes that were gone before they were read. This may have their bytes.
+  may_copy: Set<Text> = Set(),
+  is_closed: Bool,
+  last_event: Int,
+  quiet_since: MonotonicTime,
+}
+
+fn Write.new(name: Str, stage: Stage, start: Start, now: Instant) -> Write {
+  Write {
+    id: now.number,
+    stage,
+    start,
+    last_era: now.era,
+    names: [copy name],
+    is_closed: true,
+    last_event: now.number,
+    quiet_since: now.time,
+  }
+}
+
+fn Write.stir(edit self, now: Instant) { (@last_event, @quiet_since) = (now.number, now.time) }
+
+pub type Writes { pub readonly by_name: Map<Text, Write> = Map() }
+
+pub fn Writes.new() -> Writes { Writes {} }
+
+pub fn Writes.is_exporting(self, name: Str) -> Bool {
+  @by_name.get(name) is some(write) and write.stage != :touched
+}
+
+pub fn Writes.created(edit self, name: Str, now: Instant) {
+  // A listing may have found the file before its event came, and then its start stays unknown.
+  if @is_exporting(name) { return @touched(name, now) }
+  @by_name[name] = Write { ..Write.new(name, :created, now.start, now), is_closed: false }
+}
+
+pub fn Writes.written(edit self, name: Str, now: Instant) {
+  if not @is_exporting(name) {
+    @by_name[name] = Write.new(name, :written, now.start, now)
+  } else if @by_name[name].is_closed {
+    // It may be starting over, so the bytes that it had may be gone.
+    @pass_on(@by_name[name])
+  }
+
+  edit write = @by_name[name]
+  (write.stage, write.last_era, write.is_closed) = (:written, now.era, false)
+  write.stir(now)
+}
+
+pub fn Writes.closed(edit self, name: Str, now: Instant) {
+  @touched(name, now)
+  edit write = @by_name[name]
+  if not write.is_closed { (write.last_era, write.is_closed) = (now.era, true) }
+}
+
+pub fn Writes.touched(edit self, name: Str, now: Instant) {
+  @by_name.get_or_insert(name, Write.new(name, :touched, :doubted(:unwatched), now)).stir(now)
+}
+
+// The file was already there, or came from outside, so nobody saw it begin.
+pub fn Writes.found(edit self, name: Str, now: Instant) {
+  @touched(name, now)
+  edit write = @by_name[name]
+  (write.stage, write.start) = (:written, :doubted(:unwatched))
+}
+
+pub fn Writes.renamed(edit self, from: Str, to: Str, now: Instant) {
+  @removed(to)
+  if @by_name.swap_remove(from) is some(write) {
+    @by_name[to] = write
+    @by_name[to].names.push_unique(to)
+  }
+
+  @touched(to, now)
+}
+
+pub fn Writes.removed(edit self, name: Str) {
+  if @by_name.swap_remove(name) is some(write) { @pass_on(write) }
+}
+
+// A write's bytes are gone unread, so a copy of them couldn't be recognized. Every write that began
+// while they were there is taken to have begun with them.
+fn Writes.pass_on(edit self, take lost: Write) {
+  if lost.stage != :written { return }
+  for _, edit write in @by_name {
+    if write.id > lost.id {
+      write.start = earlier(write.start, lost.start)
+      write.may_copy.extend(lost.names)
+      write.may_copy.add_all(lost.may_copy)
+    }
+  }
+}
+
+// Events were lost, so nothing is known of how the writes went on.
+pub fn Writes.doubt_all(edit self) {
+  for _, edit write in @by_name {
+    (write.start, write.is_closed) = (:doubted(:unwatched), true)
+  }
+}
+
+// A save was noticed late, so it may have overlapped any of the writes.
+pub fn Writes.extend_all_to(edit self, era: Int) {
+  for _, edit write in @by_name { write.last_era = era }
+}
+
+// The file has been read, and its bytes are recorded.
+pub fn Writes.finish(edit self, name: Str) { @by_name.swap_remove(name) }
