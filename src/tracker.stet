@@ -1,0 +1,211 @@
+// Turns the system's events, and readings of the files, into the origins of exports.
+//
+// A reading may be newer than the events that have come so far. So the watcher reads, then catches
+// up with the events, and only then offers the reading here. It's dropped if its file has had an
+// event since `as_of`, the number of the last event before the reading.
+import io
+import system
+import unix { Change }
+import ./origin { History, Seen }
+import ./project { Export, Scan, Sources }
+import ./records { Snapshot }
+import ./timeline { Source, Timeline }
+import ./writes { Instant, Start, Write, Writes }
+
+// A program may close a file and go on with it, so it's read only after this long with no event.
+pub const settling_time = 300ms
+
+// What a file in exports/ was found to hold. `stat` is from just before it was read.
+pub data Reading { stat: io.Stat?, export: Export }
+
+// A reading of the write that has this id.
+pub data Sighting { id: Int, name: Text, reading: Reading }
+
+// A write that has ended, with the versions that its history refers to.
+pub data Finished {
+  name: Text,
+  scan: Scan,
+  write: Write,
+  history: History,
+  snapshots: List<Frozen<Snapshot>>,
+}
+
+pub type Tracker {
+  pub readonly event_count: Int = 0,
+  pub readonly writes: Writes = Writes.new(),
+  pub readonly shelf: Map<Text, Reading> = Map(),  // the last reading of each file
+  pub readonly sources: Sources = :being_saved,
+  timeline: Timeline = Timeline.new(),
+  sources_need_reading: Bool = true,
+  last_source_event: Int = 0,
+  sources_quiet_since: MonotonicTime = MonotonicTime.distant_past(),
+}
+
+pub fn Tracker.new() -> Tracker { Tracker {} }
+
+fn source_at(path: Str) -> Source? {
+  if path == project.master_name {
+    :master
+  } else if path == project.contents_name {
+    :contents
+  } else {
+    none
+  }
+}
+
+fn export_at(path: Str) -> Str? { path.strip_prefix("{project.exports_name}/") }
+
+fn Tracker.next_instant(edit self, time: MonotonicTime) -> Instant {
+  @event_count += 1
+
+  // An export that begins in the middle of a save may have read half a master.
+  start: Start = if @timeline.is_saving() { :doubted(:unread_save) } else { :at(@timeline.era) }
+  Instant { number: @event_count, time, era: @timeline.era, start }
+}
+
+// Takes a batch of events, in the order in which they happened.
+pub fn Tracker.note(edit self, changes: [Change], time: MonotonicTime) {
+  // The new name of each export that was renamed to another.
+  var moved_to = Map<Int, Text>(), renames = Set<Int>()
+  for change in changes {
+    path = system.decode_file_name(change.name)
+    if change.kind is :moved_here and export_at(path) is some(name) {
+      moved_to[change.move_id] = name
+    }
+  }
+
+  for change in changes {
+    path = system.decode_file_name(change.name)
+    now = @next_instant(time)
+    if source_at(path) is some(source) {
+      @note_source(source, change, now)
+    } else if change.is_folder {
+      if change.kind is :removed | :moved_away | :unreadable { @forget_below(path) }
+    } else if export_at(path) is some(name) {
+      if change.kind is :moved_away and moved_to.get(change.move_id) is some(to) {
+        renames.add(change.move_id)
+        if @shelf.swap_remove(name) is some(reading) { @shelf[to] = reading }
+        @writes.renamed(name, to, now)
+      } else if not (change.kind is :moved_here and renames.has(change.move_id)) {
+        @note_export(name, change, now)
+      }
+    }
+  }
+}
+
+fn Tracker.note_source(edit self, source: Source, change: Change, now: Instant) {
+  if change.kind is :created | :written | :removed | :moved_away | :moved_here {
+    @timeline.note_change(source)
+    @sources = :being_saved
+  }
+
+  if change.kind is :closed_after_write | :moved_here { @timeline.note_end(source) }
+  (@sources_need_reading, @last_source_event, @sources_quiet_since) = (true, now.number, now.time)
+}
+
+fn Tracker.note_export(edit self, name: Str, change: Change, now: Instant) {
+  if change.was_listed { return @writes.found(name, now) }
+  match change.kind {
+    :created => @writes.created(name, now)
+    :written => @writes.written(name, now)
+    :closed_after_write => @writes.closed(name, now)
+    :metadata_changed => @writes.touched(name, now)
+    :removed | :moved_away => @forget(name)
+    :moved_here => {
+      @writes.removed(name)
+      @writes.found(name, now)
+    }
+    :watch_ended | :events_lost | :unreadable => {}  // These aren't about a file.
+  }
+}
+
+fn Tracker.forget(edit self, name: Str) {
+  @writes.removed(name)
+  @shelf.swap_remove(name)
+}
+
+fn Tracker.forget_below(edit self, folder: Str) {
+  for name in @writes.by_name.keys() + @shelf.keys() {
+    if project.export_path(name).starts_with("{folder}/") { @forget(name) }
+  }
+}
+
+// Starts again from a listing of exports/, at the start or after events were lost.
+pub fn Tracker.note_gap(edit self, names: [Text], time: MonotonicTime) {
+  @timeline.note_gap()
+  @writes.doubt_all()
+  for name in @writes.by_name.keys() + names { @writes.found(name, @next_instant(time)) }
+  now = @next_instant(time)
+  (@sources, @sources_need_reading, @last_source_event) = (:being_saved, true, now.number)
+}
+
+// Asks for a file to be read again, though it has had no event.
+pub fn Tracker.recheck(edit self, name: Str, time: MonotonicTime) {
+  @writes.touched(name, @next_instant(time))
+}
+
+pub fn Tracker.is_idle(self) -> Bool { not @sources_need_reading and @writes.by_name.is_empty() }
+
+pub fn Tracker.is_saving(self) -> Bool { @timeline.is_saving() }
+
+// A finished save is read at once, before the next one can replace it.
+pub fn Tracker.are_sources_due(self, now: MonotonicTime) -> Bool {
+  @sources_need_reading and (not @is_saving() or now - @sources_quiet_since >= settling_time)
+}
+
+pub fn Tracker.accept_sources(edit self, as_of: Int, take reading: Sources) {
+  if @last_source_event > as_of { return }
+  era = @timeline.era
+  @timeline.note_reading(if reading is :found(snapshot) { copy snapshot } else { none })
+  if @timeline.era != era { @writes.extend_all_to(@timeline.era) }
+  (@sources, @sources_need_reading) = (reading, false)
+
+  var oldest_needed = @timeline.era
+  for _, write in @writes.by_name {
+    if write.start is :at(first) { oldest_needed = min(oldest_needed, first) }
+  }
+
+  @timeline.forget_before(oldest_needed)
+}
+
+// Takes sightings of the oldest writes, in the order of their ids, and returns those that ended.
+pub fn Tracker.accept_exports(edit self, as_of: Int, sightings: [Sighting]) -> List<Finished> {
+  // An original has to be recorded before its copy, so a write waits for older ones of its size.
+  var finished = List<Finished>(), waiting_sizes = Set<Int>()
+  for sighting in sightings {
+    Sighting { id, name, reading } = sighting
+    write = copy (@writes.by_name.get(name) else break)
+    if write.id != id { break }  // It has been renamed, so its size isn't known.
+
+    size = reading.stat?.size else 0
+    if write.last_event > as_of or reading.export is :unfinished or waiting_sizes.has(size) {
+      if size > 0 { waiting_sizes.add(size) }
+    } else if reading.export is :absent {
+      @forget(name)
+    } else {
+      @writes.finish(name)
+      @shelf[name] = reading
+      if reading.export is :whole(scan) and scan.size > 0 {
+        finished.push(@finish(name, scan, write))
+      }
+    }
+  }
+
+  finished
+}
+
+fn Tracker.finish(self, name: Str, scan: Scan, write: Write) -> Finished {
+  var snapshots = List<Frozen<Snapshot>>()
+  history: History = match write.start {
+    :doubted(doubt) => :doubted(doubt)
+    :at(_) if write.stage != :written => :doubted(:unwatched)
+    :at(first) => if @timeline.span(first, write.last_era) is some(span) {
+      snapshots = span
+      :seen(Seen { began: span[0].version, during: span[1..].map(later => later.version) })
+    } else {
+      :doubted(:unread_save)
+    }
+  }
+
+  Finished { name, scan, write, history, snapshots }
+}

@@ -1,0 +1,126 @@
+import system { FileTime }
+import unix { ChangeKind }
+
+const time = MonotonicTime.distant_past()
+
+fn Tracker.hear(edit self, path: Str, kinds: [ChangeKind]) {
+  @note(kinds.map(kind => Change { id: 0, kind, name: path.bytes }), time)
+}
+
+fn Tracker.write(edit self, path: Str) { @hear(path, [:written, :closed_after_write]) }
+
+fn Tracker.read_master(edit self, master: Str) {
+  @accept_sources(@event_count, :found(Snapshot.new(master, "")))
+}
+
+fn Tracker.save(edit self, master: Str) {
+  @write("master.txt")
+  @read_master(master)
+}
+
+fn started() -> Tracker {
+  var tracker = Tracker.new()
+  tracker.read_master("one")
+  tracker
+}
+
+// Sights every write, and finds that the files named in `open` are unfinished.
+fn Tracker.sight(self, open: [Str] = []) -> List<Sighting> {
+  stat = io.Stat { kind: :file, size: 5, modified: FileTime.from_seconds(0), device: 0, inode: 0 }
+  @writes.by_name
+    .map((name, write) => {
+      export: Export = if open.has(name) {
+        :unfinished
+      } else {
+        :whole(Scan { digest: "1f", size: 5 })
+      }
+
+      Sighting { id: write.id, name, reading: Reading { stat, export } }
+    })
+    .sorted_by(sighting => sighting.id)
+}
+
+fn summary(all: [Finished]) -> List<Text> {
+  all.map(one => match one.history {
+    :doubted(doubt) => "{one.name}: {doubt.name}"
+    :seen(_) => "{one.name}: {one.snapshots.map(snapshot => snapshot.master).join(" ")}"
+  })
+}
+
+fn Tracker.settle(edit self, open: [Str] = []) -> List<Text> {
+  summary(@accept_exports(@event_count, @sight(open)))
+}
+
+test "an export is made from the versions between its first write and its close" {
+  var tracker = started()
+  tracker.hear("exports/a", [:created])
+  tracker.save("two")
+  tracker.write("exports/a")
+  tracker.save("three")
+  expect tracker.settle() == ["a: one two"] and tracker.is_idle()
+}
+
+test "a reading of the master is dropped if another save came first" {
+  var tracker = started()
+  tracker.write("master.txt")
+  tracker.write("exports/a")
+  as_of = tracker.event_count
+  tracker.write("master.txt")
+  tracker.accept_sources(as_of, :found(Snapshot.new("three", "")))
+  expect tracker.sources == :being_saved
+  tracker.read_master("three")
+  expect tracker.settle() == ["a: unread_save"]
+}
+
+test "a reading of an export is dropped if it was written again" {
+  var tracker = started()
+  tracker.write("exports/a")
+  (as_of, sightings) = (tracker.event_count, tracker.sight())
+  tracker.write("exports/a")
+  expect tracker.accept_exports(as_of, sightings).is_empty() and not tracker.is_idle()
+}
+
+test "an export that begins in the middle of a save is doubted" {
+  var tracker = started()
+  tracker.hear("master.txt", [:written])
+  tracker.write("exports/a")
+  tracker.save("two")
+  expect tracker.settle() == ["a: unread_save"]
+}
+
+test "a copy waits for its original, even if that's still open" {
+  var tracker = started()
+  tracker.hear("exports/a", [:written])
+  tracker.save("two")
+  tracker.write("exports/copy")
+  expect tracker.settle(open: ["a"]) == []
+  expect tracker.settle() == ["a: one", "copy: two"]
+}
+
+test "a rename is followed inside exports/, and not from outside" {
+  var tracker = started()
+  from = each("exports/part", "part")
+  tracker.write(from)
+  tracker.note(
+    [
+      Change { id: 0, kind: :moved_away, move_id: 7, name: from.bytes },
+      Change { id: 0, kind: :moved_here, move_id: 7, name: "exports/a".bytes },
+    ],
+    time,
+  )
+  expect tracker.settle() == [if from == "part" { "a: unwatched" } else { "a: one" }]
+}
+
+test "a file that appears with no write is a link" {
+  var tracker = started()
+  tracker.hear("exports/a", [:created])
+  expect tracker.settle() == ["a: unwatched"]
+}
+
+test "lost events cast doubt on every write" {
+  var tracker = started()
+  tracker.write("exports/a")
+  tracker.note_gap(["b"], time)
+  tracker.read_master("one")
+  expect tracker.settle() == ["a: unwatched", "b: unwatched"]
+}
