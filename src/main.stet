@@ -10,12 +10,14 @@ import ./confirm
 import ./master { Mistake }
 import ./project
 import ./records { Records }
+import ./watcher
 
 // Lists the exports of a sewing pattern that need doing again.
 data Printouts { command: Command }
 
 type Command =
-  | list(folder: cli.File)                       // print the checklist once
+  | watch(folder: cli.File)  // follow saves and exports, and keep printing the checklist
+  | list(folder: cli.File)  // print the checklist once
   | confirm(folder: cli.File, bundles: Bundles)  // vouch that these exports match today's master
 
 type Bundles = List<Text> where it.size > 0
@@ -34,6 +36,7 @@ fn list(top: Path) -> u8 {
 
 fn run(command: Command) -> u8 {
   match command {
+    :watch(folder) => watcher.run(folder.path())
     :list(folder) => return list(folder.path())
     :confirm(folder, bundles) => confirm.run(folder.path(), bundles)
   }

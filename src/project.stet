@@ -65,3 +65,15 @@ fn scan(file: io.File) -> Scan {
   file.fail_if_changed(() => file.read_with(chunk => hash.add(chunk)))
   Scan { digest: codec.hex(hash.digest()), size: hash.size() }
 }
+
+// Returns none if the file is missing or can't be looked at. `read_export` tells those apart.
+pub fn stat_export(folder: io.Folder, name: Str) -> io.Stat? {
+  folder.stat(export_path(name)) catch _ { none }
+}
+
+// Returns the names of the files below exports/.
+pub fn list_exports(folder: io.Folder) -> List<Text> {
+  if not folder.exists(exports_name) { return [] }
+  entries = folder.walk(exports_name, _ => true, (_, failure) => Log.line("skipped {failure}"))
+  entries.filter(entry => entry.stat.kind != :folder).map(entry => copy entry.name)
+}

@@ -4,9 +4,13 @@ import codec
 import io
 import json
 import sha256
+import ./contents { Contents }
 import ./origin { Digest, Origin, Version }
 
 pub const folder_name = ".printouts"
+
+// This file is saved to tell a running watcher that an origin was overruled.
+pub const overruled_name = "overruled"
 
 pub fn digest_of(bytes: [u8]) -> Digest { codec.hex(sha256.sha256(bytes)) }
 
@@ -67,8 +71,17 @@ pub fn Records.add(self, export: Str, made: Origin) -> Bool {
   true
 }
 
+// Notes which bundle an export was first listed as, so that later edits of the list count against
+// it.
+pub fn Records.label(self, export: Str, name: Str, snapshot: Snapshot, list: Contents) {
+  :found(had) = @origin(export) else return
+  if had.label is not none or had.history is :doubted(_) { return }
+  @keep_text(snapshot.version.contents, snapshot.contents)
+  @amend(export, had, had.labeled(name, list, snapshot.version.contents))
+}
+
 // Replaces an origin, unless another process has changed it since `had` was read.
-pub fn Records.amend(self, export: Str, had: Origin, amended: Origin) {
+fn Records.amend(self, export: Str, had: Origin, amended: Origin) {
   proved require amended.history == had.history
 
   io.update(@origin_path(export), saved => {
@@ -81,4 +94,5 @@ pub fn Records.amend(self, export: Str, had: Origin, amended: Origin) {
 // Replaces whatever was known about an export. Only the designer's own word may do that.
 pub fn Records.overrule(self, export: Str, made: Origin) {
   io.update(@origin_path(export), _ => json.encode(made).into_bytes())
+  io.save("{@folder}/{overruled_name}", [], durable: false)
 }

@@ -1,5 +1,4 @@
 import system { FakeDisk }
-import ./contents
 import ./origin { Label, Seen }
 
 with Fs, Disk, FileInfo, FileControl = FakeDisk.new()

@@ -1,0 +1,63 @@
+// One watch on the whole project, so that saves and exports come in the order that they happened.
+import file_watch { TreeWatch }
+import io
+import system
+import tasks
+import unix { Change }
+import ./project
+import ./records { Records }
+
+pub type Events { watch: TreeWatch, kept: Records, markers: Int = 0 }
+
+fn is_skipped(path: [u8], is_folder: Bool) -> Bool {
+  (first, below) = path.cut('/')
+  if first == project.exports_name.bytes { return false }
+  if first == records.folder_name.bytes { return is_folder and below is not none }
+  below is not none
+    or not (first == project.master_name.bytes or first == project.contents_name.bytes)
+}
+
+pub fn Events.start(top: Path) -> Events {
+  Events { watch: file_watch.watch_tree_filtered(top, [], is_skipped), kept: Records.of(top) }
+}
+
+// Returns the next batch, which is empty if none comes in time.
+pub fn Events.next(edit self, timeout: Duration) -> List<Change> {
+  changes = tasks.limit_waits(timeout, () => @watch.next_skipping(is_skipped)) else []
+
+  // With its records gone, the watcher would take a copy of an old export for a new one.
+  for change in changes {
+    is_records = change.name == records.folder_name.bytes and change.kind is :removed | :moved_away
+    if is_records or change.kind is :watch_ended { fail io.error(@kept.folder, :missing) }
+  }
+
+  changes
+}
+
+// Returns the events of everything that has happened so far. It makes a file, and collects events
+// until that file's own comes, or until the system reports that some were lost.
+pub fn Events.catch_up(edit self) -> List<Change> {
+  @markers += 1
+  name = "marker-{@markers}"
+  io.save("{@kept.folder}/{name}", [], durable: false)
+  io.remove("{@kept.folder}/{name}", durable: false)
+
+  marker = "{records.folder_name}/{name}"
+  var changes = List<Change>()
+  loop {
+    batch = @next(forever)
+    if tasks.is_canceled() { fail io.error(@kept.folder, :canceled) }
+    changes.extend(batch)
+    if batch.any(change => change.kind is :events_lost or change.name == marker.bytes) {
+      return changes
+    }
+  }
+}
+
+// Whether an event could change the checklist. The watcher's own files don't.
+pub fn is_news(change: Change) -> Bool {
+  own = system.decode_file_name(change.name)
+    .strip_prefix("{records.folder_name}/")
+    .map(name => copy name)
+  own is none or own == records.overruled_name
+}

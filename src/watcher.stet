@@ -1,0 +1,205 @@
+// The event loop: it reads what has changed, records the exports and prints the checklist.
+import io
+import printf
+import system
+import unix { Change }
+import zone { Zone }
+import ./archive { Archive, Design }
+import ./checklist
+import ./contents
+import ./events { Events }
+import ./master { Mistake }
+import ./origin { Origin }
+import ./project { Export }
+import ./records { Records }
+import ./tracker { Finished, Reading, Sighting, Tracker }
+import ./writes { Write }
+
+// How often to look again while a file is unfinished.
+const tick = 100ms
+
+// How long the checklist waits for unfinished files before it's printed without them.
+const patience = 1s
+
+// A round reads at most this much, so that a large backlog doesn't keep saves from being read.
+const reading_time_per_round = 100ms
+const files_per_round = 50
+
+type Watcher {
+  top: Path,
+  events: Events,
+  tracker: Tracker = Tracker.new(),
+  past: Archive,
+  time_zone: Zone,
+  news_since: MonotonicTime? = none,  // when the printed checklist may have gone out of date
+  printed: Text = "",
+}
+
+// Runs until it fails or the process is stopped, which is safe at any moment.
+pub fn run(top: Path) {
+  _ = io.Folder.open_to_read(top)  // A mistyped folder mustn't be created.
+  kept = Records.of(top)
+  kept.create()
+  _lock = io.lock("{kept.folder}/lock", 0s) catch io.Error { reason: :busy, .. } {
+    fail Mistake { message: "another watcher is running in this folder" }
+  }
+
+  time_zone = zone.local(system.time_zone()) catch e {
+    Log.line("times are in UTC: {e}")
+    Zone.new_utc()
+  }
+
+  // The watch begins before the listing, so that no file can arrive unseen between the two.
+  var watcher = Watcher { top, events: Events.start(top), past: Archive.new(kept), time_zone }
+  watcher.list_exports()
+  loop { watcher.round() }
+}
+
+fn Watcher.round(edit self) {
+  if @tracker.are_sources_due(Clock.monotonic()) { @read_sources() }
+  if @tracker.sources is not :being_saved {
+    has_backlog = @read_exports()
+    if has_backlog { return }
+  }
+
+  if @news_since is some(since) and (@tracker.is_idle() or Clock.monotonic() - since >= patience) {
+    @news_since = none
+    @print_checklist()
+  }
+
+  changes = @events.next(if @tracker.is_idle() and @news_since is none { forever } else { tick })
+  @note(changes)
+}
+
+fn Watcher.note(edit self, changes: [Change]) {
+  @tracker.note(changes, Clock.monotonic())
+  if changes.any(change => events.is_news(change)) { @note_news() }
+  if changes.any(change => change.kind is :events_lost) {
+    Log.line("too much happened at once, so exports from the last moments are uncertain")
+    @list_exports()
+  }
+}
+
+fn Watcher.note_news(edit self) { @news_since = @news_since else Clock.monotonic() }
+
+fn Watcher.catch_up(edit self) {
+  changes = @events.catch_up()
+  @note(changes)
+  @note_news()
+}
+
+// The folder isn't kept open, since that would hide its removal.
+fn Watcher.folder(self) -> io.Folder { io.Folder.open_to_read(@top) }
+
+fn Watcher.list_exports(edit self) {
+  @tracker.note_gap(project.list_exports(@folder()), Clock.monotonic())
+}
+
+fn Watcher.read_sources(edit self) {
+  as_of = @tracker.event_count
+  folder = @folder()
+  reading = if @tracker.is_saving() {
+    project.read_sources_at_rest(folder)
+  } else {
+    project.read_sources(folder)
+  }
+
+  if reading is :being_saved { return }
+  @catch_up()
+  @tracker.accept_sources(as_of, reading)
+}
+
+// Reads and records the files that have settled. Returns true if it left some for the next round.
+fn Watcher.read_exports(edit self) -> Bool {
+  if @tracker.writes.by_name.is_empty() { return false }
+  (folder, as_of, began) = (@folder(), @tracker.event_count, Clock.monotonic())
+  var sightings = List<Sighting>(), read_count = 0, has_backlog = false
+  for (id, name) in @tracker.writes.by_name.map((name, write) => (write.id, copy name)).sorted() {
+    has_backlog = read_count >= files_per_round
+      or (read_count > 0 and Clock.monotonic() - began >= reading_time_per_round)
+    if has_backlog { break }
+
+    stat = project.stat_export(folder, name)
+    is_due = has_settled(folder, name, @tracker.writes.by_name[name], began)
+    export: Export = if is_due { project.read_export(folder, name) } else { :unfinished }
+    if is_due { read_count += 1 }
+    sightings.push(Sighting { id, name, reading: Reading { stat, export } })
+  }
+
+  if read_count == 0 { return false }
+
+  // The sources are read again, in case they were saved in a way that makes no event.
+  sources = project.read_sources(folder)
+  @catch_up()
+  @tracker.accept_sources(as_of, sources)
+  finished = @tracker.accept_exports(as_of, sightings)
+  for one in finished { @record(one) }
+  has_backlog and not finished.is_empty()
+}
+
+fn has_settled(folder: io.Folder, name: Str, write: Write, now: MonotonicTime) -> Bool {
+  now - write.quiet_since >= tracker.settling_time
+    and not (project.is_open_for_writing(folder, project.export_path(name))
+      else (not write.is_closed))
+}
+
+fn Watcher.record(self, finished: Finished) {
+  kept = @past.records
+  if kept.origin(finished.scan.digest) is not :absent {
+    if finished.history is :seen(_) {
+      Log.line("{finished.name} has the same bytes as an earlier export, so it counts as a copy")
+    }
+
+    return
+  }
+
+  for snapshot in finished.snapshots { kept.keep_texts(snapshot) }
+  history = if may_copy_another_bundle(finished) { :doubted(:maybe_copy) } else { finished.history }
+  _ = kept.add(finished.scan.digest, Origin { history, names: finished.write.names })
+}
+
+fn may_copy_another_bundle(finished: Finished) -> Bool {
+  others = finished.write.may_copy.difference(Set.of(finished.write.names))
+  not others.is_empty() and finished.snapshots.any(snapshot => {
+    list = contents.parse(snapshot.contents) catch _ { return false }  // That's uncertain anyway.
+    others.any(name => list.bundles.has(name))
+  })
+}
+
+fn Watcher.print_checklist(edit self) {
+  text = @checklist() catch Mistake(found) {
+    "No bundle can be checked: {printf.replace_control_chars(found.message)}\n"
+  }
+
+  if text == @printed { return }
+  io.write_stdout("== {@time_zone.format("%Y-%m-%d %H:%M:%S", Clock.now())} ==\n{text}\n")
+  @printed = text
+}
+
+fn Watcher.checklist(edit self) -> Text {
+  (snapshot, design) = archive.usable(@tracker.sources)
+  folder = @folder()
+  var exports = Map<Text, Export>()
+  for name, _ in design.contents.bundles {
+    export = @shelved(folder, name)
+    if export is :whole(scan) {
+      @past.records.label(scan.digest, name, snapshot, design.contents)
+    }
+
+    exports[name] = export
+  }
+
+  checklist.build(edit @past, design, name => copy exports[name]).text()
+}
+
+// Returns the last reading of a file, if that still holds.
+fn Watcher.shelved(edit self, folder: io.Folder, name: Str) -> Export {
+  if @tracker.writes.is_exporting(name) { return :unfinished }
+  stat = project.stat_export(folder, name)
+  if stat is none { return project.read_export(folder, name) }  // This says why it isn't there.
+  if @tracker.shelf.get(name) is some(reading) and reading.stat == stat { return reading.export }
+
+  // It changed with no event of its own, as a hard link to another export does.
+  @tracker.recheck(name, Clock.monotonic())
+  :unfinished
+}

@@ -1,0 +1,160 @@
+// These tests run the real watcher on a simulated machine, and act as the designer's programs do.
+import file_details
+import system { FileTime }
+import server/scenarios { HostProcess, main_host, run_command, start_command, wait, write_file }
+import ./main
+
+const shirt = "sizes: S M L\npiece: front\nwidth 40\npiece: sleeve\n[S] length 58\n[M L] length 61"
+const longer = shirt.replace("61", "62")
+const bundles = "small.pdf | * | S\nlarge.pdf | * | M L"
+
+const all_current = "Current: 2 of 2 bundles.\n"
+const sleeve_changed = "sleeve changed in the two largest sizes (M, L)"
+
+fn only_large(status: Str, reason: Str) -> Text {
+  "[ ] large.pdf is {status}\n      {reason}\nCurrent: 1 of 2 bundles.\n"
+}
+
+fn on_disk(change: fn() fails io.Error) {
+  main_host().run_function(() => change() catch e { panic("{e}") })
+}
+
+fn save(name: Str, text: Str) {
+  on_disk(() => io.save("shirt/{name}", text))
+  wait(2s)
+}
+
+fn export(name: Str, pages: Str) {
+  write_file("shirt/exports/{name}", pages)
+  wait(2s)
+}
+
+// Returns the watcher's latest checklist, which has to be what `list` prints.
+fn shown(watcher: HostProcess) -> Text {
+  latest = watcher.stdout().split_text(" ==\n").last() else ""
+  expect latest == "{run_command("list shirt").stdout}\n"
+  copy latest.trim_suffix("\n")
+}
+
+// Runs a scene in which the watcher has seen both bundles exported.
+fn with_watcher(scene: fn(HostProcess)) {
+  files: List<(Str, [u8])> = [
+    ("shirt/master.txt", shirt.bytes),
+    ("shirt/contents.txt", bundles.bytes),
+    ("shirt/exports/notes", []),
+  ]
+  scenarios.run(main.main, autostart: false, files: files, () => {
+    watcher = start_command("watch shirt")
+    wait(2s)
+    export("small.pdf", "small 1")
+    export("large.pdf", "large 1")
+    expect shown(watcher) == all_current
+    scene(watcher)
+  })
+}
+
+test "a change makes its bundle stale until it's undone or exported again" with scenarios {
+  with_watcher(watcher => {
+    save("master.txt", longer)
+    expect shown(watcher) == only_large("stale", sleeve_changed)
+    save("master.txt", shirt)
+    expect shown(watcher) == all_current
+    save("master.txt", longer)
+    export("large.pdf", "large 2")
+    expect shown(watcher) == all_current
+  })
+}
+
+test "renaming, copying and touching leave an old export stale" with scenarios {
+  with_watcher(watcher => {
+    save("master.txt", longer)
+    large: Path = "shirt/exports/large.pdf"
+    spare: Path = "shirt/exports/spare.pdf"
+    on_disk(() => match each("rename", "move out", "copy", "touch") {
+      "rename" => io.rename(large, spare)
+      "move out" => io.rename(large, "shirt/large.pdf")
+      "copy" => io.copy_file(large, spare)
+      else => file_details.set_times(large, FileTime.of(Clock.now()), FileTime.of(Clock.now()))
+    })
+
+    wait(each(0s, 2s))
+    on_disk(() => {
+      if io.exists(spare) { io.rename(spare, large) }
+      if io.exists("shirt/large.pdf") { io.copy_file("shirt/large.pdf", large) }
+    })
+
+    wait(2s)
+    expect shown(watcher) == only_large("stale", sleeve_changed)
+  })
+}
+
+test "a save during both exports makes only the relevant one uncertain" with scenarios {
+  with_watcher(watcher => {
+    on_disk(() => {
+      files = [
+        io.create_new("shirt/exports/s.part", none),
+        io.create_new("shirt/exports/l.part", none),
+      ]
+      wait(2s)
+      io.save("shirt/master.txt", longer)
+      wait(2s)
+      files[0].add("small 2")
+      files[1].add("large 2")
+      io.rename("shirt/exports/s.part", "shirt/exports/small.pdf")
+      io.rename("shirt/exports/l.part", "shirt/exports/large.pdf")
+    })
+
+    wait(2s)
+    expect shown(watcher) == only_large("uncertain", "{sleeve_changed} during the export")
+  })
+}
+
+test "the records outlast a power cut, and what happened since is allowed for" with scenarios {
+  with_watcher(_ => {
+    on_disk(() => io.sync_tree("shirt"))
+    main_host().power_loss()
+    main_host().start()
+    save("master.txt", longer)
+    watcher = start_command("watch shirt")
+    wait(2s)
+    expect shown(watcher) == only_large("stale", sleeve_changed)
+
+    watcher.signal(:kill)
+    export("large.pdf", "large 2")
+    again = start_command("watch shirt")
+    wait(2s)
+    export("large.pdf", "large 2")
+    expect shown(again) == only_large("uncertain", "the watcher didn't see it being made")
+    expect run_command("confirm shirt large.pdf").exit_code == 0
+    wait(2s)
+    expect shown(again) == all_current
+  })
+}
+
+test "an export that's listed afterward holds what it was first listed with" with scenarios {
+  with_watcher(watcher => {
+    export("front.pdf", "front 1")
+    save("contents.txt", "front.pdf | front | S")
+    expect shown(watcher) == "Current: 1 of 1 bundle.\n"
+    save("contents.txt", "front.pdf | front | S M")
+    expect shown(watcher).contains("front must be added in size M")
+  })
+}
+
+test "a mistake in the master suspends the checklist until it's mended" with scenarios {
+  with_watcher(watcher => {
+    save("master.txt", "sizes: S")
+    expect watcher.stdout().contains("No bundle can be checked: master.txt: it has no line")
+    save("master.txt", shirt)
+    expect shown(watcher) == all_current
+  })
+}
+
+test "a second watcher refuses, and the first stops if its records go" with scenarios {
+  with_watcher(watcher => {
+    expect run_command("watch shirt").stderr
+      == "printouts: another watcher is running in this folder\n"
+    on_disk(() => io.rename("shirt/.printouts", "shirt/old"))
+    expect watcher.wait_for_exit(2s) == 2
+  })
+}
