@@ -1,12 +1,127 @@
 #!/bin/sh
-# Tests the built program, $PROGRAM, on real files. It runs in an empty folder.
+# Tests the watcher with the real kernel, and with the ways that real programs save and copy.
 set -eu
+. "$(dirname "$0")/helpers.sh"
 
-mkdir -p shirt/exports
-printf 'sizes: S M\npiece: sleeve\n[S] length 58\n' > shirt/master.txt
-echo 'small.pdf | * | S' > shirt/contents.txt
-echo pages > shirt/exports/small.pdf
+master() { printf 'sizes: S M L XL\npiece: front\nwidth 40\npiece: sleeve\n[M..XL] length %s\n' "$1"; }
+large=shirt/exports/a4/large.pdf
+small=shirt/exports/small.pdf
+changed='      sleeve changed in the three largest sizes (M, L, XL)'
+all_current() { expect_list 'Current: 2 of 2 bundles.'; }
+large_is() { expect_list "[ ] a4/large.pdf is $1" "$2" 'Current: 1 of 2 bundles.'; }
+large_is_unwatched() { large_is uncertain "      the watcher didn't see it being made"; }
+large_is_open() { expect_list '[ ] a4/large.pdf is being exported' 'Current: 1 of 2 bundles.'; }
 
-"$PROGRAM" list shirt | grep -q 'small.pdf is uncertain'
-"$PROGRAM" confirm shirt small.pdf
-"$PROGRAM" list shirt
+# Shows that the watcher has dealt with everything so far.
+fences=0
+fence() { fences=$((fences + 1)); echo "fence $fences" > shirt/exports/fence; expect_recorded shirt/exports/fence; }
+
+mkdir -p shirt/exports/a4
+master 60 > shirt/master.txt
+printf 'small.pdf | * | S\na4/large.pdf | * | M..XL\n' > shirt/contents.txt
+echo 'large 0' > $large
+start_watcher
+expect_list '[ ] small.pdf is missing' '[ ] a4/large.pdf is uncertain' \
+  "      the watcher didn't see it being made" 'Current: 0 of 2 bundles.'
+echo 'small 1' > $small
+echo 'large 1' > $large
+all_current
+
+echo "== A save in place, an undo by a rename, and a save that moves the old file away first"
+master 61 > shirt/master.txt
+large_is stale "$changed"
+sed -i s/61/60/ shirt/master.txt
+all_current
+mv shirt/master.txt shirt/master.txt~
+master 61 > shirt/master.txt
+large_is stale "$changed"
+
+echo "== Touching, renaming and copying"
+touch $large
+touch -m $large
+cp $large kept.pdf
+mv $large shirt/exports/old.pdf
+cp shirt/exports/old.pdf $large
+rm shirt/exports/old.pdf
+fence
+large_is stale "$changed"
+rm -r shirt/exports/a4
+expect_list '[ ] a4/large.pdf is missing' 'Current: 1 of 2 bundles.'
+mkdir shirt/exports/a4
+cp kept.pdf $large
+large_is stale "$changed"
+cp $small $large
+expect_list '[ ] a4/large.pdf is stale' \
+  '      front and sleeve must be added in the three largest sizes (M, L, XL)' \
+  '      front and sleeve must be dropped in size S' 'Current: 1 of 2 bundles.'
+
+echo "== Two exports overlap a save"
+exec 3> $large 4> shirt/exports/.part
+large_is_open
+master 62 > shirt/master.txt
+echo 'large 2' >&3
+echo 'small 2' >&4
+exec 3>&- 4>&-
+mv shirt/exports/.part $small
+expect_recorded $small
+large_is uncertain "$changed during the export"
+
+echo "== An export from elsewhere"
+echo 'large 3' > elsewhere.pdf
+mv elsewhere.pdf $large
+large_is_unwatched
+"$PROGRAM" confirm shirt a4/large.pdf
+all_current
+
+echo "== While the watcher is held up: an export, a save, and a copy of that export"
+kill -STOP $watcher
+echo 'large 4' > shirt/exports/draft.pdf
+master 63 > shirt/master.txt
+cp shirt/exports/draft.pdf $large
+kill -CONT $watcher
+expect_recorded $large
+large_is stale "$changed"
+
+echo "== While it's held up: an export between two saves"
+kill -STOP $watcher
+master 64 > shirt/master.txt
+echo 'large 5' > $large
+master 63 > shirt/master.txt
+kill -CONT $watcher
+large_is uncertain "      the master or the contents list couldn't be read while it was being made"
+
+echo "== While it's held up: a copy of another bundle that's then exported again"
+kill -STOP $watcher
+echo 'small 3' > $small
+cp $small $large
+echo 'small 4' > $small
+kill -CONT $watcher
+large_is uncertain "      it may be a copy of another bundle, which was gone before it could be read"
+
+echo "== The kernel's queue overflows"
+kill -STOP $watcher
+for _ in $(seq "$(cat /proc/sys/fs/inotify/max_queued_events)"); do : > shirt/exports/noise; done
+echo 'large 6' > $large
+kill -CONT $watcher
+large_is_unwatched
+grep -q 'too much happened at once' log
+echo 'large 7' > $large
+all_current
+
+echo "== A save through a hard link makes no event"
+ln shirt/master.txt linked.txt
+fence
+master 65 > linked.txt
+fence
+large_is stale "$changed"
+
+echo "== A crash in the middle of an export"
+exec 3> $large
+large_is_open
+kill -KILL $watcher
+wait $watcher || true
+start_watcher 3>&-
+large_is_open
+echo 'large 8' >&3
+exec 3>&-
+large_is_unwatched
