@@ -46,3 +46,23 @@ pub fn Origin.labeled(self, name: Str, list: Contents, list_digest: Str) -> Orig
   label = @label else Label { bundle: @bundle_in(list) else name, contents: list_digest }
   Origin { ..self, label }
 }
+
+// Returns the origin of this export with more bytes added, as by a second pass or an annotation.
+pub fn Origin.extended(self, addition: History) -> Origin {
+  // Adding to an export keeps every version that it may hold, so it's never fresher for it.
+  claim if result.history is :seen(whole) {
+    @history is :seen(first)
+      and whole.began == first.began
+      and every version in first.during { whole.during.has(version) }
+  }
+
+  history: History = match (@history, addition) {
+    (:seen(first), :seen(more)) => {
+      added = ([more.began] + more.during).filter(version => not first.during.has(version))
+      :seen(Seen { began: first.began, during: first.during + added })
+    }
+    (:doubted(doubt), _) | (_, :doubted(doubt)) => :doubted(doubt)
+  }
+
+  Origin { ..self, history }
+}

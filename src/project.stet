@@ -37,15 +37,19 @@ pub fn read_sources_at_rest(folder: io.Folder) -> Sources {
   if is_saving { :being_saved } else { read_sources(folder) }
 }
 
-pub data Scan { digest: Digest, size: Int }
+pub data Scan {
+  digest: Digest,
+  size: Int,
+  extends: Digest? = none,  // the earlier file of this name, if this one is that with more added
+}
 
 // What's under a name in exports/.
 pub type Export = absent | unfinished | unreadable(FsError) | whole(Scan)
 
 pub fn export_path(name: Str) -> Text { "{exports_name}/{name}" }
 
-pub fn read_export(folder: io.Folder, name: Str) -> Export {
-  :whole(scan(folder.open(export_path(name))) catch e {
+pub fn read_export(folder: io.Folder, name: Str, earlier: Scan? = none) -> Export {
+  :whole(scan(folder.open(export_path(name)), earlier) catch e {
     return match e.reason {
       :missing | :not_folder => :absent
       :changed | :busy => :unfinished
@@ -60,10 +64,21 @@ pub fn read_export_at_rest(folder: io.Folder, name: Str) -> Export {
   if is_open { :unfinished } else { read_export(folder, name) }
 }
 
-fn scan(file: io.File) -> Scan {
-  var hash = Sha256.new()
-  file.fail_if_changed(() => file.read_with(chunk => hash.add(chunk)))
-  Scan { digest: codec.hex(hash.digest()), size: hash.size() }
+fn scan(file: io.File, earlier: Scan?) -> Scan {
+  earlier_size = earlier?.size else 0
+  var hash = Sha256.new(), beginning = ""
+  file.fail_if_changed(() => {
+    file.read_with(max_bytes: earlier_size, chunk => hash.add(chunk))
+    beginning = codec.hex(hash.digest())
+    file.read_with(at: earlier_size, chunk => hash.add(chunk))
+  })
+
+  is_extension = 0 < earlier_size < hash.size() and earlier?.digest == beginning
+  Scan {
+    digest: codec.hex(hash.digest()),
+    size: hash.size(),
+    extends: if is_extension { beginning } else { none },
+  }
 }
 
 // Returns none if the file is missing or can't be looked at. `read_export` tells those apart.

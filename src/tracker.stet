@@ -209,3 +209,8 @@ fn Tracker.finish(self, name: Str, scan: Scan, write: Write) -> Finished {
 
   Finished { name, scan, write, history, snapshots }
 }
+
+// Returns what a file held when it was last read.
+pub fn Tracker.last_scan(self, name: Str) -> Scan? {
+  if @shelf.get(name)?.export is some(:whole(scan)) { copy scan } else { none }
+}

@@ -121,7 +121,12 @@ fn Watcher.read_exports(edit self) -> Bool {
 
     stat = project.stat_export(folder, name)
     is_due = has_settled(folder, name, @tracker.writes.by_name[name], began)
-    export: Export = if is_due { project.read_export(folder, name) } else { :unfinished }
+    export: Export = if is_due {
+      project.read_export(folder, name, @tracker.last_scan(name))
+    } else {
+      :unfinished
+    }
+
     if is_due { read_count += 1 }
     sightings.push(Sighting { id, name, reading: Reading { stat, export } })
   }
@@ -155,7 +160,15 @@ fn Watcher.record(self, finished: Finished) {
 
   for snapshot in finished.snapshots { kept.keep_texts(snapshot) }
   history = if may_copy_another_bundle(finished) { :doubted(:maybe_copy) } else { finished.history }
-  _ = kept.add(finished.scan.digest, Origin { history, names: finished.write.names })
+  var made = Origin { history, names: finished.write.names }
+  if finished.scan.extends is some(earlier) {
+    made = match kept.origin(earlier) {
+      :found(beginning) => beginning.extended(history)
+      :absent | :damaged => Origin { ..made, history: :doubted(:unwatched) }
+    }
+  }
+
+  _ = kept.add(finished.scan.digest, made)
 }
 
 fn may_copy_another_bundle(finished: Finished) -> Bool {

@@ -158,3 +158,12 @@ test "a second watcher refuses, and the first stops if its records go" with scen
     expect watcher.wait_for_exit(2s) == 2
   })
 }
+
+test "adding to an old export doesn't freshen it" with scenarios {
+  with_watcher(watcher => {
+    save("master.txt", longer)
+    export("small.pdf", "small 1, and a note")
+    export("large.pdf", "large 1, and a note")
+    expect shown(watcher) == only_large("uncertain", "{sleeve_changed} during the export")
+  })
+}
