@@ -15,6 +15,9 @@ import ./writes { Instant, Start, Write, Writes }
 // A program may close a file and go on with it, so it's read only after this long with no event.
 pub const settling_time = 300ms
 
+// The coarsest disks keep a file's time only this closely.
+const file_time_precision = 2s
+
 // What a file in exports/ was found to hold. `stat` is from just before it was read.
 pub data Reading { stat: io.Stat?, export: Export }
 
@@ -38,10 +41,11 @@ pub type Tracker {
   timeline: Timeline = Timeline.new(),
   sources_need_reading: Bool = true,
   last_source_event: Int = 0,
+  previous_batch: Moment,
   sources_quiet_since: MonotonicTime = MonotonicTime.distant_past(),
 }
 
-pub fn Tracker.new() -> Tracker { Tracker {} }
+pub fn Tracker.new(now: Moment) -> Tracker { Tracker { previous_batch: now } }
 
 fn source_at(path: Str) -> Source? {
   if path == project.master_name {
@@ -60,11 +64,11 @@ fn Tracker.next_instant(edit self, time: MonotonicTime) -> Instant {
 
   // An export that begins in the middle of a save may have read half a master.
   start: Start = if @timeline.is_saving() { :doubted(:unread_save) } else { :at(@timeline.era) }
-  Instant { number: @event_count, time, era: @timeline.era, start }
+  Instant { number: @event_count, time, not_before: @previous_batch, era: @timeline.era, start }
 }
 
 // Takes a batch of events, in the order in which they happened.
-pub fn Tracker.note(edit self, changes: [Change], time: MonotonicTime) {
+pub fn Tracker.note(edit self, changes: [Change], time: MonotonicTime, by_calendar: Moment) {
   // The new name of each export that was renamed to another.
   var moved_to = Map<Int, Text>(), renames = Set<Int>()
   for change in changes {
@@ -91,6 +95,8 @@ pub fn Tracker.note(edit self, changes: [Change], time: MonotonicTime) {
       }
     }
   }
+
+  @previous_batch = by_calendar
 }
 
 fn Tracker.note_source(edit self, source: Source, change: Change, now: Instant) {
@@ -186,7 +192,7 @@ pub fn Tracker.accept_exports(edit self, as_of: Int, sightings: [Sighting]) -> L
       @writes.finish(name)
       @shelf[name] = reading
       if reading.export is :whole(scan) and scan.size > 0 {
-        finished.push(@finish(name, scan, write))
+        finished.push(@finish(name, scan, write, reading.stat))
       }
     }
   }
@@ -194,11 +200,14 @@ pub fn Tracker.accept_exports(edit self, as_of: Int, sightings: [Sighting]) -> L
   finished
 }
 
-fn Tracker.finish(self, name: Str, scan: Scan, write: Write) -> Finished {
+fn Tracker.finish(self, name: Str, scan: Scan, write: Write, stat: io.Stat?) -> Finished {
+  // `cp -p`, and a move from another disk, write an old file and then give it its old time.
+  is_backdated =
+    stat is some(found) and write.not_before - found.modified.moment() > file_time_precision
   var snapshots = List<Frozen<Snapshot>>()
   history: History = match write.start {
     :doubted(doubt) => :doubted(doubt)
-    :at(_) if write.stage != :written => :doubted(:unwatched)
+    :at(_) if write.stage != :written or is_backdated => :doubted(:unwatched)
     :at(first) => if @timeline.span(first, write.last_era) is some(span) {
       snapshots = span
       :seen(Seen { began: span[0].version, during: span[1..].map(later => later.version) })

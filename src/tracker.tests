@@ -4,7 +4,7 @@ import unix { ChangeKind }
 const time = MonotonicTime.distant_past()
 
 fn Tracker.hear(edit self, path: Str, kinds: [ChangeKind]) {
-  @note(kinds.map(kind => Change { id: 0, kind, name: path.bytes }), time)
+  @note(kinds.map(kind => Change { id: 0, kind, name: path.bytes }), time, Moment.epoch())
 }
 
 fn Tracker.write(edit self, path: Str) { @hear(path, [:written, :closed_after_write]) }
@@ -19,7 +19,7 @@ fn Tracker.save(edit self, master: Str) {
 }
 
 fn started() -> Tracker {
-  var tracker = Tracker.new()
+  var tracker = Tracker.new(Moment.epoch())
   tracker.read_master("one")
   tracker
 }
@@ -107,6 +107,7 @@ test "a rename is followed inside exports/, and not from outside" {
       Change { id: 0, kind: :moved_here, move_id: 7, name: "exports/a".bytes },
     ],
     time,
+    Moment.epoch(),
   )
   expect tracker.settle() == [if from == "part" { "a: unwatched" } else { "a: one" }]
 }
@@ -123,4 +124,11 @@ test "lost events cast doubt on every write" {
   tracker.note_gap(["b"], time)
   tracker.read_master("one")
   expect tracker.settle() == ["a: unwatched", "b: unwatched"]
+}
+
+test "a file that's dated before its write began came from elsewhere" {
+  var tracker = started()
+  tracker.note([], time, Moment.epoch() + 3s)
+  tracker.write("exports/a")
+  expect tracker.settle() == ["a: unwatched"]
 }

@@ -28,7 +28,7 @@ const files_per_round = 50
 type Watcher {
   top: Path,
   events: Events,
-  tracker: Tracker = Tracker.new(),
+  tracker: Tracker,
   past: Archive,
   time_zone: Zone,
   news_since: MonotonicTime? = none,  // when the printed checklist may have gone out of date
@@ -50,7 +50,14 @@ pub fn run(top: Path) {
   }
 
   // The watch begins before the listing, so that no file can arrive unseen between the two.
-  var watcher = Watcher { top, events: Events.start(top), past: Archive.new(kept), time_zone }
+  var watcher = Watcher {
+    top,
+    tracker: Tracker.new(Clock.now()),
+    events: Events.start(top),
+    past: Archive.new(kept),
+    time_zone,
+  }
+
   watcher.list_exports()
   loop { watcher.round() }
 }
@@ -72,7 +79,7 @@ fn Watcher.round(edit self) {
 }
 
 fn Watcher.note(edit self, changes: [Change]) {
-  @tracker.note(changes, Clock.monotonic())
+  @tracker.note(changes, Clock.monotonic(), Clock.now())
   if changes.any(change => events.is_news(change)) { @note_news() }
   if changes.any(change => change.kind is :events_lost) {
     Log.line("too much happened at once, so exports from the last moments are uncertain")

@@ -17,8 +17,9 @@ fn earlier(a: Start, b: Start) -> Start {
   }
 }
 
-// When an event came. `number` counts the events.
-pub data Instant { number: Int, time: MonotonicTime, era: Int, start: Start }
+// When an event came. `number` counts the events, and `not_before` is the earliest that it could
+// have happened, by the calendar.
+pub data Instant { number: Int, time: MonotonicTime, not_before: Moment, era: Int, start: Start }
 
 pub type Stage =
   | touched  // It was renamed, opened or given other metadata, so its bytes are likely the same.
@@ -29,6 +30,7 @@ pub data Write {
   id: Int,  // the number of its first event
   stage: Stage,
   start: Start,
+  not_before: Moment,
   last_era: Int,
   names: List<Text>,
   // The names of earlier writes that were gone before they were read. This may have their bytes.
@@ -43,6 +45,7 @@ fn Write.new(name: Str, stage: Stage, start: Start, now: Instant) -> Write {
     id: now.number,
     stage,
     start,
+    not_before: now.not_before,
     last_era: now.era,
     names: [copy name],
     is_closed: true,

@@ -2,7 +2,14 @@
 fn play(events: Str) -> Writes {
   var writes = Writes.new(), era = 0
   for number, event in events.split(',').list() {
-    now = Instant { number, time: MonotonicTime.distant_past(), era, start: :at(era) }
+    now = Instant {
+      number,
+      time: MonotonicTime.distant_past(),
+      not_before: Moment.epoch(),
+      era,
+      start: :at(era),
+    }
+
     match event.words().list() {
       ["save"] => era += 1
       ["create", name] => writes.created(name, now)

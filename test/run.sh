@@ -73,6 +73,12 @@ large_is_unwatched
 "$PROGRAM" confirm shirt a4/large.pdf
 all_current
 
+echo "== An old export that the watcher has never seen is copied in with its date"
+echo 'large from last year' > elsewhere.pdf
+touch -d '1 year ago' elsewhere.pdf
+cp -p elsewhere.pdf $large
+large_is_unwatched
+
 echo "== While the watcher is held up: an export, a save, and a copy of that export"
 kill -STOP $watcher
 echo 'large 4' > shirt/exports/draft.pdf
