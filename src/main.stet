@@ -16,13 +16,19 @@ import ./watcher
 data Printouts { command: Command }
 
 type Command =
-  | watch(folder: cli.File)  // follow saves and exports, and keep printing the checklist
+  | watch(folder: cli.File, Watching)  // follow saves and exports, and keep printing the checklist
   | list(folder: cli.File)  // print the checklist once
   | confirm(folder: cli.File, bundles: Bundles)  // vouch that these exports match today's master
 
+data Watching {
+  lead: Lead = 0s,  // how long your exporter may work before its file appears
+}
+
+type Lead = Duration where it >= 0s
 type Bundles = List<Text> where it.size > 0
 
 Printouts is cli.Cli { command as "COMMAND" }
+Watching is cli.Cli { lead as "--lead DURATION" }
 
 // Returns 1 if any bundle needs attention.
 fn list(top: Path) -> u8 {
@@ -36,7 +42,7 @@ fn list(top: Path) -> u8 {
 
 fn run(command: Command) -> u8 {
   match command {
-    :watch(folder) => watcher.run(folder.path())
+    :watch(folder, options) => watcher.run(folder.path(), options.lead)
     :list(folder) => return list(folder.path())
     :confirm(folder, bundles) => confirm.run(folder.path(), bundles)
   }

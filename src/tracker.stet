@@ -33,6 +33,8 @@ pub data Finished {
   snapshots: List<Frozen<Snapshot>>,
 }
 
+data RecentSave { replaced_era: Int, time: MonotonicTime }
+
 pub type Tracker {
   pub readonly event_count: Int = 0,
   pub readonly writes: Writes = Writes.new(),
@@ -42,10 +44,14 @@ pub type Tracker {
   sources_need_reading: Bool = true,
   last_source_event: Int = 0,
   previous_batch: Moment,
+  lead: Duration,  // how long before its file appears an export may have read the master
+  recent_saves: Deque<RecentSave> = Deque(),  // those within `lead`, the oldest first
   sources_quiet_since: MonotonicTime = MonotonicTime.distant_past(),
 }
 
-pub fn Tracker.new(now: Moment) -> Tracker { Tracker { previous_batch: now } }
+pub fn Tracker.new(now: Moment, lead: Duration = 0s) -> Tracker {
+  Tracker { previous_batch: now, lead }
+}
 
 fn source_at(path: Str) -> Source? {
   if path == project.master_name {
@@ -59,11 +65,29 @@ fn source_at(path: Str) -> Source? {
 
 fn export_at(path: Str) -> Str? { path.strip_prefix("{project.exports_name}/") }
 
+// Returns the oldest era that an export could be made from, if its file appeared now.
+fn Tracker.oldest_era_in_reach(self) -> Int {
+  @recent_saves.first()?.replaced_era else @timeline.era
+}
+
+// Call this when the timeline has begun a new era.
+fn Tracker.note_recent_save(edit self, time: MonotonicTime) {
+  @recent_saves.push_back(RecentSave { replaced_era: @timeline.era - 1, time })
+}
+
 fn Tracker.next_instant(edit self, time: MonotonicTime) -> Instant {
   @event_count += 1
+  while @recent_saves.first() is some(save) and time - save.time >= @lead {
+    _ = @recent_saves.pop_front()
+  }
 
   // An export that begins in the middle of a save may have read half a master.
-  start: Start = if @timeline.is_saving() { :doubted(:unread_save) } else { :at(@timeline.era) }
+  start: Start = if @timeline.is_saving() {
+    :doubted(:unread_save)
+  } else {
+    :at(@oldest_era_in_reach())
+  }
+
   Instant { number: @event_count, time, not_before: @previous_batch, era: @timeline.era, start }
 }
 
@@ -102,6 +126,7 @@ pub fn Tracker.note(edit self, changes: [Change], time: MonotonicTime, by_calend
 fn Tracker.note_source(edit self, source: Source, change: Change, now: Instant) {
   if change.kind is :created | :written | :removed | :moved_away | :moved_here {
     @timeline.note_change(source)
+    @note_recent_save(now.time)
     @sources = :being_saved
   }
 
@@ -139,6 +164,7 @@ fn Tracker.forget_below(edit self, folder: Str) {
 // Starts again from a listing of exports/, at the start or after events were lost.
 pub fn Tracker.note_gap(edit self, names: [Text], time: MonotonicTime) {
   @timeline.note_gap()
+  @note_recent_save(time)
   @writes.doubt_all()
   for name in @writes.by_name.keys() + names { @writes.found(name, @next_instant(time)) }
   now = @next_instant(time)
@@ -159,14 +185,18 @@ pub fn Tracker.are_sources_due(self, now: MonotonicTime) -> Bool {
   @sources_need_reading and (not @is_saving() or now - @sources_quiet_since >= settling_time)
 }
 
-pub fn Tracker.accept_sources(edit self, as_of: Int, take reading: Sources) {
+pub fn Tracker.accept_sources(edit self, as_of: Int, take reading: Sources, time: MonotonicTime) {
   if @last_source_event > as_of { return }
   era = @timeline.era
   @timeline.note_reading(if reading is :found(snapshot) { copy snapshot } else { none })
-  if @timeline.era != era { @writes.extend_all_to(@timeline.era) }
+  if @timeline.era != era {
+    @writes.extend_all_to(@timeline.era)
+    @note_recent_save(time)
+  }
+
   (@sources, @sources_need_reading) = (reading, false)
 
-  var oldest_needed = @timeline.era
+  var oldest_needed = @oldest_era_in_reach()
   for _, write in @writes.by_name {
     if write.start is :at(first) { oldest_needed = min(oldest_needed, first) }
   }

@@ -10,7 +10,7 @@ fn Tracker.hear(edit self, path: Str, kinds: [ChangeKind]) {
 fn Tracker.write(edit self, path: Str) { @hear(path, [:written, :closed_after_write]) }
 
 fn Tracker.read_master(edit self, master: Str) {
-  @accept_sources(@event_count, :found(Snapshot.new(master, "")))
+  @accept_sources(@event_count, :found(Snapshot.new(master, "")), time)
 }
 
 fn Tracker.save(edit self, master: Str) {
@@ -66,7 +66,7 @@ test "a reading of the master is dropped if another save came first" {
   tracker.write("exports/a")
   as_of = tracker.event_count
   tracker.write("master.txt")
-  tracker.accept_sources(as_of, :found(Snapshot.new("three", "")))
+  tracker.accept_sources(as_of, :found(Snapshot.new("three", "")), time)
   expect tracker.sources == :being_saved
   tracker.read_master("three")
   expect tracker.settle() == ["a: unread_save"]

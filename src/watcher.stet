@@ -36,7 +36,7 @@ type Watcher {
 }
 
 // Runs until it fails or the process is stopped, which is safe at any moment.
-pub fn run(top: Path) {
+pub fn run(top: Path, lead: Duration) {
   _ = io.Folder.open_to_read(top)  // A mistyped folder mustn't be created.
   kept = Records.of(top)
   kept.create()
@@ -52,7 +52,7 @@ pub fn run(top: Path) {
   // The watch begins before the listing, so that no file can arrive unseen between the two.
   var watcher = Watcher {
     top,
-    tracker: Tracker.new(Clock.now()),
+    tracker: Tracker.new(Clock.now(), lead),
     events: Events.start(top),
     past: Archive.new(kept),
     time_zone,
@@ -113,7 +113,7 @@ fn Watcher.read_sources(edit self) {
 
   if reading is :being_saved { return }
   @catch_up()
-  @tracker.accept_sources(as_of, reading)
+  @tracker.accept_sources(as_of, reading, Clock.monotonic())
 }
 
 // Reads and records the files that have settled. Returns true if it left some for the next round.
@@ -143,7 +143,7 @@ fn Watcher.read_exports(edit self) -> Bool {
   // The sources are read again, in case they were saved in a way that makes no event.
   sources = project.read_sources(folder)
   @catch_up()
-  @tracker.accept_sources(as_of, sources)
+  @tracker.accept_sources(as_of, sources, Clock.monotonic())
   finished = @tracker.accept_exports(as_of, sightings)
   for one in finished { @record(one) }
   has_backlog and not finished.is_empty()

@@ -167,3 +167,20 @@ test "adding to an old export doesn't freshen it" with scenarios {
     expect shown(watcher) == only_large("uncertain", "{sleeve_changed} during the export")
   })
 }
+
+test "with --lead, a save shortly before a file appears counts as an overlap" with scenarios {
+  with_watcher(first => {
+    first.signal(:kill)
+    wait(1s)
+    watcher = start_command("watch shirt --lead 30s")
+    wait(1m)
+    save("master.txt", longer)
+    wait(20s)
+    export("small.pdf", "small 2")
+    export("large.pdf", "large 2")
+    expect shown(watcher) == only_large("uncertain", "{sleeve_changed} during the export")
+    wait(10s)
+    export("large.pdf", "large 3")
+    expect shown(watcher) == all_current
+  })
+}
