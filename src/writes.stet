@@ -76,6 +76,10 @@ pub fn Writes.written(edit self, name: Str, now: Instant) {
   } else if @by_name[name].is_closed {
     // It may be starting over, so the bytes that it had may be gone.
     @pass_on(@by_name[name])
+
+    // For the same reason, it may no longer be the bundle that its earlier names stood for.
+    edit write = @by_name[name]
+    write.may_copy.extend(replace(edit write.names, [copy name]))
   }
 
   edit write = @by_name[name]

@@ -67,3 +67,8 @@ test "other writes are independent" {
   expect eras_of_b("write a, close a, remove a, save, write b") == (:at(1), 1)
   expect eras_of_b("create lock, close lock, save, write b, remove lock") == (:at(1), 1)
 }
+
+test "a file that's renamed and then written again isn't known by its old name" {
+  write = play("write a, close a, rename a b, write b").by_name["b"]
+  expect write.names == ["b"] and write.may_copy.has("a")
+}
