@@ -204,7 +204,7 @@ pub fn Tracker.accept_sources(edit self, as_of: Int, take reading: Sources, time
   @timeline.forget_before(oldest_needed)
 }
 
-// Takes sightings of the oldest writes, in the order of their ids, and returns those that ended.
+// Takes sightings of the first writes that `Writes.in_order` gave, and returns those that ended.
 pub fn Tracker.accept_exports(edit self, as_of: Int, sightings: [Sighting]) -> List<Finished> {
   // An original has to be recorded before its copy, so a write waits for older ones of its size.
   var finished = List<Finished>(), waiting_sizes = Set<Int>()

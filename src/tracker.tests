@@ -27,17 +27,15 @@ fn started() -> Tracker {
 // Sights every write, and finds that the files named in `open` are unfinished.
 fn Tracker.sight(self, open: [Str] = []) -> List<Sighting> {
   stat = io.Stat { kind: :file, size: 5, modified: FileTime.from_seconds(0), device: 0, inode: 0 }
-  @writes.by_name
-    .map((name, write) => {
-      export: Export = if open.has(name) {
-        :unfinished
-      } else {
-        :whole(Scan { digest: "1f", size: 5 })
-      }
+  @writes.in_order().map(name => {
+    export: Export = if open.has(name) {
+      :unfinished
+    } else {
+      :whole(Scan { digest: "1f", size: 5 })
+    }
 
-      Sighting { id: write.id, name, reading: Reading { stat, export } }
-    })
-    .sorted_by(sighting => sighting.id)
+    Sighting { id: @writes.by_name[name].id, name, reading: Reading { stat, export } }
+  })
 }
 
 fn summary(all: [Finished]) -> List<Text> {

@@ -121,13 +121,14 @@ fn Watcher.read_exports(edit self) -> Bool {
   if @tracker.writes.by_name.is_empty() { return false }
   (folder, as_of, began) = (@folder(), @tracker.event_count, Clock.monotonic())
   var sightings = List<Sighting>(), read_count = 0, has_backlog = false
-  for (id, name) in @tracker.writes.by_name.map((name, write) => (write.id, copy name)).sorted() {
+  for name in @tracker.writes.in_order() {
     has_backlog = read_count >= files_per_round
       or (read_count > 0 and Clock.monotonic() - began >= reading_time_per_round)
     if has_backlog { break }
 
+    write = @tracker.writes.by_name[name]
     stat = project.stat_export(folder, name)
-    is_due = has_settled(folder, name, @tracker.writes.by_name[name], began)
+    is_due = has_settled(folder, name, write, began)
     export: Export = if is_due {
       project.read_export(folder, name, @tracker.last_scan(name))
     } else {
@@ -135,7 +136,7 @@ fn Watcher.read_exports(edit self) -> Bool {
     }
 
     if is_due { read_count += 1 }
-    sightings.push(Sighting { id, name, reading: Reading { stat, export } })
+    sightings.push(Sighting { id: write.id, name, reading: Reading { stat, export } })
   }
 
   if read_count == 0 { return false }

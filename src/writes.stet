@@ -36,6 +36,7 @@ pub data Write {
   // The names of earlier writes that were gone before they were read. This may have their bytes.
   may_copy: Set<Text> = Set(),
   is_closed: Bool,
+  last_written: Int,  // the number of the last event that gave it bytes
   last_event: Int,
   quiet_since: MonotonicTime,
 }
@@ -49,6 +50,7 @@ fn Write.new(name: Str, stage: Stage, start: Start, now: Instant) -> Write {
     last_era: now.era,
     names: [copy name],
     is_closed: true,
+    last_written: now.number,
     last_event: now.number,
     quiet_since: now.time,
   }
@@ -62,6 +64,12 @@ pub fn Writes.new() -> Writes { Writes {} }
 
 pub fn Writes.is_exporting(self, name: Str) -> Bool {
   @by_name.get(name) is some(write) and write.stage != :touched
+}
+
+// Returns the names in an order that puts an original before its copy, which is finished later even
+// if it was opened first.
+pub fn Writes.in_order(self) -> List<Text> {
+  @by_name.keys().sorted_by(name => @by_name[name].last_written)
 }
 
 pub fn Writes.created(edit self, name: Str, now: Instant) {
@@ -84,6 +92,7 @@ pub fn Writes.written(edit self, name: Str, now: Instant) {
 
   edit write = @by_name[name]
   (write.stage, write.last_era, write.is_closed) = (:written, now.era, false)
+  write.last_written = now.number
   write.stir(now)
 }
 
@@ -118,12 +127,12 @@ pub fn Writes.removed(edit self, name: Str) {
   if @by_name.swap_remove(name) is some(write) { @pass_on(write) }
 }
 
-// A write's bytes are gone unread, so a copy of them couldn't be recognized. Every write that began
-// while they were there is taken to have begun with them.
+// A write's bytes are gone unread, so a copy of them couldn't be recognized. Every file that was
+// written while they were there is taken to have begun no later than they did.
 fn Writes.pass_on(edit self, take lost: Write) {
   if lost.stage != :written { return }
   for _, edit write in @by_name {
-    if write.id > lost.id {
+    if write.last_written > lost.id {
       write.start = earlier(write.start, lost.start)
       write.may_copy.extend(lost.names)
       write.may_copy.add_all(lost.may_copy)

@@ -72,3 +72,8 @@ test "a file that's renamed and then written again isn't known by its old name" 
   write = play("write a, close a, rename a b, write b").by_name["b"]
   expect write.names == ["b"] and write.may_copy.has("a")
 }
+
+test "an original comes before a copy that was opened first" {
+  expect play("create b, write a, close a, write b, touch a").in_order() == ["a", "b"]
+  expect play("create b, write a, close a, write b, remove a").by_name["b"].may_copy.has("a")
+}
