@@ -1,6 +1,9 @@
 // These tests run the real commands on a simulated machine.
+import file_details
+import system { FileTime }
 import server/scenarios {
-  CommandResult, check_all_or_nothing, check_concurrent, run_command, write_file,
+  HostProcess, main_host, start_command, wait, CommandResult, check_all_or_nothing,
+  check_concurrent, run_command, write_file,
 }
 
 const shirt = "sizes: S M L\npiece: front\nwidth 40\npiece: sleeve\n[S] length 58\n[M L] length 61"
@@ -71,4 +74,166 @@ test "two confirmations at once are both kept" with scenarios {
   with_shirt(() => {
     check_concurrent("confirm shirt small.pdf", "confirm shirt large.pdf", reads: ["list shirt"])
   })
+}
+
+// The rest plays a designer's day against the real watcher, and against a model that knows what
+// went into each file. The master has three parts that vary, each between two shapes.
+table Slot | name: Str    | parts: Int {
+  first    | "first.pdf"  | 0b011
+  second   | "second.pdf" | 0b110
+  spare    | "spare.pdf"  | 0
+}
+
+table Bundle | slot: Slot {
+  first      | :first
+  second     | :second
+}
+
+table Edit     | part: Int {
+  front_small  | 0b001
+  front_large  | 0b010
+  sleeve_large | 0b100
+}
+
+table Pause | time: Duration {
+  instant   | 0s
+  brief     | 200ms
+  long      | 2s
+}
+
+type Act =
+  | save(Edit, in_place: Bool)
+  | export(Bundle)
+  | begin_or_finish(Bundle)  // a slow export, by way of a temporary file
+  | duplicate(from: Slot, to: Slot)
+  | rename(from: Slot, to: Slot)
+  | touch(Slot)
+  | remove(Slot)
+  | kill_or_start
+
+const day_bundles = "first.pdf | front | *\nsecond.pdf | * | L"
+
+fn master_with(shapes: Int) -> Text {
+  "sizes: S L\npiece: front\n[S] {shapes & 1}\n[L] {shapes & 2}\npiece: sleeve\n[L] {shapes & 4}"
+}
+
+// `shapes` has the master as it was at each time during the export.
+data Printout { made_for: Slot, shapes: List<Int> }
+
+type Day {
+  shapes: Int = 0,
+  files: Map<Slot, Printout> = Map(),
+  slow: (io.File, Printout)? = none,
+  exports: Int = 0,
+  watcher: HostProcess?,
+}
+
+fn path_of(slot: Slot) -> Path { "day/exports/{slot.name}" }
+
+fn write_in_place(path: Path, bytes: [u8]) {
+  file = io.open_to_write(path, durable: false)
+  file.resize(0)
+  file.add(bytes)
+}
+
+fn Day.new_pages(edit self) -> Text {
+  @exports += 1
+  "export {@exports}."
+}
+
+fn Day.act(edit self, act: Act) {
+  match act {
+    :save(change, in_place) => {
+      @shapes ^= change.part
+      if edit @slow is some((_, printout)) { printout.shapes.push(@shapes) }
+      text = master_with(@shapes)
+      if in_place {
+        write_in_place("day/master.txt", text)
+      } else {
+        io.save("day/master.txt", text)
+      }
+    }
+    :export(bundle) => {
+      write_in_place(path_of(bundle.slot), @new_pages())
+      @files[bundle.slot] = Printout { made_for: bundle.slot, shapes: [@shapes] }
+    }
+    :begin_or_finish(bundle) => if @slow.take() is some((file, printout)) {
+      file.add(@new_pages())
+      io.rename("day/exports/slow.part", path_of(printout.made_for))
+      @files[printout.made_for] = printout
+    } else {
+      @slow = (
+        io.create_new("day/exports/slow.part", none),
+        Printout { made_for: bundle.slot, shapes: [@shapes] },
+      )
+    }
+    :duplicate(from, to) => if from != to and @files.has(from) {
+      write_in_place(path_of(to), io.read(path_of(from)))
+      @files[to] = @files[from]
+    }
+    :rename(from, to) => if from != to and @files.swap_remove(from) is some(printout) {
+      io.rename(path_of(from), path_of(to))
+      @files[to] = printout
+    }
+    :touch(slot) => if @files.has(slot) {
+      file_details.set_times(path_of(slot), FileTime.of(Clock.now()), FileTime.of(Clock.now()))
+    }
+    :remove(slot) => if @files.swap_remove(slot) is not none { io.remove(path_of(slot)) }
+    :kill_or_start => if @watcher.take() is some(running) {
+      running.signal(:kill)
+    } else {
+      @watcher = start_command("watch day")
+    }
+  }
+}
+
+fn Day.truth(self, slot: Slot) -> Str {
+  printout = @files.get(slot) else return "missing"
+  held = printout.shapes.map(shapes => shapes & printout.made_for.parts)
+  if held.any(shapes => shapes != held[0]) { return "uncertain" }
+  if printout.made_for == slot and held[0] == (@shapes & slot.parts) { "current" } else { "stale" }
+}
+
+fn status_in(checklist: Str, slot: Slot) -> Text {
+  (_, some(rest)) = checklist.cut_text("[ ] {slot.name} is ") else return "current"
+  copy rest.cut('\n').0
+}
+
+// Plays the acts, and passes `check` each bundle's true status and the one that's printed.
+fn play(acts: [(Act, Pause)], check: fn(Str, Str)) {
+  files: List<(Str, [u8])> = [("day/contents.txt", day_bundles.bytes), ("day/exports/notes", [])]
+  scenarios.run(main, autostart: false, files: files, () => {
+    write_file("day/master.txt", master_with(0))
+    var day = Day { watcher: start_command("watch day") }
+    wait(2s)
+    opening: List<(Act, Pause)> = [(:export(:first), :instant), (:export(:second), :long)]
+    for (act, pause) in opening + acts {
+      main_host().run_function(() => day.act(act) catch e { panic("{e}") })
+      if pause != :instant { wait(pause.time) }
+      if pause != :long { continue }
+
+      listed = run_command("list day").stdout
+      expect listed.contains("Current: ")
+      if day.watcher is some(running) { expect running.stdout().ends_with("==\n{listed}\n") }
+      for bundle in Bundle.all {
+        check(day.truth(bundle.slot), status_in(listed, bundle.slot))
+      }
+    }
+
+    wait(2s)
+    listed = run_command("list day").stdout
+    for bundle in Bundle.all {
+      check(day.truth(bundle.slot), status_in(listed, bundle.slot))
+    }
+  })
+}
+
+test "at a person's pace, every status is the model's" (acts: List<Act>) with scenarios {
+  unhurried = acts.filter(act => act is not :kill_or_start).map(act => (act, Pause.long))
+  play(unhurried, (truth, printed) => { expect printed == truth })
+}
+
+test "at any pace, and through crashes, nothing outdated is current" (acts: List<(Act, Pause)>)
+    with scenarios {
+  play(acts, (truth, printed) => { expect printed == truth or printed == "uncertain" })
 }
