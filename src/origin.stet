@@ -53,7 +53,8 @@ pub fn Origin.extended(self, addition: History) -> Origin {
   claim if result.history is :seen(whole) {
     @history is :seen(first)
       and whole.began == first.began
-      and every version in first.during { whole.during.has(version) }
+      and addition is :seen(more)
+      and every version in first.during + [more.began] + more.during { whole.during.has(version) }
   }
 
   history: History = match (@history, addition) {

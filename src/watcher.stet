@@ -37,6 +37,17 @@ type Watcher {
 
 // Runs until it fails or the process is stopped, which is safe at any moment.
 pub fn run(top: Path, lead: Duration) {
+  // The watcher adds origins and labels them, and has no other way to write one.
+  claim never uses files except [
+    files.read,
+    io.lock,
+    Events.catch_up,
+    Records.create,
+    Records.keep_texts,
+    Records.add,
+    Records.label,
+  ]
+
   _ = io.Folder.open_to_read(top)  // A mistyped folder mustn't be created.
   kept = Records.of(top)
   kept.create()

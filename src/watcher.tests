@@ -1,7 +1,9 @@
 // These tests run the real watcher on a simulated machine, and act as the designer's programs do.
 import file_details
 import system { FileTime }
-import server/scenarios { HostProcess, main_host, run_command, start_command, wait, write_file }
+import server/scenarios {
+  HostProcess, main_host, run_command, set_disk_fault, start_command, wait, write_file,
+}
 import ./main
 
 const shirt = "sizes: S M L\npiece: front\nwidth 40\npiece: sleeve\n[S] length 58\n[M L] length 61"
@@ -182,5 +184,27 @@ test "with --lead, a save shortly before a file appears counts as an overlap" wi
     wait(10s)
     export("large.pdf", "large 3")
     expect shown(watcher) == all_current
+  })
+}
+
+test "a disk that fails at any point stops the watcher, and freshens nothing" with scenarios {
+  with_watcher(watcher => {
+    write_file("shirt/exports/large.pdf", "large 2")
+    write_file("shirt/master.txt", longer)
+
+    // The origin and then its label are saved, each with a sync of the file and of its folder.
+    good_syncs = each(0..4)
+    set_disk_fault(:error_after(good_syncs))
+    expect watcher.wait_for_exit(1m) == 2
+    set_disk_fault(:ok)
+
+    again = start_command("watch shirt")
+    wait(2s)
+    expect shown(again)
+      == if good_syncs == 0 {
+        only_large("uncertain", "the watcher didn't see it being made")
+      } else {
+        only_large("stale", sleeve_changed)
+      }
   })
 }
