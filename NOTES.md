@@ -3,13 +3,17 @@
 ## Open questions about the spec
 - **When does an export begin?** The watcher can't see a program read the master. It takes an export
   to begin when its file, or the temporary file that's renamed to it, is first created or written.
+  `--lead` moves that earlier. It's 0 by default, since otherwise saving and then exporting at once
+  would be uncertain.
 - **What tells a copy from a new export?** Only the bytes. A new export that's identical to an old
-  one counts as a copy, since the other choice would let a copy freshen a file.
+  one counts as a copy, since the other choice would let a copy freshen a file. `confirm`, which
+  SPEC.md doesn't ask for, is the way out.
 - **What do the master and the contents list look like?** SPEC.md gives no format, so README.md
   defines one for each.
 
 ## Rules that must always hold
-1. A bundle is called current only if it was exported from the pieces and sizes as they are now.
+1. A bundle is called current only if it was exported from the pieces and sizes as they are now, or
+   I've confirmed it.
 2. A change makes only the bundles with that piece and size stale, and undoing it makes them current
    again.
 3. Renaming, copying or touching an old export never freshens it.
@@ -17,3 +21,23 @@
    watcher didn't see.
 5. Stopping the watcher, or a crash, never makes an outdated export look current.
 6. My master, my contents list and my exports are never changed.
+
+## Other rules
+- An uncertain export stays uncertain if the save is undone, since it may hold either version.
+- A save of the contents list counts like a save of the master, for the bundles that it changes.
+- An export holds what its bundle was listed with when it began. If it wasn't listed then, it holds
+  what the watcher first finds it listed with.
+- A file that's renamed or copied to another bundle's name is current there only if it has exactly
+  that bundle's pieces and sizes. Paper size and layout aren't known.
+- Bytes that are appended to an export are part of that export.
+- A new file is uncertain if it's moved or linked in from outside exports/, is copied in with an old
+  date, or is written in a new folder before that's watched.
+- An export is uncertain if it begins in the middle of a save, or if a version that it overlapped had
+  a mistake or was saved over before it could be read.
+- A file is read once it's closed and has been left alone for 0.3 s. If it's replaced or removed
+  before then, files that were written meanwhile may be copies of it, and can become uncertain.
+- While the master or the list is missing, mistaken or being saved, no bundle is called current. A
+  missing contents list is an empty one.
+- Symbolic links inside the project's folder aren't followed.
+- Only one watcher runs in a folder. It stops if it can't write its records, or if they're removed.
+- Records are never deleted, so that an export of any age is recognized if it comes back.
