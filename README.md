@@ -102,8 +102,8 @@ made from, and that appending to an export never drops any.
 **Checked by the compiler:** the watcher writes an export's record only by creating it or by naming
 its bundle. **Enforced as it runs:** the program can write nowhere but .printouts/.
 
-**Only tested:** reading the two text files, the wording, recognizing renames, copies and touches,
-finding which versions an export overlapped, and recovering from crashes and disk failures.
+**Only tested:** reading the two text files, the wording, recognizing renames, copies, touches and
+appends, finding which versions an export overlapped, and recovering from crashes and disk failures.
 src/main.tests plays generated days of work against a model, on a simulated machine. test/run.sh
 uses the real kernel, with a watcher that's held up, flooded and killed. test/large.sh has a master
 of 60,000 lines and 400 bundles, one of 256 MB, which `list` checks in under a second.
