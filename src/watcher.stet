@@ -51,7 +51,9 @@ pub fn run(top: Path, lead: Duration) {
   _ = io.Folder.open_to_read(top)  // A mistyped folder mustn't be created.
   kept = Records.of(top)
   kept.create()
-  _lock = io.lock("{kept.folder}/lock", 0s) catch io.Error { reason: :busy, .. } {
+
+  // A watcher that has just been stopped keeps its lock until the kernel has closed its watch.
+  _lock = io.lock("{kept.folder}/lock", 1s) catch io.Error { reason: :busy, .. } {
     fail Mistake { message: "another watcher is running in this folder" }
   }
 

@@ -125,7 +125,6 @@ echo "== A crash in the middle of an export"
 exec 3> $large
 large_is_open
 kill -KILL $watcher
-wait $watcher || true
 start_watcher 3>&-
 large_is_open
 echo 'large 8' >&3
