@@ -4,6 +4,8 @@ import system { FileTime }
 import server/scenarios {
   HostProcess, main_host, run_command, set_disk_fault, start_command, wait, write_file,
 }
+import unix { Watch }
+import ./batches { Batches }
 import ./main
 
 const shirt = "sizes: S M L\npiece: front\nwidth 40\npiece: sleeve\n[S] length 58\n[M L] length 61"
@@ -31,6 +33,11 @@ fn export(name: Str, pages: Str) {
   wait(2s)
 }
 
+fn rename(from: Str, to: Str) {
+  on_disk(() => io.Folder.open_to_edit("shirt/exports").rename(from, to))
+  wait(2s)
+}
+
 // Returns the watcher's latest checklist, which has to be what `list` prints.
 fn shown(watcher: HostProcess) -> Text {
   latest = watcher.stdout().split_text(" ==\n").last() else ""
@@ -39,20 +46,25 @@ fn shown(watcher: HostProcess) -> Text {
 }
 
 // Runs a scene in which the watcher has seen both bundles exported.
-fn with_watcher(scene: fn(HostProcess)) {
+fn with_watcher(batch_size: Int = 1000, scene: fn(HostProcess)) {
   files: List<(Str, [u8])> = [
     ("shirt/master.txt", shirt.bytes),
     ("shirt/contents.txt", bundles.bytes),
     ("shirt/exports/notes", []),
   ]
-  scenarios.run(main.main, autostart: false, files: files, () => {
-    watcher = start_command("watch shirt")
-    wait(2s)
-    export("small.pdf", "small 1")
-    export("large.pdf", "large 1")
-    expect shown(watcher) == all_current
-    scene(watcher)
-  })
+  scenarios.run(
+    () => with Watch = Batches.of(batch_size) { main.main() },
+    autostart: false,
+    files: files,
+    () => {
+      watcher = start_command("watch shirt")
+      wait(2s)
+      export("small.pdf", "small 1")
+      export("large.pdf", "large 1")
+      expect shown(watcher) == all_current
+      scene(watcher)
+    },
+  )
 }
 
 test "a change makes its bundle stale until it's undone or exported again" with scenarios {
@@ -206,5 +218,14 @@ test "a disk that fails at any point stops the watcher, and freshens nothing" wi
       } else {
         only_large("stale", sleeve_changed)
       }
+  })
+}
+
+test "an export is current though the halves of its rename are read apart" with scenarios {
+  with_watcher(batch_size: 1, watcher => {
+    write_file("shirt/exports/large.part", "large 2")
+    wait(50ms)
+    rename("large.part", "large.pdf")
+    expect shown(watcher) == all_current
   })
 }
