@@ -1,9 +1,16 @@
 // A real read of events can end after any of them. This makes the simulated ones do so too.
 import unix { Change, Watch }
 
-pub type Batches { size: Int, held: List<Change> = [] }
+pub table BatchSize | events: Int {
+  many              | 1000
+  one               | 1
+  two               | 2
+  three             | 3
+}
 
-pub fn Batches.of(size: Int) -> Batches { Batches { size } }
+pub type Batches { size: BatchSize, held: List<Change> = [] }
+
+pub fn Batches.of(size: BatchSize) -> Batches { Batches { size } }
 
 pub Batches is Watch {
   forward open, add, add_tree, remove, close
@@ -15,7 +22,7 @@ pub Batches is Watch {
       @held = changes
     }
 
-    rest = @held.split_off(min(@size, @held.size))
+    rest = @held.split_off(min(@size.events, @held.size))
     :ok(replace(edit @held, rest))
   }
 }

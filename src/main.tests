@@ -5,6 +5,8 @@ import server/scenarios {
   HostProcess, main_host, start_command, wait, CommandResult, check_all_or_nothing,
   check_concurrent, run_command, write_file,
 }
+import unix { Watch }
+import ./batches { Batches, BatchSize }
 
 const shirt = "sizes: S M L\npiece: front\nwidth 40\npiece: sleeve\n[S] length 58\n[M L] length 61"
 const bundles = "small.pdf | * | S\nlarge.pdf | * | M L"
@@ -200,40 +202,48 @@ fn status_in(checklist: Str, slot: Slot) -> Text {
 }
 
 // Plays the acts, and passes `check` each bundle's true status and the one that's printed.
-fn play(acts: [(Act, Pause)], check: fn(Str, Str)) {
+fn play(acts: [(Act, Pause)], batch_size: BatchSize, check: fn(Str, Str)) {
   files: List<(Str, [u8])> = [("day/contents.txt", day_bundles.bytes), ("day/exports/notes", [])]
-  scenarios.run(main, autostart: false, files: files, () => {
-    write_file("day/master.txt", master_with(0))
-    var day = Day { watcher: start_command("watch day") }
-    wait(2s)
-    opening: List<(Act, Pause)> = [(:export(:first), :instant), (:export(:second), :long)]
-    for (act, pause) in opening + acts {
-      main_host().run_function(() => day.act(act) catch e { panic("{e}") })
-      if pause != :instant { wait(pause.time) }
-      if pause != :long { continue }
+  scenarios.run(
+    () => with Watch = Batches.of(batch_size) { main() },
+    autostart: false,
+    files: files,
+    () => {
+      write_file("day/master.txt", master_with(0))
+      var day = Day { watcher: start_command("watch day") }
+      wait(2s)
+      opening: List<(Act, Pause)> = [(:export(:first), :instant), (:export(:second), :long)]
+      for (act, pause) in opening + acts {
+        main_host().run_function(() => day.act(act) catch e { panic("{e}") })
+        if pause != :instant { wait(pause.time) }
+        if pause != :long { continue }
 
+        listed = run_command("list day").stdout
+        expect listed.contains("Current: ")
+        if day.watcher is some(running) { expect running.stdout().ends_with("==\n{listed}\n") }
+        for bundle in Bundle.all {
+          check(day.truth(bundle.slot), status_in(listed, bundle.slot))
+        }
+      }
+
+      wait(2s)
       listed = run_command("list day").stdout
-      expect listed.contains("Current: ")
-      if day.watcher is some(running) { expect running.stdout().ends_with("==\n{listed}\n") }
       for bundle in Bundle.all {
         check(day.truth(bundle.slot), status_in(listed, bundle.slot))
       }
-    }
-
-    wait(2s)
-    listed = run_command("list day").stdout
-    for bundle in Bundle.all {
-      check(day.truth(bundle.slot), status_in(listed, bundle.slot))
-    }
-  })
+    },
+  )
 }
 
-test "at a person's pace, every status is the model's" (acts: List<Act>) with scenarios {
-  unhurried = acts.filter(act => act is not :kill_or_start).map(act => (act, Pause.long))
-  play(unhurried, (truth, printed) => { expect printed == truth })
-}
-
-test "at any pace, and through crashes, nothing outdated is current" (acts: List<(Act, Pause)>)
+test "at a person's pace, every status is the model's" (acts: List<Act>, batch_size: BatchSize)
     with scenarios {
-  play(acts, (truth, printed) => { expect printed == truth or printed == "uncertain" })
+  unhurried = acts.filter(act => act is not :kill_or_start).map(act => (act, Pause.long))
+  play(unhurried, batch_size, (truth, printed) => { expect printed == truth })
+}
+
+test "at any pace, and through crashes, nothing outdated is current" (
+  acts: List<(Act, Pause)>,
+  batch_size: BatchSize,
+) with scenarios {
+  play(acts, batch_size, (truth, printed) => { expect printed == truth or printed == "uncertain" })
 }

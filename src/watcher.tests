@@ -5,7 +5,7 @@ import server/scenarios {
   HostProcess, main_host, run_command, set_disk_fault, start_command, wait, write_file,
 }
 import unix { Watch }
-import ./batches { Batches }
+import ./batches { Batches, BatchSize }
 import ./main
 
 const shirt = "sizes: S M L\npiece: front\nwidth 40\npiece: sleeve\n[S] length 58\n[M L] length 61"
@@ -33,9 +33,9 @@ fn export(name: Str, pages: Str) {
   wait(2s)
 }
 
-fn rename(from: Str, to: Str) {
+fn rename(from: Str, to: Str, pause: Duration = 2s) {
   on_disk(() => io.Folder.open_to_edit("shirt/exports").rename(from, to))
-  wait(2s)
+  wait(pause)
 }
 
 // Returns the watcher's latest checklist, which has to be what `list` prints.
@@ -46,7 +46,7 @@ fn shown(watcher: HostProcess) -> Text {
 }
 
 // Runs a scene in which the watcher has seen both bundles exported.
-fn with_watcher(batch_size: Int = 1000, scene: fn(HostProcess)) {
+fn with_watcher(batch_size: BatchSize = :many, scene: fn(HostProcess)) {
   files: List<(Str, [u8])> = [
     ("shirt/master.txt", shirt.bytes),
     ("shirt/contents.txt", bundles.bytes),
@@ -222,10 +222,52 @@ test "a disk that fails at any point stops the watcher, and freshens nothing" wi
 }
 
 test "an export is current though the halves of its rename are read apart" with scenarios {
-  with_watcher(batch_size: 1, watcher => {
+  with_watcher(batch_size: :one, watcher => {
     write_file("shirt/exports/large.part", "large 2")
     wait(50ms)
     rename("large.part", "large.pdf")
     expect shown(watcher) == all_current
+  })
+}
+
+type Saved = before | during | after
+
+table Gap  | time: Duration {
+  instant  | 0s
+  moment   | 50ms
+  settling | 300ms
+  long     | 2s
+}
+
+test "an export's status doesn't depend on how it was renamed" (
+  batch_size: BatchSize,
+  saved: Saved,
+  gaps: List<Gap>,
+) with scenarios {
+  with_watcher(batch_size, watcher => {
+    if saved == :before { save("master.txt", longer) }
+    on_disk(() => {
+      file = io.create_new("shirt/exports/large.part", none)
+      if saved == :during { io.save("shirt/master.txt", longer) }
+      file.add("large 2")
+    })
+
+    if saved == :after { on_disk(() => io.save("shirt/master.txt", longer)) }
+
+    // The renames mustn't cast doubt on another export, either.
+    write_file("shirt/exports/small.pdf", "small 2")
+    var name = "large.part"
+    for at, gap in gaps {
+      wait(gap.time)
+      rename(name, "{at}.part", pause: 0s)
+      name = "{at}.part"
+    }
+
+    rename(name, "large.pdf")
+    expect shown(watcher) == match saved {
+      :before => all_current
+      :during => only_large("uncertain", "{sleeve_changed} during the export")
+      :after => only_large("stale", sleeve_changed)
+    }
   })
 }
