@@ -21,6 +21,7 @@
    watcher didn't see.
 5. Stopping the watcher, or a crash, never makes an outdated export look current.
 6. My master, my contents list and my exports are never changed.
+7. Renaming a file within exports/ never loses what the watcher saw of its making.
 
 ## Other rules
 - An uncertain export stays uncertain if the save is undone, since it may hold either version.

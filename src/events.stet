@@ -7,7 +7,7 @@ import unix { Change }
 import ./project
 import ./records { Records }
 
-pub type Events { watch: TreeWatch, kept: Records, markers: Int = 0 }
+pub type Events { top: Path, watch: TreeWatch, kept: Records, markers: Int = 0 }
 
 fn is_skipped(path: [u8], is_folder: Bool) -> Bool {
   (first, below) = path.cut('/')
@@ -18,11 +18,55 @@ fn is_skipped(path: [u8], is_folder: Bool) -> Bool {
 }
 
 pub fn Events.start(top: Path) -> Events {
-  Events { watch: file_watch.watch_tree_filtered(top, [], is_skipped), kept: Records.of(top) }
+  Events { top, watch: file_watch.watch_tree_filtered(top, [], is_skipped), kept: Records.of(top) }
 }
 
 // Returns the next batch, which is empty if none comes in time.
 pub fn Events.next(edit self, timeout: Duration) -> List<Change> {
+  changes = @read(timeout)
+  @with_whole_renames(changes)
+}
+
+// Returns the events of everything that has happened so far.
+pub fn Events.catch_up(edit self) -> List<Change> {
+  changes = @read_to_marker()
+  @with_whole_renames(changes)
+}
+
+// A rename is two events, and a read can end between them. This reads on until each export that has
+// left its name has either arrived under another, or really left.
+fn Events.with_whole_renames(edit self, take changes: List<Change>) -> List<Change> {
+  var checked = 0
+  loop {
+    folders = folders_with_half_renames(changes[checked..])
+    if folders.is_empty() { return changes }
+
+    // Linux keeps a folder locked until it has queued both events, so listing it waits for the
+    // second, however long the program that's renaming is held up. The folder may be gone by now.
+    top = io.Folder.open_to_read(@top)
+    for folder in folders {
+      _ = top.list_names(folder) catch _ { continue }
+    }
+
+    checked = changes.size
+    changes.extend(@read_to_marker())
+  }
+}
+
+fn folders_with_half_renames(changes: [Change]) -> Set<Text> {
+  arrived =
+    Set.of(changes.filter(change => change.kind is :moved_here).map(change => change.move_id))
+  var folders = Set<Text>()
+  for change in changes {
+    if change.kind is not :moved_away or arrived.has(change.move_id) { continue }
+    path = system.decode_file_name(change.name)
+    if project.export_at(path) is not none { folders.add(path.cut_last('/').0) }
+  }
+
+  folders
+}
+
+fn Events.read(edit self, timeout: Duration) -> List<Change> {
   changes = tasks.limit_waits(timeout, () => @watch.next_skipping(is_skipped)) else []
 
   // With its records gone, the watcher would take a copy of an old export for a new one.
@@ -34,18 +78,17 @@ pub fn Events.next(edit self, timeout: Duration) -> List<Change> {
   changes
 }
 
-// Returns the events of everything that has happened so far. It makes a file, and collects events
-// until that file's own comes, or until the system reports that some were lost.
-pub fn Events.catch_up(edit self) -> List<Change> {
+// Makes a file, and collects events until that file's own comes, or until the system reports that
+// some were lost.
+fn Events.read_to_marker(edit self) -> List<Change> {
   @markers += 1
   name = "marker-{@markers}"
-  io.save("{@kept.folder}/{name}", [], durable: false)
-  io.remove("{@kept.folder}/{name}", durable: false)
+  @kept.mark(name)
 
   marker = "{records.folder_name}/{name}"
   var changes = List<Change>()
   loop {
-    batch = @next(forever)
+    batch = @read(forever)
     if tasks.is_canceled() { fail io.error(@kept.folder, :canceled) }
     changes.extend(batch)
     if batch.any(change => change.kind is :events_lost or change.name == marker.bytes) {

@@ -48,6 +48,8 @@ pub type Export = absent | unfinished | unreadable(FsError) | whole(Scan)
 
 pub fn export_path(name: Str) -> Text { "{exports_name}/{name}" }
 
+pub fn export_at(path: Str) -> Str? { path.strip_prefix("{exports_name}/") }
+
 pub fn read_export(folder: io.Folder, name: Str, earlier: Scan? = none) -> Export {
   :whole(scan(folder.open(export_path(name)), earlier) catch e {
     return match e.reason {

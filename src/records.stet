@@ -31,6 +31,12 @@ pub fn Records.create(self) {
   io.make_folders("{@folder}/texts")
 }
 
+// Makes a file and removes it, just for the events.
+pub fn Records.mark(self, name: Str) {
+  io.save("{@folder}/{name}", [], durable: false)
+  io.remove("{@folder}/{name}", durable: false)
+}
+
 fn Records.origin_path(self, export: Str) -> Path { "{@folder}/origins/{export}" }
 
 pub type Lookup = found(Origin) | absent | damaged

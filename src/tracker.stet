@@ -63,8 +63,6 @@ fn source_at(path: Str) -> Source? {
   }
 }
 
-fn export_at(path: Str) -> Str? { path.strip_prefix("{project.exports_name}/") }
-
 // Returns the oldest era that an export could be made from, if its file appeared now.
 fn Tracker.oldest_era_in_reach(self) -> Int {
   @recent_saves.first()?.replaced_era else @timeline.era
@@ -91,13 +89,13 @@ fn Tracker.next_instant(edit self, time: MonotonicTime) -> Instant {
   Instant { number: @event_count, time, not_before: @previous_batch, era: @timeline.era, start }
 }
 
-// Takes a batch of events, in the order in which they happened.
+// Takes a batch of events, in the order in which they happened. It has both halves of each rename.
 pub fn Tracker.note(edit self, changes: [Change], time: MonotonicTime, by_calendar: Moment) {
   // The new name of each export that was renamed to another.
   var moved_to = Map<Int, Text>(), renames = Set<Int>()
   for change in changes {
     path = system.decode_file_name(change.name)
-    if change.kind is :moved_here and export_at(path) is some(name) {
+    if change.kind is :moved_here and project.export_at(path) is some(name) {
       moved_to[change.move_id] = name
     }
   }
@@ -109,7 +107,7 @@ pub fn Tracker.note(edit self, changes: [Change], time: MonotonicTime, by_calend
       @note_source(source, change, now)
     } else if change.is_folder {
       if change.kind is :removed | :moved_away | :unreadable { @forget_below(path) }
-    } else if export_at(path) is some(name) {
+    } else if project.export_at(path) is some(name) {
       if change.kind is :moved_away and moved_to.get(change.move_id) is some(to) {
         renames.add(change.move_id)
         if @shelf.swap_remove(name) is some(reading) { @shelf[to] = reading }

@@ -41,7 +41,7 @@ pub fn run(top: Path, lead: Duration) {
   claim never uses files except [
     files.read,
     io.lock,
-    Events.catch_up,
+    Records.mark,
     Records.create,
     Records.keep_texts,
     Records.add,
