@@ -230,6 +230,24 @@ test "an export is current though the halves of its rename are read apart" with 
   })
 }
 
+test "an export is followed into a new folder, and when its folder is renamed" with scenarios {
+  with_watcher(watcher => {
+    on_disk(() => io.make_folders("shirt/exports/work"))
+    save("contents.txt", bundles.replace("large", "a4/large"))
+    write_file("shirt/exports/work/large.pdf", "large 2")
+    wait(50ms)
+    on_disk(() => if each("file", "folder") == "folder" {
+      io.rename("shirt/exports/work", "shirt/exports/a4")
+    } else {
+      io.make_folders("shirt/exports/a4", durable: false)
+      io.rename("shirt/exports/work/large.pdf", "shirt/exports/a4/large.pdf", durable: false)
+    })
+
+    wait(2s)
+    expect shown(watcher) == all_current
+  })
+}
+
 type Saved = before | during | after
 
 table Gap  | time: Duration {

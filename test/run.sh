@@ -104,6 +104,31 @@ echo 'small 4' > $small
 kill -CONT $watcher
 large_is uncertain "      it may be a copy of another bundle, which was gone before it could be read"
 
+# Holds the watcher up after it has seen .part written, but before it has read it or watched a4/.
+hold_up_with_part() {
+  rm -r shirt/exports/a4
+  exec 3> shirt/exports/.part
+  echo "$1" > shirt/exports/.part
+  fence
+  kill -STOP $watcher
+  exec 3>&-
+  mkdir shirt/exports/a4
+}
+
+echo "== While it's held up: a finished export is renamed into a new folder"
+hold_up_with_part 'large for a new folder'
+mv shirt/exports/.part $large
+kill -CONT $watcher
+all_current
+
+echo "== The same, but it leaves exports/ and another file comes in"
+hold_up_with_part 'large from inside'
+echo 'large from beyond' > elsewhere.pdf
+mv shirt/exports/.part gone.pdf
+mv elsewhere.pdf $large
+kill -CONT $watcher
+large_is_unwatched
+
 echo "== The kernel's queue overflows"
 kill -STOP $watcher
 for _ in $(seq "$(cat /proc/sys/fs/inotify/max_queued_events)"); do : > shirt/exports/noise; done
