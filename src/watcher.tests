@@ -249,6 +249,7 @@ test "an export is followed into a new folder, and when its folder is renamed" w
 }
 
 type Saved = before | during | after
+type Route = beside | into_new_folder | with_its_folder
 
 table Gap  | time: Duration {
   instant  | 0s
@@ -257,15 +258,38 @@ table Gap  | time: Duration {
   long     | 2s
 }
 
+// Returns the file's new name. With no event to follow into a new folder, the watcher needs a
+// moment to look at the file on each side.
+fn rename_by(route: Route, name: Str, fresh: Str) -> Text {
+  (folder, some(file)) = name.cut('/') else panic("it's in a folder")
+  if route == :beside {
+    rename(name, "{folder}/{fresh}", pause: 0s)
+    return "{folder}/{fresh}"
+  }
+
+  wait(Gap.moment.time)
+  on_disk(() => if route == :with_its_folder {
+    io.rename("shirt/exports/{folder}", "shirt/exports/{fresh}")
+  } else {
+    io.make_folders("shirt/exports/{fresh}", durable: false)
+    io.rename("shirt/exports/{folder}/{file}", "shirt/exports/{fresh}/{file}")
+  })
+
+  wait(Gap.moment.time)
+  "{fresh}/{file}"
+}
+
 test "an export's status doesn't depend on how it was renamed" (
   batch_size: BatchSize,
   saved: Saved,
-  gaps: List<Gap>,
+  renames: List<(Gap, Route)>,
 ) with scenarios {
   with_watcher(batch_size, watcher => {
+    on_disk(() => io.make_folders("shirt/exports/work"))
+    wait(2s)
     if saved == :before { save("master.txt", longer) }
     on_disk(() => {
-      file = io.create_new("shirt/exports/large.part", none)
+      file = io.create_new("shirt/exports/work/large.part", none)
       if saved == :during { io.save("shirt/master.txt", longer) }
       file.add("large 2")
     })
@@ -274,11 +298,10 @@ test "an export's status doesn't depend on how it was renamed" (
 
     // The renames mustn't cast doubt on another export, either.
     write_file("shirt/exports/small.pdf", "small 2")
-    var name = "large.part"
-    for at, gap in gaps {
+    var name = "work/large.part"
+    for at, (gap, route) in renames {
       wait(gap.time)
-      rename(name, "{at}.part", pause: 0s)
-      name = "{at}.part"
+      name = rename_by(route, name, "{at}")
     }
 
     rename(name, "large.pdf")
