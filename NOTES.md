@@ -33,6 +33,8 @@
 - Bytes that are appended to an export are part of that export.
 - A new file is uncertain if it's moved or linked in from outside exports/, is copied in with an old
   date, or is written in a new folder before that's watched.
+- An unread file that's renamed into a new folder, or with its folder, is known there by its inode,
+  size and time.
 - An export is uncertain if it begins in the middle of a save, or if a version that it overlapped had
   a mistake or was saved over before it could be read.
 - A file is read once it's closed and has been left alone for 0.3 s. If it's replaced or removed

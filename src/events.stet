@@ -38,8 +38,10 @@ pub fn Events.catch_up(edit self) -> List<Change> {
 fn Events.with_whole_renames(edit self, take changes: List<Change>) -> List<Change> {
   var checked = 0
   loop {
+    // In a new folder, a file may be listed before the first half of its rename has been read.
+    has_listing = changes[checked..].any(change => change.was_listed)
     folders = folders_with_half_renames(changes[checked..])
-    if folders.is_empty() { return changes }
+    if folders.is_empty() and not has_listing { return changes }
 
     // Linux keeps a folder locked until it has queued both events, so listing it waits for the
     // second, however long the program that's renaming is held up. The folder may be gone by now.

@@ -90,7 +90,17 @@ fn Tracker.next_instant(edit self, time: MonotonicTime) -> Instant {
 }
 
 // Takes a batch of events, in the order in which they happened. It has both halves of each rename.
-pub fn Tracker.note(edit self, changes: [Change], time: MonotonicTime, by_calendar: Moment) {
+// `stats` has the exports that the events name, as they were just afterward.
+pub fn Tracker.note(
+  edit self,
+  changes: [Change],
+  time: MonotonicTime,
+  by_calendar: Moment,
+  stats: Map<Text, io.Stat> = Map(),
+) {
+  listed_as = @recognize_listed(changes, stats)
+  recognized = Set.of(listed_as.values())
+
   // The new name of each export that was renamed to another.
   var moved_to = Map<Int, Text>(), renames = Set<Int>()
   for change in changes {
@@ -106,19 +116,48 @@ pub fn Tracker.note(edit self, changes: [Change], time: MonotonicTime, by_calend
     if source_at(path) is some(source) {
       @note_source(source, change, now)
     } else if change.is_folder {
-      if change.kind is :removed | :moved_away | :unreadable { @forget_below(path) }
+      if change.kind is :removed | :moved_away | :unreadable { @leave_folder(path, listed_as, now) }
     } else if project.export_at(path) is some(name) {
       if change.kind is :moved_away and moved_to.get(change.move_id) is some(to) {
         renames.add(change.move_id)
-        if @shelf.swap_remove(name) is some(reading) { @shelf[to] = reading }
-        @writes.renamed(name, to, now)
+        @rename(name, to, now)
+      } else if change.kind is :moved_away {
+        @leave(name, listed_as, now)
+      } else if change.was_listed and recognized.has(name) {
+        @writes.touched(name, now)
       } else if not (change.kind is :moved_here and renames.has(change.move_id)) {
         @note_export(name, change, now)
       }
     }
   }
 
+  for name, stat in stats { @writes.note_stat(name, stat) }
   @previous_batch = by_calendar
+}
+
+// A folder that has just been made or renamed isn't watched, so its files are only found by a
+// listing. Returns the names of those that are known writes, unchanged, by the writes' ids.
+fn Tracker.recognize_listed(self, changes: [Change], stats: Map<Text, io.Stat>) -> Map<Int, Text> {
+  var by_inode = Map<Int, Text>(), listed_as = Map<Int, Text>()
+  for change in changes.filter(one => one.was_listed) {
+    path = system.decode_file_name(change.name)
+    if project.export_at(path) is some(name) and stats.get(name) is some(stat) {
+      by_inode[stat.inode] = name
+    }
+  }
+
+  for _, write in @writes.by_name {
+    if write.stat is some(stat) and by_inode.get(stat.inode) is some(name) and stats[name] == stat {
+      listed_as[write.id] = name
+    }
+  }
+
+  listed_as
+}
+
+fn Tracker.rename(edit self, from: Str, to: Str, now: Instant) {
+  if @shelf.swap_remove(from) is some(reading) { @shelf[to] = reading }
+  @writes.renamed(from, to, now)
 }
 
 fn Tracker.note_source(edit self, source: Source, change: Change, now: Instant) {
@@ -153,9 +192,18 @@ fn Tracker.forget(edit self, name: Str) {
   @shelf.swap_remove(name)
 }
 
-fn Tracker.forget_below(edit self, folder: Str) {
+// A file has left its name, and no event says where it went.
+fn Tracker.leave(edit self, name: Str, listed_as: Map<Int, Text>, now: Instant) {
+  if @writes.by_name.get(name)?.id is some(id) and listed_as.get(id) is some(to) and to != name {
+    @rename(name, to, now)
+  } else {
+    @forget(name)
+  }
+}
+
+fn Tracker.leave_folder(edit self, folder: Str, listed_as: Map<Int, Text>, now: Instant) {
   for name in @writes.by_name.keys() + @shelf.keys() {
-    if project.export_path(name).starts_with("{folder}/") { @forget(name) }
+    if project.export_path(name).starts_with("{folder}/") { @leave(name, listed_as, now) }
   }
 }
 

@@ -92,12 +92,24 @@ fn Watcher.round(edit self) {
 }
 
 fn Watcher.note(edit self, changes: [Change]) {
-  @tracker.note(changes, Clock.monotonic(), Clock.now())
+  @tracker.note(changes, Clock.monotonic(), Clock.now(), @stat_exports(changes))
   if changes.any(change => events.is_news(change)) { @note_news() }
   if changes.any(change => change.kind is :events_lost) {
     Log.line("too much happened at once, so exports from the last moments are uncertain")
     @list_exports()
   }
+}
+
+fn Watcher.stat_exports(self, changes: [Change]) -> Map<Text, io.Stat> {
+  folder = @folder()
+  var stats = Map<Text, io.Stat>()
+  for path in Set.of(changes.map(change => system.decode_file_name(change.name))) {
+    if project.export_at(path) is some(name) and project.stat_export(folder, name) is some(stat) {
+      stats[name] = stat
+    }
+  }
+
+  stats
 }
 
 fn Watcher.note_news(edit self) { @news_since = @news_since else Clock.monotonic() }

@@ -1,4 +1,5 @@
 // The files in exports/ that have changed and haven't been read since.
+import io
 import ./origin { Doubt }
 
 // The era in which a write began, or why that isn't known.
@@ -36,7 +37,8 @@ pub data Write {
   // The names of earlier writes that were gone before they were read. This may have their bytes.
   may_copy: Set<Text> = Set(),
   is_closed: Bool,
-  last_written: Int,  // the number of the last event that gave it bytes
+  stat: io.Stat? = none,  // what it's known by, if it's renamed to where there's no watch yet
+  last_written: Int,      // the number of the last event that gave it bytes
   last_event: Int,
   quiet_since: MonotonicTime,
 }
@@ -111,6 +113,10 @@ pub fn Writes.found(edit self, name: Str, now: Instant) {
   @touched(name, now)
   edit write = @by_name[name]
   (write.stage, write.start) = (:written, :doubted(:unwatched))
+}
+
+pub fn Writes.note_stat(edit self, name: Str, stat: io.Stat) {
+  if edit @by_name.get(name) is some(write) and write.is_closed { write.stat = stat }
 }
 
 pub fn Writes.renamed(edit self, from: Str, to: Str, now: Instant) {

@@ -115,19 +115,19 @@ hold_up_with_part() {
   mkdir shirt/exports/a4
 }
 
-echo "== While it's held up: a finished export is renamed into a new folder"
-hold_up_with_part 'large for a new folder'
-mv shirt/exports/.part $large
-kill -CONT $watcher
-all_current
-
-echo "== The same, but it leaves exports/ and another file comes in"
+echo "== While it's held up: an export leaves, and another file comes into a new folder"
 hold_up_with_part 'large from inside'
 echo 'large from beyond' > elsewhere.pdf
 mv shirt/exports/.part gone.pdf
 mv elsewhere.pdf $large
 kill -CONT $watcher
 large_is_unwatched
+
+echo "== While it's held up: a finished export is renamed into a new folder"
+hold_up_with_part 'large for a new folder'
+mv shirt/exports/.part $large
+kill -CONT $watcher
+all_current
 
 echo "== The kernel's queue overflows"
 kill -STOP $watcher
