@@ -312,3 +312,110 @@ test "an export's status doesn't depend on how it was renamed" (
     }
   })
 }
+
+const overlap = only_large("uncertain", "{sleeve_changed} during the export")
+const unwatched = only_large("uncertain", "the watcher didn't see it being made")
+
+fn remove(name: Str) {
+  on_disk(() => io.remove("shirt/exports/{name}"))
+  wait(2s)
+}
+
+fn append(name: Str, pages: Str) {
+  on_disk(() => io.open_to_write("shirt/exports/{name}").add(pages))
+  wait(2s)
+}
+
+// Leaves large.pdf empty and closed, either by emptying it or by making it anew.
+fn empty_large() {
+  if each("emptied", "made") == "emptied" {
+    on_disk(() => io.open_to_write("shirt/exports/large.pdf").resize(0))
+  } else {
+    remove("large.pdf")
+    on_disk(() => { _ = io.create_new("shirt/exports/large.pdf", none) })
+  }
+
+  wait(2s)
+}
+
+fn start_watcher() -> HostProcess {
+  watcher = start_command("watch shirt")
+  wait(2s)
+  watcher
+}
+
+test "an export that fills an empty file began when that was made" with scenarios {
+  with_watcher(watcher => {
+    empty_large()
+    expect shown(watcher) == only_large("missing", "the file is empty")
+    save("master.txt", longer)
+    wait(each(0s, 72h))
+    export("large.pdf", "large 2")
+    expect shown(watcher) == overlap
+    export("large.pdf", "large 3")
+    expect shown(watcher) == all_current
+  })
+}
+
+test "a save while both files are empty makes only the relevant one uncertain" with scenarios {
+  with_watcher(watcher => {
+    for name in ["small.pdf", "large.pdf"] { export(name, "") }
+    save("master.txt", longer)
+    for name in ["small.pdf", "large.pdf"] { append(name, "new {name}") }
+    expect shown(watcher) == overlap
+  })
+}
+
+test "an export began when its temporary file, or the one it replaces, was empty" with scenarios {
+  with_watcher(watcher => {
+    if each("temporary", "replaced") == "temporary" { export("x.tmp", "") } else { empty_large() }
+    save("master.txt", longer)
+    write_file("shirt/exports/x.tmp", "large 2")
+    wait(each(Gap.all).time)
+    rename("x.tmp", "large.pdf")
+    expect shown(watcher) == overlap
+  })
+}
+
+test "an export that fills a file from before the watcher started is uncertain" with scenarios {
+  with_watcher(first => {
+    empty_large()
+    first.signal(:kill)
+    save("master.txt", longer)
+    watcher = start_watcher()
+    name = each("large.pdf", "x.tmp")
+    export(name, "large 2")
+    if name == "x.tmp" { rename(name, "large.pdf") }
+    expect shown(watcher) == unwatched
+  })
+}
+
+test "removing an empty file ends the matter" with scenarios {
+  with_watcher(watcher => {
+    empty_large()
+    save("master.txt", longer)
+    if each("in place", "renamed") == "in place" {
+      remove("large.pdf")
+      export("large.pdf", "large 2")
+    } else {
+      export("x.tmp", "large 2")
+      remove("large.pdf")
+      rename("x.tmp", "large.pdf")
+    }
+
+    expect shown(watcher) == all_current
+  })
+}
+
+test "an old export that's put on an empty file is judged as it always was" with scenarios {
+  with_watcher(watcher => {
+    is_renamed = each(false, true)
+    if is_renamed { export("kept.pdf", "large 1") }
+    empty_large()
+    save("master.txt", longer)
+    if is_renamed { rename("kept.pdf", "large.pdf") } else { export("large.pdf", "large 1") }
+    expect shown(watcher) == only_large("stale", sleeve_changed)
+    save("master.txt", shirt)
+    expect shown(watcher) == all_current
+  })
+}
