@@ -107,6 +107,9 @@ type Act =
   | save(Edit, in_place: Bool)
   | export(Bundle)
   | begin_or_finish(Bundle)  // a slow export, by way of a temporary file
+  // another, which makes, fills and renames its file in steps, and closes it each time
+  | step(Bundle)
+  | empty(Slot)
   | duplicate(from: Slot, to: Slot)
   | rename(from: Slot, to: Slot)
   | touch(Slot)
@@ -119,13 +122,15 @@ fn master_with(shapes: Int) -> Text {
   "sizes: S L\npiece: front\n[S] {shapes & 1}\n[L] {shapes & 2}\npiece: sleeve\n[L] {shapes & 4}"
 }
 
-// `shapes` has the master as it was at each time during the export.
-data Printout { made_for: Slot, shapes: List<Int> }
+// Times are counted in saves.
+data Printout { made_for: Slot, began: Int, ended: Int }
 
 type Day {
-  shapes: Int = 0,
+  shapes: List<Int> = [0],  // the master at each time
   files: Map<Slot, Printout> = Map(),
   slow: (io.File, Printout)? = none,
+  stepwise: (Printout, Bool)? = none,  // with whether it has its pages
+  empty_since: Map<Slot, Int> = Map(),
   exports: Int = 0,
   watcher: HostProcess?,
 }
@@ -138,17 +143,33 @@ fn write_in_place(path: Path, bytes: [u8]) {
   file.add(bytes)
 }
 
+fn Day.now(self) -> Int { @shapes.size - 1 }
+
+fn Day.new_printout(self, bundle: Bundle) -> Printout {
+  Printout { made_for: bundle.slot, began: @now(), ended: @now() }
+}
+
 fn Day.new_pages(edit self) -> Text {
   @exports += 1
   "export {@exports}."
 }
 
+// Puts a new export in its place. It began no later than an empty file that's there.
+fn Day.deliver(edit self, printout: Printout) {
+  began = min(printout.began, @empty_since.swap_remove(printout.made_for) else printout.began)
+  @files[printout.made_for] = Printout { ..printout, began }
+}
+
+fn Day.make_empty(edit self, slot: Slot, since: Int) {
+  @files.swap_remove(slot)
+  @empty_since[slot] = min(since, @empty_since.get(slot) else since)
+}
+
 fn Day.act(edit self, act: Act) {
   match act {
     :save(change, in_place) => {
-      @shapes ^= change.part
-      if edit @slow is some((_, printout)) { printout.shapes.push(@shapes) }
-      text = master_with(@shapes)
+      @shapes.push(@shapes[@now()] ^ change.part)
+      text = master_with(@shapes[@now()])
       if in_place {
         write_in_place("day/master.txt", text)
       } else {
@@ -157,30 +178,54 @@ fn Day.act(edit self, act: Act) {
     }
     :export(bundle) => {
       write_in_place(path_of(bundle.slot), @new_pages())
-      @files[bundle.slot] = Printout { made_for: bundle.slot, shapes: [@shapes] }
+      @deliver(@new_printout(bundle))
     }
     :begin_or_finish(bundle) => if @slow.take() is some((file, printout)) {
       file.add(@new_pages())
       io.rename("day/exports/slow.part", path_of(printout.made_for))
-      @files[printout.made_for] = printout
+      @deliver(Printout { ..printout, ended: @now() })
     } else {
-      @slow = (
-        io.create_new("day/exports/slow.part", none),
-        Printout { made_for: bundle.slot, shapes: [@shapes] },
-      )
+      @slow = (io.create_new("day/exports/slow.part", none), @new_printout(bundle))
+    }
+    :step(bundle) => match @stepwise.take() {
+      none => {
+        write_in_place("day/exports/steps.part", [])
+        @stepwise = (@new_printout(bundle), false)
+      }
+      some((printout, false)) => {
+        write_in_place("day/exports/steps.part", @new_pages())
+        @stepwise = (Printout { ..printout, ended: @now() }, true)
+      }
+      some((printout, true)) => {
+        io.rename("day/exports/steps.part", path_of(printout.made_for))
+        @deliver(printout)
+      }
+    }
+    :empty(slot) => {
+      write_in_place(path_of(slot), [])
+      @make_empty(slot, @now())
     }
     :duplicate(from, to) => if from != to and @files.has(from) {
       write_in_place(path_of(to), io.read(path_of(from)))
       @files[to] = @files[from]
+      @empty_since.swap_remove(to)
     }
     :rename(from, to) => if from != to and @files.swap_remove(from) is some(printout) {
       io.rename(path_of(from), path_of(to))
       @files[to] = printout
+      @empty_since.swap_remove(to)
+    } else if from != to and @empty_since.swap_remove(from) is some(since) {
+      io.rename(path_of(from), path_of(to))
+      @make_empty(to, since)
     }
-    :touch(slot) => if @files.has(slot) {
+    :touch(slot) => if @files.has(slot) or @empty_since.has(slot) {
       file_details.set_times(path_of(slot), FileTime.of(Clock.now()), FileTime.of(Clock.now()))
     }
-    :remove(slot) => if @files.swap_remove(slot) is not none { io.remove(path_of(slot)) }
+    :remove(slot) => {
+      io.remove(path_of(slot))
+      @files.swap_remove(slot)
+      @empty_since.swap_remove(slot)
+    }
     :kill_or_start => if @watcher.take() is some(running) {
       running.signal(:kill)
     } else {
@@ -191,9 +236,13 @@ fn Day.act(edit self, act: Act) {
 
 fn Day.truth(self, slot: Slot) -> Str {
   printout = @files.get(slot) else return "missing"
-  held = printout.shapes.map(shapes => shapes & printout.made_for.parts)
+  held = @shapes[printout.began..printout.ended + 1].map(shapes => shapes & printout.made_for.parts)
   if held.any(shapes => shapes != held[0]) { return "uncertain" }
-  if printout.made_for == slot and held[0] == (@shapes & slot.parts) { "current" } else { "stale" }
+  if printout.made_for == slot and held[0] == (@shapes[@now()] & slot.parts) {
+    "current"
+  } else {
+    "stale"
+  }
 }
 
 fn status_in(checklist: Str, slot: Slot) -> Text {
@@ -246,4 +295,35 @@ test "at any pace, and through crashes, nothing outdated is current" (
   batch_size: BatchSize,
 ) with scenarios {
   play(acts, batch_size, (truth, printed) => { expect printed == truth or printed == "uncertain" })
+}
+
+// Days that are drawn at random seldom have all of an empty file, a save and a whole slow export.
+fn around_an_empty_file(others: [(u8, Act)]) -> List<Act> {
+  var acts: List<Act> = [
+    :empty(:first),
+    :save(:front_small, false),
+    :step(:first),
+    :step(:first),
+    :step(:first),
+  ]
+  for (at, act) in others { acts.insert(Int(at) % (acts.size + 1), act) }
+  acts
+}
+
+test "whatever else happens, an export over an empty file has the model's status" (
+  others: List<(u8, Act)>,
+) with scenarios {
+  has_crash = others.any(((_, act)) => act is :kill_or_start)
+  play(around_an_empty_file(others).map(act => (act, Pause.long)), :many, (truth, printed) => {
+    expect printed == truth or (has_crash and printed == "uncertain")
+  })
+}
+
+test "no crash makes an export over an empty file current" with scenarios {
+  killed = each(0..6)
+  acts =
+    around_an_empty_file([(u8(killed), :kill_or_start), (u8(each(killed + 1..7)), :kill_or_start)])
+  var paced = acts.map(act => (act, Pause.long))
+  if killed > 0 { paced[killed - 1].1 = each(Pause.all) }
+  play(paced, :many, (truth, printed) => { expect printed == truth })
 }
