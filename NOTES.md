@@ -22,6 +22,8 @@
 5. Stopping the watcher, or a crash, never makes an outdated export look current.
 6. My master, my contents list and my exports are never changed.
 7. Renaming a file within exports/ never loses what the watcher saw of its making.
+8. An export is never called current if something in it was saved after its file, or its temporary
+   file, was made or emptied and before it was finished, unless I confirm it.
 
 ## Other rules
 - An uncertain export stays uncertain if the save is undone, since it may hold either version.

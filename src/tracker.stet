@@ -21,6 +21,10 @@ const file_time_precision = 2s
 // What a file in exports/ was found to hold. `stat` is from just before it was read.
 pub data Reading { stat: io.Stat?, export: Export }
 
+fn Reading.is_empty(self) -> Bool {
+  if @export is :whole(scan) { scan.size == 0 } else { @stat?.size == 0 }
+}
+
 // A reading of the write that has this id.
 pub data Sighting { id: Int, name: Text, reading: Reading }
 
@@ -222,7 +226,7 @@ pub fn Tracker.recheck(edit self, name: Str, time: MonotonicTime) {
   @writes.touched(name, @next_instant(time))
 }
 
-pub fn Tracker.is_idle(self) -> Bool { not @sources_need_reading and @writes.by_name.is_empty() }
+pub fn Tracker.is_idle(self) -> Bool { not @sources_need_reading and @writes.are_all_read() }
 
 pub fn Tracker.is_saving(self) -> Bool { @timeline.is_saving() }
 
@@ -265,11 +269,12 @@ pub fn Tracker.accept_exports(edit self, as_of: Int, sightings: [Sighting]) -> L
     } else if reading.export is :absent {
       @forget(name)
     } else {
-      @writes.finish(name)
-      @shelf[name] = reading
       if reading.export is :whole(scan) and scan.size > 0 {
         finished.push(@finish(name, scan, write, reading.stat))
       }
+
+      if reading.is_empty() { @writes.keep_empty(name) } else { @writes.finish(name) }
+      @shelf[name] = reading
     }
   }
 

@@ -143,7 +143,7 @@ fn Watcher.read_sources(edit self) {
 
 // Reads and records the files that have settled. Returns true if it left some for the next round.
 fn Watcher.read_exports(edit self) -> Bool {
-  if @tracker.writes.by_name.is_empty() { return false }
+  if @tracker.writes.are_all_read() { return false }
   (folder, as_of, began) = (@folder(), @tracker.event_count, Clock.monotonic())
   var sightings = List<Sighting>(), read_count = 0, has_backlog = false
   for name in @tracker.writes.in_order() {

@@ -1,4 +1,4 @@
-// The files in exports/ that have changed and haven't been read since.
+// The files in exports/ that have changed and haven't been read since, and those that are empty.
 import io
 import ./origin { Doubt }
 
@@ -24,6 +24,7 @@ pub data Instant { number: Int, time: MonotonicTime, not_before: Moment, era: In
 
 pub type Stage =
   | touched  // It was renamed, opened or given other metadata, so its bytes are likely the same.
+  | empty    // It was read, and had nothing in it. An export may have begun with it.
   | created  // Nothing has been written. If it has bytes, it's a link to a file from elsewhere.
   | written
 
@@ -37,6 +38,7 @@ pub data Write {
   // The names of earlier writes that were gone before they were read. This may have their bytes.
   may_copy: Set<Text> = Set(),
   is_closed: Bool,
+  needs_reading: Bool = true,
   stat: io.Stat? = none,  // what it's known by, if it's renamed to where there's no watch yet
   last_written: Int,      // the number of the last event that gave it bytes
   last_event: Int,
@@ -58,20 +60,34 @@ fn Write.new(name: Str, stage: Stage, start: Start, now: Instant) -> Write {
   }
 }
 
-fn Write.stir(edit self, now: Instant) { (@last_event, @quiet_since) = (now.number, now.time) }
+fn Write.stir(edit self, now: Instant) {
+  (@last_event, @quiet_since, @needs_reading) = (now.number, now.time, true)
+}
+
+// A file that's renamed over an empty one, or one that may be empty, began no later than that did.
+fn Write.take_place_of(edit self, replaced: Write) {
+  match (@stage, replaced.stage) {
+    (_, :touched) => {}
+    (:written, :written) => {}  // `pass_on` deals with this.
+    else => @start = earlier(@start, replaced.start)
+  }
+}
 
 pub type Writes { pub readonly by_name: Map<Text, Write> = Map() }
 
 pub fn Writes.new() -> Writes { Writes {} }
 
 pub fn Writes.is_exporting(self, name: Str) -> Bool {
-  @by_name.get(name) is some(write) and write.stage != :touched
+  @by_name.get(name) is some(write) and write.stage is not :touched | :empty
 }
 
-// Returns the names in an order that puts an original before its copy, which is finished later even
-// if it was opened first.
+pub fn Writes.are_all_read(self) -> Bool { @by_name.all((_, write) => not write.needs_reading) }
+
+// Returns the names to read, in an order that puts an original before its copy, which is finished
+// later even if it was opened first.
 pub fn Writes.in_order(self) -> List<Text> {
-  @by_name.keys().sorted_by(name => @by_name[name].last_written)
+  unread = @by_name.filter_map((name, write) => if write.needs_reading { copy name } else { none })
+  unread.sorted_by(name => @by_name[name].last_written)
 }
 
 pub fn Writes.created(edit self, name: Str, now: Instant) {
@@ -81,7 +97,9 @@ pub fn Writes.created(edit self, name: Str, now: Instant) {
 }
 
 pub fn Writes.written(edit self, name: Str, now: Instant) {
-  if not @is_exporting(name) {
+  if @by_name.get(name) is some(filled) and filled.stage == :empty {
+    @by_name[name] = Write.new(name, :written, earlier(filled.start, now.start), now)
+  } else if not @is_exporting(name) {
     @by_name[name] = Write.new(name, :written, now.start, now)
   } else if @by_name[name].is_closed {
     // It may be starting over, so the bytes that it had may be gone.
@@ -120,6 +138,7 @@ pub fn Writes.note_stat(edit self, name: Str, stat: io.Stat) {
 }
 
 pub fn Writes.renamed(edit self, from: Str, to: Str, now: Instant) {
+  replaced = @by_name.get(to).map(write => copy write)
   @removed(to)
   if @by_name.swap_remove(from) is some(write) {
     @by_name[to] = write
@@ -127,6 +146,7 @@ pub fn Writes.renamed(edit self, from: Str, to: Str, now: Instant) {
   }
 
   @touched(to, now)
+  if replaced is some(old) { @by_name[to].take_place_of(old) }
 }
 
 pub fn Writes.removed(edit self, name: Str) {
@@ -138,7 +158,7 @@ pub fn Writes.removed(edit self, name: Str) {
 fn Writes.pass_on(edit self, take lost: Write) {
   if lost.stage != :written { return }
   for _, edit write in @by_name {
-    if write.last_written > lost.id {
+    if write.last_written > lost.id and write.stage is :created | :written {
       write.start = earlier(write.start, lost.start)
       write.may_copy.extend(lost.names)
       write.may_copy.add_all(lost.may_copy)
@@ -160,3 +180,9 @@ pub fn Writes.extend_all_to(edit self, era: Int) {
 
 // The file has been read, and its bytes are recorded.
 pub fn Writes.finish(edit self, name: Str) { @by_name.swap_remove(name) }
+
+// The file has been read, and is empty. Its start is kept until it's filled, replaced or removed.
+pub fn Writes.keep_empty(edit self, name: Str) {
+  edit write = @by_name[name]
+  (write.stage, write.is_closed, write.needs_reading) = (:empty, true, false)
+}
