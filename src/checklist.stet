@@ -1,4 +1,5 @@
 // The checklist: each bundle's status, and the reasons for it.
+import io
 import printf
 import ./archive { Archive, Design }
 import ./contents
@@ -28,6 +29,7 @@ pub fn build<E>(
   edit past: Archive,
   design: Design,
   look_up: fn(Str) -> Export fails E,
+  stat_of: fn(Str) -> io.Stat?,
 ) -> Checklist {
   past.begin_checklist(design)
   var findings = Map<Text, Finding>()
@@ -35,7 +37,7 @@ pub fn build<E>(
     listed = contents.resolve(selections, design.master)
     findings[name] = if listed.unknown.is_empty() {
       wanted = contents.drawings_of(listed.parts, design.master.drawings)
-      examine(edit past, design, name, look_up(name), wanted)
+      examine(edit past, design, name, look_up(name), wanted, stat_of)
     } else {
       Finding {
         status: :mislisted,
@@ -53,6 +55,7 @@ fn examine(
   name: Str,
   export: Export,
   wanted: Drawings,
+  stat_of: fn(Str) -> io.Stat?,
 ) -> Finding {
   scan = match export {
     :absent => return Finding { status: :missing }
@@ -68,6 +71,7 @@ fn examine(
   match past.records.origin(scan.digest) {
     :absent => uncertain(Doubt.unwatched.reason)
     :damaged => uncertain("its record is damaged")
+    :found(made) if made.may_have_filled(name, stat_of) => uncertain(Doubt.unwatched.reason)
     :found(made) => {
       labeled = made.labeled(name, design.contents, design.version.contents)
       judge(edit past, labeled, wanted, design.master.sizes)

@@ -23,7 +23,8 @@ fn after(made_from: List<(Text, Text)>, master_text: Str, list_text: Str) -> Tex
 
 fn checklist_of(export: Export, master_text: Str, list_text: Str) -> Text {
   var past = Archive.new(Records.of("shirt"))
-  build(edit past, Design.parse(Snapshot.new(master_text, list_text)), _ => export).text()
+  build(edit past, Design.parse(Snapshot.new(master_text, list_text)), _ => export, _ => none)
+    .text()
 }
 
 fn to_do(status: Str, reasons: [Str]) -> Text {

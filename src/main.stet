@@ -35,7 +35,12 @@ fn list(top: Path) -> u8 {
   folder = io.Folder.open_to_read(top)
   (_, design) = archive.usable(project.read_sources_at_rest(folder))
   var past = Archive.new(Records.of(top))
-  found = checklist.build(edit past, design, name => project.read_export_at_rest(folder, name))
+  found = checklist.build(
+    edit past,
+    design,
+    name => project.read_export_at_rest(folder, name),
+    name => project.stat_export(folder, name),
+  )
   io.write_stdout(found.text())
   if found.count_to_do() == 0 { 0 } else { 1 }
 }

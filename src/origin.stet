@@ -1,5 +1,6 @@
 // What's known about how an export was made. An origin belongs to the export's bytes, and not to
 // its name or its times, which is why renaming, copying and touching can't freshen it.
+import io
 import json { Json }
 import ./contents { Contents }
 
@@ -20,14 +21,29 @@ pub type History = seen(Seen) | doubted(Doubt)
 // The version that was current when the export began, and those saved before it ended.
 pub data Seen is Json { began: Version, during: List<Version> = [] }
 
+spec fn Seen.has(self, version: Version) -> Bool { @began == version or @during.has(version) }
+
+// Whether this has every version that `other` has, or is doubted. If so, it's no fresher.
+pub spec fn History.covers(self, other: History) -> Bool {
+  if self is :seen(whole) {
+    other is :seen(part)
+      and whole.has(part.began)
+      and every version in part.during { whole.has(version) }
+  }
+}
+
 // The bundle that an export was first listed as, and the contents list that said so. It's for an
 // export that was made before it was listed, or under another name.
 pub data Label is Json { bundle: Text, contents: Digest }
+
+// The files that were empty when an export was recorded, and had been since before it began.
+pub data EmptyFiles is Json { names: List<Text>, as_of: Moment }
 
 pub data Origin {
   history: History,
   names: List<Text>,  // the names that it had while it was being made
   label: Label? = none,
+  may_fill: EmptyFiles? = none,  // only if it had no bundle's name, so it may be a temporary file
 }
 
 pub Origin is Json { is_saved = true }
@@ -66,4 +82,25 @@ pub fn Origin.extended(self, addition: History) -> Origin {
   }
 
   Origin { ..self, history }
+}
+
+// Whether this is still a new export, which may yet take an empty file's place. Once it has been a
+// bundle, it's an old one.
+pub fn Origin.can_fill(self) -> Bool { @may_fill is not none and @label is none }
+
+// Whether it may have taken an empty file's place on its way to `name`, if nobody saw it get there.
+pub fn Origin.may_have_filled(self, name: Str, stat_of: fn(Str) -> io.Stat?) -> Bool {
+  @can_fill()
+    and not @names.has(name)
+    and @may_fill is some(empty)
+    and not empty.names.all(file => {
+      stat_of(file) is some(stat) and stat.size == 0 and stat.modified.moment() < empty.as_of
+    })
+}
+
+// Returns the origin of this export if it turns out to have begun sooner, with `beginning`.
+pub fn Origin.begun_with(self, beginning: History) -> Origin {
+  claim result.history.covers(@history) and result.history.covers(beginning)
+
+  Origin { ..self, history: beginning }.extended(@history)
 }

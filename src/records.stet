@@ -5,7 +5,7 @@ import io
 import json
 import sha256
 import ./contents { Contents }
-import ./origin { Digest, Origin, Version }
+import ./origin { Digest, History, Origin, Version }
 
 pub const folder_name = ".printouts"
 
@@ -86,9 +86,14 @@ pub fn Records.label(self, export: Str, name: Str, snapshot: Snapshot, list: Con
   @amend(export, had, had.labeled(name, list, snapshot.version.contents))
 }
 
+// Notes that an export began sooner than was thought, since it has taken an empty file's place.
+pub fn Records.add_beginning(self, export: Str, had: Origin, beginning: History) {
+  @amend(export, had, had.begun_with(beginning))
+}
+
 // Replaces an origin, unless another process has changed it since `had` was read.
 fn Records.amend(self, export: Str, had: Origin, amended: Origin) {
-  proved require amended.history == had.history
+  proved require amended.history.covers(had.history)
 
   io.update(@origin_path(export), saved => {
     bytes = saved else fail io.error(@origin_path(export), :missing)

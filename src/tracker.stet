@@ -6,7 +6,7 @@
 import io
 import system
 import unix { Change }
-import ./origin { History, Seen }
+import ./origin { Doubt, History, Seen }
 import ./project { Export, Scan, Sources }
 import ./records { Snapshot }
 import ./timeline { Source, Timeline }
@@ -35,6 +35,7 @@ pub data Finished {
   write: Write,
   history: History,
   snapshots: List<Frozen<Snapshot>>,
+  is_unchanged: Bool,  // it was read before, and has only been touched or plainly renamed since
 }
 
 data RecentSave { replaced_era: Int, time: MonotonicTime }
@@ -206,8 +207,15 @@ fn Tracker.leave(edit self, name: Str, listed_as: Map<Int, Text>, now: Instant) 
 }
 
 fn Tracker.leave_folder(edit self, folder: Str, listed_as: Map<Int, Text>, now: Instant) {
-  for name in @writes.by_name.keys() + @shelf.keys() {
-    if project.export_path(name).starts_with("{folder}/") { @leave(name, listed_as, now) }
+  names = (@writes.by_name.keys() + @shelf.keys()).filter(
+    name => project.export_path(name).starts_with("{folder}/")
+  )
+
+  // If one write is unaccounted for, another may have been renamed over it, unseen.
+  is_whole =
+    names.all(name => @writes.by_name.get(name).map(write => listed_as.has(write.id)) else true)
+  for name in names {
+    if is_whole { @leave(name, listed_as, now) } else { @forget(name) }
   }
 }
 
@@ -285,19 +293,22 @@ fn Tracker.finish(self, name: Str, scan: Scan, write: Write, stat: io.Stat?) -> 
   // `cp -p`, and a move from another disk, write an old file and then give it its old time.
   is_backdated =
     stat is some(found) and write.not_before - found.modified.moment() > file_time_precision
-  var snapshots = List<Frozen<Snapshot>>()
-  history: History = match write.start {
-    :doubted(doubt) => :doubted(doubt)
-    :at(_) if write.stage != :written or is_backdated => :doubted(:unwatched)
-    :at(first) => if @timeline.span(first, write.last_era) is some(span) {
-      snapshots = span
-      :seen(Seen { began: span[0].version, during: span[1..].map(later => later.version) })
-    } else {
-      :doubted(:unread_save)
-    }
+  (history, snapshots) = match write.start {
+    :doubted(doubt) => doubted(doubt)
+    :at(_) if write.stage != :written or is_backdated => doubted(:unwatched)
+    :at(first) => @history(first, write.last_era)
   }
 
-  Finished { name, scan, write, history, snapshots }
+  is_unchanged = write.stage == :touched and @last_scan(name)?.digest == scan.digest
+  Finished { name, scan, write, history, snapshots, is_unchanged }
+}
+
+fn doubted(doubt: Doubt) -> (History, List<Frozen<Snapshot>>) { (:doubted(doubt), []) }
+
+// Returns the history from one era to another, with the versions that it refers to.
+pub fn Tracker.history(self, first: Int, last: Int) -> (History, List<Frozen<Snapshot>>) {
+  span = @timeline.span(first, last) else return doubted(:unread_save)
+  (:seen(Seen { began: span[0].version, during: span[1..].map(later => later.version) }), span)
 }
 
 // Returns what a file held when it was last read.

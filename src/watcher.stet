@@ -9,7 +9,7 @@ import ./checklist
 import ./contents
 import ./events { Events }
 import ./master { Mistake }
-import ./origin { Origin }
+import ./origin { Digest, EmptyFiles, Origin }
 import ./project { Export }
 import ./records { Records }
 import ./tracker { Finished, Reading, Sighting, Tracker }
@@ -33,11 +33,13 @@ type Watcher {
   time_zone: Zone,
   news_since: MonotonicTime? = none,  // when the printed checklist may have gone out of date
   printed: Text = "",
+  first_eras: Map<Digest, Int> = Map(),  // of this run's exports that may yet fill an empty file
 }
 
 // Runs until it fails or the process is stopped, which is safe at any moment.
 pub fn run(top: Path, lead: Duration) {
-  // The watcher adds origins and labels them, and has no other way to write one.
+  // The watcher adds origins, labels them and adds to their beginnings, and has no other way to
+  // write one.
   claim never uses files except [
     files.read,
     io.lock,
@@ -46,6 +48,7 @@ pub fn run(top: Path, lead: Duration) {
     Records.keep_texts,
     Records.add,
     Records.label,
+    Records.add_beginning,
   ]
 
   _ = io.Folder.open_to_read(top)  // A mistyped folder mustn't be created.
@@ -181,9 +184,14 @@ fn has_settled(folder: io.Folder, name: Str, write: Write, now: MonotonicTime) -
       else (not write.is_closed))
 }
 
-fn Watcher.record(self, finished: Finished) {
+fn Watcher.record(edit self, finished: Finished) {
   kept = @past.records
-  if kept.origin(finished.scan.digest) is not :absent {
+  known = kept.origin(finished.scan.digest)
+  if known is :found(had) and had.can_fill() and not finished.is_unchanged {
+    @record_filling(finished, had)
+  }
+
+  if known is not :absent {
     if finished.history is :seen(_) {
       Log.line("{finished.name} has the same bytes as an earlier export, so it counts as a copy")
     }
@@ -193,7 +201,7 @@ fn Watcher.record(self, finished: Finished) {
 
   for snapshot in finished.snapshots { kept.keep_texts(snapshot) }
   history = if may_copy_another_bundle(finished) { :doubted(:maybe_copy) } else { finished.history }
-  var made = Origin { history, names: finished.write.names }
+  var made = Origin { history, names: finished.write.names, may_fill: @may_fill(finished) }
   if finished.scan.extends is some(earlier) {
     made = match kept.origin(earlier) {
       :found(beginning) => beginning.extended(history)
@@ -202,6 +210,36 @@ fn Watcher.record(self, finished: Finished) {
   }
 
   _ = kept.add(finished.scan.digest, made)
+  if made.can_fill() and finished.write.start is :at(era) {
+    @first_eras[finished.scan.digest] = era
+  }
+}
+
+fn Watcher.may_fill(self, finished: Finished) -> EmptyFiles? {
+  snapshot = try finished.snapshots.last()
+  names = @tracker.writes.empty_before(finished.write.start)
+  if names.is_empty() { return none }
+  list = contents.parse(snapshot.contents) catch _ { return none }  // That's uncertain anyway.
+  if finished.write.names.any(name => list.bundles.has(name)) { return none }
+  EmptyFiles { names, as_of: Clock.now() }
+}
+
+// A temporary file that's already recorded may have been renamed or copied onto an empty file.
+fn Watcher.record_filling(self, finished: Finished, had: Origin) {
+  (kept, folder, digest) = (@past.records, @folder(), finished.scan.digest)
+  match finished.write.start {
+    :at(emptied) => if @first_eras.get(digest) is some(first) and emptied < first {
+      (beginning, snapshots) = @tracker.history(emptied, first)
+      for snapshot in snapshots { kept.keep_texts(snapshot) }
+      kept.add_beginning(digest, had, beginning)
+    }
+    :doubted(doubt) => if had.may_have_filled(
+      finished.name,
+      name => project.stat_export(folder, name),
+    ) {
+      kept.add_beginning(digest, had, :doubted(doubt))
+    }
+  }
 }
 
 fn may_copy_another_bundle(finished: Finished) -> Bool {
@@ -235,7 +273,14 @@ fn Watcher.checklist(edit self) -> Text {
     exports[name] = export
   }
 
-  checklist.build(edit @past, design, name => copy exports[name]).text()
+  checklist
+    .build(
+      edit @past,
+      design,
+      name => copy exports[name],
+      name => project.stat_export(folder, name),
+    )
+    .text()
 }
 
 // Returns the last reading of a file, if that still holds.

@@ -25,6 +25,7 @@ pub data Instant { number: Int, time: MonotonicTime, not_before: Moment, era: In
 pub type Stage =
   | touched  // It was renamed, opened or given other metadata, so its bytes are likely the same.
   | empty    // It was read, and had nothing in it. An export may have begun with it.
+  | placed   // It was renamed over an empty file, and has that file's start.
   | created  // Nothing has been written. If it has bytes, it's a link to a file from elsewhere.
   | written
 
@@ -68,6 +69,7 @@ fn Write.stir(edit self, now: Instant) {
 fn Write.take_place_of(edit self, replaced: Write) {
   match (@stage, replaced.stage) {
     (_, :touched) => {}
+    (:touched, _) => (@stage, @start) = (:placed, replaced.start)
     (:written, :written) => {}  // `pass_on` deals with this.
     else => @start = earlier(@start, replaced.start)
   }
@@ -82,6 +84,14 @@ pub fn Writes.is_exporting(self, name: Str) -> Bool {
 }
 
 pub fn Writes.are_all_read(self) -> Bool { @by_name.all((_, write) => not write.needs_reading) }
+
+// Returns the files that are empty, or may yet prove to be, and would give an export an earlier
+// start.
+pub fn Writes.empty_before(self, start: Start) -> List<Text> {
+  @by_name.filter_map((name, write) => {
+    if write.stage != :touched and earlier(start, write.start) != start { copy name } else { none }
+  })
+}
 
 // Returns the names to read, in an order that puts an original before its copy, which is finished
 // later even if it was opened first.
@@ -156,7 +166,7 @@ pub fn Writes.removed(edit self, name: Str) {
 // A write's bytes are gone unread, so a copy of them couldn't be recognized. Every file that was
 // written while they were there is taken to have begun no later than they did.
 fn Writes.pass_on(edit self, take lost: Write) {
-  if lost.stage != :written { return }
+  if lost.stage is not :written | :placed { return }
   for _, edit write in @by_name {
     if write.last_written > lost.id and write.stage is :created | :written {
       write.start = earlier(write.start, lost.start)
