@@ -102,6 +102,19 @@ test "renaming, copying and touching leave an old export stale" with scenarios {
   })
 }
 
+test "a copy of another bundle is doubted, even if it's renamed over its original" with scenarios {
+  with_watcher(watcher => {
+    for name in ["small.pdf", "large.pdf"] { write_file("shirt/exports/{name}", "small 2") }
+    rename("large.pdf", "small.pdf", pause: 0s)
+    rename("small.pdf", "large.pdf")
+    export("small.pdf", "small 3")
+    expect shown(watcher) == only_large(
+      "uncertain",
+      "it may be a copy of another bundle, which was gone before it could be read",
+    )
+  })
+}
+
 test "a save during both exports makes only the relevant one uncertain" with scenarios {
   with_watcher(watcher => {
     on_disk(() => {
