@@ -327,3 +327,15 @@ test "no crash makes an export over an empty file current" with scenarios {
   if killed > 0 { paced[killed - 1].1 = each(Pause.all) }
   play(paced, :many, (truth, printed) => { expect printed == truth })
 }
+
+test "no three quick copies or renames pass one bundle off as the other" with scenarios {
+  var acts: List<Act> = [:export(:first)]
+  for _ in 0..3 {
+    (from, to) = each((Slot.first, Slot.second), (Slot.second, Slot.first))
+    acts.push(each(Act.duplicate(from, to), Act.rename(from, to)))
+  }
+
+  play(acts.map(act => (act, Pause.instant)), :many, (truth, printed) => {
+    expect printed == truth or printed == "uncertain"
+  })
+}
