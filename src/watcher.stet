@@ -243,10 +243,11 @@ fn Watcher.record_filling(self, finished: Finished, had: Origin) {
 }
 
 fn may_copy_another_bundle(finished: Finished) -> Bool {
-  others = finished.write.may_copy.difference(Set.of(finished.write.names))
-  not others.is_empty() and finished.snapshots.any(snapshot => {
+  (names, may_copy) = (finished.write.names, finished.write.may_copy)
+  may_copy.any(name => names != [name]) and finished.snapshots.any(snapshot => {
     list = contents.parse(snapshot.contents) catch _ { return false }  // That's uncertain anyway.
-    others.any(name => list.bundles.has(name))
+    own = names.first_where(name => list.bundles.has(name))
+    may_copy.any(name => list.bundles.has(name) and name != own)
   })
 }
 
