@@ -432,3 +432,13 @@ test "an old export that's put on an empty file is judged as it always was" with
     expect shown(watcher) == all_current
   })
 }
+
+test "a save that's undone between two passes of an export overlaps it" with scenarios {
+  with_watcher(watcher => {
+    export("large.pdf", "heading")
+    save("master.txt", longer)
+    save("master.txt", shirt)
+    append("large.pdf", " and pages")
+    expect shown(watcher) == overlap
+  })
+}
