@@ -442,3 +442,27 @@ test "a save that's undone between two passes of an export overlaps it" with sce
     expect shown(watcher) == overlap
   })
 }
+
+type Pass = add_nothing | add_pages | change_or_undo | save_comment
+
+test "however an export is split into passes, just the relevant saves overlap it" with scenarios {
+  with_watcher(watcher => {
+    export("large.pdf", each("", "heading"))
+    passes = [each(Pass.all), each(Pass.all), each(Pass.all)]
+    var master = copy shirt
+    for at, pass in passes {
+      match pass {
+        :add_nothing => append("large.pdf", "")
+        :add_pages => append("large.pdf", "pages")
+        :change_or_undo => {
+          master = if master == shirt { longer } else { shirt }
+          save("master.txt", master)
+        }
+        :save_comment => save("master.txt", "{master}\n# {at}")
+      }
+    }
+
+    append("large.pdf", "the end")
+    expect shown(watcher) == if passes.has(:change_or_undo) { overlap } else { all_current }
+  })
+}
