@@ -2,15 +2,33 @@
 //
 // Events say in what order things happened, but not what a file held. So each save starts a new
 // *era*, and an era's version is known only if the sources were read before the next save.
+import ./origin { Digest, Version }
 import ./records { Snapshot }
 
 pub type Source = master | contents
+
+// A version's texts, in sections that it shares with the other versions. Any of them may be needed
+// much later, by an empty file or an append, and this way a save costs only the pieces that
+// changed.
+pub type Edition {
+  pub readonly version: Version,
+  sections: List<Frozen<Text>>,
+  pub readonly contents: Frozen<Text>,
+}
+
+const section_mark = "piece:"
+
+pub fn Edition.snapshot(self) -> Snapshot {
+  master = @sections.map(section => section.value[..]).join(section_mark)
+  Snapshot { version: @version, master, contents: @contents.value }
+}
 
 pub type Timeline {
   pub readonly era: Int = 0,
   pub readonly is_read: Bool = false,  // whether the sources have been read in this era
   saving: Set<Source> = Set(),
-  known: Map<Int, Frozen<Snapshot>> = Map(),
+  known: Map<Int, Frozen<Edition>> = Map(),
+  texts: Map<Digest, Frozen<Text>> = Map(),
 }
 
 pub fn Timeline.new() -> Timeline { Timeline {} }
@@ -39,23 +57,30 @@ fn Timeline.begin_era(edit self) {
 
 // Takes what the sources held in this era, or none if they couldn't be read. If they differ from
 // the last reading, they were saved with no event, as through a hard link, and a new era begins.
-pub fn Timeline.note_reading(edit self, take snapshot: Snapshot?) {
+pub fn Timeline.note_reading(edit self, snapshot: Snapshot?) {
   if @is_read and @known.get(@era)?.version != snapshot?.version { @begin_era() }
-  if take snapshot is some(found) { @known[@era] = Frozen.of(found) }
+  if snapshot is some(found) and not @known.has(@era) {
+    sections = found.master.split_text(section_mark).map(section => @share(section))
+    contents = @share(found.contents)
+    @known[@era] = Frozen.of(Edition { version: found.version, sections, contents })
+  }
+
   @is_read = true
   @saving.clear()
 }
 
+fn Timeline.share(edit self, text: Str) -> Frozen<Text> {
+  @texts.get_or_insert_by(records.digest_of(text), () => Frozen.of(copy text))
+}
+
 // Returns every version from one era to another, or none if any of them isn't known.
-pub fn Timeline.span(self, first: Int, last: Int) -> List<Frozen<Snapshot>>? {
+pub fn Timeline.span(self, first: Int, last: Int) -> List<Frozen<Edition>>? {
   claim (result is not none) == every era in first..last + 1 { @known.has(era) }
   claim if result is some(versions) {
     every era in first..last + 1 { versions.get(era - first) == @known.get(era) }
   }
 
-  var versions = List<Frozen<Snapshot>>()
+  var versions = List<Frozen<Edition>>()
   for era in first..last + 1 { versions.push(try @known.get(era)) }
   versions
 }
-
-pub fn Timeline.forget_before(edit self, first: Int) { @known.retain((era, _) => era >= first) }

@@ -7,7 +7,7 @@ fn Timeline.see(edit self, master: Str) { @note_reading(Snapshot.new(master, "")
 
 fn Timeline.masters(self, first: Int) -> Text {
   versions = @span(first, @era) else return "unknown"
-  versions.map(version => version.master).join(" ")
+  versions.map(edition => edition.snapshot().master).join(" ")
 }
 
 fn started() -> Timeline {
@@ -45,6 +45,16 @@ test "a change that had no event begins an era too" {
   timeline.see("a")
   timeline.see("b")
   expect timeline.masters(0) == "a b"
-  timeline.forget_before(1)
-  expect timeline.masters(0) == "unknown" and timeline.masters(1) == "b"
+  expect timeline.masters(1) == "b"
+}
+
+test "every version comes back as it was read" (masters: List<List<Text>>) {
+  var timeline = started()
+  texts = masters.map(pieces => pieces.join("piece:"))
+  for text in texts {
+    timeline.save()
+    timeline.see(text)
+  }
+
+  expect timeline.masters(0) == (["a"] + texts).join(" ")
 }

@@ -8,8 +8,7 @@ import system
 import unix { Change }
 import ./origin { Doubt, History, Seen }
 import ./project { Export, Scan, Sources }
-import ./records { Snapshot }
-import ./timeline { Source, Timeline }
+import ./timeline { Edition, Source, Timeline }
 import ./writes { Instant, Start, Write, Writes }
 
 // A program may close a file and go on with it, so it's read only after this long with no event.
@@ -34,7 +33,7 @@ pub data Finished {
   scan: Scan,
   write: Write,
   history: History,
-  snapshots: List<Frozen<Snapshot>>,
+  editions: List<Frozen<Edition>>,
   is_unchanged: Bool,  // it was read before, and has only been touched or plainly renamed since
 }
 
@@ -253,13 +252,6 @@ pub fn Tracker.accept_sources(edit self, as_of: Int, take reading: Sources, time
   }
 
   (@sources, @sources_need_reading) = (reading, false)
-
-  var oldest_needed = @oldest_era_in_reach()
-  for _, write in @writes.by_name {
-    if write.start is :at(first) { oldest_needed = min(oldest_needed, first) }
-  }
-
-  @timeline.forget_before(oldest_needed)
 }
 
 // Takes sightings of the first writes that `Writes.in_order` gave, and returns those that ended.
@@ -293,20 +285,20 @@ fn Tracker.finish(self, name: Str, scan: Scan, write: Write, stat: io.Stat?) -> 
   // `cp -p`, and a move from another disk, write an old file and then give it its old time.
   is_backdated =
     stat is some(found) and write.not_before - found.modified.moment() > file_time_precision
-  (history, snapshots) = match write.start {
+  (history, editions) = match write.start {
     :doubted(doubt) => doubted(doubt)
     :at(_) if write.stage != :written or is_backdated => doubted(:unwatched)
     :at(first) => @history(first, write.last_era)
   }
 
   is_unchanged = write.stage == :touched and @last_scan(name)?.digest == scan.digest
-  Finished { name, scan, write, history, snapshots, is_unchanged }
+  Finished { name, scan, write, history, editions, is_unchanged }
 }
 
-fn doubted(doubt: Doubt) -> (History, List<Frozen<Snapshot>>) { (:doubted(doubt), []) }
+fn doubted(doubt: Doubt) -> (History, List<Frozen<Edition>>) { (:doubted(doubt), []) }
 
 // Returns the history from one era to another, with the versions that it refers to.
-pub fn Tracker.history(self, first: Int, last: Int) -> (History, List<Frozen<Snapshot>>) {
+pub fn Tracker.history(self, first: Int, last: Int) -> (History, List<Frozen<Edition>>) {
   span = @timeline.span(first, last) else return doubted(:unread_save)
   (:seen(Seen { began: span[0].version, during: span[1..].map(later => later.version) }), span)
 }

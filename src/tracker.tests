@@ -1,5 +1,6 @@
 import system { FileTime }
 import unix { ChangeKind }
+import ./records { Snapshot }
 
 const time = MonotonicTime.distant_past()
 
@@ -41,7 +42,7 @@ fn Tracker.sight(self, open: [Str] = []) -> List<Sighting> {
 fn summary(all: [Finished]) -> List<Text> {
   all.map(one => match one.history {
     :doubted(doubt) => "{one.name}: {doubt.name}"
-    :seen(_) => "{one.name}: {one.snapshots.map(snapshot => snapshot.master).join(" ")}"
+    :seen(_) => "{one.name}: {one.editions.map(edition => edition.snapshot().master).join(" ")}"
   })
 }
 

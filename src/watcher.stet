@@ -199,7 +199,7 @@ fn Watcher.record(edit self, finished: Finished) {
     return
   }
 
-  for snapshot in finished.snapshots { kept.keep_texts(snapshot) }
+  for edition in finished.editions { kept.keep_texts(edition.snapshot()) }
   history = if may_copy_another_bundle(finished) { :doubted(:maybe_copy) } else { finished.history }
   var made = Origin { history, names: finished.write.names, may_fill: @may_fill(finished) }
   if finished.scan.extends is some(earlier) {
@@ -216,10 +216,10 @@ fn Watcher.record(edit self, finished: Finished) {
 }
 
 fn Watcher.may_fill(self, finished: Finished) -> EmptyFiles? {
-  snapshot = try finished.snapshots.last()
+  edition = try finished.editions.last()
   names = @tracker.writes.empty_before(finished.write.start)
   if names.is_empty() { return none }
-  list = contents.parse(snapshot.contents) catch _ { return none }  // That's uncertain anyway.
+  list = contents.parse(edition.contents.value) catch _ { return none }  // That's uncertain anyway.
   if finished.write.names.any(name => list.bundles.has(name)) { return none }
   EmptyFiles { names, as_of: Clock.now() }
 }
@@ -229,8 +229,8 @@ fn Watcher.record_filling(self, finished: Finished, had: Origin) {
   (kept, folder, digest) = (@past.records, @folder(), finished.scan.digest)
   match finished.write.start {
     :at(emptied) => if @first_eras.get(digest) is some(first) and emptied < first {
-      (beginning, snapshots) = @tracker.history(emptied, first)
-      for snapshot in snapshots { kept.keep_texts(snapshot) }
+      (beginning, editions) = @tracker.history(emptied, first)
+      for edition in editions { kept.keep_texts(edition.snapshot()) }
       kept.add_beginning(digest, had, beginning)
     }
     :doubted(doubt) => if had.may_have_filled(
@@ -244,8 +244,9 @@ fn Watcher.record_filling(self, finished: Finished, had: Origin) {
 
 fn may_copy_another_bundle(finished: Finished) -> Bool {
   (names, may_copy) = (finished.write.names, finished.write.may_copy)
-  may_copy.any(name => names != [name]) and finished.snapshots.any(snapshot => {
-    list = contents.parse(snapshot.contents) catch _ { return false }  // That's uncertain anyway.
+  may_copy.any(name => names != [name]) and finished.editions.any(edition => {
+    // If the list has a mistake, the export is uncertain anyway.
+    list = contents.parse(edition.contents.value) catch _ { return false }
     own = names.first_where(name => list.bundles.has(name))
     may_copy.any(name => list.bundles.has(name) and name != own)
   })
