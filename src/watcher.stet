@@ -9,11 +9,11 @@ import ./checklist
 import ./contents
 import ./events { Events }
 import ./master { Mistake }
-import ./origin { Digest, EmptyFiles, Origin }
+import ./origin { Digest, EmptyFiles, History, Origin, Version }
 import ./project { Export }
 import ./records { Records }
 import ./tracker { Finished, Reading, Sighting, Tracker }
-import ./writes { Write }
+import ./writes { Start, Write }
 
 // How often to look again while a file is unfinished.
 const tick = 100ms
@@ -25,6 +25,9 @@ const patience = 1s
 const reading_time_per_round = 100ms
 const files_per_round = 50
 
+// When an export was being written. Eras mean nothing to another run, so this isn't saved.
+data Making { first_era: Int, last_era: Int, last_version: Version }
+
 type Watcher {
   top: Path,
   events: Events,
@@ -33,7 +36,7 @@ type Watcher {
   time_zone: Zone,
   news_since: MonotonicTime? = none,  // when the printed checklist may have gone out of date
   printed: Text = "",
-  first_eras: Map<Digest, Int> = Map(),  // of this run's exports that may yet fill an empty file
+  makings: Map<Digest, Making> = Map(),
 }
 
 // Runs until it fails or the process is stopped, which is safe at any moment.
@@ -204,14 +207,39 @@ fn Watcher.record(edit self, finished: Finished) {
   var made = Origin { history, names: finished.write.names, may_fill: @may_fill(finished) }
   if finished.scan.extends is some(earlier) {
     made = match kept.origin(earlier) {
-      :found(beginning) => beginning.extended(history)
+      :found(beginning) => @continued(earlier, beginning, finished.write.start).extended(history)
       :absent | :damaged => Origin { ..made, history: :doubted(:unwatched) }
     }
   }
 
   _ = kept.add(finished.scan.digest, made)
-  if made.can_fill() and finished.write.start is :at(era) {
-    @first_eras[finished.scan.digest] = era
+  if finished.write.start is :at(first_era) and finished.editions.last() is some(last) {
+    @makings[finished.scan.digest] = Making {
+      first_era,
+      last_era: finished.write.last_era,
+      last_version: last.version,
+    }
+  }
+}
+
+// Returns the history from one era to another, and keeps the texts that it refers to.
+fn Watcher.kept_history(self, first: Int, last: Int) -> History {
+  (history, editions) = @tracker.history(first, last)
+  for edition in editions { @past.records.keep_texts(edition.snapshot()) }
+  history
+}
+
+// Returns an export's origin with the saves between its end and an append that begins at `resumed`.
+fn Watcher.continued(self, export: Str, made: Origin, resumed: Start) -> Origin {
+  making = @makings.get(export) else return made
+  :at(era) = resumed else return made
+
+  // If the record no longer has the version that the export ended with, it was confirmed since.
+  is_as_made = made.history is :seen(seen) and ([seen.began] + seen.during).has(making.last_version)
+  if is_as_made and making.last_era < era {
+    made.extended(@kept_history(making.last_era, era))
+  } else {
+    made
   }
 }
 
@@ -228,10 +256,8 @@ fn Watcher.may_fill(self, finished: Finished) -> EmptyFiles? {
 fn Watcher.record_filling(self, finished: Finished, had: Origin) {
   (kept, folder, digest) = (@past.records, @folder(), finished.scan.digest)
   match finished.write.start {
-    :at(emptied) => if @first_eras.get(digest) is some(first) and emptied < first {
-      (beginning, editions) = @tracker.history(emptied, first)
-      for edition in editions { kept.keep_texts(edition.snapshot()) }
-      kept.add_beginning(digest, had, beginning)
+    :at(emptied) => if @makings.get(digest) is some(making) and emptied < making.first_era {
+      kept.add_beginning(digest, had, @kept_history(emptied, making.first_era))
     }
     :doubted(doubt) => if had.may_have_filled(
       finished.name,

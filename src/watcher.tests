@@ -443,6 +443,15 @@ test "a save that's undone between two passes of an export overlaps it" with sce
   })
 }
 
+test "a save from before an export was confirmed doesn't overlap an append" with scenarios {
+  with_watcher(watcher => {
+    save("master.txt", longer)
+    expect run_command("confirm shirt large.pdf").exit_code == 0
+    append("large.pdf", ", and a note")
+    expect shown(watcher) == all_current
+  })
+}
+
 type Pass = add_nothing | add_pages | change_or_undo | save_comment
 
 test "however an export is split into passes, just the relevant saves overlap it" with scenarios {
