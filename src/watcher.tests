@@ -433,6 +433,28 @@ test "an old export that's put on an empty file is judged as it always was" with
   })
 }
 
+test "a draft from before the empty file is an old export too" with scenarios {
+  with_watcher(watcher => {
+    export("draft.pdf", "large 2")
+    empty_large()
+    save("master.txt", longer)
+    rename("draft.pdf", "large.pdf")
+    expect shown(watcher) == only_large("stale", sleeve_changed)
+  })
+}
+
+test "an empty file that's left alone casts no doubt on a rename that nobody saw" with scenarios {
+  with_watcher(first => {
+    export("unrelated", "")
+    save("master.txt", longer)
+    export("x.tmp", "large 2")
+    first.signal(:kill)
+    rename("x.tmp", "large.pdf")
+    expect run_command("list shirt").stdout == all_current
+    expect shown(start_watcher()) == all_current
+  })
+}
+
 test "a save that's undone between two passes of an export overlaps it" with scenarios {
   with_watcher(watcher => {
     export("large.pdf", "heading")

@@ -66,6 +66,17 @@ mv shirt/exports/.part $small
 expect_recorded $small
 large_is uncertain "$changed during the export"
 
+echo "== A file is emptied and closed before a save, and then filled or replaced"
+for pages in $large shirt/exports/.part; do
+  : > $large
+  large_is missing '      the file is empty'
+  master "62 for $pages" > shirt/master.txt
+  echo "by way of $pages" > "$pages"
+  expect_recorded "$pages"
+  if [ "$pages" != $large ]; then mv "$pages" $large; fi
+  large_is uncertain "$changed during the export"
+done
+
 echo "== An export from elsewhere"
 echo 'large 3' > elsewhere.pdf
 mv elsewhere.pdf $large
