@@ -122,8 +122,12 @@ fn master_with(shapes: Int) -> Text {
   "sizes: S L\npiece: front\n[S] {shapes & 1}\n[L] {shapes & 2}\npiece: sleeve\n[L] {shapes & 4}"
 }
 
+// An export that was recorded under a temporary name is the bundle that the watcher first finds it
+// as. That can be either one, if it's renamed or copied again before then.
+type Naming = found | not_yet_found | either
+
 // Times are counted in saves.
-data Printout { made_for: Slot, began: Int, ended: Int }
+data Printout { made_for: Slot, began: Int, ended: Int, naming: Naming = :found }
 
 type Day {
   shapes: List<Int> = [0],  // the master at each time
@@ -166,6 +170,12 @@ fn Day.make_empty(edit self, slot: Slot, since: Int) {
 }
 
 fn Day.act(edit self, act: Act) {
+  if act is :duplicate(from, to) | :rename(from, to)
+      and from != to
+      and @files.get(from)?.naming == :not_yet_found {
+    @files[from].naming = :either
+  }
+
   match act {
     :save(change, in_place) => {
       @shapes.push(@shapes[@now()] ^ change.part)
@@ -198,7 +208,7 @@ fn Day.act(edit self, act: Act) {
       }
       some((printout, true)) => {
         io.rename("day/exports/steps.part", path_of(printout.made_for))
-        @deliver(printout)
+        @deliver(Printout { ..printout, naming: :not_yet_found })
       }
     }
     :empty(slot) => {
@@ -234,8 +244,19 @@ fn Day.act(edit self, act: Act) {
   }
 }
 
-fn Day.truth(self, slot: Slot) -> Str {
+fn Day.truth(self, slot: Slot, printed: Str) -> Str {
   printout = @files.get(slot) else return "missing"
+  if printout.naming == :either {
+    for bundle in Bundle.all {
+      status = @status(slot, Printout { ..printout, made_for: bundle.slot })
+      if status == printed { return status }
+    }
+  }
+
+  @status(slot, printout)
+}
+
+fn Day.status(self, slot: Slot, printout: Printout) -> Str {
   held = @shapes[printout.began..printout.ended + 1].map(shapes => shapes & printout.made_for.parts)
   if held.any(shapes => shapes != held[0]) { return "uncertain" }
   if printout.made_for == slot and held[0] == (@shapes[@now()] & slot.parts) {
@@ -269,16 +290,24 @@ fn play(acts: [(Act, Pause)], batch_size: BatchSize, check: fn(Str, Str)) {
 
         listed = run_command("list day").stdout
         expect listed.contains("Current: ")
-        if day.watcher is some(running) { expect running.stdout().ends_with("==\n{listed}\n") }
+        if day.watcher is some(running) {
+          expect running.stdout().ends_with("==\n{listed}\n")
+          for _, edit printout in day.files {
+            if printout.naming == :not_yet_found { printout.naming = :found }
+          }
+        }
+
         for bundle in Bundle.all {
-          check(day.truth(bundle.slot), status_in(listed, bundle.slot))
+          printed = status_in(listed, bundle.slot)
+          check(day.truth(bundle.slot, printed), printed)
         }
       }
 
       wait(2s)
       listed = run_command("list day").stdout
       for bundle in Bundle.all {
-        check(day.truth(bundle.slot), status_in(listed, bundle.slot))
+        printed = status_in(listed, bundle.slot)
+        check(day.truth(bundle.slot, printed), printed)
       }
     },
   )
