@@ -2,9 +2,15 @@
 
 ## Open questions about the spec
 - **When does an export begin?** The watcher can't see a program read the master. It takes an export
-  to begin when its file, or the temporary file that's renamed to it, is first created or written.
-  `--lead` moves that earlier. It's 0 by default, since otherwise saving and then exporting at once
-  would be uncertain.
+  to begin when its file, or the temporary file that's renamed to it, is first created, emptied or
+  written. `--lead` moves that earlier. It's 0 by default, since otherwise saving and then exporting
+  at once would be uncertain.
+- **When is a file that's put on an empty one an old export?** Once it has been a bundle, or if it
+  began before the empty file was there. Otherwise it may be an exporter's temporary file, so it's
+  new, whether it's renamed or copied, and however long it has rested.
+- **Should an append after the watcher was restarted be uncertain?** It isn't, or a note added the
+  next day would spoil a good export. It's judged by the versions during each pass, so a save that
+  was made and undone between the two isn't counted. That falls short of rule 8.
 - **What tells a copy from a new export?** Only the bytes. A new export that's identical to an old
   one counts as a copy, since the other choice would let a copy freshen a file. `confirm`, which
   SPEC.md doesn't ask for, is the way out.
@@ -32,7 +38,7 @@
   what the watcher first finds it listed with.
 - A file that's renamed or copied to another bundle's name is current there only if it has exactly
   that bundle's pieces and sizes. Paper size and layout aren't known.
-- Bytes that are appended to an export are part of that export.
+- Bytes that are appended to an export are part of that export, so the saves in between overlap it.
 - A new file is uncertain if it's moved or linked in from outside exports/, is copied in with an old
   date, or is written in a new folder before that's watched.
 - An unread file that's renamed into a new folder, or with its folder, is known there by its inode,

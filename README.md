@@ -78,6 +78,16 @@ the pieces, and `*` means all. A bundle may have several lines.
 
 **exports/** has the bundles, in any format. The program keeps its records in **.printouts/**.
 
+## Empty files
+
+Some exporters make an empty file first, and write the pages much later. So a new export that fills
+an empty file, or is renamed over one, began no later than when that file was made or emptied,
+however long ago that was. If the running watcher didn't see that moment, the export is uncertain.
+
+An empty file that a failed export left behind looks just the same. It makes the next export
+uncertain if you've since saved something in that bundle, saved a mistake, or restarted the watcher.
+To avoid that, **remove the empty file before you export again.** If you forgot, export once more.
+
 ## What it can't see
 
 An export is known by its bytes, and is taken to begin when its file first appears or is written. So
@@ -85,6 +95,11 @@ these look like new exports, though they aren't:
 - a plain `cp` of an old file that the watcher has never seen in exports/
 - an old export that another program has rewritten, as by compressing it
 - an export from a program that still has an older master open
+
+Renames within exports/ are followed, with two exceptions that leave a new export uncertain:
+- A folder that has just been made or renamed isn't watched yet. A file that goes there is recognized
+  only if the watcher had a moment to look at it, closed, before the rename and after it.
+- A swap of two names, as by `mv --exchange`, looks like a rename there and back.
 
 ## What's proved and what's tested
 
@@ -97,13 +112,16 @@ these look like new exports, though they aren't:
 - The comparison finds exactly the pieces and sizes that differ.
 
 It's also proved that matching an export to a bundle's name never changes the versions that it was
-made from, and that appending to an export never drops any.
+made from, and that neither appending to an export nor giving it an earlier beginning drops any.
 
-**Checked by the compiler:** the watcher writes an export's record only by creating it or by naming
-its bundle. **Enforced as it runs:** the program can write nowhere but .printouts/.
+**Checked by the compiler:** the watcher writes an export's record only by creating it, naming its
+bundle or giving it an earlier beginning. **Enforced as it runs:** the program can write nowhere but
+.printouts/.
 
-**Only tested:** reading the two text files, the wording, recognizing renames, copies, touches and
-appends, finding which versions an export overlapped, and recovering from crashes and disk failures.
-src/main.tests plays generated days of work against a model, on a simulated machine. test/run.sh
-uses the real kernel, with a watcher that's held up, flooded and killed. test/large.sh has a master
-of 60,000 lines and 400 bundles, one of 256 MB, which `list` checks in under a second.
+**Only tested:** reading the two text files, the wording, recognizing renames, copies, touches,
+appends and empty files, finding which versions an export overlapped, and recovering from crashes and
+disk failures. src/main.tests plays generated days of work against a model, on a simulated machine.
+test/run.sh uses the real kernel, with a watcher that's held up, flooded and killed. test/renames.sh
+races it with 8,000 renames, and slow/renames.sh, which is run by hand, with 600 exports.
+test/large.sh has a master of 60,000 lines and 400 bundles, one of 256 MB, which `list` checks in
+under a second.
