@@ -65,8 +65,8 @@ fn Archive.list_at(edit self, digest: Str) -> Frozen<Contents>? {
 pub fn Archive.held(edit self, made: Origin, label: Label, version: Version) -> Drawings? {
   pattern = try @master_at(version.master)
   list = try @list_at(version.contents)
-  selections = if made.bundle_in(list) is some(bundle) {
-    copy list.bundles[bundle]
+  selections = if list.bundles.get(made.bundle_in(list) else label.bundle) is some(listed) {
+    copy listed
   } else {
     labeling_list = try @list_at(label.contents)
     copy (try labeling_list.bundles.get(label.bundle))

@@ -6,10 +6,13 @@ import unix { Watch }
 import server/scenarios { HostProcess, main_host, run_command, start_command, wait, write_file }
 import ./batches { Batches, BatchSize }
 import ./main
-import ./model { Entry, Model, PatternSize, Pause, Piece, Slot, Sources, Spot }
+import ./model { Entry, Listing, Model, PatternSize, Pause, Piece, Slot, Sources, Spot }
 
 type Act =
   | save(Spot, in_place: Bool)
+  | add_or_drop_cuff
+  | add_or_drop_medium
+  | relist(Slot, Listing?, in_place: Bool)
   | export(Slot)
   | begin_or_finish(Slot)  // a slow export, by way of a temporary file
   // another, which makes, fills and renames its file in steps, and closes it each time
@@ -23,7 +26,7 @@ type Act =
 
 const front_small = Spot { piece: :front, size: :small }
 const slow_name = "slow.part"
-const steps_name = "steps.part"
+const steps_name = "a4/steps.part"
 
 type Day {
   model: Model = Model.new(),
@@ -43,13 +46,13 @@ fn write_in_place(path: Path, bytes: [u8]) {
   file.add(bytes)
 }
 
-fn Day.save(edit self, sources: Sources, in_place: Bool) {
+fn save_source(path: Path, text: Str, in_place: Bool) {
+  if in_place { write_in_place(path, text) } else { io.save(path, text) }
+}
+
+fn Day.save(edit self, sources: Sources, in_place: Bool = false) {
   @model.save(sources)
-  if in_place {
-    write_in_place("day/master.txt", sources.master_text())
-  } else {
-    io.save("day/master.txt", sources.master_text())
-  }
+  save_source("day/master.txt", sources.master_text(), in_place)
 }
 
 fn Day.export(edit self, name: Str) { write_in_place(path_of(name), @model.export(name)) }
@@ -70,6 +73,14 @@ fn Day.act(edit self, act: Act) {
     :save(spot, in_place) => {
       if not sources.altered.swap_remove(spot) { sources.altered.add(spot) }
       @save(sources, in_place)
+    }
+    :add_or_drop_cuff => @save(Sources { ..sources, has_cuff: not sources.has_cuff })
+    :add_or_drop_medium => @save(Sources { ..sources, has_medium: not sources.has_medium })
+    :relist(slot, listing, in_place) => {
+      sources.listings.swap_remove(slot)
+      if listing is some(chosen) { sources.listings[slot] = chosen }
+      @model.save(sources)
+      save_source("day/contents.txt", sources.list_text(), in_place)
     }
     :export(slot) => @export(slot.name)
     :begin_or_finish(slot) => if @slow.take() is some((file, bundle)) {
@@ -114,14 +125,15 @@ fn Day.act(edit self, act: Act) {
 }
 
 // Splits a reason such as "front and sleeve changed in every size" into one for each part.
-fn spelled_out(reason: Str) -> List<Text> {
+fn spelled_out(reason: Str, today: Sources) -> List<Text> {
   for verb in ["changed", "must be added", "must be dropped"] {
     (pieces, some(sizes)) = reason.cut_text(" {verb} in ") else continue
+    is_every_size = sizes.starts_with("every size")
     named = sizes.replace("(", " ").replace(")", " ").replace(",", " ")
     suffix = if reason.ends_with(" during the export") { " during the export" } else { "" }
     return Piece.all.filter(piece => pieces.contains(piece.name)).flat_map(piece => {
       PatternSize.all
-        .filter(size => sizes.starts_with("every size") or named.words().has(size.name))
+        .filter(size => named.words().has(size.name) or (is_every_size and today.sizes().has(size)))
         .map(size => "{piece.name} {verb} in {size.name}{suffix}")
     })
   }
@@ -129,14 +141,14 @@ fn spelled_out(reason: Str) -> List<Text> {
   [copy reason]
 }
 
-fn entry_in(checklist: Str, slot: Slot) -> Entry {
+fn entry_in(checklist: Str, slot: Slot, today: Sources) -> Entry {
   (_, some(rest)) = checklist.cut_text("[ ] {slot.name} ")
     else return Entry { status: "is current" }
   lines = rest.lines()
   end = lines[1..].find_where(line => not line.starts_with(" ")) else panic("it ends with a count")
   Entry {
     status: lines[0],
-    reasons: Set.of(lines[1..end + 1].flat_map(line => spelled_out(line.trim()))),
+    reasons: Set.of(lines[1..end + 1].flat_map(line => spelled_out(line.trim(), today))),
   }
 }
 
@@ -147,20 +159,24 @@ fn Day.pause(edit self, pause: Pause) {
 
   listed = run_command("list day")
   if @watcher is some(running) { expect running.stdout().ends_with("==\n{listed.stdout}\n") }
-  entries = Map.of([Slot.first, :second], slot => (slot, entry_in(listed.stdout, slot)))
+  today = @model.today()
+  entries = Map.of(today.listings.keys(), slot => (slot, entry_in(listed.stdout, slot, today)))
   @model.check(entries)
 
   current = entries.count((_, entry) => entry.status == "is current")
-  expect listed.stdout.contains("Current: {current} of {entries.size} bundle")
+  expect listed.stdout.contains(
+    if entries.is_empty() {
+      "lists no bundles"
+    } else {
+      "Current: {current} of {entries.size} bundle"
+    }
+  )
   expect listed.exit_code == if current == entries.size { 0 } else { 1 }
 }
 
 // Starts a watcher, exports both bundles and plays the acts. It checks after each long pause.
 fn play(acts: [(Act, Pause)], batch_size: BatchSize = :many) {
-  files: List<(Str, [u8])> = [
-    ("day/contents.txt", model.list_text.bytes),
-    ("day/exports/notes", []),
-  ]
+  files: List<(Str, [u8])> = [("day/exports/a4/notes", [])]
   scenarios.run(
     () => with Watch = Batches.of(batch_size) { main.main() },
     autostart: false,
@@ -168,6 +184,7 @@ fn play(acts: [(Act, Pause)], batch_size: BatchSize = :many) {
     () => {
       var day = Day {}
       write_file("day/master.txt", day.model.today().master_text())
+      write_file("day/contents.txt", day.model.today().list_text())
       opening: List<Act> = [:kill_or_start, :export(:first), :export(:second)]
       for (act, pause) in paced(opening, :long) + acts {
         main_host().run_function(() => day.act(act) catch e { panic("{e}") })
@@ -253,4 +270,10 @@ test "a temporary file that moves on while no watcher runs is the bundle that it
       :long,
     )
   )
+}
+
+test "a temporary file holds what its bundle was listed with while it was made" with scenarios {
+  var acts = List.filled(3, Act.step(:first))
+  acts.insert(each(0..=3), :relist(:first, each(Listing.sleeves, none), in_place: false))
+  play(paced(acts + [:relist(:first, each(Listing.fronts, :sleeves), in_place: false)], :long))
 }

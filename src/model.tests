@@ -2,27 +2,54 @@
 // file, and shares no code with the program.
 pub table Slot | name: Str {
   first        | "first.pdf"
-  second       | "second.pdf"
+  second       | "a4/second.pdf"
   spare        | "spare.pdf"
 }
 
-pub type Piece = front | sleeve
+pub type Piece = front | sleeve | cuff
 
 pub table PatternSize | name: Str {
   small               | "S"
+  medium              | "M"
   large               | "L"
 }
 
 pub data Spot { piece: Piece, size: PatternSize }
 
+pub table Listing | text: Str {
+  fronts          | "front | *"
+  all_large       | "* | L"
+  sleeves         | "sleeve | S..L"
+  cuffs           | "cuff, front | M"
+}
+
+table takes_in(listing: Listing, piece: Piece, size: PatternSize) -> Bool {
+  :fronts    | :front          | _       => true
+  :all_large | _               | :large  => true
+  :sleeves   | :sleeve         | _       => true
+  :cuffs     | :cuff or :front | :medium => true
+  _          | _               | _       => false
+}
+
 // The sources at one time. Each piece in each size has two shapes, and `altered` have the second.
-pub data Sources { altered: Set<Spot> = Set() }
+pub data Sources {
+  altered: Set<Spot> = Set(),
+  has_cuff: Bool = false,
+  has_medium: Bool = false,
+  listings: Map<Slot, Listing> = Map.of_pairs([(:first, :fronts), (:second, :all_large)]),
+}
+
+fn Sources.pieces(self) -> List<Piece> { Piece.all.filter(piece => piece != :cuff or @has_cuff) }
+
+pub fn Sources.sizes(self) -> List<PatternSize> {
+  PatternSize.all.filter(size => size != :medium or @has_medium)
+}
 
 pub fn Sources.master_text(self) -> Text {
-  var text = "sizes: {PatternSize.all.map(size => size.name).join(" ")}\n"
-  for piece in Piece.all {
+  var text = "sizes: {@sizes().map(size => size.name).join(" ")}\n"
+  for piece in @pieces() {
     text.add("piece: {piece.name}\n")
-    for size in PatternSize.all {
+    for size in @sizes() {
       text.add("[{size.name}] {@altered.has(Spot { piece, size })}\n")
     }
   }
@@ -30,24 +57,33 @@ pub fn Sources.master_text(self) -> Text {
   text
 }
 
-pub const list_text = "first.pdf | front | *\nsecond.pdf | * | L"
+pub fn Sources.list_text(self) -> Text {
+  @listings.map((slot, listing) => "{slot.name} | {listing.text}\n").join("")
+}
 
-// Returns the shape of each piece and size that belongs in a bundle.
-fn Sources.shapes(self, bundle: Slot) -> Map<Spot, Bool> {
+// Returns the shape of each piece and size that a listing takes in.
+fn Sources.shapes(self, listing: Listing) -> Map<Spot, Bool> {
   var shapes = Map<Spot, Bool>()
-  for piece in Piece.all {
-    for size in PatternSize.all {
+  for piece in @pieces() {
+    for size in @sizes() {
       spot = Spot { piece, size }
-      if (if bundle == :first { piece == :front } else { size == :large }) {
-        shapes[spot] = @altered.has(spot)
-      }
+      if takes_in(listing, piece, size) { shapes[spot] = @altered.has(spot) }
     }
   }
 
   shapes
 }
 
-fn listed_as(name: Str) -> Slot? { [Slot.first, :second].first_where(slot => slot.name == name) }
+fn Sources.lacks(self, listing: Listing) -> Set<Text> {
+  var reasons = Set<Text>()
+  if listing == :cuffs and not @has_cuff { reasons.add("the master has no piece cuff") }
+  if listing == :cuffs and not @has_medium { reasons.add("the master has no size M") }
+  reasons
+}
+
+fn Sources.listed_as(self, name: Str) -> Slot? {
+  @listings.keys().first_where(slot => slot.name == name)
+}
 
 // A bundle's entry in the checklist, with a reason of its own for each piece and size.
 pub data Entry { status: Text, reasons: Set<Text> = Set() }
@@ -68,8 +104,8 @@ data Start {
 data Printout {
   start: Start,
   ended: Int,
-  name: Text,              // the one that it was made under
-  found_as: Slot? = none,  // the bundle that the watcher first found it as
+  name: Text,                         // the one that it was made under
+  found_as: (Slot, Listing)? = none,  // the bundle that the watcher first found it as
   is_seen: Bool,
   is_read: Bool = false,
   is_settled: Bool = false,  // the watcher has had all the time that it needs
@@ -158,19 +194,24 @@ pub fn Model.rename(edit self, from: Str, to: Str) {
     if start.order < @empty_since[to].order { @empty_since[to] = start }
   } else {
     @duplicate(from, to)
-    for edit printout in @printouts[@pages[to]] {
-      if not printout.is_read and listed_as(printout.name) is none { printout.name = to }
-    }
+    @printouts[@pages[to]] = @printouts[@pages[to]].map(printout => {
+      is_temporary = not printout.is_read and not @was_listed(printout)
+      Printout { ..printout, name: if is_temporary { to } else { printout.name } }
+    })
   }
 
   @remove(from)
 }
 
+// Whether it was made under a bundle's name.
+fn Model.was_listed(self, printout: Printout) -> Bool {
+  @times[printout.ended].listed_as(printout.name) is not none
+}
+
 // A new export that takes an empty file's place began no later than that did.
 fn Model.put_on(self, printout: Printout, empty: Start) -> Printout {
-  is_old = printout.found_as is not none
-    or listed_as(printout.name) is not none
-    or printout.start.order < empty.order
+  is_old =
+    printout.found_as is not none or @was_listed(printout) or printout.start.order < empty.order
   if is_old { return printout }
 
   is_seen =
@@ -179,7 +220,13 @@ fn Model.put_on(self, printout: Printout, empty: Start) -> Printout {
 }
 
 fn Model.slots_with(self, pages: Str) -> List<Slot> {
-  Slot.all.filter(slot => listed_as(slot.name) is not none and @pages.get(slot.name) == pages)
+  @today().listings.keys().filter(slot => @pages.get(slot.name) == pages)
+}
+
+// Returns the bundle that an export is taken for, if it's first found now, in this slot.
+fn Model.find(self, printout: Printout, slot: Slot) -> (Slot, Listing) {
+  bundle = @today().listed_as(printout.name) else slot
+  (bundle, @today().listings[bundle])
 }
 
 // Returns what an export may be once the watcher has caught up with it.
@@ -187,7 +234,7 @@ fn Model.caught_up(self, pages: Str, printout: Printout) -> List<Printout> {
   read = Printout { ..printout, is_read: true }
   slots = @slots_with(pages)
   if printout.found_as is not none or slots.is_empty() { return [read] }
-  slots.map(slot => Printout { ..read, found_as: listed_as(printout.name) else slot })
+  slots.map(slot => Printout { ..read, found_as: @find(printout, slot) })
 }
 
 pub table Pause | time: Duration {
@@ -228,9 +275,16 @@ fn Model.after(self, pause: Pause, pages: Str, take printout: Printout) -> List<
 
 fn Model.entry_for(self, printout: Printout, slot: Slot) -> Entry {
   if not printout.is_seen { return unwatched }
-  bundle = listed_as(printout.name) else (printout.found_as else slot)
-  held = @times[printout.start.time..printout.ended + 1].map(sources => sources.shapes(bundle))
-  wanted = @today().shapes(slot)
+
+  // It holds what its bundle was listed with at the time, or else when it was found.
+  (bundle, when_found) = printout.found_as else @find(printout, slot)
+  held = @times[printout.start.time..printout.ended + 1].map(sources => {
+    sources.shapes(
+      sources.listings.get(sources.listed_as(printout.name) else bundle) else when_found
+    )
+  })
+
+  wanted = @today().shapes(@today().listings[slot])
   var reasons = Set<Text>(), is_overlapped = false
   for piece in Piece.all {
     for size in PatternSize.all {
@@ -267,6 +321,12 @@ fn Model.allows(self, printout: Printout, slot: Slot, printed: Entry) -> Bool {
 // Compares a whole checklist. Where there was a choice of accounts, it has to keep to its choice.
 pub fn Model.check(edit self, printed: Map<Slot, Entry>) {
   for slot, found in printed {
+    lacking = @today().lacks(@today().listings[slot])
+    if not lacking.is_empty() {
+      expect found == Entry { status: "can't be checked", reasons: lacking }
+      continue
+    }
+
     pages = copy @pages.get(slot.name) else {
       expect found
         == if @exists(slot.name) {
