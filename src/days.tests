@@ -22,14 +22,20 @@ type Act =
   | rename(from: Slot, to: Slot)
   | touch(Slot)
   | remove(Slot)
+  | confirm(Slot)
   | kill_or_start
+
+table Lead     | time: Duration {
+  no_lead      | 0s
+  five_seconds | 5s
+}
 
 const front_small = Spot { piece: :front, size: :small }
 const slow_name = "slow.part"
 const steps_name = "a4/steps.part"
 
 type Day {
-  model: Model = Model.new(),
+  model: Model,
   slow: (io.File, Slot)? = none,
   stepwise: Slot? = none,
   watcher: HostProcess? = none,
@@ -114,14 +120,22 @@ fn Day.act(edit self, act: Act) {
       io.remove(path_of(slot.name))
       @model.remove(slot.name)
     }
+    :confirm(slot) => {
+      exit_code = run_command("confirm day {slot.name}").exit_code
+      expect exit_code == if @model.confirm(slot) { 0 } else { 2 }
+    }
     :kill_or_start => if @watcher.take() is some(running) {
       running.signal(:kill)
       @model.stop_watcher()
     } else {
-      @watcher = start_command("watch day")
+      @watcher = start_command("watch day --lead {@model.lead}")
       @model.start_watcher()
     }
   }
+}
+
+fn Day.perform(edit self, act: Act) {
+  main_host().run_function(() => @act(act) catch e { panic("{e}") })
 }
 
 // Splits a reason such as "front and sleeve changed in every size" into one for each part.
@@ -175,19 +189,20 @@ fn Day.pause(edit self, pause: Pause) {
 }
 
 // Starts a watcher, exports both bundles and plays the acts. It checks after each long pause.
-fn play(acts: [(Act, Pause)], batch_size: BatchSize = :many) {
+fn play(acts: [(Act, Pause)], batch_size: BatchSize = :many, lead: Lead = :no_lead) {
   files: List<(Str, [u8])> = [("day/exports/a4/notes", [])]
   scenarios.run(
     () => with Watch = Batches.of(batch_size) { main.main() },
     autostart: false,
     files: files,
     () => {
-      var day = Day {}
+      var day = Day { model: Model.new(lead.time) }
       write_file("day/master.txt", day.model.today().master_text())
       write_file("day/contents.txt", day.model.today().list_text())
-      opening: List<Act> = [:kill_or_start, :export(:first), :export(:second)]
-      for (act, pause) in paced(opening, :long) + acts {
-        main_host().run_function(() => day.act(act) catch e { panic("{e}") })
+      day.perform(:kill_or_start)
+      wait(lead.time + Pause.long.time)
+      for (act, pause) in paced([:export(:first), :export(:second)], :long) + acts {
+        day.perform(act)
         day.pause(pause)
       }
 
@@ -201,19 +216,22 @@ fn paced(acts: [Act], pause: Pause) -> List<(Act, Pause)> { acts.map(act => (act
 test "at a person's pace, every status and reason is the model's" (
   acts: List<Act>,
   batch_size: BatchSize,
+  lead: Lead,
 ) with scenarios {
-  play(paced(acts.filter(act => act is not :kill_or_start), :long), batch_size)
+  play(paced(acts.filter(act => act is not :kill_or_start), :long), batch_size, lead)
 }
 
-test "so it is through crashes" (acts: List<Act>, batch_size: BatchSize) with scenarios {
-  play(paced(acts, :long), batch_size)
+test "so it is through crashes" (acts: List<Act>, batch_size: BatchSize, lead: Lead)
+    with scenarios {
+  play(paced(acts, :long), batch_size, lead)
 }
 
 test "at any pace, an export has the model's answer, or was hurried and is uncertain" (
   acts: List<(Act, Pause)>,
   batch_size: BatchSize,
+  lead: Lead,
 ) with scenarios {
-  play(acts, batch_size)
+  play(acts, batch_size, lead)
 }
 
 // Days that are drawn at random seldom have all of an empty file, a save and a whole slow export.
@@ -231,8 +249,9 @@ fn around_an_empty_file(others: [(u8, Act)]) -> List<Act> {
 
 test "whatever else happens, an export over an empty file has the model's status" (
   others: List<(u8, Act)>,
+  lead: Lead,
 ) with scenarios {
-  play(paced(around_an_empty_file(others), :long))
+  play(paced(around_an_empty_file(others), :long), lead: lead)
 }
 
 test "no crash makes an export over an empty file current" with scenarios {

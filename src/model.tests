@@ -90,14 +90,16 @@ pub data Entry { status: Text, reasons: Set<Text> = Set() }
 
 fn entry(status: Str, reason: Str) -> Entry { Entry { status, reasons: Set.of([copy reason]) } }
 
-const unwatched = entry("is uncertain", "the watcher didn't see it being made")
+const unwatched = "the watcher didn't see it being made"
+const unread = "the master or the contents list couldn't be read while it was being made"
 
-// When a file was made or emptied. Times are counted in saves.
+// When a file was made or emptied, less the lead. Times are counted in saves.
 data Start {
   time: Int,
-  order: Int,  // which tells apart the starts that have no save between them
-  run: Int?,   // the watcher that was running
-  is_hurried: Bool,
+  order: Int,                 // which tells apart the starts that have no save between them
+  run: Int?,                  // the watcher that was running
+  is_too_soon: Bool = false,  // the lead reaches back to before that watcher started
+  is_hurried: Bool = false,
 }
 
 // One account of an export that the rules allow.
@@ -106,25 +108,28 @@ data Printout {
   ended: Int,
   name: Text,                         // the one that it was made under
   found_as: (Slot, Listing)? = none,  // the bundle that the watcher first found it as
-  is_seen: Bool,
+  doubts: Set<Text> = Set(),          // the checklist gives one of these
   is_read: Bool = false,
   is_settled: Bool = false,  // the watcher has had all the time that it needs
-  has_older_empty: Bool,
+  has_older_empty: Bool = false,
   may_have_filled: Bool = false,  // it could have replaced that empty file while nobody watched
 }
 
 pub type Model {
+  pub readonly lead: Duration,
   times: List<Sources> = [Sources {}],
+  saved_at: List<MonotonicTime> = [],
   pub readonly pages: Map<Text, Text> = Map(),  // of each file that isn't empty
   empty_since: Map<Text, Start> = Map(),
   // By their pages. There's one account, unless a race with the watcher left a choice of bundle.
   printouts: Map<Text, List<Printout>> = Map(),
   run: Int? = none,
+  started_at: MonotonicTime = MonotonicTime.distant_past(),
+  hurried_at: MonotonicTime = MonotonicTime.distant_past(),
   count: Int = 0,
-  is_hurried: Bool = false,
 }
 
-pub fn Model.new() -> Model { Model {} }
+pub fn Model.new(lead: Duration) -> Model { Model { lead } }
 
 fn Model.now(self) -> Int { @times.size - 1 }
 
@@ -137,18 +142,36 @@ fn Model.next_number(edit self) -> Int {
   @count
 }
 
-pub fn Model.save(edit self, sources: Sources) { @times.push(sources) }
+pub fn Model.save(edit self, sources: Sources) {
+  @times.push(sources)
+  @saved_at.push(Clock.monotonic())
+}
 
-pub fn Model.start_watcher(edit self) { @run = @next_number() }
+pub fn Model.start_watcher(edit self) { (@run, @started_at) = (@next_number(), Clock.monotonic()) }
 
 pub fn Model.stop_watcher(edit self) { @run = none }
 
 fn Model.start(edit self) -> Start {
-  Start { time: @now(), order: @next_number(), run: @run, is_hurried: @is_hurried }
+  // A save that's too near this moment to call is only found in a hurry.
+  since = Clock.monotonic() - @lead + 100ms
+  Start {
+    time: @saved_at.count(saved => saved <= since),
+    order: @next_number(),
+    run: @run,
+    is_too_soon: @started_at > since,
+    is_hurried: @hurried_at > since - 500ms,
+  }
 }
 
 // Whether one watcher has been running ever since.
 fn Model.has_watched(self, start: Start) -> Bool { @run is not none and start.run == @run }
+
+fn doubts_about(start: Start, is_watched: Bool) -> Set<Text> {
+  var doubts = Set<Text>()
+  if not is_watched { doubts.add(unwatched) }
+  if start.is_too_soon { doubts.add(unread) }
+  doubts
+}
 
 pub fn Model.remove(edit self, name: Str) {
   @pages.swap_remove(name)
@@ -172,11 +195,28 @@ pub fn Model.export(edit self, name: Str) -> Text {
       start,
       ended: @now(),
       name,
-      is_seen: @has_watched(start),
+      doubts: doubts_about(start, @has_watched(start)),
       has_older_empty: @empty_since.any((_, empty) => empty.order < start.order),
     },
   ]
   pages
+}
+
+// Returns whether it can be confirmed. Her word goes for its copies too.
+pub fn Model.confirm(edit self, slot: Slot) -> Bool {
+  listing = @today().listings.get(slot) else return false
+  pages = copy @pages.get(slot.name) else return false
+  @printouts[pages] = [
+    Printout {
+      start: Start { time: @now(), order: @next_number(), run: @run },
+      ended: @now(),
+      name: slot.name,
+      found_as: (slot, listing),
+      is_read: true,
+      is_settled: true,
+    },
+  ]
+  true
 }
 
 pub fn Model.duplicate(edit self, from: Str, to: Str) {
@@ -214,9 +254,11 @@ fn Model.put_on(self, printout: Printout, empty: Start) -> Printout {
     printout.found_as is not none or @was_listed(printout) or printout.start.order < empty.order
   if is_old { return printout }
 
-  is_seen =
-    empty.run == printout.start.run and (empty.time == printout.start.time or @has_watched(empty))
-  Printout { ..printout, start: empty, is_seen: printout.is_seen and is_seen, is_settled: false }
+  is_no_earlier = empty.run == printout.start.run
+    and empty.time == printout.start.time
+    and empty.is_too_soon == printout.start.is_too_soon
+  doubts = printout.doubts.union(doubts_about(empty, is_no_earlier or @has_watched(empty)))
+  Printout { ..printout, start: empty, doubts, is_settled: false }
 }
 
 fn Model.slots_with(self, pages: Str) -> List<Slot> {
@@ -244,8 +286,11 @@ pub table Pause | time: Duration {
 }
 
 pub fn Model.pause(edit self, pause: Pause) {
-  @is_hurried = pause != :long
-  for _, edit start in @empty_since { start.is_hurried = start.is_hurried or @is_hurried }
+  if pause != :long {
+    @hurried_at = Clock.monotonic()
+    for _, edit start in @empty_since { start.is_hurried = true }
+  }
+
   for pages in @printouts.keys() {
     var accounts = List<Printout>()
     for printout in @printouts[pages] {
@@ -274,7 +319,7 @@ fn Model.after(self, pause: Pause, pages: Str, take printout: Printout) -> List<
 }
 
 fn Model.entry_for(self, printout: Printout, slot: Slot) -> Entry {
-  if not printout.is_seen { return unwatched }
+  if printout.doubts.keys().first() is some(doubt) { return entry("is uncertain", doubt) }
 
   // It holds what its bundle was listed with at the time, or else when it was found.
   (bundle, when_found) = printout.found_as else @find(printout, slot)
@@ -315,7 +360,8 @@ fn Model.entry_for(self, printout: Printout, slot: Slot) -> Entry {
 fn Model.allows(self, printout: Printout, slot: Slot, printed: Entry) -> Bool {
   printed == @entry_for(printout, slot)
     or (printout.start.is_hurried and printed.status == "is uncertain")
-    or (printout.may_have_filled and printed == unwatched)
+    or printout.doubts.any(doubt => printed == entry("is uncertain", doubt))
+    or (printout.may_have_filled and printed == entry("is uncertain", unwatched))
 }
 
 // Compares a whole checklist. Where there was a choice of accounts, it has to keep to its choice.
