@@ -8,9 +8,9 @@
 - **When is a file that's put on an empty one an old export?** Once it has been a bundle, or if it
   began before the empty file was there. Otherwise it may be an exporter's temporary file, so it's
   new, whether it's renamed or copied, and however long it has rested.
-- **Should an append after the watcher was restarted be uncertain?** It isn't, or a note added the
-  next day would spoil a good export. It's judged by the versions during each pass, so a save that
-  was made and undone between the two isn't counted. That falls short of rule 8.
+- **Should an append after the watcher was restarted be uncertain?** It is, since rule 8 needs that: a
+  save may have been made and undone while nobody watched. The price is that a note which is added
+  to a good export after a restart makes it uncertain, until I confirm it.
 - **What tells a copy from a new export?** Only the bytes. A new export that's identical to an old
   one counts as a copy, since the other choice would let a copy freshen a file. `confirm`, which
   SPEC.md doesn't ask for, is the way out.
@@ -35,10 +35,12 @@
 - An uncertain export stays uncertain if the save is undone, since it may hold either version.
 - A save of the contents list counts like a save of the master, for the bundles that it changes.
 - An export holds what its bundle was listed with when it began. If it wasn't listed then, it holds
-  what the watcher first finds it listed with.
+  what the watcher first finds it listed with. One that wasn't made under a bundle's name is the
+  bundle that the watcher first finds it as.
 - A file that's renamed or copied to another bundle's name is current there only if it has exactly
   that bundle's pieces and sizes. Paper size and layout aren't known.
 - Bytes that are appended to an export are part of that export, so the saves in between overlap it.
+  If I've confirmed it, those since then do.
 - A new file is uncertain if it's moved or linked in from outside exports/, is copied in with an old
   date, or is written in a new folder before that's watched.
 - An unread file that's renamed into a new folder, or with its folder, is known there by its inode,

@@ -17,6 +17,7 @@ type Act =
   | begin_or_finish(Slot)  // a slow export, by way of a temporary file
   // another, which makes, fills and renames its file in steps, and closes it each time
   | step(Slot)
+  | append(Slot)
   | empty(Slot)
   | duplicate(from: Slot, to: Slot)
   | rename(from: Slot, to: Slot)
@@ -107,6 +108,8 @@ fn Day.act(edit self, act: Act) {
         @stepwise = bundle
       }
     }
+    :append(slot) =>
+      io.open_to_write(path_of(slot.name), durable: false).add(@model.append(slot.name))
     :empty(slot) => @empty(slot.name)
     :duplicate(from, to) => if from != to and @model.pages.has(from.name) {
       write_in_place(path_of(to.name), io.read(path_of(from.name)))
@@ -295,4 +298,10 @@ test "a temporary file holds what its bundle was listed with while it was made" 
   var acts = List.filled(3, Act.step(:first))
   acts.insert(each(0..=3), :relist(:first, each(Listing.sleeves, none), in_place: false))
   play(paced(acts + [:relist(:first, each(Listing.fronts, :sleeves), in_place: false)], :long))
+}
+
+test "an append counts every save since the export was finished or confirmed" with scenarios {
+  between: List<Act> = [:save(front_small, false), :confirm(:first), :kill_or_start]
+  acts = List.filled_by(4, _ => between[each(0..between.size)])
+  play(paced(acts + [:append(:first)], :long))
 }

@@ -101,8 +101,6 @@ fn Events.read_to_marker(edit self) -> List<Change> {
 
 // Whether an event could change the checklist. The watcher's own files don't.
 pub fn is_news(change: Change) -> Bool {
-  own = system.decode_file_name(change.name)
-    .strip_prefix("{records.folder_name}/")
-    .map(name => copy name)
-  own is none or own == records.overruled_name
+  path = system.decode_file_name(change.name)
+  not path.starts_with("{records.folder_name}/") or records.overruled_at(path) is not none
 }

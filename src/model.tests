@@ -106,11 +106,13 @@ data Start {
 data Printout {
   start: Start,
   ended: Int,
+  last_run: Int?,                     // the watcher that was running when it was finished
   name: Text,                         // the one that it was made under
   found_as: (Slot, Listing)? = none,  // the bundle that the watcher first found it as
   doubts: Set<Text> = Set(),          // the checklist gives one of these
   is_read: Bool = false,
   is_settled: Bool = false,  // the watcher has had all the time that it needs
+  saw_hurry: Bool = false,   // since it was finished, which matters if it's added to
   has_older_empty: Bool = false,
   may_have_filled: Bool = false,  // it could have replaced that empty file while nobody watched
 }
@@ -194,12 +196,36 @@ pub fn Model.export(edit self, name: Str) -> Text {
     Printout {
       start,
       ended: @now(),
+      last_run: @run,
       name,
       doubts: doubts_about(start, @has_watched(start)),
       has_older_empty: @empty_since.any((_, empty) => empty.order < start.order),
     },
   ]
   pages
+}
+
+// Returns the bytes to add. They're part of the export that's there, which thus ends now.
+pub fn Model.append(edit self, name: Str) -> Text {
+  before = copy @pages.get(name) else return @export(name)
+  (pass, note) = (@start(), " note {@next_number()}.")
+  @pages[name] = before + note
+  @printouts[before + note] = @printouts[before].map(printout => Printout {
+    ..printout,
+    start: Start {
+      ..printout.start,
+      time: min(printout.start.time, pass.time),
+      is_hurried: printout.start.is_hurried or pass.is_hurried or printout.saw_hurry,
+    },
+    ended: @now(),
+    last_run: @run,
+    doubts: printout.doubts.union(
+      doubts_about(pass, @run is not none and printout.last_run == @run)
+    ),
+    is_settled: false,
+  })
+
+  note
 }
 
 // Returns whether it can be confirmed. Her word goes for its copies too.
@@ -210,6 +236,7 @@ pub fn Model.confirm(edit self, slot: Slot) -> Bool {
     Printout {
       start: Start { time: @now(), order: @next_number(), run: @run },
       ended: @now(),
+      last_run: @run,
       name: slot.name,
       found_as: (slot, listing),
       is_read: true,
@@ -304,7 +331,9 @@ pub fn Model.pause(edit self, pause: Pause) {
 fn Model.after(self, pause: Pause, pages: Str, take printout: Printout) -> List<Printout> {
   if pause == :long {
     printout.is_settled = true
-  } else if not printout.is_settled {
+  } else if printout.is_settled {
+    printout.saw_hurry = true
+  } else {
     printout.start.is_hurried = true
   }
 

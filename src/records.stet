@@ -9,8 +9,11 @@ import ./origin { Digest, History, Origin, Version }
 
 pub const folder_name = ".printouts"
 
-// This file is saved to tell a running watcher that an origin was overruled.
-pub const overruled_name = "overruled"
+// A mark with this and a digest tells a running watcher when that export's origin was overruled.
+const overruled_prefix = "overruled-"
+
+// Returns the export whose origin was overruled, if that's what an event at this path says.
+pub fn overruled_at(path: Str) -> Str? { path.strip_prefix("{folder_name}/{overruled_prefix}") }
 
 pub fn digest_of(bytes: [u8]) -> Digest { codec.hex(sha256.sha256(bytes)) }
 
@@ -105,5 +108,5 @@ fn Records.amend(self, export: Str, had: Origin, amended: Origin) {
 // Replaces whatever was known about an export. Only the designer's own word may do that.
 pub fn Records.overrule(self, export: Str, made: Origin) {
   io.update(@origin_path(export), _ => json.encode(made).into_bytes())
-  io.save("{@folder}/{overruled_name}", [], durable: false)
+  @mark("{overruled_prefix}{export}")
 }

@@ -6,8 +6,9 @@
 import io
 import system
 import unix { Change }
-import ./origin { Doubt, History, Seen }
+import ./origin { Digest, Doubt, History, Seen }
 import ./project { Export, Scan, Sources }
+import ./records
 import ./timeline { Edition, Source, Timeline }
 import ./writes { Instant, Start, Write, Writes }
 
@@ -44,6 +45,7 @@ pub type Tracker {
   pub readonly writes: Writes = Writes.new(),
   pub readonly shelf: Map<Text, Reading> = Map(),  // the last reading of each file
   pub readonly sources: Sources = :being_saved,
+  pub readonly confirmed_in: Map<Digest, Int> = Map(),  // the era, for those confirmed in this run
   timeline: Timeline = Timeline.new(),
   sources_need_reading: Bool = true,
   last_source_event: Int = 0,
@@ -119,6 +121,8 @@ pub fn Tracker.note(
     now = @next_instant(time)
     if source_at(path) is some(source) {
       @note_source(source, change, now)
+    } else if records.overruled_at(path) is some(export) {
+      @confirmed_in[export] = now.era
     } else if change.is_folder {
       if change.kind is :removed | :moved_away | :unreadable { @leave_folder(path, listed_as, now) }
     } else if project.export_at(path) is some(name) {

@@ -9,7 +9,7 @@ import ./checklist
 import ./contents
 import ./events { Events }
 import ./master { Mistake }
-import ./origin { Digest, EmptyFiles, History, Origin, Version }
+import ./origin { Digest, EmptyFiles, History, Origin }
 import ./project { Export }
 import ./records { Records }
 import ./tracker { Finished, Reading, Sighting, Tracker }
@@ -26,7 +26,7 @@ const reading_time_per_round = 100ms
 const files_per_round = 50
 
 // When an export was being written. Eras mean nothing to another run, so this isn't saved.
-data Making { first_era: Int, last_era: Int, last_version: Version }
+data Making { first_era: Int, last_era: Int }
 
 type Watcher {
   top: Path,
@@ -213,12 +213,8 @@ fn Watcher.record(edit self, finished: Finished) {
   }
 
   _ = kept.add(finished.scan.digest, made)
-  if finished.write.start is :at(first_era) and finished.editions.last() is some(last) {
-    @makings[finished.scan.digest] = Making {
-      first_era,
-      last_era: finished.write.last_era,
-      last_version: last.version,
-    }
+  if finished.write.start is :at(first_era) and finished.history is :seen(_) {
+    @makings[finished.scan.digest] = Making { first_era, last_era: finished.write.last_era }
   }
 }
 
@@ -231,16 +227,12 @@ fn Watcher.kept_history(self, first: Int, last: Int) -> History {
 
 // Returns an export's origin with the saves between its end and an append that begins at `resumed`.
 fn Watcher.continued(self, export: Str, made: Origin, resumed: Start) -> Origin {
-  making = @makings.get(export) else return made
   :at(era) = resumed else return made
 
-  // If the record no longer has the version that the export ended with, it was confirmed since.
-  is_as_made = made.history is :seen(seen) and ([seen.began] + seen.during).has(making.last_version)
-  if is_as_made and making.last_era < era {
-    made.extended(@kept_history(making.last_era, era))
-  } else {
-    made
-  }
+  // If it was finished before this run, nobody knows what has been saved and undone since.
+  ended = @tracker.confirmed_in.get(export) else @makings.get(export)?.last_era
+  last_era = ended else return made.extended(:doubted(:unwatched))
+  if last_era < era { made.extended(@kept_history(last_era, era)) } else { made }
 }
 
 fn Watcher.may_fill(self, finished: Finished) -> EmptyFiles? {

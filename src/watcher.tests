@@ -474,6 +474,28 @@ test "a save from before an export was confirmed doesn't overlap an append" with
   })
 }
 
+test "a save that's undone after a confirmation overlaps an append" with scenarios {
+  with_watcher(watcher => {
+    save("master.txt", longer)
+    expect run_command("confirm shirt large.pdf").exit_code == 0
+    save("master.txt", shirt)
+    save("master.txt", longer)
+    append("large.pdf", ", and a note")
+    expect shown(watcher) == overlap
+  })
+}
+
+test "an append after a restart is uncertain, since a save may have been undone" with scenarios {
+  with_watcher(first => {
+    first.signal(:kill)
+    save("master.txt", longer)
+    save("master.txt", shirt)
+    watcher = start_watcher()
+    append("large.pdf", " and more pages")
+    expect shown(watcher) == unwatched
+  })
+}
+
 type Pass = add_nothing | add_pages | change_or_undo | save_comment
 
 test "however an export is split into passes, just the relevant saves overlap it" with scenarios {
