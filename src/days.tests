@@ -266,6 +266,13 @@ test "no crash makes an export over an empty file current" with scenarios {
   play(timed)
 }
 
+test "an export that's doubted for its empty file's start keeps that reason" with scenarios {
+  play(
+    paced(around_an_empty_file([(0, :kill_or_start), (0, :kill_or_start)]), :long),
+    lead: :five_seconds,
+  )
+}
+
 test "no three quick copies or renames pass one bundle off as the other" with scenarios {
   var acts: List<Act> = [:export(:first)]
   for _ in 0..3 {
