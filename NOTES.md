@@ -40,7 +40,8 @@
 - A file that's renamed or copied to another bundle's name is current there only if it has exactly
   that bundle's pieces and sizes. Paper size and layout aren't known.
 - Bytes that are appended to an export are part of that export, so the saves in between overlap it.
-  If I've confirmed it, those since then do.
+  If I've confirmed it, those since then do. That goes for a copy of a file in exports/ too, even if
+  it's added to before the watcher has read it.
 - A new file is uncertain if it's moved or linked in from outside exports/, is copied in with an old
   date, or is written in a new folder before that's watched.
 - An unread file that's renamed into a new folder, or with its folder, is known there by its inode,

@@ -312,3 +312,23 @@ test "an append counts every save since the export was finished or confirmed" wi
   acts = List.filled_by(4, _ => between[each(0..between.size)])
   play(paced(acts + [:append(:first)], :long))
 }
+
+test "no three quick appends, copies or renames freshen an old export" with scenarios {
+  moves: List<Act> = [
+    :append(:first),
+    :append(:spare),
+    :duplicate(:first, :spare),
+    :duplicate(:spare, :first),
+    :rename(:first, :spare),
+    :rename(:spare, :first),
+  ]
+  kept: List<Act> = [:duplicate(:first, :spare), :save(front_small, false)]
+  play(paced(kept, :long) + paced(List.filled_by(3, _ => moves[each(0..moves.size)]), :instant))
+}
+
+test "nor do they freshen one that the watcher hasn't read yet" with scenarios {
+  made = each(Slot.spare, Slot.second)
+  acts: List<Act> = [:export(made), :save(front_small, false), :duplicate(made, :first)]
+  last = each(Act.touch(made), Act.remove(made), Act.append(made))
+  play(paced(acts + [:append(:first)], :instant) + paced([last, last], each(Pause.instant, :brief)))
+}

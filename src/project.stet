@@ -40,8 +40,11 @@ pub fn read_sources_at_rest(folder: io.Folder) -> Sources {
 pub data Scan {
   digest: Digest,
   size: Int,
-  extends: Digest? = none,  // the earlier file of this name, if this one is that with more added
+  extends: Digest? = none,  // an earlier file, if this one is that with more added
 }
+
+// The sizes of the earlier files that a file may begin with.
+pub type Beginnings = Map<Digest, Int>
 
 // What's under a name in exports/.
 pub type Export = absent | unfinished | unreadable(FsError) | whole(Scan)
@@ -50,7 +53,7 @@ pub fn export_path(name: Str) -> Text { "{exports_name}/{name}" }
 
 pub fn export_at(path: Str) -> Str? { path.strip_prefix("{exports_name}/") }
 
-pub fn read_export(folder: io.Folder, name: Str, earlier: Scan? = none) -> Export {
+pub fn read_export(folder: io.Folder, name: Str, earlier: Beginnings = Map()) -> Export {
   :whole(scan(folder.open(export_path(name)), earlier) catch e {
     return match e.reason {
       :missing | :not_folder => :absent
@@ -66,21 +69,22 @@ pub fn read_export_at_rest(folder: io.Folder, name: Str) -> Export {
   if is_open { :unfinished } else { read_export(folder, name) }
 }
 
-fn scan(file: io.File, earlier: Scan?) -> Scan {
-  earlier_size = earlier?.size else 0
-  var hash = Sha256.new(), beginning = ""
+fn scan(file: io.File, earlier: Beginnings) -> Scan {
+  var hash = Sha256.new(), matches = List<Digest>()
   file.fail_if_changed(() => {
-    file.read_with(max_bytes: earlier_size, chunk => hash.add(chunk))
-    beginning = codec.hex(hash.digest())
-    file.read_with(at: earlier_size, chunk => hash.add(chunk))
+    for size in Set.of(earlier.values()).keys().sorted() {
+      file.read_with(at: hash.size(), max_bytes: size - hash.size(), chunk => hash.add(chunk))
+      if hash.size() < size { break }
+      beginning = codec.hex(hash.digest())
+      if size > 0 and earlier.has(beginning) { matches.push(beginning) }
+    }
+
+    file.read_with(at: hash.size(), chunk => hash.add(chunk))
   })
 
-  is_extension = 0 < earlier_size < hash.size() and earlier?.digest == beginning
-  Scan {
-    digest: codec.hex(hash.digest()),
-    size: hash.size(),
-    extends: if is_extension { beginning } else { none },
-  }
+  digest = codec.hex(hash.digest())
+  matches.retain(beginning => beginning != digest)
+  Scan { digest, size: hash.size(), extends: matches.pop() }
 }
 
 // Returns none if the file is missing or can't be looked at. `read_export` tells those apart.

@@ -25,6 +25,18 @@ test "an export is known by its bytes" {
     == :whole(Scan { digest: records.digest_of("pages"), size: 5 })
 }
 
+test "a file extends the longest earlier one that it begins with" {
+  folder = shirt()
+  io.save("shirt/exports/a.pdf", "pages")
+  earlier = ["pages and more", "pag", "pages", "page!", "part", "p", ""]
+  sizes = Map.of(earlier, bytes => (records.digest_of(bytes), bytes.size))
+  expect read_export(folder, "a.pdf", sizes) == :whole(Scan {
+    digest: records.digest_of("pages"),
+    size: 5,
+    extends: records.digest_of("pag"),
+  })
+}
+
 test "a link isn't followed, since changes behind it aren't reported" {
   folder = shirt()
   io.save("elsewhere.pdf", "pages")

@@ -7,7 +7,7 @@ import io
 import system
 import unix { Change }
 import ./origin { Digest, Doubt, History, Seen }
-import ./project { Export, Scan, Sources }
+import ./project { Beginnings, Export, Scan, Sources }
 import ./records
 import ./timeline { Edition, Source, Timeline }
 import ./writes { Instant, Start, Write, Writes }
@@ -44,6 +44,8 @@ pub type Tracker {
   pub readonly event_count: Int = 0,
   pub readonly writes: Writes = Writes.new(),
   pub readonly shelf: Map<Text, Reading> = Map(),  // the last reading of each file
+  // those, and any that left while others were unread
+  pub readonly lately_read: Beginnings = Map(),
   pub readonly sources: Sources = :being_saved,
   pub readonly confirmed_in: Map<Digest, Int> = Map(),  // the era, for those confirmed in this run
   timeline: Timeline = Timeline.new(),
@@ -275,6 +277,7 @@ pub fn Tracker.accept_exports(edit self, as_of: Int, sightings: [Sighting]) -> L
     } else {
       if reading.export is :whole(scan) and scan.size > 0 {
         finished.push(@finish(name, scan, write, reading.stat))
+        @lately_read[scan.digest] = scan.size
       }
 
       if reading.is_empty() { @writes.keep_empty(name) } else { @writes.finish(name) }
@@ -282,6 +285,7 @@ pub fn Tracker.accept_exports(edit self, as_of: Int, sightings: [Sighting]) -> L
     }
   }
 
+  if @writes.are_all_read() { @lately_read = @last_sizes(@shelf.keys()) }
   finished
 }
 
@@ -307,7 +311,11 @@ pub fn Tracker.history(self, first: Int, last: Int) -> (History, List<Frozen<Edi
   (:seen(Seen { began: span[0].version, during: span[1..].map(later => later.version) }), span)
 }
 
+pub fn Tracker.last_sizes(self, names: [Text]) -> Beginnings {
+  Map.of(names.filter_map(name => @last_scan(name)), scan => (copy scan.digest, scan.size))
+}
+
 // Returns what a file held when it was last read.
-pub fn Tracker.last_scan(self, name: Str) -> Scan? {
+fn Tracker.last_scan(self, name: Str) -> Scan? {
   if @shelf.get(name)?.export is some(:whole(scan)) { copy scan } else { none }
 }

@@ -152,6 +152,7 @@ fn Watcher.read_exports(edit self) -> Bool {
   if @tracker.writes.are_all_read() { return false }
   (folder, as_of, began) = (@folder(), @tracker.event_count, Clock.monotonic())
   var sightings = List<Sighting>(), read_count = 0, has_backlog = false
+  var originals = copy @tracker.lately_read, is_original_settling = false
   for name in @tracker.writes.in_order() {
     has_backlog = read_count >= files_per_round
       or (read_count > 0 and Clock.monotonic() - began >= reading_time_per_round)
@@ -159,14 +160,24 @@ fn Watcher.read_exports(edit self) -> Bool {
 
     write = @tracker.writes.by_name[name]
     stat = project.stat_export(folder, name)
+
+    // An original has to be read before a copy of it that has been added to.
     is_due = has_settled(folder, name, write, began)
-    export: Export = if is_due {
-      project.read_export(folder, name, @tracker.last_scan(name))
-    } else {
+      and not (is_original_settling and write.may_extend_a_copy())
+    export: Export = if not is_due {
       :unfinished
+    } else if write.may_extend_a_copy() {
+      project.read_export(folder, name, originals)
+    } else {
+      project.read_export(folder, name, @tracker.last_sizes([name]))
     }
 
     if is_due { read_count += 1 }
+    if export is :whole(scan) { originals[scan.digest] = scan.size }
+    if write.stage == :written and write.is_closed and not is_quiet(write, began) {
+      is_original_settling = true
+    }
+
     sightings.push(Sighting { id: write.id, name, reading: Reading { stat, export } })
   }
 
@@ -181,8 +192,12 @@ fn Watcher.read_exports(edit self) -> Bool {
   has_backlog and not finished.is_empty()
 }
 
-fn has_settled(folder: io.Folder, name: Str, write: Write, now: MonotonicTime) -> Bool {
+fn is_quiet(write: Write, now: MonotonicTime) -> Bool {
   now - write.quiet_since >= tracker.settling_time
+}
+
+fn has_settled(folder: io.Folder, name: Str, write: Write, now: MonotonicTime) -> Bool {
+  is_quiet(write, now)
     and not (project.is_open_for_writing(folder, project.export_path(name))
       else (not write.is_closed))
 }

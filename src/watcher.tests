@@ -496,6 +496,21 @@ test "an append after a restart is uncertain, since a save may have been undone"
   })
 }
 
+test "new exports that are written in quick passes are current" with scenarios {
+  with_watcher(watcher => {
+    save("master.txt", longer)
+    gap = each(Gap.all).time
+    for name in ["small.pdf", "large.pdf"] {
+      write_file("shirt/exports/{name}", "new {name}")
+      wait(gap)
+      on_disk(() => io.open_to_write("shirt/exports/{name}").add(" and its pages"))
+    }
+
+    wait(2s)
+    expect shown(watcher) == all_current
+  })
+}
+
 type Pass = add_nothing | add_pages | change_or_undo | save_comment
 
 test "however an export is split into passes, just the relevant saves overlap it" with scenarios {

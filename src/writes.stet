@@ -61,6 +61,10 @@ fn Write.new(name: Str, stage: Stage, start: Start, now: Instant) -> Write {
   }
 }
 
+// Whether it was written in passes, or beside a write that was lost. If so, it may be a copy of any
+// other file, with more added before anyone could read it.
+pub fn Write.may_extend_a_copy(self) -> Bool { not @may_copy.is_empty() }
+
 fn Write.stir(edit self, now: Instant) {
   (@last_event, @quiet_since, @needs_reading) = (now.number, now.time, true)
 }
