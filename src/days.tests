@@ -313,6 +313,10 @@ test "an append counts every save since the export was finished or confirmed" wi
   play(paced(acts + [:append(:first)], :long))
 }
 
+test "confirming a copy just after an append to its original" with scenarios {
+  play(paced([:duplicate(:second, :first), :append(:second), :confirm(:first)], :instant))
+}
+
 test "no three quick appends, copies or renames freshen an old export" with scenarios {
   moves: List<Act> = [
     :append(:first),

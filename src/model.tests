@@ -232,17 +232,25 @@ pub fn Model.append(edit self, name: Str) -> Text {
 pub fn Model.confirm(edit self, slot: Slot) -> Bool {
   listing = @today().listings.get(slot) else return false
   pages = copy @pages.get(slot.name) else return false
-  @printouts[pages] = [
-    Printout {
-      start: Start { time: @now(), order: @next_number(), run: @run },
-      ended: @now(),
-      last_run: @run,
-      name: slot.name,
-      found_as: (slot, listing),
-      is_read: true,
-      is_settled: true,
-    },
-  ]
+  confirmed = Printout {
+    start: Start { time: @now(), order: @next_number(), run: @run },
+    ended: @now(),
+    last_run: @run,
+    name: slot.name,
+    found_as: (slot, listing),
+    is_read: true,
+    is_settled: true,
+  }
+
+  @printouts[pages] = [confirmed]
+
+  // An append to another copy may not have been read yet, and then it counts as coming after this.
+  for longer, edit accounts in @printouts {
+    if longer.starts_with(pages) and accounts.any(account => not account.is_settled) {
+      accounts.push(Printout { ..confirmed, start: Start { ..confirmed.start, is_hurried: true } })
+    }
+  }
+
   true
 }
 
