@@ -313,6 +313,17 @@ test "an append counts every save since the export was finished or confirmed" wi
   play(paced(acts + [:append(:first)], :long))
 }
 
+test "a copy of a temporary file that's gone unread may be the bundle it was copied to"
+    with scenarios {
+  acts: List<Act> = [
+    :export(:spare),
+    :duplicate(:spare, :first),
+    :empty(:spare),
+    :rename(:first, :second),
+  ]
+  play(paced(acts, :instant))
+}
+
 test "confirming a copy just after an append to its original" with scenarios {
   play(paced([:duplicate(:second, :first), :append(:second), :confirm(:first)], :instant))
 }

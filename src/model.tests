@@ -254,13 +254,28 @@ pub fn Model.confirm(edit self, slot: Slot) -> Bool {
   true
 }
 
-pub fn Model.duplicate(edit self, from: Str, to: Str) {
-  pages = copy @pages[from]
-  if @empty_since.swap_remove(to) is some(empty) {
+fn Model.place(edit self, pages: Str, name: Str) {
+  if @empty_since.swap_remove(name) is some(empty) {
     @printouts[pages] = @printouts[pages].map(printout => @put_on(printout, empty))
   }
 
-  @pages[to] = pages
+  @pages[name] = pages
+}
+
+// A temporary file that gets a name before it's read was made under that name.
+fn Model.named(self, pages: Str, name: Str) -> List<Printout> {
+  @printouts[pages].map(printout => {
+    is_temporary = not printout.is_read and not @was_listed(printout)
+    Printout { ..printout, name: if is_temporary { name } else { printout.name } }
+  })
+}
+
+pub fn Model.duplicate(edit self, from: Str, to: Str) {
+  pages = copy @pages[from]
+  @place(pages, to)
+
+  // The original may be gone before it's read, and then the copy stands for it.
+  for account in @named(pages, to) { @printouts[pages].push_unique(account) }
 }
 
 pub fn Model.rename(edit self, from: Str, to: Str) {
@@ -268,11 +283,9 @@ pub fn Model.rename(edit self, from: Str, to: Str) {
     @empty(to)
     if start.order < @empty_since[to].order { @empty_since[to] = start }
   } else {
-    @duplicate(from, to)
-    @printouts[@pages[to]] = @printouts[@pages[to]].map(printout => {
-      is_temporary = not printout.is_read and not @was_listed(printout)
-      Printout { ..printout, name: if is_temporary { to } else { printout.name } }
-    })
+    pages = copy @pages[from]
+    @place(pages, to)
+    @printouts[pages] = @named(pages, to)
   }
 
   @remove(from)
