@@ -84,10 +84,9 @@ fn Events.read(edit self, timeout: Duration) -> List<Change> {
 // some were lost.
 fn Events.read_to_marker(edit self) -> List<Change> {
   @markers += 1
-  name = "marker-{@markers}"
-  @kept.mark(name)
+  @kept.mark("{@markers}")
 
-  marker = "{records.folder_name}/{name}"
+  marker = records.mark_path("{@markers}")
   var changes = List<Change>()
   loop {
     batch = @read(forever)

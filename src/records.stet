@@ -9,11 +9,11 @@ import ./origin { Digest, History, Origin, Version }
 
 pub const folder_name = ".printouts"
 
-// A mark with this and a digest tells a running watcher when that export's origin was overruled.
-const overruled_prefix = "overruled-"
-
 // Returns the export whose origin was overruled, if that's what an event at this path says.
-pub fn overruled_at(path: Str) -> Str? { path.strip_prefix("{folder_name}/{overruled_prefix}") }
+pub fn overruled_at(path: Str) -> Str? { path.strip_prefix(mark_path("overruled-")) }
+
+// Returns the path that a mark's events have.
+pub fn mark_path(name: Str) -> Text { "{folder_name}/mark-{name}" }
 
 pub fn digest_of(bytes: [u8]) -> Digest { codec.hex(sha256.sha256(bytes)) }
 
@@ -36,8 +36,11 @@ pub fn Records.create(self) {
 
 // Makes a file and removes it, just for the events.
 pub fn Records.mark(self, name: Str) {
-  io.save("{@folder}/{name}", [], durable: false)
-  io.remove("{@folder}/{name}", durable: false)
+  require not name.has('/')
+
+  folder = io.Folder.open_to_edit(@folder)
+  folder.save("mark-{name}", [], durable: false)
+  folder.remove("mark-{name}", durable: false)
 }
 
 fn Records.origin_path(self, export: Str) -> Path { "{@folder}/origins/{export}" }
@@ -65,13 +68,18 @@ pub fn Records.keep_texts(self, snapshot: Snapshot) {
 }
 
 fn Records.keep_text(self, digest: Str, text: Str) {
-  if @text(digest) is none { io.save("{@folder}/texts/{digest}", text) }
+  require not digest.has('/')
+
+  if @text(digest) is none { io.Folder.open_to_edit(@folder).save("texts/{digest}", text) }
 }
 
 // Records an export's origin, unless those bytes have a record already, even a damaged one.
 // Returns whether they were new.
 pub fn Records.add(self, export: Str, made: Origin) -> Bool {
   claim never uses files except [io.save_new]
+  claim before io.save_new(path, bytes, _) {
+    path == @origin_path(export) and bytes == json.encode(made).bytes
+  }
 
   io.save_new(@origin_path(export), json.encode(made)) catch io.Error { reason: :exists, .. } {
     return false
@@ -96,9 +104,22 @@ pub fn Records.add_beginning(self, export: Str, had: Origin, beginning: History)
 
 // Replaces an origin, unless another process has changed it since `had` was read.
 fn Records.amend(self, export: Str, had: Origin, amended: Origin) {
-  proved require amended.history.covers(had.history)
+  // It keeps every version and doubt, and stays the bundle that it was.
+  proved require amended.history.covers(had.history) and amended.names == had.names
+  proved require had.label is none or amended.label == had.label
+
+  claim never uses files except [io.update]
+  claim before io.update(path, _, _, _) { path == @origin_path(export) }
 
   io.update(@origin_path(export), saved => {
+    claim if succeeds {
+      saved is some(before)
+        and (result == before
+          or (result == json.encode(amended).bytes
+            and json.decode_saved<Origin>(before) returns found
+            and found == had))
+    }
+
     bytes = saved else fail io.error(@origin_path(export), :missing)
     latest = json.decode_saved<Origin>(bytes) catch _ { return copy bytes }
     if latest == had { json.encode(amended).into_bytes() } else { copy bytes }
@@ -108,5 +129,5 @@ fn Records.amend(self, export: Str, had: Origin, amended: Origin) {
 // Replaces whatever was known about an export. Only the designer's own word may do that.
 pub fn Records.overrule(self, export: Str, made: Origin) {
   io.update(@origin_path(export), _ => json.encode(made).into_bytes())
-  @mark("{overruled_prefix}{export}")
+  @mark("overruled-{export}")  // This tells a running watcher.
 }

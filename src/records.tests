@@ -51,3 +51,9 @@ test "a label doesn't undo another process's change" {
   records.amend("1f", earlier, earlier.labeled("a.pdf", contents.parse(""), "2e"))
   expect records.origin("1f") == :found(made_from("new"))
 }
+
+test "a mark leaves nothing behind, and can't be taken for one of the records' own names" {
+  records = new_records()
+  records.mark(each("origins", "texts", "1"))
+  expect io.list_names(records.folder) == ["origins", "texts"]
+}

@@ -39,20 +39,31 @@ type Watcher {
   makings: Map<Digest, Making> = Map(),
 }
 
+// Whether a path is this prefix and then no more than a name.
+spec fn is_named(path: [u8], prefix: [u8]) -> Bool {
+  path.starts_with(prefix) and not path[prefix.size..].has('/')
+}
+
 // Runs until it fails or the process is stopped, which is safe at any moment.
 pub fn run(top: Path, lead: Duration) {
-  // The watcher adds origins, labels them and adds to their beginnings, and has no other way to
-  // write one.
+  // The watcher writes an origin only where there's none, or by amending it, which has its own
+  // claims. It saves nothing else but marks and texts, and removes nothing but marks.
   claim never uses files except [
     files.read,
     io.lock,
-    Records.mark,
-    Records.create,
-    Records.keep_texts,
-    Records.add,
-    Records.label,
-    Records.add_beginning,
+    io.make_folders,
+    io.Folder.open_to_edit,
+    io.Folder.save,
+    io.Folder.remove,
+    io.save_new,
+    Records.amend,
   ]
+
+  claim before io.Folder.save(_, path, _, _, _) {
+    is_named(path, "mark-") or is_named(path, "texts/")
+  }
+
+  claim before io.Folder.remove(_, path, _) { is_named(path, "mark-") }
 
   _ = io.Folder.open_to_read(top)  // A mistyped folder mustn't be created.
   kept = Records.of(top)
