@@ -77,3 +77,84 @@ test "a damaged master is read or refused" (position: u16, inserted: Text) {
   at = Int(position) % shirt.size
   _ = mistake_in("{shirt[..at]}{inserted}{shirt[at..]}")
 }
+
+type Fit = xs | s | m | l
+type PieceName = front | back | cuff
+
+// Some of these run together into others, or look like a tag, a comment or a heading.
+table Wording | text: Str     | needs_tag: Bool {
+  one         | "1"           | false
+  two         | "2"           | false
+  twelve      | "12"          | false
+  nothing     | ""            | true
+  tag         | "[s] 1"       | true
+  comment     | "# 1"         | true
+  heading     | "piece: cuff" | true
+}
+
+type Tag = untagged | listed(Fit, Fit) | range(Fit, Fit)
+
+// A line of a generated master. With no piece, it stands above the first.
+data Drafted { piece: PieceName?, tag: Tag, wording: Wording, is_untidy: Bool }
+
+fn Drafted.is_for(self, fit: Fit) -> Bool {
+  match @tag {
+    :untagged => true
+    :listed(a, b) => fit == a or fit == b
+    :range(a, b) => Int(a) <= Int(fit) <= Int(b) or Int(b) <= Int(fit) <= Int(a)
+  }
+}
+
+fn Drafted.written(self) -> Text {
+  tag = match @tag {
+    :untagged => if @wording.needs_tag { "[xs..l]" } else { "" }
+    :listed(a, b) => "[{a.name}{if @is_untidy { "," } else { " " }}{b.name}]"
+    :range(a, b) => if Int(a) <= Int(b) { "[{a.name}..{b.name}]" } else { "[{b.name}..{a.name}]" }
+  }
+
+  if @is_untidy { "\n# Check\n\t{tag}{@wording.text}  \r\n" } else { "{tag} {@wording.text}\n" }
+}
+
+fn written(draft: [Drafted]) -> Text {
+  var text = "sizes: xs s m l\n"
+  for line in draft.filter(one => one.piece is none) { text.add(line.written()) }
+  for piece in PieceName.all {
+    text.add("piece: {piece.name}\n")
+    for line in draft.filter(one => one.piece == piece) { text.add(line.written()) }
+  }
+
+  text
+}
+
+// Returns each part's lines according to the draft, with its fingerprint according to the program.
+fn lines_and_fingerprints(draft: [Drafted]) -> List<(List<Wording>, Text)> {
+  drawings = parse(written(draft)).drawings
+  expect drawings.size == PieceName.all.size * Fit.all.size
+  PieceName.all.flat_map(piece => Fit.all.map(fit => {
+    lines = draft.filter(line => line.piece is none) + draft.filter(line => line.piece == piece)
+    (
+      lines.filter(line => line.is_for(fit)).map(line => line.wording),
+      copy drawings[Part { piece: piece.name, size: fit.name }],
+    )
+  }))
+}
+
+test "through any edits, two fingerprints are equal exactly when their lines are" (
+  edits: List<(u8, Drafted?)>,
+) {
+  var draft = List<Drafted>()
+  var by_lines = Map<List<Wording>, Text>(), by_fingerprint = Map<Text, List<Wording>>()
+  for (position, inserted) in edits {
+    at = Int(position) % (draft.size + 1)
+    if inserted is some(line) {
+      draft.insert(at, line)
+    } else if at < draft.size {
+      draft.remove(at)
+    }
+
+    for (lines, found) in lines_and_fingerprints(draft) {
+      expect by_lines.get_or_insert(lines, found) == found
+      expect by_fingerprint.get_or_insert(found, lines) == lines
+    }
+  }
+}
