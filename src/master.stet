@@ -1,7 +1,6 @@
 // The master file, reduced to a fingerprint for each piece in each size.
-import codec
-import sha256 { Sha256 }
 import unicode
+import ./outline { Line, Outline }
 
 // One piece in one size, which is the unit that's compared.
 pub data Part { piece: Text, size: Text }
@@ -62,15 +61,10 @@ fn parse_sizes(line_number: Int, line: Str) -> List<Text> {
   sizes
 }
 
-// Adds a line to the hash of each size that it's for. `hashes` has one for each of `sizes`.
-fn add_line(edit hashes: [Sha256], sizes: [Text], line_number: Int, line: Str) {
-  tagged = line.strip_prefix("[") else {
-    for edit hash in hashes { hash.add("{line}\n") }
-    return
-  }
-
+fn parse_line(sizes: [Text], line_number: Int, line: Str) -> Line {
+  tagged = line.strip_prefix("[") else return Line { text: line, sizes: none }
   (tag, some(rest)) = tagged.cut(']') else fail mistake(line_number, "the [ has no ]")
-  var chosen = Set<Int>()
+  var chosen = List<Int>()
   for word in size_words(tag) {
     chosen.extend(
       size_positions(sizes, word)
@@ -79,17 +73,15 @@ fn add_line(edit hashes: [Sha256], sizes: [Text], line_number: Int, line: Str) {
   }
 
   if chosen.is_empty() { fail mistake(line_number, "there are no sizes in the [ ]") }
-  for at in chosen { hashes[at].add("{unicode.trim(rest)}\n") }
+  Line { text: unicode.trim(rest), sizes: chosen }
 }
 
-pub fn parse(text: Str) -> Master {
+fn parse_outline(text: Str) -> Outline {
   lines = meaningful_lines(text)
   (sizes_at, sizes_line) = lines.first() else fail Mistake { message: "it's empty" }
   sizes = parse_sizes(sizes_at, sizes_line)
 
-  // The lines above the first piece belong to every piece, so each piece's hashes start from these.
-  var common = List.filled(sizes.size, Sha256.new())
-  var pieces = List<(Text, List<Sha256>)>(), names = Set<Text>()
+  var found = Outline { sizes }, piece: Text? = none
   for (line_number, line) in lines[1..] {
     if line.strip_prefix("piece:") is some(rest) {
       name = unicode.trim(rest)
@@ -97,31 +89,30 @@ pub fn parse(text: Str) -> Master {
         fail mistake(line_number, "a piece needs a name, which can't be * or have , or | in it")
       }
 
-      if names.has(name) {
+      if found.pieces.has(name) {
         fail mistake(line_number, "there's already a piece named {name}")
       }
 
-      names.add(name)
-      pieces.push((copy name, common))
+      found.pieces[name] = []
+      piece = name
     } else if line.starts_with("sizes:") {
       fail mistake(line_number, "the sizes are already listed")
-    } else if pieces.is_empty() {
-      add_line(edit common, sizes, line_number, line)
     } else {
-      add_line(edit pieces[pieces.size - 1].1, sizes, line_number, line)
+      edit section = if piece is some(name) { found.pieces[name] } else { found.common }
+      section.push(parse_line(sizes, line_number, line))
     }
   }
 
-  if pieces.is_empty() {
+  if piece is none {
     fail Mistake { message: "it has no line such as \"piece: sleeve\"" }
   }
 
-  var drawings: Drawings = Map()
-  for (piece, hashes) in pieces {
-    for at, size in sizes {
-      drawings[Part { piece, size }] = codec.hex(hashes[at].digest())
-    }
-  }
+  found
+}
 
-  Master { sizes, pieces: names, drawings }
+pub fn parse(text: Str) -> Master {
+  claim if succeeds { result.drawings == parse_outline(text).drawings() }
+
+  found = parse_outline(text)
+  Master { sizes: found.sizes, pieces: Set.of(found.pieces.keys()), drawings: found.drawings() }
 }
