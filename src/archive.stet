@@ -1,14 +1,38 @@
 // Works out what an export holds, from the versions that its origin refers to.
-import ./contents { Contents }
-import ./master { Drawings, Master, Mistake }
+import ./contents { Contents, Selection }
+import ./master { Drawings, Master, Mistake, Part }
 import ./origin { Digest, Label, Origin, Version }
 import ./project { Sources }
 import ./records { Records, Snapshot }
 
+// Whether this was parsed from the text that has this digest.
+pub spec fn is_master(pattern: Master, digest: Digest) -> Bool {
+  any text: Text {
+    records.is_digest(digest, text)
+      and master.parse(text) returns parsed
+      and identical(parsed, pattern)
+  }
+}
+
+pub spec fn is_list(list: Contents, digest: Digest) -> Bool {
+  any text: Text {
+    records.is_digest(digest, text)
+      and contents.parse(text) returns parsed
+      and identical(parsed, list)
+  }
+}
+
 // A version that has been parsed.
-pub data Design { version: Version, master: Master, contents: Contents }
+pub type Design {
+  pub readonly version: Version,
+  pub readonly master: Master,
+  pub readonly contents: Contents,
+}
+  claim is_master(@master, @version.master) and is_list(@contents, @version.contents)
 
 pub fn Design.parse(snapshot: Snapshot) -> Design {
+  require snapshot.version == records.version_of(snapshot.master, snapshot.contents)
+
   Design {
     version: snapshot.version,
     master: master.parse(snapshot.master) catch e {
@@ -28,6 +52,8 @@ pub type Archive {
   lists: Map<Digest, Frozen<Contents>> = Map(),
   used: Set<Digest> = Set(),
 }
+  claim every digest, pattern in @masters { is_master(pattern.value, digest) }
+  claim every digest, list in @lists { is_list(list.value, digest) }
 
 pub fn Archive.new(take kept: Records) -> Archive { Archive { records: kept } }
 
@@ -41,6 +67,8 @@ pub fn Archive.begin_checklist(edit self, design: Design) {
 }
 
 fn Archive.master_at(edit self, digest: Str) -> Frozen<Master>? {
+  claim if succeeds and result is some(pattern) { is_master(pattern.value, digest) }
+
   @used.add(digest)
   if not @masters.has(digest) {
     text = try @records.text(digest)
@@ -51,6 +79,8 @@ fn Archive.master_at(edit self, digest: Str) -> Frozen<Master>? {
 }
 
 fn Archive.list_at(edit self, digest: Str) -> Frozen<Contents>? {
+  claim if succeeds and result is some(list) { is_list(list.value, digest) }
+
   @used.add(digest)
   if not @lists.has(digest) {
     text = try @records.text(digest)
@@ -60,9 +90,58 @@ fn Archive.list_at(edit self, digest: Str) -> Frozen<Contents>? {
   copy @lists[digest]
 }
 
+// Whether these are the lines that an export was made by: those of its first name that `list` has,
+// or else its label's there, or else its label's when it was given that.
+spec fn is_listing(
+  selections: List<Selection>,
+  names: [Text],
+  label: Label,
+  list: Contents,
+) -> Bool {
+  if names.first_where(name => list.bundles.has(name)) is some(name) {
+    list.bundles.get(name) == selections
+  } else if list.bundles.has(label.bundle) {
+    list.bundles.get(label.bundle) == selections
+  } else {
+    any labeling: Contents {
+      is_list(labeling, label.contents) and labeling.bundles.get(label.bundle) == selections
+    }
+  }
+}
+
+// Whether these are the master's drawings of just the parts that some lines of the list choose.
+pub spec fn is_chosen(drawings: Drawings, selections: List<Selection>, pattern: Master) -> Bool {
+  listed = contents.resolve(selections, pattern)
+  every part: Part {
+    drawings.get(part) == if listed.parts.has(part) { pattern.drawings.get(part) } else { none }
+  }
+}
+
+// Whether an export with these names and this label, made wholly from `version`, has these
+// drawings.
+pub spec fn would_hold(names: [Text], label: Label, version: Version, drawings: Drawings) -> Bool {
+  opaque
+  any pattern: Master, list: Contents, selections: List<Selection> {
+    is_master(pattern, version.master)
+      and is_list(list, version.contents)
+      and is_listing(selections, names, label, list)
+      and is_chosen(drawings, selections, pattern)
+  }
+}
+
 // Returns what the export would hold if it were made wholly from this version, or none if that
 // version had a mistake in it or its text is damaged.
 pub fn Archive.held(edit self, made: Origin, label: Label, version: Version) -> Drawings? {
+  claim if succeeds and result is some(drawings) {
+    would_hold(made.names, label, version, drawings)
+  }
+
+  claim if succeeds and result is none {
+    Archive.master_at returned none or Archive.list_at returned none or any list: Contents {
+      is_list(list, label.contents) and not list.bundles.has(label.bundle)
+    }
+  }
+
   pattern = try @master_at(version.master)
   list = try @list_at(version.contents)
   selections = if list.bundles.get(made.bundle_in(list) else label.bundle) is some(listed) {

@@ -15,14 +15,25 @@ pub fn overruled_at(path: Str) -> Str? { path.strip_prefix(mark_path("overruled-
 // Returns the path that a mark's events have.
 pub fn mark_path(name: Str) -> Text { "{folder_name}/mark-{name}" }
 
-pub fn digest_of(bytes: [u8]) -> Digest { codec.hex(sha256.sha256(bytes)) }
+pub spec fn is_digest(digest: [u8], bytes: [u8]) -> Bool {
+  digest == codec.hex_of(sha256.sha256_of(bytes))
+}
+
+pub fn digest_of(bytes: [u8]) -> Digest {
+  claim is_digest(result, bytes)
+
+  codec.hex(sha256.sha256(bytes))
+}
+
+pub fn version_of(master: Str, contents: Str) -> Version {
+  Version { master: digest_of(master), contents: digest_of(contents) }
+}
 
 // A version with its texts.
 pub data Snapshot { version: Version, master: Text, contents: Text }
 
 pub fn Snapshot.new(take master: Text, take contents: Text) -> Snapshot {
-  version = Version { master: digest_of(master), contents: digest_of(contents) }
-  Snapshot { version, master, contents }
+  Snapshot { version: version_of(master, contents), master, contents }
 }
 
 pub type Records { pub readonly folder: Path }
@@ -54,6 +65,8 @@ pub fn Records.origin(self, export: Str) -> Lookup {
 
 // Returns none if the text is missing or damaged.
 pub fn Records.text(self, digest: Str) -> Text? {
+  claim if succeeds and result is some(text) { is_digest(digest, text) }
+
   saved = io.read("{@folder}/texts/{digest}") catch io.Error { reason: :missing, .. } {
     return none
   }
