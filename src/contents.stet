@@ -46,35 +46,84 @@ pub data Resolved {
   unknown: List<Text> = [],  // the names that this master doesn't have, such as "piece cuff"
 }
 
-pub fn resolve(selections: [Selection], pattern: Master) -> Resolved {
-  var resolved = Resolved {}
-  for selection in selections {
-    pieces = match selection.pieces {
-      :everything => pattern.pieces.keys()
-      :only(names) => names
+spec fn Choice.has_size(self, size: Text, sizes: [Text]) -> Bool {
+  match self {
+    :everything => sizes.has(size)
+    :only(words) => any word in words { master.stands_for(word, size, sizes) }
+  }
+}
+
+spec fn Selection.has(self, part: Part, pattern: Master) -> Bool {
+  pattern.pieces.has(part.piece)
+    and (if @pieces is :only(names) { names.has(part.piece) })
+    and @sizes.has_size(part.size, pattern.sizes)
+}
+
+fn chosen_sizes(choice: Choice, all_sizes: [Text], edit unknown: List<Text>) -> List<Text> {
+  claim every size: Text { result.has(size) == choice.has_size(size, all_sizes) }
+
+  :only(words) = choice else return copy all_sizes
+  var sizes = List<Text>()
+  for done, word in words {
+    invariant every size: Text {
+      sizes.has(size)
+        == any earlier in words[..done] { master.stands_for(earlier, size, all_sizes) }
     }
 
-    var sizes = List<Text>()
-    match selection.sizes {
-      :everything => sizes = pattern.sizes
-      :only(words) => for word in words {
-        if master.size_positions(pattern.sizes, word) is some(positions) {
-          for at in positions { sizes.push(pattern.sizes[at]) }
-        } else {
-          resolved.unknown.push_unique("size {word}")
-        }
-      }
-    }
-
-    for piece in pieces {
-      if pattern.pieces.has(piece) {
-        for size in sizes { resolved.parts.add(Part { piece, size }) }
-      } else {
-        resolved.unknown.push_unique("piece {piece}")
-      }
+    if master.size_range(all_sizes, word) is some((first, last)) {
+      sizes.extend(all_sizes[first..last + 1])
+    } else {
+      unknown.push_unique("size {word}")
     }
   }
 
+  sizes
+}
+
+fn Resolved.add(edit self, selection: Selection, pattern: Master) {
+  claim every part: Part {
+    @parts.has(part) == ((old @parts).has(part) or selection.has(part, pattern))
+  }
+
+  pieces = match selection.pieces {
+    :everything => pattern.pieces.keys()
+    :only(names) => names
+  }
+
+  sizes = chosen_sizes(selection.sizes, pattern.sizes, edit @unknown)
+  for done, piece in pieces {
+    invariant every part: Part {
+      @parts.has(part)
+        == ((old @parts).has(part)
+          or (pieces[..done].has(part.piece)
+            and pattern.pieces.has(part.piece)
+            and sizes.has(part.size)))
+    }
+
+    if pattern.pieces.has(piece) {
+      add_sizes(edit @parts, piece, sizes)
+    } else {
+      @unknown.push_unique("piece {piece}")
+    }
+  }
+}
+
+fn add_sizes(edit parts: Set<Part>, piece: Text, sizes: [Text]) {
+  claim every part: Part {
+    parts.has(part) == ((old parts).has(part) or (part.piece == piece and sizes.has(part.size)))
+  }
+
+  for size in sizes { parts.add(Part { piece, size }) }
+}
+
+pub fn resolve(selections: [Selection], pattern: Master) -> Resolved {
+  // A bundle has every piece and size that one of its lines chooses, and no other.
+  claim every part: Part {
+    result.parts.has(part) == any selection in selections { selection.has(part, pattern) }
+  }
+
+  var resolved = Resolved {}
+  for selection in selections { resolved.add(selection, pattern) }
   resolved
 }
 

@@ -35,14 +35,24 @@ pub fn meaningful_lines(text: Str) -> List<(Int, Text)> {
 // Returns the words of a list of sizes, which spaces or commas separate.
 pub fn size_words(text: Str) -> List<Text> { text.replace(",", " ").words().map(word => copy word) }
 
-// Returns the positions in `sizes` that a word such as M or L..3XL stands for, or none if it names
-// a size that isn't there or runs backward.
-pub fn size_positions(sizes: [Text], word: Str) -> List<Int>? {
+// Returns the first and last positions in `sizes` that a word such as M or L..3XL stands for, or
+// none if it names a size that isn't there or runs backward.
+pub fn size_range(sizes: [Text], word: Str) -> (Int, Int)? {
+  spec ends = word.cut_text("..")
+  claim if result is some((first, last)) {
+    0 <= first <= last < sizes.size
+      and sizes[first] == ends.0
+      and sizes[last] == (ends.1 else ends.0)
+  }
+
   (low, high) = word.cut_text("..")
   first = try sizes.find_where(size => size == low)
   last = try sizes.find_where(size => size == (high else low))
-  if first > last { return none }
-  List.filled_by(last - first + 1, offset => first + offset)
+  if first <= last { (first, last) } else { none }
+}
+
+pub spec fn stands_for(word: Text, size: Text, sizes: List<Text>) -> Bool {
+  size_range(sizes, word) is some((first, last)) and sizes[first..last + 1].has(size)
 }
 
 fn parse_sizes(line_number: Int, line: Str) -> List<Text> {
@@ -66,10 +76,9 @@ fn parse_line(sizes: [Text], line_number: Int, line: Str) -> Line {
   (tag, some(rest)) = tagged.cut(']') else fail mistake(line_number, "the [ has no ]")
   var chosen = List<Int>()
   for word in size_words(tag) {
-    chosen.extend(
-      size_positions(sizes, word)
-        else fail mistake(line_number, "{word} isn't a size or a rising range of sizes")
-    )
+    (first, last) = size_range(sizes, word)
+      else fail mistake(line_number, "{word} isn't a size or a rising range of sizes")
+    for at in first..=last { chosen.push(at) }
   }
 
   if chosen.is_empty() { fail mistake(line_number, "there are no sizes in the [ ]") }
