@@ -3,9 +3,10 @@ import io
 import printf
 import ./archive { Archive, Design }
 import ./contents
-import ./master { Drawings }
-import ./origin { Doubt, Origin }
+import ./master { Drawings, Part }
+import ./origin { Doubt, Origin, Version }
 import ./project { Export }
+import ./records { Records }
 import ./verdict
 import ./wording
 
@@ -25,12 +26,61 @@ pub data Checklist { findings: Map<Text, Finding> }
 
 fn uncertain(reason: Str) -> Finding { Finding { status: :uncertain, reasons: [copy reason] } }
 
+// Whether the watcher saw it being made, and every version that it overlapped gives these drawings.
+pub spec fn surely_holds(made: Origin, drawings: Drawings) -> Bool {
+  made.history is :seen(seen) and made.label is some(label) and every version: Version {
+    if seen.has(version) { archive.would_hold(made.names, label, version, drawings) }
+  }
+}
+
+spec fn differ(a: Drawings, b: Drawings) -> Bool {
+  any part: Part { a.get(part) != b.get(part) }
+}
+
+// Whether a save during the export changed something in it.
+spec fn is_overlapped(made: Origin) -> Bool {
+  made.history is :seen(seen) and made.label is some(label) and any version in seen.during {
+    any began: Drawings, saved: Drawings {
+      archive.would_hold(made.names, label, seen.began, began)
+        and archive.would_hold(made.names, label, version, saved)
+        and differ(began, saved)
+    }
+  }
+}
+
+// What each status says of an export. `wanted` is what its bundle would hold if it were made now.
+spec fn is_true_of(status: Status, made: Origin, wanted: Drawings) -> Bool {
+  match status {
+    :current => surely_holds(made, wanted)
+    :stale => any held: Drawings { surely_holds(made, held) and differ(held, wanted) }
+    :uncertain => made.history is :doubted(_) or is_overlapped(made)
+    :missing | :unfinished | :mislisted => false
+  }
+}
+
 pub fn build<E>(
   edit past: Archive,
   design: Design,
   look_up: fn(Str) -> Export fails E,
   stat_of: fn(Str) -> io.Stat?,
 ) -> Checklist {
+  // Every bundle is examined against its own pieces and sizes in today's master.
+  claim if succeeds {
+    every name, selections in design.contents.bundles {
+      result.findings.get(name) is some(finding)
+        and if contents.resolve(selections, design.master).unknown.is_empty() {
+          any examine(_, today, examined, _, wanted, _) returned found {
+            examined == name
+              and identical(today, design)
+              and archive.is_chosen(wanted, selections, design.master)
+              and found == finding
+          }
+        } else {
+          finding.status == :mislisted
+        }
+    }
+  }
+
   past.begin_checklist(design)
   var findings = Map<Text, Finding>()
   for name, selections in design.contents.bundles {
@@ -57,6 +107,42 @@ fn examine(
   wanted: Drawings,
   stat_of: fn(Str) -> io.Stat?,
 ) -> Finding {
+  claim if succeeds {
+    (result.status == :missing)
+        == (export is :absent or (export is :whole(scan) and scan.size == 0))
+      and (result.status == :unfinished) == (export is :unfinished)
+      and result.status != :mislisted
+  }
+
+  // Only the record of a file's bytes can make it current or stale, whatever its name and times.
+  claim if succeeds and result.status is :current | :stale {
+    export is :whole(scan)
+      and any Records.origin(_, digest) returned :found(made) {
+        digest == scan.digest
+          and is_true_of(
+            result.status,
+            made.labeled(name, design.contents, design.version.contents),
+            wanted,
+          )
+      }
+  }
+
+  // A recorded export isn't called uncertain without cause.
+  claim if succeeds and result.status == :uncertain and export is :whole(scan) {
+    Archive.held returned none
+      or any Records.origin(_, digest) returned known {
+        digest == scan.digest
+          and if known is :found(made) {
+            Origin.may_have_filled returned true
+              or is_true_of(
+                :uncertain,
+                made.labeled(name, design.contents, design.version.contents),
+                wanted,
+              )
+          }
+      }
+  }
+
   scan = match export {
     :absent => return Finding { status: :missing }
     :unfinished => return Finding { status: :unfinished }
@@ -82,6 +168,11 @@ fn examine(
 }
 
 fn judge(edit past: Archive, made: Origin, wanted: Drawings, sizes: [Text]) -> Finding {
+  claim if succeeds {
+    is_true_of(result.status, made, wanted)
+      or (result.status == :uncertain and Archive.held returned none)
+  }
+
   seen = match made.history {
     :doubted(doubt) => return uncertain(doubt.reason)
     :seen(versions) => versions
@@ -90,11 +181,36 @@ fn judge(edit past: Archive, made: Origin, wanted: Drawings, sizes: [Text]) -> F
   label = made.label else panic("examine labels every origin")
   began = past.held(made, label, seen.began) else return uncertain(Doubt.unread_save.reason)
   var during = List<Drawings>()
-  for version in seen.during {
+  for done, version in seen.during {
+    invariant during.size == done
+    invariant every at in 0..done {
+      archive.would_hold(made.names, label, seen.during[at], during[at])
+    }
+
     during.push(past.held(made, label, version) else return uncertain(Doubt.unread_save.reason))
   }
 
   comparison = verdict.compare(began, during, wanted)
+  prove if not comparison.overlapped.is_empty() { is_overlapped(made) }
+  prove if comparison.overlapped.is_empty() {
+    every saved in during { not differ(began, saved) }
+  }
+
+  prove if comparison.overlapped.is_empty() {
+    every at in 0..during.size {
+      archive.would_hold(made.names, label, seen.during[at], began)
+    }
+  }
+
+  prove if comparison.overlapped.is_empty() { surely_holds(made, began) }
+  prove if comparison.overlapped.is_empty() {
+    differ(began, wanted) == not comparison.outdated.is_empty()
+  }
+
+  prove if comparison.overlapped.is_empty() and not differ(began, wanted) {
+    surely_holds(made, wanted)
+  }
+
   outdated = comparison.outdated.keys()
   overlapped = wording.describe(comparison.overlapped.keys(), "changed", sizes)
   Finding {
@@ -115,17 +231,27 @@ fn judge(edit past: Archive, made: Origin, wanted: Drawings, sizes: [Text]) -> F
 }
 
 pub fn Checklist.count_to_do(self) -> Int {
+  claim (result == 0) == every _, finding in @findings { finding.status == :current }
+
   @findings.count((_, finding) => finding.status != :current)
 }
 
-pub fn Checklist.text(self) -> Text {
-  var text = ""
-  for name, finding in @findings {
-    if finding.status == :current { continue }
-    text.add("[ ] {printf.replace_control_chars(name)} {finding.status.phrase}\n")
-    for reason in finding.reasons { text.add("      {printf.replace_control_chars(reason)}\n") }
+fn Finding.entry(self, name: Str) -> Text {
+  claim result.is_empty() == (@status == :current)
+  claim if @status != :current {
+    result.starts_with("[ ] {printf.replace_control_chars(name)} {@status.phrase}\n")
   }
 
+  if @status == :current { return "" }
+  reasons = @reasons.map(reason => "      {printf.replace_control_chars(reason)}\n")
+  "[ ] {printf.replace_control_chars(name)} {@status.phrase}\n{reasons.join("")}"
+}
+
+pub fn Checklist.text(self) -> Text {
+  // No bundle that needs attention is left out.
+  claim result.starts_with(@findings.map((name, finding) => finding.entry(name)).join(""))
+
   if @findings.is_empty() { return "{project.contents_name} lists no bundles.\n" }
+  text = @findings.map((name, finding) => finding.entry(name)).join("")
   "{text}Current: {@findings.size - @count_to_do()} of {@findings.size.with_noun("bundle", "bundles")}.\n"
 }

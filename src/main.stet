@@ -32,6 +32,14 @@ Watching is cli.Cli { lead as "--lead DURATION" }
 
 // Returns 1 if any bundle needs attention.
 fn list(top: Path) -> u8 {
+  claim never uses files except [files.read]
+  claim if succeeds {
+    any checklist.build returned found {
+      io.printed() == found.text().bytes
+        and (result == 0) == every _, finding in found.findings { finding.status == :current }
+    }
+  }
+
   folder = io.Folder.open_to_read(top)
   (_, design) = archive.usable(project.read_sources_at_rest(folder))
   var past = Archive.new(Records.of(top))

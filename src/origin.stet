@@ -21,7 +21,7 @@ pub type History = seen(Seen) | doubted(Doubt)
 // The version that was current when the export began, and those saved before it ended.
 pub data Seen is Json { began: Version, during: List<Version> = [] }
 
-spec fn Seen.has(self, version: Version) -> Bool { @began == version or @during.has(version) }
+pub spec fn Seen.has(self, version: Version) -> Bool { @began == version or @during.has(version) }
 
 // Whether this has every version that `other` has, or is doubted. If so, it's no fresher.
 pub spec fn History.covers(self, other: History) -> Bool {
@@ -58,6 +58,11 @@ pub fn Origin.labeled(self, name: Str, list: Contents, list_digest: Str) -> Orig
   // Finding an export under another name changes nothing that was known about it.
   claim result.history == @history and result.names == @names
   claim if @label is not none { result.label == @label }
+  claim if @label is none {
+    result.label is some(label)
+      and label.contents == list_digest
+      and label.bundle == (@names.first_where(own => list.bundles.has(own)) else name)
+  }
 
   label = @label else Label { bundle: @bundle_in(list) else name, contents: list_digest }
   Origin { ..self, label }
