@@ -30,6 +30,19 @@ pub type Timeline {
   known: Map<Int, Frozen<Edition>> = Map(),
   texts: Map<Digest, Frozen<Text>> = Map(),
 }
+  claim every era, _ in @known { era < @era or (era == @era and @is_read) }
+  claim @saving.is_empty() or not @is_read
+
+  // The past is never rewritten: a version that's known stays so, and so does a gap.
+  claim every method {
+    @era >= old @era and every era: Int {
+      if era < old @era or (old self).version_in(era) is not none {
+        @version_in(era) == (old self).version_in(era)
+      }
+    }
+  }
+
+pub spec fn Timeline.version_in(self, era: Int) -> Version? { @known.get(era)?.version }
 
 pub fn Timeline.new() -> Timeline { Timeline {} }
 
@@ -37,6 +50,9 @@ pub fn Timeline.is_saving(self) -> Bool { not @saving.is_empty() }
 
 // A save lasts from its first change until the file is closed or renamed into place.
 pub fn Timeline.note_change(edit self, source: Source) {
+  // What's made after a save has begun is never put down to the version before it.
+  claim @version_in(@era) is none
+
   if not @is_saving() { @begin_era() }
   @saving.add(source)
 }
@@ -45,6 +61,8 @@ pub fn Timeline.note_end(edit self, source: Source) { @saving.swap_remove(source
 
 // Events were lost, so there may have been any number of saves.
 pub fn Timeline.note_gap(edit self) {
+  claim old @era < @era - 1 and @version_in(@era - 1) is none
+
   @era += 1
   @begin_era()
   @saving.clear()
@@ -58,6 +76,8 @@ fn Timeline.begin_era(edit self) {
 // Takes what the sources held in this era, or none if they couldn't be read. If they differ from
 // the last reading, they were saved with no event, as through a hard link, and a new era begins.
 pub fn Timeline.note_reading(edit self, snapshot: Snapshot?) {
+  claim @version_in(@era) == snapshot?.version
+
   if @is_read and @known.get(@era)?.version != snapshot?.version { @begin_era() }
   if snapshot is some(found) and not @known.has(@era) {
     sections = found.master.split_text(section_mark).map(section => @share(section))
@@ -75,9 +95,10 @@ fn Timeline.share(edit self, text: Str) -> Frozen<Text> {
 
 // Returns every version from one era to another, or none if any of them isn't known.
 pub fn Timeline.span(self, first: Int, last: Int) -> List<Frozen<Edition>>? {
-  claim (result is not none) == every era in first..last + 1 { @known.has(era) }
+  claim (result is not none) == every era in first..last + 1 { @version_in(era) is not none }
   claim if result is some(versions) {
-    every era in first..last + 1 { versions.get(era - first) == @known.get(era) }
+    versions.size == max(last + 1 - first, 0)
+      and every era in first..last + 1 { versions[era - first].version == @version_in(era) }
   }
 
   var versions = List<Frozen<Edition>>()

@@ -5,6 +5,11 @@ import ./origin { Doubt }
 // The era in which a write began, or why that isn't known.
 pub type Start = at(Int) | doubted(Doubt)
 
+// A doubted start may be as early as any.
+spec fn is_by(start: Start, era: Int) -> Bool {
+  if start is :at(first) { first <= era }
+}
+
 fn earlier(a: Start, b: Start) -> Start {
   // Combining two starts never makes either of them look later or surer.
   claim if result is :at(era) {
@@ -21,6 +26,9 @@ fn earlier(a: Start, b: Start) -> Start {
 // When an event came. `number` counts the events, and `not_before` is the earliest that it could
 // have happened, by the calendar.
 pub data Instant { number: Int, time: MonotonicTime, not_before: Moment, era: Int, start: Start }
+
+// Whether an export that begins now may be made from this era.
+pub spec fn Instant.reaches(self, era: Int) -> Bool { is_by(@start, era) and era <= @era }
 
 pub type Stage =
   | touched  // It was renamed, opened or given other metadata, so its bytes are likely the same.
@@ -45,6 +53,14 @@ pub data Write {
   last_event: Int,
   quiet_since: MonotonicTime,
 }
+
+pub spec fn Write.began_by(self, era: Int) -> Bool { @stage != :touched and is_by(@start, era) }
+
+// Whether this era's version will be in its record, unless that's doubted.
+pub spec fn Write.spans(self, era: Int) -> Bool { @began_by(era) and era <= @last_era }
+
+// Only such a write can be recorded as a new export whose making was seen.
+pub spec fn Write.is_seen(self) -> Bool { @stage == :written and @start is :at(_) }
 
 fn Write.new(name: Str, stage: Stage, start: Start, now: Instant) -> Write {
   Write {
@@ -81,6 +97,35 @@ fn Write.take_place_of(edit self, replaced: Write) {
 
 pub type Writes { pub readonly by_name: Map<Text, Write> = Map() }
 
+pub spec fn Writes.began_by(self, name: Text, era: Int) -> Bool {
+  @by_name.get(name) is some(write) and write.began_by(era)
+}
+
+pub spec fn Writes.spans(self, name: Text, era: Int) -> Bool {
+  @by_name.get(name) is some(write) and write.spans(era)
+}
+
+pub spec fn Writes.is_seen(self, name: Text) -> Bool {
+  @by_name.get(name) is some(write) and write.is_seen()
+}
+
+// Whether a file's write still spans every era that it did, up to the present one.
+pub spec fn Writes.keeps(self, before: Writes, name: Text, present: Int) -> Bool {
+  every era: Int {
+    if era <= present and before.spans(name, era) { @spans(name, era) }
+  }
+}
+
+pub spec fn Writes.keeps_all(self, before: Writes, present: Int) -> Bool {
+  every name: Text { @keeps(before, name, present) }
+}
+
+pub spec fn Writes.has_no_new_export(self, before: Writes) -> Bool {
+  every name: Text {
+    if @is_seen(name) { before.is_seen(name) }
+  }
+}
+
 pub fn Writes.new() -> Writes { Writes {} }
 
 pub fn Writes.is_exporting(self, name: Str) -> Bool {
@@ -105,16 +150,37 @@ pub fn Writes.in_order(self) -> List<Text> {
 }
 
 pub fn Writes.created(edit self, name: Str, now: Instant) {
+  claim @keeps_all(old self, now.era) and @has_no_new_export(old self)
+  claim every era: Int {
+    if now.reaches(era) and not (old self).is_exporting(name) { @spans(name, era) }
+  }
+
   // A listing may have found the file before its event came, and then its start stays unknown.
   if @is_exporting(name) { return @touched(name, now) }
-  @by_name[name] = Write { ..Write.new(name, :created, now.start, now), is_closed: false }
+  @by_name[name] = Write {
+    ..Write.new(name, :created, @start_of(name, now), now),
+    is_closed: false,
+  }
+}
+
+// An export that fills an empty file began no later than that did.
+fn Writes.start_of(self, name: Str, now: Instant) -> Start {
+  if @by_name.get(name) is some(filled) and filled.stage == :empty {
+    earlier(filled.start, now.start)
+  } else {
+    now.start
+  }
 }
 
 pub fn Writes.written(edit self, name: Str, now: Instant) {
-  if @by_name.get(name) is some(filled) and filled.stage == :empty {
-    @by_name[name] = Write.new(name, :written, earlier(filled.start, now.start), now)
-  } else if not @is_exporting(name) {
-    @by_name[name] = Write.new(name, :written, now.start, now)
+  claim @keeps_all(old self, now.era)
+  claim @by_name.get(name) is some(write) and write.last_era == now.era and not write.is_closed
+  claim every era: Int {
+    if now.reaches(era) and not (old self).is_exporting(name) { @spans(name, era) }
+  }
+
+  if not @is_exporting(name) {
+    @by_name[name] = Write.new(name, :written, @start_of(name, now), now)
   } else if @by_name[name].is_closed {
     // It may be starting over, so the bytes that it had may be gone.
     @pass_on(@by_name[name])
@@ -131,17 +197,26 @@ pub fn Writes.written(edit self, name: Str, now: Instant) {
 }
 
 pub fn Writes.closed(edit self, name: Str, now: Instant) {
+  claim @keeps_all(old self, now.era) and @has_no_new_export(old self)
+  claim if (old @by_name).get(name)?.is_closed == false { @by_name.get(name)?.last_era == now.era }
+
   @touched(name, now)
   edit write = @by_name[name]
   if not write.is_closed { (write.last_era, write.is_closed) = (now.era, true) }
 }
 
 pub fn Writes.touched(edit self, name: Str, now: Instant) {
+  claim @keeps_all(old self, now.era) and @has_no_new_export(old self)
+
   @by_name.get_or_insert(name, Write.new(name, :touched, :doubted(:unwatched), now)).stir(now)
 }
 
 // The file was already there, or came from outside, so nobody saw it begin.
 pub fn Writes.found(edit self, name: Str, now: Instant) {
+  claim @keeps_all(old self, now.era) and @has_no_new_export(old self)
+  claim every era: Int { @began_by(name, era) }
+  claim not @is_seen(name)
+
   @touched(name, now)
   edit write = @by_name[name]
   (write.stage, write.start) = (:written, :doubted(:unwatched))
@@ -152,6 +227,30 @@ pub fn Writes.note_stat(edit self, name: Str, stat: io.Stat) {
 }
 
 pub fn Writes.renamed(edit self, from: Str, to: Str, now: Instant) {
+  // A write goes with its file, and a rename alone never makes a new export.
+  claim every era: Int {
+    if era <= now.era and (old self).spans(from, era) { @spans(to, era) }
+  }
+
+  claim every name: Text {
+    name == from or name == to or @keeps(old self, name, now.era)
+  }
+
+  claim every name: Text {
+    if @is_seen(name) {
+      (old self).is_seen(if name == to { from } else { name })
+    }
+  }
+
+  // It began no later than an empty file that it replaces.
+  claim every era: Int {
+    if (old @by_name).get(to) is some(empty)
+        and empty.stage is :empty | :created
+        and empty.began_by(era) {
+      @began_by(to, era)
+    }
+  }
+
   replaced = @by_name.get(to).map(write => copy write)
   @removed(to)
   if @by_name.swap_remove(from) is some(write) {
@@ -164,12 +263,29 @@ pub fn Writes.renamed(edit self, from: Str, to: Str, now: Instant) {
 }
 
 pub fn Writes.removed(edit self, name: Str) {
+  claim every other: Text, present: Int { other == name or @keeps(old self, other, present) }
+  claim @has_no_new_export(old self)
+
   if @by_name.swap_remove(name) is some(write) { @pass_on(write) }
 }
 
 // A write's bytes are gone unread, so a copy of them couldn't be recognized. Every file that was
 // written while they were there is taken to have begun no later than they did.
 fn Writes.pass_on(edit self, take lost: Write) {
+  claim every name: Text { @by_name.has(name) == (old @by_name).has(name) }
+  claim every name, before in old @by_name {
+    @by_name.get(name) is some(write)
+      and identical(write, Write { ..before, start: write.start, may_copy: write.may_copy })
+      and write.start
+        == if lost.stage is :written | :placed
+            and before.stage is :created | :written
+            and before.last_written > lost.id {
+              earlier(before.start, lost.start)
+            } else {
+              before.start
+            }
+  }
+
   if lost.stage is not :written | :placed { return }
   for _, edit write in @by_name {
     if write.last_written > lost.id and write.stage is :created | :written {
@@ -182,6 +298,8 @@ fn Writes.pass_on(edit self, take lost: Write) {
 
 // Events were lost, so nothing is known of how the writes went on.
 pub fn Writes.doubt_all(edit self) {
+  claim every name: Text { not @is_seen(name) }
+
   for _, edit write in @by_name {
     (write.start, write.is_closed) = (:doubted(:unwatched), true)
   }
@@ -189,6 +307,9 @@ pub fn Writes.doubt_all(edit self) {
 
 // A save was noticed late, so it may have overlapped any of the writes.
 pub fn Writes.extend_all_to(edit self, era: Int) {
+  claim @keeps_all(old self, era)
+  claim every _, write in @by_name { write.last_era == era }
+
   for _, edit write in @by_name { write.last_era = era }
 }
 
