@@ -40,6 +40,14 @@ pub data Finished {
 
 data RecentSave { replaced_era: Int, time: MonotonicTime }
 
+// Where the exports went in one batch of events.
+data Moves {
+  listed_as: Map<Int, Text>,  // the name that a listing found each write under, by the write's id
+  recognized: Set<Text>,  // those names
+  moved_to: Map<Int, Text> = Map(),  // the new name in each rename, by the rename's id
+  followed: Set<Int> = Set(),  // the renames whose first half has been noted
+}
+
 pub type Tracker {
   pub readonly event_count: Int = 0,
   pub readonly writes: Writes = Writes.new(),
@@ -56,6 +64,7 @@ pub type Tracker {
   recent_saves: Deque<RecentSave> = Deque(),  // those within `lead`, the oldest first
   sources_quiet_since: MonotonicTime = MonotonicTime.distant_past(),
 }
+  claim every save in @recent_saves { save.replaced_era <= @timeline.era }
 
 pub fn Tracker.new(now: Moment, lead: Duration = 0s) -> Tracker {
   Tracker { previous_batch: now, lead }
@@ -82,6 +91,8 @@ fn Tracker.note_recent_save(edit self, time: MonotonicTime) {
 }
 
 fn Tracker.next_instant(edit self, time: MonotonicTime) -> Instant {
+  claim result.era == @timeline.era and result.reaches(@timeline.era)
+
   @event_count += 1
   while @recent_saves.first() is some(save) and time - save.time >= @lead {
     _ = @recent_saves.pop_front()
@@ -106,43 +117,93 @@ pub fn Tracker.note(
   by_calendar: Moment,
   stats: Map<Text, io.Stat> = Map(),
 ) {
-  listed_as = @recognize_listed(changes, stats)
-  recognized = Set.of(listed_as.values())
+  // Only a removal or a move can end a write here.
+  claim if every change in changes { not is_departure(change) } {
+    @writes.keeps_all(old @writes, old @timeline.era)
+  }
 
-  // The new name of each export that was renamed to another.
-  var moved_to = Map<Int, Text>(), renames = Set<Int>()
+  claim Tracker.note_event.calls.size == changes.size
+
+  listed_as = @recognize_listed(changes, stats)
+  var moves = Moves { recognized: Set.of(listed_as.values()), listed_as }
   for change in changes {
     path = system.decode_file_name(change.name)
     if change.kind is :moved_here and project.export_at(path) is some(name) {
-      moved_to[change.move_id] = name
+      moves.moved_to[change.move_id] = name
     }
   }
 
-  for change in changes {
-    path = system.decode_file_name(change.name)
+  for done, change in changes {
+    invariant @timeline.era >= old @timeline.era
+    invariant if every noted in changes[..done] { not is_departure(noted) } {
+      @writes.keeps_all(old @writes, old @timeline.era)
+    }
+
     now = @next_instant(time)
-    if source_at(path) is some(source) {
-      @note_source(source, change, now)
-    } else if records.overruled_at(path) is some(export) {
-      @confirmed_in[export] = now.era
-    } else if change.is_folder {
-      if change.kind is :removed | :moved_away | :unreadable { @leave_folder(path, listed_as, now) }
-    } else if project.export_at(path) is some(name) {
-      if change.kind is :moved_away and moved_to.get(change.move_id) is some(to) {
-        renames.add(change.move_id)
-        @rename(name, to, now)
-      } else if change.kind is :moved_away {
-        @leave(name, listed_as, now)
-      } else if change.was_listed and recognized.has(name) {
-        @writes.touched(name, now)
-      } else if not (change.kind is :moved_here and renames.has(change.move_id)) {
-        @note_export(name, change, now)
+    @note_event(system.decode_file_name(change.name), change, now, edit moves)
+  }
+
+  @writes.note_stats(stats)
+  @previous_batch = by_calendar
+}
+
+// Whether a file or a folder may have left its name, or been replaced.
+spec fn is_departure(change: Change) -> Bool {
+  change.kind is :removed | :moved_away | :moved_here | :unreadable
+}
+
+fn Tracker.note_event(edit self, path: Str, change: Change, now: Instant, edit moves: Moves) {
+  proved require now.era == @timeline.era and now.reaches(now.era)
+
+  claim @timeline.era >= now.era
+  claim is_departure(change) or @writes.keeps_all(old @writes, now.era)
+  claim if source_at(path) is not none
+      and change.kind is :created | :written | :removed | :moved_away | :moved_here {
+    @timeline.version_in(@timeline.era) is none
+  }
+
+  claim if project.export_at(path) is some(name)
+      and not change.is_folder
+      and not change.was_listed {
+    match change.kind {
+      // An export's first event puts the present era in it, and each write carries it that far.
+      :created => (old @writes).is_exporting(name) or @writes.spans(name, now.era)
+      :written => ((old @writes).is_exporting(name) or @writes.spans(name, now.era))
+        and @writes.by_name.get(name)?.last_era == now.era
+      :moved_away => if moves.moved_to.get(change.move_id) is some(to) {
+        (if @writes.is_seen(to) { (old @writes).is_seen(name) }) and every era: Int {
+          if era <= now.era and (old @writes).spans(name, era) { @writes.spans(to, era) }
+        }
       }
+      :moved_here => if moves.followed.has(change.move_id) {
+        identical(@writes, old @writes)
+      } else {
+        not @writes.is_seen(name)
+      }
+      else => @writes.has_no_new_export(old @writes)
     }
   }
 
-  for name, stat in stats { @writes.note_stat(name, stat) }
-  @previous_batch = by_calendar
+  if source_at(path) is some(source) {
+    @note_source(source, change, now)
+  } else if records.overruled_at(path) is some(export) {
+    @confirmed_in[export] = now.era
+  } else if change.is_folder {
+    if change.kind is :removed | :moved_away | :unreadable {
+      @leave_folder(path, moves.listed_as, now)
+    }
+  } else if project.export_at(path) is some(name) {
+    if change.kind is :moved_away and moves.moved_to.get(change.move_id) is some(to) {
+      moves.followed.add(change.move_id)
+      @rename(name, to, now)
+    } else if change.kind is :moved_away {
+      @leave(name, moves.listed_as, now)
+    } else if change.was_listed and moves.recognized.has(name) {
+      @writes.touched(name, now)
+    } else if not (change.kind is :moved_here and moves.followed.has(change.move_id)) {
+      @note_export(name, change, now)
+    }
+  }
 }
 
 // A folder that has just been made or renamed isn't watched, so its files are only found by a
@@ -249,6 +310,19 @@ pub fn Tracker.are_sources_due(self, now: MonotonicTime) -> Bool {
 }
 
 pub fn Tracker.accept_sources(edit self, as_of: Int, take reading: Sources, time: MonotonicTime) {
+  // A reading that a save may have overtaken is dropped, and any other is this era's version.
+  claim if old @last_source_event > as_of {
+    identical(self, old self)
+  } else {
+    if old reading is :found(snapshot) {
+      @timeline.version_in(@timeline.era) == snapshot.version
+    } else {
+      @timeline.version_in(@timeline.era) is none
+    }
+  }
+
+  claim @writes.keeps_all(old @writes, old @timeline.era)
+
   if @last_source_event > as_of { return }
   era = @timeline.era
   @timeline.note_reading(if reading is :found(snapshot) { copy snapshot } else { none })
@@ -260,11 +334,50 @@ pub fn Tracker.accept_sources(edit self, as_of: Int, take reading: Sources, time
   (@sources, @sources_need_reading) = (reading, false)
 }
 
+// Whether a history has this era's version, or is doubted.
+pub spec fn Tracker.is_in(self, era: Int, history: History) -> Bool {
+  if history is :seen(seen) {
+    @timeline.version_in(era) is some(version) and seen.has(version)
+  }
+}
+
+// Whether a history has the version of every era of a write, and is doubted unless that was seen.
+spec fn Tracker.accounts_for(self, history: History, write: Write) -> Bool {
+  (history is :doubted(_) or write.is_seen()) and every era: Int {
+    if write.spans(era) { @is_in(era, history) }
+  }
+}
+
+// Whether this accounts for one of `pending`, which has had no event since `as_of`.
+spec fn Tracker.is_end_of(self, one: Finished, pending: Writes, as_of: Int) -> Bool {
+  pending.by_name.get(one.name) is some(write)
+    and write.last_event <= as_of
+    and @accounts_for(one.history, write)
+}
+
 // Takes sightings of the first writes that `Writes.in_order` gave, and returns those that ended.
 pub fn Tracker.accept_exports(edit self, as_of: Int, sightings: [Sighting]) -> List<Finished> {
+  claim every one in result { @is_end_of(one, old @writes, as_of) }
+  claim every one in result {
+    any sighting in sightings {
+      sighting.name == one.name and sighting.reading.export == :whole(one.scan)
+    }
+  }
+
   // An original has to be recorded before its copy, so a write waits for older ones of its size.
   var finished = List<Finished>(), waiting_sizes = Set<Int>()
   for sighting in sightings {
+    invariant identical(@timeline, old @timeline)
+    invariant every one in finished { @is_end_of(one, old @writes, as_of) }
+    invariant every file, later in @writes.by_name {
+      (old @writes).by_name.get(file) is some(first)
+        and later.last_event == first.last_event
+        and (first.is_seen() or not later.is_seen())
+        and every era: Int {
+          if first.spans(era) { later.spans(era) }
+        }
+    }
+
     Sighting { id, name, reading } = sighting
     write = copy (@writes.by_name.get(name) else break)
     if write.id != id { break }  // It has been renamed, so its size isn't known.
@@ -290,6 +403,9 @@ pub fn Tracker.accept_exports(edit self, as_of: Int, sightings: [Sighting]) -> L
 }
 
 fn Tracker.finish(self, name: Str, scan: Scan, write: Write, stat: io.Stat?) -> Finished {
+  claim result.name == name and result.scan == scan and identical(result.write, write)
+  claim @accounts_for(result.history, write)
+
   // `cp -p`, and a move from another disk, write an old file and then give it its old time.
   is_backdated =
     stat is some(found) and write.not_before - found.modified.moment() > file_time_precision
@@ -307,6 +423,18 @@ fn doubted(doubt: Doubt) -> (History, List<Frozen<Edition>>) { (:doubted(doubt),
 
 // Returns the history from one era to another, with the versions that it refers to.
 pub fn Tracker.history(self, first: Int, last: Int) -> (History, List<Frozen<Edition>>) {
+  claim every era in first..last + 1 { @is_in(era, result.0) }
+
+  // It has no other version, and is doubted only if one of those wasn't read.
+  claim match result.0 {
+    :seen(seen) => @timeline.version_in(first) == seen.began
+      and seen.during.size == last - first
+      and every at in 0..seen.during.size {
+        @timeline.version_in(first + 1 + at) == seen.during[at]
+      }
+    :doubted(_) => any era in first..last + 1 { @timeline.version_in(era) is none }
+  }
+
   span = @timeline.span(first, last) else return doubted(:unread_save)
   (:seen(Seen { began: span[0].version, during: span[1..].map(later => later.version) }), span)
 }

@@ -222,8 +222,12 @@ pub fn Writes.found(edit self, name: Str, now: Instant) {
   (write.stage, write.start) = (:written, :doubted(:unwatched))
 }
 
-pub fn Writes.note_stat(edit self, name: Str, stat: io.Stat) {
-  if edit @by_name.get(name) is some(write) and write.is_closed { write.stat = stat }
+pub fn Writes.note_stats(edit self, stats: Map<Text, io.Stat>) {
+  claim every name: Text, era: Int { @spans(name, era) == (old self).spans(name, era) }
+
+  for name, stat in stats {
+    if edit @by_name.get(name) is some(write) and write.is_closed { write.stat = stat }
+  }
 }
 
 pub fn Writes.renamed(edit self, from: Str, to: Str, now: Instant) {
