@@ -27,7 +27,7 @@ pub data Checklist { findings: Map<Text, Finding> }
 fn uncertain(reason: Str) -> Finding { Finding { status: :uncertain, reasons: [copy reason] } }
 
 // Whether the watcher saw it being made, and every version that it overlapped gives these drawings.
-pub spec fn surely_holds(made: Origin, drawings: Drawings) -> Bool {
+spec fn surely_holds(made: Origin, drawings: Drawings) -> Bool {
   made.history is :seen(seen) and made.label is some(label) and every version: Version {
     if seen.has(version) { archive.would_hold(made.names, label, version, drawings) }
   }
@@ -56,6 +56,15 @@ spec fn is_true_of(status: Status, made: Origin, wanted: Drawings) -> Bool {
     :uncertain => made.history is :doubted(_) or is_overlapped(made)
     :missing | :unfinished | :mislisted => false
   }
+}
+
+// Whatever the watcher adds to a bundle's record, it can't make that current if it wasn't.
+pub proof fn amending_never_freshens(had: Origin, amended: Origin, wanted: Drawings) {
+  require had.label is not none,
+    amended.is_no_fresher_than(had),
+    is_true_of(:current, amended, wanted)
+
+  claim is_true_of(:current, had, wanted)
 }
 
 pub fn build<E>(

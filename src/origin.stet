@@ -48,6 +48,13 @@ pub data Origin {
 
 pub Origin is Json { is_saved = true }
 
+// Whether this has every version and doubt that `had` has, and is still the bundle that it was.
+pub spec fn Origin.is_no_fresher_than(self, had: Origin) -> Bool {
+  @history.covers(had.history)
+    and @names == had.names
+    and (had.label is none or @label == had.label)
+}
+
 // Returns the bundle that this was exported as, according to one contents list.
 pub fn Origin.bundle_in(self, list: Contents) -> Text? {
   copy (try @names.first_where(name => list.bundles.has(name)))

@@ -112,14 +112,18 @@ pub fn Records.label(self, export: Str, name: Str, snapshot: Snapshot, list: Con
 
 // Notes that an export began sooner than was thought, since it has taken an empty file's place.
 pub fn Records.add_beginning(self, export: Str, had: Origin, beginning: History) {
+  claim if succeeds {
+    any Records.amend(_, digest, _, amended) returned _ {
+      digest == export and amended.history.covers(beginning)
+    }
+  }
+
   @amend(export, had, had.begun_with(beginning))
 }
 
 // Replaces an origin, unless another process has changed it since `had` was read.
 fn Records.amend(self, export: Str, had: Origin, amended: Origin) {
-  // It keeps every version and doubt, and stays the bundle that it was.
-  proved require amended.history.covers(had.history) and amended.names == had.names
-  proved require had.label is none or amended.label == had.label
+  proved require amended.is_no_fresher_than(had)
 
   claim never uses files except [io.update]
   claim before io.update(path, _, _, _) { path == @origin_path(export) }

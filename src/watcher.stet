@@ -65,6 +65,10 @@ pub fn run(top: Path, lead: Duration) {
 
   claim before io.Folder.remove(_, path, _) { is_named(path, "mark-") }
 
+  // Every new record comes from `Watcher.record`, whose claims say what's in it.
+  claim never uses io.save_new except [Records.add]
+  claim never uses Records.add except [Watcher.record]
+
   _ = io.Folder.open_to_read(top)  // A mistyped folder mustn't be created.
   kept = Records.of(top)
   kept.create()
@@ -160,6 +164,12 @@ fn Watcher.read_sources(edit self) {
 
 // Reads and records the files that have settled. Returns true if it left some for the next round.
 fn Watcher.read_exports(edit self) -> Bool {
+  claim before Watcher.record(_, one) {
+    any Tracker.accept_exports returned ended {
+      any accepted in ended { identical(accepted, one) }
+    }
+  }
+
   if @tracker.writes.are_all_read() { return false }
   (folder, as_of, began) = (@folder(), @tracker.event_count, Clock.monotonic())
   var sightings = List<Sighting>(), read_count = 0, has_backlog = false
@@ -214,6 +224,34 @@ fn has_settled(folder: io.Folder, name: Str, write: Write, now: MonotonicTime) -
 }
 
 fn Watcher.record(edit self, finished: Finished) {
+  // Bytes get a record exactly when they have none, so a copy or a renamed file keeps its old one.
+  claim before Records.add(_, export, _) {
+    export == finished.scan.digest and Records.origin(export: export) returned :absent
+  }
+
+  claim if succeeds {
+    Records.add called
+      or any Records.origin(_, export) returned known {
+        export == finished.scan.digest and known is not :absent
+      }
+  }
+
+  // It has every version that the write spanned, and all those of an export that it adds to.
+  claim before Records.add(_, _, made) {
+    made.history.covers(finished.history)
+      and if finished.scan.extends is some(earlier) {
+        made.history is :doubted(_)
+          or any Records.origin(_, export) returned :found(beginning) {
+            export == earlier
+              and made.is_no_fresher_than(beginning)
+              and (old self).has_saves_between(made.history, earlier, finished.write.start)
+          }
+      } else {
+        made.names == finished.write.names
+          and (made.history == finished.history or may_copy_another_bundle(finished))
+      }
+  }
+
   kept = @past.records
   known = kept.origin(finished.scan.digest)
   if known is :found(had) and had.can_fill() and not finished.is_unchanged {
@@ -246,13 +284,29 @@ fn Watcher.record(edit self, finished: Finished) {
 
 // Returns the history from one era to another, and keeps the texts that it refers to.
 fn Watcher.kept_history(self, first: Int, last: Int) -> History {
+  claim if succeeds {
+    every era in first..last + 1 { @tracker.is_in(era, result) }
+  }
+
   (history, editions) = @tracker.history(first, last)
   for edition in editions { @past.records.keep_texts(edition.snapshot()) }
   history
 }
 
+// Whether a history has every save since an export was finished or confirmed, until `resumed`.
+spec fn Watcher.has_saves_between(self, history: History, export: Digest, resumed: Start) -> Bool {
+  if history is :seen(_) and resumed is :at(last) {
+    (@tracker.confirmed_in.get(export) else @makings.get(export)?.last_era) is some(ended)
+      and every era in ended + 1..last + 1 { @tracker.is_in(era, history) }
+  }
+}
+
 // Returns an export's origin with the saves between its end and an append that begins at `resumed`.
 fn Watcher.continued(self, export: Str, made: Origin, resumed: Start) -> Origin {
+  claim if succeeds {
+    result.is_no_fresher_than(made) and @has_saves_between(result.history, export, resumed)
+  }
+
   :at(era) = resumed else return made
 
   // If it was finished before this run, nobody knows what has been saved and undone since.
@@ -272,6 +326,16 @@ fn Watcher.may_fill(self, finished: Finished) -> EmptyFiles? {
 
 // A temporary file that's already recorded may have been renamed or copied onto an empty file.
 fn Watcher.record_filling(self, finished: Finished, had: Origin) {
+  claim if succeeds
+      and finished.write.start is :at(emptied)
+      and @makings.get(finished.scan.digest) is some(making)
+      and emptied < making.first_era {
+    any Records.add_beginning(_, export, _, beginning) returned _ {
+      export == finished.scan.digest
+        and every era in emptied..making.first_era { @tracker.is_in(era, beginning) }
+    }
+  }
+
   (kept, folder, digest) = (@past.records, @folder(), finished.scan.digest)
   match finished.write.start {
     :at(emptied) => if @makings.get(digest) is some(making) and emptied < making.first_era {
