@@ -44,6 +44,7 @@
   it's added to before the watcher has read it.
 - A new file is uncertain if it's moved or linked in from outside exports/, is copied in with an old
   date, or is written in a new folder before that's watched.
+- A write to a file that couldn't be read is uncertain, since it may be an append.
 - An unread file that's renamed into a new folder, or with its folder, is known there by its inode,
   size and time.
 - An export is uncertain if it begins in the middle of a save, or if a version that it overlapped had

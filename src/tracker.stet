@@ -246,7 +246,12 @@ fn Tracker.note_export(edit self, name: Str, change: Change, now: Instant) {
   if change.was_listed { return @writes.found(name, now) }
   match change.kind {
     :created => @writes.created(name, now)
-    :written => @writes.written(name, now)
+    :written => {
+      // If its earlier bytes couldn't be read, an append can't be told from a new export.
+      was_unreadable = @shelf.get(name)?.export is some(:unreadable(_))
+      if was_unreadable and not @writes.is_exporting(name) { @writes.found(name, now) }
+      @writes.written(name, now)
+    }
     :closed_after_write => @writes.closed(name, now)
     :metadata_changed => @writes.touched(name, now)
     :removed | :moved_away => @forget(name)

@@ -131,3 +131,18 @@ test "a file that's dated before its write began came from elsewhere" {
   tracker.write("exports/a")
   expect tracker.settle() == ["a: unwatched"]
 }
+
+test "a write to a file that couldn't be read may be an append, so it's doubted" {
+  var tracker = started()
+  tracker.write("exports/a")
+  var sightings = tracker.sight()
+  sightings[0].reading.export = :unreadable(:denied)
+  expect tracker.accept_exports(tracker.event_count, sightings).is_empty()
+
+  tracker.save("two")
+  tracker.hear("exports/a", [:metadata_changed])
+  tracker.write("exports/a")
+  expect tracker.settle() == ["a: unwatched"]
+  tracker.write("exports/a")
+  expect tracker.settle() == ["a: two"]
+}
