@@ -81,6 +81,23 @@ test "a bundle that can't be judged isn't current" {
     == to_do("can't be checked", ["the master has no piece hood"])
 }
 
+test "an export whose record or texts are damaged is uncertain" {
+  (master_now, list_now) = ("{shirt}\n# Checked", "{list}\n# Checked")
+  expect after([(shirt, list)], master_now, list_now) == all_current
+  (path, reason) = each(
+    (copy "origins/1f", "its record is damaged"),
+    ("texts/{records.digest_of(shirt)}", Doubt.unread_save.reason),
+    ("texts/{records.digest_of(list)}", Doubt.unread_save.reason),
+  )
+  Fs.files["shirt/.printouts/{path}"].push('!')
+  expect checklist_of(:whole(Scan { digest: "1f", size: 1 }), master_now, list_now)
+    == to_do("is uncertain", [reason])
+}
+
+test "so is one that began while the list had a mistake" {
+  expect after([(shirt, "a.pdf")], shirt, list) == to_do("is uncertain", [Doubt.unread_save.reason])
+}
+
 test "a name can't move the cursor" {
   expect not checklist_of(:absent, shirt, "\u{1b}[2J | * | *").contains("\u{1b}")
 }

@@ -146,3 +146,38 @@ test "a write to a file that couldn't be read may be an append, so it's doubted"
   tracker.write("exports/a")
   expect tracker.settle() == ["a: two"]
 }
+
+test "a save that had no event overlaps every unread write" {
+  var tracker = started()
+  tracker.write("exports/a")
+  tracker.read_master("two")
+  expect tracker.settle() == ["a: one two"]
+}
+
+test "an export that's made while the master can't be read is doubted" {
+  var tracker = started()
+  tracker.hear("master.txt", [:removed])
+  tracker.accept_sources(tracker.event_count, :unreadable("master.txt", :missing), time)
+  tracker.write("exports/a")
+  tracker.save("one")
+  expect tracker.settle() == ["a: unread_save"]
+}
+
+test "a renamed folder's writes are followed only if all of them are found" {
+  var tracker = started()
+  is_one_lost = each(false, true)
+  tracker.write("exports/old/a")
+  stat = tracker.sight()[0].reading.stat else panic("a sighting has one")
+  tracker.note([], time, Moment.epoch(), Map.of_pairs([("old/a", stat)]))
+  if is_one_lost { tracker.hear("exports/old/b", [:created]) }
+  tracker.note(
+    [
+      Change { id: 0, kind: :moved_away, is_folder: true, name: "exports/old".bytes },
+      Change { id: 0, kind: :created, was_listed: true, name: "exports/new/b".bytes },
+    ],
+    time,
+    Moment.epoch(),
+    Map.of_pairs([("new/b", stat)]),
+  )
+  expect tracker.settle() == [if is_one_lost { "new/b: unwatched" } else { "new/b: one" }]
+}
