@@ -325,7 +325,8 @@ test "a copy of a temporary file that's gone unread may be the bundle it was cop
 }
 
 test "confirming a copy just after an append to its original" with scenarios {
-  play(paced([:duplicate(:second, :first), :append(:second), :confirm(:first)], :instant))
+  stops = List.filled(each(0, 1), Act.kill_or_start)
+  play(paced(stops + [:duplicate(:second, :first), :append(:second), :confirm(:first)], :instant))
 }
 
 test "no three quick appends, copies or renames freshen an old export" with scenarios {

@@ -246,7 +246,9 @@ pub fn Model.confirm(edit self, slot: Slot) -> Bool {
 
   // An append to another copy may not have been read yet, and then it counts as coming after this.
   for longer, edit accounts in @printouts {
-    if longer.starts_with(pages) and accounts.any(account => not account.is_settled) {
+    is_racing = @run is not none
+      and accounts.any(account => not account.is_settled and account.last_run == @run)
+    if longer.starts_with(pages) and is_racing {
       accounts.push(Printout { ..confirmed, start: Start { ..confirmed.start, is_hurried: true } })
     }
   }
