@@ -166,9 +166,7 @@ fn examine(
   match past.records.origin(scan.digest) {
     :absent => uncertain(Doubt.unwatched.reason)
     :damaged => uncertain("its record is damaged")
-    :found(made) if made.history is :seen(_) and made.may_have_filled(name, stat_of) => {
-      uncertain(Doubt.unwatched.reason)
-    }
+    :found(made) if made.may_have_filled(name, stat_of) => uncertain(Doubt.unwatched.reason)
     :found(made) => {
       labeled = made.labeled(name, design.contents, design.version.contents)
       judge(edit past, labeled, wanted, design.master.sizes)

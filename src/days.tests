@@ -273,6 +273,17 @@ test "an export that's doubted for its empty file's start keeps that reason" wit
   )
 }
 
+test "a restart doesn't change that reason" with scenarios {
+  restart: List<Act> = [:kill_or_start, :kill_or_start]
+  filling: List<Act> = [
+    :empty(:second),
+    :empty(:first),
+    :export(:spare),
+    :duplicate(:spare, :second),
+  ]
+  play(paced(restart + filling + restart, :long), lead: :five_seconds)
+}
+
 test "no three quick copies or renames pass one bundle off as the other" with scenarios {
   var acts: List<Act> = [:export(:first)]
   for _ in 0..3 {

@@ -97,8 +97,10 @@ pub fn Origin.extended(self, addition: History) -> Origin {
 }
 
 // Whether this is still a new export, which may yet take an empty file's place. Once it has been a
-// bundle, it's an old one.
-pub fn Origin.can_fill(self) -> Bool { @may_fill is not none and @label is none }
+// bundle, it's an old one. If it's doubted already, an earlier start would add nothing.
+pub fn Origin.can_fill(self) -> Bool {
+  @may_fill is not none and @label is none and @history is :seen(_)
+}
 
 // Whether it may have taken an empty file's place on its way to `name`, if nobody saw it get there.
 pub fn Origin.may_have_filled(self, name: Str, stat_of: fn(Str) -> io.Stat?) -> Bool {
