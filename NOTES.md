@@ -50,7 +50,8 @@
 - An export is uncertain if it begins in the middle of a save, or if a version that it overlapped had
   a mistake or was saved over before it could be read.
 - A file is read once it's closed and has been left alone for 0.3 s. If it's replaced or removed
-  before then, files that were written meanwhile may be copies of it, and can become uncertain.
+  before then, files that were written meanwhile may be copies of it, and can become uncertain. If it
+  had filled an empty file, so can the temporary files that have been made since that was emptied.
 - While the master or the list is missing, mistaken or being saved, no bundle is called current. A
   missing contents list is an empty one.
 - Symbolic links inside the project's folder aren't followed.

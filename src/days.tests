@@ -284,6 +284,31 @@ test "a restart doesn't change that reason" with scenarios {
   play(paced(restart + filling + restart, :long), lead: :five_seconds)
 }
 
+test "a temporary file keeps an empty file's start, even if its copy there is lost unread"
+    with scenarios {
+  emptying: List<Act> = [:empty(:first), :save(front_small, false)]
+  loss = each(Act.remove(:first), Act.export(:first), Act.rename(:second, :first))
+  play(
+    paced(emptying + List.filled(each(0, 2), Act.kill_or_start), :long)
+      + paced([:export(:spare)], each(Pause.all))
+      + paced([:duplicate(:spare, :first)], :instant)
+      + paced([loss, :duplicate(:spare, :first)], each(Pause.all))
+  )
+}
+
+test "a new export that's lost in the same way can't be told from such a copy" with scenarios {
+  play(
+    paced([:empty(:first), :save(front_small, false), :export(:spare)], :long)
+      + paced([:export(:first), :remove(:first), :duplicate(:spare, :first)], :instant)
+  )
+}
+
+test "a file that's open across a restart casts no doubt on a later temporary file" with scenarios {
+  restart: List<Act> = [:begin_or_finish(:second), :kill_or_start, :kill_or_start]
+  acts: List<Act> = [:step(:first), :step(:first), :begin_or_finish(:second), :step(:first)]
+  play(paced(restart + acts, :long))
+}
+
 test "no three quick copies or renames pass one bundle off as the other" with scenarios {
   var acts: List<Act> = [:export(:first)]
   for _ in 0..3 {

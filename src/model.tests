@@ -123,6 +123,7 @@ pub type Model {
   saved_at: List<MonotonicTime> = [],
   pub readonly pages: Map<Text, Text> = Map(),  // of each file that isn't empty
   empty_since: Map<Text, Start> = Map(),
+  just_filled: Set<Text> = Set(),  // files that were empty, and may not have been read since
   // By their pages. There's one account, unless a race with the watcher left a choice of bundle.
   printouts: Map<Text, List<Printout>> = Map(),
   run: Int? = none,
@@ -175,7 +176,18 @@ fn doubts_about(start: Start, is_watched: Bool) -> Set<Text> {
   doubts
 }
 
+// If what filled an empty file is gone unread, it could have been a copy of any temporary file.
+fn Model.disturb(edit self, name: Str) {
+  if not @just_filled.swap_remove(name) { return }
+  for _, edit accounts in @printouts {
+    for edit printout in accounts {
+      if printout.has_older_empty and printout.found_as is none { printout.start.is_hurried = true }
+    }
+  }
+}
+
 pub fn Model.remove(edit self, name: Str) {
+  @disturb(name)
   @pages.swap_remove(name)
   @empty_since.swap_remove(name)
 }
@@ -188,7 +200,9 @@ pub fn Model.empty(edit self, name: Str) {
 
 // Writes a new export, and returns its pages.
 pub fn Model.export(edit self, name: Str) -> Text {
+  was_empty = @empty_since.has(name)
   @empty(name)
+  if was_empty { @just_filled.add(name) }
   start = @empty_since.swap_remove(name) else panic("it was just emptied")
   pages = "export {@next_number()}."
   @pages[name] = pages
@@ -208,6 +222,7 @@ pub fn Model.export(edit self, name: Str) -> Text {
 // Returns the bytes to add. They're part of the export that's there, which thus ends now.
 pub fn Model.append(edit self, name: Str) -> Text {
   before = copy @pages.get(name) else return @export(name)
+  @disturb(name)
   (pass, note) = (@start(), " note {@next_number()}.")
   @pages[name] = before + note
   @printouts[before + note] = @printouts[before].map(printout => Printout {
@@ -257,7 +272,9 @@ pub fn Model.confirm(edit self, slot: Slot) -> Bool {
 }
 
 fn Model.place(edit self, pages: Str, name: Str) {
+  @disturb(name)
   if @empty_since.swap_remove(name) is some(empty) {
+    @just_filled.add(name)
     @printouts[pages] = @printouts[pages].map(printout => @put_on(printout, empty))
   }
 
@@ -288,6 +305,7 @@ pub fn Model.rename(edit self, from: Str, to: Str) {
     pages = copy @pages[from]
     @place(pages, to)
     @printouts[pages] = @named(pages, to)
+    if @just_filled.swap_remove(from) { @just_filled.add(to) }
   }
 
   @remove(from)
@@ -336,6 +354,7 @@ pub table Pause | time: Duration {
 }
 
 pub fn Model.pause(edit self, pause: Pause) {
+  if pause == :long or @run is none { @just_filled.clear() }
   if pause != :long {
     @hurried_at = Clock.monotonic()
     for _, edit start in @empty_since { start.is_hurried = true }

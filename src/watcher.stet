@@ -26,7 +26,7 @@ const reading_time_per_round = 100ms
 const files_per_round = 50
 
 // When an export was being written. Eras mean nothing to another run, so this isn't saved.
-data Making { first_era: Int, last_era: Int }
+data Making { write_id: Int, first_era: Int, last_era: Int }
 
 type Watcher {
   top: Path,
@@ -105,6 +105,7 @@ fn Watcher.round(edit self) {
 
   if @news_since is some(since) and (@tracker.is_idle() or Clock.monotonic() - since >= patience) {
     @news_since = none
+    @record_losses()
     @print_checklist()
   }
 
@@ -255,7 +256,7 @@ fn Watcher.record(edit self, finished: Finished) {
   kept = @past.records
   known = kept.origin(finished.scan.digest)
   if known is :found(had) and had.can_fill() and not finished.is_unchanged {
-    @record_filling(finished, had)
+    @record_filling(finished.scan.digest, had, finished.name, finished.write.start)
   }
 
   if known is not :absent {
@@ -278,7 +279,11 @@ fn Watcher.record(edit self, finished: Finished) {
 
   _ = kept.add(finished.scan.digest, made)
   if finished.write.start is :at(first_era) and finished.history is :seen(_) {
-    @makings[finished.scan.digest] = Making { first_era, last_era: finished.write.last_era }
+    @makings[finished.scan.digest] = Making {
+      write_id: finished.write.id,
+      first_era,
+      last_era: finished.write.last_era,
+    }
   }
 }
 
@@ -317,7 +322,7 @@ fn Watcher.continued(self, export: Str, made: Origin, resumed: Start) -> Origin 
 
 fn Watcher.may_fill(self, finished: Finished) -> EmptyFiles? {
   edition = try finished.editions.last()
-  names = @tracker.writes.empty_before(finished.write.start)
+  names = @tracker.writes.empty_before(finished.write)
   if names.is_empty() { return none }
   list = contents.parse(edition.contents.value) catch _ { return none }  // That's uncertain anyway.
   if finished.write.names.any(name => list.bundles.has(name)) { return none }
@@ -325,29 +330,41 @@ fn Watcher.may_fill(self, finished: Finished) -> EmptyFiles? {
 }
 
 // A temporary file that's already recorded may have been renamed or copied onto an empty file.
-fn Watcher.record_filling(self, finished: Finished, had: Origin) {
+fn Watcher.record_filling(self, digest: Str, had: Origin, name: Str, start: Start) {
   claim if succeeds
-      and finished.write.start is :at(emptied)
-      and @makings.get(finished.scan.digest) is some(making)
+      and start is :at(emptied)
+      and @makings.get(digest) is some(making)
       and emptied < making.first_era {
     any Records.add_beginning(_, export, _, beginning) returned _ {
-      export == finished.scan.digest
-        and every era in emptied..making.first_era { @tracker.is_in(era, beginning) }
+      export == digest and every era in emptied..making.first_era { @tracker.is_in(era, beginning) }
     }
   }
 
-  (kept, folder, digest) = (@past.records, @folder(), finished.scan.digest)
-  match finished.write.start {
+  (kept, folder) = (@past.records, @folder())
+  match start {
     :at(emptied) => if @makings.get(digest) is some(making) and emptied < making.first_era {
       kept.add_beginning(digest, had, @kept_history(emptied, making.first_era))
     }
-    :doubted(doubt) => if had.may_have_filled(
-      finished.name,
-      name => project.stat_export(folder, name),
-    ) {
+    :doubted(doubt) => if had.may_have_filled(name, file => project.stat_export(folder, file)) {
       kept.add_beginning(digest, had, :doubted(doubt))
     }
   }
+}
+
+// A write that was lost may have been any temporary file, put on an empty one. This has to come
+// before the checklist, which makes such a file an old export if it finds it under a bundle's name.
+fn Watcher.record_losses(edit self) {
+  if @tracker.writes.losses.is_empty() { return }
+  for digest, _ in @tracker.lately_read {
+    for name, loss in @tracker.writes.losses {
+      if @makings.get(digest) is some(making) and not loss.may_copy(making.write_id) { continue }
+      :found(had) = @past.records.origin(digest) else break
+      if not had.can_fill() { break }
+      @record_filling(digest, had, name, loss.start)
+    }
+  }
+
+  @tracker.forget_losses()
 }
 
 fn may_copy_another_bundle(finished: Finished) -> Bool {

@@ -95,7 +95,16 @@ fn Write.take_place_of(edit self, replaced: Write) {
   }
 }
 
-pub type Writes { pub readonly by_name: Map<Text, Write> = Map() }
+// The writes to one name whose bytes were lately gone before they were read.
+pub data Loss { start: Start, last_written: Int }
+
+// Whether those could have been the bytes of the write that has this id.
+pub fn Loss.may_copy(self, id: Int) -> Bool { id < @last_written }
+
+pub type Writes {
+  pub readonly by_name: Map<Text, Write> = Map(),
+  pub readonly losses: Map<Text, Loss> = Map(),
+}
 
 pub spec fn Writes.began_by(self, name: Text, era: Int) -> Bool {
   @by_name.get(name) is some(write) and write.began_by(era)
@@ -134,12 +143,25 @@ pub fn Writes.is_exporting(self, name: Str) -> Bool {
 
 pub fn Writes.are_all_read(self) -> Bool { @by_name.all((_, write) => not write.needs_reading) }
 
-// Returns the files that are empty, or may yet prove to be, and would give an export an earlier
-// start.
-pub fn Writes.empty_before(self, start: Start) -> List<Text> {
-  @by_name.filter_map((name, write) => {
+// Returns the files that are empty, or may yet prove to be, or may have been until they were lost,
+// and would give an export an earlier start.
+pub fn Writes.empty_before(self, export: Write) -> List<Text> {
+  start = export.start
+  present = @by_name.filter_map((name, write) => {
     if write.stage != :touched and earlier(start, write.start) != start { copy name } else { none }
   })
+
+  present + @losses.filter_map((name, loss) => {
+    if loss.may_copy(export.id) and earlier(start, loss.start) != start { copy name } else { none }
+  })
+}
+
+// A loss is remembered until every finished export that it could have been a copy of has been read.
+// One that's doubted anyway may stay open for good, so it isn't waited for.
+pub fn Writes.forget_losses(edit self) {
+  is_needed =
+    @by_name.any((_, write) => write.needs_reading and write.is_closed and write.start is :at(_))
+  if not is_needed { @losses.clear() }
 }
 
 // Returns the names to read, in an order that puts an original before its copy, which is finished
@@ -291,6 +313,13 @@ fn Writes.pass_on(edit self, take lost: Write) {
   }
 
   if lost.stage is not :written | :placed { return }
+  for name in lost.names {
+    edit loss =
+      @losses.get_or_insert(name, Loss { start: lost.start, last_written: lost.last_written })
+    loss.start = earlier(loss.start, lost.start)
+    loss.last_written = max(loss.last_written, lost.last_written)
+  }
+
   for _, edit write in @by_name {
     if write.last_written > lost.id and write.stage is :created | :written {
       write.start = earlier(write.start, lost.start)

@@ -77,3 +77,11 @@ test "an original comes before a copy that was opened first" {
   expect play("create b, write a, close a, write b, touch a").in_order() == ["a", "b"]
   expect play("create b, write a, close a, write b, remove a").by_name["b"].may_copy.has("a")
 }
+
+test "a loss is remembered only while a finished export is unread" {
+  (other, is_remembered) = each(("write t, close t", true), ("write t", false), ("find t", false))
+  var writes = play("{other}, write a, close a, remove a")
+  expect writes.losses.has("a")
+  writes.forget_losses()
+  expect writes.losses.has("a") == is_remembered
+}
