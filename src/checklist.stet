@@ -198,6 +198,8 @@ fn judge(edit past: Archive, made: Origin, wanted: Drawings, sizes: [Text]) -> F
   }
 
   comparison = verdict.compare(began, during, wanted)
+
+  // With no overlap, every version gives what `began` has, so comparing that one settles it.
   prove if not comparison.overlapped.is_empty() { is_overlapped(made) }
   prove if comparison.overlapped.is_empty() {
     every saved in during { not differ(began, saved) }

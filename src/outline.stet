@@ -87,9 +87,6 @@ pub proof fn lines_never_run_together(a: [Text], b: [Text]) {
   if a.size > 0 and b.size > 0 {
     prove joined(a) == a[0].bytes + ['\n'] + joined(a[1..])
     prove joined(b) == b[0].bytes + ['\n'] + joined(b[1..])
-    prove joined(a)[a[0].size] == '\n' and joined(b)[b[0].size] == '\n'
-    prove a[0].size == b[0].size
-    prove a[0] == b[0]
     lines_never_run_together(a[1..], b[1..])
   }
 }

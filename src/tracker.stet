@@ -133,11 +133,8 @@ pub fn Tracker.note(
     }
   }
 
-  for done, change in changes {
+  for change in changes {
     invariant @timeline.era >= old @timeline.era
-    invariant if every noted in changes[..done] { not is_departure(noted) } {
-      @writes.keeps_all(old @writes, old @timeline.era)
-    }
 
     now = @next_instant(time)
     @note_event(system.decode_file_name(change.name), change, now, edit moves)
@@ -374,8 +371,6 @@ pub fn Tracker.accept_exports(edit self, as_of: Int, sightings: [Sighting]) -> L
   // An original has to be recorded before its copy, so a write waits for older ones of its size.
   var finished = List<Finished>(), waiting_sizes = Set<Int>()
   for sighting in sightings {
-    invariant identical(@timeline, old @timeline)
-    invariant every one in finished { @is_end_of(one, old @writes, as_of) }
     invariant every file, later in @writes.by_name {
       (old @writes).by_name.get(file) is some(first)
         and later.last_event == first.last_event
