@@ -90,6 +90,7 @@ fn Records.keep_text(self, digest: Str, text: Str) {
 // Returns whether they were new.
 pub fn Records.add(self, export: Str, made: Origin) -> Bool {
   claim never uses files except [io.save_new]
+  claim io.save_new called
   claim before io.save_new(path, bytes, _) {
     path == @origin_path(export) and bytes == json.encode(made).bytes
   }
@@ -127,6 +128,7 @@ fn Records.amend(self, export: Str, had: Origin, amended: Origin) {
 
   claim never uses files except [io.update]
   claim before io.update(path, _, _, _) { path == @origin_path(export) }
+  claim if succeeds { io.update returned _ }
 
   io.update(@origin_path(export), saved => {
     claim if succeeds {
@@ -135,6 +137,13 @@ fn Records.amend(self, export: Str, had: Origin, amended: Origin) {
           or (result == json.encode(amended).bytes
             and json.decode_saved<Origin>(before) returns found
             and found == had))
+    }
+
+    claim if succeeds
+        and saved is some(before)
+        and json.decode_saved<Origin>(before) returns found
+        and found == had {
+      result == json.encode(amended).bytes
     }
 
     bytes = saved else fail io.error(@origin_path(export), :missing)
