@@ -103,24 +103,60 @@ Renames within exports/ are followed, with two exceptions that leave a new expor
 
 ## What's proved and what's tested
 
-**Proved,** of the comparison, given a fingerprint for each piece and size in each version:
-- A bundle is current only if every version that it could have been made from equals today's, in
-  all of its pieces and sizes.
-- With no save during its export, a bundle is stale exactly when one of its own pieces and sizes
-  differs now. So other changes leave it current, and an undo makes it current again.
-- If a save during the export changed one of them, it's uncertain, whatever the master says now.
-- The comparison finds exactly the pieces and sizes that differ.
+The proofs know a text, an export or a piece's lines by SHA-256, so they leave out collisions.
 
-It's also proved that matching an export to a bundle's name never changes the versions that it was
-made from, and that neither appending to an export nor giving it an earlier beginning drops any.
+**Proved, from an export's record to its status:**
+- A bundle is current only if every version in its record gives exactly the pieces and sizes that
+  it's listed with today, as they are today.
+- It's stale only if those versions agree with each other, and differ from today's in one of its own
+  pieces and sizes. So other changes don't make it stale, and nor does one that's been undone.
+- An export that can be read has one of those two statuses or is uncertain. It's uncertain only if a
+  save changed it while it was made, its record is doubted, missing or damaged, a version can't be
+  used, or it may have replaced an empty file unseen.
+- Each version is parsed from the texts that the record names, whether or not it's cached.
+- A bundle has just the pieces and sizes that its lines choose. Each of those has a fingerprint, which
+  is the hash of the common lines and the piece's own that are for that size, and of no others.
+  Different lines never run together into the same bytes.
+- `list` prints every bundle that isn't current, with its status, and exits with 0 only if there's
+  none.
 
-**Checked by the compiler:** the watcher writes an export's record only by creating it, naming its
-bundle or giving it an earlier beginning. **Enforced as it runs:** the program can write nowhere but
-.printouts/.
+These proofs start from the parsed lines, and from the digest that was found for a bundle's file.
+Parsing the two texts and their ranges of sizes, hashing the right file, reading its record back,
+deciding that a bundle can't be checked, the reasons, and the watcher's own printing are only tested.
 
-**Only tested:** reading the two text files, the wording, recognizing renames, copies, touches,
-appends and empty files, finding which versions an export overlapped, and recovering from crashes and
-disk failures. src/main.tests plays generated days of work against a model, on a simulated machine.
+**Proved, of each step from an event to a record:**
+- A save begins a new version, and a version that's been read, or missed, is never rewritten.
+- An export begins no later than the event that creates or first writes its file, and lasts until
+  it's last written or closed. Further writes, touches and renames drop none of the versions between.
+- A reading of a file is dropped if an event has been noted for it since. Otherwise its new record
+  has all of those versions, or is doubted.
+- Touching, closing or renaming a file never makes a new export of it, and one that's moved in from
+  outside isn't counted as seen.
+- Bytes that have a record never get a new one, under any name. What the watcher adds to a record
+  drops no version or doubt, and can't make a bundle's record current. So a copy is no fresher than
+  an original that has been recorded.
+- An append that's been recognized keeps the earlier export's versions, and adds those since.
+
+That the steps add up over a whole day is only tested. So are getting the events in order, `--lead`,
+renamed folders, recording an original before its copy, recognizing appends, and working out which
+temporary file took an empty one's place.
+
+**Proved, of what the watcher writes:** it creates a record only where there's none, and changes one
+only as above. Any other file that it saves is a text or a mark, whose name can't be a record's, and
+it removes nothing but marks. `list` writes no file. `confirm` replaces records, and is only tested.
+
+**Checked as it runs:** the program can write nowhere but .printouts/, the name of a mark or a text
+has no slash, and a text has the digest that it's known by.
+
+**Tested:** src/days.tests plays generated days of work on a simulated machine, with saves of both
+texts, appends, confirmations, `--lead`, a subfolder and crashes. Every status and reason has to be
+that of src/model.tests. The model allows a choice only where the watcher can't know: an export may be
+uncertain if it raced the watcher, or could have replaced an empty file while none ran. A temporary
+file may be either bundle after such a race, or if it's first found under both names, and a
+confirmation that races an append may come first or second. src/master.tests checks on generated
+masters that fingerprints differ exactly when their lines do. Crashes and disk failures are only
+tested.
+
 test/run.sh uses the real kernel, with a watcher that's held up, flooded and killed. test/renames.sh
 races it with 8,000 renames, and slow/renames.sh, which is run by hand, with 600 exports.
 test/large.sh has a master of 60,000 lines and 400 bundles, one of 256 MB, which `list` checks in
