@@ -534,3 +534,13 @@ test "however an export is split into passes, just the relevant saves overlap it
     expect shown(watcher) == if passes.has(:change_or_undo) { overlap } else { all_current }
   })
 }
+
+test "an old export that's saved again with a note, by way of a temporary file, isn't new"
+    with scenarios {
+  with_watcher(watcher => {
+    save("master.txt", longer)
+    export("x.tmp", "large 1, and a note")
+    rename("x.tmp", "large.pdf")
+    expect shown(watcher) == overlap
+  })
+}
