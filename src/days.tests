@@ -18,6 +18,7 @@ type Act =
   // another, which makes, fills and renames its file in steps, and closes it each time
   | step(Slot)
   | append(Slot)
+  | annotate(from: Slot, to: Slot)  // writes an export's bytes and a note, in one pass
   | empty(Slot)
   | duplicate(from: Slot, to: Slot)
   | rename(from: Slot, to: Slot)
@@ -110,6 +111,10 @@ fn Day.act(edit self, act: Act) {
     }
     :append(slot) =>
       io.open_to_write(path_of(slot.name), durable: false).add(@model.append(slot.name))
+    :annotate(from, to) => if @model.pages.has(from.name) {
+      note = @model.annotate(from.name, to.name)
+      write_in_place(path_of(to.name), concat([io.read(path_of(from.name)), note]))
+    }
     :empty(slot) => @empty(slot.name)
     :duplicate(from, to) => if from != to and @model.pages.has(from.name) {
       write_in_place(path_of(to.name), io.read(path_of(from.name)))
@@ -369,6 +374,8 @@ test "no three quick appends, copies or renames freshen an old export" with scen
   moves: List<Act> = [
     :append(:first),
     :append(:spare),
+    :annotate(:first, :spare),
+    :annotate(:spare, :first),
     :duplicate(:first, :spare),
     :duplicate(:spare, :first),
     :rename(:first, :spare),

@@ -198,12 +198,17 @@ pub fn Model.empty(edit self, name: Str) {
   @empty_since[name] = start
 }
 
-// Writes a new export, and returns its pages.
-pub fn Model.export(edit self, name: Str) -> Text {
+// Empties a file that's about to be written, and returns when that write counts as beginning.
+fn Model.begin_writing(edit self, name: Str) -> Start {
   was_empty = @empty_since.has(name)
   @empty(name)
   if was_empty { @just_filled.add(name) }
-  start = @empty_since.swap_remove(name) else panic("it was just emptied")
+  @empty_since.swap_remove(name) else panic("it was just emptied")
+}
+
+// Writes a new export, and returns its pages.
+pub fn Model.export(edit self, name: Str) -> Text {
+  start = @begin_writing(name)
   pages = "export {@next_number()}."
   @pages[name] = pages
   @printouts[pages] = [
@@ -219,12 +224,17 @@ pub fn Model.export(edit self, name: Str) -> Text {
   pages
 }
 
-// Returns the bytes to add. They're part of the export that's there, which thus ends now.
+// Returns the bytes to add.
 pub fn Model.append(edit self, name: Str) -> Text {
-  before = copy @pages.get(name) else return @export(name)
-  @disturb(name)
-  (pass, note) = (@start(), " note {@next_number()}.")
-  @pages[name] = before + note
+  if @pages.has(name) { @annotate(name, name) } else { @export(name) }
+}
+
+// Writes an export again with a note, and returns that. It's part of the export, which thus ends now.
+pub fn Model.annotate(edit self, from: Str, to: Str) -> Text {
+  before = copy @pages[from]
+  pass = @begin_writing(to)
+  note = " note {@next_number()}."
+  @pages[to] = before + note
   @printouts[before + note] = @printouts[before].map(printout => Printout {
     ..printout,
     start: Start {
@@ -235,7 +245,7 @@ pub fn Model.append(edit self, name: Str) -> Text {
     ended: @now(),
     last_run: @run,
     doubts: printout.doubts.union(
-      doubts_about(pass, @run is not none and printout.last_run == @run)
+      doubts_about(pass, @has_watched(pass) and printout.last_run == @run)
     ),
     is_settled: false,
   })
