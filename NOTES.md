@@ -40,8 +40,8 @@
 - A file that's renamed or copied to another bundle's name is current there only if it has exactly
   that bundle's pieces and sizes. Paper size and layout aren't known.
 - Bytes that are appended to an export are part of that export, so the saves in between overlap it.
-  If I've confirmed it, those since then do. That goes for a copy of a file in exports/ too, even if
-  it's added to before the watcher has read it.
+  If I've confirmed it, those since then do. Any new file that begins with all the bytes of a file
+  in exports/ counts as such an append, and the watcher logs which file that was.
 - A new file is uncertain if it's moved or linked in from outside exports/, is copied in with an old
   date, or is written in a new folder before that's watched.
 - A write to a file that couldn't be read is uncertain, since it may be an append.

@@ -229,7 +229,8 @@ pub fn Model.append(edit self, name: Str) -> Text {
   if @pages.has(name) { @annotate(name, name) } else { @export(name) }
 }
 
-// Writes an export again with a note, and returns that. It's part of the export, which thus ends now.
+// Writes an export again with a note, and returns that. It's part of the export, which thus ends
+// now.
 pub fn Model.annotate(edit self, from: Str, to: Str) -> Text {
   before = copy @pages[from]
   pass = @begin_writing(to)

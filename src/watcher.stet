@@ -183,12 +183,13 @@ fn Watcher.read_exports(edit self) -> Bool {
     write = @tracker.writes.by_name[name]
     stat = project.stat_export(folder, name)
 
-    // An original has to be read before a copy of it that has been added to.
-    is_due = has_settled(folder, name, write, began)
-      and not (is_original_settling and write.may_extend_a_copy())
+    // What looks like a new export may be a copy of any other file, with more added. Its original
+    // has to be read first.
+    is_due =
+      has_settled(folder, name, write, began) and not (is_original_settling and write.is_seen())
     export: Export = if not is_due {
       :unfinished
-    } else if write.may_extend_a_copy() {
+    } else if write.is_seen() {
       project.read_export(folder, name, originals)
     } else {
       project.read_export(folder, name, @tracker.last_sizes([name]))
@@ -272,7 +273,10 @@ fn Watcher.record(edit self, finished: Finished) {
   var made = Origin { history, names: finished.write.names, may_fill: @may_fill(finished) }
   if finished.scan.extends is some(earlier) {
     made = match kept.origin(earlier) {
-      :found(beginning) => @continued(earlier, beginning, finished.write.start).extended(history)
+      :found(beginning) => {
+        Log.line("{finished.name} counts as an addition to what was made as {beginning.names}")
+        @continued(earlier, beginning, finished.write.start).extended(history)
+      }
       :absent | :damaged => Origin { ..made, history: :doubted(:unwatched) }
     }
   }

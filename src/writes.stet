@@ -60,7 +60,7 @@ pub spec fn Write.began_by(self, era: Int) -> Bool { @stage != :touched and is_b
 pub spec fn Write.spans(self, era: Int) -> Bool { @began_by(era) and era <= @last_era }
 
 // Only such a write can be recorded as a new export whose making was seen.
-pub spec fn Write.is_seen(self) -> Bool { @stage == :written and @start is :at(_) }
+pub fn Write.is_seen(self) -> Bool { @stage == :written and @start is :at(_) }
 
 fn Write.new(name: Str, stage: Stage, start: Start, now: Instant) -> Write {
   Write {
@@ -76,10 +76,6 @@ fn Write.new(name: Str, stage: Stage, start: Start, now: Instant) -> Write {
     quiet_since: now.time,
   }
 }
-
-// Whether it was written in passes, or beside a write that was lost. If so, it may be a copy of any
-// other file, with more added before anyone could read it.
-pub fn Write.may_extend_a_copy(self) -> Bool { not @may_copy.is_empty() }
 
 fn Write.stir(edit self, now: Instant) {
   (@last_event, @quiet_since, @needs_reading) = (now.number, now.time, true)
