@@ -544,3 +544,11 @@ test "an old export that's saved again with a note, by way of a temporary file, 
     expect shown(watcher) == overlap
   })
 }
+
+test "a symbolic link doesn't keep an export of its own size from being recorded" with scenarios {
+  with_watcher(watcher => {
+    on_disk(() => file_details.make_symlink("large.pdf", "shirt/exports/latest"))
+    export("large.pdf", "large two")
+    expect shown(watcher) == all_current
+  })
+}
