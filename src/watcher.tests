@@ -552,3 +552,25 @@ test "a symbolic link doesn't keep an export of its own size from being recorded
     expect shown(watcher) == all_current
   })
 }
+
+type NonFile = link | broken_link | pipe
+
+test "what isn't a file is neither an export in progress nor the start of one" with scenarios {
+  with_watcher(watcher => {
+    large: Path = "shirt/exports/large.pdf"
+    remove("large.pdf")
+    on_disk(() => match each(NonFile.all) {
+      :link => file_details.make_symlink("small.pdf", large)
+      :broken_link => file_details.make_symlink("nothing", large)
+      :pipe => file_details.make_pipe(large, 0o644)
+    })
+
+    wait(2s)
+    expect shown(watcher).starts_with("[ ] large.pdf is uncertain\n      it can't be read: it's a")
+    save("master.txt", longer)
+    write_file("shirt/exports/x.tmp", "large 2")
+    wait(each(Gap.all).time)
+    rename("x.tmp", "large.pdf")
+    expect shown(watcher) == all_current
+  })
+}
