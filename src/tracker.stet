@@ -22,7 +22,7 @@ const file_time_precision = 2s
 pub data Reading { stat: io.Stat?, export: Export }
 
 fn Reading.is_empty(self) -> Bool {
-  if @export is :whole(scan) { scan.size == 0 } else { @stat?.size == 0 }
+  if @export is :whole(scan) { scan.size == 0 } else { @stat?.kind == :file and @stat?.size == 0 }
 }
 
 // A reading of the write that has this id.

@@ -220,9 +220,10 @@ fn is_quiet(write: Write, now: MonotonicTime) -> Bool {
 }
 
 fn has_settled(folder: io.Folder, name: Str, write: Write, now: MonotonicTime) -> Bool {
+  // A link or a pipe is created and never closed, so only a write shows that a close is to come.
+  seems_open = write.stage == :written and not write.is_closed
   is_quiet(write, now)
-    and not (project.is_open_for_writing(folder, project.export_path(name))
-      else (not write.is_closed))
+    and not (project.is_open_for_writing(folder, project.export_path(name)) else seems_open)
 }
 
 fn Watcher.record(edit self, finished: Finished) {
