@@ -574,3 +574,12 @@ test "what isn't a file is neither an export in progress nor the start of one" w
     expect shown(watcher) == all_current
   })
 }
+
+test "a copy of an old export isn't current because its record was removed" with scenarios {
+  with_watcher(_ => {
+    save("master.txt", longer)
+    on_disk(() => io.remove("shirt/.printouts/origins/{records.digest_of("large 1")}"))
+    export("large.pdf", "large 1")
+    expect run_command("list shirt").stdout == unwatched
+  })
+}
