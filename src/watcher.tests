@@ -583,3 +583,25 @@ test "a copy of an old export isn't current because its record was removed" with
     expect run_command("list shirt").stdout == unwatched
   })
 }
+
+test "the watcher stops, however any of its origins go" with scenarios {
+  with_watcher(watcher => {
+    lost = each(
+      copy ".printouts",
+      copy ".printouts/origins",
+      ".printouts/origins/{records.digest_of("large 1")}",
+    )
+    on_disk(() => {
+      folder = io.Folder.open_to_edit("shirt")
+      if each("moved", "removed") == "moved" {
+        folder.rename(lost, "old")
+      } else {
+        folder.remove_tree(lost)
+      }
+
+      folder.make_folders(".printouts/origins")
+    })
+
+    expect watcher.wait_for_exit(2s) == 2
+  })
+}
