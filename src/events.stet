@@ -12,7 +12,7 @@ pub type Events { top: Path, watch: TreeWatch, kept: Records, markers: Int = 0 }
 fn is_skipped(path: [u8], is_folder: Bool) -> Bool {
   (first, below) = path.cut('/')
   if first == project.exports_name.bytes { return false }
-  if first == records.folder_name.bytes { return is_folder and below is not none }
+  if first == records.folder_name.bytes { return is_folder and not records.holds_origins(path) }
   below is not none
     or not (first == project.master_name.bytes or first == project.contents_name.bytes)
 }
@@ -73,7 +73,7 @@ fn Events.read(edit self, timeout: Duration) -> List<Change> {
 
   // With its records gone, the watcher would take a copy of an old export for a new one.
   for change in changes {
-    is_records = change.name == records.folder_name.bytes and change.kind is :removed | :moved_away
+    is_records = records.holds_origins(change.name) and change.kind is :removed | :moved_away
     if is_records or change.kind is :watch_ended { fail io.error(@kept.folder, :missing) }
   }
 

@@ -15,6 +15,15 @@ pub fn overruled_at(path: Str) -> Str? { path.strip_prefix(mark_path("overruled-
 // Returns the path that a mark's events have.
 pub fn mark_path(name: Str) -> Text { "{folder_name}/mark-{name}" }
 
+// Whether an event at this path is about an origin, or a folder that has them all. The temporary
+// files beside them begin with a dot.
+pub fn holds_origins(path: [u8]) -> Bool {
+  origins = "{folder_name}/origins"
+  path == folder_name.bytes
+    or path == origins.bytes
+    or (path.strip_prefix("{origins}/") is some(name) and not name.starts_with("."))
+}
+
 pub spec fn is_digest(digest: [u8], bytes: [u8]) -> Bool {
   digest == codec.hex_of(sha256.sha256_of(bytes))
 }
