@@ -195,12 +195,17 @@ test "adding to an old export doesn't freshen it" with scenarios {
   })
 }
 
+fn restart_with_lead(first: HostProcess) -> HostProcess {
+  first.signal(:kill)
+  wait(1s)
+  watcher = start_command("watch shirt --lead 30s")
+  wait(1m)
+  watcher
+}
+
 test "with --lead, a save shortly before a file appears counts as an overlap" with scenarios {
   with_watcher(first => {
-    first.signal(:kill)
-    wait(1s)
-    watcher = start_command("watch shirt --lead 30s")
-    wait(1m)
+    watcher = restart_with_lead(first)
     save("master.txt", longer)
     wait(20s)
     export("small.pdf", "small 2")
@@ -603,5 +608,18 @@ test "the watcher stops, however any of its origins go" with scenarios {
     })
 
     expect watcher.wait_for_exit(2s) == 2
+  })
+}
+
+test "--lead counts though the watcher hears of the export late" with scenarios {
+  with_watcher(first => {
+    watcher = restart_with_lead(first)
+    save("master.txt", longer)
+    watcher.signal(:stop)
+    export("large.pdf", "large 2")
+    wait(1m)
+    watcher.signal(:cont)
+    wait(2s)
+    expect shown(watcher) == overlap
   })
 }
