@@ -623,3 +623,26 @@ test "--lead counts though the watcher hears of the export late" with scenarios 
     expect shown(watcher) == overlap
   })
 }
+
+test "--lead goes by when a file appeared, however late or busy the watcher is" with scenarios {
+  with_watcher(each(BatchSize.many, :one), first => {
+    watcher = restart_with_lead(first)
+    on_disk(() => io.save("shirt/master.txt", longer))
+    (appears_after, is_busy) = (each(1s, 29s, 31s), each(false, true))
+    on_disk(() => {
+      other = io.open_to_write("shirt/exports/notes")
+      for _ in 0..appears_after.ms() / 50 {
+        if is_busy { other.add("more") }
+        wait(50ms)
+      }
+    })
+
+    watcher.signal(:stop)
+    write_file("shirt/exports/small.pdf", "small 2")
+    write_file("shirt/exports/large.pdf", "large 2")
+    wait(each(0s, 1m))
+    watcher.signal(:cont)
+    wait(2s)
+    expect shown(watcher) == if appears_after < 30s { overlap } else { all_current }
+  })
+}
