@@ -7,7 +7,23 @@ import unix { Change }
 import ./project
 import ./records { Records }
 
-pub type Events { top: Path, watch: TreeWatch, kept: Records, markers: Int = 0 }
+// While events keep coming, `heard_until` is brought up to date this often.
+const max_lag = 300ms
+
+// One time, by both clocks.
+pub data Time { monotonic: MonotonicTime, calendar: Moment }
+
+fn Time.now() -> Time { Time { monotonic: Clock.monotonic(), calendar: Clock.now() } }
+
+pub type Events {
+  top: Path,
+  // An event doesn't say when it happened, and may wait a long time to be read. Those that haven't
+  // been returned yet are no older than this.
+  pub readonly heard_until: Time,
+  watch: TreeWatch,
+  kept: Records,
+  markers: Int = 0,
+}
 
 fn is_skipped(path: [u8], is_folder: Bool) -> Bool {
   (first, below) = path.cut('/')
@@ -18,12 +34,24 @@ fn is_skipped(path: [u8], is_folder: Bool) -> Bool {
 }
 
 pub fn Events.start(top: Path) -> Events {
-  Events { top, watch: file_watch.watch_tree_filtered(top, [], is_skipped), kept: Records.of(top) }
+  Events {
+    top,
+    heard_until: Time.now(),
+    watch: file_watch.watch_tree_filtered(top, [], is_skipped),
+    kept: Records.of(top),
+  }
 }
 
 // Returns the next batch, which is empty if none comes in time.
 pub fn Events.next(edit self, timeout: Duration) -> List<Change> {
-  changes = @read(timeout)
+  asked = Time.now()
+  var changes = @read(timeout)
+  if changes.is_empty() {
+    @heard_until = asked
+  } else if asked.monotonic - @heard_until.monotonic > max_lag {
+    changes.extend(@read_to_marker())
+  }
+
   @with_whole_renames(changes)
 }
 
@@ -83,6 +111,7 @@ fn Events.read(edit self, timeout: Duration) -> List<Change> {
 // Makes a file, and collects events until that file's own comes, or until the system reports that
 // some were lost.
 fn Events.read_to_marker(edit self) -> List<Change> {
+  @heard_until = Time.now()
   @markers += 1
   @kept.mark("{@markers}")
 

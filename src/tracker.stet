@@ -6,6 +6,7 @@
 import io
 import system
 import unix { Change }
+import ./events { Time }
 import ./origin { Digest, Doubt, History, Seen }
 import ./project { Beginnings, Export, Scan, Sources }
 import ./records
@@ -59,7 +60,7 @@ pub type Tracker {
   timeline: Timeline = Timeline.new(),
   sources_need_reading: Bool = true,
   last_source_event: Int = 0,
-  previous_batch: Moment,
+  heard_until: Moment,  // no event that's still to come is older than this
   lead: Duration,  // how long before its file appears an export may have read the master
   recent_saves: Deque<RecentSave> = Deque(),  // those within `lead`, the oldest first
   sources_quiet_since: MonotonicTime = MonotonicTime.distant_past(),
@@ -67,7 +68,7 @@ pub type Tracker {
   claim every save in @recent_saves { save.replaced_era <= @timeline.era }
 
 pub fn Tracker.new(now: Moment, lead: Duration = 0s) -> Tracker {
-  Tracker { previous_batch: now, lead }
+  Tracker { heard_until: now, lead }
 }
 
 fn source_at(path: Str) -> Source? {
@@ -87,6 +88,7 @@ fn Tracker.oldest_era_in_reach(self) -> Int {
 
 // Call this when the timeline has begun a new era.
 fn Tracker.note_recent_save(edit self, time: MonotonicTime) {
+  if @lead == 0s { return }
   @recent_saves.push_back(RecentSave { replaced_era: @timeline.era - 1, time })
 }
 
@@ -94,9 +96,6 @@ fn Tracker.next_instant(edit self, time: MonotonicTime) -> Instant {
   claim result.era == @timeline.era and result.reaches(@timeline.era)
 
   @event_count += 1
-  while @recent_saves.first() is some(save) and time - save.time >= @lead {
-    _ = @recent_saves.pop_front()
-  }
 
   // An export that begins in the middle of a save may have read half a master.
   start: Start = if @timeline.is_saving() {
@@ -105,16 +104,17 @@ fn Tracker.next_instant(edit self, time: MonotonicTime) -> Instant {
     :at(@oldest_era_in_reach())
   }
 
-  Instant { number: @event_count, time, not_before: @previous_batch, era: @timeline.era, start }
+  Instant { number: @event_count, time, not_before: @heard_until, era: @timeline.era, start }
 }
 
 // Takes a batch of events, in the order in which they happened. It has both halves of each rename.
-// `stats` has the exports that the events name, as they were just afterward.
+// `stats` has the exports that the events name, as they were just afterward. Any later batch has
+// only events since `heard_until`.
 pub fn Tracker.note(
   edit self,
   changes: [Change],
   time: MonotonicTime,
-  by_calendar: Moment,
+  heard_until: Time,
   stats: Map<Text, io.Stat> = Map(),
 ) {
   // Only a removal or a move can end a write here.
@@ -141,7 +141,10 @@ pub fn Tracker.note(
   }
 
   @writes.note_stats(stats)
-  @previous_batch = by_calendar
+  @heard_until = heard_until.calendar
+  while @recent_saves.first() is some(save) and heard_until.monotonic - save.time >= @lead {
+    _ = @recent_saves.pop_front()
+  }
 }
 
 // Whether a file or a folder may have left its name, or been replaced.
@@ -305,6 +308,8 @@ pub fn Tracker.recheck(edit self, name: Str, time: MonotonicTime) {
 pub fn Tracker.forget_losses(edit self) { @writes.forget_losses() }
 
 pub fn Tracker.is_idle(self) -> Bool { not @sources_need_reading and @writes.are_all_read() }
+
+pub fn Tracker.is_within_lead(self) -> Bool { not @recent_saves.is_empty() }
 
 pub fn Tracker.is_saving(self) -> Bool { @timeline.is_saving() }
 

@@ -3,9 +3,10 @@ import unix { ChangeKind }
 import ./records { Snapshot }
 
 const time = MonotonicTime.distant_past()
+const epoch = Time { monotonic: time, calendar: Moment.epoch() }
 
 fn Tracker.hear(edit self, path: Str, kinds: [ChangeKind]) {
-  @note(kinds.map(kind => Change { id: 0, kind, name: path.bytes }), time, Moment.epoch())
+  @note(kinds.map(kind => Change { id: 0, kind, name: path.bytes }), time, epoch)
 }
 
 fn Tracker.write(edit self, path: Str) { @hear(path, [:written, :closed_after_write]) }
@@ -106,7 +107,7 @@ test "a rename is followed inside exports/, and not from outside" {
       Change { id: 0, kind: :moved_here, move_id: 7, name: "exports/a".bytes },
     ],
     time,
-    Moment.epoch(),
+    epoch,
   )
   expect tracker.settle() == [if from == "part" { "a: unwatched" } else { "a: one" }]
 }
@@ -127,7 +128,7 @@ test "lost events cast doubt on every write" {
 
 test "a file that's dated before its write began came from elsewhere" {
   var tracker = started()
-  tracker.note([], time, Moment.epoch() + 3s)
+  tracker.note([], time, Time { ..epoch, calendar: Moment.epoch() + 3s })
   tracker.write("exports/a")
   expect tracker.settle() == ["a: unwatched"]
 }
@@ -168,7 +169,7 @@ test "a renamed folder's writes are followed only if all of them are found" {
   is_one_lost = each(false, true)
   tracker.write("exports/old/a")
   stat = tracker.sight()[0].reading.stat else panic("a sighting has one")
-  tracker.note([], time, Moment.epoch(), Map.of_pairs([("old/a", stat)]))
+  tracker.note([], time, epoch, Map.of_pairs([("old/a", stat)]))
   if is_one_lost { tracker.hear("exports/old/b", [:created]) }
   tracker.note(
     [
@@ -176,7 +177,7 @@ test "a renamed folder's writes are followed only if all of them are found" {
       Change { id: 0, kind: :created, was_listed: true, name: "exports/new/b".bytes },
     ],
     time,
-    Moment.epoch(),
+    epoch,
     Map.of_pairs([("new/b", stat)]),
   )
   expect tracker.settle() == [if is_one_lost { "new/b: unwatched" } else { "new/b: one" }]

@@ -15,7 +15,7 @@ import ./records { Records }
 import ./tracker { Finished, Reading, Sighting, Tracker }
 import ./writes { Start, Write }
 
-// How often to look again while a file is unfinished.
+// How often to look again while a file is unfinished, or a save's lead is running out.
 const tick = 100ms
 
 // How long the checklist waits for unfinished files before it's printed without them.
@@ -109,12 +109,13 @@ fn Watcher.round(edit self) {
     @print_checklist()
   }
 
-  changes = @events.next(if @tracker.is_idle() and @news_since is none { forever } else { tick })
+  is_at_rest = @tracker.is_idle() and not @tracker.is_within_lead() and @news_since is none
+  changes = @events.next(if is_at_rest { forever } else { tick })
   @note(changes)
 }
 
 fn Watcher.note(edit self, changes: [Change]) {
-  @tracker.note(changes, Clock.monotonic(), Clock.now(), @stat_exports(changes))
+  @tracker.note(changes, Clock.monotonic(), @events.heard_until, @stat_exports(changes))
   if changes.any(change => events.is_news(change)) { @note_news() }
   if changes.any(change => change.kind is :events_lost) {
     Log.line("too much happened at once, so exports from the last moments are uncertain")

@@ -638,8 +638,8 @@ test "--lead goes by when a file appeared, however late or busy the watcher is" 
     })
 
     watcher.signal(:stop)
-    write_file("shirt/exports/small.pdf", "small 2")
-    write_file("shirt/exports/large.pdf", "large 2")
+    on_disk(() => io.open_to_write("shirt/exports/small.pdf").write_at(0, "small 2"))
+    on_disk(() => io.open_to_write("shirt/exports/large.pdf").write_at(0, "large 2"))
     wait(each(0s, 1m))
     watcher.signal(:cont)
     wait(2s)
