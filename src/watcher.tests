@@ -646,3 +646,22 @@ test "--lead goes by when a file appeared, however late or busy the watcher is" 
     expect shown(watcher) == if appears_after < 30s { overlap } else { all_current }
   })
 }
+
+// Writes a file and gives it its old date, as `cp -p` and a move from another disk do.
+fn bring_in(name: Str, pages: Str, dated: Moment) {
+  write_file("shirt/exports/{name}", pages)
+  date = FileTime.of(dated)
+  on_disk(() => file_details.set_times("shirt/exports/{name}", date, date))
+  wait(2s)
+}
+
+test "an export from just before the last save isn't new when it's brought in later"
+    with scenarios {
+  with_watcher(watcher => {
+    made = Clock.now()
+    save("master.txt", longer)
+    wait(1m)
+    bring_in("large.pdf", "large from elsewhere", made)
+    expect shown(watcher) == unwatched
+  })
+}
