@@ -665,3 +665,14 @@ test "an export from just before the last save isn't new when it's brought in la
     expect shown(watcher) == unwatched
   })
 }
+
+test "a file's age when it arrives decides whether it's new, however long all was quiet"
+    with scenarios {
+  with_watcher(watcher => {
+    wait(each(0s, 500ms, 5s, 10m))
+    (name, age) = (each("large.pdf", "x.tmp"), each(0s, 2s, 4.5s, 5m, 24h))
+    bring_in(name, "large 2", Clock.now() - age)
+    if name == "x.tmp" { rename(name, "large.pdf") }
+    expect shown(watcher) == if age <= 2s { all_current } else { unwatched }
+  })
+}
