@@ -43,7 +43,8 @@
   If I've confirmed it, those since then do. Any new file that begins with all the bytes of a file
   in exports/ counts as such an append, and the watcher logs which file that was.
 - A new file is uncertain if it's moved or linked in from outside exports/, is copied in with an old
-  date, or is written in a new folder before that's watched.
+  date, or is written in a new folder before that's watched. A date counts as old from between 2 s
+  and 4 s before the file arrived, and a move from another disk counts as such a copy.
 - A write to a file that couldn't be read is uncertain, since it may be an append.
 - An unread file that's renamed into a new folder, or with its folder, is known there by its inode,
   size and time.

@@ -18,6 +18,9 @@ import ./writes { Start, Write }
 // How often to look again while a file is unfinished, or a save's lead is running out.
 const tick = 100ms
 
+// How often to look otherwise. Only this says how long ago the next event can have happened.
+const resting_tick = 1s
+
 // How long the checklist waits for unfinished files before it's printed without them.
 const patience = 1s
 
@@ -110,7 +113,7 @@ fn Watcher.round(edit self) {
   }
 
   is_at_rest = @tracker.is_idle() and not @tracker.is_within_lead() and @news_since is none
-  changes = @events.next(if is_at_rest { forever } else { tick })
+  changes = @events.next(if is_at_rest { resting_tick } else { tick })
   @note(changes)
 }
 
