@@ -56,5 +56,6 @@
 - While the master or the list is missing, mistaken or being saved, no bundle is called current. A
   missing contents list is an empty one.
 - Symbolic links inside the project's folder aren't followed.
-- Only one watcher runs in a folder. It stops if it can't write its records, or if they're removed.
+- Only one watcher runs in a folder. It stops if it can't write its records, if an export's record
+  is removed, if .printouts is a link, or if its path comes to mean another folder.
 - Records are never deleted, so that an export of any age is recognized if it comes back.

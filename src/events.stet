@@ -22,6 +22,7 @@ pub type Events {
   pub readonly heard_until: Time,
   watch: TreeWatch,
   kept: Records,
+  kept_stat: io.Stat,  // of the records' folder when the watch began
   markers: Int = 0,
 }
 
@@ -33,12 +34,20 @@ fn is_skipped(path: [u8], is_folder: Bool) -> Bool {
     or not (first == project.master_name.bytes or first == project.contents_name.bytes)
 }
 
+fn stat_records(top: Path) -> io.Stat {
+  folder = io.Folder.open_to_read(top)
+  stat = folder.stat(records.folder_name) else fail folder.error(records.folder_name, :missing)
+  if stat.kind == :link { fail folder.error(records.folder_name, :link) }
+  stat
+}
+
 pub fn Events.start(top: Path) -> Events {
   Events {
     top,
     heard_until: Time.now(),
     watch: file_watch.watch_tree_filtered(top, [], is_skipped),
     kept: Records.of(top),
+    kept_stat: stat_records(top),
   }
 }
 
@@ -97,6 +106,9 @@ fn folders_with_half_renames(changes: [Change]) -> Set<Text> {
 }
 
 fn Events.read(edit self, timeout: Duration) -> List<Change> {
+  // No event says that the path has come to mean another folder, as when one above it is replaced.
+  if not stat_records(@top).is_same_file(@kept_stat) { fail io.error(@kept.folder, :changed) }
+
   changes = tasks.limit_waits(timeout, () => @watch.next_skipping(is_skipped)) else []
 
   // With its records gone, the watcher would take a copy of an old export for a new one.

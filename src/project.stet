@@ -25,6 +25,11 @@ pub fn read_sources(folder: io.Folder) -> Sources {
   :found(Snapshot.new(master, contents))
 }
 
+// Has none for one that's missing or can't be looked at. `read_sources` tells those apart.
+pub fn stat_sources(folder: io.Folder) -> List<io.Stat?> {
+  [master_name, contents_name].map(name => folder.stat(name) catch _ { none })
+}
+
 // Returns none if the system can't tell.
 pub fn is_open_for_writing(folder: io.Folder, path: Str) -> Bool? {
   // Reading the file meets the same failure, and reports it.

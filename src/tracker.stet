@@ -305,6 +305,8 @@ pub fn Tracker.recheck(edit self, name: Str, time: MonotonicTime) {
   @writes.touched(name, @next_instant(time))
 }
 
+pub fn Tracker.recheck_sources(edit self) { @sources_need_reading = true }
+
 pub fn Tracker.forget_losses(edit self) { @writes.forget_losses() }
 
 pub fn Tracker.is_idle(self) -> Bool { not @sources_need_reading and @writes.are_all_read() }

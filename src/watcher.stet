@@ -18,7 +18,8 @@ import ./writes { Start, Write }
 // How often to look again while a file is unfinished, or a save's lead is running out.
 const tick = 100ms
 
-// How often to look otherwise. Only this says how long ago the next event can have happened.
+// How often to look otherwise. This finds the changes that make no event, and limits how long ago
+// the next event can have happened.
 const resting_tick = 1s
 
 // How long the checklist waits for unfinished files before it's printed without them.
@@ -39,6 +40,7 @@ type Watcher {
   time_zone: Zone,
   news_since: MonotonicTime? = none,  // when the printed checklist may have gone out of date
   printed: Text = "",
+  source_stats: List<io.Stat?> = [],
   makings: Map<Digest, Making> = Map(),
 }
 
@@ -100,6 +102,11 @@ pub fn run(top: Path, lead: Duration) {
 }
 
 fn Watcher.round(edit self) {
+  // A save through a hard link makes no event here.
+  stats = project.stat_sources(@folder())
+  if stats != @source_stats { @tracker.recheck_sources() }
+  @source_stats = stats
+
   if @tracker.are_sources_due(Clock.monotonic()) { @read_sources() }
   if @tracker.sources is not :being_saved {
     has_backlog = @read_exports()
