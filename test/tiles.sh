@@ -26,3 +26,9 @@ export_and_then() {
 }
 
 export_and_then remove_tiles
+export_and_then write_tiles 'second pass'
+export_and_then mv $tiles elsewhere
+
+peak_kb=$(awk '/^VmHWM/ { print $2 }' /proc/$watcher/status)
+echo "The watcher used $peak_kb kB"
+[ "$peak_kb" -lt 100000 ]
