@@ -34,6 +34,7 @@ pub data Finished {
   name: Text,
   scan: Scan,
   write: Write,
+  may_copy: List<Text>,  // the names of lost writes, whose bytes it may have
   history: History,
   editions: List<Frozen<Edition>>,
   is_unchanged: Bool,  // it was read before, and has only been touched or plainly renamed since
@@ -425,7 +426,7 @@ fn Tracker.finish(self, name: Str, scan: Scan, write: Write, stat: io.Stat?) -> 
   }
 
   is_unchanged = write.stage == :touched and @last_scan(name)?.digest == scan.digest
-  Finished { name, scan, write, history, editions, is_unchanged }
+  Finished { name, scan, write, may_copy: @writes.may_copy(write), history, editions, is_unchanged }
 }
 
 fn doubted(doubt: Doubt) -> (History, List<Frozen<Edition>>) { (:doubted(doubt), []) }

@@ -370,7 +370,6 @@ fn Watcher.record_filling(self, digest: Str, had: Origin, name: Str, start: Star
 // A write that was lost may have been any temporary file, put on an empty one. This has to come
 // before the checklist, which makes such a file an old export if it finds it under a bundle's name.
 fn Watcher.record_losses(edit self) {
-  if @tracker.writes.losses.is_empty() { return }
   for digest, _ in @tracker.lately_read {
     for name, loss in @tracker.writes.losses {
       if @makings.get(digest) is some(making) and not loss.may_copy(making.write_id) { continue }
@@ -384,7 +383,7 @@ fn Watcher.record_losses(edit self) {
 }
 
 fn may_copy_another_bundle(finished: Finished) -> Bool {
-  (names, may_copy) = (finished.write.names, finished.write.may_copy)
+  (names, may_copy) = (finished.write.names, finished.may_copy)
   may_copy.any(name => names != [name]) and finished.editions.any(edition => {
     // If the list has a mistake, the export is uncertain anyway.
     list = contents.parse(edition.contents.value) catch _ { return false }

@@ -37,6 +37,15 @@ pub type Stage =
   | created  // Nothing has been written. If it has bytes, it's a link to a file from elsewhere.
   | written
 
+// A run of `Writes.lost_names`. If each write had its own list, thousands of files that are lost
+// together would each be given the names of all the others.
+pub data Stretch { first: Size, end: Size }
+
+fn Stretch.joined(self, other: Stretch?) -> Stretch {
+  more = other else self
+  Stretch { first: min(@first, more.first), end: max(@end, more.end) }
+}
+
 pub data Write {
   id: Int,  // the number of its first event
   stage: Stage,
@@ -45,7 +54,7 @@ pub data Write {
   last_era: Int,
   names: List<Text>,
   // The names of earlier writes that were gone before they were read. This may have their bytes.
-  may_copy: Set<Text> = Set(),
+  may_copy: Stretch? = none,
   is_closed: Bool,
   needs_reading: Bool = true,
   stat: io.Stat? = none,  // what it's known by, if it's renamed to where there's no watch yet
@@ -100,6 +109,7 @@ pub fn Loss.may_copy(self, id: Int) -> Bool { id < @last_written }
 pub type Writes {
   pub readonly by_name: Map<Text, Write> = Map(),
   pub readonly losses: Map<Text, Loss> = Map(),
+  lost_names: List<Text> = [],  // in the order that they were lost
 }
 
 pub spec fn Writes.began_by(self, name: Text, era: Int) -> Bool {
@@ -158,6 +168,19 @@ pub fn Writes.forget_losses(edit self) {
   is_needed =
     @by_name.any((_, write) => write.needs_reading and write.is_closed and write.start is :at(_))
   if not is_needed { @losses.clear() }
+  if @by_name.all((_, write) => write.may_copy is none) { @lost_names.clear() }
+}
+
+// Returns the names of the lost writes whose bytes this one may have.
+pub fn Writes.may_copy(self, write: Write) -> List<Text> {
+  stretch = write.may_copy else return []
+  copy @lost_names[stretch.first..stretch.end]
+}
+
+// Returns a stretch with a write's names, and those of whatever it may be a copy of.
+fn Writes.note_lost_names(edit self, lost: Write) -> Stretch {
+  if @lost_names.last_items(lost.names.size) != lost.names { @lost_names.extend(lost.names) }
+  Stretch { first: @lost_names.size - lost.names.size, end: @lost_names.size }.joined(lost.may_copy)
 }
 
 // Returns the names to read, in an order that puts an original before its copy, which is finished
@@ -204,8 +227,9 @@ pub fn Writes.written(edit self, name: Str, now: Instant) {
     @pass_on(@by_name[name])
 
     // For the same reason, it may no longer be the bundle that its earlier names stood for.
+    earlier_names = @note_lost_names(@by_name[name])
     edit write = @by_name[name]
-    write.may_copy.extend(replace(edit write.names, [copy name]))
+    (write.names, write.may_copy) = ([copy name], earlier_names)
   }
 
   edit write = @by_name[name]
@@ -316,11 +340,11 @@ fn Writes.pass_on(edit self, take lost: Write) {
     loss.last_written = max(loss.last_written, lost.last_written)
   }
 
+  names = @note_lost_names(lost)
   for _, edit write in @by_name {
     if write.last_written > lost.id and write.stage is :created | :written {
       write.start = earlier(write.start, lost.start)
-      write.may_copy.extend(lost.names)
-      write.may_copy.add_all(lost.may_copy)
+      write.may_copy = names.joined(write.may_copy)
     }
   }
 }
@@ -349,4 +373,5 @@ pub fn Writes.finish(edit self, name: Str) { @by_name.swap_remove(name) }
 pub fn Writes.keep_empty(edit self, name: Str) {
   edit write = @by_name[name]
   (write.stage, write.is_closed, write.needs_reading) = (:empty, true, false)
+  write.may_copy = none
 }

@@ -31,6 +31,11 @@ fn eras_of_b(events: Str) -> (Start, Int) {
   (write.start, write.last_era)
 }
 
+fn b_may_copy_a(events: Str) -> Bool {
+  writes = play(events)
+  writes.may_copy(writes.by_name["b"]).has("a")
+}
+
 test "a write lasts from its first event until it's closed" {
   expect eras_of_b("save, create b, save, write b, save, close b, save") == (:at(1), 3)
   expect eras_of_b("write b, close b, save, close b, touch b") == (:at(0), 0)
@@ -59,7 +64,7 @@ test "a file that was found has no start, whatever is written to it" {
 test "a possible copy of bytes that were never read began when they did" {
   loss = each("remove a", "write a", "rename c a")
   events = "write a, close a, save, write b, close b, {loss}"
-  expect eras_of_b(events) == (:at(0), 1) and play(events).by_name["b"].may_copy.has("a")
+  expect eras_of_b(events) == (:at(0), 1) and b_may_copy_a(events)
 }
 
 test "other writes are independent" {
@@ -69,13 +74,13 @@ test "other writes are independent" {
 }
 
 test "a file that's renamed and then written again isn't known by its old name" {
-  write = play("write a, close a, rename a b, write b").by_name["b"]
-  expect write.names == ["b"] and write.may_copy.has("a")
+  events = "write a, close a, rename a b, write b"
+  expect play(events).by_name["b"].names == ["b"] and b_may_copy_a(events)
 }
 
 test "an original comes before a copy that was opened first" {
   expect play("create b, write a, close a, write b, touch a").in_order() == ["a", "b"]
-  expect play("create b, write a, close a, write b, remove a").by_name["b"].may_copy.has("a")
+  expect b_may_copy_a("create b, write a, close a, write b, remove a")
 }
 
 test "a loss is remembered only while a finished export is unread" {
@@ -84,4 +89,9 @@ test "a loss is remembered only while a finished export is unread" {
   expect writes.losses.has("a")
   writes.forget_losses()
   expect writes.losses.has("a") == is_remembered
+}
+
+test "a lost name passes along a chain of possible copies, and no further" {
+  expect b_may_copy_a("write a, close a, write t, close t, remove a, write b, remove t")
+  expect not b_may_copy_a("write a, close a, remove a, write t, close t, write b, remove t")
 }
