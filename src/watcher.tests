@@ -676,3 +676,13 @@ test "a file's age when it arrives decides whether it's new, however long all wa
     expect shown(watcher) == if age <= 2s { all_current } else { unwatched }
   })
 }
+
+test "a quick copy doesn't turn an outdated export into another bundle" with scenarios {
+  with_watcher(watcher => {
+    export("x.tmp", "large 2")
+    save("master.txt", longer)
+    rename("x.tmp", "large.pdf", pause: 50ms)
+    export("small.pdf", "large 2")
+    expect shown(watcher).ends_with("Current: 0 of 2 bundles.\n")
+  })
+}
