@@ -686,3 +686,28 @@ test "a quick copy doesn't turn an outdated export into another bundle" with sce
     expect shown(watcher).ends_with("Current: 0 of 2 bundles.\n")
   })
 }
+
+fn rename_or_copy(from: Str, to: Str, pages: Str) {
+  if each("renamed", "copied") == "renamed" {
+    rename(from, to, pause: 0s)
+  } else {
+    on_disk(() => io.open_to_write("shirt/exports/{to}").write_at(0, pages))
+  }
+}
+
+test "a temporary file is the first bundle that it becomes, wherever it goes next" with scenarios {
+  with_watcher(watcher => {
+    (first, second) = each(("small.pdf", "large.pdf"), ("large.pdf", "small.pdf"))
+    write_file("shirt/exports/x.tmp", "new pages")
+    wait(each(50ms, 2s))
+    if each("sound", "mistaken") == "mistaken" { save("master.txt", "sizes:") }
+    rename_or_copy("x.tmp", first, "new pages")
+    wait(each(Gap.all).time)
+    rename_or_copy(first, second, "new pages")
+    wait(2s)
+    save("master.txt", shirt)
+    expect shown(watcher).contains("{second} is stale")
+    rename(second, first)
+    expect shown(watcher) == "[ ] {second} is missing\nCurrent: 1 of 2 bundles.\n"
+  })
+}
