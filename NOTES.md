@@ -36,7 +36,7 @@
 - A save of the contents list counts like a save of the master, for the bundles that it changes.
 - An export holds what its bundle was listed with when it began. If it wasn't listed then, it holds
   what the watcher first finds it listed with. One that wasn't made under a bundle's name is the
-  bundle that the watcher first finds it as.
+  first bundle whose name the watcher sees it get, or finds it under.
 - A file that's renamed or copied to another bundle's name is current there only if it has exactly
   that bundle's pieces and sizes. Paper size and layout aren't known.
 - Bytes that are appended to an export are part of that export, so the saves in between overlap it.

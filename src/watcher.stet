@@ -42,6 +42,8 @@ type Watcher {
   printed: Text = "",
   source_stats: List<io.Stat?> = [],
   makings: Map<Digest, Making> = Map(),
+  // The names that exports with no label have been given since the last checklist, in order.
+  arrivals: Map<Digest, List<Text>> = Map(),
 }
 
 // Whether a path is this prefix and then no more than a name.
@@ -116,6 +118,7 @@ fn Watcher.round(edit self) {
   if @news_since is some(since) and (@tracker.is_idle() or Clock.monotonic() - since >= patience) {
     @news_since = none
     @record_losses()
+    @label_arrivals()
     @print_checklist()
   }
 
@@ -272,6 +275,10 @@ fn Watcher.record(edit self, finished: Finished) {
     @record_filling(finished.scan.digest, had, finished.name, finished.write.start)
   }
 
+  if known is :found(had) and had.label is none {
+    @arrivals.get_or_insert(finished.scan.digest, []).extend(finished.write.names)
+  }
+
   if known is not :absent {
     if finished.history is :seen(_) {
       Log.line("{finished.name} has the same bytes as an earlier export, so it counts as a copy")
@@ -368,7 +375,7 @@ fn Watcher.record_filling(self, digest: Str, had: Origin, name: Str, start: Star
 }
 
 // A write that was lost may have been any temporary file, put on an empty one. This has to come
-// before the checklist, which makes such a file an old export if it finds it under a bundle's name.
+// before such a file is labeled as a bundle, which makes it an old export.
 fn Watcher.record_losses(edit self) {
   for digest, _ in @tracker.lately_read {
     for name, loss in @tracker.writes.losses {
@@ -380,6 +387,19 @@ fn Watcher.record_losses(edit self) {
   }
 
   @tracker.forget_losses()
+}
+
+// An export is the first bundle whose name it had, even if it has moved on, or the master has a
+// mistake that keeps the checklist from being made.
+fn Watcher.label_arrivals(edit self) {
+  :found(snapshot) = @tracker.sources else return
+  list = contents.parse(snapshot.contents) catch _ { return }  // They wait until it's mended.
+  for digest, names in @arrivals {
+    name = names.first_where(one => list.bundles.has(one)) else continue
+    @past.records.label(digest, name, snapshot, list)
+  }
+
+  @arrivals.clear()
 }
 
 fn may_copy_another_bundle(finished: Finished) -> Bool {
