@@ -711,3 +711,17 @@ test "a temporary file is the first bundle that it becomes, wherever it goes nex
     expect shown(watcher) == "[ ] {second} is missing\nCurrent: 1 of 2 bundles.\n"
   })
 }
+
+fn swap_names(a: Str, b: Str) {
+  on_disk(() => { expect io.Folder.open_to_edit("shirt/exports").swap(a, b) })
+  wait(2s)
+}
+
+test "two new exports whose names are swapped aren't current" with scenarios {
+  with_watcher(watcher => {
+    on_disk(() => io.save("shirt/exports/small.pdf", "small 2"))
+    on_disk(() => io.save("shirt/exports/large.pdf", "large 2"))
+    swap_names("small.pdf", "large.pdf")
+    expect shown(watcher).ends_with("Current: 0 of 2 bundles.\n")
+  })
+}
