@@ -725,3 +725,19 @@ test "two new exports whose names are swapped aren't current" with scenarios {
     expect shown(watcher).ends_with("Current: 0 of 2 bundles.\n")
   })
 }
+
+test "no swap passes one bundle off as the other, even by way of an unlisted name" with scenarios {
+  with_watcher(each(BatchSize.many, :one), watcher => {
+    other = each("large.pdf", "x.tmp")
+    for name in each(["small.pdf", "large.pdf"], ["large.pdf", "small.pdf"]) {
+      on_disk(() => io.save("shirt/exports/{name}", "new {name}"))
+      wait(each(0s, 2s))
+    }
+
+    if other == "x.tmp" { rename("large.pdf", other, pause: 0s) }
+    if each(false, true) { swap_names("small.pdf", other) } else { swap_names(other, "small.pdf") }
+    if each("plain", "annotated") == "annotated" { append(other, ", and a note") }
+    if other == "x.tmp" { rename(other, "large.pdf") }
+    expect shown(watcher).ends_with("Current: 0 of 2 bundles.\n")
+  })
+}
