@@ -128,7 +128,15 @@ fn Watcher.round(edit self) {
 }
 
 fn Watcher.note(edit self, changes: [Change]) {
-  @tracker.note(changes, Clock.monotonic(), @events.heard_until, @stat_exports(changes))
+  stats = @stat_exports(changes)
+  @tracker.note(changes, Clock.monotonic(), @events.heard_until, stats)
+
+  // After a swap, there's still a file under the name that seemed to be left.
+  for name, _ in stats {
+    is_known = @tracker.writes.by_name.has(name) or @tracker.shelf.has(name)
+    if not is_known { @tracker.recheck(name, Clock.monotonic()) }
+  }
+
   if changes.any(change => events.is_news(change)) { @note_news() }
   if changes.any(change => change.kind is :events_lost) {
     Log.line("too much happened at once, so exports from the last moments are uncertain")

@@ -300,7 +300,10 @@ pub fn Writes.renamed(edit self, from: Str, to: Str, now: Instant) {
   replaced = @by_name.get(to).map(write => copy write)
   @removed(to)
   if @by_name.swap_remove(from) is some(write) {
+    // A swap of two names looks like a rename there and back, so this may be the write it replaced.
+    may_be_swapped = write.names.has(to) and @losses.has(from)
     @by_name[to] = write
+    if may_be_swapped { @by_name[to].start = :doubted(:maybe_copy) }
     @by_name[to].names.push_unique(to)
   }
 
