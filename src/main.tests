@@ -72,3 +72,12 @@ test "two confirmations at once are both kept" with scenarios {
     check_concurrent("confirm shirt small.pdf", "confirm shirt large.pdf", reads: ["list shirt"])
   })
 }
+
+test "the same bytes can't be confirmed as two different bundles" with scenarios {
+  with_shirt(() => {
+    write_file("shirt/exports/large.pdf", "small pages")
+    expect run_command("confirm shirt small.pdf large.pdf") == refused(
+      "can't confirm large.pdf: it has the same bytes as small.pdf, but is listed with other pieces or sizes"
+    )
+  })
+}
