@@ -81,3 +81,17 @@ test "the same bytes can't be confirmed as two different bundles" with scenarios
     )
   })
 }
+
+test "confirm makes all of its bundles current, or none" with scenarios {
+  with_shirt(() => {
+    (pages, listing) =
+      (each("small pages", "large pages"), each("* | M L", "front | S", "sleeve, front | S"))
+    write_file("shirt/exports/large.pdf", pages)
+    write_file("shirt/contents.txt", "small.pdf | * | S\nlarge.pdf | {listing}")
+    names = each("small.pdf large.pdf", "large.pdf small.pdf large.pdf")
+    is_possible = pages != "small pages" or listing == "sleeve, front | S"
+    expect run_command("confirm shirt {names}").exit_code == if is_possible { 0 } else { 2 }
+    current = if is_possible { 2 } else { 0 }
+    expect run_command("list shirt").stdout.ends_with("Current: {current} of 2 bundles.\n")
+  })
+}
