@@ -1,7 +1,8 @@
 // Takes the designer's word that some exports match the master as it is now.
 import io
-import ./archive
-import ./master { Mistake }
+import ./archive { Design }
+import ./contents
+import ./master { Mistake, Part }
 import ./origin { Origin, Seen }
 import ./project
 import ./records { Records }
@@ -22,6 +23,14 @@ pub fn run(top: Path, bundles: [Text]) {
     }
 
     if scan.size == 0 { fail refusal(name, "the file is empty") }
+    if names_by_digest.get(scan.digest) is some(twin)
+        and parts_of(twin, design) != parts_of(name, design) {
+      fail refusal(
+        name,
+        "it has the same bytes as {twin}, but is listed with other pieces or sizes",
+      )
+    }
+
     names_by_digest[scan.digest] = name
   }
 
@@ -32,6 +41,10 @@ pub fn run(top: Path, bundles: [Text]) {
     made = Origin { history: :seen(Seen { began: snapshot.version }), names: [name] }
     kept.overrule(digest, made.labeled(name, design.contents, snapshot.version.contents))
   }
+}
+
+fn parts_of(bundle: Str, design: Design) -> Set<Part> {
+  contents.resolve(design.contents.bundles[bundle], design.master).parts
 }
 
 fn refusal(name: Str, reason: Str) -> Mistake {
