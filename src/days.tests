@@ -391,3 +391,14 @@ test "nor do they freshen one that the watcher hasn't read yet" with scenarios {
   last = each(Act.touch(made), Act.remove(made), Act.append(made))
   play(paced(acts + [:append(:first)], :instant) + paced([last, last], each(Pause.instant, :brief)))
 }
+
+test "a temporary file that's copied onto an empty one at once has that one's start"
+    with scenarios {
+  play([
+    (:kill_or_start, :instant),
+    (:empty(:second), :brief),
+    (:kill_or_start, :long),
+    (:export(:spare), :instant),
+    (:duplicate(:spare, :second), :long),
+  ])
+}
