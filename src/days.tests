@@ -402,3 +402,19 @@ test "a temporary file that's copied onto an empty one at once has that one's st
     (:duplicate(:spare, :second), :long),
   ])
 }
+
+test "by any route and at any pace, a temporary file takes an empty file's start" with scenarios {
+  moves: List<Act> = [
+    :duplicate(:spare, :first),
+    :rename(:spare, :first),
+    :annotate(:spare, :first),
+    :touch(:spare),
+    :touch(:first),
+    :remove(:spare),
+  ]
+  acts = [Act.export(:spare)] + List.filled_by(2, _ => moves[each(0..moves.size)])
+  play(
+    paced([:empty(:first), :save(front_small, false)], :long)
+      + acts.map(act => (act, each(Pause.all)))
+  )
+}
