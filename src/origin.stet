@@ -43,7 +43,8 @@ pub data Origin {
   history: History,
   names: List<Text>,  // the names that it had while it was being made
   label: Label? = none,
-  may_fill: EmptyFiles? = none,  // only if it had no bundle's name, so it may be a temporary file
+  // only if it began under no bundle's name, as a temporary file does
+  may_fill: EmptyFiles? = none,
 }
 
 pub Origin is Json { is_saved = true }

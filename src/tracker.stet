@@ -35,6 +35,8 @@ pub data Finished {
   scan: Scan,
   write: Write,
   may_copy: List<Text>,  // the names of lost writes, whose bytes it may have
+  // The files that it may fill. A copy onto one of them may be finished before this is recorded.
+  empty_before: List<Text>,
   history: History,
   editions: List<Frozen<Edition>>,
   is_unchanged: Bool,  // it was read before, and has only been touched or plainly renamed since
@@ -426,7 +428,16 @@ fn Tracker.finish(self, name: Str, scan: Scan, write: Write, stat: io.Stat?) -> 
   }
 
   is_unchanged = write.stage == :touched and @last_scan(name)?.digest == scan.digest
-  Finished { name, scan, write, may_copy: @writes.may_copy(write), history, editions, is_unchanged }
+  Finished {
+    name,
+    scan,
+    write,
+    may_copy: @writes.may_copy(write),
+    empty_before: if write.is_seen() { @writes.empty_before(write) } else { [] },
+    history,
+    editions,
+    is_unchanged,
+  }
 }
 
 fn doubted(doubt: Doubt) -> (History, List<Frozen<Edition>>) { (:doubted(doubt), []) }

@@ -353,10 +353,10 @@ fn Watcher.continued(self, export: Str, made: Origin, resumed: Start) -> Origin 
 
 fn Watcher.may_fill(self, finished: Finished) -> EmptyFiles? {
   edition = try finished.editions.last()
-  names = @tracker.writes.empty_before(finished.write)
+  names = finished.empty_before
   if names.is_empty() { return none }
   list = contents.parse(edition.contents.value) catch _ { return none }  // That's uncertain anyway.
-  if finished.write.names.any(name => list.bundles.has(name)) { return none }
+  if list.bundles.has(finished.write.names[0]) { return none }
   EmptyFiles { names, as_of: Clock.now() }
 }
 
