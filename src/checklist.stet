@@ -136,6 +136,8 @@ fn examine(
       }
   }
 
+  claim if succeeds and result.status is :current | :stale { Origin.may_have_filled returned false }
+
   // A recorded export isn't called uncertain without cause.
   claim if succeeds and result.status == :uncertain and export is :whole(scan) {
     Archive.held returned none

@@ -122,6 +122,13 @@ fn parse_outline(text: Str) -> Outline {
 pub fn parse(text: Str) -> Master {
   claim if succeeds { result.drawings == parse_outline(text).drawings() }
 
+  // A piece or a size that was left out here would be left out of every bundle that has a *.
+  claim if succeeds {
+    result.sizes == parse_outline(text).sizes and every piece: Text {
+      result.pieces.has(piece) == parse_outline(text).pieces.has(piece)
+    }
+  }
+
   found = parse_outline(text)
   Master { sizes: found.sizes, pieces: Set.of(found.pieces.keys()), drawings: found.drawings() }
 }

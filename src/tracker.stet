@@ -126,6 +126,9 @@ pub fn Tracker.note(
   }
 
   claim Tracker.note_event.calls.size == changes.size
+  claim before Tracker.note_event(_, path, change, _, _) {
+    path == system.escaped_name(change.name)
+  }
 
   listed_as = @recognize_listed(changes, stats)
   var moves = Moves { recognized: Set.of(listed_as.values()), listed_as }
