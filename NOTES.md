@@ -14,6 +14,17 @@
 - **What tells a copy from a new export?** Only the bytes. A new export that's identical to an old
   one counts as a copy, since the other choice would let a copy freshen a file. `confirm`, which
   SPEC.md doesn't ask for, is the way out.
+- **Should unknown bytes that are written into exports/ be trusted?** They are, since otherwise every
+  export would need confirming. So rule 3 is broken by a plain copy of an old file that was never
+  recorded, and by a rewritten or partial copy, and rule 8 by an exporter that works on another disk
+  and moves its file in at once, unless `--lead` covers it. Closing these needs the exporter's help,
+  such as a stamp of the master's hash in each bundle.
+- **Can two bundles with different pieces or sizes have the same bytes?** It's assumed that they can't.
+  Only one of them can be current, and confirming one makes the other stale. The alternative is a
+  confirmation for each name.
+- **Is a file that begins with another export a new one?** It's taken for an append, since that's how a
+  viewer saves a note. The price is that a bundle which is made by joining files in exports/ may be
+  stale or uncertain until I confirm it.
 - **What do the master and the contents list look like?** SPEC.md gives no format, so README.md
   defines one for each.
 
@@ -55,6 +66,8 @@
   had filled an empty file, so can the temporary files that have been made since that was emptied.
 - While the master or the list is missing, mistaken or being saved, no bundle is called current. A
   missing contents list is an empty one.
+- A new export waits for any earlier one that's unread and is still being renamed or touched.
+- `confirm` refuses two bundles that have the same bytes and different pieces or sizes.
 - Symbolic links inside the project's folder aren't followed.
 - Only one watcher runs in a folder. It stops if it can't write its records, if an export's record
   is removed, if .printouts is a link, or if its path comes to mean another folder.

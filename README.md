@@ -92,9 +92,19 @@ To avoid that, **remove the empty file before you export again.** If you forgot,
 
 An export is known by its bytes, and is taken to begin when its file first appears or is written. So
 these look like new exports, though they aren't:
-- a plain `cp` of an old file that the watcher has never seen in exports/
-- an old export that another program has rewritten, as by compressing it
+- a plain `cp` of an old file that the watcher has never read in exports/, or a `cp -p` or a link of
+  one that's touched at once
+- a file that's moved from another disk, or copied with its date, within 4 s of being finished
+- an old export that another program has rewritten, as by compressing it, or a copy that was cut short
 - an export from a program that still has an older master open
+
+It goes the other way too: a new file that begins with all the bytes of another in exports/ counts as
+that one with more added. So keep a cover sheet that you join to each bundle somewhere else, and
+remove what a failed export has left.
+
+A save through a hard link is found within a second, unless it's undone by then. If an export is
+written through a link from outside exports/, `list` shows that at once, and the watcher at the next
+change.
 
 Renames within exports/ are followed, with two exceptions that leave a new export uncertain:
 - A folder that has just been made or renamed isn't watched yet. A file that goes there is recognized
@@ -122,7 +132,8 @@ The proofs know a text, an export or a piece's lines by SHA-256, so they leave o
 
 These proofs start from the parsed lines, and from the digest that was found for a bundle's file.
 Parsing the two texts and their ranges of sizes, hashing the right file, reading its record back,
-deciding that a bundle can't be checked, the reasons, and the watcher's own printing are only tested.
+deciding that a bundle can't be checked or that a version can't be used, the reasons, and the
+watcher's own printing are only tested.
 
 **Proved, of each step from an event to a record:**
 - A save begins a new version, and a version that's been read, or missed, is never rewritten.
@@ -130,15 +141,17 @@ deciding that a bundle can't be checked, the reasons, and the watcher's own prin
   it's last written or closed. Further writes, touches and renames drop none of the versions between.
 - A reading of a file is dropped if an event has been noted for it since. Otherwise its new record
   has all of those versions, or is doubted.
-- Touching, closing or renaming a file never makes a new export of it, and one that's moved in from
-  outside isn't counted as seen.
+- Closing or renaming a file, or changing its metadata, never makes a new export of it, and one that's
+  moved in from the same disk isn't counted as seen. Linux reports `touch -m` as a write, so that
+  rests on the next rule.
 - Bytes that have a record never get a new one, under any name. What the watcher adds to a record
   drops no version or doubt, and can't make a bundle's record current. So a copy is no fresher than
   an original that has been recorded.
 - An append that's been recognized keeps the earlier export's versions, and adds those since.
 
 That the steps add up over a whole day is only tested. So are getting the events in order, `--lead`,
-renamed folders, recording an original before its copy, recognizing appends, and working out which
+old dates, renamed folders, swaps, which bundle an export was made as, remembering an empty file once
+it's been read, recording an original before its copy, recognizing appends, and working out which
 temporary file took an empty one's place.
 
 **Proved, of what the watcher writes:** it creates a record only where there's none, and changes one
@@ -150,7 +163,7 @@ has no slash, and a text has the digest that it's known by.
 
 **Tested:** src/days.tests plays generated days of work on a simulated machine, with saves of both
 texts, appends, confirmations, `--lead`, a subfolder and crashes. Every status and reason has to be
-that of src/model.tests. The model allows a choice only where the watcher can't know: an export may be
+that of src/model.tests. The model allows a few choices: an export may be
 uncertain if it raced the watcher, or could have replaced an empty file while none ran. A temporary
 file may be either bundle after such a race, or if it's first found under both names, and a
 confirmation that races an append may come first or second. src/master.tests checks on generated
@@ -160,4 +173,5 @@ tested.
 test/run.sh uses the real kernel, with a watcher that's held up, flooded and killed. test/renames.sh
 races it with 8,000 renames, and slow/renames.sh, which is run by hand, with 600 exports.
 test/large.sh has a master of 60,000 lines and 400 bundles, one of 256 MB, which `list` checks in
-under a second.
+under a second. test/tiles.sh loses 3,000 files unread, and test/unreported.sh makes the changes that
+have no event.
