@@ -4,9 +4,10 @@ import system { FileTime }
 import server/scenarios {
   HostProcess, main_host, run_command, set_disk_fault, start_command, wait, write_file,
 }
-import unix { Watch }
+import unix { FileInfo, Watch }
 import ./batches { Batches, BatchSize }
 import ./main
+import ./quirks { LateEvents, Quirk, Writers }
 
 const shirt = "sizes: S M L\npiece: front\nwidth 40\npiece: sleeve\n[S] length 58\n[M L] length 61"
 const longer = shirt.replace("61", "62")
@@ -46,14 +47,16 @@ fn shown(watcher: HostProcess) -> Text {
 }
 
 // Runs a scene in which the watcher has seen both bundles exported.
-fn with_watcher(batch_size: BatchSize = :many, scene: fn(HostProcess)) {
+fn with_watcher(batch_size: BatchSize = :many, quirks: List<Quirk> = [], scene: fn(HostProcess)) {
   files: List<(Str, [u8])> = [
     ("shirt/master.txt", shirt.bytes),
     ("shirt/contents.txt", bundles.bytes),
     ("shirt/exports/notes", []),
   ]
   scenarios.run(
-    () => with Watch = Batches.of(batch_size) { main.main() },
+    () => with Watch = LateEvents { quirks }, FileInfo = Writers { quirks } {
+      with Watch = Batches.of(batch_size) { main.main() }
+    },
     autostart: false,
     files: files,
     () => {
@@ -739,5 +742,176 @@ test "no swap passes one bundle off as the other, even by way of an unlisted nam
     if each("plain", "annotated") == "annotated" { append(other, ", and a note") }
     if other == "x.tmp" { rename(other, "large.pdf") }
     expect shown(watcher).ends_with("Current: 0 of 2 bundles.\n")
+  })
+}
+
+const unread = "the master or the contents list couldn't be read while it was being made"
+
+// Each of these changes large.pdf alone.
+table Edit  | file: Str      | text: Str {
+  of_master | "master.txt"   | longer
+  of_list   | "contents.txt" | "small.pdf | * | S\nlarge.pdf | front | M L"
+}
+
+type Editor = empties_first | writes_over | renames_over
+
+// Saves in four steps, and calls `between` with the number that are done, from 0 to 4.
+fn save_in_steps(editor: Editor, change: Edit, between: fn(Int) fails io.Error) {
+  source: Path = "shirt/{change.file}"
+  draft: Path = if editor == :renames_over { "shirt/draft" } else { source }
+  between(0)
+  on_disk(() => {
+    file = io.open_to_write(draft, durable: false)
+    if editor == :empties_first { file.resize(0) }
+    between(1)
+    file.write_at(0, change.text[..35])
+    between(2)
+    file.write_at(35, change.text[35..])
+    between(3)
+  })
+
+  if editor == :renames_over { io.rename(draft, source) }
+  between(4)
+}
+
+// Both exports begin after this many steps of a save, and end after any number.
+fn export_around_a_save(begins: Int) {
+  settings: List<(List<Quirk>, Gap)> = [
+    ([], :instant),
+    ([], :moment),
+    ([], :long),
+    ([:late_emptying], :moment),
+    ([:late_emptying], :long),
+    ([:late_emptying, :unknown_writers], :moment),
+  ]
+  (quirks, gap) = settings[each(0..settings.size)]
+  with_watcher(quirks: quirks, watcher => {
+    (editor, change, ends) = (each(Editor.all), each(Edit.all), each(begins..=4))
+    var files = List<io.File>()
+    on_disk(() => save_in_steps(editor, change, done => {
+      if done == begins {
+        for name in ["small.pdf", "large.pdf"] {
+          files.push(io.open_to_write("shirt/exports/{name}", durable: false))
+          files[files.size - 1].write_at(0, "new {name}")
+        }
+      }
+
+      if done == ends { files.clear() }
+      wait(gap.time)
+    }))
+
+    wait(2s)
+
+    // This is the step that gives the save its first event.
+    first = match editor {
+      :empties_first => if quirks.has(:late_emptying) { 2 } else { 1 }
+      :writes_over => 2
+      :renames_over => 4
+    }
+
+    expect shown(watcher)
+      == if begins == 4 {
+        all_current
+      } else if ends >= first {
+        overlap
+      } else if change == :of_master {
+        only_large("stale", sleeve_changed)
+      } else {
+        only_large("stale", sleeve_changed.replace("changed", "must be dropped"))
+      }
+  })
+}
+
+test "one save counts against only the export that it changes, however late it's reported"
+    with scenarios {
+  export_around_a_save(each(0, 4))
+}
+
+test "so it does if the exports begin in the middle of it" with scenarios {
+  export_around_a_save(each(1..=3))
+}
+
+test "an empty master that's saved and then put back leaves an export uncertain" with scenarios {
+  with_watcher(quirks: List.filled(each(0, 1), Quirk.late_emptying), watcher => {
+    on_disk(() => {
+      file = io.open_to_write("shirt/exports/small.pdf")
+      file.write_at(0, "small 2")
+      gap = each(Gap.all).time
+      for text in ["", shirt] {
+        master = io.open_to_write("shirt/master.txt")
+        master.resize(0)
+        master.add(text)
+        _ = take master
+        wait(gap)
+      }
+
+      file.add(" and the rest")
+    })
+
+    wait(2s)
+    expect shown(watcher) == only_large("uncertain", unread).replace("large", "small")
+  })
+}
+
+test "an editor that saves twice without closing the master can't hide the first save"
+    with scenarios {
+  with_watcher(watcher => {
+    on_disk(() => {
+      master = io.open_to_write("shirt/master.txt")
+      master.write_at(0, longer)
+      export("large.pdf", "large 2")
+      master.write_at(0, shirt)
+      wait(each(Gap.all).time)
+    })
+
+    wait(2s)
+    expect shown(watcher) == only_large("uncertain", unread)
+  })
+}
+
+test "nor can a slow save of the master hide two saves of the list" with scenarios {
+  with_watcher(watcher => {
+    on_disk(() => {
+      master = io.open_to_write("shirt/master.txt")
+      master.write_at(0, shirt)
+      save("contents.txt", Edit.of_list.text)
+      export("large.pdf", "large 2")
+      save("contents.txt", bundles)
+    })
+
+    wait(2s)
+    expect shown(watcher) == only_large("uncertain", unread)
+  })
+}
+
+test "a save through a hard link is found within a second, even if it's left open" with scenarios {
+  quirks = [Quirk.hard_link] + List.filled(each(0, 1), Quirk.unknown_writers)
+  with_watcher(quirks: quirks, watcher => on_disk(() => {
+    wait(100ms * each(0..10))
+    master = io.open_to_write("shirt/master.txt")
+    master.write_at(0, longer)
+    if each("closed", "left open") == "closed" { _ = take master }
+    wait(1s)
+    expect watcher.stdout().ends_with("==\n{only_large("stale", sleeve_changed)}\n")
+  }))
+}
+
+test "an export that's overlapped through a hard link isn't recorded before that's found"
+    with scenarios {
+  with_watcher(quirks: [:hard_link], watcher => {
+    on_disk(() => {
+      master = io.open_to_write("shirt/master.txt")
+      file = io.open_to_write("shirt/exports/large.pdf")
+      file.resize(0)
+      wait(each(Gap.all).time)
+      master.write_at(0, longer)
+      file.add("large 2")
+      _ = take file
+      wait(each(Gap.all).time)
+    })
+
+    wait(2s)
+    save("master.txt", shirt)
+    expect shown(watcher) == overlap
   })
 }
