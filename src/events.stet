@@ -66,6 +66,9 @@ pub fn Events.next(edit self, timeout: Duration) -> List<Change> {
 
 // Returns the events of everything that has happened so far.
 pub fn Events.catch_up(edit self) -> List<Change> {
+  // A source can be seen to be renamed or removed before that's reported. Linux keeps the folder
+  // locked in between, so listing it waits for the event.
+  _ = io.Folder.open_to_read(@top).list_names()
   changes = @read_to_marker()
   @with_whole_renames(changes)
 }

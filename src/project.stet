@@ -36,10 +36,15 @@ pub fn is_open_for_writing(folder: io.Folder, path: Str) -> Bool? {
   folder.is_open_for_writing(path) catch _ { none }
 }
 
+// Whether either is open for writing. Returns none if the system can't tell.
+pub fn are_sources_open(folder: io.Folder) -> Bool? {
+  answers = [master_name, contents_name].map(name => is_open_for_writing(folder, name))
+  if answers.has(true) { true } else if answers.has(none) { none } else { false }
+}
+
 // Reads the sources for a command that has no events to tell it about a save in progress.
 pub fn read_sources_at_rest(folder: io.Folder) -> Sources {
-  is_saving = [master_name, contents_name].any(name => is_open_for_writing(folder, name) == true)
-  if is_saving { :being_saved } else { read_sources(folder) }
+  if are_sources_open(folder) == true { :being_saved } else { read_sources(folder) }
 }
 
 pub data Scan {

@@ -6,7 +6,7 @@ import unix { Change, FileInfo, Watch }
 pub type Quirk =
   | late_emptying    // It takes a while to empty a file, and reports that only afterward.
   | unknown_writers  // It won't say whether another user's file is open.
-  | hard_link  // The master is saved through one, which isn't reported at all.
+  | hard_link        // The master is saved through one, which isn't reported at all.
 
 // Holds back the event that emptied one of the shirt's sources, until that file's next one.
 pub data LateEvents { quirks: List<Quirk>, held: Change? = none }

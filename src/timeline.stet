@@ -73,12 +73,17 @@ fn Timeline.begin_era(edit self) {
   @is_read = false
 }
 
+// Whether the sources were found to hold something else in this era.
+pub fn Timeline.is_contradicted_by(self, version: Version?) -> Bool {
+  @is_read and @known.get(@era)?.version != version
+}
+
 // Takes what the sources held in this era, or none if they couldn't be read. If they differ from
 // the last reading, they were saved with no event, as through a hard link, and a new era begins.
 pub fn Timeline.note_reading(edit self, snapshot: Snapshot?) {
   claim @version_in(@era) == snapshot?.version
 
-  if @is_read and @known.get(@era)?.version != snapshot?.version { @begin_era() }
+  if @is_contradicted_by(snapshot?.version) { @begin_era() }
   if snapshot is some(found) and not @known.has(@era) {
     sections = found.master.split_text(section_mark).map(section => @share(section))
     contents = @share(found.contents)

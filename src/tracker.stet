@@ -7,7 +7,7 @@ import io
 import system
 import unix { Change }
 import ./events { Time }
-import ./origin { Digest, Doubt, History, Seen }
+import ./origin { Digest, Doubt, History, Seen, Version }
 import ./project { Beginnings, Export, Scan, Sources }
 import ./records
 import ./timeline { Edition, Source, Timeline }
@@ -319,11 +319,35 @@ pub fn Tracker.is_idle(self) -> Bool { not @sources_need_reading and @writes.are
 
 pub fn Tracker.is_within_lead(self) -> Bool { not @recent_saves.is_empty() }
 
-pub fn Tracker.is_saving(self) -> Bool { @timeline.is_saving() }
+// Whether a reading has shown a save, and that's being given time to make its first event.
+fn Tracker.awaits_event(self) -> Bool { @timeline.is_read and @sources is :being_saved }
 
 // A finished save is read at once, before the next one can replace it.
 pub fn Tracker.are_sources_due(self, now: MonotonicTime) -> Bool {
-  @sources_need_reading and (not @is_saving() or now - @sources_quiet_since >= settling_time)
+  is_saving = @timeline.is_saving() or @awaits_event()
+  @sources_need_reading and (not is_saving or now - @sources_quiet_since >= settling_time)
+}
+
+// Whether a reading may have caught a save halfway. `is_open` says whether a source is open for
+// writing after the reading, since a save that's closed by then has queued its events. It's only
+// called if need be, because an editor can't open a file while it's being asked about.
+pub fn Tracker.may_be_half_saved(self, reading: Sources, is_open: fn() -> Bool?) -> Bool {
+  if @timeline.is_saving() { return is_open() == true }
+  version: Version? = if reading is :found(snapshot) { snapshot.version } else { none }
+  if not @timeline.is_contradicted_by(version) { return false }
+
+  // Linux changes a file before it reports that, so this needn't be a save through a hard link.
+  if not @awaits_event() { return is_open() != false }
+
+  // Only emptying a file waits for the disk, so only that can be reported later still.
+  reading is :found(found)
+    and (found.master.is_empty() or found.contents.is_empty())
+    and is_open() == true
+}
+
+// Puts off reading the sources until they've had time to settle.
+pub fn Tracker.postpone_sources(edit self, now: MonotonicTime) {
+  (@sources, @sources_need_reading, @sources_quiet_since) = (:being_saved, true, now)
 }
 
 pub fn Tracker.accept_sources(edit self, as_of: Int, take reading: Sources, time: MonotonicTime) {

@@ -19,8 +19,8 @@ import ./writes { Start, Write }
 const tick = 100ms
 
 // How often to look otherwise. This finds the changes that make no event, and limits how long ago
-// the next event can have happened.
-const resting_tick = 1s
+// the next event can have happened. Such a save has to be found, and settle, within a second.
+const resting_tick = 500ms
 
 // How long the checklist waits for unfinished files before it's printed without them.
 const patience = 1s
@@ -109,7 +109,7 @@ fn Watcher.round(edit self) {
   if stats != @source_stats { @tracker.recheck_sources() }
   @source_stats = stats
 
-  if @tracker.are_sources_due(Clock.monotonic()) { @read_sources() }
+  if @tracker.are_sources_due(Clock.monotonic()) { _ = @read_sources() }
   if @tracker.sources is not :being_saved {
     has_backlog = @read_exports()
     if has_backlog { return }
@@ -171,18 +171,19 @@ fn Watcher.list_exports(edit self) {
   @tracker.note_gap(project.list_exports(@folder()), Clock.monotonic())
 }
 
-fn Watcher.read_sources(edit self) {
-  as_of = @tracker.event_count
-  folder = @folder()
-  reading = if @tracker.is_saving() {
-    project.read_sources_at_rest(folder)
-  } else {
-    project.read_sources(folder)
+// Returns false if that has to wait for a save to end.
+fn Watcher.read_sources(edit self) -> Bool {
+  (folder, as_of) = (@folder(), @tracker.event_count)
+  reading = project.read_sources(folder)
+  if @tracker.may_be_half_saved(reading, () => project.are_sources_open(folder)) {
+    @tracker.postpone_sources(Clock.monotonic())
+    @note_news()
+    return false
   }
 
-  if reading is :being_saved { return }
   @catch_up()
   @tracker.accept_sources(as_of, reading, Clock.monotonic())
+  true
 }
 
 // Reads and records the files that have settled. Returns true if it left some for the next round.
@@ -228,10 +229,9 @@ fn Watcher.read_exports(edit self) -> Bool {
 
   if read_count == 0 { return false }
 
-  // The sources are read again, in case they were saved in a way that makes no event.
-  sources = project.read_sources(folder)
-  @catch_up()
-  @tracker.accept_sources(as_of, sources, Clock.monotonic())
+  // The sources are read again, in case they were saved in a way that makes no event. That also
+  // catches up with the exports' events.
+  if not @read_sources() { return false }
   finished = @tracker.accept_exports(as_of, sightings)
   for one in finished { @record(one) }
   has_backlog and not finished.is_empty()
