@@ -27,6 +27,8 @@ pub type Timeline {
   pub readonly era: Int = 0,
   pub readonly is_read: Bool = false,  // whether the sources have been read in this era
   saving: Set<Source> = Set(),
+  saved: Set<Source> = Set(),  // those whose saves have ended in this era
+  draft: Snapshot? = none,     // the last reading in this era's save
   known: Map<Int, Frozen<Edition>> = Map(),
   texts: Map<Digest, Frozen<Text>> = Map(),
 }
@@ -53,11 +55,35 @@ pub fn Timeline.note_change(edit self, source: Source) {
   // What's made after a save has begun is never put down to the version before it.
   claim @version_in(@era) is none
 
-  if not @is_saving() { @begin_era() }
+  if not @is_saving() or @saved.has(source) { @begin_era() }
   @saving.add(source)
 }
 
-pub fn Timeline.note_end(edit self, source: Source) { @saving.swap_remove(source) }
+pub fn Timeline.note_end(edit self, source: Source) {
+  if @saving.swap_remove(source) { @saved.add(source) }
+}
+
+// Takes a reading from the middle of a save.
+pub fn Timeline.note_draft(edit self, snapshot: Snapshot) {
+  @check_draft(snapshot)
+  if @is_saving() { @draft = snapshot }
+}
+
+// An editor that keeps its file open can make several saves that have the events of one. If the
+// draft wasn't on the way to this later reading, it was a save of its own, and its era is unknown.
+pub fn Timeline.check_draft(edit self, later: Snapshot) {
+  draft = @draft.take() else return
+  before = @known.get(@era - 1).map(edition => edition.snapshot()) else Snapshot.new("", "")
+  is_one_save = is_on_the_way(before.master, draft.master, later.master)
+    and is_on_the_way(before.contents, draft.contents, later.contents)
+  if not is_one_save { @begin_era() }
+}
+
+// Whether a draft is the beginning of the new text, alone or written over the old one.
+fn is_on_the_way(before: [u8], draft: [u8], after: [u8]) -> Bool {
+  written = draft.common_prefix(after).size
+  written == draft.size or before.slice(written, before.size) == draft[written..]
+}
 
 // Events were lost, so there may have been any number of saves.
 pub fn Timeline.note_gap(edit self) {
@@ -70,7 +96,8 @@ pub fn Timeline.note_gap(edit self) {
 
 fn Timeline.begin_era(edit self) {
   @era += 1
-  @is_read = false
+  (@is_read, @draft) = (false, none)
+  @saved.clear()
 }
 
 // Whether the sources were found to hold something else in this era.

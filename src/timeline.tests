@@ -58,3 +58,22 @@ test "every version comes back as it was read" (masters: List<List<Text>>) {
 
   expect timeline.masters(0) == (["a"] + texts).join(" ")
 }
+
+test "a slow save is one era only if each draft is on the way to its end" {
+  (drafts, masters) = each(
+    (["", "w"], "abc wxyz"),
+    (["wbc", "wxc"], "abc wxyz"),
+    (["wxyz", "wxyz"], "abc wxyz"),
+    (["w!", "wx"], "unknown"),
+    (["w", "wc"], "unknown"),
+    (["wx", ""], "unknown"),
+  )
+  var timeline = Timeline.new()
+  timeline.see("abc")
+  timeline.note_change(:master)
+  for draft in drafts { timeline.note_draft(Snapshot.new(draft, "")) }
+  timeline.note_end(:master)
+  timeline.check_draft(Snapshot.new("wxyz", ""))
+  timeline.see("wxyz")
+  expect timeline.masters(0) == masters
+}

@@ -86,7 +86,8 @@ fn source_at(path: Str) -> Source? {
 
 // Returns the oldest era that an export could be made from, if its file appeared now.
 fn Tracker.oldest_era_in_reach(self) -> Int {
-  @recent_saves.first()?.replaced_era else @timeline.era
+  last_whole = if @timeline.is_saving() { @timeline.era - 1 } else { @timeline.era }
+  min(@recent_saves.first()?.replaced_era else last_whole, last_whole)
 }
 
 // Call this when the timeline has begun a new era.
@@ -98,15 +99,12 @@ fn Tracker.note_recent_save(edit self, time: MonotonicTime) {
 fn Tracker.next_instant(edit self, time: MonotonicTime) -> Instant {
   claim result.era == @timeline.era and result.reaches(@timeline.era)
 
+  // A save in progress counts as an overlap, and isn't a reason for doubt.
+  claim result.start is :at(_)
+  claim if @timeline.is_saving() { result.reaches(@timeline.era - 1) }
+
   @event_count += 1
-
-  // An export that begins in the middle of a save may have read half a master.
-  start: Start = if @timeline.is_saving() {
-    :doubted(:unread_save)
-  } else {
-    :at(@oldest_era_in_reach())
-  }
-
+  start = Start.at(@oldest_era_in_reach())
   Instant { number: @event_count, time, not_before: @heard_until, era: @timeline.era, start }
 }
 
@@ -346,7 +344,8 @@ pub fn Tracker.may_be_half_saved(self, reading: Sources, is_open: fn() -> Bool?)
 }
 
 // Puts off reading the sources until they've had time to settle.
-pub fn Tracker.postpone_sources(edit self, now: MonotonicTime) {
+pub fn Tracker.postpone_sources(edit self, reading: Sources, now: MonotonicTime) {
+  if reading is :found(draft) { @timeline.note_draft(draft) }
   (@sources, @sources_need_reading, @sources_quiet_since) = (:being_saved, true, now)
 }
 
@@ -365,6 +364,7 @@ pub fn Tracker.accept_sources(edit self, as_of: Int, take reading: Sources, time
   claim @writes.keeps_all(old @writes, old @timeline.era)
 
   if @last_source_event > as_of { return }
+  if reading is :found(whole) { @timeline.check_draft(whole) }
   era = @timeline.era
   @timeline.note_reading(if reading is :found(snapshot) { copy snapshot } else { none })
   if @timeline.era != era {

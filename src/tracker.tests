@@ -80,12 +80,12 @@ test "a reading of an export is dropped if it was written again" {
   expect tracker.accept_exports(as_of, sightings).is_empty() and not tracker.is_idle()
 }
 
-test "an export that begins in the middle of a save is doubted" {
+test "an export that begins in the middle of a save has the versions on both sides of it" {
   var tracker = started()
   tracker.hear("master.txt", [:written])
   tracker.write("exports/a")
   tracker.save("two")
-  expect tracker.settle() == ["a: unread_save"]
+  expect tracker.settle() == ["a: one two"]
 }
 
 test "a copy waits for its original, even if that's still open" {

@@ -176,7 +176,7 @@ fn Watcher.read_sources(edit self) -> Bool {
   (folder, as_of) = (@folder(), @tracker.event_count)
   reading = project.read_sources(folder)
   if @tracker.may_be_half_saved(reading, () => project.are_sources_open(folder)) {
-    @tracker.postpone_sources(Clock.monotonic())
+    @tracker.postpone_sources(reading, Clock.monotonic())
     @note_news()
     return false
   }
