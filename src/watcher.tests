@@ -915,3 +915,37 @@ test "an export that's overlapped through a hard link isn't recorded before that
     expect shown(watcher) == overlap
   })
 }
+
+const heading = "%PDF-1.7\n"
+const small_missing = "[ ] small.pdf is missing\nCurrent: 1 of 2 bundles.\n"
+
+test "a failed export that's been removed does no harm to another bundle" with scenarios {
+  with_watcher(watcher => {
+    export("small.pdf", heading)
+    remove("small.pdf")
+    wait(each(1s, 1m))
+    export("large.pdf", "{heading}new pages\n")
+    expect shown(watcher) == small_missing
+  })
+}
+
+test "nor to its own, after a save" with scenarios {
+  with_watcher(watcher => {
+    export("large.pdf", heading)
+    remove("large.pdf")
+    save("master.txt", longer)
+    export("large.pdf", "{heading}new pages\n")
+    expect shown(watcher) == all_current
+  })
+}
+
+test "an append is still one if its original is removed at once" with scenarios {
+  with_watcher(watcher => {
+    save("master.txt", longer)
+    write_file("shirt/exports/t", "large 1, and a note")
+    remove("large.pdf")
+    wait(3s)
+    rename("t", "large.pdf")
+    expect shown(watcher) == overlap
+  })
+}
