@@ -14,7 +14,8 @@ type Act =
   | add_or_drop_medium
   | relist(Slot, Listing?, in_place: Bool)
   | export(Slot)
-  | begin_or_finish(Slot)  // a slow export, by way of a temporary file
+  | export_like_one_gone(Slot)  // it begins with all of an export that has left exports/
+  | begin_or_finish(Slot)       // a slow export, by way of a temporary file
   // another, which makes, fills and renames its file in steps, and closes it each time
   | step(Slot)
   | append(Slot)
@@ -63,7 +64,9 @@ fn Day.save(edit self, sources: Sources, in_place: Bool = false) {
   save_source("day/master.txt", sources.master_text(), in_place)
 }
 
-fn Day.export(edit self, name: Str) { write_in_place(path_of(name), @model.export(name)) }
+fn Day.export(edit self, name: Str, heading: Str = "") {
+  write_in_place(path_of(name), @model.export(name, heading))
+}
 
 fn Day.empty(edit self, name: Str) {
   write_in_place(path_of(name), [])
@@ -91,6 +94,7 @@ fn Day.act(edit self, act: Act) {
       save_source("day/contents.txt", sources.list_text(), in_place)
     }
     :export(slot) => @export(slot.name)
+    :export_like_one_gone(slot) => @export(slot.name, @model.long_gone)
     :begin_or_finish(slot) => if @slow.take() is some((file, bundle)) {
       file.add(@model.export(slow_name))
       @rename(slow_name, bundle.name)
@@ -416,5 +420,15 @@ test "by any route and at any pace, a temporary file takes an empty file's start
   play(
     paced([:empty(:first), :save(front_small, false)], :long)
       + acts.map(act => (act, each(Pause.all)))
+  )
+}
+
+test "an export that has gone counts for nothing, whatever happens next" with scenarios {
+  exit =
+    each(Act.remove(:first), Act.empty(:first), Act.export(:first), Act.rename(:second, :first))
+  next = each(Act.save(front_small, false), Act.begin_or_finish(:spare), Act.touch(:second))
+  play(
+    paced(each([exit, next], [next, exit]), :long)
+      + [(:export_like_one_gone(each(Slot.all)), :long)]
   )
 }

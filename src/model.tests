@@ -122,6 +122,8 @@ pub type Model {
   times: List<Sources> = [Sources {}],
   saved_at: List<MonotonicTime> = [],
   pub readonly pages: Map<Text, Text> = Map(),  // of each file that isn't empty
+  // The latest export that had gone by the last long pause, with all those that it begins with.
+  pub readonly long_gone: Text = "",
   empty_since: Map<Text, Start> = Map(),
   just_filled: Set<Text> = Set(),  // files that were empty, and may not have been read since
   // By their pages. There's one account, unless a race with the watcher left a choice of bundle.
@@ -207,9 +209,9 @@ fn Model.begin_writing(edit self, name: Str) -> Start {
 }
 
 // Writes a new export, and returns its pages.
-pub fn Model.export(edit self, name: Str) -> Text {
+pub fn Model.export(edit self, name: Str, heading: Str = "") -> Text {
   start = @begin_writing(name)
-  pages = "export {@next_number()}."
+  pages = "{heading}export {@next_number()}."
   @pages[name] = pages
   @printouts[pages] = [
     Printout {
@@ -369,6 +371,10 @@ pub fn Model.pause(edit self, pause: Pause) {
   if pause != :long {
     @hurried_at = Clock.monotonic()
     for _, edit start in @empty_since { start.is_hurried = true }
+  } else {
+    gone =
+      @printouts.keys().filter(pages => not @pages.any((_, present) => pages.starts_with(present)))
+    @long_gone = gone.last() else ""
   }
 
   for pages in @printouts.keys() {

@@ -338,7 +338,7 @@ const overlap = only_large("uncertain", "{sleeve_changed} during the export")
 const unwatched = only_large("uncertain", "the watcher didn't see it being made")
 
 fn remove(name: Str) {
-  on_disk(() => io.remove("shirt/exports/{name}"))
+  on_disk(() => io.Folder.open_to_edit("shirt/exports").remove(name))
   wait(2s)
 }
 
@@ -946,6 +946,118 @@ test "an append is still one if its original is removed at once" with scenarios 
     remove("large.pdf")
     wait(3s)
     rename("t", "large.pdf")
+    expect shown(watcher) == overlap
+  })
+}
+
+type Exit =
+  | removed
+  | moved_out
+  | with_its_folder
+  | renamed_over
+  | replaced_at_once
+  | replaced_from_outside
+  | written_over
+
+// Takes the bytes of work/old.pdf out of exports/.
+fn get_rid_of_old(exit: Exit) {
+  on_disk(() => {
+    (top, old) = (io.Folder.open_to_edit("shirt"), "exports/work/old.pdf")
+    match exit {
+      :removed => top.remove(old)
+      :moved_out => top.rename(old, "old.pdf")
+      :with_its_folder => top.rename("exports/work", "work")
+      :renamed_over => top.rename("exports/work/other.pdf", old)
+      :replaced_at_once => top.save(old, "something else")
+      :replaced_from_outside => {
+        top.save("outside.pdf", "something else")
+        top.rename("outside.pdf", old)
+      }
+      :written_over => top.open_to_write(old).write_at(0, "something else")
+    }
+  })
+}
+
+type Attention = idle | busy | held_up
+
+// Runs some steps after a heading has been left in work/old.pdf, and the sleeve has been changed.
+fn after_a_failed_export(expected: Str, steps: fn() fails io.Error) {
+  with_watcher(each(BatchSize.many, :one), watcher => {
+    on_disk(() => io.make_folders("shirt/exports/work"))
+    export("large.pdf", heading)
+    rename("large.pdf", "work/old.pdf")
+    export("work/other.pdf", "other pages")
+    save("master.txt", longer)
+    attention = each(Attention.all)
+    if attention == :held_up { watcher.signal(:stop) }
+    on_disk(() => {
+      unfinished = io.open_to_write("shirt/exports/notes")
+      if attention == :busy { unfinished.add("x") }
+      steps()
+      if attention == :held_up { watcher.signal(:cont) }
+      wait(2s)
+    })
+
+    wait(2s)
+    expect shown(watcher) == expected
+  })
+}
+
+test "however a file left exports/, an export that begins 2 s later is judged on its own"
+    with scenarios {
+  after_a_failed_export(all_current, () => {
+    get_rid_of_old(each(Exit.all))
+    wait(each(2s, 1m))
+    name = each("large.pdf", "x.tmp")
+    export(name, "{heading}new pages")
+    if name == "x.tmp" { rename(name, "large.pdf") }
+  })
+}
+
+test "one that began before it left is an append, however long it takes" with scenarios {
+  after_a_failed_export(overlap, () => {
+    file = io.create_new("shirt/exports/large.pdf", none)
+    wait(each(0s, 3s))
+    get_rid_of_old(each(Exit.all))
+    wait(each(0s, 10s))
+    file.add("{heading}a note")
+  })
+}
+
+test "a file that only seemed to leave, or came back, can still be added to" with scenarios {
+  after_a_failed_export(overlap, () => {
+    match each("renamed", "folder renamed", "swapped", "copy removed", "copied back") {
+      "renamed" => rename("work/old.pdf", "work/other.pdf")
+      "folder renamed" => rename("work", "done")
+      "swapped" => swap_names("work/other.pdf", "work/old.pdf")
+      "copy removed" => {
+        export("copy.pdf", heading)
+        remove(each("copy.pdf", "work/old.pdf"))
+      }
+      else => {
+        remove("work/old.pdf")
+        export("copy.pdf", heading)
+      }
+    }
+
+    export("large.pdf", "{heading}a note")
+  })
+}
+
+test "an exact copy is recognized however long ago its original left" with scenarios {
+  after_a_failed_export(only_large("stale", sleeve_changed), () => {
+    get_rid_of_old(each(Exit.all))
+    wait(1m)
+    export("large.pdf", heading)
+  })
+}
+
+test "an export that's removed and written back at once with a note isn't new" with scenarios {
+  with_watcher(watcher => {
+    save("master.txt", longer)
+    on_disk(() => io.remove("shirt/exports/large.pdf"))
+    wait(each(0s, 500ms))
+    export("large.pdf", "large 1, and a note")
     expect shown(watcher) == overlap
   })
 }

@@ -140,9 +140,12 @@ mv shirt/exports/.part $large
 kill -CONT $watcher
 all_current
 
-echo "== The kernel's queue overflows"
+echo "== The kernel's queue overflows, and a failed export is removed unseen"
+printf 'large' > shirt/exports/failed.pdf
+expect_recorded shirt/exports/failed.pdf
 kill -STOP $watcher
 for _ in $(seq "$(cat /proc/sys/fs/inotify/max_queued_events)"); do : > shirt/exports/noise; done
+rm shirt/exports/failed.pdf
 echo 'large 6' > $large
 kill -CONT $watcher
 large_is_unwatched
