@@ -50,7 +50,7 @@ pub fn read_sources_at_rest(folder: io.Folder) -> Sources {
 pub data Scan {
   digest: Digest,
   size: Int,
-  extends: Digest? = none,  // an earlier file, if this one is that with more added
+  begins_with: List<Digest> = [],  // earlier files that are shorter than it, the longest last
 }
 
 // The sizes of the earlier files that a file may begin with.
@@ -94,7 +94,7 @@ fn scan(file: io.File, earlier: Beginnings) -> Scan {
 
   digest = codec.hex(hash.digest())
   matches.retain(beginning => beginning != digest)
-  Scan { digest, size: hash.size(), extends: matches.pop() }
+  Scan { digest, size: hash.size(), begins_with: matches }
 }
 
 // Returns none if the file is missing or can't be looked at. `read_export` tells those apart.

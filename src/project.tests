@@ -25,7 +25,7 @@ test "an export is known by its bytes" {
     == :whole(Scan { digest: records.digest_of("pages"), size: 5 })
 }
 
-test "a file extends the longest earlier one that it begins with" {
+test "a reading has the earlier files that it begins with, the longest last" {
   folder = shirt()
   io.save("shirt/exports/a.pdf", "pages")
   earlier = ["pages and more", "pag", "pages", "page!", "part", "p", ""]
@@ -33,7 +33,7 @@ test "a file extends the longest earlier one that it begins with" {
   expect read_export(folder, "a.pdf", sizes) == :whole(Scan {
     digest: records.digest_of("pages"),
     size: 5,
-    extends: records.digest_of("pag"),
+    begins_with: [records.digest_of("p"), records.digest_of("pag")],
   })
 }
 

@@ -6,6 +6,7 @@
 import io
 import system
 import unix { Change }
+import ./departures { Departure, Departures }
 import ./events { Time }
 import ./origin { Digest, Doubt, History, Seen, Version }
 import ./project { Beginnings, Export, Scan, Sources }
@@ -26,6 +27,8 @@ fn Reading.is_empty(self) -> Bool {
   if @export is :whole(scan) { scan.size == 0 } else { @stat?.kind == :file and @stat?.size == 0 }
 }
 
+fn Reading.holds(self, digest: Str) -> Bool { @export is :whole(scan) and scan.digest == digest }
+
 // A reading of the write that has this id.
 pub data Sighting { id: Int, name: Text, reading: Reading }
 
@@ -33,6 +36,7 @@ pub data Sighting { id: Int, name: Text, reading: Reading }
 pub data Finished {
   name: Text,
   scan: Scan,
+  extends: Digest?,  // an earlier export, if this one is that with more added
   write: Write,
   may_copy: List<Text>,  // the names of lost writes, whose bytes it may have
   // The files that it may fill. A copy onto one of them may be finished before this is recorded.
@@ -61,9 +65,10 @@ pub type Tracker {
   pub readonly sources: Sources = :being_saved,
   pub readonly confirmed_in: Map<Digest, Int> = Map(),  // the era, for those confirmed in this run
   timeline: Timeline = Timeline.new(),
+  departures: Departures = Departures.new(),  // of those in `lately_read`
   sources_need_reading: Bool = true,
   last_source_event: Int = 0,
-  heard_until: Moment,  // no event that's still to come is older than this
+  heard_until: Time,  // no event that's still to come is older than this
   lead: Duration,  // how long before its file appears an export may have read the master
   recent_saves: Deque<RecentSave> = Deque(),  // those within `lead`, the oldest first
   sources_quiet_since: MonotonicTime = MonotonicTime.distant_past(),
@@ -71,7 +76,7 @@ pub type Tracker {
   claim every save in @recent_saves { save.replaced_era <= @timeline.era }
 
 pub fn Tracker.new(now: Moment, lead: Duration = 0s) -> Tracker {
-  Tracker { heard_until: now, lead }
+  Tracker { heard_until: Time { monotonic: MonotonicTime.distant_past(), calendar: now }, lead }
 }
 
 fn source_at(path: Str) -> Source? {
@@ -105,7 +110,13 @@ fn Tracker.next_instant(edit self, time: MonotonicTime) -> Instant {
 
   @event_count += 1
   start = Start.at(@oldest_era_in_reach())
-  Instant { number: @event_count, time, not_before: @heard_until, era: @timeline.era, start }
+  Instant {
+    number: @event_count,
+    time,
+    not_before: @heard_until.calendar,
+    era: @timeline.era,
+    start,
+  }
 }
 
 // Takes a batch of events, in the order in which they happened. It has both halves of each rename.
@@ -145,7 +156,7 @@ pub fn Tracker.note(
   }
 
   @writes.note_stats(stats)
-  @heard_until = heard_until.calendar
+  @heard_until = heard_until
   while @recent_saves.first() is some(save) and heard_until.monotonic - save.time >= @lead {
     _ = @recent_saves.pop_front()
   }
@@ -231,6 +242,9 @@ fn Tracker.recognize_listed(self, changes: [Change], stats: Map<Text, io.Stat>) 
 }
 
 fn Tracker.rename(edit self, from: Str, to: Str, now: Instant) {
+  replaced = @last_scan(to)?.digest
+  @unshelve(to, @departure_at(now))
+  @departures.note_rename(from, to, replaced, now.time)
   if @shelf.swap_remove(from) is some(reading) { @shelf[to] = reading }
   @writes.renamed(from, to, now)
 }
@@ -258,7 +272,7 @@ fn Tracker.note_export(edit self, name: Str, change: Change, now: Instant) {
     }
     :closed_after_write => @writes.closed(name, now)
     :metadata_changed => @writes.touched(name, now)
-    :removed | :moved_away => @forget(name)
+    :removed | :moved_away => @forget(name, @departure_at(now))
     :moved_here => {
       @writes.removed(name)
       @writes.found(name, now)
@@ -267,9 +281,19 @@ fn Tracker.note_export(edit self, name: Str, change: Change, now: Instant) {
   }
 }
 
-fn Tracker.forget(edit self, name: Str) {
+fn Tracker.departure_at(self, now: Instant) -> Departure {
+  Departure { event: now.number, heard: now.time, not_before: @heard_until.monotonic }
+}
+
+fn Tracker.forget(edit self, name: Str, departure: Departure) {
   @writes.removed(name)
-  @shelf.swap_remove(name)
+  @unshelve(name, departure)
+}
+
+fn Tracker.unshelve(edit self, name: Str, departure: Departure) {
+  if @shelf.swap_remove(name)?.export is some(:whole(scan)) {
+    @departures.note(scan.digest, departure)
+  }
 }
 
 // A file has left its name, and no event says where it went.
@@ -277,7 +301,7 @@ fn Tracker.leave(edit self, name: Str, listed_as: Map<Int, Text>, now: Instant) 
   if @writes.by_name.get(name)?.id is some(id) and listed_as.get(id) is some(to) and to != name {
     @rename(name, to, now)
   } else {
-    @forget(name)
+    @forget(name, @departure_at(now))
   }
 }
 
@@ -290,7 +314,7 @@ fn Tracker.leave_folder(edit self, folder: Str, listed_as: Map<Int, Text>, now: 
   is_whole =
     names.all(name => @writes.by_name.get(name).map(write => listed_as.has(write.id)) else true)
   for name in names {
-    if is_whole { @leave(name, listed_as, now) } else { @forget(name) }
+    if is_whole { @leave(name, listed_as, now) } else { @forget(name, @departure_at(now)) }
   }
 }
 
@@ -301,6 +325,10 @@ pub fn Tracker.note_gap(edit self, names: [Text], time: MonotonicTime) {
   @writes.doubt_all()
   for name in @writes.by_name.keys() + names { @writes.found(name, @next_instant(time)) }
   now = @next_instant(time)
+  for name in Set.of(@shelf.keys()).difference(Set.of(names)) {
+    @unshelve(name, Departure { event: now.number, heard: now.time })
+  }
+
   (@sources, @sources_need_reading, @last_source_event) = (:being_saved, true, now.number)
 }
 
@@ -407,7 +435,7 @@ pub fn Tracker.accept_exports(edit self, as_of: Int, sightings: [Sighting]) -> L
 
   // An original has to be recorded before its copy, so a write waits for older ones of its size.
   var finished = List<Finished>(), waiting_sizes = Set<Int>()
-  for sighting in sightings {
+  for at, sighting in sightings {
     invariant every file, later in @writes.by_name {
       (old @writes).by_name.get(file) is some(first)
         and later.last_event == first.last_event
@@ -422,26 +450,49 @@ pub fn Tracker.accept_exports(edit self, as_of: Int, sightings: [Sighting]) -> L
     if write.id != id { break }  // It has been renamed, so its size isn't known.
 
     size = reading.stat?.size else 0
+    departure = Departure { event: write.last_event, heard: write.quiet_since }
     if write.last_event > as_of or reading.export is :unfinished or waiting_sizes.has(size) {
       if size > 0 { waiting_sizes.add(size) }
     } else if reading.export is :absent {
-      @forget(name)
+      @forget(name, departure)
     } else {
       if reading.export is :whole(scan) and scan.size > 0 {
-        finished.push(@finish(name, scan, write, reading.stat))
+        extends = @original_of(scan, write, sightings[..at])
+        finished.push(@finish(name, scan, extends, write, reading.stat))
         @lately_read[scan.digest] = scan.size
       }
 
       if reading.is_empty() { @writes.keep_empty(name) } else { @writes.finish(name) }
+      @unshelve(name, departure)
       @shelf[name] = reading
     }
   }
 
-  if @writes.are_all_read() { @lately_read = @last_sizes(@shelf.keys()) }
+  if @writes.are_all_read() {
+    (@lately_read, @departures) = (@last_sizes(@shelf.keys()), Departures.new())
+  }
+
   finished
 }
 
-fn Tracker.finish(self, name: Str, scan: Scan, write: Write, stat: io.Stat?) -> Finished {
+// Returns the export that a write is an append to. That's the longest that it begins with, unless
+// every file with those bytes had left. `earlier` were just read, and may not be on the shelf yet.
+fn Tracker.original_of(self, scan: Scan, write: Write, earlier: [Sighting]) -> Digest? {
+  copy (try scan.begins_with.last_where(digest => {
+    not @departures.left_before(digest, write)
+      or @shelf.any((_, reading) => reading.holds(digest))
+      or earlier.any(sighting => sighting.reading.holds(digest))
+  }))
+}
+
+fn Tracker.finish(
+  self,
+  name: Str,
+  scan: Scan,
+  extends: Digest?,
+  write: Write,
+  stat: io.Stat?,
+) -> Finished {
   claim result.name == name and result.scan == scan and identical(result.write, write)
   claim @accounts_for(result.history, write)
 
@@ -458,6 +509,7 @@ fn Tracker.finish(self, name: Str, scan: Scan, write: Write, stat: io.Stat?) -> 
   Finished {
     name,
     scan,
+    extends,
     write,
     may_copy: @writes.may_copy(write),
     empty_before: if write.is_seen() { @writes.empty_before(write) } else { [] },

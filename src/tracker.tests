@@ -182,3 +182,16 @@ test "a renamed folder's writes are followed only if all of them are found" {
   )
   expect tracker.settle() == [if is_one_lost { "new/b: unwatched" } else { "new/b: one" }]
 }
+
+test "a file extends the longest that it begins with, of those that hadn't left" {
+  var tracker = started()
+  tracker.write("exports/old")
+  expect tracker.settle() == ["old: one"]
+  has_left = each(false, true)
+  if has_left { tracker.hear("exports/old", [:removed]) }
+  tracker.note([Change { id: 0, kind: :written, name: "exports/new".bytes }], time + 2s, epoch)
+  var sightings = tracker.sight()
+  sightings[0].reading.export = :whole(Scan { digest: "2e", size: 9, begins_with: ["0a", "1f"] })
+  expect tracker.accept_exports(tracker.event_count, sightings)[0].extends
+    == if has_left { "0a" } else { "1f" }
+}

@@ -264,7 +264,7 @@ fn Watcher.record(edit self, finished: Finished) {
   // It has every version that the write spanned, and all those of an export that it adds to.
   claim before Records.add(_, _, made) {
     made.history.covers(finished.history)
-      and if finished.scan.extends is some(earlier) {
+      and if finished.extends is some(earlier) {
         made.history is :doubted(_)
           or any Records.origin(_, export) returned :found(beginning) {
             export == earlier
@@ -298,7 +298,7 @@ fn Watcher.record(edit self, finished: Finished) {
   for edition in finished.editions { kept.keep_texts(edition.snapshot()) }
   history = if may_copy_another_bundle(finished) { :doubted(:maybe_copy) } else { finished.history }
   var made = Origin { history, names: finished.write.names, may_fill: @may_fill(finished) }
-  if finished.scan.extends is some(earlier) {
+  if finished.extends is some(earlier) {
     made = match kept.origin(earlier) {
       :found(beginning) => {
         Log.line("{finished.name} counts as an addition to what was made as {beginning.names}")

@@ -1003,13 +1003,19 @@ fn after_a_failed_export(expected: Str, steps: fn() fails io.Error) {
   })
 }
 
+// Like `export`, whose events the simulator can put out of order while the watcher is held up.
+fn create(name: Str, pages: Str) {
+  on_disk(() => io.Folder.open_to_edit("shirt/exports").open_to_write(name).add(pages))
+  wait(2s)
+}
+
 test "however a file left exports/, an export that begins 2 s later is judged on its own"
     with scenarios {
   after_a_failed_export(all_current, () => {
     get_rid_of_old(each(Exit.all))
     wait(each(2s, 1m))
     name = each("large.pdf", "x.tmp")
-    export(name, "{heading}new pages")
+    create(name, "{heading}new pages")
     if name == "x.tmp" { rename(name, "large.pdf") }
   })
 }
@@ -1031,16 +1037,16 @@ test "a file that only seemed to leave, or came back, can still be added to" wit
       "folder renamed" => rename("work", "done")
       "swapped" => swap_names("work/other.pdf", "work/old.pdf")
       "copy removed" => {
-        export("copy.pdf", heading)
+        create("copy.pdf", heading)
         remove(each("copy.pdf", "work/old.pdf"))
       }
       else => {
         remove("work/old.pdf")
-        export("copy.pdf", heading)
+        create("copy.pdf", heading)
       }
     }
 
-    export("large.pdf", "{heading}a note")
+    create("large.pdf", "{heading}a note")
   })
 }
 
@@ -1048,7 +1054,7 @@ test "an exact copy is recognized however long ago its original left" with scena
   after_a_failed_export(only_large("stale", sleeve_changed), () => {
     get_rid_of_old(each(Exit.all))
     wait(1m)
-    export("large.pdf", heading)
+    create("large.pdf", heading)
   })
 }
 
@@ -1058,6 +1064,20 @@ test "an export that's removed and written back at once with a note isn't new" w
     on_disk(() => io.remove("shirt/exports/large.pdf"))
     wait(each(0s, 500ms))
     export("large.pdf", "large 1, and a note")
+    expect shown(watcher) == overlap
+  })
+}
+
+test "nor is one that's made from a copy which was gone before it was read" with scenarios {
+  with_watcher(watcher => {
+    save("master.txt", longer)
+    watcher.signal(:stop)
+    create("copy.pdf", "large 1")
+    remove("large.pdf")
+    create("large.pdf", "large 1, and a note")
+    remove("copy.pdf")
+    watcher.signal(:cont)
+    wait(2s)
     expect shown(watcher) == overlap
   })
 }

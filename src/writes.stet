@@ -47,7 +47,8 @@ fn Stretch.joined(self, other: Stretch?) -> Stretch {
 }
 
 pub data Write {
-  id: Int,  // the number of its first event
+  id: Int,                     // the number of its first event
+  first_heard: MonotonicTime,  // when that was read
   stage: Stage,
   start: Start,
   not_before: Moment,
@@ -55,6 +56,7 @@ pub data Write {
   names: List<Text>,
   // The names of earlier writes that were gone before they were read. This may have their bytes.
   may_copy: Stretch? = none,
+  oldest_id: Int,  // of those writes and this one
   is_closed: Bool,
   needs_reading: Bool = true,
   stat: io.Stat? = none,  // what it's known by, if it's renamed to where there's no watch yet
@@ -74,11 +76,13 @@ pub fn Write.is_seen(self) -> Bool { @stage == :written and @start is :at(_) }
 fn Write.new(name: Str, stage: Stage, start: Start, now: Instant) -> Write {
   Write {
     id: now.number,
+    first_heard: now.time,
     stage,
     start,
     not_before: now.not_before,
     last_era: now.era,
     names: [copy name],
+    oldest_id: now.number,
     is_closed: true,
     last_written: now.number,
     last_event: now.number,
@@ -324,7 +328,12 @@ fn Writes.pass_on(edit self, take lost: Write) {
   claim every name: Text { @by_name.has(name) == (old @by_name).has(name) }
   claim every name, before in old @by_name {
     @by_name.get(name) is some(write)
-      and identical(write, Write { ..before, start: write.start, may_copy: write.may_copy })
+      and identical(write, Write {
+        ..before,
+        start: write.start,
+        may_copy: write.may_copy,
+        oldest_id: write.oldest_id,
+      })
       and write.start
         == if lost.stage is :written | :placed
             and before.stage is :created | :written
@@ -348,6 +357,7 @@ fn Writes.pass_on(edit self, take lost: Write) {
     if write.last_written > lost.id and write.stage is :created | :written {
       write.start = earlier(write.start, lost.start)
       write.may_copy = names.joined(write.may_copy)
+      write.oldest_id = min(write.oldest_id, lost.oldest_id)
     }
   }
 }

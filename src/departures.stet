@@ -1,0 +1,74 @@
+// When the bytes of each export were last in exports/. A new file can't be an append to bytes that
+// had gone before it began.
+import ./origin { Digest }
+import ./writes { Write }
+
+// A program may remove a file, and then write it back with more added, within this long. It's
+// under the 2 s that README.md promises, since an event takes a moment to be heard.
+const grace = 1.8s
+
+// The bytes had left by this event, which doesn't say when it happened. If the watcher was held
+// up, the two times that it came between are far apart.
+pub data Departure {
+  event: Int,
+  heard: MonotonicTime,
+  not_before: MonotonicTime = MonotonicTime.distant_past(),
+}
+
+data Rename { from: Text, to: Text, replaced: Digest? }
+
+pub type Departures {
+  pub readonly by_digest: Map<Digest, Departure> = Map(),
+  last_rename: Rename? = none,
+}
+
+pub fn Departures.new() -> Departures { Departures {} }
+
+// Several files may have had the bytes, and the last to leave counts.
+pub fn Departures.note(edit self, digest: Str, departure: Departure) {
+  if @by_digest.get(digest) is some(known) and known.event > departure.event { return }
+  @by_digest[digest] = departure
+}
+
+// A swap of two names looks like a rename there and back. What it seemed to replace may still be
+// there, so that's given time to be read again.
+pub fn Departures.note_rename(
+  edit self,
+  from: Str,
+  to: Str,
+  replaced: Digest?,
+  now: MonotonicTime,
+) {
+  if @last_rename is some(last)
+      and last.from == to
+      and last.to == from
+      and last.replaced is some(swapped) {
+    @by_digest[swapped].not_before = now
+  }
+
+  @last_rename = Rename { from, to, replaced }
+}
+
+// Whether the bytes had gone too early for this write to have been made from them.
+pub fn Departures.left_before(self, digest: Str, write: Write) -> Bool {
+  // Bytes that left 2 s before a write had, however late the watcher heard of either, unless a
+  // write that was lost may have carried them over.
+  claim every left: MonotonicTime, began: MonotonicTime {
+    if @by_digest.get(digest) is some(known)
+        and known.event < write.oldest_id <= write.id
+        and known.not_before <= left
+        and began - left >= 2s
+        and began <= write.first_heard {
+      result
+    }
+  }
+
+  // Those that were still there at its first event hadn't.
+  claim if result {
+    @by_digest.get(digest) is some(known) and known.event < write.id
+  }
+
+  departure = @by_digest.get(digest) else return false
+  gone_at = if write.oldest_id <= departure.event { departure.heard } else { departure.not_before }
+  departure.event < write.id and write.first_heard - gone_at >= grace
+}
