@@ -101,3 +101,46 @@ test "so is one that began while the list had a mistake" {
 test "a name can't move the cursor" {
   expect not checklist_of(:absent, shirt, "\u{1b}[2J | * | *").contains("\u{1b}")
 }
+
+type Fault = no_fault | in_master | in_list | empty_master | damaged
+
+test "a checklist reads each text once, however many exports share it and whatever is wrong" {
+  fault = each(Fault.all)
+  names = ["a.pdf", "b.pdf", "c.pdf"]
+  listed = names.map(name => "{name} | * | *\n").join("")
+  snapshot = match fault {
+    :no_fault | :damaged => Snapshot.new("{shirt}\n# Old", "{listed}# Old")
+    :in_master => Snapshot.new("{shirt}\n[nope] x", "{listed}# Old")
+    :in_list => Snapshot.new("{shirt}\n# Old", "{listed}nope")
+    :empty_master => Snapshot.new("", listed)
+  }
+
+  kept = Records.of("shirt")
+  kept.create()
+  kept.keep_texts(snapshot)
+  if fault == :damaged {
+    Fs.files["shirt/.printouts/texts/{snapshot.version.master}"].push('!')
+  }
+
+  for name in names {
+    kept.overrule(name, Origin { history: :seen(Seen { began: snapshot.version }), names: [name] })
+  }
+
+  var past = Archive.new(kept)
+  today = Design.parse(Snapshot.new(shirt, listed))
+  texts = if fault is :no_fault | :in_list { 2 } else { 1 }
+  doubted = if fault == :no_fault { 0 } else { 3 }
+  expect texts_read_and_to_do(edit past, today) == (texts, doubted)
+
+  // A text's mistakes can't change, but damage can be mended.
+  kept.keep_texts(snapshot)
+  expect texts_read_and_to_do(edit past, today)
+    == if fault == :damaged { (2, 0) } else { (0, doubted) }
+}
+
+fn texts_read_and_to_do(edit past: Archive, today: Design) -> (Int, Int) {
+  before = Fs.read.calls.size
+  found = build(edit past, today, name => :whole(Scan { digest: name, size: 1 }), _ => none)
+  origins = found.findings.size
+  (Fs.read.calls.size - before - origins, found.count_to_do())
+}
