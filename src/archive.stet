@@ -45,25 +45,38 @@ pub fn Design.parse(snapshot: Snapshot) -> Design {
 }
 
 // The records, and the texts that have been parsed lately. A digest always names the same text, so
-// these never go out of date.
+// these never go out of date. One that has a mistake is kept as none.
 pub type Archive {
   pub readonly records: Records,
-  masters: Map<Digest, Frozen<Master>> = Map(),
-  lists: Map<Digest, Frozen<Contents>> = Map(),
+  masters: Map<Digest, Frozen<Master>?> = Map(),
+  lists: Map<Digest, Frozen<Contents>?> = Map(),
   used: Set<Digest> = Set(),
+  damaged: Set<Digest> = Set(),  // or missing. They may be mended before the next checklist.
 }
-  claim every digest, pattern in @masters { is_master(pattern.value, digest) }
-  claim every digest, list in @lists { is_list(list.value, digest) }
+  claim every digest, parsed in @masters {
+    if parsed is some(pattern) { is_master(pattern.value, digest) }
+  }
+  claim every digest, parsed in @lists {
+    if parsed is some(list) { is_list(list.value, digest) }
+  }
 
 pub fn Archive.new(take kept: Records) -> Archive { Archive { records: kept } }
 
 // Drops what the last checklist didn't use, and adds today's version, which may not be on the disk.
 pub fn Archive.begin_checklist(edit self, design: Design) {
   used = replace(edit @used, Set())
+  @damaged.clear()
   @masters.retain((digest, _) => used.has(digest))
   @lists.retain((digest, _) => used.has(digest))
   @masters[design.version.master] = Frozen.of(design.master)
   @lists[design.version.contents] = Frozen.of(design.contents)
+}
+
+fn Archive.text(edit self, digest: Str) -> Text? {
+  if @damaged.has(digest) { return none }
+  text = @records.text(digest)
+  if text is none { @damaged.add(digest) }
+  text
 }
 
 fn Archive.master_at(edit self, digest: Str) -> Frozen<Master>? {
@@ -71,8 +84,8 @@ fn Archive.master_at(edit self, digest: Str) -> Frozen<Master>? {
 
   @used.add(digest)
   if not @masters.has(digest) {
-    text = try @records.text(digest)
-    @masters[digest] = Frozen.of(master.parse(text) catch _ { return none })
+    text = try @text(digest)
+    @masters[digest] = Frozen.of(master.parse(text)) catch _ { none }
   }
 
   copy @masters[digest]
@@ -83,8 +96,8 @@ fn Archive.list_at(edit self, digest: Str) -> Frozen<Contents>? {
 
   @used.add(digest)
   if not @lists.has(digest) {
-    text = try @records.text(digest)
-    @lists[digest] = Frozen.of(contents.parse(text) catch _ { return none })
+    text = try @text(digest)
+    @lists[digest] = Frozen.of(contents.parse(text)) catch _ { none }
   }
 
   copy @lists[digest]
