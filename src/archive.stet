@@ -103,6 +103,20 @@ fn Archive.list_at(edit self, digest: Str) -> Frozen<Contents>? {
   copy @lists[digest]
 }
 
+fn Archive.has_mistake(edit self, version: Version) -> Bool {
+  (@master_at(version.master) is none and not @damaged.has(version.master))
+    or (@list_at(version.contents) is none and not @damaged.has(version.contents))
+}
+
+// Labels an export that has no label. That waits for the disk, so it's left out if the export will
+// always be uncertain, for the same reason.
+pub fn Archive.label(edit self, export: Str, name: Str, snapshot: Snapshot, list: Contents) {
+  :found(had) = @records.origin(export) else return
+  :seen(seen) = had.history else return
+  if had.label is not none or (not had.can_fill() and @has_mistake(seen.began)) { return }
+  @records.label(export, had, name, snapshot, list)
+}
+
 // Whether these are the lines that an export was made by: those of its first name that `list` has,
 // or else its label's there, or else its label's when it was given that.
 spec fn is_listing(

@@ -113,9 +113,14 @@ pub fn Records.add(self, export: Str, made: Origin) -> Bool {
 
 // Notes which bundle an export was first listed as, so that later edits of the list count against
 // it.
-pub fn Records.label(self, export: Str, name: Str, snapshot: Snapshot, list: Contents) {
-  :found(had) = @origin(export) else return
-  if had.label is not none or had.history is :doubted(_) { return }
+pub fn Records.label(
+  self,
+  export: Str,
+  had: Origin,
+  name: Str,
+  snapshot: Snapshot,
+  list: Contents,
+) {
   @keep_text(snapshot.version.contents, snapshot.contents)
   @amend(export, had, had.labeled(name, list, snapshot.version.contents))
 }

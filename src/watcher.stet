@@ -404,7 +404,7 @@ fn Watcher.label_arrivals(edit self) {
   list = contents.parse(snapshot.contents) catch _ { return }  // They wait until it's mended.
   for digest, names in @arrivals {
     name = names.first_where(one => list.bundles.has(one)) else continue
-    @past.records.label(digest, name, snapshot, list)
+    @past.label(digest, name, snapshot, list)
   }
 
   @arrivals.clear()
@@ -436,9 +436,7 @@ fn Watcher.checklist(edit self) -> Text {
   var exports = Map<Text, Export>()
   for name, _ in design.contents.bundles {
     export = @shelved(folder, name)
-    if export is :whole(scan) {
-      @past.records.label(scan.digest, name, snapshot, design.contents)
-    }
+    if export is :whole(scan) { @past.label(scan.digest, name, snapshot, design.contents) }
 
     exports[name] = export
   }

@@ -2,7 +2,7 @@
 import file_details
 import system { FileTime }
 import server/scenarios {
-  HostProcess, main_host, run_command, set_disk_fault, start_command, wait, write_file,
+  HostProcess, main_host, read_file, run_command, set_disk_fault, start_command, wait, write_file,
 }
 import unix { FileInfo, Watch }
 import ./batches { Batches, BatchSize }
@@ -1079,5 +1079,21 @@ test "nor is one that's made from a copy which was gone before it was read" with
     watcher.signal(:cont)
     wait(2s)
     expect shown(watcher) == overlap
+  })
+}
+
+test "correcting a mistake writes nothing, and its exports stay uncertain under any name"
+    with scenarios {
+  with_watcher(watcher => {
+    (source, text) = each(("master.txt", shirt), ("contents.txt", bundles))
+    save(source, "{text}\n[nope] x")
+    export("small.pdf", "small 2")
+    record = "shirt/.printouts/origins/{records.digest_of("small 2")}"
+    recorded = read_file(record) else panic("it has been recorded")
+    save(source, text)
+    expect read_file(record) == recorded
+    rename("small.pdf", "large.pdf")
+    export("small.pdf", "small 3")
+    expect shown(watcher) == only_large("uncertain", unread)
   })
 }
