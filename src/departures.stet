@@ -51,7 +51,7 @@ pub fn Departures.note_rename(
 
 // Whether the bytes had gone too early for this write to have been made from them.
 pub fn Departures.left_before(self, digest: Str, write: Write) -> Bool {
-  // Bytes that left 2 s before a write had, however late the watcher heard of either, unless a
+  // It's true if they left 2 s before it began, however late the watcher heard of either, unless a
   // write that was lost may have carried them over.
   claim every left: MonotonicTime, began: MonotonicTime {
     if @by_digest.get(digest) is some(known)
@@ -63,7 +63,7 @@ pub fn Departures.left_before(self, digest: Str, write: Write) -> Bool {
     }
   }
 
-  // Those that were still there at its first event hadn't.
+  // It's false if they were still there at its first event.
   claim if result {
     @by_digest.get(digest) is some(known) and known.event < write.id
   }

@@ -478,6 +478,15 @@ pub fn Tracker.accept_exports(edit self, as_of: Int, sightings: [Sighting]) -> L
 // Returns the export that a write is an append to. That's the longest that it begins with, unless
 // every file with those bytes had left. `earlier` were just read, and may not be on the shelf yet.
 fn Tracker.original_of(self, scan: Scan, write: Write, earlier: [Sighting]) -> Digest? {
+  claim if result is some(original) { scan.begins_with.has(original) }
+
+  // A file is never new if it begins with an export that's been read and is still there.
+  claim every digest in scan.begins_with {
+    every _, reading in @shelf {
+      if reading.holds(digest) { result is not none }
+    }
+  }
+
   copy (try scan.begins_with.last_where(digest => {
     not @departures.left_before(digest, write)
       or @shelf.any((_, reading) => reading.holds(digest))

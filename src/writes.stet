@@ -354,6 +354,17 @@ fn Writes.pass_on(edit self, take lost: Write) {
 
   names = @note_lost_names(lost)
   for _, edit write in @by_name {
+    invariant every name, before in old @by_name {
+      @by_name.get(name)?.start
+        == if not _rest.has(name)
+            and before.stage is :created | :written
+            and before.last_written > lost.id {
+              earlier(before.start, lost.start)
+            } else {
+              before.start
+            }
+    }
+
     if write.last_written > lost.id and write.stage is :created | :written {
       write.start = earlier(write.start, lost.start)
       write.may_copy = names.joined(write.may_copy)
