@@ -96,19 +96,29 @@ these look like new exports, though they aren't:
   one that's touched at once
 - a file that's moved from another disk, or copied with its date, within 4 s of being finished
 - an old export that another program has rewritten, as by compressing it, or a copy that was cut short
-- an export from a program that still has an older master open
+- an old export that has left exports/, and is written back with more added
+- an export from a program that still has an older master open, or that reads it half saved
 
 It goes the other way too: a new file that begins with all the bytes of another in exports/ counts as
 that one with more added. So keep a cover sheet that you join to each bundle somewhere else, and
-remove what a failed export has left.
+**remove what a failed export has left, and wait two seconds.** An exact copy of a recorded export is
+recognized at any age, even if it's just a heading that the exporter has closed and will add to.
 
-A save through a hard link is found within a second, unless it's undone by then. If an export is
-written through a link from outside exports/, `list` shows that at once, and the watcher at the next
-change.
+An export that has no name until it's linked in, as with O_TMPFILE, is uncertain, since the watcher
+can't see it begin. Use `confirm` for it.
+
+A save through a hard link is found within a second, unless it's undone by then, and may leave an
+export that it overlaps uncertain. If an export is written through a link from outside exports/,
+`list` shows that at once, and the watcher at the next change.
+
+If an editor saves twice without closing the file, that looks like one save, unless the watcher had
+0.3 s to look in between. Linux won't say whether another user's file is open, so if the master isn't
+your own, a save in place that stalls for 0.3 s looks like two.
 
 Renames within exports/ are followed, with two exceptions that leave a new export uncertain:
 - A folder that has just been made or renamed isn't watched yet. A file that goes there is recognized
-  only if the watcher had a moment to look at it, closed, before the rename and after it.
+  only if the watcher had a moment to look at it, closed, before the rename and after it. An old
+  export that's never found there counts as having left exports/.
 - A swap of two names, as by `mv --exchange`, looks like a rename there and back.
 
 ## What's proved and what's tested
@@ -139,6 +149,7 @@ watcher's own printing are only tested.
 - A save begins a new version, and a version that's been read, or missed, is never rewritten.
 - An export begins no later than the event that creates or first writes its file, and lasts until
   it's last written or closed. Further writes, touches and renames drop none of the versions between.
+- One that begins in the middle of a save starts from the version before it.
 - A reading of a file is dropped if an event has been noted for it since. Otherwise its new record
   has all of those versions, or is doubted.
 - Closing or renaming a file, or changing its metadata, never makes a new export of it, and one that's
@@ -148,11 +159,13 @@ watcher's own printing are only tested.
   drops no version or doubt, and can't make a bundle's record current. So a copy is no fresher than
   an original that has been recorded.
 - An append that's been recognized keeps the earlier export's versions, and adds those since.
+- A file that's found to begin with an export which has been read, and is still there, is an append.
 
 That the steps add up over a whole day is only tested. So are getting the events in order, `--lead`,
 old dates, renamed folders, swaps, which bundle an export was made as, remembering an empty file once
-it's been read, recording an original before its copy, recognizing appends, and working out which
-temporary file took an empty one's place.
+it's been read, recording an original before its copy, finding what a file begins with, noting when an
+export left, telling half a save from a whole one, and working out which temporary file took an empty
+one's place.
 
 **Proved, of what the watcher writes:** it creates a record only where there's none, and changes one
 only as above. Any other file that it saves is a text or a mark, whose name can't be a record's, and
@@ -174,4 +187,5 @@ test/run.sh uses the real kernel, with a watcher that's held up, flooded and kil
 races it with 8,000 renames, and slow/renames.sh, which is run by hand, with 600 exports.
 test/large.sh has a master of 60,000 lines and 400 bundles, one of 256 MB, which `list` checks in
 under a second. test/tiles.sh loses 3,000 files unread, and test/unreported.sh makes the changes that
-have no event.
+have no event. test/saves.sh races saves in place with exports, and slow/saves.sh does so 100 times.
+test/mistake.sh times the checklist of 400 bundles that were exported under a mistake.
