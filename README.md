@@ -149,7 +149,7 @@ watcher's own printing are only tested.
 - A save begins a new version, and a version that's been read, or missed, is never rewritten.
 - An export begins no later than the event that creates or first writes its file, and lasts until
   it's last written or closed. Further writes, touches and renames drop none of the versions between.
-- One that begins in the middle of a save starts from the version before it.
+- One that begins in the middle of a save also has the version before it.
 - A reading of a file is dropped if an event has been noted for it since. Otherwise its new record
   has all of those versions, or is doubted.
 - Closing or renaming a file, or changing its metadata, never makes a new export of it, and one that's

@@ -433,6 +433,12 @@ pub fn Tracker.accept_exports(edit self, as_of: Int, sightings: [Sighting]) -> L
     }
   }
 
+  claim every one in result {
+    any Tracker.original_of(_, scan, _, _) returned original {
+      scan == one.scan and original == one.extends
+    }
+  }
+
   // An original has to be recorded before its copy, so a write waits for older ones of its size.
   var finished = List<Finished>(), waiting_sizes = Set<Int>()
   for at, sighting in sightings {
@@ -503,6 +509,7 @@ fn Tracker.finish(
   stat: io.Stat?,
 ) -> Finished {
   claim result.name == name and result.scan == scan and identical(result.write, write)
+  claim result.extends == extends
   claim @accounts_for(result.history, write)
 
   // `cp -p`, and a move from another disk, write an old file and then give it its old time.
