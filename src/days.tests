@@ -432,3 +432,12 @@ test "an export that has gone counts for nothing, whatever happens next" with sc
       + [(:export_like_one_gone(each(Slot.all)), :long)]
   )
 }
+
+test "an append just after a confirmation keeps it, though those bytes were never read"
+    with scenarios {
+  made = each(Act.annotate(:second, :first), Act.annotate(:first, :first), Act.export(:first))
+  play(
+    [(:save(front_small, false), :long)]
+      + paced([made, :confirm(:first), :append(:first)], :instant)
+  )
+}
