@@ -17,7 +17,7 @@ fn after(made_from: List<(Text, Text)>, master_text: Str, list_text: Str) -> Tex
   snapshots = made_from.map(version => Snapshot.new(version.0, version.1))
   for snapshot in snapshots { kept.keep_texts(snapshot) }
   seen = Seen { began: snapshots[0].version, during: snapshots[1..].map(later => later.version) }
-  kept.overrule("1f", Origin { history: :seen(seen), names: ["a.pdf"] })
+  kept.overrule("1f", 1, Origin { history: :seen(seen), names: ["a.pdf"] })
   checklist_of(:whole(Scan { digest: "1f", size: 1 }), master_text, list_text)
 }
 
@@ -123,7 +123,10 @@ test "a checklist reads each text once, however many exports share it and whatev
   }
 
   for name in names {
-    kept.overrule(name, Origin { history: :seen(Seen { began: snapshot.version }), names: [name] })
+    kept.overrule(name, 1, Origin {
+      history: :seen(Seen { began: snapshot.version }),
+      names: [name],
+    })
   }
 
   var past = Archive.new(kept)

@@ -12,7 +12,7 @@ pub fn run(top: Path, bundles: [Text]) {
   (snapshot, design) = archive.usable(project.read_sources_at_rest(folder))
 
   // Every name is checked before any is recorded.
-  var names_by_digest = Map<Text, Text>()
+  var names_by_digest = Map<Text, Text>(), sizes = Map<Text, Int>()
   for name in bundles {
     if not design.contents.bundles.has(name) { fail refusal(name, "it isn't in the contents list") }
     scan = match project.read_export_at_rest(folder, name) {
@@ -32,6 +32,7 @@ pub fn run(top: Path, bundles: [Text]) {
     }
 
     names_by_digest[scan.digest] = name
+    sizes[scan.digest] = scan.size
   }
 
   kept = Records.of(top)
@@ -39,7 +40,11 @@ pub fn run(top: Path, bundles: [Text]) {
   kept.keep_texts(snapshot)
   for digest, name in names_by_digest {
     made = Origin { history: :seen(Seen { began: snapshot.version }), names: [name] }
-    kept.overrule(digest, made.labeled(name, design.contents, snapshot.version.contents))
+    kept.overrule(
+      digest,
+      sizes[digest],
+      made.labeled(name, design.contents, snapshot.version.contents),
+    )
   }
 }
 

@@ -9,8 +9,11 @@ import ./origin { Digest, History, Origin, Version }
 
 pub const folder_name = ".printouts"
 
-// Returns the export whose origin was overruled, if that's what an event at this path says.
-pub fn overruled_at(path: Str) -> Str? { path.strip_prefix(mark_path("overruled-")) }
+// Returns the digest and size of an export, if an event at this path says its origin was overruled.
+pub fn overruled_at(path: Str) -> (Str, Int)? {
+  (export, size) = (try path.strip_prefix(mark_path("overruled-"))).cut('-')
+  (export, try (try size).to_int())
+}
 
 // Returns the path that a mark's events have.
 pub fn mark_path(name: Str) -> Text { "{folder_name}/mark-{name}" }
@@ -167,7 +170,7 @@ fn Records.amend(self, export: Str, had: Origin, amended: Origin) {
 }
 
 // Replaces whatever was known about an export. Only the designer's own word may do that.
-pub fn Records.overrule(self, export: Str, made: Origin) {
+pub fn Records.overrule(self, export: Str, size: Int, made: Origin) {
   io.update(@origin_path(export), _ => json.encode(made).into_bytes())
-  @mark("overruled-{export}")  // This tells a running watcher.
+  @mark("overruled-{export}-{size}")  // This tells a running watcher.
 }

@@ -19,7 +19,7 @@ test "the first origin of some bytes is the one that's kept" {
   expect records.add("1f", made_from("old")) and not records.add("1f", made_from("new"))
   expect records.origin("1f") == :found(made_from("old"))
 
-  records.overrule("1f", made_from("new"))
+  records.overrule("1f", 1, made_from("new"))
   expect records.origin("1f") == :found(made_from("new"))
 }
 
@@ -47,7 +47,7 @@ test "a label names the bundle that was exported, and not a copy's" {
 test "a label doesn't undo another process's change" {
   records = new_records()
   earlier = made_from("old")
-  records.overrule("1f", made_from("new"))
+  records.overrule("1f", 1, made_from("new"))
   records.amend("1f", earlier, earlier.labeled("a.pdf", contents.parse(""), "2e"))
   expect records.origin("1f") == :found(made_from("new"))
 }

@@ -201,8 +201,12 @@ fn Tracker.note_event(edit self, path: Str, change: Change, now: Instant, edit m
 
   if source_at(path) is some(source) {
     @note_source(source, change, now)
-  } else if records.overruled_at(path) is some(export) {
+  } else if records.overruled_at(path) is some((export, size)) {
     @confirmed_in[export] = now.era
+
+    // It may be added to, or be gone, before the watcher has read it.
+    @lately_read[export] = size
+    @departures.note(export, @departure_at(now))
   } else if change.is_folder {
     if change.kind is :removed | :moved_away | :unreadable {
       @leave_folder(path, moves.listed_as, now)
