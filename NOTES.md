@@ -54,6 +54,7 @@
 - So does one that began before that file left. A file that left, or was written over, two seconds or
   more before a new export began can't make it an append, and one that left closer than that may.
   This goes by the export's own first event, and not by `--lead` or an empty file that it fills.
+  Writes to one file that are under 0.3 s apart are one export.
 - An append after the watcher was restarted is uncertain, since a save may have been made and undone
   while nobody watched.
 - An export that has no name until it's linked in is uncertain.

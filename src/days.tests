@@ -441,3 +441,12 @@ test "an append just after a confirmation keeps it, though those bytes were neve
       + paced([made, :confirm(:first), :append(:first)], :instant)
   )
 }
+
+test "an export straight over a slow one may count from that one's beginning" with scenarios {
+  play([
+    (:begin_or_finish(:first), :instant),
+    (:export(:second), :long),
+    (:begin_or_finish(:first), each(Pause.all)),
+    (:export_like_one_gone(:first), :long),
+  ])
+}

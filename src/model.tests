@@ -132,6 +132,7 @@ pub type Model {
   started_at: MonotonicTime = MonotonicTime.distant_past(),
   hurried_at: MonotonicTime = MonotonicTime.distant_past(),
   count: Int = 0,
+  count_at_long_pause: Int = 0,
 }
 
 pub fn Model.new(lead: Duration) -> Model { Model { lead } }
@@ -210,6 +211,11 @@ fn Model.begin_writing(edit self, name: Str) -> Start {
 
 // Writes a new export, and returns its pages.
 pub fn Model.export(edit self, name: Str, heading: Str = "") -> Text {
+  // Writing over a slow export that has only just ended looks like a second pass of it, and that
+  // may have begun while the heading was still there.
+  may_be_append = not heading.is_empty()
+    and @pages.get(name) is some(had)
+    and @printouts[had].any(one => not one.is_settled and one.start.order <= @count_at_long_pause)
   start = @begin_writing(name)
   pages = "{heading}export {@next_number()}."
   @pages[name] = pages
@@ -223,6 +229,7 @@ pub fn Model.export(edit self, name: Str, heading: Str = "") -> Text {
       has_older_empty: @empty_since.any((_, empty) => empty.order < start.order),
     },
   ]
+  if may_be_append { @printouts[pages].extend(@added_to(heading, start)) }
   pages
 }
 
@@ -238,7 +245,12 @@ pub fn Model.annotate(edit self, from: Str, to: Str) -> Text {
   pass = @begin_writing(to)
   note = " note {@next_number()}."
   @pages[to] = before + note
-  @printouts[before + note] = @printouts[before].map(printout => Printout {
+  @printouts[before + note] = @added_to(before, pass)
+  note
+}
+
+fn Model.added_to(self, pages: Str, pass: Start) -> List<Printout> {
+  @printouts[pages].map(printout => Printout {
     ..printout,
     start: Start {
       ..printout.start,
@@ -252,8 +264,6 @@ pub fn Model.annotate(edit self, from: Str, to: Str) -> Text {
     ),
     is_settled: false,
   })
-
-  note
 }
 
 // Returns whether it can be confirmed. Her word goes for its copies too.
@@ -375,6 +385,7 @@ pub fn Model.pause(edit self, pause: Pause) {
     gone =
       @printouts.keys().filter(pages => not @pages.any((_, present) => pages.starts_with(present)))
     @long_gone = gone.last() else ""
+    @count_at_long_pause = @count
   }
 
   for pages in @printouts.keys() {
