@@ -450,3 +450,12 @@ test "an export straight over a slow one may count from that one's beginning" wi
     (:export_like_one_gone(:first), :long),
   ])
 }
+
+test "a file that's renamed over another, and later back, hasn't been swapped" with scenarios {
+  play([
+    (:begin_or_finish(:spare), :long),
+    (:rename(:first, :second), :long),
+    (:rename(:second, :first), each(Pause.all)),
+    (:export_like_one_gone(each(Slot.all)), :long),
+  ])
+}

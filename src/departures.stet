@@ -32,18 +32,12 @@ pub fn Departures.note(edit self, digest: Str, departure: Departure) {
 
 // A swap of two names looks like a rename there and back. What it seemed to replace may still be
 // there, so that's given time to be read again.
-pub fn Departures.note_rename(
-  edit self,
-  from: Str,
-  to: Str,
-  replaced: Digest?,
-  now: MonotonicTime,
-) {
+pub fn Departures.note_rename(edit self, from: Str, to: Str, replaced: Digest?) {
   if @last_rename is some(last)
       and last.from == to
       and last.to == from
       and last.replaced is some(swapped) {
-    @by_digest[swapped].not_before = now
+    @by_digest[swapped].not_before = @by_digest[swapped].heard
   }
 
   @last_rename = Rename { from, to, replaced }

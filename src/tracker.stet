@@ -248,7 +248,7 @@ fn Tracker.recognize_listed(self, changes: [Change], stats: Map<Text, io.Stat>) 
 fn Tracker.rename(edit self, from: Str, to: Str, now: Instant) {
   replaced = @last_scan(to)?.digest
   @unshelve(to, @departure_at(now))
-  @departures.note_rename(from, to, replaced, now.time)
+  @departures.note_rename(from, to, replaced)
   if @shelf.swap_remove(from) is some(reading) { @shelf[to] = reading }
   @writes.renamed(from, to, now)
 }
