@@ -180,8 +180,9 @@ that of src/model.tests. The model allows a few choices: an export may be
 uncertain if it raced the watcher, or could have replaced an empty file while none ran. A temporary
 file may be either bundle after such a race, or if it's first found under both names, and a
 confirmation that races an append may come first or second. An export that's written straight over
-an unread one may count as its second pass. src/master.tests checks on generated masters that
-fingerprints differ exactly when their lines do. Crashes and disk failures are only tested.
+an unread one may count as its second pass, and a copy onto an empty file while no watcher ran needn't
+count against its original. src/master.tests checks on generated masters that fingerprints differ
+exactly when their lines do. Crashes and disk failures are only tested.
 
 test/run.sh uses the real kernel, with a watcher that's held up, flooded and killed. test/renames.sh
 races it with 8,000 renames, and slow/renames.sh, which is run by hand, with 600 exports.

@@ -459,3 +459,16 @@ test "a file that's renamed over another, and later back, hasn't been swapped" w
     (:export_like_one_gone(each(Slot.all)), :long),
   ])
 }
+
+test "a copy onto an empty file that nobody saw needn't count against its original" with scenarios {
+  acts: List<Act> = [
+    :empty(:spare),
+    :relist(:second, none, in_place: false),
+    :export(:second),
+    :kill_or_start,
+    :duplicate(:second, :spare),
+    :relist(:second, :fronts, in_place: false),
+    :relist(:spare, :fronts, in_place: false),
+  ]
+  play(paced(acts, :long))
+}

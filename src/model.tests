@@ -115,6 +115,8 @@ data Printout {
   saw_hurry: Bool = false,   // since it was finished, which matters if it's added to
   has_older_empty: Bool = false,
   may_have_filled: Bool = false,  // it could have replaced that empty file while nobody watched
+  // Its start and doubts before it did so. They may still hold under the name it was made with.
+  before_filling: (Start, Set<Text>)? = none,
 }
 
 pub type Model {
@@ -263,6 +265,7 @@ fn Model.added_to(self, pages: Str, pass: Start) -> List<Printout> {
       doubts_about(pass, @has_watched(pass) and printout.last_run == @run)
     ),
     is_settled: false,
+    before_filling: none,
   })
 }
 
@@ -349,7 +352,13 @@ fn Model.put_on(self, printout: Printout, empty: Start) -> Printout {
     and empty.time == printout.start.time
     and empty.is_too_soon == printout.start.is_too_soon
   doubts = printout.doubts.union(doubts_about(empty, is_no_earlier or @has_watched(empty)))
-  Printout { ..printout, start: empty, doubts, is_settled: false }
+  before_filling = if @run is none {
+    printout.before_filling else (printout.start, printout.doubts)
+  } else {
+    none
+  }
+
+  Printout { ..printout, start: empty, doubts, before_filling, is_settled: false }
 }
 
 fn Model.slots_with(self, pages: Str) -> List<Slot> {
@@ -461,6 +470,9 @@ fn Model.allows(self, printout: Printout, slot: Slot, printed: Entry) -> Bool {
     or (printout.start.is_hurried and printed.status == "is uncertain")
     or printout.doubts.any(doubt => printed == entry("is uncertain", doubt))
     or (printout.may_have_filled and printed == entry("is uncertain", unwatched))
+    or (slot.name == printout.name
+      and printout.before_filling is some((start, doubts))
+      and @allows(Printout { ..printout, start, doubts, before_filling: none }, slot, printed))
 }
 
 // Compares a whole checklist. Where there was a choice of accounts, it has to keep to its choice.
