@@ -1,17 +1,17 @@
 # Notes
 
 ## Open questions about the spec
-- **Is an export that passes through a failed one's exact bytes judged on its own?** It isn't, if the
-  exporter writes just the heading, closes the file for 0.3 s and then adds the pages. The heading is
-  an exact copy, which is recognized at any age, and the pages are an append to it. That looks just
-  like restoring an old export and adding a note, so rule 3 wins.
-- **Which is worse, when the watcher was held up and can't tell if 2 s passed?** It takes a file that
-  left before an export began to have left long before, so rule 10 wins. But if a file from before
-  it left was lost unread during the export, that may have been a copy, and rule 3 wins.
+- **Should a code still work once its entry has merged with another?** It doesn't. If I accept the
+  same printed lines for some sizes and later for the rest, the two entries become one, with a new
+  code. `changes` no longer prints the old ones, so repeating that `accept` changes nothing, but
+  exits with 2.
+- **How do I withdraw an acceptance that `changes` doesn't show?** There's no code for it while no
+  bundle has that difference, as after a further edit. It stays, and can be withdrawn when it's shown
+  again. Removing .printouts/accepted withdraws them all.
 
 ## Rules that must always hold
-1. A bundle is called current only if it was exported from the pieces and sizes as they are now, or
-   I've confirmed it.
+1. A bundle is current only if each of its pieces and sizes is as it was exported or confirmed, or
+   differs in just the ways that I've accepted.
 2. A change makes only the bundles with that piece and size stale, and undoing it makes them current
    again.
 3. Renaming, copying or touching an old export never freshens it, within the limits that README.md
@@ -28,6 +28,9 @@
    and whether my editor writes in place or renames a new file into place.
 10. Once I've removed what a failed export left, and waited two seconds, my next export is judged on
     its own.
+11. Accepting a code never accepts anything that its entry didn't show.
+12. No acceptance makes an uncertain export current, and withdrawing them all restores the checklist
+    that I'd have had without them.
 
 ## Other rules
 - The master and the contents list have the formats that README.md gives.
@@ -55,6 +58,9 @@
   more before a new export began can't make it an append, and one that left closer than that may.
   This goes by the export's own first event, and not by `--lead` or an empty file that it fills.
   Writes to one file that are under 0.3 s apart are one export.
+- An exact copy of a failed export's bytes that's closed and later added to is an append.
+- A watcher that was held up goes by the order of events: a file that left before an export began
+  left long before. But it assumes an append if an older file was lost unread during the export.
 - An append after the watcher was restarted is uncertain, since a save may have been made and undone
   while nobody watched.
 - An export that has no name until it's linked in is uncertain.
@@ -78,3 +84,14 @@
 - Only one watcher runs in a folder. It stops if it can't write its records, if an export's record
   is removed, if .printouts is a link, or if its path comes to mean another folder.
 - Records are never deleted, so that an export of any age is recognized if it comes back.
+- A difference is a place, a size, and its lines for that size in an export and now. It comes only from
+  a changed piece and size of a bundle that's stale, or would be without acceptances.
+- An export's lines are those of the master when it began, or when I confirmed it.
+- Moving a line between the end of the common lines and the top of a piece doesn't change that piece.
+  If the piece changes as well, both places have a difference.
+- A code stands for exactly its entry's differences, whether or not they're accepted, and whichever
+  bundles have them.
+- An acceptance covers one exact difference, in any export, until it's withdrawn. It doesn't cover the
+  reverse, another size or a further edit, and two don't chain.
+- Acceptances survive restarts and crashes. A damaged one counts as none, and the others still count.
+- A running watcher's checklist shows an acceptance or a withdrawal within two seconds.
