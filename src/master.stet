@@ -8,10 +8,17 @@ pub data Part { piece: Text, size: Text }
 // A fingerprint for each of some parts. Two are equal if the same lines describe their parts.
 pub type Drawings = Map<Part, Text>
 
+// The common lines above the first piece, or one piece's own lines.
+pub type Place = common | piece(Text)
+
+// A place's lines for one size. A part is drawn by two of these.
+pub data Section { place: Place, size: Text }
+
 pub data Master {
   sizes: List<Text>,  // from the smallest to the largest
   pieces: Set<Text>,
   drawings: Drawings,
+  sections: Map<Section, Text>,  // a fingerprint for each
 }
 
 // What's wrong with a file that the designer wrote.
@@ -130,5 +137,10 @@ pub fn parse(text: Str) -> Master {
   }
 
   found = parse_outline(text)
-  Master { sizes: found.sizes, pieces: Set.of(found.pieces.keys()), drawings: found.drawings() }
+  Master {
+    sizes: found.sizes,
+    pieces: Set.of(found.pieces.keys()),
+    drawings: found.drawings(),
+    sections: found.sections(),
+  }
 }

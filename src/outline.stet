@@ -1,7 +1,7 @@
 // The master's lines, sorted by piece, and the fingerprints that are made from them.
 import codec
 import sha256
-import ./master { Drawings, Part }
+import ./master { Drawings, Part, Place, Section }
 
 // A line without its tag. `sizes` has their positions, or is none if it's for all of them.
 pub data Line { text: Text, sizes: List<Int>? }
@@ -74,6 +74,30 @@ pub fn Outline.drawings(self) -> Drawings {
   }
 
   drawings
+}
+
+pub fn Outline.lines_in(self, place: Place) -> [Line] {
+  match place {
+    :common => @common
+    :piece(name) => @pieces[name]
+  }
+}
+
+// The common lines, and then each piece.
+pub fn Outline.places(self) -> List<Place> {
+  [Place.common] + @pieces.map((name, _) => Place.piece(name))
+}
+
+// Returns a fingerprint of each place's own lines, in each size.
+pub fn Outline.sections(self) -> Map<Section, Text> {
+  var sections = Map<Section, Text>()
+  for place in @places() {
+    for at, size in @sizes {
+      sections[Section { place, size }] = fingerprint([], @lines_in(place), at)
+    }
+  }
+
+  sections
 }
 
 // Different lines are hashed as different bytes, so only a collision in SHA-256 could hide a
