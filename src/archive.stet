@@ -79,7 +79,7 @@ fn Archive.text(edit self, digest: Str) -> Text? {
   text
 }
 
-fn Archive.master_at(edit self, digest: Str) -> Frozen<Master>? {
+pub fn Archive.master_at(edit self, digest: Str) -> Frozen<Master>? {
   claim if succeeds and result is some(pattern) { is_master(pattern.value, digest) }
 
   @used.add(digest)

@@ -4,7 +4,7 @@ import printf
 import ./archive { Archive, Design }
 import ./contents
 import ./master { Drawings, Part }
-import ./origin { Doubt, Origin, Version }
+import ./origin { Digest, Doubt, Origin, Version }
 import ./project { Export }
 import ./records { Records }
 import ./verdict
@@ -19,7 +19,14 @@ pub table Status | phrase: Str {
   mislisted      | "can't be checked"
 }
 
-pub data Finding { status: Status, reasons: List<Text> = [] }
+// The parts of an export whose lines have changed, and the master that it was made from.
+pub data Changed { parts: List<Part>, since: Digest }
+
+pub data Finding {
+  status: Status,
+  reasons: List<Text> = [],
+  changed: Changed? = none,  // only if it's stale
+}
 
 // A finding for each bundle, in the order of the contents list.
 pub data Checklist { findings: Map<Text, Finding> }
@@ -223,6 +230,7 @@ fn judge(edit past: Archive, made: Origin, wanted: Drawings, sizes: [Text]) -> F
   }
 
   outdated = comparison.outdated.keys()
+  changed = outdated.filter(part => began.has(part) and wanted.has(part))
   overlapped = wording.describe(comparison.overlapped.keys(), "changed", sizes)
   Finding {
     status: match comparison.verdict() {
@@ -231,13 +239,14 @@ fn judge(edit past: Archive, made: Origin, wanted: Drawings, sizes: [Text]) -> F
       :uncertain => :uncertain
     },
     reasons: overlapped.map(reason => "{reason} during the export")
-      + wording.describe(
-        outdated.filter(part => began.has(part) and wanted.has(part)),
-        "changed",
-        sizes,
-      )
+      + wording.describe(changed, "changed", sizes)
       + wording.describe(outdated.filter(part => not began.has(part)), "must be added", sizes)
       + wording.describe(outdated.filter(part => not wanted.has(part)), "must be dropped", sizes),
+    changed: if comparison.verdict() == :stale {
+      Changed { parts: changed, since: seen.began.master }
+    } else {
+      none
+    },
   }
 }
 

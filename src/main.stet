@@ -4,12 +4,11 @@
 import cli
 import io
 import system
-import ./archive { Archive }
+import ./changes
 import ./checklist
 import ./confirm
 import ./master { Mistake }
-import ./project
-import ./records { Records }
+import ./survey { Survey }
 import ./watcher
 
 // Lists the exports of a sewing pattern that need doing again.
@@ -19,6 +18,7 @@ type Command =
   | watch(folder: cli.File, Watching)  // follow saves and exports, and keep printing the checklist
   | list(folder: cli.File)  // print the checklist once
   | confirm(folder: cli.File, bundles: Bundles)  // vouch that these exports match today's master
+  | changes(folder: cli.File)  // show the lines that have changed since the stale exports
 
 data Watching {
   lead: Lead = 0s,  // how long your exporter may work before its file appears
@@ -40,15 +40,7 @@ fn list(top: Path) -> u8 {
     }
   }
 
-  folder = io.Folder.open_to_read(top)
-  (_, design) = archive.usable(project.read_sources_at_rest(folder))
-  var past = Archive.new(Records.of(top))
-  found = checklist.build(
-    edit past,
-    design,
-    name => project.read_export_at_rest(folder, name),
-    name => project.stat_export(folder, name),
-  )
+  found = Survey.of(top).checklist
   io.write_stdout(found.text())
   if found.count_to_do() == 0 { 0 } else { 1 }
 }
@@ -58,6 +50,7 @@ fn run(command: Command) -> u8 {
     :watch(folder, options) => watcher.run(folder.path(), options.lead)
     :list(folder) => return list(folder.path())
     :confirm(folder, bundles) => confirm.run(folder.path(), bundles)
+    :changes(folder) => changes.show(folder.path())
   }
 
   0

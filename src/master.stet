@@ -1,4 +1,5 @@
 // The master file, reduced to a fingerprint for each piece in each size.
+import json { Json }
 import unicode
 import ./outline { Line, Outline }
 
@@ -12,7 +13,7 @@ pub type Drawings = Map<Part, Text>
 pub type Place = common | piece(Text)
 
 // A place's lines for one size. A part is drawn by two of these.
-pub data Section { place: Place, size: Text }
+pub data Section is Json { place: Place, size: Text }
 
 pub data Master {
   sizes: List<Text>,  // from the smallest to the largest
@@ -92,7 +93,7 @@ fn parse_line(sizes: [Text], line_number: Int, line: Str) -> Line {
   Line { text: unicode.trim(rest), sizes: chosen }
 }
 
-fn parse_outline(text: Str) -> Outline {
+pub fn parse_outline(text: Str) -> Outline {
   lines = meaningful_lines(text)
   (sizes_at, sizes_line) = lines.first() else fail Mistake { message: "it's empty" }
   sizes = parse_sizes(sizes_at, sizes_line)

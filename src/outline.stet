@@ -76,22 +76,27 @@ pub fn Outline.drawings(self) -> Drawings {
   drawings
 }
 
-pub fn Outline.lines_in(self, place: Place) -> [Line] {
+fn Outline.lines_in(self, place: Place) -> [Line] {
   match place {
     :common => @common
     :piece(name) => @pieces[name]
   }
 }
 
-// The common lines, and then each piece.
-pub fn Outline.places(self) -> List<Place> {
-  [Place.common] + @pieces.map((name, _) => Place.piece(name))
+pub fn Outline.texts_in(self, section: Section) -> List<Text> {
+  at = @sizes.find(section.size) else panic("a section's size is in its master")
+  lines = @lines_in(section.place)
+  lines.filter_map(line => if line.sizes is some(sizes) and not sizes.has(at) {
+    none
+  } else {
+    copy line.text
+  })
 }
 
-// Returns a fingerprint of each place's own lines, in each size.
+// Returns a fingerprint of each place's own lines, in each size. They're in the master's order.
 pub fn Outline.sections(self) -> Map<Section, Text> {
   var sections = Map<Section, Text>()
-  for place in @places() {
+  for place in [Place.common] + @pieces.map((name, _) => Place.piece(name)) {
     for at, size in @sizes {
       sections[Section { place, size }] = fingerprint([], @lines_in(place), at)
     }

@@ -10,7 +10,7 @@ pub fn in_series(names: [Text]) -> Text {
 }
 
 // Describes some sizes. `all_sizes` is the master's, which may no longer have all of them.
-fn describe_sizes(chosen: [Text], all_sizes: [Text]) -> Text {
+pub fn describe_sizes(chosen: [Text], all_sizes: [Text]) -> Text {
   sizes =
     all_sizes.filter(size => chosen.has(size)) + chosen.filter(size => not all_sizes.has(size))
   if sizes.size == 1 { return "size {sizes[0]}" }

@@ -1,0 +1,21 @@
+// The checklist as a command finds it, with or without a watcher.
+import io
+import ./archive { Archive, Design }
+import ./checklist { Checklist }
+import ./project
+import ./records { Records, Snapshot }
+
+pub data Survey { snapshot: Snapshot, design: Design, past: Archive, checklist: Checklist }
+
+pub fn Survey.of(top: Path) -> Survey {
+  folder = io.Folder.open_to_read(top)
+  (snapshot, design) = archive.usable(project.read_sources_at_rest(folder))
+  var past = Archive.new(Records.of(top))
+  found = checklist.build(
+    edit past,
+    design,
+    name => project.read_export_at_rest(folder, name),
+    name => project.stat_export(folder, name),
+  )
+  Survey { snapshot, design, past, checklist: found }
+}
