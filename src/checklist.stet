@@ -3,11 +3,12 @@ import io
 import printf
 import ./archive { Archive, Design }
 import ./contents
-import ./master { Drawings, Part }
+import ./differences { Accepted }
+import ./master { Drawings, Master, Part }
 import ./origin { Digest, Doubt, Origin, Version }
 import ./project { Export }
 import ./records { Records }
-import ./verdict
+import ./verdict { Comparison }
 import ./wording
 
 pub table Status | phrase: Str {
@@ -25,7 +26,7 @@ pub data Changed { parts: List<Part>, since: Digest }
 pub data Finding {
   status: Status,
   reasons: List<Text> = [],
-  changed: Changed? = none,  // only if it's stale
+  changed: Changed? = none,  // only if it's stale, or would be without acceptances
 }
 
 // A finding for each bundle, in the order of the contents list.
@@ -77,6 +78,7 @@ pub proof fn amending_never_freshens(had: Origin, amended: Origin, wanted: Drawi
 pub fn build<E>(
   edit past: Archive,
   design: Design,
+  accepted: Accepted,
   look_up: fn(Str) -> Export fails E,
   stat_of: fn(Str) -> io.Stat?,
 ) -> Checklist {
@@ -85,7 +87,7 @@ pub fn build<E>(
     every name, selections in design.contents.bundles {
       result.findings.get(name) is some(finding)
         and if contents.resolve(selections, design.master).unknown.is_empty() {
-          any examine(_, today, examined, _, wanted, _) returned found {
+          any examine(_, today, _, examined, _, wanted, _) returned found {
             examined == name
               and identical(today, design)
               and archive.is_chosen(wanted, selections, design.master)
@@ -103,7 +105,7 @@ pub fn build<E>(
     listed = contents.resolve(selections, design.master)
     findings[name] = if listed.unknown.is_empty() {
       wanted = contents.drawings_of(listed.parts, design.master.drawings)
-      examine(edit past, design, name, look_up(name), wanted, stat_of)
+      examine(edit past, design, accepted, name, look_up(name), wanted, stat_of)
     } else {
       Finding {
         status: :mislisted,
@@ -118,6 +120,7 @@ pub fn build<E>(
 fn examine(
   edit past: Archive,
   design: Design,
+  accepted: Accepted,
   name: Str,
   export: Export,
   wanted: Drawings,
@@ -178,12 +181,18 @@ fn examine(
     :found(made) if made.may_have_filled(name, stat_of) => uncertain(Doubt.unwatched.reason)
     :found(made) => {
       labeled = made.labeled(name, design.contents, design.version.contents)
-      judge(edit past, labeled, wanted, design.master.sizes)
+      judge(edit past, labeled, wanted, design.master, accepted)
     }
   }
 }
 
-fn judge(edit past: Archive, made: Origin, wanted: Drawings, sizes: [Text]) -> Finding {
+fn judge(
+  edit past: Archive,
+  made: Origin,
+  wanted: Drawings,
+  today: Master,
+  accepted: Accepted,
+) -> Finding {
   claim if succeeds {
     is_true_of(result.status, made, wanted)
       or (result.status == :uncertain and Archive.held returned none)
@@ -229,25 +238,38 @@ fn judge(edit past: Archive, made: Origin, wanted: Drawings, sizes: [Text]) -> F
     surely_holds(made, wanted)
   }
 
-  outdated = comparison.outdated.keys()
-  changed = outdated.filter(part => began.has(part) and wanted.has(part))
-  overlapped = wording.describe(comparison.overlapped.keys(), "changed", sizes)
+  exported = past.master_at(seen.began.master) else panic("`held` has just used it")
+  changed = comparison.outdated.keys().filter(part => began.has(part) and wanted.has(part))
+  harmless = changed.filter(part => differences.are_accepted(exported.value, today, part, accepted))
+  is_stale = comparison.verdict() == :stale
+  remaining = comparison.excusing(Set.of(harmless))
   Finding {
-    status: match comparison.verdict() {
+    status: match remaining.verdict() {
       :current => :current
       :stale => :stale
       :uncertain => :uncertain
     },
-    reasons: overlapped.map(reason => "{reason} during the export")
-      + wording.describe(changed, "changed", sizes)
-      + wording.describe(outdated.filter(part => not began.has(part)), "must be added", sizes)
-      + wording.describe(outdated.filter(part => not wanted.has(part)), "must be dropped", sizes),
-    changed: if comparison.verdict() == :stale {
-      Changed { parts: changed, since: seen.began.master }
-    } else {
-      none
-    },
+    reasons: reasons_for(remaining, began, wanted, today.sizes),
+    changed: if is_stale { Changed { parts: changed, since: seen.began.master } } else { none },
   }
+}
+
+fn reasons_for(
+  comparison: Comparison,
+  held: Drawings,
+  wanted: Drawings,
+  sizes: [Text],
+) -> List<Text> {
+  outdated = comparison.outdated.keys()
+  overlapped = wording.describe(comparison.overlapped.keys(), "changed", sizes)
+  overlapped.map(reason => "{reason} during the export")
+    + wording.describe(
+      outdated.filter(part => held.has(part) and wanted.has(part)),
+      "changed",
+      sizes,
+    )
+    + wording.describe(outdated.filter(part => not held.has(part)), "must be added", sizes)
+    + wording.describe(outdated.filter(part => not wanted.has(part)), "must be dropped", sizes)
 }
 
 pub fn Checklist.count_to_do(self) -> Int {
@@ -273,5 +295,8 @@ pub fn Checklist.text(self) -> Text {
 
   if @findings.is_empty() { return "{project.contents_name} lists no bundles.\n" }
   text = @findings.map((name, finding) => finding.entry(name)).join("")
-  "{text}Current: {@findings.size - @count_to_do()} of {@findings.size.with_noun("bundle", "bundles")}.\n"
+  excused =
+    @findings.count((_, finding) => finding.status == :current and finding.changed is not none)
+  note = if excused == 0 { "" } else { " ({excused} by accepted changes)" }
+  "{text}Current: {@findings.size - @count_to_do()} of {@findings.size.with_noun("bundle", "bundles")}{note}.\n"
 }

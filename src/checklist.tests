@@ -10,21 +10,36 @@ const longer = shirt.replace("61", "62")
 const list = "a.pdf | * | S..L"
 
 // Returns the checklist for a project in which every file has the bytes that were exported as
-// a.pdf from the versions `made_from`. The last two arguments are the sources now.
-fn after(made_from: List<(Text, Text)>, master_text: Str, list_text: Str) -> Text {
+// a.pdf from the versions `made_from`. The next two arguments are the sources now.
+fn after(
+  made_from: List<(Text, Text)>,
+  master_text: Str,
+  list_text: Str,
+  accepted: Accepted = Set(),
+) -> Text {
   kept = Records.of("shirt")
   kept.create()
   snapshots = made_from.map(version => Snapshot.new(version.0, version.1))
   for snapshot in snapshots { kept.keep_texts(snapshot) }
   seen = Seen { began: snapshots[0].version, during: snapshots[1..].map(later => later.version) }
   kept.overrule("1f", 1, Origin { history: :seen(seen), names: ["a.pdf"] })
-  checklist_of(:whole(Scan { digest: "1f", size: 1 }), master_text, list_text)
+  checklist_of(:whole(Scan { digest: "1f", size: 1 }), master_text, list_text, accepted)
 }
 
-fn checklist_of(export: Export, master_text: Str, list_text: Str) -> Text {
+fn checklist_of(
+  export: Export,
+  master_text: Str,
+  list_text: Str,
+  accepted: Accepted = Set(),
+) -> Text {
   var past = Archive.new(Records.of("shirt"))
-  build(edit past, Design.parse(Snapshot.new(master_text, list_text)), _ => export, _ => none)
-    .text()
+  build(
+    edit past,
+    Design.parse(Snapshot.new(master_text, list_text)),
+    accepted,
+    _ => export,
+    _ => none,
+  ).text()
 }
 
 fn to_do(status: Str, reasons: [Str]) -> Text {
@@ -143,7 +158,38 @@ test "a checklist reads each text once, however many exports share it and whatev
 
 fn texts_read_and_to_do(edit past: Archive, today: Design) -> (Int, Int) {
   before = Fs.read.calls.size
-  found = build(edit past, today, name => :whole(Scan { digest: name, size: 1 }), _ => none)
+  found = build(edit past, today, Set(), name => :whole(Scan { digest: name, size: 1 }), _ => none)
   origins = found.findings.size
   (Fs.read.calls.size - before - origins, found.count_to_do())
+}
+
+// The differences of the sleeve in these sizes.
+fn in_sleeve(before: Str, after: Str, sizes: [Str]) -> Accepted {
+  (exported, today) = (master.parse(before), master.parse(after))
+  Set.of(sizes.flat_map(size => differences.between(exported, today, Part {
+    piece: "sleeve",
+    size,
+  })))
+}
+
+test "a part stops counting once all of its differences are accepted" {
+  expect after([(shirt, list)], longer, list, in_sleeve(shirt, longer, ["M", "L"]))
+    == "Current: 1 of 1 bundle (1 by accepted changes).\n"
+  expect after([(shirt, list)], longer, list, in_sleeve(shirt, longer, ["M"]))
+    == to_do("is stale", ["sleeve changed in size L"])
+  expect after([(shirt, list)], shirt, list, in_sleeve(shirt, longer, ["M", "L"])) == all_current
+
+  both = longer.replace("piece: front", "[M] seam 1\npiece: front")
+  expect after([(shirt, list)], both, list, in_sleeve(shirt, longer, ["M", "L"]))
+    == to_do("is stale", ["front and sleeve changed in size M"])
+}
+
+test "an uncertain export keeps even the reasons that are accepted" {
+  wider = shirt.replace("40", "41")
+  (versions, today) = ([(copy shirt, copy list), (wider, copy list)], wider.replace("61", "62"))
+  expect after(versions, today, list, in_sleeve(shirt, today, ["M", "L"]))
+    == to_do("is uncertain", [
+      "front changed in every size during the export",
+      "sleeve changed in the two largest sizes (M, L)",
+    ])
 }

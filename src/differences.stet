@@ -5,6 +5,9 @@ import ./master { Master, Part, Place, Section }
 // The fingerprints of one section's lines, in an export and now.
 pub data Difference is Json { section: Section, before: Text, after: Text }
 
+// The differences that the designer has said are harmless.
+pub type Accepted = Set<Difference>
+
 // Both masters have to have the part.
 pub fn between(exported: Master, today: Master, part: Part) -> List<Difference> {
   var found = List<Difference>()
@@ -15,4 +18,11 @@ pub fn between(exported: Master, today: Master, part: Part) -> List<Difference> 
   }
 
   found
+}
+
+// Whether the part differs, and only in ways that have been accepted.
+pub fn are_accepted(exported: Master, today: Master, part: Part, accepted: Accepted) -> Bool {
+  if accepted.is_empty() { return false }
+  found = between(exported, today, part)
+  not found.is_empty() and found.all(difference => accepted.has(difference))
 }

@@ -14,6 +14,7 @@ pub fn Survey.of(top: Path) -> Survey {
   found = checklist.build(
     edit past,
     design,
+    Set(),
     name => project.read_export_at_rest(folder, name),
     name => project.stat_export(folder, name),
   )

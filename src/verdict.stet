@@ -14,6 +14,12 @@ pub fn Comparison.verdict(self) -> Verdict {
   if @outdated.is_empty() { :current } else { :stale }
 }
 
+// Leaves out the changes of these parts, unless the export is uncertain.
+pub fn Comparison.excusing(take self, parts: Set<Part>) -> Comparison {
+  if @verdict() == :stale { @outdated.retain(part => not parts.has(part)) }
+  self
+}
+
 fn differing(before: Drawings, after: Drawings) -> Set<Part> {
   claim every part: Part { result.has(part) == (before.get(part) != after.get(part)) }
 

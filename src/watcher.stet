@@ -445,6 +445,7 @@ fn Watcher.checklist(edit self) -> Text {
     .build(
       edit @past,
       design,
+      Set(),
       name => copy exports[name],
       name => project.stat_export(folder, name),
     )
