@@ -2,8 +2,11 @@
 import json { Json }
 import ./master { Master, Part, Place, Section }
 
-// The fingerprints of one section's lines, in an export and now.
-pub data Difference is Json { section: Section, before: Text, after: Text }
+// The fingerprints of one section's lines, in an export and now. Since these are saved, a change to
+// how fingerprints are made would cancel every acceptance.
+pub data Difference { section: Section, before: Text, after: Text }
+
+pub Difference is Json { is_saved = true }
 
 // The differences that the designer has said are harmless.
 pub type Accepted = Set<Difference>

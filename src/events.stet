@@ -145,5 +145,7 @@ fn Events.read_to_marker(edit self) -> List<Change> {
 // Whether an event could change the checklist. The watcher's own files don't.
 pub fn is_news(change: Change) -> Bool {
   path = system.decode_file_name(change.name)
-  not path.starts_with("{records.folder_name}/") or records.overruled_at(path) is not none
+  not path.starts_with("{records.folder_name}/")
+    or records.overruled_at(path) is not none
+    or path == records.accepted_path
 }

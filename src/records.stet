@@ -1,13 +1,16 @@
 // What's kept in .printouts: an origin for each export, in origins/, and the texts of the versions
 // that those refer to, in texts/. Each file is named by a digest, and is written whole.
+// One more file, accepted, has a line for each difference that has been accepted.
 import codec
 import io
 import json
 import sha256
 import ./contents { Contents }
+import ./differences { Accepted, Difference }
 import ./origin { Digest, History, Origin, Version }
 
 pub const folder_name = ".printouts"
+pub const accepted_path = "{folder_name}/accepted"
 
 // Returns the digest and size of an export, if an event at this path says its origin was overruled.
 pub fn overruled_at(path: Str) -> (Str, Int)? {
@@ -173,4 +176,34 @@ fn Records.amend(self, export: Str, had: Origin, amended: Origin) {
 pub fn Records.overrule(self, export: Str, size: Int, made: Origin) {
   io.update(@origin_path(export), _ => json.encode(made).into_bytes())
   @mark("overruled-{export}-{size}")  // This tells a running watcher.
+}
+
+// A line begins with a digest of the rest, so that damage can't turn it into another acceptance.
+fn line_for(difference: Difference) -> Text {
+  encoded = json.encode(difference)
+  "{digest_of(encoded)} {encoded}\n"
+}
+
+fn difference_in(line: [u8]) -> Difference? {
+  (digest, some(encoded)) = line.cut(' ') else return none
+  if digest_of(encoded) != digest { return none }
+  json.decode_saved<Difference>(encoded) catch _ { none }
+}
+
+fn accepted_in(saved: [u8]) -> Accepted {
+  Set.of(saved.split('\n').filter_map(line => difference_in(line)))
+}
+
+// Leaves out any that are damaged.
+pub fn Records.accepted(self) -> Accepted {
+  accepted_in(io.read("{@folder}/accepted") catch io.Error { reason: :missing, .. } { [] })
+}
+
+// Accepts or withdraws these differences, all at once.
+pub fn Records.set_accepted(self, chosen: Set<Difference>, is_accepted: Bool) {
+  io.update("{@folder}/accepted", saved => {
+    had = accepted_in(saved else [])
+    now = if is_accepted { had.union(chosen) } else { had.difference(chosen) }
+    now.map(difference => line_for(difference)).join("").into_bytes()
+  })
 }

@@ -1,4 +1,5 @@
 import system { FakeDisk }
+import ./master { Section }
 import ./origin { Label, Seen }
 
 with Fs, Disk, FileInfo, FileControl = FakeDisk.new()
@@ -56,4 +57,32 @@ test "a mark leaves nothing behind, and can't be taken for one of the records' o
   records = new_records()
   records.mark(each("origins", "texts", "1"))
   expect io.list_names(records.folder) == ["origins", "texts"]
+}
+
+fn in_sizes(sizes: [Str]) -> Set<Difference> {
+  Set.of(sizes.map(size => {
+    Difference { section: Section { place: :piece("a \"b\""), size }, before: "1f", after: "2e" }
+  }))
+}
+
+test "acceptances add up, and a withdrawal takes back only its own" {
+  records = new_records()
+  expect records.accepted().is_empty()
+  records.set_accepted(in_sizes(["S", "M"]), true)
+  records.set_accepted(in_sizes(["M", "L"]), true)
+  records.set_accepted(in_sizes(["S", "XL"]), false)
+  expect records.accepted() == in_sizes(["M", "L"])
+}
+
+test "a damaged acceptance counts as none, and can be made again" {
+  records = new_records()
+  records.set_accepted(in_sizes(["S", "M"]), true)
+  var saved = copy Fs.files["shirt/.printouts/accepted"]
+  at = each(saved.size / 2..saved.size - 1)
+  if each(true, false) { saved.truncate(at) } else { saved[at] ^= each(u8(1), 0x80) }
+  Fs.files["shirt/.printouts/accepted"] = saved
+  expect records.accepted() == in_sizes(["S"])
+
+  records.set_accepted(in_sizes(["M"]), true)
+  expect records.accepted() == in_sizes(["S", "M"])
 }

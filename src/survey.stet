@@ -2,21 +2,29 @@
 import io
 import ./archive { Archive, Design }
 import ./checklist { Checklist }
+import ./differences { Accepted }
 import ./project
 import ./records { Records, Snapshot }
 
-pub data Survey { snapshot: Snapshot, design: Design, past: Archive, checklist: Checklist }
+pub data Survey {
+  snapshot: Snapshot,
+  design: Design,
+  past: Archive,
+  accepted: Accepted,
+  checklist: Checklist,
+}
 
 pub fn Survey.of(top: Path) -> Survey {
   folder = io.Folder.open_to_read(top)
   (snapshot, design) = archive.usable(project.read_sources_at_rest(folder))
   var past = Archive.new(Records.of(top))
+  accepted = past.records.accepted()
   found = checklist.build(
     edit past,
     design,
-    Set(),
+    accepted,
     name => project.read_export_at_rest(folder, name),
     name => project.stat_export(folder, name),
   )
-  Survey { snapshot, design, past, checklist: found }
+  Survey { snapshot, design, past, accepted, checklist: found }
 }

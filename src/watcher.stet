@@ -441,11 +441,12 @@ fn Watcher.checklist(edit self) -> Text {
     exports[name] = export
   }
 
+  accepted = @past.records.accepted()
   checklist
     .build(
       edit @past,
       design,
-      Set(),
+      accepted,
       name => copy exports[name],
       name => project.stat_export(folder, name),
     )
