@@ -1,4 +1,5 @@
-// What has changed since the stale bundles were exported, line by line.
+// What has changed since the stale bundles were exported, line by line, and the commands that
+// accept those changes.
 import io
 import json
 import printf
@@ -14,6 +15,7 @@ import ./wording
 pub data Entry {
   place: Place,
   lines: Text,  // the removed and added ones, as they're printed
+  is_accepted: Bool,
   differences: List<Difference>,
   bundles: List<Text>,
 }
@@ -78,10 +80,14 @@ pub fn entries(edit found: Survey) -> List<Entry> {
   })
 
   names = found.checklist.findings.keys()
-  groups = in_order.group_by(one => (copy one.section.place, copy lines[(one.before, one.after)]))
-  groups.map(((place, printed), group) => Entry {
+  groups = in_order.group_by(one => {
+    (copy one.section.place, copy lines[(one.before, one.after)], found.accepted.has(one))
+  })
+
+  groups.map(((place, printed, is_accepted), group) => Entry {
     place,
     lines: printed,
+    is_accepted,
     differences: group,
     bundles: names.filter(name => group.any(one => by_difference[one].bundles.has(name))),
   })
@@ -105,7 +111,8 @@ fn Entry.text(self, all_sizes: [Text]) -> Text {
   }
 
   sizes = wording.describe_sizes(@differences.map(one => copy one.section.size), all_sizes)
-  heading = printf.replace_control_chars("[ ] {@code()} {place}, in {sizes}")
+  mark = if @is_accepted { "[x]" } else { "[ ]" }
+  heading = printf.replace_control_chars("{mark} {@code()} {place}, in {sizes}")
   "{heading}\n{@lines}      affects {printf.replace_control_chars(wording.in_series(@bundles))}\n"
 }
 
@@ -116,4 +123,26 @@ pub fn show(top: Path) {
   var found = Survey.of(top)
   texts = entries(edit found).map(entry => entry.text(found.design.master.sizes))
   io.write_stdout(if texts.is_empty() { "No changes.\n" } else { texts.join("") })
+}
+
+// Returns the differences that these codes stand for. Fails unless each is an entry's.
+fn chosen_by(codes: [Text], shown: [Entry]) -> Set<Difference> {
+  var chosen = Set<Difference>(), unknown = Set.of(codes)
+  for entry in shown {
+    if unknown.swap_remove(entry.code()) { chosen.extend(entry.differences) }
+  }
+
+  if not unknown.is_empty() {
+    named = wording.in_series(unknown.keys().sorted())
+    fail Mistake { message: "`printouts changes` doesn't list {named} now, so nothing was done" }
+  }
+
+  chosen
+}
+
+// Accepts the entries that have these codes, or withdraws them.
+pub fn mark(top: Path, codes: [Text], is_accepted: Bool) {
+  var found = Survey.of(top)
+  chosen = chosen_by(codes, entries(edit found))
+  found.past.records.set_accepted(chosen, is_accepted)
 }

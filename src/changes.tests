@@ -1,6 +1,8 @@
 // These tests run the real commands on a simulated machine, on README.md's shirt.
+import io
 import server/scenarios {
-  CommandResult, HostProcess, main_host, read_file, run_command, start_command, wait, write_file,
+  CommandResult, HostProcess, check_all_or_nothing, check_concurrent, main_host, read_file,
+  run_command, start_command, wait, write_file,
 }
 import ./main
 
@@ -85,15 +87,6 @@ const seam_entry = """
 
   """
 
-test "the common lines and a piece's own have their own entries" with scenarios {
-  with_shirt(_ => {
-    expect shown() == "No changes.\n"
-    change("1 cm", "10 mm")
-    change("61", "62")
-    expect shown() == seam_entry + lengths(61, 62)
-  })
-}
-
 test "entries go by today's order of pieces, and then by smallest size" with scenarios {
   with_shirt(_ => {
     change("piece: front\n  cut 1 on the fold\n", "")
@@ -140,11 +133,220 @@ test "a line that moves into a piece has changed only for the other pieces" with
   })
 }
 
-test "changes exits with 2 where list does" with scenarios {
+test "all three commands exit with 2 where list does" with scenarios {
   with_shirt(_ => {
     change("[XS S]", "[XS")
     folder = each("shirt", "skirt", "shirt/exports")
     listed = run_command("list {folder}")
-    expect listed.exit_code == 2 and run_command("changes {folder}") == listed
+    command = each("changes {folder}", "accept {folder} 1", "withdraw {folder} 1")
+    expect listed.exit_code == 2 and run_command(command) == listed
+  })
+}
+
+fn marked(text: Str) -> Text { text.replace("[ ]", "[x]") }
+
+fn send(command: Str, code: Str) {
+  expect run_command("{command} shirt {code}") == CommandResult {}
+  wait(2s)
+}
+
+// Returns the watcher's latest checklist, which has to be what `list` prints.
+fn checklist(watcher: HostProcess) -> Text {
+  listed = run_command("list shirt")
+  expect watcher.stdout().ends_with(" ==\n{listed.stdout}\n")
+  expect listed.exit_code == if listed.stdout.starts_with("Current") { 0 } else { 1 }
+  copy listed.stdout
+}
+
+const sleeve_reason = "sleeve changed in the three largest sizes (M, L, XL)"
+const large_is_stale = "[ ] large.pdf is stale\n      {sleeve_reason}\n"
+const sleeves_is_stale = "[ ] sleeves.pdf is stale\n      {sleeve_reason}\n"
+
+const only_small_passes =
+  "{large_is_stale}{sleeves_is_stale}Current: 1 of 3 bundles (1 by accepted changes).\n"
+
+const all_pass = "Current: 3 of 3 bundles (2 by accepted changes).\n"
+
+test "accepting the common lines leaves the sleeve, through a crash, until it's withdrawn"
+    with scenarios {
+  with_shirt(watcher => {
+    expect shown() == "No changes.\n"
+    change("1 cm", "10 mm")
+    change("61", "62")
+    expect shown() == seam_entry + lengths(61, 62)
+    (before, noted) = (checklist(watcher), codes())
+    expect before.ends_with("Current: 0 of 3 bundles.\n")
+
+    for _ in 0..each(1, 2) { send("accept", noted[0]) }
+    expect shown() == marked(seam_entry) + lengths(61, 62) and codes() == noted
+    expect checklist(watcher) == only_small_passes
+
+    watcher.signal(:kill)
+    restarted = start_command("watch shirt")
+    wait(2s)
+    expect checklist(restarted) == only_small_passes
+    for _ in 0..each(1, 2) { send("withdraw", noted[0]) }
+    expect checklist(restarted) == before
+  })
+}
+
+test "an acceptance doesn't cover the same edit in other sizes" with scenarios {
+  with_shirt(watcher => {
+    change("cut 2", "cut two")
+    change("61", "62")
+    spelling = ["- cut 2", "+ cut two"]
+    in_small = entry(small_sleeves, spelling, "small.pdf and sleeves.pdf")
+    both = ["- cut 2", "- length 61", "+ cut two", "+ length 62"]
+    expect shown() == in_small + entry(large_sleeves, both, "large.pdf and sleeves.pdf")
+    send("accept", codes()[0])
+    expect checklist(watcher) == only_small_passes
+
+    change("62", "61")
+    expect checklist(watcher) == only_small_passes
+    expect shown() == marked(in_small) + entry(large_sleeves, spelling, "large.pdf and sleeves.pdf")
+
+    // Once they have the same mark, they're one entry.
+    send("accept", codes()[1])
+    expect shown()
+      == marked(entry("sleeve, in every size", spelling, "small.pdf, large.pdf and sleeves.pdf"))
+  })
+}
+
+test "nor does it cover a further edit or the reverse, but it outlasts them" with scenarios {
+  with_shirt(watcher => {
+    change("61", "62")
+    send("accept", codes()[0])
+    expect checklist(watcher) == all_pass
+    change("62", "63")
+    expect checklist(watcher) == "{large_is_stale}{sleeves_is_stale}Current: 1 of 3 bundles.\n"
+    expect shown() == lengths(61, 63)
+    change("63", "62")
+    expect checklist(watcher) == all_pass
+
+    export("large.pdf", "large 2")
+    change("62", "61")
+    expect checklist(watcher) == "{large_is_stale}Current: 2 of 3 bundles.\n"
+    expect shown() == lengths(62, 61, "large.pdf")
+  })
+}
+
+test "one code that's out of date changes nothing" with scenarios {
+  with_shirt(watcher => {
+    change("61", "62")
+    noted = copy codes()[0]
+    change("62", "63")
+    today = copy codes()[0]
+    command = each("accept", "withdraw")
+    if command == "withdraw" { send("accept", today) }
+
+    (listed, changes) = (checklist(watcher), printed())
+    expect run_command("{command} shirt {each("{noted}", "{today} {noted}")}") == CommandResult {
+      exit_code: 2,
+      stderr: "printouts: `printouts changes` doesn't list {noted} now, so nothing was done\n",
+    }
+
+    wait(2s)
+    expect checklist(watcher) == listed and printed() == changes
+  })
+}
+
+test "two acceptances don't chain" with scenarios {
+  with_shirt(watcher => {
+    change("61", "62")
+    send("accept", codes()[0])
+    export("large.pdf", "large 2")
+    change("62", "63")
+    expect shown() == lengths(62, 63, "large.pdf") + lengths(61, 63, "sleeves.pdf")
+    send("accept", codes()[0])
+    expect checklist(watcher)
+      == "{sleeves_is_stale}Current: 2 of 3 bundles (1 by accepted changes).\n"
+  })
+}
+
+test "an uncertain export has no differences, and stays uncertain" with scenarios {
+  with_shirt(watcher => {
+    main_host().run_function(() => {
+      {
+        file = io.open_to_write("shirt/exports/large.pdf")
+        file.resize(0)
+        file.add("large")
+        wait(2s)
+        io.save("shirt/master.txt", shirt.replace("61", "62"))
+        wait(2s)
+        file.add(" 2")
+      } catch e {
+        panic("{e}")
+      }
+    })
+
+    wait(2s)
+    expect shown() == lengths(61, 62, "sleeves.pdf")
+    send("accept", codes()[0])
+    expect checklist(watcher) == """
+      [ ] large.pdf is uncertain
+            {sleeve_reason} during the export
+      Current: 2 of 3 bundles (1 by accepted changes).
+
+      """
+  })
+}
+
+test "a piece that must be added has no differences, and no watcher is needed" with scenarios {
+  with_shirt(watcher => {
+    watcher.signal(:kill)
+    change("1 cm", "10 mm")
+    change("61\n", "61\npiece: cuff\ncut 2\n")
+    expect shown() == seam_entry
+    send("accept", codes()[0])
+    expect run_command("list shirt").stdout == """
+      [ ] small.pdf is stale
+            cuff must be added in the two smallest sizes (XS, S)
+      [ ] large.pdf is stale
+            cuff must be added in the three largest sizes (M, L, XL)
+      Current: 1 of 3 bundles (1 by accepted changes).
+
+      """
+  })
+}
+
+test "the watcher notices when acceptances are damaged or removed" with scenarios {
+  with_shirt(watcher => {
+    change("61", "62")
+    before = checklist(watcher)
+    send("accept", codes()[0])
+    if each(true, false) {
+      write_file("shirt/.printouts/accepted", [0xff, 0])
+    } else {
+      main_host()
+        .run_function(() => io.remove("shirt/.printouts/accepted") catch e { panic("{e}") })
+    }
+
+    wait(2s)
+    expect checklist(watcher) == before
+  })
+}
+
+// Runs a scene with no watcher, in which the first of two entries has been accepted.
+fn with_two_entries(scene: fn(Str, Str)) {
+  with_shirt(watcher => {
+    watcher.signal(:kill)
+    change("1 cm", "10 mm")
+    change("61", "62")
+    noted = codes()
+    send("accept", noted[0])
+    scene(noted[0], noted[1])
+  })
+}
+
+test "whatever fails, all of a command's entries are marked, or none" with scenarios {
+  with_two_entries((first, second) => {
+    command = each("accept", "withdraw")
+    check_all_or_nothing("{command} shirt {first} {second}", reads: ["changes shirt"])
+  })
+}
+
+test "an acceptance and a withdrawal at once are both kept" with scenarios {
+  with_two_entries((first, second) => {
+    check_concurrent("accept shirt {second}", "withdraw shirt {first}", reads: ["changes shirt"])
   })
 }

@@ -19,6 +19,8 @@ type Command =
   | list(folder: cli.File)  // print the checklist once
   | confirm(folder: cli.File, bundles: Bundles)  // vouch that these exports match today's master
   | changes(folder: cli.File)  // show the lines that have changed since the stale exports
+  | accept(folder: cli.File, codes: Codes)  // mark these changes as harmless
+  | withdraw(folder: cli.File, codes: Codes)  // take that back
 
 data Watching {
   lead: Lead = 0s,  // how long your exporter may work before its file appears
@@ -26,6 +28,7 @@ data Watching {
 
 type Lead = Duration where it >= 0s
 type Bundles = List<Text> where it.size > 0
+type Codes = List<Text> where it.size > 0
 
 Printouts is cli.Cli { command as "COMMAND" }
 Watching is cli.Cli { lead as "--lead DURATION" }
@@ -51,6 +54,8 @@ fn run(command: Command) -> u8 {
     :list(folder) => return list(folder.path())
     :confirm(folder, bundles) => confirm.run(folder.path(), bundles)
     :changes(folder) => changes.show(folder.path())
+    :accept(folder, codes) => changes.mark(folder.path(), codes, is_accepted: true)
+    :withdraw(folder, codes) => changes.mark(folder.path(), codes, is_accepted: false)
   }
 
   0
