@@ -30,3 +30,12 @@ expect_recorded() {
   echo "$1 wasn't recorded"
   exit 1
 }
+
+now_ms() { date +%s%3N; }
+
+# Fails unless under a second, or under $2 ms, has passed since $began.
+expect_quick() {
+  took=$(($(now_ms) - began))
+  echo "$1 took $took ms"
+  [ "$took" -lt "${2:-1000}" ]
+}

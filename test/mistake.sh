@@ -3,13 +3,6 @@
 set -eu
 . "$(dirname "$0")/helpers.sh"
 
-now_ms() { date +%s%3N; }
-expect_quick() {
-  took=$(($(now_ms) - began))
-  echo "$1 took $took ms"
-  [ "$took" -lt 1000 ]
-}
-
 mkdir -p shirt/exports
 awk 'BEGIN {
   print "sizes: XS S M L XL"
