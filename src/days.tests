@@ -26,6 +26,7 @@ type Act =
   | touch(Slot)
   | remove(Slot)
   | confirm(Slot)
+  | mark(entry: u8, is_accepted: Bool)  // accepts or withdraws one that `changes` prints
   | kill_or_start
 
 table Lead     | time: Duration {
@@ -76,6 +77,22 @@ fn Day.empty(edit self, name: Str) {
 fn Day.rename(edit self, from: Str, to: Str) {
   io.rename(path_of(from), path_of(to))
   @model.rename(from, to)
+}
+
+// The model is told only what the entry showed.
+fn Day.mark(edit self, entry: u8, is_accepted: Bool) {
+  entries = run_command("changes day").stdout.split('[').map(text => copy text)
+  if entries.size == 1 { return }
+  lines = entries[1 + Int(entry) % (entries.size - 1)].lines()
+  (code, some(heading)) = lines[0][3..].cut(' ') else panic("a place follows the code")
+  expect run_command("{if is_accepted { "accept" } else { "withdraw" }} day {code}").exit_code == 0
+
+  shown = spelled_out(heading.replace(", in ", " changed in "), @model.today())
+  for piece in Piece.all {
+    for size in PatternSize.all.filter(one => shown.has("{piece.name} changed in {one.name}")) {
+      @model.mark(Spot { piece, size }, lines[1].trim() == "- true", is_accepted)
+    }
+  }
 }
 
 fn Day.act(edit self, act: Act) {
@@ -136,6 +153,7 @@ fn Day.act(edit self, act: Act) {
       exit_code = run_command("confirm day {slot.name}").exit_code
       expect exit_code == if @model.confirm(slot) { 0 } else { 2 }
     }
+    :mark(entry, is_accepted) => @mark(entry, is_accepted)
     :kill_or_start => if @watcher.take() is some(running) {
       running.signal(:kill)
       @model.stop_watcher()
@@ -186,7 +204,17 @@ fn Day.pause(edit self, pause: Pause) {
   listed = run_command("list day")
   if @watcher is some(running) { expect running.stdout().ends_with("==\n{listed.stdout}\n") }
   today = @model.today()
-  entries = Map.of(today.listings.keys(), slot => (slot, entry_in(listed.stdout, slot, today)))
+  changes = run_command("changes day").stdout
+  entries = Map.of(today.listings.keys(), slot => {
+    (
+      slot,
+      Entry {
+        ..entry_in(listed.stdout, slot, today),
+        has_differences: changes.contains(slot.name),
+      },
+    )
+  })
+
   @model.check(entries)
 
   current = entries.count((_, entry) => entry.status == "is current")
@@ -197,6 +225,9 @@ fn Day.pause(edit self, pause: Pause) {
       "Current: {current} of {entries.size} bundle"
     }
   )
+  excused = entries.count((_, entry) => entry.status == "is current" and entry.has_differences)
+  expect listed.stdout.ends_with(" ({excused} by accepted changes).\n") == (excused > 0)
+  expect listed.stdout.contains("accepted") == (excused > 0)
   expect listed.exit_code == if current == entries.size { 0 } else { 1 }
 }
 
@@ -471,4 +502,19 @@ test "a copy onto an empty file that nobody saw needn't count against its origin
     :relist(:spare, :fronts, in_place: false),
   ]
   play(paced(acts, :long))
+}
+
+test "an acceptance counts for any export with that difference, but not for an uncertain one"
+    with scenarios {
+  moves: List<Act> = [
+    :save(front_small, false),
+    :export(:first),
+    :append(:first),
+    :duplicate(:first, :second),
+    :mark(0, is_accepted: true),
+    :mark(0, is_accepted: false),
+    :kill_or_start,
+  ]
+  accepting: List<Act> = [:save(front_small, false), :mark(0, is_accepted: true)]
+  play(paced(accepting + List.filled_by(3, _ => moves[each(0..moves.size)]), :long))
 }

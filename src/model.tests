@@ -86,7 +86,11 @@ fn Sources.listed_as(self, name: Str) -> Slot? {
 }
 
 // A bundle's entry in the checklist, with a reason of its own for each piece and size.
-pub data Entry { status: Text, reasons: Set<Text> = Set() }
+pub data Entry {
+  status: Text,
+  reasons: Set<Text> = Set(),
+  has_differences: Bool = false,  // `changes` says that it's affected
+}
 
 fn entry(status: Str, reason: Str) -> Entry { Entry { status, reasons: Set.of([copy reason]) } }
 
@@ -130,6 +134,7 @@ pub type Model {
   just_filled: Set<Text> = Set(),  // files that were empty, and may not have been read since
   // By their pages. There's one account, unless a race with the watcher left a choice of bundle.
   printouts: Map<Text, List<Printout>> = Map(),
+  accepted: Set<(Spot, Bool)> = Set(),  // changes from this shape to the other
   run: Int? = none,
   started_at: MonotonicTime = MonotonicTime.distant_past(),
   hurried_at: MonotonicTime = MonotonicTime.distant_past(),
@@ -297,6 +302,11 @@ pub fn Model.confirm(edit self, slot: Slot) -> Bool {
   true
 }
 
+pub fn Model.mark(edit self, spot: Spot, exported_shape: Bool, is_accepted: Bool) {
+  change = (spot, exported_shape)
+  if is_accepted { @accepted.add(change) } else { @accepted.swap_remove(change) }
+}
+
 fn Model.place(edit self, pages: Str, name: Str) {
   @disturb(name)
   if @empty_since.swap_remove(name) is some(empty) {
@@ -439,6 +449,7 @@ fn Model.entry_for(self, printout: Printout, slot: Slot) -> Entry {
 
   wanted = @today().shapes(@today().listings[slot])
   var reasons = Set<Text>(), is_overlapped = false
+  var harmless = Set<Text>(), has_differences = false
   for piece in Piece.all {
     for size in PatternSize.all {
       spot = Spot { piece, size }
@@ -455,19 +466,31 @@ fn Model.entry_for(self, printout: Printout, slot: Slot) -> Entry {
           "changed"
         }
 
-        reasons.add("{piece.name} {verb} in {size.name}")
+        reason = "{piece.name} {verb} in {size.name}"
+        reasons.add(reason)
+        if had is some(shape) and needs is not none {
+          has_differences = true
+          if @accepted.has((spot, shape)) { harmless.add(reason) }
+        }
       }
     }
   }
 
-  if reasons.is_empty() { return Entry { status: "is current" } }
-  Entry { status: if is_overlapped { "is uncertain" } else { "is stale" }, reasons }
+  if is_overlapped { return Entry { status: "is uncertain", reasons } }
+  reasons.remove_all(harmless)
+  Entry {
+    status: if reasons.is_empty() { "is current" } else { "is stale" },
+    reasons,
+    has_differences,
+  }
 }
 
 // Only an export that was made in a hurry may be uncertain when the model knows better.
 fn Model.allows(self, printout: Printout, slot: Slot, printed: Entry) -> Bool {
   printed == @entry_for(printout, slot)
-    or (printout.start.is_hurried and printed.status == "is uncertain")
+    or (printout.start.is_hurried
+      and printed.status == "is uncertain"
+      and not printed.has_differences)
     or printout.doubts.any(doubt => printed == entry("is uncertain", doubt))
     or (printout.may_have_filled and printed == entry("is uncertain", unwatched))
     or (slot.name == printout.name
