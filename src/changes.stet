@@ -8,6 +8,7 @@ import ./differences { Difference }
 import ./edits
 import ./master { Mistake, Place }
 import ./origin { Digest }
+import ./records { Records }
 import ./survey { Survey }
 import ./wording
 
@@ -127,14 +128,28 @@ pub fn show(top: Path) {
 
 // Returns the differences that these codes stand for. Fails unless each is an entry's.
 fn chosen_by(codes: [Text], shown: [Entry]) -> Set<Difference> {
-  var chosen = Set<Difference>(), unknown = Set.of(codes)
-  for entry in shown {
-    if unknown.swap_remove(entry.code()) { chosen.extend(entry.differences) }
+  claim succeeds == every code in codes {
+    any entry in shown { entry.code() == code }
   }
 
+  claim if succeeds {
+    every difference in result {
+      any entry in shown {
+        codes.has(entry.code()) and entry.differences.has(difference)
+      }
+    }
+  }
+
+  (given, known) = (Set.of(codes), Set.of(shown.map(entry => entry.code())))
+  unknown = given.difference(known)
   if not unknown.is_empty() {
-    named = wording.in_series(unknown.keys().sorted())
+    named = wording.in_series(unknown.keys())
     fail Mistake { message: "`printouts changes` doesn't list {named} now, so nothing was done" }
+  }
+
+  var chosen = Set<Difference>()
+  for entry in shown {
+    if given.has(entry.code()) { chosen.extend(entry.differences) }
   }
 
   chosen
@@ -142,6 +157,20 @@ fn chosen_by(codes: [Text], shown: [Entry]) -> Set<Difference> {
 
 // Accepts the entries that have these codes, or withdraws them.
 pub fn mark(top: Path, codes: [Text], is_accepted: Bool) {
+  claim never uses files except [files.read, Records.set_accepted]
+  claim before Records.set_accepted(_, marked, is_accepting) {
+    is_accepting == is_accepted and any entries returned shown {
+      every code in codes {
+        any entry in shown { entry.code() == code }
+      }
+        and every difference in marked {
+          any entry in shown {
+            codes.has(entry.code()) and entry.differences.has(difference)
+          }
+        }
+    }
+  }
+
   var found = Survey.of(top)
   chosen = chosen_by(codes, entries(edit found))
   found.past.records.set_accepted(chosen, is_accepted)

@@ -56,23 +56,50 @@ spec fn is_overlapped(made: Origin) -> Bool {
   }
 }
 
-// What each status says of an export. `wanted` is what its bundle would hold if it were made now.
-spec fn is_true_of(status: Status, made: Origin, wanted: Drawings) -> Bool {
+// What a bundle is judged by. `wanted` is what it would hold if it were made now.
+pub spec data Standard { wanted: Drawings, today: Master, accepted: Accepted }
+
+// Whether a part has to be added or dropped, or has changed in a way that hasn't been accepted.
+spec fn is_at_fault(part: Part, held: Drawings, exported: Master, standard: Standard) -> Bool {
+  held.get(part) != standard.wanted.get(part)
+    and not (held.has(part)
+      and standard.wanted.has(part)
+      and differences.is_harmless(exported, standard.today, part, standard.accepted))
+}
+
+spec fn began_with(made: Origin, exported: Master) -> Bool {
+  made.history is :seen(seen) and archive.is_master(exported, seen.began.master)
+}
+
+// What each status says of an export.
+spec fn is_true_of(status: Status, made: Origin, standard: Standard) -> Bool {
   match status {
-    :current => surely_holds(made, wanted)
-    :stale => any held: Drawings { surely_holds(made, held) and differ(held, wanted) }
+    :current | :stale => any held: Drawings, exported: Master {
+      surely_holds(made, held)
+        and began_with(made, exported)
+        and (status == :stale) == any part: Part { is_at_fault(part, held, exported, standard) }
+    }
     :uncertain => made.history is :doubted(_) or is_overlapped(made)
     :missing | :unfinished | :mislisted => false
   }
 }
 
+// With nothing accepted, only an export that has just what's wanted is current.
+pub proof fn current_without_acceptances(made: Origin, standard: Standard) {
+  require standard.accepted.is_empty(), is_true_of(:current, made, standard)
+
+  claim any held: Drawings {
+    surely_holds(made, held) and not differ(held, standard.wanted)
+  }
+}
+
 // Whatever the watcher adds to a bundle's record, it can't make that current if it wasn't.
-pub proof fn amending_never_freshens(had: Origin, amended: Origin, wanted: Drawings) {
+pub proof fn amending_never_freshens(had: Origin, amended: Origin, standard: Standard) {
   require had.label is not none,
     amended.is_no_fresher_than(had),
-    is_true_of(:current, amended, wanted)
+    is_true_of(:current, amended, standard)
 
-  claim is_true_of(:current, had, wanted)
+  claim is_true_of(:current, had, standard)
 }
 
 pub fn build<E>(
@@ -87,9 +114,10 @@ pub fn build<E>(
     every name, selections in design.contents.bundles {
       result.findings.get(name) is some(finding)
         and if contents.resolve(selections, design.master).unknown.is_empty() {
-          any examine(_, today, _, examined, _, wanted, _) returned found {
+          any examine(_, today, passed, examined, _, wanted, _) returned found {
             examined == name
               and identical(today, design)
+              and identical(passed, accepted)
               and archive.is_chosen(wanted, selections, design.master)
               and found == finding
           }
@@ -141,7 +169,7 @@ fn examine(
           and is_true_of(
             result.status,
             made.labeled(name, design.contents, design.version.contents),
-            wanted,
+            Standard { wanted, today: design.master, accepted },
           )
       }
   }
@@ -158,7 +186,7 @@ fn examine(
               or is_true_of(
                 :uncertain,
                 made.labeled(name, design.contents, design.version.contents),
-                wanted,
+                Standard { wanted, today: design.master, accepted },
               )
           }
       }
@@ -194,7 +222,7 @@ fn judge(
   accepted: Accepted,
 ) -> Finding {
   claim if succeeds {
-    is_true_of(result.status, made, wanted)
+    is_true_of(result.status, made, Standard { wanted, today, accepted })
       or (result.status == :uncertain and Archive.held returned none)
   }
 
@@ -230,25 +258,33 @@ fn judge(
   }
 
   prove if comparison.overlapped.is_empty() { surely_holds(made, began) }
-  prove if comparison.overlapped.is_empty() {
-    differ(began, wanted) == not comparison.outdated.is_empty()
-  }
-
-  prove if comparison.overlapped.is_empty() and not differ(began, wanted) {
-    surely_holds(made, wanted)
-  }
 
   exported = past.master_at(seen.began.master) else panic("`held` has just used it")
   changed = comparison.outdated.keys().filter(part => began.has(part) and wanted.has(part))
   harmless = changed.filter(part => differences.are_accepted(exported.value, today, part, accepted))
   is_stale = comparison.verdict() == :stale
   remaining = comparison.excusing(Set.of(harmless))
+  spec standard = Standard { wanted, today, accepted }
+  prove if remaining.overlapped.is_empty() {
+    every part: Part {
+      remaining.outdated.has(part) == is_at_fault(part, began, exported.value, standard)
+    }
+  }
+
+  prove if remaining.verdict() == :stale {
+    is_at_fault(remaining.outdated.key_at(0), began, exported.value, standard)
+  }
+
+  prove began_with(made, exported.value)
+  status: Status = match remaining.verdict() {
+    :current => :current
+    :stale => :stale
+    :uncertain => :uncertain
+  }
+
+  prove is_true_of(status, made, standard) by { cases status }
   Finding {
-    status: match remaining.verdict() {
-      :current => :current
-      :stale => :stale
-      :uncertain => :uncertain
-    },
+    status,
     reasons: reasons_for(remaining, began, wanted, today.sizes),
     changed: if is_stale { Changed { parts: changed, since: seen.began.master } } else { none },
   }

@@ -23,8 +23,29 @@ pub fn between(exported: Master, today: Master, part: Part) -> List<Difference> 
   found
 }
 
+spec fn is_same(exported: Master, today: Master, section: Section) -> Bool {
+  exported.sections.get(section) == today.sections.get(section)
+}
+
+// Whether the designer has accepted just this change, in just this place and size.
+spec fn is_accepted(exported: Master, today: Master, section: Section, accepted: Accepted) -> Bool {
+  exported.sections.get(section) is some(before)
+    and today.sections.get(section) is some(after)
+    and accepted.has(Difference { section, before, after })
+}
+
 // Whether the part differs, and only in ways that have been accepted.
+pub spec fn is_harmless(exported: Master, today: Master, part: Part, accepted: Accepted) -> Bool {
+  common = Section { place: :common, size: part.size }
+  own = Section { place: :piece(part.piece), size: part.size }
+  (is_same(exported, today, common) or is_accepted(exported, today, common, accepted))
+    and (is_same(exported, today, own) or is_accepted(exported, today, own, accepted))
+    and not (is_same(exported, today, common) and is_same(exported, today, own))
+}
+
 pub fn are_accepted(exported: Master, today: Master, part: Part, accepted: Accepted) -> Bool {
+  claim result == is_harmless(exported, today, part, accepted)
+
   if accepted.is_empty() { return false }
   found = between(exported, today, part)
   not found.is_empty() and found.all(difference => accepted.has(difference))

@@ -10,13 +10,25 @@ pub table Fate | sign: Str {
 
 pub data Row { fate: Fate, line: Text }
 
+spec fn lines_without(rows: [Row], fate: Fate) -> [Text] {
+  rows.filter(row => row.fate != fate).map(row => row.line)
+}
+
 fn add_rows(edit rows: List<Row>, fate: Fate, lines: [Text]) {
+  claim lines_without(rows, :added)
+    == lines_without(old rows, :added) + if fate == :added { [] } else { lines }
+  claim lines_without(rows, :removed)
+    == lines_without(old rows, :removed) + if fate == :removed { [] } else { lines }
+
   for line in lines { rows.push(Row { fate, line }) }
 }
 
 // Returns a row for every line of both lists. Where removed and added lines meet, the removed ones
 // come first.
 pub fn fewest(before: [Text], after: [Text]) -> List<Row> {
+  // No change is hidden, whatever the search finds.
+  claim lines_without(result, :added) == before and lines_without(result, :removed) == after
+
   // Lines are kept as early as they can be. Without this, changing the first of two equal lines
   // would look like adding a line above it, and removing the second.
   ending = before.common_suffix(after)
@@ -24,6 +36,9 @@ pub fn fewest(before: [Text], after: [Text]) -> List<Row> {
 
   var rows = List<Row>()
   for line in longest_shared(from, to) {
+    invariant lines_without(rows, :added) + from + ending == before
+    invariant lines_without(rows, :removed) + to + ending == after
+
     removed = from.find(line) else panic("a shared line is in both")
     added = to.find(line) else panic("a shared line is in both")
     add_rows(edit rows, :removed, from[..removed])

@@ -129,6 +129,7 @@ pub fn parse_outline(text: Str) -> Outline {
 
 pub fn parse(text: Str) -> Master {
   claim if succeeds { result.drawings == parse_outline(text).drawings() }
+  claim if succeeds { result.sections == parse_outline(text).sections() }
 
   // A piece or a size that was left out here would be left out of every bundle that has a *.
   claim if succeeds {

@@ -49,11 +49,15 @@ pub data Origin {
 
 pub Origin is Json { is_saved = true }
 
-// Whether this has every version and doubt that `had` has, and is still the bundle that it was.
+// Whether this has every version and doubt that `had` has, and is still the bundle that it was. A
+// bundle also keeps its first version, since its differences are measured from that.
 pub spec fn Origin.is_no_fresher_than(self, had: Origin) -> Bool {
   @history.covers(had.history)
     and @names == had.names
     and (had.label is none or @label == had.label)
+    and if had.label is not none and @history is :seen(now) and had.history is :seen(before) {
+      now.began == before.began
+    }
 }
 
 // Returns the bundle that this was exported as, according to one contents list.

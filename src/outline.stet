@@ -95,6 +95,16 @@ pub fn Outline.texts_in(self, section: Section) -> List<Text> {
 
 // Returns a fingerprint of each place's own lines, in each size. They're in the master's order.
 pub fn Outline.sections(self) -> Map<Section, Text> {
+  claim every section, found in result {
+    any at in 0..@sizes.size {
+      @sizes[at] == section.size and match section.place {
+        :common => found == fingerprint_of(texts_for(@common, at))
+        :piece(name) =>
+          @pieces.get(name) is some(own) and found == fingerprint_of(texts_for(own, at))
+      }
+    }
+  }
+
   var sections = Map<Section, Text>()
   for place in [Place.common] + @pieces.map((name, _) => Place.piece(name)) {
     for at, size in @sizes {

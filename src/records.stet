@@ -133,6 +133,8 @@ pub fn Records.label(
 
 // Notes that an export began sooner than was thought, since it has taken an empty file's place.
 pub fn Records.add_beginning(self, export: Str, had: Origin, beginning: History) {
+  proved require had.label is none
+
   claim if succeeds {
     any Records.amend(_, digest, _, amended) returned _ {
       digest == export and amended.history.covers(beginning)

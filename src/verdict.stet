@@ -16,6 +16,12 @@ pub fn Comparison.verdict(self) -> Verdict {
 
 // Leaves out the changes of these parts, unless the export is uncertain.
 pub fn Comparison.excusing(take self, parts: Set<Part>) -> Comparison {
+  claim identical(result.overlapped, old @overlapped)
+  claim every part: Part {
+    result.outdated.has(part)
+      == ((old @outdated).has(part) and not (parts.has(part) and (old @overlapped).is_empty()))
+  }
+
   if @verdict() == :stale { @outdated.retain(part => not parts.has(part)) }
   self
 }

@@ -362,6 +362,8 @@ fn Watcher.may_fill(self, finished: Finished) -> EmptyFiles? {
 
 // A temporary file that's already recorded may have been renamed or copied onto an empty file.
 fn Watcher.record_filling(self, digest: Str, had: Origin, name: Str, start: Start) {
+  proved require had.label is none
+
   claim if succeeds
       and start is :at(emptied)
       and @makings.get(digest) is some(making)
