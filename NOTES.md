@@ -94,4 +94,6 @@
 - An acceptance covers one exact difference, in any export, until it's withdrawn. It doesn't cover the
   reverse, another size or a further edit, and two don't chain.
 - Acceptances survive restarts and crashes. A damaged one counts as none, and the others still count.
+  If their file can't be read at all, the commands exit with 2 and the watcher stops.
+- `changes` prints a control character as U+FFFD, except for a tab within a changed line.
 - A running watcher's checklist shows an acceptance or a withdrawal within two seconds.

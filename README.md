@@ -53,17 +53,43 @@ Current: 1 of 3 bundles.
 | `printouts watch shirt --lead 30s` | The same, for an exporter that works for up to 30 s before its file appears. A save in that time counts as an overlap. |
 | `printouts list shirt` | Prints the checklist once, with or without a watcher. It exits with 0 if all is current, and otherwise with 1. |
 | `printouts confirm shirt large.pdf` | Takes your word that these exports match the master as it is now. |
+| `printouts changes shirt` | Shows the lines that have changed since the stale bundles were exported, with a code for each entry. |
+| `printouts accept shirt CODE...` | Marks those entries' changes as harmless. |
+| `printouts withdraw shirt CODE...` | Takes that back. |
 
 Each exits with 2 if it can't do its job. Use `confirm` for exports that were made while no watcher
 was running, and when exporting again gives exactly the old bytes, which counts as a copy.
 
 | A bundle that | Is one that |
 |-|-|
-| is stale | has a piece and size that changed since, or lacks one that belongs, or has one that doesn't |
+| is stale | has a piece and size that changed since, in a way that you haven't accepted, or lacks one that belongs, or has one that doesn't |
 | is uncertain | overlapped a save of something in it, or whose making the watcher couldn't follow |
 | is missing | has no file, or an empty one |
 | is being exported | is still being written |
 | can't be checked | is listed with a piece or a size that the master doesn't have |
+
+## Passing harmless changes
+
+After the example above, `printouts changes shirt` prints:
+
+```text
+[ ] c4z2sxr37bx3 sleeve, in the three largest sizes (M, L, XL)
+      - length 61
+      + length 62
+      affects large.pdf and sleeves.pdf
+```
+
+After `printouts accept shirt c4z2sxr37bx3`, that entry is marked `[x]`, and the checklist is
+"Current: 3 of 3 bundles (2 by accepted changes)." None of this needs a watcher.
+
+What you accept is a *difference*: the common lines or one piece's own, for one size, as they were in
+an export and as they are now. So it doesn't cover another size, the reverse, or any further edit of
+that place in that size, though it counts again if you undo that edit. A piece and size stops
+counting against a bundle once all of its differences are accepted. Uncertain bundles, and pieces or
+sizes that must be added or dropped, have no differences.
+
+A code changes whenever its entry's differences do. If any code isn't one that `changes` would print
+now, `accept` and `withdraw` name it, change nothing and exit with 2.
 
 ## The files
 
@@ -127,23 +153,37 @@ The proofs know a text, an export or a piece's lines by SHA-256, so they leave o
 
 **Proved, from an export's record to its status:**
 - A bundle is current only if every version in its record gives exactly the pieces and sizes that
-  it's listed with today, as they are today.
+  it's listed with today, and those versions agree on them. Each has to be as it is today, or else its
+  common lines and its own are each unchanged, or accepted for exactly that size, before and after. So
+  no acceptance makes a doubted or overlapped export current.
 - It's stale only if those versions agree with each other, and differ from today's in one of its own
-  pieces and sizes. So other changes don't make it stale, and nor does one that's been undone.
+  pieces and sizes, in a way that isn't accepted. So other changes don't make it stale, and nor does
+  one that's been undone.
 - An export that can be read has one of those two statuses or is uncertain. It's uncertain only if a
   save changed it while it was made, its record is doubted, missing or damaged, a version can't be
   used, or it may have replaced an empty file unseen.
 - Each version is parsed from the texts that the record names, whether or not it's cached.
 - A bundle has just the pieces and sizes that its lines choose. Each of those has a fingerprint, which
   is the hash of the common lines and the piece's own that are for that size, and of no others.
-  Different lines never run together into the same bytes.
+  A difference's fingerprints are made in the same way, from one place's lines. Different lines never
+  run together into the same bytes.
 - `list` prints every bundle that isn't current, with its status, and exits with 0 only if there's
   none.
 
 These proofs start from the parsed lines, and from the digest that was found for a bundle's file.
 Parsing the two texts and their ranges of sizes, hashing the right file, reading its record back,
-deciding that a bundle can't be checked or that a version can't be used, the reasons, and the
-watcher's own printing are only tested.
+deciding that a bundle can't be checked or that a version can't be used, the reasons, the count of
+bundles that are current by accepted changes, and the watcher's own printing are only tested.
+
+**Proved, of changes:**
+- Comparing two lists of lines leaves none out: the kept and removed lines are the old list, and the
+  kept and added ones are the new.
+- `accept` and `withdraw` write nothing unless every code is an entry's, and ask to save only the
+  differences of entries that have those codes. `changes` writes no file.
+
+That the edits are the fewest is only tested. So are finding each difference's lines, grouping and
+printing the entries, that a code stands for just its differences, and saving acceptances and reading
+them back. A code is 60 bits of a hash, so two could be the same by a remote chance.
 
 **Proved, of each step from an event to a record:**
 - A save begins a new version, and a version that's been read, or missed, is never rewritten.
@@ -175,14 +215,15 @@ it removes nothing but marks. `list` writes no file. `confirm` replaces records,
 has no slash, and a text has the digest that it's known by.
 
 **Tested:** src/days.tests plays generated days of work on a simulated machine, with saves of both
-texts, appends, confirmations, `--lead`, a subfolder and crashes. Every status and reason has to be
-that of src/model.tests. The model allows a few choices: an export may be
+texts, appends, confirmations, acceptances, `--lead`, a subfolder and crashes. Every status and reason
+has to be that of src/model.tests. The model allows a few choices: an export may be
 uncertain if it raced the watcher, or could have replaced an empty file while none ran. A temporary
 file may be either bundle after such a race, or if it's first found under both names, and a
 confirmation that races an append may come first or second. An export that's written straight over
 an unread one may count as its second pass, and a copy onto an empty file while no watcher ran needn't
 count against its original. src/master.tests checks on generated masters that fingerprints differ
-exactly when their lines do. Crashes and disk failures are only tested.
+exactly when their lines do. src/drafts.tests compares `changes`, its codes and the checklist with
+another model, through generated edits, acceptances and withdrawals. Crashes and disk failures are only tested.
 
 test/run.sh uses the real kernel, with a watcher that's held up, flooded and killed. test/renames.sh
 races it with 8,000 renames, and slow/renames.sh, which is run by hand, with 600 exports.
@@ -190,3 +231,4 @@ test/large.sh has a master of 60,000 lines and 400 bundles, one of 256 MB, which
 under a second. test/tiles.sh loses 3,000 files unread, and test/unreported.sh makes the changes that
 have no event. test/saves.sh races saves in place with exports, and slow/saves.sh does so 100 times.
 test/mistake.sh times the checklist of 400 bundles that were exported under a mistake.
+test/changes.sh times `changes`, and the checklist after `accept`, when up to 60,000 lines have changed.
