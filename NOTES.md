@@ -1,13 +1,10 @@
 # Notes
 
 ## Open questions about the spec
-- **Should a code still work once its entry has merged with another?** It doesn't. If I accept the
-  same printed lines for some sizes and later for the rest, the two entries become one, with a new
-  code. `changes` no longer prints the old ones, so repeating that `accept` changes nothing, but
-  exits with 2.
-- **How do I withdraw an acceptance that `changes` doesn't show?** There's no code for it while no
-  bundle has that difference, as after a further edit. It stays, and can be withdrawn when it's shown
-  again. Removing .printouts/accepted withdraws them all.
+- **What should an export say if it comes back after `clean` has removed its version?** It's still
+  recognized, so it's never taken for a new one. It's uncertain unless that version is today's, or has
+  been kept again. Its reason is the one for any lost version, "the master or the contents list
+  couldn't be read while it was being made", though a reason of its own would be clearer.
 
 ## Rules that must always hold
 1. A bundle is current only if each of its pieces and sizes is as it was exported or confirmed, or
@@ -31,6 +28,9 @@
 11. Accepting a code never accepts anything that its entry didn't show.
 12. No acceptance makes an uncertain export current, and withdrawing them all restores the checklist
     that I'd have had without them.
+13. For the exports that are still there, `list` and `changes` say just what they'd have said without
+    `clean`, now and after any later edit.
+14. A `clean` that's cut short does no harm, and running it again finishes the job.
 
 ## Other rules
 - The master and the contents list have the formats that README.md gives.
@@ -83,7 +83,16 @@
 - Symbolic links inside the project's folder aren't followed.
 - Only one watcher runs in a folder. It stops if it can't write its records, if an export's record
   is removed, if .printouts is a link, or if its path comes to mean another folder.
-- Records are never deleted, so that an export of any age is recognized if it comes back.
+- An export's record is never deleted, so that it's recognized at any age if it comes back. Only `clean`
+  removes a kept version.
+- `clean` goes by each export's record. So one that I've confirmed keeps just the version that I last
+  confirmed it at, and one whose record is damaged, or whose making wasn't followed, keeps none.
+- `clean` passes over links, pipes and devices below exports/, which aren't exports. If exports/ is
+  missing, every export is gone. It refuses if exports/ or .printouts is itself a link, or if anything
+  below exports/ changes while it looks. It refuses for the same reasons with no .printouts.
+- `clean` also removes, without counting them, half-written versions that a crash left, and kept contents
+  lists that no record names.
+- A `confirm`, a new watcher or a second `clean` waits for a `clean` that's running.
 - A difference is a place, a size, and its lines for that size in an export and now. It comes only from
   a changed piece and size of a bundle that's stale, or would be without acceptances.
 - An export's lines are those of the master when it began, or when I confirmed it.
@@ -91,6 +100,9 @@
   If the piece changes as well, both places have a difference.
 - A code stands for exactly its entry's differences, whether or not they're accepted, and whichever
   bundles have them.
+- A code stops working once its entry has merged with another.
+- An acceptance can be withdrawn by code only while `changes` shows it. Removing .printouts/accepted
+  withdraws them all.
 - An acceptance covers one exact difference, in any export, until it's withdrawn. It doesn't cover the
   reverse, another size or a further edit, and two don't chain.
 - Acceptances survive restarts and crashes. A damaged one counts as none, and the others still count.
