@@ -3,6 +3,7 @@ import codec
 import io
 import sha256 { Sha256 }
 import system { FsError }
+import ./master { Mistake }
 import ./origin { Digest }
 import ./records { Snapshot }
 
@@ -107,4 +108,36 @@ pub fn list_exports(folder: io.Folder) -> List<Text> {
   if not folder.exists(exports_name) { return [] }
   entries = folder.walk(exports_name, _ => true, (_, failure) => Log.line("skipped {failure}"))
   entries.filter(entry => entry.stat.kind != :folder).map(entry => copy entry.name)
+}
+
+// Returns the stat of everything below exports/, by name. The folder's own is under "".
+fn stat_all_exports(folder: io.Folder) -> Map<Text, io.Stat> {
+  own = folder.stat(exports_name) else return Map()
+  var stats = Map.of(folder.walk(exports_name, _ => true), entry => (copy entry.name, entry.stat))
+  stats[""] = own
+  stats
+}
+
+// Returns the digest of every ordinary file below exports/. It fails rather than leave one out.
+pub fn present_exports(folder: io.Folder) -> Set<Digest> {
+  before = stat_all_exports(folder)
+  var digests = Set<Digest>()
+  for name, stat in before {
+    if stat.kind != :file { continue }
+    path = export_path(name)
+    match read_export_at_rest(folder, name) {
+      :whole(whole) => digests.add(whole.digest)
+      :unfinished => fail Mistake { message: "{path} is being written" }
+      :unreadable(reason) => fail Mistake { message: "{path} can't be read: {reason}" }
+      :absent => fail exports_changed()
+    }
+  }
+
+  // A listing can miss a file that's being renamed, but a rename changes its folder's time.
+  if stat_all_exports(folder) != before { fail exports_changed() }
+  digests
+}
+
+fn exports_changed() -> Mistake {
+  Mistake { message: "{exports_name}/ changed while it was being read" }
 }

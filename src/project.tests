@@ -51,3 +51,41 @@ test "a file that's open for writing isn't at rest" {
   expect read_export_at_rest(folder, "a.pdf") == :unfinished
   expect read_sources_at_rest(folder) == :being_saved
 }
+
+test "every ordinary file below exports/ is present, and nothing behind a link is" {
+  folder = shirt()
+  io.make_folders("shirt/exports/.old/a4")
+  for name in ["a.pdf", ".part", ".old/a4/b.pdf"] {
+    io.Folder.open_to_edit("shirt/exports").save(name, name)
+  }
+
+  io.save("elsewhere.pdf", "pages")
+  file_details.make_symlink(each("../../elsewhere.pdf", "../..", "nowhere"), "shirt/exports/link")
+  expect present_exports(folder)
+    == Set.of(["a.pdf", ".part", ".old/a4/b.pdf"].map(name => records.digest_of(name)))
+}
+
+test "no export is present if exports/ is missing, but a link there may lead to them all" {
+  folder = shirt()
+  io.rename("shirt/exports", "shirt/moved")
+  expect present_exports(folder).is_empty()
+  file_details.make_symlink("moved", "shirt/exports")
+  expect present_exports(folder) fails io.Error { reason: :link, .. }
+}
+
+test "a file that can't be read, or is being written, isn't taken to be gone" {
+  folder = shirt()
+  io.make_folders("shirt/exports/old")
+  io.save("shirt/exports/old/a.pdf", "pages")
+  Fs.denied = ["shirt/exports/old"]
+  expect present_exports(folder) fails io.Error { reason: :denied, .. }
+  Fs.denied = []
+  file_details.chmod("shirt/exports/old/a.pdf", 0)
+  expect present_exports(folder) fails Mistake {
+    message: "exports/old/a.pdf can't be read: access is denied",
+  }
+
+  io.remove("shirt/exports/old/a.pdf")
+  _export = io.open_to_write("shirt/exports/old/b.pdf")
+  expect present_exports(folder) fails Mistake { message: "exports/old/b.pdf is being written" }
+}
