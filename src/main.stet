@@ -6,6 +6,7 @@ import io
 import system
 import ./changes
 import ./checklist
+import ./clean
 import ./confirm
 import ./master { Mistake }
 import ./survey { Survey }
@@ -21,6 +22,7 @@ type Command =
   | changes(folder: cli.File)  // show the lines that have changed since the stale exports
   | accept(folder: cli.File, codes: Codes)  // mark these changes as harmless
   | withdraw(folder: cli.File, codes: Codes)  // take that back
+  | clean(folder: cli.File)  // clear out what's kept for exports that are gone
 
 data Watching {
   lead: Lead = 0s,  // how long your exporter may work before its file appears
@@ -56,6 +58,7 @@ fn run(command: Command) -> u8 {
     :changes(folder) => changes.show(folder.path())
     :accept(folder, codes) => changes.mark(folder.path(), codes, is_accepted: true)
     :withdraw(folder, codes) => changes.mark(folder.path(), codes, is_accepted: false)
+    :clean(folder) => clean.run(folder.path())
   }
 
   0

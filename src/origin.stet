@@ -60,6 +60,25 @@ pub spec fn Origin.is_no_fresher_than(self, had: Origin) -> Bool {
     }
 }
 
+fn Origin.versions(self) -> List<Version> {
+  if @history is :seen(seen) { [seen.began] + seen.during } else { [] }
+}
+
+// The texts that some origins refer to.
+pub data Mentions { masters: Set<Digest> = Set(), lists: Set<Digest> = Set() }
+
+pub fn Mentions.add(edit self, made: Origin) {
+  for version in made.versions() {
+    @masters.add(version.master)
+    @lists.add(version.contents)
+  }
+
+  if made.label is some(label) { @lists.add(label.contents) }
+}
+
+// One text can be both, as an empty master and a missing contents list are.
+pub fn Mentions.has(self, text: Str) -> Bool { @masters.has(text) or @lists.has(text) }
+
 // Returns the bundle that this was exported as, according to one contents list.
 pub fn Origin.bundle_in(self, list: Contents) -> Text? {
   copy (try @names.first_where(name => list.bundles.has(name)))

@@ -2,6 +2,7 @@
 // that those refer to, in texts/. Each file is named by a digest, and is written whole.
 // One more file, accepted, has a line for each difference that has been accepted.
 import codec
+import file_trees
 import io
 import json
 import sha256
@@ -60,6 +61,12 @@ pub fn Records.create(self) {
   io.make_folders("{@folder}/texts")
 }
 
+// Takes the lock that a watcher holds while it runs, or returns none if one is running.
+pub fn Records.lock_out_watchers(self) -> io.Lock? {
+  // A watcher that has just been stopped keeps its lock until the kernel has closed its watch.
+  io.lock("{@folder}/lock", 1s) catch io.Error { reason: :busy, .. } { return none }
+}
+
 // Makes a file and removes it, just for the events.
 pub fn Records.mark(self, name: Str) {
   require not name.has('/')
@@ -99,6 +106,34 @@ fn Records.keep_text(self, digest: Str, text: Str) {
   require not digest.has('/')
 
   if @text(digest) is none { io.Folder.open_to_edit(@folder).save("texts/{digest}", text) }
+}
+
+fn looks_like_digest(name: [u8]) -> Bool {
+  name.size == 64 and name.all(byte => byte is '0'..='9' | 'a'..='f')
+}
+
+fn Records.files_in(self, subfolder: Str) -> List<Text> {
+  folder = io.Folder.open_to_read(@folder)
+  entries = folder.list(subfolder) catch io.Error { reason: :missing, .. } { return [] }
+  entries.filter(entry => entry.stat.kind == :file).map(entry => copy entry.name)
+}
+
+// Returns the digest of every export that has a record.
+pub fn Records.exports(self) -> List<Digest> {
+  @files_in("origins").filter(name => looks_like_digest(name))
+}
+
+// Returns the names of the texts, including any that a crash left half written.
+pub fn Records.text_names(self) -> List<Text> {
+  @files_in("texts").filter(name => looks_like_digest(name) or file_trees.is_unfinished(name))
+}
+
+pub fn Records.remove_texts(self, names: [Text]) {
+  require every name in names { not name.has('/') }
+
+  folder = io.Folder.open_to_edit(@folder)
+  for name in names { folder.remove("texts/{name}", durable: false) }
+  folder.sync("texts")  // Even with no names, since an earlier run may have been killed just here.
 }
 
 // Records an export's origin, unless those bytes have a record already, even a damaged one.

@@ -80,10 +80,8 @@ pub fn run(top: Path, lead: Duration) {
   kept = Records.of(top)
   kept.create()
 
-  // A watcher that has just been stopped keeps its lock until the kernel has closed its watch.
-  _lock = io.lock("{kept.folder}/lock", 1s) catch io.Error { reason: :busy, .. } {
-    fail Mistake { message: "another watcher is running in this folder" }
-  }
+  _lock = kept.lock_out_watchers()
+    else fail Mistake { message: "another watcher is running in this folder" }
 
   time_zone = zone.local(system.time_zone()) catch e {
     Log.line("times are in UTC: {e}")

@@ -1,0 +1,218 @@
+// These tests run the real commands on a simulated machine, on README.md's shirt.
+import server/scenarios {
+  CommandResult, HostProcess, main_host, read_file, run_command, start_command, wait, write_file,
+}
+import ./main
+
+const shirt = """
+  sizes: XS S M L XL
+  seam allowance 1 cm
+
+  piece: front
+    cut 1 on the fold
+  piece: sleeve
+    cut 2
+    [XS S] length 58
+    [M..XL] length 61
+
+  """
+const bundles = "small.pdf | * | XS S\nlarge.pdf | * | M..XL\nsleeves.pdf | sleeve | *\n"
+const all_three = "small.pdf large.pdf sleeves.pdf"
+const all_current = "Current: 3 of 3 bundles.\n"
+const sleeve_changed = "sleeve changed in the three largest sizes (M, L, XL)"
+
+fn on_disk(change: fn() fails io.Error) {
+  main_host().run_function(() => change() catch e { panic("{e}") })
+}
+
+// Each export has bytes of its own.
+fn export(names: Str) {
+  for name in names.words() {
+    write_file("shirt/exports/{name}", "{name} at {Clock.now()}.")
+  }
+
+  wait(2s)
+}
+
+fn text_of(name: Str) -> Text {
+  read_file("shirt/{name}") else panic("the scene has that file")
+}
+
+fn change(from: Str, to: Str) {
+  expect text_of("master.txt").contains(from)
+  write_file("shirt/master.txt", text_of("master.txt").replace(from, to))
+  wait(2s)
+}
+
+// Exports large.pdf, and keeps it open meanwhile.
+fn while_exporting(meanwhile: fn()) {
+  on_disk(() => {
+    file = io.open_to_write("shirt/exports/large.pdf")
+    file.resize(0)
+    file.add("slowly")
+    wait(2s)
+    meanwhile()
+    file.add(" until {Clock.now()}.")
+  })
+
+  wait(2s)
+}
+
+fn start_watcher() -> HostProcess {
+  watcher = start_command("watch shirt")
+  wait(2s)
+  watcher
+}
+
+// Runs a scene in which there's no .printouts yet.
+fn with_new_shirt(scene: fn()) {
+  files: List<(Str, [u8])> = [
+    ("shirt/master.txt", shirt.bytes),
+    ("shirt/contents.txt", bundles.bytes),
+    ("shirt/exports/notes", []),
+  ]
+  scenarios.run(main.main, autostart: false, files: files, scene)
+}
+
+// Runs a scene in which the watcher has seen the three bundles exported.
+fn with_shirt(scene: fn(HostProcess)) {
+  with_new_shirt(() => {
+    watcher = start_watcher()
+    export(all_three)
+    scene(watcher)
+  })
+}
+
+fn expect_clean(line: Str) {
+  expect run_command("clean shirt") == CommandResult { stdout: "{line}\n" }
+}
+
+fn expect_refusal(message: Str) {
+  expect run_command("clean shirt")
+    == CommandResult { exit_code: 2, stderr: "printouts: {message}\n" }
+}
+
+fn listed() -> Text { copy run_command("list shirt").stdout }
+
+fn changes() -> Text { copy run_command("changes shirt").stdout }
+
+fn first_code() -> Text { copy changes()[4..].cut(' ').0 }
+
+fn to_do(name: Str, status: Str, reason: Str) -> Text { "[ ] {name} is {status}\n      {reason}\n" }
+
+fn only(name: Str, status: Str, reason: Str) -> Text {
+  "{to_do(name, status, reason)}Current: 2 of 3 bundles.\n"
+}
+
+test "old versions are removed once, and one is kept again when it's next exported" with scenarios {
+  with_shirt(watcher => {
+    change("61", "62")
+    export(all_three)
+    change("62", "63")
+    export(all_three)
+    watcher.signal(:term)
+    expect_clean("Removed 2 old versions.")
+    expect_clean("Nothing to remove.")
+    expect listed() == all_current
+
+    _ = start_watcher()
+    change("63", "61")
+    export("large.pdf")
+    expect listed() == only("sleeves.pdf", "stale", sleeve_changed)
+    change("61", "63")
+    expect listed() == only("large.pdf", "stale", sleeve_changed)
+  })
+}
+
+test "a current export's version stays, for when a later edit makes it stale" with scenarios {
+  with_shirt(watcher => {
+    change("61", "62")
+    export("large.pdf sleeves.pdf")
+    change("62", "63")
+    export("large.pdf sleeves.pdf")
+    watcher.signal(:term)
+    expect_clean("Removed 1 old version.")
+
+    change("58", "59")
+    reason = "sleeve changed in the two smallest sizes (XS, S)"
+    expect listed()
+      == to_do("small.pdf", "stale", reason)
+        + to_do("sleeves.pdf", "stale", reason)
+        + "Current: 1 of 3 bundles.\n"
+    expect changes() == """
+      [ ] {first_code()} sleeve, in the two smallest sizes (XS, S)
+            - length 58
+            + length 59
+            affects small.pdf and sleeves.pdf
+
+      """
+  })
+}
+
+test "an acceptance stays, with its code" with scenarios {
+  with_shirt(watcher => {
+    change("61", "62")
+    export("large.pdf")
+    change("62", "63")
+    export("large.pdf")
+    expect run_command("accept shirt {first_code()}") == CommandResult {}
+    before = changes()
+    watcher.signal(:term)
+    expect_clean("Removed 1 old version.")
+    expect listed() == "Current: 3 of 3 bundles (1 by accepted changes).\n"
+    expect before.starts_with("[x]") and changes() == before
+  })
+}
+
+test "a version that an export overlapped stays" with scenarios {
+  with_shirt(watcher => {
+    change("61", "62")
+    while_exporting(() => change("62", "63"))
+    change("63", "64")
+    export("small.pdf sleeves.pdf")
+    watcher.signal(:term)
+    expect_clean("Removed 1 old version.")
+    expect listed() == only("large.pdf", "uncertain", "{sleeve_changed} during the export")
+  })
+}
+
+test "an export that isn't listed keeps its version until it's removed" with scenarios {
+  with_shirt(watcher => {
+    on_disk(() => {
+      io.make_folders("shirt/exports/old")
+      io.rename("shirt/exports/large.pdf", "shirt/exports/old/large.pdf")
+    })
+
+    wait(2s)
+    change("61", "62")
+    export(all_three)
+    watcher.signal(:term)
+    expect_clean("Nothing to remove.")
+    on_disk(() => io.remove_tree("shirt/exports/old"))
+    expect_clean("Removed 1 old version.")
+  })
+}
+
+test "a running watcher, or a master that can't be used, stops it" with scenarios {
+  with_shirt(watcher => {
+    change("61", "62")
+    export(all_three)
+    expect_refusal("a watcher is running in this folder, so stop it first")
+    expect watcher.exit_code() is none
+
+    watcher.signal(:kill)
+    write_file("shirt/master.txt", "")
+    expect_refusal("master.txt: it's empty")
+    write_file("shirt/master.txt", shirt.replace("61", "62"))
+    expect_clean("Removed 1 old version.")
+  })
+}
+
+test "a project with no records has nothing to remove, and is given none" with scenarios {
+  with_new_shirt(() => {
+    expect_clean("Nothing to remove.")
+    on_disk(() => { expect not io.exists("shirt/.printouts") })
+    folder = each("skirt", "shirt/exports")
+    expect run_command("clean {folder}") == run_command("list {folder}")
+  })
+}
