@@ -25,6 +25,7 @@ fn remove_old_versions(top: Path) -> Int {
   if stat.kind == :link { fail folder.error(records.folder_name, :link) }
 
   kept = Records.of(top)
+  _turn = kept.lock_for_cleaning()
   _lock = kept.lock_out_watchers()
     else fail Mistake { message: "a watcher is running in this folder, so stop it first" }
 

@@ -1,6 +1,8 @@
 // These tests run the real commands on a simulated machine, on README.md's shirt.
+import sim
 import server/scenarios {
-  CommandResult, HostProcess, main_host, read_file, run_command, start_command, wait, write_file,
+  CommandResult, HostProcess, check_concurrent, main_host, read_file, run_command, start_command,
+  wait, write_file,
 }
 import ./main
 
@@ -215,4 +217,79 @@ test "a project with no records has nothing to remove, and is given none" with s
     folder = each("skirt", "shirt/exports")
     expect run_command("clean {folder}") == run_command("list {folder}")
   })
+}
+
+// Runs a scene with no watcher. Lengths 61 and 62 are kept for exports that are gone, 63 for
+// large.pdf, which is stale, and today's 64 for the others.
+fn with_two_old_versions(scene: fn()) {
+  with_new_shirt(() => {
+    for length in 61..=64 {
+      write_file("shirt/master.txt", shirt.replace("61", "{length}"))
+      names = if length < 64 { all_three } else { "small.pdf sleeves.pdf" }
+      export(names)
+      expect run_command("confirm shirt {names}") == CommandResult {}
+    }
+
+    scene()
+  })
+}
+
+const max_operations = 150
+
+// Runs a command, and pauses it before each of its file operations in turn. The pause is under 10
+// s, after which a wait for a lock is logged.
+fn interrupt(command: Str, meanwhile: concurrent fn()) -> CommandResult {
+  operation = each(1..=max_operations)
+  (ran, interruption) = sim.pause_at_file_operation(
+    operation,
+    8s,
+    () => run_command(command),
+    _ => {
+      meanwhile()
+      true
+    },
+  )
+
+  if operation == max_operations { expect interruption is none }
+  if interruption is none { meanwhile() }
+  ran
+}
+
+test "a confirmation during a clean keeps its version, even an old one" with scenarios {
+  with_two_old_versions(() => {
+    ran = interrupt("clean shirt", () => {
+      change("64", "61")
+      expect run_command("confirm shirt sleeves.pdf") == CommandResult {}
+      change("61", "63")
+    })
+
+    expect ran.exit_code == 0 and listed() == only("sleeves.pdf", "stale", sleeve_changed)
+  })
+}
+
+test "so does one that a clean interrupts" with scenarios {
+  with_two_old_versions(() => {
+    change("64", "61")
+    ran = interrupt("confirm shirt sleeves.pdf", () => {
+      change("61", "62")
+      expect run_command("clean shirt").exit_code == 0
+    })
+
+    change("62", "63")
+    expect ran.exit_code == 0 and listed() == only("sleeves.pdf", "stale", sleeve_changed)
+  })
+}
+
+test "a watcher that's started during a clean waits for it" with scenarios {
+  with_two_old_versions(() => {
+    ran = interrupt("clean shirt", () => { _ = start_watcher() })
+    expect ran.stdout == "Removed 2 old versions.\n" or ran.stderr.contains("a watcher is running")
+    wait(2s)
+    export("large.pdf")
+    expect listed() == all_current
+  })
+}
+
+test "two cleans at once remove each version once" with scenarios {
+  with_two_old_versions(() => check_concurrent("clean shirt", "clean shirt"))
 }

@@ -37,6 +37,7 @@ pub fn run(top: Path, bundles: [Text]) {
 
   kept = Records.of(top)
   kept.create()
+  _turn = kept.lock_out_cleaning()  // The texts look unneeded until the origins have been saved.
   kept.keep_texts(snapshot)
   for digest, name in names_by_digest {
     made = Origin { history: :seen(Seen { began: snapshot.version }), names: [name] }

@@ -61,6 +61,12 @@ pub fn Records.create(self) {
   io.make_folders("{@folder}/texts")
 }
 
+// Waits for the lock that `clean` holds while it runs.
+pub fn Records.lock_for_cleaning(self) -> io.Lock { io.lock("{@folder}/") }
+
+// Waits for any `clean` to end, and keeps another from starting.
+pub fn Records.lock_out_cleaning(self) -> io.Lock { io.lock("{@folder}/", shared: true) }
+
 // Takes the lock that a watcher holds while it runs, or returns none if one is running.
 pub fn Records.lock_out_watchers(self) -> io.Lock? {
   // A watcher that has just been stopped keeps its lock until the kernel has closed its watch.

@@ -80,8 +80,10 @@ pub fn run(top: Path, lead: Duration) {
   kept = Records.of(top)
   kept.create()
 
+  turn = kept.lock_out_cleaning()  // A `clean` would look like another watcher.
   _lock = kept.lock_out_watchers()
     else fail Mistake { message: "another watcher is running in this folder" }
+  _ = take turn
 
   time_zone = zone.local(system.time_zone()) catch e {
     Log.line("times are in UTC: {e}")
