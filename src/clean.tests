@@ -1,8 +1,9 @@
 // These tests run the real commands on a simulated machine, on README.md's shirt.
+import file_details
 import sim
 import server/scenarios {
-  CommandResult, HostProcess, check_concurrent, main_host, read_file, run_command, start_command,
-  wait, write_file,
+  CommandResult, HostProcess, check_all_or_nothing, check_concurrent, main_host, read_file,
+  run_command, start_command, wait, write_file,
 }
 import ./main
 
@@ -44,6 +45,10 @@ fn change(from: Str, to: Str) {
   expect text_of("master.txt").contains(from)
   write_file("shirt/master.txt", text_of("master.txt").replace(from, to))
   wait(2s)
+}
+
+fn rename(from: Str, to: Str) {
+  on_disk(() => io.Folder.open_to_edit("shirt/exports").rename(from, to))
 }
 
 // Exports large.pdf, and keeps it open meanwhile.
@@ -89,10 +94,11 @@ fn expect_clean(line: Str) {
   expect run_command("clean shirt") == CommandResult { stdout: "{line}\n" }
 }
 
-fn expect_refusal(message: Str) {
-  expect run_command("clean shirt")
-    == CommandResult { exit_code: 2, stderr: "printouts: {message}\n" }
+fn refusal(message: Str) -> CommandResult {
+  CommandResult { exit_code: 2, stderr: "printouts: {message}\n" }
 }
+
+fn expect_refusal(message: Str) { expect run_command("clean shirt") == refusal(message) }
 
 fn listed() -> Text { copy run_command("list shirt").stdout }
 
@@ -292,4 +298,136 @@ test "a watcher that's started during a clean waits for it" with scenarios {
 
 test "two cleans at once remove each version once" with scenarios {
   with_two_old_versions(() => check_concurrent("clean shirt", "clean shirt"))
+}
+
+test "an export that's moved during a clean isn't taken to be gone" with scenarios {
+  with_two_old_versions(() => {
+    (from, to) = each(("a/1", "z/1"), ("z/1", "a/1"), ("z/1", "1"), ("1", "2"))
+    for name in ["a/notes", "z/notes"] { write_file("shirt/exports/{name}", "") }
+    rename("large.pdf", from)
+    ran = interrupt("clean shirt", () => rename(from, to))
+    if ran != CommandResult { stdout: "Removed 2 old versions.\n" } {
+      expect ran == refusal("exports/ changed while it was being read")
+      expect_clean("Removed 2 old versions.")
+    }
+
+    rename(to, "large.pdf")
+    expect listed() == only("large.pdf", "stale", sleeve_changed)
+  })
+}
+
+fn kept_texts() -> List<Text> {
+  var names = List<Text>()
+  on_disk(() => { names = io.list_names("shirt/.printouts/texts") })
+  names
+}
+
+test "nothing is removed while an export or a record can't be read" with scenarios {
+  with_two_old_versions(() => {
+    export("old/a.pdf")
+    before = kept_texts()
+    record = ".printouts/origins/{records.digest_of(text_of("exports/large.pdf"))}"
+    rename("large.pdf", "unlisted.pdf")
+    name = each("exports", "exports/old", "exports/old/a.pdf", ".printouts/accepted", record[..])
+    write_file("shirt/.printouts/accepted", "")
+    on_disk(() => file_details.set_metadata(io.Folder.open_to_edit("shirt"), name, mode: 0))
+    ran = run_command("clean shirt")
+    expect ran.exit_code == 2 and ran.stdout == "" and ran.stderr.contains("access is denied")
+    expect kept_texts() == before
+  })
+}
+
+test "nor while an export is being written" with scenarios {
+  with_two_old_versions(() => {
+    while_exporting(() => expect_refusal("exports/large.pdf is being written"))
+    expect_clean("Removed 3 old versions.")
+  })
+}
+
+test "nor through a link" with scenarios {
+  with_two_old_versions(() => {
+    before = kept_texts()
+    name = each("exports", ".printouts")
+    on_disk(() => {
+      io.rename("shirt/{name}", "shirt/moved")
+      file_details.make_symlink("moved", "shirt/{name}")
+    })
+
+    expect run_command("clean shirt").exit_code == 2 and kept_texts() == before
+  })
+}
+
+test "whatever fails during a clean, the checklist and the changes stay as they were"
+    with scenarios {
+  with_two_old_versions(() => {
+    check_all_or_nothing("clean shirt", reads: ["list shirt", "changes shirt"])
+  })
+}
+
+test "an export that comes back is no fresher for having been cleared" with scenarios {
+  with_shirt(watcher => {
+    pages = text_of("exports/large.pdf")
+    change("61", "62")
+    write_file("shirt/contents.txt", "# Checked\n{bundles}")
+    wait(2s)
+    export(all_three)
+    watcher.signal(:term)
+    expect_clean("Removed 1 old version.")
+
+    _ = start_watcher()
+    write_file("shirt/exports/large.pdf", pages)
+    wait(2s)
+    expect listed() == only("large.pdf", "uncertain", origin.Doubt.unread_save.reason)
+    change("62", "61")
+    expect listed() == only("sleeves.pdf", "stale", sleeve_changed)
+  })
+}
+
+test "an empty master isn't removed while it stands for a missing contents list" with scenarios {
+  with_shirt(watcher => {
+    while_exporting(() => {
+      change(shirt, "")
+      write_file("shirt/master.txt", shirt)
+      wait(2s)
+    })
+
+    on_disk(() => io.rename("shirt/contents.txt", "shirt/later.txt"))
+    wait(2s)
+    export("large.pdf")
+    write_file("shirt/contents.txt", bundles)
+    wait(2s)
+    watcher.signal(:term)
+    expect_clean("Nothing to remove.")
+    expect listed() == all_current
+    on_disk(() => io.remove("shirt/exports/large.pdf"))
+    expect_clean("Removed 1 old version.")
+  })
+}
+
+test "texts that no record names are removed, and only the masters are counted" with scenarios {
+  with_new_shirt(() => {
+    watcher = start_watcher()
+    while_exporting(() => change("sizes:", "sizes"))
+    change("sizes", "sizes: XXS")
+    write_file("shirt/contents.txt", "# Checked\n{bundles}")
+    expect run_command("confirm shirt large.pdf") == CommandResult {}
+    watcher.signal(:term)
+    write_file("shirt/.printouts/texts/mine.txt", shirt)
+    expect_clean("Removed 2 old versions.")
+
+    today = records.version_of(text_of("master.txt"), text_of("contents.txt"))
+    expect Set.of(kept_texts()) == Set.of([today.master, today.contents, "mine.txt"])
+  })
+}
+
+test "so is a version that a crash left half written" with scenarios {
+  with_two_old_versions(() => {
+    expect_clean("Removed 2 old versions.")
+    before = kept_texts()
+    change("64", "65")
+    simulate(() => { _ = run_command("confirm shirt small.pdf") })
+    change("65", "64")
+    on_disk(() => io.remove("shirt/exports/small.pdf"))
+    expect run_command("clean shirt").exit_code == 0 and kept_texts() == before
+  })
 }
