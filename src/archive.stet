@@ -66,7 +66,11 @@ pub fn Archive.new(take kept: Records) -> Archive { Archive { records: kept } }
 pub fn Archive.begin_checklist(edit self, design: Design) {
   used = replace(edit @used, Set())
   @damaged.clear()
-  @masters.retain((digest, _) => used.has(digest))
+
+  // A master that `clean` removed can be cached while it's today's. After that, `list` won't have
+  // it.
+  kept = Set.of(used.keys().filter(digest => @records.has_text(digest)))
+  @masters.retain((digest, _) => kept.has(digest))
   @lists.retain((digest, _) => used.has(digest))
   @masters[design.version.master] = Frozen.of(design.master)
   @lists[design.version.contents] = Frozen.of(design.contents)

@@ -374,12 +374,15 @@ test "an export that comes back is no fresher for having been cleared" with scen
     watcher.signal(:term)
     expect_clean("Removed 1 old version.")
 
-    _ = start_watcher()
+    restarted = start_watcher()
     write_file("shirt/exports/large.pdf", pages)
     wait(2s)
-    expect listed() == only("large.pdf", "uncertain", origin.Doubt.unread_save.reason)
+    doubted = only("large.pdf", "uncertain", origin.Doubt.unread_save.reason)
+    expect listed() == doubted
     change("62", "61")
     expect listed() == only("sleeves.pdf", "stale", sleeve_changed)
+    change("61", "62")
+    expect listed() == doubted and restarted.stdout().ends_with("==\n{doubted}\n")
   })
 }
 

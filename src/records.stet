@@ -91,6 +91,8 @@ pub fn Records.origin(self, export: Str) -> Lookup {
   :found(json.decode_saved<Origin>(saved) catch _ { return :damaged })
 }
 
+pub fn Records.has_text(self, digest: Str) -> Bool { io.exists("{@folder}/texts/{digest}") }
+
 // Returns none if the text is missing or damaged.
 pub fn Records.text(self, digest: Str) -> Text? {
   claim if succeeds and result is some(text) { is_digest(digest, text) }
