@@ -434,3 +434,86 @@ test "so is a version that a crash left half written" with scenarios {
     expect run_command("clean shirt").exit_code == 0 and kept_texts() == before
   })
 }
+
+table File | name: Str {
+  small    | "small.pdf"
+  large    | "large.pdf"
+  spare    | "spare.pdf"
+}
+
+type Length = Int where 61 <= it <= 64
+
+type Step =
+  | save(Length)
+  | export(File)
+  | export_all
+  | overlap(Length)
+  | confirm_small
+  | duplicate(from: File, to: File)
+  | clean
+
+// The ticket's rule, by lengths: those that each export's bytes need, and those that have been
+// kept.
+data Model { today: Int = 61, needs: Map<Text, List<Int>> = Map(), kept: Set<Int> = Set() }
+
+fn Model.note(edit self, names: Str, lengths: [Int]) {
+  for name in names.words() { @needs[text_of("exports/{name}")] = copy lengths }
+  @kept.extend(lengths)
+}
+
+fn Model.save(edit self, length: Int) {
+  change("{@today}", "{length}")
+  @today = length
+}
+
+const every_file = "{all_three} spare.pdf"
+
+fn Model.clean(edit self) -> Text {
+  needed = every_file.words().list().flat_map(name => copy @needs[text_of("exports/{name}")])
+  before = @kept.size
+  @kept = @kept.intersection(Set.of(needed + [@today]))
+  match before - @kept.size {
+    0 => "Nothing to remove."
+    1 => "Removed 1 old version."
+    else => "Removed {before - @kept.size} old versions."
+  }
+}
+
+test "it removes just what a plain model does, and no command can tell" (steps: List<Step>)
+    with scenarios {
+  with_new_shirt(() => {
+    var watcher = start_watcher(), model = Model {}
+    for step in [Step.export_all] + steps + [Step.clean] {
+      began = model.today
+      match step {
+        :save(length) => model.save(length)
+        :export(_) | :export_all => {
+          names = if step is :export(file) { file.name } else { every_file }
+          export(names)
+          model.note(names, [began])
+        }
+        :overlap(length) => {
+          while_exporting(() => model.save(length))
+          model.note("large.pdf", [began, length])
+        }
+        :confirm_small => {
+          expect run_command("confirm shirt small.pdf") == CommandResult {}
+          model.note("small.pdf", [began])
+        }
+        :duplicate(from, to) => {
+          write_file("shirt/exports/{to.name}", text_of("exports/{from.name}"))
+          wait(2s)
+        }
+        :clean => {
+          watcher.signal(:kill)
+          before = (listed(), changes())
+          expect_clean(model.clean())
+          expect (listed(), changes()) == before
+          masters = model.kept.map(length => shirt.replace("61", "{length}"))
+          expect kept_texts() == (masters + [bundles]).map(text => records.digest_of(text)).sorted()
+          watcher = start_watcher()
+        }
+      }
+    }
+  })
+}

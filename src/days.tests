@@ -27,6 +27,7 @@ type Act =
   | remove(Slot)
   | confirm(Slot)
   | mark(entry: u8, is_accepted: Bool)  // accepts or withdraws one that `changes` prints
+  | clean
   | kill_or_start
 
 table Lead     | time: Duration {
@@ -154,6 +155,17 @@ fn Day.act(edit self, act: Act) {
       expect exit_code == if @model.confirm(slot) { 0 } else { 2 }
     }
     :mark(entry, is_accepted) => @mark(entry, is_accepted)
+    // The model isn't told, since it mustn't make any difference.
+    :clean => {
+      is_busy = @watcher is not none or @slow is not none
+      expect run_command("clean day").exit_code == if is_busy { 2 } else { 0 }
+
+      // It has waited a second for the watcher's lock, and the model has no pause of that length.
+      if @watcher is not none {
+        wait(Pause.long.time - 1s)
+        @model.pause(:long)
+      }
+    }
     :kill_or_start => if @watcher.take() is some(running) {
       running.signal(:kill)
       @model.stop_watcher()
@@ -267,6 +279,12 @@ test "at a person's pace, every status and reason is the model's" (
 test "so it is through crashes" (acts: List<Act>, batch_size: BatchSize, lead: Lead)
     with scenarios {
   play(paced(acts, :long), batch_size, lead)
+}
+
+test "and however often it's cleaned" (acts: List<(Act, Bool)>, lead: Lead) with scenarios {
+  cleaning: List<Act> = [:kill_or_start, :clean, :kill_or_start, :clean]
+  day = acts.flat_map(((act, is_cleaned)) => if is_cleaned { [act] + cleaning } else { [act] })
+  play(paced(day, :long), lead: lead)
 }
 
 test "at any pace, an export has the model's answer, or was hurried and is uncertain" (
