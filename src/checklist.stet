@@ -226,6 +226,11 @@ fn judge(
       or (result.status == :uncertain and Archive.held returned none)
   }
 
+  // It looks up only the texts that the origin refers to, which are those that `clean` keeps.
+  claim never uses files except [Archive.master_at, Archive.list_at]
+  claim before Archive.master_at(_, text) { made.refers_to(text) }
+  claim before Archive.list_at(_, text) { made.refers_to(text) }
+
   seen = match made.history {
     :doubted(doubt) => return uncertain(doubt.reason)
     :seen(versions) => versions

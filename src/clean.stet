@@ -15,6 +15,34 @@ pub fn run(top: Path) {
 
 // Returns how many versions of the master it removed.
 fn remove_old_versions(top: Path) -> Int {
+  // It saves no file, and removes nothing but the texts that it has chosen.
+  claim never uses files except [
+    files.read,
+    io.lock,
+    io.Folder.open_to_edit,
+    io.Folder.remove,
+    io.Folder.sync,
+  ]
+  claim never uses io.Folder.remove except [Records.remove_texts]
+
+  claim before Records.remove_texts(_, names) {
+    any Survey.of returned found { not names.has(found.snapshot.version.master) }
+  }
+
+  // The record of every export that's still there has been read, and none of its texts is chosen.
+  claim before Records.remove_texts(_, names) {
+    any project.present_exports returned present {
+      every export in present {
+        any Records.origin(_, digest) returned known {
+          digest == export
+            and if known is :found(made) {
+              every name in names { not made.refers_to(name) }
+            }
+        }
+      }
+    }
+  }
+
   folder = io.Folder.open_to_read(top)
   stat = folder.stat(records.folder_name) else {
     _ = needed_texts(top)  // It refuses for the same reasons as ever.
@@ -53,6 +81,19 @@ fn needed_texts(top: Path) -> Mentions {
 }
 
 fn mentions_of(exports: [Digest], kept: Records) -> Mentions {
+  claim if succeeds {
+    every export in exports {
+      any Records.origin(_, digest) returned known {
+        digest == export
+          and if known is :found(made) {
+            every text: Digest {
+              if made.refers_to(text) { result.has(text) }
+            }
+          }
+      }
+    }
+  }
+
   var mentions = Mentions {}
   for export in exports {
     if kept.origin(export) is :found(made) { mentions.add(made) }

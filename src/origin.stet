@@ -60,6 +60,13 @@ pub spec fn Origin.is_no_fresher_than(self, had: Origin) -> Bool {
     }
 }
 
+pub spec fn Origin.refers_to(self, text: Digest) -> Bool {
+  (@label is some(label) and label.contents == text)
+    or (@history is :seen(seen) and any version: Version {
+      seen.has(version) and (version.master == text or version.contents == text)
+    })
+}
+
 fn Origin.versions(self) -> List<Version> {
   if @history is :seen(seen) { [seen.began] + seen.during } else { [] }
 }
@@ -68,11 +75,11 @@ fn Origin.versions(self) -> List<Version> {
 pub data Mentions { masters: Set<Digest> = Set(), lists: Set<Digest> = Set() }
 
 pub fn Mentions.add(edit self, made: Origin) {
-  for version in made.versions() {
-    @masters.add(version.master)
-    @lists.add(version.contents)
-  }
+  claim every text: Digest { @has(text) == ((old self).has(text) or made.refers_to(text)) }
 
+  versions = made.versions()
+  @masters.extend(versions.map(version => copy version.master))
+  @lists.extend(versions.map(version => copy version.contents))
   if made.label is some(label) { @lists.add(label.contents) }
 }
 

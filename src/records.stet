@@ -139,6 +139,10 @@ pub fn Records.text_names(self) -> List<Text> {
 pub fn Records.remove_texts(self, names: [Text]) {
   require every name in names { not name.has('/') }
 
+  claim before io.Folder.remove(_, path, _) {
+    any name in names { path == "texts/{name}" }
+  }
+
   folder = io.Folder.open_to_edit(@folder)
   for name in names { folder.remove("texts/{name}", durable: false) }
   folder.sync("texts")  // Even with no names, since an earlier run may have been killed just here.
