@@ -88,8 +88,8 @@
 - `clean` goes by each export's record. So one that I've confirmed keeps just the version that I last
   confirmed it at, and one whose record is damaged, or whose making wasn't followed, keeps none.
 - `clean` passes over links, pipes and devices below exports/, which aren't exports. If exports/ is
-  missing, every export is gone. It refuses if exports/ or .printouts is itself a link, or if anything
-  below exports/ changes while it looks. It refuses for the same reasons with no .printouts.
+  missing, every export is gone. It refuses if exports/ or .printouts is itself a link. Its other
+  refusals hold even in a project with no .printouts.
 - `clean` also removes, without counting them, half-written versions that a crash left, and kept contents
   lists that no record names.
 - A `confirm`, a new watcher or a second `clean` waits for a `clean` that's running.

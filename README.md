@@ -56,6 +56,7 @@ Current: 1 of 3 bundles.
 | `printouts changes shirt` | Shows the lines that have changed since the stale bundles were exported, with a code for each entry. |
 | `printouts accept shirt CODE...` | Marks those entries' changes as harmless. |
 | `printouts withdraw shirt CODE...` | Takes that back. |
+| `printouts clean shirt` | Removes the versions of the master that are only kept for exports that are gone. Stop the watcher first. |
 
 Each exits with 2 if it can't do its job. Use `confirm` for exports that were made while no watcher
 was running, and when exporting again gives exactly the old bytes, which counts as a copy.
@@ -90,6 +91,21 @@ sizes that must be added or dropped, have no differences.
 
 A code changes whenever its entry's differences do. If any code isn't one that `changes` would print
 now, `accept` and `withdraw` name it, change nothing and exit with 2.
+
+## Clearing out old versions
+
+.printouts/ keeps a copy of every version of the master that you export from, until you run
+`printouts clean shirt`. That removes them all, except today's and those that an export that's still
+there was made from, overlapped or was confirmed at. An export is still there if any file below
+exports/ has its bytes, listed or not. It prints "Removed 2 old versions." or "Nothing to remove."
+
+For those exports, `list` and `changes` say just what they'd have said anyway. Acceptances stay, and so
+does a record of a few hundred bytes for each export that's gone. If one of those comes back, it isn't
+taken for a new export, but is uncertain for as long as its version is missing.
+
+`clean` removes nothing and exits with 2 if a watcher is running, if a file or a folder below exports/
+can't be read, is being written or changes meanwhile, if a record can't be read, or where `list` would
+exit with 2. If it's cut short, run it again.
 
 ## The files
 
@@ -211,6 +227,14 @@ one's place.
 only as above. Any other file that it saves is a text or a mark, whose name can't be a record's, and
 it removes nothing but marks. `list` writes no file. `confirm` replaces records, and is only tested.
 
+**Proved, of `clean`:** it saves no file, and removes only the kept texts that it has chosen. It never
+chooses today's master, or a text that's named in the record of an export that it found. Judging an
+export looks up no text but today's contents list and those that its record names.
+
+Finding every export that's still there is only tested. So are that all the other versions go, their
+count, the refusals, taking turns with other commands, and that `list` and `changes` print the same
+afterward.
+
 **Checked as it runs:** the program can write nowhere but .printouts/, the name of a mark or a text
 has no slash, and a text has the digest that it's known by.
 
@@ -223,7 +247,9 @@ confirmation that races an append may come first or second. An export that's wri
 an unread one may count as its second pass, and a copy onto an empty file while no watcher ran needn't
 count against its original. src/master.tests checks on generated masters that fingerprints differ
 exactly when their lines do. src/drafts.tests compares `changes`, its codes and the checklist with
-another model, through generated edits, acceptances and withdrawals. Crashes and disk failures are only tested.
+another model, through generated edits, acceptances and withdrawals. src/clean.tests compares what
+`clean` removes with a third, and interrupts it at each file operation with a crash, a rename, a
+confirmation or a new watcher. Crashes and disk failures are only tested.
 
 test/run.sh uses the real kernel, with a watcher that's held up, flooded and killed. test/renames.sh
 races it with 8,000 renames, and slow/renames.sh, which is run by hand, with 600 exports.
@@ -232,3 +258,4 @@ under a second. test/tiles.sh loses 3,000 files unread, and test/unreported.sh m
 have no event. test/saves.sh races saves in place with exports, and slow/saves.sh does so 100 times.
 test/mistake.sh times the checklist of 400 bundles that were exported under a mistake.
 test/changes.sh times `changes`, and the checklist after `accept`, when up to 60,000 lines have changed.
+test/clean.sh times `clean` after fifty rounds of exports from a master of 1.1 MB.
