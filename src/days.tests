@@ -44,6 +44,7 @@ type Day {
   slow: (io.File, Slot)? = none,
   stepwise: Slot? = none,
   watcher: HostProcess? = none,
+  is_starting: Bool = false,  // there's been no pause since the watcher was started
 }
 
 fn path_of(name: Str) -> Path {
@@ -157,11 +158,13 @@ fn Day.act(edit self, act: Act) {
     :mark(entry, is_accepted) => @mark(entry, is_accepted)
     // The model isn't told, since it mustn't make any difference.
     :clean => {
-      is_busy = @watcher is not none or @slow is not none
-      expect run_command("clean day").exit_code == if is_busy { 2 } else { 0 }
+      ran = run_command("clean day")
+      met_watcher = ran.stderr.contains("a watcher is running")
+      if @watcher is none or not @is_starting { expect met_watcher == (@watcher is not none) }
+      expect ran.exit_code == if met_watcher or @slow is not none { 2 } else { 0 }
 
       // It has waited a second for the watcher's lock, and the model has no pause of that length.
-      if @watcher is not none {
+      if met_watcher {
         wait(Pause.long.time - 1s)
         @model.pause(:long)
       }
@@ -171,6 +174,7 @@ fn Day.act(edit self, act: Act) {
       @model.stop_watcher()
     } else {
       @watcher = start_command("watch day --lead {@model.lead}")
+      @is_starting = true
       @model.start_watcher()
     }
   }
@@ -209,7 +213,11 @@ fn entry_in(checklist: Str, slot: Slot, today: Sources) -> Entry {
 }
 
 fn Day.pause(edit self, pause: Pause) {
-  if pause != :instant { wait(pause.time) }
+  if pause != :instant {
+    wait(pause.time)
+    @is_starting = false
+  }
+
   @model.pause(pause)
   if pause != :long { return }
 
@@ -535,4 +543,13 @@ test "an acceptance counts for any export with that difference, but not for an u
   ]
   accepting: List<Act> = [:save(front_small, false), :mark(0, is_accepted: true)]
   play(paced(accepting + List.filled_by(3, _ => moves[each(0..moves.size)]), :long))
+}
+
+test "a watcher and a clean that start together may go in either order" with scenarios {
+  play(
+    paced([:save(front_small, false), :kill_or_start], :long)
+      + [(:kill_or_start, :instant), (:clean, each(Pause.all)), (:touch(:second), :long)]
+      + [(:export(:first), :long)],
+    lead: each(Lead.all),
+  )
 }
