@@ -289,7 +289,10 @@ test "so it is through crashes" (acts: List<Act>, batch_size: BatchSize, lead: L
   play(paced(acts, :long), batch_size, lead)
 }
 
-test "and however often it's cleaned" (acts: List<(Act, Bool)>, lead: Lead) with scenarios {
+// Each act with whether to clean after it, which takes four more.
+type CleanedActs = List<(Act, Bool)> where it.size <= 16
+
+test "and however often it's cleaned" (acts: CleanedActs, lead: Lead) with scenarios {
   cleaning: List<Act> = [:kill_or_start, :clean, :kill_or_start, :clean]
   day = acts.flat_map(((act, is_cleaned)) => if is_cleaned { [act] + cleaning } else { [act] })
   play(paced(day, :long), lead: lead)
