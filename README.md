@@ -227,9 +227,9 @@ one's place.
 only as above. Any other file that it saves is a text or a mark, whose name can't be a record's, and
 it removes nothing but marks. `list` writes no file. `confirm` replaces records, and is only tested.
 
-**Proved, of `clean`:** it saves no file, and removes only the kept texts that it has chosen. It never
-chooses today's master, or a text that's named in the record of an export that it found. Judging an
-export looks up no text but today's contents list and those that its record names.
+**Proved, of `clean`:** it makes no file but a lock, and removes only the kept texts that it has
+chosen. It never chooses today's master, or a text that's named in the record of an export that it
+found. Judging an export looks up no text but today's contents list and those that its record names.
 
 Finding every export that's still there is only tested. So are that all the other versions go, their
 count, the refusals, taking turns with other commands, and that `list` and `changes` print the same
