@@ -165,31 +165,36 @@ Renames within exports/ are followed, with two exceptions that leave a new expor
 
 ## What's proved and what's tested
 
-The proofs know a text, an export or a piece's lines by SHA-256, so they leave out collisions.
+The watcher keeps a *record* of each export, which names the versions of the master and the contents
+list that it may have been made from. A record is *doubted* if the watcher couldn't tell which. The
+proofs know files and lines by their SHA-256 hashes, so they leave out collisions.
 
 **Proved, from an export's record to its status:**
 - A bundle is current only if every version in its record gives exactly the pieces and sizes that
-  it's listed with today, and those versions agree on them. Each has to be as it is today, or else its
-  common lines and its own are each unchanged, or accepted for exactly that size, before and after. So
-  no acceptance makes a doubted or overlapped export current.
+  it's listed with today, and those versions agree on them. Each piece and size has to be as it is
+  today, or differ only in ways that you've accepted for that size. So no acceptance makes a doubted or
+  overlapped export current.
 - It's stale only if those versions agree with each other, and differ from today's in one of its own
   pieces and sizes, in a way that isn't accepted. So other changes don't make it stale, and nor does
   one that's been undone.
-- An export that can be read has one of those two statuses or is uncertain. It's uncertain only if a
-  save changed it while it was made, its record is doubted, missing or damaged, a version can't be
-  used, or it may have replaced an empty file unseen.
-- Each version is parsed from the texts that the record names, whether or not it's cached.
-- A bundle has just the pieces and sizes that its lines choose. Each of those has a fingerprint, which
-  is the hash of the common lines and the piece's own that are for that size, and of no others.
-  A difference's fingerprints are made in the same way, from one place's lines. Different lines never
-  run together into the same bytes.
+- Any other export that can be read, and isn't empty, is uncertain. That happens only if the versions
+  in its record disagree on something in it, one of them can't be used, its record is doubted, missing
+  or damaged, or it may have replaced an empty file unseen.
+- An old version is always read from the very texts that the record names.
+- A bundle has just the pieces and sizes that its lines in the contents list choose. Each is compared
+  by the common lines and the piece's own for that size, and by no others. A difference is compared in
+  the same way, by one place's lines.
 - `list` prints every bundle that isn't current, with its status, and exits with 0 only if there's
-  none.
+  none. A contents list that's missing or empty has none.
 
-These proofs start from the parsed lines, and from the digest that was found for a bundle's file.
-Parsing the two texts and their ranges of sizes, hashing the right file, reading its record back,
-deciding that a bundle can't be checked or that a version can't be used, the reasons, the count of
-bundles that are current by accepted changes, and the watcher's own printing are only tested.
+Nothing proves what's really in a file. An export that was made under an unlisted name is taken to be
+whichever bundle it's named as, until the watcher sees it under a listed one. Until then, `list` can
+call a copy of it current as any bundle, even if the original is stale.
+
+These are only tested: reading and parsing today's master and contents list, hashing the right file,
+reading its record back, the reasons, the count of bundles that are current by accepted changes, and
+the watcher's own printing. So is deciding that a bundle can't be checked, that a version can't be
+used, or that an export may have replaced an empty file.
 
 **Proved, of changes:**
 - Comparing two lists of lines leaves none out: the kept and removed lines are the old list, and the
@@ -198,45 +203,52 @@ bundles that are current by accepted changes, and the watcher's own printing are
   differences of entries that have those codes. `changes` writes no file.
 
 That the edits are the fewest is only tested. So are finding each difference's lines, grouping and
-printing the entries, that a code stands for just its differences, and saving acceptances and reading
-them back. A code is 60 bits of a hash, so two could be the same by a remote chance.
+printing the entries, that a code stands for just its differences, and that every entry you name is
+saved and read back. A code is 60 bits of a hash, so two could be the same by a remote chance.
 
-**Proved, of each step from an event to a record:**
-- A save begins a new version, and a version that's been read, or missed, is never rewritten.
-- An export begins no later than the event that creates or first writes its file, and lasts until
-  it's last written or closed. Further writes, touches and renames drop none of the versions between.
+**Proved, of each step that the watcher takes to make a record:**
+- Once Linux reports a save, the version before it stops counting as the present one. A version that's
+  been read, or missed, is never rewritten.
+- An export begins no later than when its file is created or first written, and lasts at least until
+  its last write. Further writes, touches and renames drop none of the versions between.
 - One that begins in the middle of a save also has the version before it.
-- A reading of a file is dropped if an event has been noted for it since. Otherwise its new record
-  has all of those versions, or is doubted.
+- If a file is reported to have changed since it was read, that reading is dropped. Otherwise its new
+  record has all of those versions, or is doubted.
 - Closing or renaming a file, or changing its metadata, never makes a new export of it, and one that's
-  moved in from the same disk isn't counted as seen. Linux reports `touch -m` as a write, so that
-  rests on the next rule.
-- Bytes that have a record never get a new one, under any name. What the watcher adds to a record
-  drops no version or doubt, and can't make a bundle's record current. So a copy is no fresher than
-  an original that has been recorded.
+  moved in from the same disk isn't counted as seen being made. Linux reports `touch -m` as a write, so
+  that rests on the next rule.
+- Bytes that have a record never get a new one, under any name, so an exact copy shares its original's.
+  What the watcher adds to a record drops no version or doubt. Once the watcher has noted which bundle
+  an export is, nothing that it adds can make that export current.
+- A file that's found to begin with an export that's still there is an append, if this run of the
+  watcher has read that export. It doesn't read one that's open for writing.
 - An append that's been recognized keeps the earlier export's versions, and adds those since.
-- A file that's found to begin with an export which has been read, and is still there, is an append.
 
-That the steps add up over a whole day is only tested. So are getting the events in order, `--lead`,
-old dates, renamed folders, swaps, which bundle an export was made as, remembering an empty file once
-it's been read, recording an original before its copy, finding what a file begins with, noting when an
-export left, telling half a save from a whole one, and working out which temporary file took an empty
-one's place.
+These rules keep a record from leaving out a version. That a good export isn't doubted, or charged
+with a save that it didn't overlap, is only tested. So is that the steps add up over a whole day, and
+each of these:
+- getting the events in order, `--lead`, old dates, and telling half a save from a whole one
+- counting a save that comes between an export's last write and its close
+- seeing where a renamed file went, including renamed folders and swaps
+- which bundle an export was made as, and keeping a copy of each version that it needs
+- remembering an empty file, and working out which temporary file took its place
+- recording an original before its copy, finding what a file begins with, and noting when an export left
 
 **Proved, of what the watcher writes:** it creates a record only where there's none, and changes one
-only as above. Any other file that it saves is a text or a mark, whose name can't be a record's, and
-it removes nothing but marks. `list` writes no file. `confirm` replaces records, and is only tested.
+only as above. It also saves copies of the master and the contents list, and empty marker files, none
+of which can land on a record. It removes nothing but those markers. `list` writes no file. `confirm`
+replaces records, and is only tested.
 
-**Proved, of `clean`:** it makes no file but a lock, and removes only the kept texts that it has
-chosen. It never chooses today's master, or a text that's named in the record of an export that it
-found. Judging an export looks up no text but today's contents list and those that its record names.
+**Proved, of `clean`:** it makes no file but a lock, and removes files only from .printouts/texts/,
+where the copies are kept. It never removes the copy of today's master, or one that's named in the
+record of an export that it found. Judging an export needs no other old copy.
 
 Finding every export that's still there is only tested. So are that all the other versions go, their
 count, the refusals, taking turns with other commands, and that `list` and `changes` print the same
 afterward.
 
-**Checked as it runs:** the program can write nowhere but .printouts/, the name of a mark or a text
-has no slash, and a text has the digest that it's known by.
+**Checked as it runs:** the program can write nowhere but .printouts/, the name of a marker or a kept
+copy can't lead out of its folder, and a kept copy is used only if it still has its hash.
 
 **Tested:** src/days.tests plays generated days of work on a simulated machine, with saves of both
 texts, appends, confirmations, acceptances, `--lead`, a subfolder and crashes. Every status and reason
