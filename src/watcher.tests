@@ -1097,3 +1097,55 @@ test "correcting a mistake writes nothing, and its exports stay uncertain under 
     expect shown(watcher) == only_large("uncertain", unread)
   })
 }
+
+// Puts pages in place as `install` and a move from another disk do. They remove the old file, write
+// a new one, and set its mode before they close it.
+fn install(name: Str, pages: Str) {
+  on_disk(() => {
+    exports = io.Folder.open_to_edit("shirt/exports")
+    exports.remove(name, durable: false)
+    file = exports.open_to_write(name, durable: false)
+    file.add(pages)
+    file_details.set_metadata(file, mode: 0o600)
+  })
+}
+
+test "an overlap isn't missed because the empty file is removed as it's replaced" with scenarios {
+  with_watcher(watcher => {
+    for name in ["small.pdf", "large.pdf"] { export(name, "") }
+    save("master.txt", longer)
+    way = each("install", "mv -b", "rm and mv")
+    for name in ["small.pdf", "large.pdf"] {
+      if way == "install" {
+        install(name, "new {name}")
+        continue
+      }
+
+      write_file("shirt/exports/t", "new {name}")
+      if way == "mv -b" { rename(name, "{name}~", pause: 0s) }
+      on_disk(() => io.remove("shirt/exports/{name}"))
+      rename("t", name, pause: 0s)
+    }
+
+    wait(2s)
+    expect shown(watcher) == overlap
+  })
+}
+
+test "an empty file counts against an export that began before it was removed" with scenarios {
+  with_watcher(watcher => {
+    empty_large()
+    save("master.txt", longer)
+    export("t", "large 2")
+    remove("large.pdf")
+    wait(3s)
+    rename("t", "large.pdf")
+    expect shown(watcher) == overlap
+
+    export("large.pdf", "")
+    save("master.txt", shirt.replace("61", "63"))
+    remove("large.pdf")
+    export("large.pdf", "large 3")
+    expect shown(watcher) == all_current
+  })
+}
