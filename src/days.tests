@@ -326,6 +326,17 @@ test "whatever else happens, an export over an empty file has the model's status
   play(paced(around_an_empty_file(others), :long), lead: lead)
 }
 
+test "so it has if the empty file is removed or moved aside at any point" (
+  leaves_after: u8,
+  is_moved: Bool,
+  pause: Pause,
+  others: List<(u8, Act)>,
+) with scenarios {
+  leaving: Act = if is_moved { :rename(:first, :spare) } else { :remove(:first) }
+  acts = around_an_empty_file([(leaves_after, leaving)] + others)
+  play(acts.map(act => (act, if act == leaving { pause } else { :long })))
+}
+
 test "no crash makes an export over an empty file current" with scenarios {
   killed = each(0..6)
   acts =

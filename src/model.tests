@@ -101,10 +101,14 @@ const unread = "the master or the contents list couldn't be read while it was be
 data Start {
   time: Int,
   order: Int,                 // which tells apart the starts that have no save between them
+  at: MonotonicTime,          // whatever the lead
   run: Int?,                  // the watcher that was running
   is_too_soon: Bool = false,  // the lead reaches back to before that watcher started
   is_hurried: Bool = false,
 }
+
+// An empty file that has been removed or moved aside.
+data Vacancy { name: Text, start: Start, left_at: MonotonicTime, run: Int? }
 
 // One account of an export that the rules allow.
 data Printout {
@@ -118,7 +122,8 @@ data Printout {
   is_settled: Bool = false,  // the watcher has had all the time that it needs
   saw_hurry: Bool = false,   // since it was finished, which matters if it's added to
   has_older_empty: Bool = false,
-  may_have_filled: Bool = false,  // it could have replaced that empty file while nobody watched
+  empty_names: Set<Text> = Set(),  // of those that were there when it was made, or had just left
+  may_have_filled: Bool = false,   // it could have replaced that empty file while nobody watched
   // Its start and doubts before it did so. They may still hold under the name it was made with.
   before_filling: (Start, Set<Text>)? = none,
 }
@@ -131,6 +136,7 @@ pub type Model {
   // The latest export that had gone by the last long pause, with all those that it begins with.
   pub readonly long_gone: Text = "",
   empty_since: Map<Text, Start> = Map(),
+  vacancies: List<Vacancy> = [],
   just_filled: Set<Text> = Set(),  // files that were empty, and may not have been read since
   // By their pages. There's one account, unless a race with the watcher left a choice of bundle.
   printouts: Map<Text, List<Printout>> = Map(),
@@ -170,6 +176,7 @@ fn Model.start(edit self) -> Start {
   Start {
     time: @saved_at.count(saved => saved <= since),
     order: @next_number(),
+    at: Clock.monotonic(),
     run: @run,
     is_too_soon: @started_at > since,
     is_hurried: @hurried_at > since - 500ms,
@@ -197,6 +204,35 @@ fn Model.disturb(edit self, name: Str) {
 }
 
 pub fn Model.remove(edit self, name: Str) {
+  if @empty_since.get(name) is some(start) and @run is not none {
+    @vacancies.push(Vacancy { name, start, left_at: Clock.monotonic(), run: @run })
+  }
+
+  @clear(name)
+}
+
+// Under a second is never enough. Any wait from there to two seconds is a hurry.
+fn Vacancy.counts_against(self, export: Start) -> Bool {
+  @start.order < export.order and export.at - @left_at < 1s
+}
+
+// Returns the start of a new export that takes a name, and so uses up the empty files that had it.
+// A watcher that has been restarted knows only those in `remembered`.
+fn Model.take_name(edit self, name: Str, own: Start, remembered: Set<Text> = Set()) -> Start {
+  is_taken = @vacancies.map(one => one.name == name and one.start.order < own.order)
+  var start = own
+  for at in reverse 0..is_taken.size {
+    if not is_taken[at] { continue }
+    vacancy = @vacancies.remove(at)
+    if vacancy.counts_against(own) and (vacancy.run == @run or remembered.has(name)) {
+      start = Start { ..vacancy.start, order: own.order, at: own.at, is_hurried: start.is_hurried }
+    }
+  }
+
+  start
+}
+
+fn Model.clear(edit self, name: Str) {
   @disturb(name)
   @pages.swap_remove(name)
   @empty_since.swap_remove(name)
@@ -204,7 +240,7 @@ pub fn Model.remove(edit self, name: Str) {
 
 pub fn Model.empty(edit self, name: Str) {
   start = @empty_since.get(name).map(since => copy since) else @start()
-  @remove(name)
+  @clear(name)
   @empty_since[name] = start
 }
 
@@ -223,7 +259,13 @@ pub fn Model.export(edit self, name: Str, heading: Str = "") -> Text {
   may_be_append = not heading.is_empty()
     and @pages.get(name) is some(had)
     and @printouts[had].any(one => not one.is_settled and one.start.order <= @count_at_long_pause)
-  start = @begin_writing(name)
+  start = @take_name(name, @begin_writing(name))
+  empty_names = Set.of(
+    @empty_since.filter_map((file, empty) => {
+      if empty.order < start.order { copy file } else { none }
+    }) + @vacancies.filter(one => one.counts_against(start)).map(one => copy one.name)
+  )
+
   pages = "{heading}export {@next_number()}."
   @pages[name] = pages
   @printouts[pages] = [
@@ -233,7 +275,8 @@ pub fn Model.export(edit self, name: Str, heading: Str = "") -> Text {
       last_run: @run,
       name,
       doubts: doubts_about(start, @has_watched(start)),
-      has_older_empty: @empty_since.any((_, empty) => empty.order < start.order),
+      has_older_empty: not empty_names.is_empty(),
+      empty_names,
     },
   ]
   if may_be_append { @printouts[pages].extend(@added_to(heading, start)) }
@@ -279,7 +322,7 @@ pub fn Model.confirm(edit self, slot: Slot) -> Bool {
   listing = @today().listings.get(slot) else return false
   pages = copy @pages.get(slot.name) else return false
   confirmed = Printout {
-    start: Start { time: @now(), order: @next_number(), run: @run },
+    start: Start { time: @now(), order: @next_number(), at: Clock.monotonic(), run: @run },
     ended: @now(),
     last_run: @run,
     name: slot.name,
@@ -312,6 +355,13 @@ fn Model.place(edit self, pages: Str, name: Str) {
   if @empty_since.swap_remove(name) is some(empty) {
     @just_filled.add(name)
     @printouts[pages] = @printouts[pages].map(printout => @put_on(printout, empty))
+  }
+
+  if @printouts[pages].filter(printout => @is_draft(printout)).first() is some(draft) {
+    start = @take_name(name, draft.start, draft.empty_names)
+    if start != draft.start {
+      @printouts[pages] = @printouts[pages].map(printout => @put_on(printout, start))
+    }
   }
 
   @pages[name] = pages
@@ -352,11 +402,14 @@ fn Model.was_listed(self, printout: Printout) -> Bool {
   @times[printout.ended].listed_as(printout.name) is not none
 }
 
+// Whether it has yet to be a bundle.
+fn Model.is_draft(self, printout: Printout) -> Bool {
+  printout.found_as is none and not @was_listed(printout)
+}
+
 // A new export that takes an empty file's place began no later than that did.
 fn Model.put_on(self, printout: Printout, empty: Start) -> Printout {
-  is_old =
-    printout.found_as is not none or @was_listed(printout) or printout.start.order < empty.order
-  if is_old { return printout }
+  if not @is_draft(printout) or printout.start.order < empty.order { return printout }
 
   is_no_earlier = empty.run == printout.start.run
     and empty.time == printout.start.time

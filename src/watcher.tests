@@ -411,16 +411,15 @@ test "an export that fills a file from before the watcher started is uncertain" 
   })
 }
 
-test "removing an empty file ends the matter" with scenarios {
+test "removing an empty file, and waiting two seconds, ends the matter" with scenarios {
   with_watcher(watcher => {
     empty_large()
     save("master.txt", longer)
+    remove("large.pdf")
     if each("in place", "renamed") == "in place" {
-      remove("large.pdf")
       export("large.pdf", "large 2")
     } else {
       export("x.tmp", "large 2")
-      remove("large.pdf")
       rename("x.tmp", "large.pdf")
     }
 
@@ -1004,9 +1003,9 @@ fn after_a_failed_export(expected: Str, steps: fn() fails io.Error) {
 }
 
 // Like `export`, whose events the simulator can put out of order while the watcher is held up.
-fn create(name: Str, pages: Str) {
+fn create(name: Str, pages: Str, pause: Duration = 2s) {
   on_disk(() => io.Folder.open_to_edit("shirt/exports").open_to_write(name).add(pages))
-  wait(2s)
+  wait(pause)
 }
 
 test "however a file left exports/, an export that begins 2 s later is judged on its own"
@@ -1146,6 +1145,173 @@ test "an empty file counts against an export that began before it was removed" w
     save("master.txt", shirt.replace("61", "63"))
     remove("large.pdf")
     export("large.pdf", "large 3")
+    expect shown(watcher) == all_current
+  })
+}
+
+type Leaving = removed | moved_aside | moved_out
+
+fn leave(way: Leaving, name: Str) {
+  on_disk(() => {
+    top = io.Folder.open_to_edit("shirt")
+    match way {
+      :removed => top.remove("exports/{name}", durable: false)
+      :moved_aside => top.rename("exports/{name}", "exports/{name}~", durable: false)
+      :moved_out => top.rename("exports/{name}", name, durable: false)
+    }
+  })
+}
+
+// How pages get from a temporary file to large.pdf.
+type Delivery = renamed | copied | installed | copied_and_removed | copied_with_more
+
+fn deliver(way: Delivery, pages: Str) {
+  match way {
+    :renamed => rename("t", "large.pdf", pause: 0s)
+    :copied | :copied_and_removed => create("large.pdf", pages, pause: 0s)
+    :installed => install("large.pdf", pages)
+    :copied_with_more => create("large.pdf", "{pages} and an index", pause: 0s)
+  }
+
+  if way == :copied_and_removed { leave(:removed, "t") }
+  wait(2s)
+}
+
+// When an export begins, beside the moment that the empty file leaves.
+table Beginning | after_leaving: Duration {
+  long_before   | -5s
+  just_before   | -50ms
+  at_once       | 0s
+  soon          | 950ms
+  well_after    | 2s
+}
+
+test "however it's put in place, an empty file counts unless that had left well before" (
+  idle_ms: u8,
+  leaving: Leaving,
+  beginning: Beginning,
+  is_filled_late: Bool,
+  rest: Gap,
+  delivery: Delivery,
+) with scenarios {
+  with_watcher(watcher => {
+    export("large.pdf", "")
+    save("master.txt", longer)
+    wait(4ms * Int(idle_ms))
+    gap = beginning.after_leaving
+    if gap >= 0s {
+      leave(leaving, "large.pdf")
+      wait(gap)
+    }
+
+    create("t", if is_filled_late { "" } else { "large 2" }, pause: 0s)
+    if gap < 0s {
+      wait(0s - gap)
+      leave(leaving, "large.pdf")
+    }
+
+    if is_filled_late {
+      wait(5s)
+      create("t", "large 2", pause: 0s)
+    }
+
+    wait(rest.time)
+    deliver(delivery, "large 2")
+    expect shown(watcher) == if beginning == :well_after { all_current } else { overlap }
+
+    // It counts against just that one export.
+    write_file("shirt/exports/t", "large 3")
+    deliver(:renamed, "large 3")
+    expect shown(watcher) == all_current
+  })
+}
+
+test "under a second is never enough, whenever the watcher last looked" with scenarios {
+  with_watcher(watcher => {
+    export("large.pdf", "")
+    save("master.txt", longer)
+    wait(50ms * each(0..20))
+    leave(:removed, "large.pdf")
+    wait(990ms)
+    create("large.pdf", "large 2")
+    expect shown(watcher) == overlap
+  })
+}
+
+test "it counts against the next new export to take its name, and no other" with scenarios {
+  with_watcher(watcher => {
+    export("large.pdf", "")
+    save("master.txt", longer)
+    for name in ["t", "u"] { export(name, "by way of {name}") }
+    remove("large.pdf")
+    export("large.pdf", "large 1")
+    expect shown(watcher) == only_large("stale", sleeve_changed)
+    rename("t", "large.pdf")
+    expect shown(watcher) == overlap
+    rename("u", "large.pdf")
+    expect shown(watcher) == all_current
+  })
+}
+
+test "a restart doesn't forget it" with scenarios {
+  with_watcher(first => {
+    export("large.pdf", "")
+    save("master.txt", longer)
+    if each("before", "at once") == "before" { export("t", "large 2") }
+    leave(each(Leaving.all), "large.pdf")
+    export("t", "large 2")
+    first.signal(:kill)
+    watcher = start_watcher()
+    deliver(each(Delivery.all), "large 2")
+    expect shown(watcher) == unwatched
+  })
+}
+
+test "a watcher that's held up tells a replacement from a fresh start" with scenarios {
+  with_watcher(watcher => {
+    is_held_throughout = each(false, true)
+    if is_held_throughout { watcher.signal(:stop) }
+    on_disk(() => io.open_to_write("shirt/exports/large.pdf").resize(0))
+    wait(2s)
+    save("master.txt", longer)
+    watcher.signal(:stop)
+    wait(5s)
+    way = each("installed", "renamed", "removed, and exported later")
+    if way == "installed" {
+      install("large.pdf", "large 2")
+    } else if way == "renamed" {
+      create("t", "large 2")
+      leave(each(Leaving.all), "large.pdf")
+      rename("t", "large.pdf")
+    } else {
+      remove("large.pdf")
+      create("large.pdf", "large 2")
+    }
+
+    watcher.signal(:cont)
+    wait(2s)
+    expect shown(watcher) == if way is "installed" | "renamed" { overlap } else { all_current }
+  })
+}
+
+test "a file that had pages when it left holds nothing against the next" with scenarios {
+  with_watcher(watcher => {
+    on_disk(() => {
+      file = io.create_new("shirt/exports/t", none)
+      file.add("small 2")
+      save("master.txt", longer)
+      if each("finished", "canceled") == "finished" {
+        file.add(" and the rest")
+        _ = take file
+        rename("t", "small.pdf", pause: 0s)
+      } else {
+        _ = take file
+        leave(:removed, "t")
+      }
+    })
+
+    write_file("shirt/exports/t", "large 2")
+    deliver(:renamed, "large 2")
     expect shown(watcher) == all_current
   })
 }
