@@ -5,6 +5,10 @@
   recognized, so it's never taken for a new one. It's uncertain unless that version is today's, or has
   been kept again. Its reason is the one for any lost version, "the master or the contents list
   couldn't be read while it was being made", though a reason of its own would be clearer.
+- **What if an empty file is removed, and the next export begins, while the watcher is paused?** Linux
+  doesn't time its events, so "two seconds is always enough" and "under one never is" can't both be
+  kept. The watcher takes it for a replacement if the new file's date or mode is set before it's closed,
+  as `install` and a `mv` from another disk do. Otherwise it keeps rule 10, and assumes that I waited.
 
 ## Rules that must always hold
 1. A bundle is current only if each of its pieces and sizes is as it was exported or confirmed, or
@@ -44,6 +48,12 @@
 - A file that's put on an empty one is an old export once it has been a bundle, or if it began before
   the empty file was there. Otherwise it's new, whether it's renamed or copied, and however long it
   has rested.
+- An empty file that's removed or moved aside counts against the next new export to take its name, unless
+  it had left well before that export began. Two seconds is always enough, and under one never is. This
+  goes by the export's first event, or that of an empty file that it fills, and not by `--lead`. An old
+  export that takes the name meanwhile changes nothing.
+- A file that's removed within a moment of its last write, or during a pause, may have been empty, and
+  counts as if it was.
 - An uncertain export stays uncertain if the save is undone, since it may hold either version.
 - A save of the contents list counts like a save of the master, for the bundles that it changes.
 - An export holds what its bundle was listed with when it began. If it wasn't listed then, it holds

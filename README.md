@@ -126,9 +126,19 @@ Some exporters make an empty file first, and write the pages much later. So a ne
 an empty file, or is renamed over one, began no later than when that file was made or emptied,
 however long ago that was. If the running watcher didn't see that moment, the export is uncertain.
 
+Many programs, such as `install`, `mv -b` and a `mv` from another disk, take the old file away first.
+So an empty file that's removed or moved aside still counts against the next new export to take its
+name, unless it had left well before that export began. Two seconds is always enough, and under one
+never is.
+
 An empty file that a failed export left behind looks just the same. It makes the next export
 uncertain if you've since saved something in that bundle, saved a mistake, or restarted the watcher.
-To avoid that, **remove the empty file before you export again.** If you forgot, export once more.
+To avoid that, **remove the empty file, and wait two seconds before you export again.** If you forgot,
+export once more.
+
+An empty file that leaves while no watcher is running counts only against temporary files that were
+recorded while it was there. A watcher that's paused can't time your wait, and assumes that you waited,
+unless the new file's date or mode is set before it's closed, as `install` and `mv` do.
 
 ## What it can't see
 
@@ -223,6 +233,9 @@ saved and read back. A code is 60 bits of a hash, so two could be the same by a 
 - A file that's found to begin with an export that's still there is an append, if this run of the
   watcher has read that export. It doesn't read one that's open for writing.
 - An append that's been recognized keeps the earlier export's versions, and adds those since.
+- An empty file that has left is found to count against a later export that began before it left, or
+  under a second after if the watcher kept up, and never against one that began two seconds after.
+  That leaves out what a paused watcher takes for a replacement.
 
 These rules keep a record from leaving out a version. That a good export isn't doubted, or charged
 with a save that it didn't overlap, is only tested. So is that the steps add up over a whole day, and
@@ -231,7 +244,7 @@ each of these:
 - counting a save that comes between an export's last write and its close
 - seeing where a renamed file went, including renamed folders and swaps
 - which bundle an export was made as, and keeping a copy of each version that it needs
-- remembering an empty file, and working out which temporary file took its place
+- remembering an empty file, even once it has left, and working out which export took its place
 - recording an original before its copy, finding what a file begins with, and noting when an export left
 
 **Proved, of what the watcher writes:** it creates a record only where there's none, and changes one
@@ -267,7 +280,8 @@ test/run.sh uses the real kernel, with a watcher that's held up, flooded and kil
 races it with 8,000 renames, and slow/renames.sh, which is run by hand, with 600 exports.
 test/large.sh has a master of 60,000 lines and 400 bundles, one of 256 MB, which `list` checks in
 under a second. test/tiles.sh loses 3,000 files unread, and test/unreported.sh makes the changes that
-have no event. test/saves.sh races saves in place with exports, and slow/saves.sh does so 100 times.
+have no event. test/placing.sh puts exports in place with real programs.
+test/saves.sh races saves in place with exports, and slow/saves.sh does so 100 times.
 test/mistake.sh times the checklist of 400 bundles that were exported under a mistake.
 test/changes.sh times `changes`, and the checklist after `accept`, when up to 60,000 lines have changed.
 test/clean.sh times `clean` after fifty rounds of exports from a master of 1.1 MB.

@@ -133,6 +133,13 @@ pub fn Origin.can_fill(self) -> Bool {
   @may_fill is not none and @label is none and @history is :seen(_)
 }
 
+// Whether it's still new, and one of these names was an empty file's when it was recorded.
+pub fn Origin.was_to_fill(self, names: [Text]) -> Bool {
+  @can_fill()
+    and @may_fill is some(empty)
+    and names.any(name => empty.names.has(name) and not @names.has(name))
+}
+
 // Whether it may have taken an empty file's place on its way to `name`, if nobody saw it get there.
 pub fn Origin.may_have_filled(self, name: Str, stat_of: fn(Str) -> io.Stat?) -> Bool {
   @can_fill()

@@ -12,7 +12,8 @@ import ./origin { Digest, Doubt, History, Seen, Version }
 import ./project { Beginnings, Export, Scan, Sources }
 import ./records
 import ./timeline { Edition, Source, Timeline }
-import ./writes { Instant, Start, Write, Writes }
+import ./vacancies { Vacancies }
+import ./writes { Instant, Onset, Start, Write, Writes }
 
 // A program may close a file and go on with it, so it's read only after this long with no event.
 pub const settling_time = 300ms
@@ -64,6 +65,7 @@ pub type Tracker {
   pub readonly lately_read: Beginnings = Map(),
   pub readonly sources: Sources = :being_saved,
   pub readonly confirmed_in: Map<Digest, Int> = Map(),  // the era, for those confirmed in this run
+  pub readonly vacancies: Vacancies = Vacancies.new(),
   timeline: Timeline = Timeline.new(),
   departures: Departures = Departures.new(),  // of those in `lately_read`
   sources_need_reading: Bool = true,
@@ -110,13 +112,7 @@ fn Tracker.next_instant(edit self, time: MonotonicTime) -> Instant {
 
   @event_count += 1
   start = Start.at(@oldest_era_in_reach())
-  Instant {
-    number: @event_count,
-    time,
-    not_before: @heard_until.calendar,
-    era: @timeline.era,
-    start,
-  }
+  Instant { number: @event_count, time, not_before: @heard_until, era: @timeline.era, start }
 }
 
 // Takes a batch of events, in the order in which they happened. It has both halves of each rename.
@@ -159,6 +155,10 @@ pub fn Tracker.note(
   @heard_until = heard_until
   while @recent_saves.first() is some(save) and heard_until.monotonic - save.time >= @lead {
     _ = @recent_saves.pop_front()
+  }
+
+  if changes.is_empty() {
+    @vacancies.forget_harmless(:at(@oldest_era_in_reach()), heard_until.monotonic)
   }
 }
 
@@ -250,7 +250,12 @@ fn Tracker.rename(edit self, from: Str, to: Str, now: Instant) {
   @unshelve(to, @departure_at(now))
   @departures.note_rename(from, to, replaced)
   if @shelf.swap_remove(from) is some(reading) { @shelf[to] = reading }
+  @vacate(from, @departure_at(now))
   @writes.renamed(from, to, now)
+}
+
+fn Tracker.vacate(edit self, name: Str, departure: Departure) {
+  if @writes.by_name.get(name) is some(write) { @vacancies.note(name, write, departure) }
 }
 
 fn Tracker.note_source(edit self, source: Source, change: Change, now: Instant) {
@@ -275,7 +280,7 @@ fn Tracker.note_export(edit self, name: Str, change: Change, now: Instant) {
       @writes.written(name, now)
     }
     :closed_after_write => @writes.closed(name, now)
-    :metadata_changed => @writes.touched(name, now)
+    :metadata_changed => @writes.given_metadata(name, now)
     :removed | :moved_away => @forget(name, @departure_at(now))
     :moved_here => {
       @writes.removed(name)
@@ -290,6 +295,7 @@ fn Tracker.departure_at(self, now: Instant) -> Departure {
 }
 
 fn Tracker.forget(edit self, name: Str, departure: Departure) {
+  @vacate(name, departure)
   @writes.removed(name)
   @unshelve(name, departure)
 }
@@ -339,6 +345,16 @@ pub fn Tracker.note_gap(edit self, names: [Text], time: MonotonicTime) {
 // Asks for a file to be read again, though it has had no event.
 pub fn Tracker.recheck(edit self, name: Str, time: MonotonicTime) {
   @writes.touched(name, @next_instant(time))
+}
+
+// An unread file has just been seen to have bytes.
+pub fn Tracker.note_filled(edit self, name: Str, time: MonotonicTime) {
+  @writes.note_filled(name, time)
+}
+
+// A new export has taken these names, so the empty files that had them count against no other.
+pub fn Tracker.fill_vacancies(edit self, names: [Text], export: Onset) {
+  @vacancies.forget(names, vacancy => vacancy.onset.event <= export.event)
 }
 
 pub fn Tracker.recheck_sources(edit self) { @sources_need_reading = true }
@@ -466,13 +482,16 @@ pub fn Tracker.accept_exports(edit self, as_of: Int, sightings: [Sighting]) -> L
     } else if reading.export is :absent {
       @forget(name, departure)
     } else {
+      start = @vacancies.start_of(write)
       if reading.export is :whole(scan) and scan.size > 0 {
+        // If it was renamed before it was read, it wasn't an empty file being moved aside.
+        @vacancies.forget(write.names, vacancy => vacancy.onset == write.onset)
         extends = @original_of(scan, write, sightings[..at])
-        finished.push(@finish(name, scan, extends, write, reading.stat))
+        finished.push(@finish(name, scan, extends, Write { ..write, start }, reading.stat))
         @lately_read[scan.digest] = scan.size
       }
 
-      if reading.is_empty() { @writes.keep_empty(name) } else { @writes.finish(name) }
+      if reading.is_empty() { @writes.keep_empty(name, start) } else { @writes.finish(name) }
       @unshelve(name, departure)
       @shelf[name] = reading
     }
@@ -517,8 +536,8 @@ fn Tracker.finish(
   claim @accounts_for(result.history, write)
 
   // `cp -p`, and a move from another disk, write an old file and then give it its old time.
-  is_backdated =
-    stat is some(found) and write.not_before - found.modified.moment() > file_time_precision
+  is_backdated = stat is some(found)
+    and write.not_before.calendar - found.modified.moment() > file_time_precision
   (history, editions) = match write.start {
     :doubted(doubt) => doubted(doubt)
     :at(_) if write.stage != :written or is_backdated => doubted(:unwatched)
@@ -532,7 +551,11 @@ fn Tracker.finish(
     extends,
     write,
     may_copy: @writes.may_copy(write),
-    empty_before: if write.is_seen() { @writes.empty_before(write) } else { [] },
+    empty_before: if write.is_seen() {
+      @writes.empty_before(write) + @vacancies.ahead_of(write)
+    } else {
+      []
+    },
     history,
     editions,
     is_unchanged,

@@ -13,14 +13,15 @@ import ./origin { Digest, EmptyFiles, History, Origin }
 import ./project { Export }
 import ./records { Records }
 import ./tracker { Finished, Reading, Sighting, Tracker }
-import ./writes { Start, Write }
+import ./writes { Onset, Start, Write }
 
 // How often to look again while a file is unfinished, or a save's lead is running out.
 const tick = 100ms
 
 // How often to look otherwise. This finds the changes that make no event, and limits how long ago
-// the next event can have happened. Such a save has to be found, and settle, within a second.
-const resting_tick = 500ms
+// the next event can have happened. Such a save has to be found, and settle, within a second, and
+// an event, which may be two ticks after the last time that all was quiet, timed to within one.
+const resting_tick = 400ms
 
 // How long the checklist waits for unfinished files before it's printed without them.
 const patience = 1s
@@ -30,7 +31,7 @@ const reading_time_per_round = 100ms
 const files_per_round = 50
 
 // When an export was being written. Eras mean nothing to another run, so this isn't saved.
-data Making { write_id: Int, first_era: Int, last_era: Int }
+data Making { write_id: Int, onset: Onset, first_era: Int, last_era: Int }
 
 type Watcher {
   top: Path,
@@ -203,8 +204,9 @@ fn Watcher.read_exports(edit self) -> Bool {
       or (read_count > 0 and Clock.monotonic() - began >= reading_time_per_round)
     if has_backlog { break }
 
-    write = @tracker.writes.by_name[name]
     stat = project.stat_export(folder, name)
+    if stat is some(found) and found.size > 0 { @tracker.note_filled(name, Clock.monotonic()) }
+    write = @tracker.writes.by_name[name]
 
     // What looks like a new export may be a copy of any other file, with more added. Its original
     // has to be read first.
@@ -233,7 +235,11 @@ fn Watcher.read_exports(edit self) -> Bool {
   // catches up with the exports' events.
   if not @read_sources() { return false }
   finished = @tracker.accept_exports(as_of, sightings)
-  for one in finished { @record(one) }
+  for one in finished {
+    @record(one)
+    @record_vacancies(one)
+  }
+
   has_backlog and not finished.is_empty()
 }
 
@@ -310,8 +316,10 @@ fn Watcher.record(edit self, finished: Finished) {
 
   _ = kept.add(finished.scan.digest, made)
   if finished.write.start is :at(first_era) and finished.history is :seen(_) {
+    first_pass = if finished.extends is some(earlier) { @makings.get(earlier)?.onset } else { none }
     @makings[finished.scan.digest] = Making {
       write_id: finished.write.id,
+      onset: finished.write.onset.or_earlier(first_pass else finished.write.onset),
       first_era,
       last_era: finished.write.last_era,
     }
@@ -382,6 +390,29 @@ fn Watcher.record_filling(self, digest: Str, had: Origin, name: Str, start: Star
       kept.add_beginning(digest, had, :doubted(doubt))
     }
   }
+}
+
+// A temporary file that's already recorded may have taken the name of an empty file that has left.
+fn Watcher.record_vacancies(edit self, finished: Finished) {
+  (digest, names, kept) = (finished.scan.digest, finished.write.names, @past.records)
+  making = @makings.get(digest) else {
+    // It's from an earlier run, so only its record knows which files were empty.
+    if kept.origin(digest) is :found(had) and had.was_to_fill(names) {
+      kept.add_beginning(digest, had, :doubted(:unwatched))
+    }
+
+    return
+  }
+
+  for vacancy in @tracker.vacancies.under(names) {
+    :found(had) = kept.origin(digest) else return
+    if had.label is not none { return }  // An old export leaves them for the next new one.
+    if had.can_fill() and vacancy.counts_against(making.onset) {
+      @record_filling(digest, had, vacancy.name, vacancy.start)
+    }
+  }
+
+  @tracker.fill_vacancies(names, making.onset)
 }
 
 // A write that was lost may have been any temporary file, put on an empty one. This has to come

@@ -1,5 +1,6 @@
 // The files in exports/ that have changed and haven't been read since, and those that are empty.
 import io
+import ./events { Time }
 import ./origin { Doubt }
 
 // The era in which a write began, or why that isn't known.
@@ -10,7 +11,7 @@ spec fn is_by(start: Start, era: Int) -> Bool {
   if start is :at(first) { first <= era }
 }
 
-fn earlier(a: Start, b: Start) -> Start {
+pub fn earlier(a: Start, b: Start) -> Start {
   // Combining two starts never makes either of them look later or surer.
   claim if result is :at(era) {
     a is :at(first) and b is :at(second) and era == min(first, second)
@@ -24,11 +25,18 @@ fn earlier(a: Start, b: Start) -> Start {
 }
 
 // When an event came. `number` counts the events, and `not_before` is the earliest that it could
-// have happened, by the calendar.
-pub data Instant { number: Int, time: MonotonicTime, not_before: Moment, era: Int, start: Start }
+// have happened.
+pub data Instant { number: Int, time: MonotonicTime, not_before: Time, era: Int, start: Start }
 
 // Whether an export that begins now may be made from this era.
 pub spec fn Instant.reaches(self, era: Int) -> Bool { is_by(@start, era) and era <= @era }
+
+// The event that an export's start goes back to, and when that was read.
+pub data Onset { event: Int, heard: MonotonicTime }
+
+pub fn Onset.or_earlier(self, other: Onset) -> Onset {
+  if other.event < @event { other } else { self }
+}
 
 pub type Stage =
   | touched  // It was renamed, opened or given other metadata, so its bytes are likely the same.
@@ -51,13 +59,16 @@ pub data Write {
   first_heard: MonotonicTime,  // when that was read
   stage: Stage,
   start: Start,
-  not_before: Moment,
+  onset: Onset,  // its own, or that of an empty file that it fills or a lost one that it may copy
+  not_before: Time,
   last_era: Int,
   names: List<Text>,
   // The names of earlier writes that were gone before they were read. This may have their bytes.
   may_copy: Stretch? = none,
   oldest_id: Int,  // of those writes and this one
   is_closed: Bool,
+  was_stamped: Bool = false,  // its date or mode was set between its last write and its close
+  filled_by: MonotonicTime? = none,  // when it was first seen to have bytes, since its last write
   needs_reading: Bool = true,
   stat: io.Stat? = none,  // what it's known by, if it's renamed to where there's no watch yet
   last_written: Int,      // the number of the last event that gave it bytes
@@ -73,12 +84,19 @@ pub spec fn Write.spans(self, era: Int) -> Bool { @began_by(era) and era <= @las
 // Only such a write can be recorded as a new export whose making was seen.
 pub fn Write.is_seen(self) -> Bool { @stage == :written and @start is :at(_) }
 
+// Whether it may have been empty at an event that came after `since`. A look at its name may have
+// found the next file there, unless it was over by then.
+pub fn Write.may_be_empty(self, since: MonotonicTime) -> Bool {
+  @stage is not :touched | :placed and not (@filled_by is some(look) and look < since)
+}
+
 fn Write.new(name: Str, stage: Stage, start: Start, now: Instant) -> Write {
   Write {
     id: now.number,
     first_heard: now.time,
     stage,
     start,
+    onset: Onset { event: now.number, heard: now.time },
     not_before: now.not_before,
     last_era: now.era,
     names: [copy name],
@@ -100,7 +118,7 @@ fn Write.take_place_of(edit self, replaced: Write) {
     (_, :touched) => {}
     (:touched, _) => (@stage, @start) = (:placed, replaced.start)
     (:written, :written) => {}  // `pass_on` deals with this.
-    else => @start = earlier(@start, replaced.start)
+    else => (@start, @onset) = (earlier(@start, replaced.start), @onset.or_earlier(replaced.onset))
   }
 }
 
@@ -202,18 +220,15 @@ pub fn Writes.created(edit self, name: Str, now: Instant) {
 
   // A listing may have found the file before its event came, and then its start stays unknown.
   if @is_exporting(name) { return @touched(name, now) }
-  @by_name[name] = Write {
-    ..Write.new(name, :created, @start_of(name, now), now),
-    is_closed: false,
-  }
+  @by_name[name] = Write { ..@new_write(name, :created, now), is_closed: false }
 }
 
 // An export that fills an empty file began no later than that did.
-fn Writes.start_of(self, name: Str, now: Instant) -> Start {
+fn Writes.new_write(self, name: Str, stage: Stage, now: Instant) -> Write {
   if @by_name.get(name) is some(filled) and filled.stage == :empty {
-    earlier(filled.start, now.start)
+    Write { ..Write.new(name, stage, earlier(filled.start, now.start), now), onset: filled.onset }
   } else {
-    now.start
+    Write.new(name, stage, now.start, now)
   }
 }
 
@@ -225,7 +240,7 @@ pub fn Writes.written(edit self, name: Str, now: Instant) {
   }
 
   if not @is_exporting(name) {
-    @by_name[name] = Write.new(name, :written, @start_of(name, now), now)
+    @by_name[name] = @new_write(name, :written, now)
   } else if @by_name[name].is_closed {
     // It may be starting over, so the bytes that it had may be gone.
     @pass_on(@by_name[name])
@@ -238,7 +253,7 @@ pub fn Writes.written(edit self, name: Str, now: Instant) {
 
   edit write = @by_name[name]
   (write.stage, write.last_era, write.is_closed) = (:written, now.era, false)
-  write.last_written = now.number
+  (write.last_written, write.was_stamped, write.filled_by) = (now.number, false, none)
   write.stir(now)
 }
 
@@ -255,6 +270,14 @@ pub fn Writes.touched(edit self, name: Str, now: Instant) {
   claim @keeps_all(old self, now.era) and @has_no_new_export(old self)
 
   @by_name.get_or_insert(name, Write.new(name, :touched, :doubted(:unwatched), now)).stir(now)
+}
+
+pub fn Writes.given_metadata(edit self, name: Str, now: Instant) {
+  claim @keeps_all(old self, now.era) and @has_no_new_export(old self)
+
+  @touched(name, now)
+  edit write = @by_name[name]
+  if not write.is_closed { write.was_stamped = true }
 }
 
 // The file was already there, or came from outside, so nobody saw it begin.
@@ -274,6 +297,11 @@ pub fn Writes.note_stats(edit self, stats: Map<Text, io.Stat>) {
   for name, stat in stats {
     if edit @by_name.get(name) is some(write) and write.is_closed { write.stat = stat }
   }
+}
+
+pub fn Writes.note_filled(edit self, name: Str, look: MonotonicTime) {
+  edit write = @by_name[name]
+  write.filled_by = write.filled_by else look
 }
 
 pub fn Writes.renamed(edit self, from: Str, to: Str, now: Instant) {
@@ -306,7 +334,7 @@ pub fn Writes.renamed(edit self, from: Str, to: Str, now: Instant) {
   if @by_name.swap_remove(from) is some(write) {
     // A swap of two names looks like a rename there and back, so this may be the write it replaced.
     may_be_swapped = write.names.has(to) and @losses.has(from)
-    @by_name[to] = write
+    @by_name[to] = Write { ..write, filled_by: none }
     if may_be_swapped { @by_name[to].start = :doubted(:maybe_copy) }
     @by_name[to].names.push_unique(to)
   }
@@ -331,6 +359,7 @@ fn Writes.pass_on(edit self, take lost: Write) {
       and identical(write, Write {
         ..before,
         start: write.start,
+        onset: write.onset,
         may_copy: write.may_copy,
         oldest_id: write.oldest_id,
       })
@@ -367,6 +396,7 @@ fn Writes.pass_on(edit self, take lost: Write) {
 
     if write.last_written > lost.id and write.stage is :created | :written {
       write.start = earlier(write.start, lost.start)
+      write.onset = write.onset.or_earlier(lost.onset)
       write.may_copy = names.joined(write.may_copy)
       write.oldest_id = min(write.oldest_id, lost.oldest_id)
     }
@@ -394,8 +424,8 @@ pub fn Writes.extend_all_to(edit self, era: Int) {
 pub fn Writes.finish(edit self, name: Str) { @by_name.swap_remove(name) }
 
 // The file has been read, and is empty. Its start is kept until it's filled, replaced or removed.
-pub fn Writes.keep_empty(edit self, name: Str) {
+pub fn Writes.keep_empty(edit self, name: Str, start: Start) {
   edit write = @by_name[name]
   (write.stage, write.is_closed, write.needs_reading) = (:empty, true, false)
-  write.may_copy = none
+  (write.start, write.may_copy, write.filled_by) = (start, none, none)
 }

@@ -5,7 +5,7 @@ fn play(events: Str) -> Writes {
     now = Instant {
       number,
       time: MonotonicTime.distant_past(),
-      not_before: Moment.epoch(),
+      not_before: Time { monotonic: MonotonicTime.distant_past(), calendar: Moment.epoch() },
       era,
       start: :at(era),
     }
