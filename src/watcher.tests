@@ -1315,3 +1315,35 @@ test "a file that had pages when it left holds nothing against the next" with sc
     expect shown(watcher) == all_current
   })
 }
+
+const twin = "it has the same bytes as a different bundle"
+const with_front = "{bundles}\nfront.pdf | front | *"
+
+fn twins(names: Str) -> Text {
+  names.words().map(name => "[ ] {name} is uncertain\n      {twin}\n").join("")
+}
+
+test "a copy of a stale draft isn't current as another bundle" with scenarios {
+  with_watcher(first => {
+    save("contents.txt", with_front)
+    for name in ["small.pdf", "large.pdf"] { remove(name) }
+    export("draft.pdf", "draft")
+    first.signal(:kill)
+    save("master.txt", longer)
+    rename("draft.pdf", "large.pdf")
+    expect run_command("list shirt").stdout.contains("large.pdf is stale")
+    export("small.pdf", "draft")
+    expect run_command("list shirt").stdout.starts_with(twins("small.pdf large.pdf"))
+
+    save("master.txt", shirt)
+    export("front.pdf", "draft")
+    all_doubted = "{twins("small.pdf large.pdf front.pdf")}Current: 0 of 3 bundles.\n"
+    expect run_command("list shirt").stdout == all_doubted
+    watcher = start_watcher()
+    expect shown(watcher) == all_doubted
+
+    expect run_command("confirm shirt large.pdf").exit_code == 0
+    wait(2s)
+    expect shown(watcher).count(" is stale\n") == 2 and not shown(watcher).contains("large.pdf")
+  })
+}
