@@ -399,7 +399,23 @@ test "no three quick copies or renames pass one bundle off as the other" with sc
   play(paced(acts, :instant))
 }
 
-test "a temporary file that moves on while no watcher runs is the bundle that it's found as"
+test "whatever becomes of a draft while no watcher runs, it's never two different bundles" (
+  spare_as: Listing,
+  others: List<(u8, Act)>,
+) with scenarios {
+  var acts: List<Act> = [
+    :save(front_small, false),
+    :duplicate(:spare, :first),
+    :duplicate(:spare, :second),
+    :kill_or_start,
+    :relist(:spare, spare_as, in_place: false),
+    :remove(:first),
+  ]
+  for (at, act) in others { acts.insert(Int(at) % (acts.size + 1), act) }
+  play(paced([:export(:spare), :kill_or_start] + acts, :long))
+}
+
+test "a temporary file that moves on while no watcher runs is judged by where it's found"
     with scenarios {
   play(
     paced(

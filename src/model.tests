@@ -95,6 +95,7 @@ pub data Entry {
 fn entry(status: Str, reason: Str) -> Entry { Entry { status, reasons: Set.of([copy reason]) } }
 
 const unwatched = "the watcher didn't see it being made"
+const twin = "it has the same bytes as a different bundle"
 const unread = "the master or the contents list couldn't be read while it was being made"
 
 // When a file was made or emptied, less the lead. Times are counted in saves.
@@ -144,6 +145,7 @@ pub type Model {
   run: Int? = none,
   started_at: MonotonicTime = MonotonicTime.distant_past(),
   hurried_at: MonotonicTime = MonotonicTime.distant_past(),
+  is_hurrying: Bool = false,  // there's been a shorter pause since the last long one
   count: Int = 0,
   count_at_long_pause: Int = 0,
 }
@@ -434,12 +436,31 @@ fn Model.find(self, printout: Printout, slot: Slot) -> (Slot, Listing) {
   (bundle, @today().listings[bundle])
 }
 
+fn Model.parts_of(self, slot: Slot) -> Set<Spot> {
+  Set.of(@today().shapes(@today().listings[slot]).keys())
+}
+
+// Whether it's there as bundles that differ, and nothing shows which it was first.
+fn Model.is_ambiguous(self, pages: Str, printout: Printout) -> Bool {
+  slots = @slots_with(pages)
+  printout.doubts.is_empty()
+    and printout.found_as is none
+    and @times[printout.start.time].listed_as(printout.name) is none
+    and @today().listed_as(printout.name) is none
+    and slots.any(slot => @parts_of(slot) != @parts_of(slots[0]))
+}
+
 // Returns what an export may be once the watcher has caught up with it.
 fn Model.caught_up(self, pages: Str, printout: Printout) -> List<Printout> {
   read = Printout { ..printout, is_read: true }
   slots = @slots_with(pages)
   if printout.found_as is not none or slots.is_empty() { return [read] }
-  slots.map(slot => Printout { ..read, found_as: @find(printout, slot) })
+  as_one = slots.map(slot => Printout { ..read, found_as: @find(printout, slot) })
+  if not @is_ambiguous(pages, printout) { return as_one }
+
+  // In a hurry, the watcher may have seen it get one of the names first.
+  doubted = Printout { ..read, doubts: Set.of([copy twin]) }
+  if @is_hurrying { as_one + [doubted] } else { [doubted] }
 }
 
 pub table Pause | time: Duration {
@@ -451,7 +472,7 @@ pub table Pause | time: Duration {
 pub fn Model.pause(edit self, pause: Pause) {
   if pause == :long or @run is none { @just_filled.clear() }
   if pause != :long {
-    @hurried_at = Clock.monotonic()
+    (@hurried_at, @is_hurrying) = (Clock.monotonic(), true)
     for _, edit start in @empty_since { start.is_hurried = true }
   } else {
     gone =
@@ -468,6 +489,8 @@ pub fn Model.pause(edit self, pause: Pause) {
 
     @printouts[pages] = accounts
   }
+
+  if pause == :long { @is_hurrying = false }
 }
 
 fn Model.after(self, pause: Pause, pages: Str, take printout: Printout) -> List<Printout> {
@@ -491,6 +514,7 @@ fn Model.after(self, pause: Pause, pages: Str, take printout: Printout) -> List<
 
 fn Model.entry_for(self, printout: Printout, slot: Slot) -> Entry {
   if printout.doubts.keys().first() is some(doubt) { return entry("is uncertain", doubt) }
+  if @is_ambiguous(@pages[slot.name], printout) { return entry("is uncertain", twin) }
 
   // It holds what its bundle was listed with at the time, or else when it was found.
   (bundle, when_found) = printout.found_as else @find(printout, slot)
@@ -553,6 +577,14 @@ fn Model.allows(self, printout: Printout, slot: Slot, printed: Entry) -> Bool {
 
 // Compares a whole checklist. Where there was a choice of accounts, it has to keep to its choice.
 pub fn Model.check(edit self, printed: Map<Slot, Entry>) {
+  // Whatever the rules say, the same pages can't be right for two different bundles.
+  current = printed.keys().filter(slot => printed[slot].status == "is current")
+  for slot in current {
+    for other in current.filter(one => @pages.get(one.name) == @pages.get(slot.name)) {
+      expect @parts_of(other) == @parts_of(slot)
+    }
+  }
+
   for slot, found in printed {
     lacking = @today().lacks(@today().listings[slot])
     if not lacking.is_empty() {

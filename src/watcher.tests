@@ -1347,3 +1347,57 @@ test "a copy of a stale draft isn't current as another bundle" with scenarios {
     expect shown(watcher).count(" is stale\n") == 2 and not shown(watcher).contains("large.pdf")
   })
 }
+
+// Leaves a draft that no watcher has seen as a bundle, and stops the watcher.
+fn leave_draft(watcher: HostProcess) {
+  export("draft.pdf", "draft")
+  watcher.signal(:kill)
+  wait(2s)
+}
+
+test "a draft may be several bundles that have the same pieces and sizes" with scenarios {
+  with_watcher(first => {
+    save("contents.txt", "small.pdf | * | S M\nlarge.pdf | sleeve, front | S..M")
+    leave_draft(first)
+    for name in ["small.pdf", "large.pdf"] { export(name, "draft") }
+    expect run_command("list shirt").stdout == all_current
+    expect shown(start_watcher()) == all_current
+  })
+}
+
+test "a watcher doesn't choose between two bundles that it didn't see a draft become"
+    with scenarios {
+  with_watcher(first => {
+    leave_draft(first)
+    for name in ["small.pdf", "large.pdf"] { export(name, "draft") }
+    obstacle = each("none", "mistake", "unlisted", "small.pdf", "large.pdf")
+    if obstacle == "mistake" { save("master.txt", "sizes:") }
+    if obstacle == "unlisted" { save("contents.txt", "") }
+    on_disk(() => {
+      held = if obstacle.ends_with(".pdf") { obstacle } else { "notes" }
+      file = io.open_to_write("shirt/exports/{held}")
+      watcher = start_watcher()
+      _ = take file
+      save("master.txt", shirt)
+      save("contents.txt", bundles)
+      expect shown(watcher) == "{twins("small.pdf large.pdf")}Current: 0 of 2 bundles.\n"
+
+      // The one that's left may be the copy.
+      remove("small.pdf")
+      expect shown(watcher).ends_with("{twins("large.pdf")}Current: 0 of 2 bundles.\n")
+    })
+  })
+}
+
+test "a draft that's found as one bundle stays that, however soon it's copied" with scenarios {
+  with_watcher(first => {
+    leave_draft(first)
+    rename("draft.pdf", "large.pdf")
+    remove("small.pdf")
+    watcher = start_command("watch shirt")
+    wait(each(100ms, 2s))
+    export("small.pdf", "draft")
+    expect shown(watcher).starts_with("[ ] small.pdf is stale")
+    expect shown(watcher).ends_with("Current: 1 of 2 bundles.\n")
+  })
+}
