@@ -59,6 +59,9 @@
 - An export holds what its bundle was listed with when it began. If it wasn't listed then, it holds
   what the watcher first finds it listed with. One that wasn't made under a bundle's name is the
   first bundle whose name the watcher sees it get, or finds it under.
+- If such a draft is found as bundles with different pieces or sizes, and nothing shows which it was
+  first, each is uncertain. Once a watcher has found that, only `confirm` changes it, even if all but
+  one are removed. Files that are uncertain anyway, for a making that wasn't followed, keep that reason.
 - A file that's renamed or copied to another bundle's name is current there only if it has exactly
   that bundle's pieces and sizes. Paper size and layout aren't known.
 - Bytes that are appended to an export are part of that export, so the saves in between overlap it.

@@ -156,6 +156,12 @@ that one with more added. So keep a cover sheet that you join to each bundle som
 **remove what a failed export has left, and wait two seconds.** An exact copy of a recorded export is
 recognized at any age, even if it's just a heading that the exporter has closed and will add to.
 
+A draft, which is an export that was made under an unlisted name, is the first bundle that the watcher
+sees it become. If it's found as bundles with different pieces or sizes, and nothing shows which it was
+first, each is uncertain, with "it has the same bytes as a different bundle", until you `confirm` one.
+While no watcher runs, a draft that can be read under just one bundle's name is taken to be that one,
+even if it was another before.
+
 An export that has no name until it's linked in, as with O_TMPFILE, is uncertain, since the watcher
 can't see it begin. Use `confirm` for it.
 
@@ -189,7 +195,8 @@ proofs know files and lines by their SHA-256 hashes, so they leave out collision
   one that's been undone.
 - Any other export that can be read, and isn't empty, is uncertain. That happens only if the versions
   in its record disagree on something in it, one of them can't be used, its record is doubted, missing
-  or damaged, or it may have replaced an empty file unseen.
+  or damaged, it may have replaced an empty file unseen, or it's a draft that's there as two different
+  bundles.
 - An old version is always read from the very texts that the record names.
 - A bundle has just the pieces and sizes that its lines in the contents list choose. Each is compared
   by the common lines and the piece's own for that size, and by no others. A difference is compared in
@@ -198,8 +205,8 @@ proofs know files and lines by their SHA-256 hashes, so they leave out collision
   none. A contents list that's missing or empty has none.
 
 Nothing proves what's really in a file. An export that was made under an unlisted name is taken to be
-whichever bundle it's named as, until the watcher sees it under a listed one. Until then, `list` can
-call a copy of it current as any bundle, even if the original is stale.
+whichever bundle it's named as, until the watcher sees it under a listed one. It's proved not to be
+judged once it's been found as two different bundles, but finding those is only tested.
 
 These are only tested: reading and parsing today's master and contents list, hashing the right file,
 reading its record back, the reasons, the count of bundles that are current by accepted changes, and
@@ -267,7 +274,7 @@ copy can't lead out of its folder, and a kept copy is used only if it still has 
 texts, appends, confirmations, acceptances, `--lead`, a subfolder and crashes. Every status and reason
 has to be that of src/model.tests. The model allows a few choices: an export may be
 uncertain if it raced the watcher, or could have replaced an empty file while none ran. A temporary
-file may be either bundle after such a race, or if it's first found under both names, and a
+file may be either bundle after such a race, and a
 confirmation that races an append may come first or second. An export that's written straight over
 an unread one may count as its second pass, and a copy onto an empty file while no watcher ran needn't
 count against its original. src/master.tests checks on generated masters that fingerprints differ

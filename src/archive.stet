@@ -44,6 +44,15 @@ pub fn Design.parse(snapshot: Snapshot) -> Design {
   }
 }
 
+// Whether these bundles don't all have the same pieces and sizes.
+pub fn Design.are_unlike(self, bundles: [Text]) -> Bool {
+  bundles.size > 1 and bundles[1..].any(other => @parts_of(other) != @parts_of(bundles[0]))
+}
+
+fn Design.parts_of(self, bundle: Str) -> Set<Part> {
+  contents.resolve(@contents.bundles[bundle], @master).parts
+}
+
 // The records, and the texts that have been parsed lately. A digest always names the same text, so
 // these never go out of date. One that has a mistake is kept as none.
 pub type Archive {
@@ -112,11 +121,29 @@ fn Archive.has_mistake(edit self, version: Version) -> Bool {
     or (@list_at(version.contents) is none and not @damaged.has(version.contents))
 }
 
+// Whether an export was seen being made, but only the name that it's found under says which bundle
+// it is. `list` is today's.
+pub fn Archive.is_draft(edit self, made: Origin, list: Contents) -> Bool {
+  made.label is none
+    and made.bundle_in(list) is none
+    and made.history is :seen(seen)
+    and not (@list_at(seen.began.contents) is some(then) and made.bundle_in(then) is not none)
+}
+
 // Labels an export that has no label. That waits for the disk, so it's left out if the export will
-// always be uncertain, for the same reason.
-pub fn Archive.label(edit self, export: Str, name: Str, snapshot: Snapshot, list: Contents) {
+// always be uncertain, for the same reason. `has_twin` says that it was found as a different bundle
+// too, and then a draft is neither, even if one of them is later removed.
+pub fn Archive.label(
+  edit self,
+  export: Str,
+  name: Str,
+  has_twin: Bool,
+  snapshot: Snapshot,
+  list: Contents,
+) {
   :found(had) = @records.origin(export) else return
   :seen(seen) = had.history else return
+  if has_twin and @is_draft(had, list) { return @records.doubt(export, had, :twin) }
   if had.label is not none or (not had.can_fill() and @has_mistake(seen.began)) { return }
   @records.label(export, had, name, snapshot, list)
 }

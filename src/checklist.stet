@@ -102,6 +102,16 @@ pub proof fn amending_never_freshens(had: Origin, amended: Origin, standard: Sta
   claim is_true_of(:current, had, standard)
 }
 
+// Returns the digests of the bytes that are there as bundles with different pieces or sizes.
+pub fn twins_among(exports: Map<Text, Export>, design: Design) -> Set<Digest> {
+  var bundles = Map<Digest, List<Text>>()
+  for name, export in exports {
+    if export is :whole(scan) { bundles.get_or_insert(scan.digest, []).push(name) }
+  }
+
+  Set.of(bundles.keys().filter(digest => design.are_unlike(bundles[digest])))
+}
+
 pub fn build<E>(
   edit past: Archive,
   design: Design,
@@ -114,7 +124,7 @@ pub fn build<E>(
     every name, selections in design.contents.bundles {
       result.findings.get(name) is some(finding)
         and if contents.resolve(selections, design.master).unknown.is_empty() {
-          any examine(_, today, passed, examined, _, wanted, _) returned found {
+          any examine(_, today, passed, examined, _, _, wanted, _) returned found {
             examined == name
               and identical(today, design)
               and identical(passed, accepted)
@@ -128,12 +138,14 @@ pub fn build<E>(
   }
 
   past.begin_checklist(design)
-  var findings = Map<Text, Finding>()
+  var exports = Map<Text, Export>(), findings = Map<Text, Finding>()
+  for name, _ in design.contents.bundles { exports[name] = look_up(name) }
+  twins = twins_among(exports, design)
   for name, selections in design.contents.bundles {
     listed = contents.resolve(selections, design.master)
     findings[name] = if listed.unknown.is_empty() {
       wanted = contents.drawings_of(listed.parts, design.master.drawings)
-      examine(edit past, design, accepted, name, look_up(name), wanted, stat_of)
+      examine(edit past, design, accepted, name, exports[name], twins, wanted, stat_of)
     } else {
       Finding {
         status: :mislisted,
@@ -151,6 +163,7 @@ fn examine(
   accepted: Accepted,
   name: Str,
   export: Export,
+  twins: Set<Digest>,
   wanted: Drawings,
   stat_of: fn(Str) -> io.Stat?,
 ) -> Finding {
@@ -176,6 +189,11 @@ fn examine(
 
   claim if succeeds and result.status is :current | :stale { Origin.may_have_filled returned false }
 
+  // Bytes that are there as two different bundles are judged only if they're known to be one.
+  claim if succeeds and result.status is :current | :stale and export is :whole(scan) {
+    not twins.has(scan.digest) or Archive.is_draft returned false
+  }
+
   // A recorded export isn't called uncertain without cause.
   claim if succeeds and result.status == :uncertain and export is :whole(scan) {
     Archive.held returned none
@@ -183,6 +201,7 @@ fn examine(
         digest == scan.digest
           and if known is :found(made) {
             Origin.may_have_filled returned true
+              or (twins.has(digest) and Archive.is_draft returned true)
               or is_true_of(
                 :uncertain,
                 made.labeled(name, design.contents, design.version.contents),
@@ -208,6 +227,10 @@ fn examine(
     :damaged => uncertain("its record is damaged")
     :found(made) if made.may_have_filled(name, stat_of) => uncertain(Doubt.unwatched.reason)
     :found(made) => {
+      if twins.has(scan.digest) and past.is_draft(made, design.contents) {
+        return uncertain(Doubt.twin.reason)
+      }
+
       labeled = made.labeled(name, design.contents, design.version.contents)
       judge(edit past, labeled, wanted, design.master, accepted)
     }

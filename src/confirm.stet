@@ -1,8 +1,7 @@
 // Takes the designer's word that some exports match the master as it is now.
 import io
-import ./archive { Design }
-import ./contents
-import ./master { Mistake, Part }
+import ./archive
+import ./master { Mistake }
 import ./origin { Origin, Seen }
 import ./project
 import ./records { Records }
@@ -23,8 +22,7 @@ pub fn run(top: Path, bundles: [Text]) {
     }
 
     if scan.size == 0 { fail refusal(name, "the file is empty") }
-    if names_by_digest.get(scan.digest) is some(twin)
-        and parts_of(twin, design) != parts_of(name, design) {
+    if names_by_digest.get(scan.digest) is some(twin) and design.are_unlike([twin, name]) {
       fail refusal(
         name,
         "it has the same bytes as {twin}, but is listed with other pieces or sizes",
@@ -47,10 +45,6 @@ pub fn run(top: Path, bundles: [Text]) {
       made.labeled(name, design.contents, snapshot.version.contents),
     )
   }
-}
-
-fn parts_of(bundle: Str, design: Design) -> Set<Part> {
-  contents.resolve(design.contents.bundles[bundle], design.master).parts
 }
 
 fn refusal(name: Str, reason: Str) -> Mistake {

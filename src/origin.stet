@@ -14,6 +14,7 @@ pub table Doubt | reason: Str {
   unwatched     | "the watcher didn't see it being made"
   unread_save   | "the master or the contents list couldn't be read while it was being made"
   maybe_copy    | "it may be a copy of another bundle, which was gone before it could be read"
+  twin          | "it has the same bytes as a different bundle"
 }
 
 pub type History = seen(Seen) | doubted(Doubt)

@@ -8,7 +8,7 @@ import json
 import sha256
 import ./contents { Contents }
 import ./differences { Accepted, Difference }
-import ./origin { Digest, History, Origin, Version }
+import ./origin { Digest, Doubt, History, Origin, Version }
 
 pub const folder_name = ".printouts"
 pub const accepted_path = "{folder_name}/accepted"
@@ -189,6 +189,11 @@ pub fn Records.add_beginning(self, export: Str, had: Origin, beginning: History)
   }
 
   @amend(export, had, had.begun_with(beginning))
+}
+
+// Notes that nothing can show any more what an export holds.
+pub fn Records.doubt(self, export: Str, had: Origin, doubt: Doubt) {
+  @amend(export, had, Origin { ..had, history: :doubted(doubt) })
 }
 
 // Replaces an origin, unless another process has changed it since `had` was read.

@@ -6,12 +6,12 @@ import unix { Change }
 import zone { Zone }
 import ./archive { Archive, Design }
 import ./checklist
-import ./contents
+import ./contents { Contents }
 import ./events { Events }
 import ./master { Mistake }
 import ./origin { Digest, EmptyFiles, History, Origin }
 import ./project { Export }
-import ./records { Records }
+import ./records { Records, Snapshot }
 import ./tracker { Finished, Reading, Sighting, Tracker }
 import ./writes { Onset, Start, Write }
 
@@ -33,6 +33,9 @@ const files_per_round = 50
 // When an export was being written. Eras mean nothing to another run, so this isn't saved.
 data Making { write_id: Int, onset: Onset, first_era: Int, last_era: Int }
 
+// A name that an export has had. If it was found there, nobody knows when it came.
+data Arrival { name: Text, size: Int, was_found: Bool }
+
 type Watcher {
   top: Path,
   events: Events,
@@ -44,7 +47,7 @@ type Watcher {
   source_stats: List<io.Stat?> = [],
   makings: Map<Digest, Making> = Map(),
   // The names that exports with no label have been given since the last checklist, in order.
-  arrivals: Map<Digest, List<Text>> = Map(),
+  arrivals: Map<Digest, List<Arrival>> = Map(),
 }
 
 // Whether a path is this prefix and then no more than a name.
@@ -289,9 +292,7 @@ fn Watcher.record(edit self, finished: Finished) {
     @record_filling(finished.scan.digest, had, finished.name, finished.write.start)
   }
 
-  if known is :found(had) and had.label is none {
-    @arrivals.get_or_insert(finished.scan.digest, []).extend(finished.write.names)
-  }
+  if known is :found(had) and had.label is none { @note_arrivals(finished) }
 
   if known is not :absent {
     if finished.history is :seen(_) {
@@ -430,17 +431,57 @@ fn Watcher.record_losses(edit self) {
   @tracker.forget_losses()
 }
 
+fn Watcher.note_arrivals(edit self, finished: Finished) {
+  for at, name in finished.write.names {
+    was_found = at == 0 and finished.write.was_found()
+    arrival = Arrival { name, size: finished.scan.size, was_found }
+    @arrivals.get_or_insert(finished.scan.digest, []).push(arrival)
+  }
+}
+
 // An export is the first bundle whose name it had, even if it has moved on, or the master has a
 // mistake that keeps the checklist from being made.
 fn Watcher.label_arrivals(edit self) {
   :found(snapshot) = @tracker.sources else return
   list = contents.parse(snapshot.contents) catch _ { return }  // They wait until it's mended.
-  for digest, names in @arrivals {
-    name = names.first_where(one => list.bundles.has(one)) else continue
-    @past.label(digest, name, snapshot, list)
-  }
+  unread_sizes = @sizes_of_unread_finds(list)
+  for digest, arrivals in replace(edit @arrivals, Map()) {
+    listed = arrivals.filter(one => list.bundles.has(one.name))
+    first = listed.first() else continue
+    has_twin: Bool? = if not first.was_found {
+      false
+    } else if unread_sizes.has(first.size) {
+      none
+    } else {
+      // Of the names that it was found under, none came before another.
+      are_unlike(listed.filter(one => one.was_found).map(one => copy one.name), snapshot)
+    }
 
-  @arrivals.clear()
+    if has_twin is some(answer) {
+      @past.label(digest, first.name, answer, snapshot, list)
+    } else {
+      @arrivals[digest] = arrivals
+    }
+  }
+}
+
+// Returns none if that has to wait for the master to be mended.
+fn are_unlike(bundles: [Text], snapshot: Snapshot) -> Bool? {
+  if bundles.size == 1 { return false }
+  design = Design.parse(snapshot) catch _ { return none }
+  design.are_unlike(bundles)
+}
+
+// A bundle that was found, and hasn't been read yet, may be the twin of any other of its size.
+fn Watcher.sizes_of_unread_finds(self, list: Contents) -> Set<Int> {
+  folder = @folder()
+  Set.of(@tracker.writes.by_name.filter_map((name, write) => {
+    if write.was_found() and list.bundles.has(name) {
+      project.stat_export(folder, name)?.size
+    } else {
+      none
+    }
+  }))
 }
 
 fn may_copy_another_bundle(finished: Finished) -> Bool {
@@ -467,11 +508,12 @@ fn Watcher.checklist(edit self) -> Text {
   (snapshot, design) = archive.usable(@tracker.sources)
   folder = @folder()
   var exports = Map<Text, Export>()
-  for name, _ in design.contents.bundles {
-    export = @shelved(folder, name)
-    if export is :whole(scan) { @past.label(scan.digest, name, snapshot, design.contents) }
-
-    exports[name] = export
+  for name, _ in design.contents.bundles { exports[name] = @shelved(folder, name) }
+  twins = checklist.twins_among(exports, design)
+  for name, export in exports {
+    if export is :whole(scan) and not @arrivals.has(scan.digest) {
+      @past.label(scan.digest, name, twins.has(scan.digest), snapshot, design.contents)
+    }
   }
 
   accepted = @past.records.accepted()

@@ -84,6 +84,9 @@ pub spec fn Write.spans(self, era: Int) -> Bool { @began_by(era) and era <= @las
 // Only such a write can be recorded as a new export whose making was seen.
 pub fn Write.is_seen(self) -> Bool { @stage == :written and @start is :at(_) }
 
+// Whether it has, or may have, bytes that were there before anyone was watching.
+pub fn Write.was_found(self) -> Bool { @stage == :written and @start == :doubted(:unwatched) }
+
 // Whether it may have been empty at an event that came after `since`. A look at its name may have
 // found the next file there, unless it was over by then.
 pub fn Write.may_be_empty(self, since: MonotonicTime) -> Bool {
