@@ -1401,3 +1401,65 @@ test "a draft that's found as one bundle stays that, however soon it's copied" w
     expect shown(watcher).ends_with("Current: 1 of 2 bundles.\n")
   })
 }
+
+// Holds large.pdf open for writing through some steps.
+fn holding_large(pages: Str, steps: fn() fails io.Error) {
+  on_disk(() => {
+    file = io.open_to_write("shirt/exports/large.pdf")
+    if not pages.is_empty() { file.write_at(0, pages) }
+    wait(2s)
+    steps()
+  })
+}
+
+test "a note doesn't freshen a stale export that was open when the watcher started" with scenarios {
+  with_watcher(first => {
+    remove("small.pdf")
+    first.signal(:kill)
+    save("master.txt", longer)
+    var watcher = first
+    holding_large("", () => {
+      watcher = start_watcher()
+      export("small.pdf", "the second small")
+      expect shown(watcher) == "[ ] large.pdf is being exported\nCurrent: 1 of 2 bundles.\n"
+      export("t", "large 1, and a note")
+    })
+
+    wait(2s)
+    rename("t", "large.pdf")
+    expect shown(watcher) == unwatched
+  })
+}
+
+test "nor one that its exporter closes after the copy is made" with scenarios {
+  with_watcher(watcher => {
+    holding_large("large 2", () => {
+      save("master.txt", longer)
+      export("t", "large 2, and a note")
+    })
+
+    wait(2s)
+    rename("t", "large.pdf")
+    expect shown(watcher) == overlap
+  })
+}
+
+test "exports that only share a heading are current, and neither waits for the other"
+    with scenarios {
+  with_watcher(watcher => {
+    if each("fresh", "after a failure") != "fresh" { export("large.pdf", heading) }
+    remove("large.pdf")
+    on_disk(() => {
+      file = io.open_to_write("shirt/exports/large.pdf")
+      file.add(heading)
+      wait(2s)
+      create("small.pdf", "{heading}small pages")
+      expect shown(watcher) == "[ ] large.pdf is being exported\nCurrent: 1 of 2 bundles.\n"
+      file.add("large pages")
+      wait(each(Gap.all).time)
+    })
+
+    wait(2s)
+    expect shown(watcher) == all_current
+  })
+}
