@@ -67,7 +67,12 @@
 - Bytes that are appended to an export are part of that export, so the saves in between overlap it.
   If I've confirmed it, those since then do. Any new file that begins with all the bytes of a file
   that's still in exports/ counts as such an append, and the watcher logs which file that was.
-- So does one that began before that file left. A file that left, or was written over, two seconds or
+- That holds if the file is open for writing too, unless more is then added to it, which shows that the
+  two only shared a heading. Until that's known, the new file is judged on its own. It becomes an append
+  when the open file is closed, removed or written over, or when it takes that file's name, and it's
+  uncertain if it's a different bundle by then, or if the watcher is restarted first. A recorded export
+  that's been open since before the watcher started is an original at once.
+- A new file that began before such a file left is an append too. A file that left, or was written over, two seconds or
   more before a new export began can't make it an append, and one that left closer than that may.
   This goes by the export's own first event, and not by `--lead` or an empty file that it fills.
   Writes to one file that are under 0.3 s apart are one export.

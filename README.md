@@ -156,6 +156,12 @@ that one with more added. So keep a cover sheet that you join to each bundle som
 **remove what a failed export has left, and wait two seconds.** An exact copy of a recorded export is
 recognized at any age, even if it's just a heading that the exporter has closed and will add to.
 
+If the first file is still open for writing, it may just hold a heading that the two share. So unless
+it's a recorded export that was open before the watcher started, the new file is judged on its own for
+now, and becomes an append once the open one is closed, removed or replaced with nothing added. If you
+stop the watcher before that, the next one calls the new file uncertain. The copy is missed if the open
+file is written to before the watcher has read that copy, which takes 0.3 s unless it's paused.
+
 A draft, which is an export that was made under an unlisted name, is the first bundle that the watcher
 sees it become. If it's found as bundles with different pieces or sizes, and nothing shows which it was
 first, each is uncertain, with "it has the same bytes as a different bundle", until you `confirm` one.
@@ -238,8 +244,8 @@ saved and read back. A code is 60 bits of a hash, so two could be the same by a 
   What the watcher adds to a record drops no version or doubt. Once the watcher has noted which bundle
   an export is, nothing that it adds can make that export current.
 - A file that's found to begin with an export that's still there is an append, if this run of the
-  watcher has read that export. It doesn't read one that's open for writing.
-- An append that's been recognized keeps the earlier export's versions, and adds those since.
+  watcher has read that export. Copies of a file that's open for writing are only tested.
+- An append that's recognized as it's recorded keeps the earlier export's versions, and adds those since.
 - An empty file that has left is found to count against a later export that began before it left, or
   under a second after if the watcher kept up, and never against one that began two seconds after.
   That leaves out what a paused watcher takes for a replacement.

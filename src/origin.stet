@@ -14,6 +14,7 @@ pub table Doubt | reason: Str {
   unwatched     | "the watcher didn't see it being made"
   unread_save   | "the master or the contents list couldn't be read while it was being made"
   maybe_copy    | "it may be a copy of another bundle, which was gone before it could be read"
+  open_copy     | "it may be a copy of another bundle, which was open for writing"
   twin          | "it has the same bytes as a different bundle"
 }
 
@@ -46,6 +47,8 @@ pub data Origin {
   label: Label? = none,
   // only if it began under no bundle's name, as a temporary file does
   may_fill: EmptyFiles? = none,
+  // It begins with all of a file that was open, and the watcher is waiting to see if that goes on.
+  may_be_append: Bool = false,
 }
 
 pub Origin is Json { is_saved = true }
@@ -126,6 +129,19 @@ pub fn Origin.extended(self, addition: History) -> Origin {
   }
 
   Origin { ..self, history }
+}
+
+// Returns the origin of this export if it turns out to be `original` with more added. A record
+// can't be made another bundle's, so it's doubted if it's already a different one by `list`.
+pub fn Origin.appended_to(self, original: Origin, list: Contents, list_digest: Str) -> Origin {
+  claim result.is_no_fresher_than(self) and result.history.covers(original.history)
+
+  whole = @extended(original.history)
+  bundle = original.bundle_in(list) else original.label?.bundle else return whole
+  own = @bundle_in(list) else @label?.bundle
+  if own is none and list.bundles.has(bundle) { return whole.labeled(bundle, list, list_digest) }
+  is_alike = own is some(name) and list.bundles.get(name) == list.bundles.get(bundle)
+  if is_alike { whole } else { whole.extended(:doubted(:open_copy)) }
 }
 
 // Whether this is still a new export, which may yet take an empty file's place. Once it has been a

@@ -98,6 +98,33 @@ fn scan(file: io.File, earlier: Beginnings) -> Scan {
   Scan { digest, size: hash.size(), begins_with: matches }
 }
 
+// How much of two files is compared, to save hashing one that the other plainly doesn't begin with.
+const sample_size = 4096
+
+// Whether one export may begin with all of another, which has this size.
+pub fn may_begin_with(folder: io.Folder, name: Str, other: Str, size: Int) -> Bool {
+  if size <= sample_size { return true }
+  samples = [name, other].map(file => {
+    folder.open(export_path(file)).read_exact(size - sample_size, sample_size) catch _ { none }
+  })
+
+  samples[0] == samples[1]
+}
+
+// Whether an export is now what it was, with more added. Returns none if it can't be read just now.
+pub fn has_grown(folder: io.Folder, name: Str, was: Scan) -> Bool? {
+  var hash = Sha256.new()
+  size = {
+    file = folder.open(export_path(name))
+    file.read_with(at: 0, max_bytes: was.size, chunk => hash.add(chunk))
+    file.size()
+  } catch _ {
+    return none
+  }
+
+  size > was.size and codec.hex(hash.digest()) == was.digest
+}
+
 // Returns none if the file is missing or can't be looked at. `read_export` tells those apart.
 pub fn stat_export(folder: io.Folder, name: Str) -> io.Stat? {
   folder.stat(export_path(name)) catch _ { none }

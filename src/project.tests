@@ -89,3 +89,24 @@ test "a file that can't be read, or is being written, isn't taken to be gone" {
   _export = io.open_to_write("shirt/exports/old/b.pdf")
   expect present_exports(folder) fails Mistake { message: "exports/old/b.pdf is being written" }
 }
+
+test "a file that begins with another is never ruled out by a sample" {
+  folder = shirt()
+  size = each(1, sample_size, sample_size + 1, 3 * sample_size)
+  pages = "x".repeat(size)
+  for (name, bytes) in [("a", pages), ("noted", "{pages}!"), ("other", "y".repeat(size + 1))] {
+    io.save("shirt/exports/{name}", bytes)
+  }
+
+  expect may_begin_with(folder, "noted", "a", size)
+  expect may_begin_with(folder, "other", "a", size) == (size <= sample_size)
+}
+
+test "a file has grown only if it's longer, and begins as it did" {
+  folder = shirt()
+  was = Scan { digest: records.digest_of("head"), size: 4 }
+  expect has_grown(folder, "a.pdf", was) is none
+  pages = each("head and more", "head", "he", "other pages")
+  io.save("shirt/exports/a.pdf", pages)
+  expect has_grown(folder, "a.pdf", was) == (pages == "head and more")
+}

@@ -197,7 +197,7 @@ pub fn Records.doubt(self, export: Str, had: Origin, doubt: Doubt) {
 }
 
 // Replaces an origin, unless another process has changed it since `had` was read.
-fn Records.amend(self, export: Str, had: Origin, amended: Origin) {
+pub fn Records.amend(self, export: Str, had: Origin, amended: Origin) {
   proved require amended.is_no_fresher_than(had)
 
   claim never uses files except [io.update]

@@ -8,9 +8,10 @@ import ./archive { Archive, Design }
 import ./checklist
 import ./contents { Contents }
 import ./events { Events }
+import ./glimpses { Glimpse, Glimpses, Outcome }
 import ./master { Mistake }
 import ./origin { Digest, EmptyFiles, History, Origin }
-import ./project { Export }
+import ./project { Beginnings, Export }
 import ./records { Records, Snapshot }
 import ./tracker { Finished, Reading, Sighting, Tracker }
 import ./writes { Onset, Start, Write }
@@ -46,6 +47,7 @@ type Watcher {
   printed: Text = "",
   source_stats: List<io.Stat?> = [],
   makings: Map<Digest, Making> = Map(),
+  glimpses: Glimpses = Glimpses.new(),
   // The names that exports with no label have been given since the last checklist, in order.
   arrivals: Map<Digest, List<Arrival>> = Map(),
 }
@@ -115,12 +117,14 @@ fn Watcher.round(edit self) {
 
   if @tracker.are_sources_due(Clock.monotonic()) { _ = @read_sources() }
   if @tracker.sources is not :being_saved {
+    @settle_glimpses()  // This has to see a file go on before that's read and forgotten.
     has_backlog = @read_exports()
     if has_backlog { return }
   }
 
   if @news_since is some(since) and (@tracker.is_idle() or Clock.monotonic() - since >= patience) {
     @news_since = none
+    @settle_glimpses()
     @record_losses()
     @label_arrivals()
     @print_checklist()
@@ -202,6 +206,7 @@ fn Watcher.read_exports(edit self) -> Bool {
   (folder, as_of, began) = (@folder(), @tracker.event_count, Clock.monotonic())
   var sightings = List<Sighting>(), read_count = 0, has_backlog = false
   var originals = copy @tracker.lately_read, is_original_settling = false
+  var open = Map<Text, Int>()  // the sizes of the files that have been passed over
   for name in @tracker.writes.in_order() {
     has_backlog = read_count >= files_per_round
       or (read_count > 0 and Clock.monotonic() - began >= reading_time_per_round)
@@ -218,12 +223,12 @@ fn Watcher.read_exports(edit self) -> Bool {
     export: Export = if not is_due {
       :unfinished
     } else if write.is_seen() {
-      project.read_export(folder, name, originals)
+      @read_new_export(folder, name, stat?.size else 0, originals, open)
     } else {
       project.read_export(folder, name, @tracker.last_sizes([name]))
     }
 
-    if is_due { read_count += 1 }
+    if is_due { read_count += 1 } else { open[name] = stat?.size else 0 }
     if export is :whole(scan) { originals[scan.digest] = scan.size }
     if write.stage == :written and write.is_closed and not is_quiet(write, began) {
       is_original_settling = true
@@ -240,10 +245,52 @@ fn Watcher.read_exports(edit self) -> Bool {
   finished = @tracker.accept_exports(as_of, sightings)
   for one in finished {
     @record(one)
-    @record_vacancies(one)
+    if @makings.get(one.scan.digest) is some(making) {
+      @record_vacancies(one, copy making.onset)
+    } else {
+      @record_restart(one)
+    }
   }
 
   has_backlog and not finished.is_empty()
+}
+
+// Reads what looks like a new export. It may begin with one of `originals`, or with an open file.
+fn Watcher.read_new_export(
+  edit self,
+  folder: io.Folder,
+  name: Str,
+  size: Int,
+  originals: Beginnings,
+  open: Map<Text, Int>,
+) -> Export {
+  var glimpsed: Beginnings = Map(), may_be_headings = List<Digest>()
+  for other, other_size in open {
+    if not 0 < other_size < size { continue }
+    write = @tracker.writes.by_name[other]
+    held = @glimpses.look(folder, other, write, other_size, name) else continue
+    glimpsed[held.digest] = held.size
+
+    // A recorded export that's only been opened is an original like any other.
+    is_only_opened = write.was_found() and write.last_written == write.id
+    is_original = originals.has(held.digest)
+      or (is_only_opened and @past.records.origin(held.digest) is not :absent)
+    if not is_original { may_be_headings.push(held.digest) }
+  }
+
+  var export = if glimpsed.is_empty() {
+    project.read_export(folder, name, originals)
+  } else {
+    for digest, bytes in originals { glimpsed[digest] = bytes }
+    project.read_export(folder, name, glimpsed)
+  }
+
+  if edit export is :whole(scan) {
+    @glimpses.suspect(scan.digest, scan.begins_with)
+    scan.begins_with.retain(digest => not may_be_headings.has(digest))
+  }
+
+  export
 }
 
 fn is_quiet(write: Write, now: MonotonicTime) -> Bool {
@@ -315,6 +362,7 @@ fn Watcher.record(edit self, finished: Finished) {
     }
   }
 
+  made.may_be_append = @glimpses.is_suspect(finished.scan.digest)
   _ = kept.add(finished.scan.digest, made)
   if finished.write.start is :at(first_era) and finished.history is :seen(_) {
     first_pass = if finished.extends is some(earlier) { @makings.get(earlier)?.onset } else { none }
@@ -394,26 +442,61 @@ fn Watcher.record_filling(self, digest: Str, had: Origin, name: Str, start: Star
 }
 
 // A temporary file that's already recorded may have taken the name of an empty file that has left.
-fn Watcher.record_vacancies(edit self, finished: Finished) {
+fn Watcher.record_vacancies(edit self, finished: Finished, onset: Onset) {
   (digest, names, kept) = (finished.scan.digest, finished.write.names, @past.records)
-  making = @makings.get(digest) else {
-    // It's from an earlier run, so only its record knows which files were empty.
-    if kept.origin(digest) is :found(had) and had.was_to_fill(names) {
-      kept.add_beginning(digest, had, :doubted(:unwatched))
-    }
-
-    return
-  }
-
   for vacancy in @tracker.vacancies.under(names) {
     :found(had) = kept.origin(digest) else return
     if had.label is not none { return }  // An old export leaves them for the next new one.
-    if had.can_fill() and vacancy.counts_against(making.onset) {
+    if had.can_fill() and vacancy.counts_against(onset) {
       @record_filling(digest, had, vacancy.name, vacancy.start)
     }
   }
 
-  @tracker.fill_vacancies(names, making.onset)
+  @tracker.fill_vacancies(names, onset)
+}
+
+// An earlier run may have been following an empty file or an open one that bears on this export.
+fn Watcher.record_restart(self, finished: Finished) {
+  :found(had) = @past.records.origin(finished.scan.digest) else return
+  if had.was_to_fill(finished.write.names) or (had.may_be_append and had.history is :seen(_)) {
+    @past.records.doubt(finished.scan.digest, had, :unwatched)
+  }
+}
+
+// An export that begins with an open file is an append after all, unless that was just a heading.
+fn Watcher.settle_glimpses(edit self) {
+  for Outcome { glimpse, is_heading } in @glimpses.settle(@folder(), @tracker) {
+    for export in glimpse.suspects {
+      // A record that's older than the glimpse, or has been confirmed since, isn't in question.
+      making = @makings.get(export) else continue
+      :found(had) = @past.records.origin(export) else continue
+      if not had.may_be_append { continue }
+
+      var made = copy had
+      if not is_heading { made = @appended(had, making.first_era, glimpse) }
+      made.may_be_append = @glimpses.is_suspect(export)
+      @past.records.amend(export, had, made)
+
+      @note_news()
+    }
+  }
+}
+
+// Returns the origin of an export that began in this era as a copy of what was glimpsed.
+fn Watcher.appended(self, had: Origin, era: Int, glimpse: Glimpse) -> Origin {
+  claim if succeeds { result.is_no_fresher_than(had) }
+
+  (digest, names) = (glimpse.scan.digest, glimpse.write.names)
+  original = match (@past.records.origin(digest), glimpse.write.start) {
+    (:found(known), _) => @continued(digest, known, :at(era))
+    (:absent, :at(first)) => Origin { history: @kept_history(first, max(first, era)), names }
+    (:absent, :doubted(doubt)) => Origin { history: :doubted(doubt), names }
+    (:damaged, _) => Origin { history: :doubted(:unwatched), names }
+  }
+
+  edition = @tracker.history(era, era).1.first() else panic("its making was seen")
+  list = contents.parse(edition.contents.value) catch _ { return had }  // That's uncertain anyway.
+  had.appended_to(original, list, edition.version.contents)
 }
 
 // A write that was lost may have been any temporary file, put on an empty one. This has to come
