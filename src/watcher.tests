@@ -1566,3 +1566,31 @@ test "a shared heading does no harm across a save or a restart, once both have g
     expect shown(start_watcher()) == overlap
   })
 }
+
+// Writes a file and gives it a date before it's closed, as `cp -p` does.
+fn copy_with_date(name: Str, pages: Str, dated: Moment) {
+  on_disk(() => {
+    file = io.Folder.open_to_edit("shirt/exports").open_to_write(name)
+    file.resize(0)
+    file.add(pages)
+    file_details.set_metadata(file, modified: FileTime.of(dated), accessed: FileTime.of(dated))
+  })
+}
+
+test "a paused watcher doesn't take an old file for a new export" with scenarios {
+  with_watcher(watcher => {
+    watcher.signal(:stop)
+    made = Clock.now()
+    wait(6s)
+    save("master.txt", longer)
+    wait(4s)
+    if each("cp -p", "mv") == "mv" { leave(:removed, "large.pdf") }
+    copy_with_date("large.pdf", "large from elsewhere", made)
+    wait(2s)
+    export("small.pdf", "small 2")
+    wait(4s)
+    watcher.signal(:cont)
+    wait(2s)
+    expect shown(watcher) == unwatched
+  })
+}
