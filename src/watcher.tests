@@ -1594,3 +1594,53 @@ test "a paused watcher doesn't take an old file for a new export" with scenarios
     expect shown(watcher) == unwatched
   })
 }
+
+// When a program sets a file's date, if it does.
+type Dating = undated | before_closing | after_closing
+
+// What's done to a file some time after it was written.
+type Handling = left_alone | renamed_into_place | given_a_mode | opened | master_touched
+
+test "a pause doesn't change which files are new, wherever the disk can show that" with scenarios {
+  with_watcher(watcher => {
+    (dating, handling) = (each(Dating.all), each(Handling.all))
+    age = if dating == :undated { 0s } else { each(1s, 4.5s, 20s) }
+    is_saved_since = age > 4s and each(false, true)
+    is_paused = each(false, true)
+    if is_paused { watcher.signal(:stop) }
+    if not is_saved_since { save("master.txt", longer) }
+    wait(30s)
+    if is_saved_since { on_disk(() => io.save("shirt/master.txt", longer)) }
+
+    name = if handling == :renamed_into_place { "t" } else { "large.pdf" }
+    match dating {
+      :undated => on_disk(() => io.open_to_write("shirt/exports/{name}").write_at(0, "large 2"))
+      :before_closing => copy_with_date(name, "large 2", Clock.now() - age)
+      :after_closing => on_disk(() => {
+        exports = io.Folder.open_to_edit("shirt/exports")
+        exports.open_to_write(name).write_at(0, "large 2")
+        date = FileTime.of(Clock.now() - age)
+        file_details.set_metadata(exports, name, modified: date, accessed: date)
+      })
+    }
+
+    wait(10s)
+    on_disk(() => match handling {
+      :left_alone => {}
+      :renamed_into_place => io.rename("shirt/exports/t", "shirt/exports/large.pdf")
+      :given_a_mode => file_details.chmod("shirt/exports/large.pdf", 0o600)
+      :opened => { _ = io.open_to_write("shirt/exports/large.pdf") }
+      :master_touched => file_details.chmod("shirt/master.txt", 0o600)
+    })
+
+    wait(10s)
+    watcher.signal(:cont)
+    wait(2s)
+
+    // Otherwise the events and the stamps are just those of a real export that was handled later.
+    is_shown = not is_paused
+      or (dating == :before_closing and handling is not :renamed_into_place | :given_a_mode)
+      or (is_saved_since and handling != :master_touched)
+    expect shown(watcher) == if age > 4s and is_shown { unwatched } else { all_current }
+  })
+}
