@@ -85,6 +85,9 @@
 - A new file is uncertain if it's moved or linked in from outside exports/, is copied in with an old
   date, or is written in a new folder before that's watched. A date counts as old from between 2 s
   and 4 s before the file arrived, and a move from another disk counts as such a copy.
+- A paused watcher works out when a file arrived from the disk's own time of its last change, unless it's
+  been renamed or touched since it was closed, and from that of a save that came before it. So an export
+  that's made wholly in a pause is uncertain if its mode is set 3 s after its last write, before it's closed.
 - A write to a file that couldn't be read is uncertain, since it may be an append.
 - An unread file that's renamed into a new folder, or with its folder, is known there by its inode,
   size and time.

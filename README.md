@@ -147,6 +147,9 @@ these look like new exports, though they aren't:
 - a plain `cp` of an old file that the watcher has never read in exports/, or a `cp -p` or a link of
   one that's touched at once
 - a file that's moved from another disk, or copied with its date, within 4 s of being finished
+- a file that's copied in with its date while the watcher is paused, and is then renamed or touched in that
+  pause, or is only dated once it's closed. It's still caught if it's dated 4 s before the last save, and
+  you haven't touched the master or the list since.
 - an old export that another program has rewritten, as by compressing it, or a copy that was cut short
 - an old export that has left exports/, and is written back with more added
 - an export from a program that still has an older master open, or that reads it half saved

@@ -1,5 +1,6 @@
 // Reads the designer's files. Nothing here changes them.
 import codec
+import file_details
 import io
 import sha256 { Sha256 }
 import system { FsError }
@@ -29,6 +30,17 @@ pub fn read_sources(folder: io.Folder) -> Sources {
 // Has none for one that's missing or can't be looked at. `read_sources` tells those apart.
 pub fn stat_sources(folder: io.Folder) -> List<io.Stat?> {
   [master_name, contents_name].map(name => folder.stat(name) catch _ { none })
+}
+
+// Returns when a file was last written, renamed or given metadata, which no program can backdate.
+// It's none if the file can't be looked at, or has a hard link, since making one has no event.
+pub fn last_changed(folder: io.Folder, path: Str) -> Moment? {
+  found = try (file_details.metadata_in(folder, path) catch _ { none })
+  if found.links == 1 { found.changed.moment() } else { none }
+}
+
+pub fn sources_last_changed(folder: io.Folder) -> Moment? {
+  [master_name, contents_name].filter_map(name => last_changed(folder, name)).max()
 }
 
 // Returns none if the system can't tell.

@@ -21,6 +21,9 @@ pub const settling_time = 300ms
 // The coarsest disks keep a file's time only this closely.
 const file_time_precision = 2s
 
+// A file that was made just before it arrived mustn't be taken for an old one.
+const arrival_margin = 1s
+
 // What a file in exports/ was found to hold. `stat` is from just before it was read.
 pub data Reading { stat: io.Stat?, export: Export }
 
@@ -30,8 +33,11 @@ fn Reading.is_empty(self) -> Bool {
 
 fn Reading.holds(self, digest: Str) -> Bool { @export is :whole(scan) and scan.digest == digest }
 
+// When a file and the sources were last changed, by the disk's own account.
+pub data Stamps { file: Moment? = none, sources: Moment? = none }
+
 // A reading of the write that has this id.
-pub data Sighting { id: Int, name: Text, reading: Reading }
+pub data Sighting { id: Int, name: Text, reading: Reading, stamps: Stamps = Stamps {} }
 
 // A write that has ended, with the versions that its history refers to.
 pub data Finished {
@@ -471,7 +477,7 @@ pub fn Tracker.accept_exports(edit self, as_of: Int, sightings: [Sighting]) -> L
         }
     }
 
-    Sighting { id, name, reading } = sighting
+    Sighting { id, name, reading, stamps } = sighting
     write = copy (@writes.by_name.get(name) else break)
     if write.id != id { break }  // It has been renamed, so its size isn't known.
 
@@ -487,7 +493,7 @@ pub fn Tracker.accept_exports(edit self, as_of: Int, sightings: [Sighting]) -> L
         // If it was renamed before it was read, it wasn't an empty file being moved aside.
         @vacancies.forget(write.names, vacancy => vacancy.onset == write.onset)
         extends = @original_of(scan, write, sightings[..at])
-        finished.push(@finish(name, scan, extends, Write { ..write, start }, reading.stat))
+        finished.push(@finish(name, scan, extends, Write { ..write, start }, reading.stat, stamps))
         @lately_read[scan.digest] = scan.size
       }
 
@@ -530,14 +536,15 @@ fn Tracker.finish(
   extends: Digest?,
   write: Write,
   stat: io.Stat?,
+  stamps: Stamps,
 ) -> Finished {
   claim result.name == name and result.scan == scan and identical(result.write, write)
   claim result.extends == extends
   claim @accounts_for(result.history, write)
 
   // `cp -p`, and a move from another disk, write an old file and then give it its old time.
-  is_backdated = stat is some(found)
-    and write.not_before.calendar - found.modified.moment() > file_time_precision
+  is_backdated =
+    stat is some(found) and @arrival(write, stamps) - found.modified.moment() > file_time_precision
   (history, editions) = match write.start {
     :doubted(doubt) => doubted(doubt)
     :at(_) if write.stage != :written or is_backdated => doubted(:unwatched)
@@ -560,6 +567,19 @@ fn Tracker.finish(
     editions,
     is_unchanged,
   }
+}
+
+// Returns a time that a write's bytes didn't arrive before. Its events say that closely enough,
+// unless the watcher was held up, and then the stamps on the disk may say more.
+fn Tracker.arrival(self, write: Write, stamps: Stamps) -> Moment {
+  earliest = write.not_before.calendar
+  latest = earliest + (write.first_heard - write.not_before.monotonic)
+
+  // A stamp is from a file's last change, which has to be one that this write didn't come before.
+  own = if write.was_handled { none } else { stamps.file }
+  saved = if @last_source_event < write.last_written { stamps.sources } else { none }
+  stamp = max(own else earliest, saved else earliest)
+  max(earliest, min(stamp, latest) - arrival_margin)
 }
 
 fn doubted(doubt: Doubt) -> (History, List<Frozen<Edition>>) { (:doubted(doubt), []) }

@@ -13,7 +13,7 @@ import ./master { Mistake }
 import ./origin { Digest, EmptyFiles, History, Origin }
 import ./project { Beginnings, Export }
 import ./records { Records, Snapshot }
-import ./tracker { Finished, Reading, Sighting, Tracker }
+import ./tracker { Finished, Reading, Sighting, Stamps, Tracker }
 import ./writes { Onset, Start, Write }
 
 // How often to look again while a file is unfinished, or a save's lead is running out.
@@ -206,6 +206,7 @@ fn Watcher.read_exports(edit self) -> Bool {
   (folder, as_of, began) = (@folder(), @tracker.event_count, Clock.monotonic())
   var sightings = List<Sighting>(), read_count = 0, has_backlog = false
   var originals = copy @tracker.lately_read, is_original_settling = false
+  saved = project.sources_last_changed(folder)
   var open = Map<Text, Int>()  // the sizes of the files that have been passed over
   for name in @tracker.writes.in_order() {
     has_backlog = read_count >= files_per_round
@@ -234,7 +235,9 @@ fn Watcher.read_exports(edit self) -> Bool {
       is_original_settling = true
     }
 
-    sightings.push(Sighting { id: write.id, name, reading: Reading { stat, export } })
+    changed = if is_due { project.last_changed(folder, project.export_path(name)) } else { none }
+    stamps = Stamps { file: changed, sources: saved }
+    sightings.push(Sighting { id: write.id, name, reading: Reading { stat, export }, stamps })
   }
 
   if read_count == 0 { return false }

@@ -69,6 +69,7 @@ pub data Write {
   is_closed: Bool,
   was_stamped: Bool = false,  // its date or mode was set between its last write and its close
   filled_by: MonotonicTime? = none,  // when it was first seen to have bytes, since its last write
+  was_handled: Bool = false,  // since its last write, it's been renamed, or touched once closed
   needs_reading: Bool = true,
   stat: io.Stat? = none,  // what it's known by, if it's renamed to where there's no watch yet
   last_written: Int,      // the number of the last event that gave it bytes
@@ -256,7 +257,8 @@ pub fn Writes.written(edit self, name: Str, now: Instant) {
 
   edit write = @by_name[name]
   (write.stage, write.last_era, write.is_closed) = (:written, now.era, false)
-  (write.last_written, write.was_stamped, write.filled_by) = (now.number, false, none)
+  (write.last_written, write.filled_by) = (now.number, none)
+  (write.was_stamped, write.was_handled) = (false, false)
   write.stir(now)
 }
 
@@ -272,7 +274,9 @@ pub fn Writes.closed(edit self, name: Str, now: Instant) {
 pub fn Writes.touched(edit self, name: Str, now: Instant) {
   claim @keeps_all(old self, now.era) and @has_no_new_export(old self)
 
-  @by_name.get_or_insert(name, Write.new(name, :touched, :doubted(:unwatched), now)).stir(now)
+  edit write = @by_name.get_or_insert(name, Write.new(name, :touched, :doubted(:unwatched), now))
+  if write.is_closed { write.was_handled = true }
+  write.stir(now)
 }
 
 pub fn Writes.given_metadata(edit self, name: Str, now: Instant) {
@@ -337,7 +341,7 @@ pub fn Writes.renamed(edit self, from: Str, to: Str, now: Instant) {
   if @by_name.swap_remove(from) is some(write) {
     // A swap of two names looks like a rename there and back, so this may be the write it replaced.
     may_be_swapped = write.names.has(to) and @losses.has(from)
-    @by_name[to] = Write { ..write, filled_by: none }
+    @by_name[to] = Write { ..write, filled_by: none, was_handled: true }
     if may_be_swapped { @by_name[to].start = :doubted(:maybe_copy) }
     @by_name[to].names.push_unique(to)
   }
