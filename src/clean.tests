@@ -517,3 +517,47 @@ test "it removes just what a plain model does, and no command can tell" (steps: 
     }
   })
 }
+
+const not_kept = "the version it was made from is no longer kept"
+
+fn export_large(pages: Str) {
+  write_file("shirt/exports/large.pdf", pages)
+  wait(2s)
+}
+
+fn large_entry() -> Text {
+  (_, some(rest)) = listed().cut_text("[ ] large.pdf ") else return "is current"
+  rest.lines()[..2].map(line => line.trim()).join(": ")
+}
+
+test "an export that's made again with its old bytes keeps its version again" with scenarios {
+  with_new_shirt(() => {
+    watcher = start_watcher()
+    export_large("large at 61")
+    change("61", "62")
+    export_large("large at 62")
+    watcher.signal(:term)
+    expect_clean("Removed 1 old version.")
+    _ = start_watcher()
+    is_early = each(false, true)
+    if is_early {
+      export_large("large at 61")
+      expect large_entry() == "is uncertain: {not_kept}"
+    }
+
+    change("62", "61")
+    if not is_early { export_large("large at 61") }
+    expect large_entry() == "is current"
+    change("58", "59")
+    expect large_entry() == "is current"
+    change("61", "63")
+    expect large_entry() == "is stale: {sleeve_changed}"
+    expect changes() == """
+      [ ] {first_code()} sleeve, in the three largest sizes (M, L, XL)
+            - length 61
+            + length 63
+            affects large.pdf
+
+      """
+  })
+}

@@ -1644,3 +1644,15 @@ test "a pause doesn't change which files are new, wherever the disk can show tha
     expect shown(watcher) == if age > 4s and is_shown { unwatched } else { all_current }
   })
 }
+
+test "an export is unseen if --lead reaches back before the watcher started" with scenarios {
+  with_watcher(first => {
+    first.signal(:kill)
+    watcher = start_command("watch shirt --lead 5s")
+    wait(1s)
+    export("large.pdf", "large 2")
+    wait(5s)
+    export("small.pdf", "small 2")
+    expect shown(watcher) == unwatched
+  })
+}
