@@ -101,8 +101,8 @@ test "an export whose record or texts are damaged is uncertain" {
   expect after([(shirt, list)], master_now, list_now) == all_current
   (path, reason) = each(
     (copy "origins/1f", "its record is damaged"),
-    ("texts/{records.digest_of(shirt)}", Doubt.unread_save.reason),
-    ("texts/{records.digest_of(list)}", Doubt.unread_save.reason),
+    ("texts/{records.digest_of(shirt)}", "the version it was made from is no longer kept"),
+    ("texts/{records.digest_of(list)}", "the version it was made from is no longer kept"),
   )
   Fs.files["shirt/.printouts/{path}"].push('!')
   expect checklist_of(:whole(Scan { digest: "1f", size: 1 }), master_now, list_now)

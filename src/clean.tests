@@ -377,12 +377,12 @@ test "an export that comes back is no fresher for having been cleared" with scen
     restarted = start_watcher()
     write_file("shirt/exports/large.pdf", pages)
     wait(2s)
-    doubted = only("large.pdf", "uncertain", origin.Doubt.unread_save.reason)
-    expect listed() == doubted
+    expect listed() == only("large.pdf", "uncertain", not_kept)
     change("62", "61")
     expect listed() == only("sleeves.pdf", "stale", sleeve_changed)
     change("61", "62")
-    expect listed() == doubted and restarted.stdout().ends_with("==\n{doubted}\n")
+    stale = only("large.pdf", "stale", sleeve_changed)
+    expect listed() == stale and restarted.stdout().ends_with("==\n{stale}\n")
   })
 }
 
@@ -559,5 +559,76 @@ test "an export that's made again with its old bytes keeps its version again" wi
             affects large.pdf
 
       """
+  })
+}
+
+// A day with an exporter that gives the same bytes for the same length.
+type Repeat =
+  | save(Length)
+  | save_for_a_moment(Length)
+  | export_and_save(Length)  // the save comes before the export has been read
+  | bring_back(Length, is_listed: Bool)
+  | remove_spare
+  | clean
+
+test "a version is kept whenever an export that needs it is there, and only its loss is a reason" (
+  steps: List<Repeat>,
+) with scenarios {
+  with_new_shirt(() => {
+    var watcher = start_watcher(), today = 61, large = 61, spare: Int? = none
+    for length in 61..=64 {
+      if length != today { change("length {today}", "length {length}") }
+      (today, large) = (length, length)
+      export_large("large at {length}")
+    }
+
+    var kept = Set.of([61, 62, 63, 64])
+    for step in [Repeat.clean] + steps {
+      match step {
+        :save(length) | :save_for_a_moment(length) | :export_and_save(length) => {
+          if step is :export_and_save(_) {
+            write_file("shirt/exports/large.pdf", "large at {today}")
+            large = today
+            kept.add(today)
+          } else if step is :save_for_a_moment(_) {
+            write_file("shirt/master.txt", shirt.replace("61", "{length}"))
+            wait(100ms)
+            if large == length or spare == length { kept.add(length) }
+          }
+
+          if step is not :save_for_a_moment(_) { today = length }
+          write_file("shirt/master.txt", shirt.replace("61", "{today}"))
+        }
+        :bring_back(length, is_listed) => {
+          name = if is_listed { "large.pdf" } else { "spare.pdf" }
+          write_file("shirt/exports/{name}", "large at {length}")
+          if is_listed { large = length } else { spare = length }
+        }
+        :remove_spare => {
+          on_disk(() => io.remove("shirt/exports/spare.pdf"))
+          spare = none
+        }
+        :clean => {
+          watcher.signal(:kill)
+          expect run_command("clean shirt").exit_code == 0
+          kept.retain(length => length == today or length == large or length == spare)
+          watcher = start_watcher()
+        }
+      }
+
+      wait(2s)
+      if large == today or spare == today { kept.add(today) }
+      masters = kept.map(length => shirt.replace("61", "{length}"))
+      expect kept_texts() == (masters + [bundles]).map(text => records.digest_of(text)).sorted()
+      expect watcher.stdout().ends_with("==\n{listed()}\n")
+      expect large_entry()
+        == if large == today {
+          "is current"
+        } else if kept.has(large) {
+          "is stale: {sleeve_changed}"
+        } else {
+          "is uncertain: {not_kept}"
+        }
+    }
   })
 }

@@ -96,7 +96,6 @@ fn entry(status: Str, reason: Str) -> Entry { Entry { status, reasons: Set.of([c
 
 const unwatched = "the watcher didn't see it being made"
 const twin = "it has the same bytes as a different bundle"
-const unread = "the master or the contents list couldn't be read while it was being made"
 
 // When a file was made or emptied, less the lead. Times are counted in saves.
 data Start {
@@ -189,10 +188,7 @@ fn Model.start(edit self) -> Start {
 fn Model.has_watched(self, start: Start) -> Bool { @run is not none and start.run == @run }
 
 fn doubts_about(start: Start, is_watched: Bool) -> Set<Text> {
-  var doubts = Set<Text>()
-  if not is_watched { doubts.add(unwatched) }
-  if start.is_too_soon { doubts.add(unread) }
-  doubts
+  if is_watched and not start.is_too_soon { Set() } else { Set.of([copy unwatched]) }
 }
 
 // If what filled an empty file is gone unread, it could have been a copy of any temporary file.
