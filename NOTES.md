@@ -1,10 +1,6 @@
 # Notes
 
 ## Open questions about the spec
-- **What should an export say if it comes back after `clean` has removed its version?** It's still
-  recognized, so it's never taken for a new one. It's uncertain unless that version is today's, or has
-  been kept again. Its reason is the one for any lost version, "the master or the contents list
-  couldn't be read while it was being made", though a reason of its own would be clearer.
 - **What if an empty file is removed, and the next export begins, while the watcher is paused?** Linux
   doesn't time its events, so "two seconds is always enough" and "under one never is" can't both be
   kept. The watcher takes it for a replacement if the new file's date or mode is set before it's closed,
@@ -39,7 +35,8 @@
 ## Other rules
 - The master and the contents list have the formats that README.md gives.
 - An export begins when its file, or the temporary file that's renamed to it, is first created,
-  emptied or written. `--lead` moves that earlier, and is 0 by default.
+  emptied or written. `--lead` moves that earlier, and is 0 by default. If it reaches back before the
+  watcher started, or to events that were lost, "the watcher didn't see it being made".
 - An export is known only by its bytes. A new one that's identical to an old one of any age counts as
   a copy, and `confirm` is the way out.
 - Unknown bytes that are written into exports/ are trusted, with no stamp or confirmation.
@@ -106,6 +103,9 @@
   is removed, if .printouts is a link, or if its path comes to mean another folder.
 - An export's record is never deleted, so that it's recognized at any age if it comes back. Only `clean`
   removes a kept version.
+- Whenever the running watcher finds an export in exports/, listed or not, while a version that it needs
+  is today's, that version is kept again. While its version is missing or damaged, an export is uncertain,
+  with "the version it was made from is no longer kept".
 - `clean` goes by each export's record. So one that I've confirmed keeps just the version that I last
   confirmed it at, and one whose record is damaged, or whose making wasn't followed, keeps none.
 - `clean` passes over links, pipes and devices below exports/, which aren't exports. If exports/ is

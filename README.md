@@ -101,7 +101,9 @@ exports/ has its bytes, listed or not. It prints "Removed 2 old versions." or "N
 
 For those exports, `list` and `changes` say just what they'd have said anyway. Acceptances stay, and so
 does a record of a few hundred bytes for each export that's gone. If one of those comes back, it isn't
-taken for a new export, but is uncertain for as long as its version is missing.
+taken for a new export. It's uncertain, with "the version it was made from is no longer kept", for as
+long as that version is missing. If the running watcher finds it while that version is today's, as when
+you restore an earlier length and export the same bytes, the version is kept again.
 
 `clean` removes nothing and exits with 2 if a watcher is running, if a file or a folder below exports/
 can't be read, is being written or changes meanwhile, if a record can't be read, or where `list` would
@@ -259,7 +261,8 @@ each of these:
 - getting the events in order, `--lead`, old dates, and telling half a save from a whole one
 - counting a save that comes between an export's last write and its close
 - seeing where a renamed file went, including renamed folders and swaps
-- which bundle an export was made as, and keeping a copy of each version that it needs
+- which bundle an export was made as, and keeping a copy of each version that it needs, even
+  after `clean`
 - remembering an empty file, even once it has left, and working out which export took its place
 - recording an original before its copy, finding what a file begins with, and noting when an export left
 

@@ -1,7 +1,7 @@
 // Works out what an export holds, from the versions that its origin refers to.
 import ./contents { Contents, Selection }
 import ./master { Drawings, Master, Mistake, Part }
-import ./origin { Digest, Label, Origin, Version }
+import ./origin { Digest, Doubt, Label, Origin, Version }
 import ./project { Sources }
 import ./records { Records, Snapshot }
 
@@ -119,6 +119,17 @@ fn Archive.list_at(edit self, digest: Str) -> Frozen<Contents>? {
 fn Archive.has_mistake(edit self, version: Version) -> Bool {
   (@master_at(version.master) is none and not @damaged.has(version.master))
     or (@list_at(version.contents) is none and not @damaged.has(version.contents))
+}
+
+// Says why `held` has just returned none for this version.
+pub fn Archive.reason_against(self, version: Version) -> Str {
+  is_mistaken =
+    @masters.get(version.master) is some(none) or @lists.get(version.contents) is some(none)
+  if is_mistaken {
+    Doubt.unread_save.reason
+  } else {
+    "the version it was made from is no longer kept"
+  }
 }
 
 // Whether an export was seen being made, but only the name that it's found under says which bundle

@@ -260,7 +260,7 @@ fn judge(
   }
 
   label = made.label else panic("examine labels every origin")
-  began = past.held(made, label, seen.began) else return uncertain(Doubt.unread_save.reason)
+  began = past.held(made, label, seen.began) else return uncertain(past.reason_against(seen.began))
   var during = List<Drawings>()
   for done, version in seen.during {
     invariant during.size == done
@@ -268,7 +268,7 @@ fn judge(
       archive.would_hold(made.names, label, seen.during[at], during[at])
     }
 
-    during.push(past.held(made, label, version) else return uncertain(Doubt.unread_save.reason))
+    during.push(past.held(made, label, version) else return uncertain(past.reason_against(version)))
   }
 
   comparison = verdict.compare(began, during, wanted)

@@ -110,7 +110,7 @@ pub fn Records.keep_texts(self, snapshot: Snapshot) {
   @keep_text(snapshot.version.contents, snapshot.contents)
 }
 
-fn Records.keep_text(self, digest: Str, text: Str) {
+pub fn Records.keep_text(self, digest: Str, text: Str) {
   require not digest.has('/')
 
   if @text(digest) is none { io.Folder.open_to_edit(@folder).save("texts/{digest}", text) }

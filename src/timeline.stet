@@ -29,6 +29,7 @@ pub type Timeline {
   saving: Set<Source> = Set(),
   saved: Set<Source> = Set(),  // those whose saves have ended in this era
   draft: Snapshot? = none,     // the last reading in this era's save
+  gaps: List<Int> = [],        // the eras that stand for a time when nobody was watching
   known: Map<Int, Frozen<Edition>> = Map(),
   texts: Map<Digest, Frozen<Text>> = Map(),
 }
@@ -90,8 +91,13 @@ pub fn Timeline.note_gap(edit self) {
   claim old @era < @era - 1 and @version_in(@era - 1) is none
 
   @era += 1
+  @gaps.push(@era)
   @begin_era()
   @saving.clear()
+}
+
+pub fn Timeline.has_gap(self, first: Int, last: Int) -> Bool {
+  @gaps.any(era => first <= era <= last)
 }
 
 fn Timeline.begin_era(edit self) {

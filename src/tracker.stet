@@ -598,7 +598,9 @@ pub fn Tracker.history(self, first: Int, last: Int) -> (History, List<Frozen<Edi
     :doubted(_) => any era in first..last + 1 { @timeline.version_in(era) is none }
   }
 
-  span = @timeline.span(first, last) else return doubted(:unread_save)
+  span = @timeline.span(first, last)
+    else return doubted(if @timeline.has_gap(first, last) { :unwatched } else { :unread_save })
+
   (:seen(Seen { began: span[0].version, during: span[1..].map(later => later.version) }), span)
 }
 

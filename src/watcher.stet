@@ -10,6 +10,7 @@ import ./contents { Contents }
 import ./events { Events }
 import ./glimpses { Glimpse, Glimpses, Outcome }
 import ./master { Mistake }
+import ./needs { Needs }
 import ./origin { Digest, EmptyFiles, History, Origin }
 import ./project { Beginnings, Export }
 import ./records { Records, Snapshot }
@@ -47,6 +48,7 @@ type Watcher {
   printed: Text = "",
   source_stats: List<io.Stat?> = [],
   makings: Map<Digest, Making> = Map(),
+  needs: Needs = Needs.new(),
   glimpses: Glimpses = Glimpses.new(),
   // The names that exports with no label have been given since the last checklist, in order.
   arrivals: Map<Digest, List<Arrival>> = Map(),
@@ -191,7 +193,12 @@ fn Watcher.read_sources(edit self) -> Bool {
 
   @catch_up()
   @tracker.accept_sources(as_of, reading, Clock.monotonic())
+  @keep_today_if_needed()
   true
+}
+
+fn Watcher.keep_today_if_needed(edit self) {
+  if @tracker.sources is :found(today) { @needs.meet(today, @tracker, @past.records) }
 }
 
 // Reads and records the files that have settled. Returns true if it left some for the next round.
@@ -255,6 +262,7 @@ fn Watcher.read_exports(edit self) -> Bool {
     }
   }
 
+  @keep_today_if_needed()
   has_backlog and not finished.is_empty()
 }
 
@@ -342,7 +350,13 @@ fn Watcher.record(edit self, finished: Finished) {
     @record_filling(finished.scan.digest, had, finished.name, finished.write.start)
   }
 
-  if known is :found(had) and had.label is none { @note_arrivals(finished) }
+  if known is :found(had) {
+    if had.label is none { @note_arrivals(finished) }
+
+    // It may have been exported again, from a version that has been saved over since.
+    @needs.note(finished.scan.digest, had)
+    for edition in finished.editions { @needs.meet(edition.snapshot(), @tracker, kept) }
+  }
 
   if known is not :absent {
     if finished.history is :seen(_) {
@@ -359,6 +373,7 @@ fn Watcher.record(edit self, finished: Finished) {
     made = match kept.origin(earlier) {
       :found(beginning) => {
         Log.line("{finished.name} counts as an addition to what was made as {beginning.names}")
+        @needs.note(finished.scan.digest, beginning)
         @continued(earlier, beginning, finished.write.start).extended(history)
       }
       :absent | :damaged => Origin { ..made, history: :doubted(:unwatched) }
