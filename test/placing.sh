@@ -1,5 +1,6 @@
 #!/bin/sh
-# Real programs put an export in the place of an empty file, which was emptied before a save.
+# Real programs put an export in place: over a file that was emptied before a save, during a pause,
+# and over one that's open.
 set -eu
 . "$(dirname "$0")/helpers.sh"
 
@@ -31,3 +32,32 @@ for place in by_install by_cp by_backup by_rm; do
   expect_list '[ ] large.pdf is uncertain' \
     '      sleeve changed in the three largest sizes (M, L, XL) during the export' 'Current: 1 of 2 bundles.'
 done
+
+only_large() { expect_list "[ ] large.pdf is $1" "      $2" 'Current: 1 of 2 bundles.'; }
+unseen="the watcher didn't see it being made"
+
+echo "== An old file is copied in with its date, and a real export is made, during a pause"
+kill -STOP $watcher
+echo 'large from before' > pages
+echo 'small during the pause' > $exports/t
+sleep 4.1
+cp -p pages $exports/large.pdf
+chmod 600 $exports/t
+mv $exports/t $exports/small.pdf
+kill -CONT $watcher
+only_large uncertain "$unseen"
+
+echo "== A stale export is copied with a note while it's open for writing"
+echo 'large to be annotated' > $exports/large.pdf
+expect_list 'Current: 2 of 2 bundles.'
+kill $watcher
+master 70 > shirt/master.txt
+exec 3<> $exports/large.pdf
+start_watcher 3>&-
+expect_list '[ ] large.pdf is being exported' 'Current: 1 of 2 bundles.'
+{ cat $exports/large.pdf; echo note; } > $exports/t
+expect_recorded $exports/t
+exec 3>&-
+only_large stale 'sleeve changed in the three largest sizes (M, L, XL)'
+mv $exports/t $exports/large.pdf
+only_large uncertain "$unseen"
