@@ -5,6 +5,9 @@
   doesn't time its events, so "two seconds is always enough" and "under one never is" can't both be
   kept. The watcher takes it for a replacement if the new file's date or mode is set before it's closed,
   as `install` and a `mv` from another disk do. Otherwise it keeps rule 10, and assumes that I waited.
+- **What if a file is copied in with its date during a pause, and then renamed or touched in it?** That
+  looks just like a real export that's renamed later, and so does one that's only dated once it's closed.
+  It's taken for a real one, unless its date is from before the last save.
 
 ## Rules that must always hold
 1. A bundle is current only if each of its pieces and sizes is as it was exported or confirmed, or
@@ -49,8 +52,8 @@
   it had left well before that export began. Two seconds is always enough, and under one never is. This
   goes by the export's first event, or that of an empty file that it fills, and not by `--lead`. An old
   export that takes the name meanwhile changes nothing.
-- A file that's removed within a moment of its last write, or during a pause, may have been empty, and
-  counts as if it was.
+- A file that's removed within a moment of its last write, or is written and removed in one pause, may
+  have been empty, and counts as if it was.
 - An uncertain export stays uncertain if the save is undone, since it may hold either version.
 - A save of the contents list counts like a save of the master, for the bundles that it changes.
 - An export holds what its bundle was listed with when it began. If it wasn't listed then, it holds
@@ -69,9 +72,9 @@
   when the open file is closed, removed or written over, or when it takes that file's name, and it's
   uncertain if it's a different bundle by then, or if the watcher is restarted first. A recorded export
   that's been open since before the watcher started is an original at once.
-- A new file that began before such a file left is an append too. A file that left, or was written over, two seconds or
-  more before a new export began can't make it an append, and one that left closer than that may.
-  This goes by the export's own first event, and not by `--lead` or an empty file that it fills.
+- A new file that began before such a file left is an append too. A file that left, or was written over,
+  two seconds or more before a new export began can't make it an append, and one that left closer than
+  that may. This goes by the export's own first event, and not by `--lead` or an empty file that it fills.
   Writes to one file that are under 0.3 s apart are one export.
 - An exact copy of a failed export's bytes that's closed and later added to is an append.
 - A watcher that was held up goes by the order of events: a file that left before an export began
@@ -84,7 +87,8 @@
   and 4 s before the file arrived, and a move from another disk counts as such a copy.
 - A paused watcher works out when a file arrived from the disk's own time of its last change, unless it's
   been renamed or touched since it was closed, and from that of a save that came before it. So an export
-  that's made wholly in a pause is uncertain if its mode is set 3 s after its last write, before it's closed.
+  that's made wholly in a pause is uncertain if its mode is set 3 s after its last write, and before
+  it's closed.
 - A write to a file that couldn't be read is uncertain, since it may be an append.
 - An unread file that's renamed into a new folder, or with its folder, is known there by its inode,
   size and time.

@@ -138,8 +138,8 @@ uncertain if you've since saved something in that bundle, saved a mistake, or re
 To avoid that, **remove the empty file, and wait two seconds before you export again.** If you forgot,
 export once more.
 
-An empty file that leaves while no watcher is running counts only against temporary files that were
-recorded while it was there. A watcher that's paused can't time your wait, and assumes that you waited,
+If the watcher is restarted after an empty file has left, that counts only against the temporary files
+that were already recorded. A watcher that's paused can't time your wait, and assumes that you waited,
 unless the new file's date or mode is set before it's closed, as `install` and `mv` do.
 
 ## What it can't see
@@ -149,9 +149,9 @@ these look like new exports, though they aren't:
 - a plain `cp` of an old file that the watcher has never read in exports/, or a `cp -p` or a link of
   one that's touched at once
 - a file that's moved from another disk, or copied with its date, within 4 s of being finished
-- a file that's copied in with its date while the watcher is paused, and is then renamed or touched in that
-  pause, or is only dated once it's closed. It's still caught if it's dated 4 s before the last save, and
-  you haven't touched the master or the list since.
+- a file that's copied in with its date while the watcher is paused, and is then renamed or touched in
+  that pause, or is only dated once it's closed. It's still caught if it's dated 4 s before the last
+  save, and you haven't touched the master or the list since.
 - an old export that another program has rewritten, as by compressing it, or a copy that was cut short
 - an old export that has left exports/, and is written back with more added
 - an export from a program that still has an older master open, or that reads it half saved
@@ -161,7 +161,7 @@ that one with more added. So keep a cover sheet that you join to each bundle som
 **remove what a failed export has left, and wait two seconds.** An exact copy of a recorded export is
 recognized at any age, even if it's just a heading that the exporter has closed and will add to.
 
-If the first file is still open for writing, it may just hold a heading that the two share. So unless
+If that other file is still open for writing, it may just hold a heading that the two share. So unless
 it's a recorded export that was open before the watcher started, the new file is judged on its own for
 now, and becomes an append once the open one is closed, removed or replaced with nothing added. If you
 stop the watcher before that, the next one calls the new file uncertain. The copy is missed if the open
@@ -217,7 +217,8 @@ proofs know files and lines by their SHA-256 hashes, so they leave out collision
 
 Nothing proves what's really in a file. An export that was made under an unlisted name is taken to be
 whichever bundle it's named as, until the watcher sees it under a listed one. It's proved not to be
-judged once it's been found as two different bundles, but finding those is only tested.
+judged once it's been found as two different bundles, but finding those, and telling that it's such a
+draft, are only tested.
 
 These are only tested: reading and parsing today's master and contents list, hashing the right file,
 reading its record back, the reasons, the count of bundles that are current by accepted changes, and
@@ -258,7 +259,7 @@ saved and read back. A code is 60 bits of a hash, so two could be the same by a 
 These rules keep a record from leaving out a version. That a good export isn't doubted, or charged
 with a save that it didn't overlap, is only tested. So is that the steps add up over a whole day, and
 each of these:
-- getting the events in order, `--lead`, old dates, and telling half a save from a whole one
+- getting the events in order, `--lead`, old dates and pauses, and telling half a save from a whole one
 - counting a save that comes between an export's last write and its close
 - seeing where a renamed file went, including renamed folders and swaps
 - which bundle an export was made as, and keeping a copy of each version that it needs, even

@@ -1,5 +1,7 @@
 # Reviews
 
+Bugs 1, 2, 4, 5 and 9 have since been fixed. The others are open.
+
 ## 2027-01-08, at d035304
 
 I found eight bugs, each with the built program on the real kernel. None loses data or panics.

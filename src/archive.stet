@@ -135,6 +135,8 @@ pub fn Archive.reason_against(self, version: Version) -> Str {
 // Whether an export was seen being made, but only the name that it's found under says which bundle
 // it is. `list` is today's.
 pub fn Archive.is_draft(edit self, made: Origin, list: Contents) -> Bool {
+  claim before Archive.list_at(_, text) { made.refers_to(text) }  // `clean` keeps those.
+
   made.label is none
     and made.bundle_in(list) is none
     and made.history is :seen(seen)

@@ -46,14 +46,14 @@ pub fn Glimpses.is_suspect(self, export: Str) -> Bool {
 }
 
 // Returns those that are no longer in doubt, and forgets them.
-pub fn Glimpses.settle(edit self, folder: io.Folder, events: Tracker) -> List<Outcome> {
+pub fn Glimpses.settle(edit self, folder: io.Folder, tracked: Tracker) -> List<Outcome> {
   if @by_write.is_empty() { return [] }
-  names = Map.of_pairs(events.writes.by_name.map((name, write) => (write.id, copy name)))
+  names = Map.of_pairs(tracked.writes.by_name.map((name, write) => (write.id, copy name)))
   var outcomes = List<Outcome>()
   for id, glimpse in @by_write {
     // If it has been closed and read, or has gone, it can't go on.
     answer = if names.get(id) is some(name) {
-      glimpse.is_heading(folder, name, events)
+      glimpse.is_heading(folder, name, tracked)
     } else {
       false
     }
@@ -66,15 +66,15 @@ pub fn Glimpses.settle(edit self, folder: io.Folder, events: Tracker) -> List<Ou
 }
 
 // Returns none if it's too soon to say. The file is now called `name`.
-fn Glimpse.is_heading(self, folder: io.Folder, name: Str, events: Tracker) -> Bool? {
-  write = events.writes.by_name[name]
+fn Glimpse.is_heading(self, folder: io.Folder, name: Str, tracked: Tracker) -> Bool? {
+  write = tracked.writes.by_name[name]
   if write.last_written != @write.last_written {
     return if @suspects.is_empty() { false } else { project.has_grown(folder, name, @scan) }
   }
 
   // An export that takes its name is replacing it, and wasn't just being made beside it.
   is_replaced = write.names.any(had => {
-    events.shelf.get(had)?.export is some(:whole(scan)) and @suspects.has(scan.digest)
+    tracked.shelf.get(had)?.export is some(:whole(scan)) and @suspects.has(scan.digest)
   })
 
   if is_replaced { false } else { none }

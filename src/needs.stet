@@ -16,14 +16,14 @@ pub fn Needs.note(edit self, export: Str, made: Origin) {
 }
 
 // Keeps those of a version's texts that are needed by an export that's still there.
-pub fn Needs.meet(edit self, snapshot: Snapshot, events: Tracker, kept: Records) {
-  @meet_one(snapshot.version.master, snapshot.master, events, kept)
-  @meet_one(snapshot.version.contents, snapshot.contents, events, kept)
+pub fn Needs.meet(edit self, snapshot: Snapshot, tracked: Tracker, kept: Records) {
+  @meet_one(snapshot.version.master, snapshot.master, tracked, kept)
+  @meet_one(snapshot.version.contents, snapshot.contents, tracked, kept)
 }
 
-fn Needs.meet_one(edit self, digest: Str, text: Str, events: Tracker, kept: Records) {
+fn Needs.meet_one(edit self, digest: Str, text: Str, tracked: Tracker, kept: Records) {
   exports = @by_text.swap_remove(digest) else return
   is_needed =
-    events.shelf.any((_, reading) => reading.export is :whole(scan) and exports.has(scan.digest))
+    tracked.shelf.any((_, reading) => reading.export is :whole(scan) and exports.has(scan.digest))
   if is_needed { kept.keep_text(digest, text) }
 }

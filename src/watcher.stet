@@ -20,9 +20,9 @@ import ./writes { Onset, Start, Write }
 // How often to look again while a file is unfinished, or a save's lead is running out.
 const tick = 100ms
 
-// How often to look otherwise. This finds the changes that make no event, and limits how long ago
-// the next event can have happened. Such a save has to be found, and settle, within a second, and
-// an event, which may be two ticks after the last time that all was quiet, timed to within one.
+// How often to look otherwise. This finds a save that makes no event, which has to be found, and
+// settle, within a second. An event is also timed only to within two of these ticks, and that has
+// to be under a second, to tell whether an empty file left one second or two before an export.
 const resting_tick = 400ms
 
 // How long the checklist waits for unfinished files before it's printed without them.
@@ -242,7 +242,12 @@ fn Watcher.read_exports(edit self) -> Bool {
       is_original_settling = true
     }
 
-    changed = if is_due { project.last_changed(folder, project.export_path(name)) } else { none }
+    changed = if is_due and write.is_seen() {
+      project.last_changed(folder, project.export_path(name))
+    } else {
+      none
+    }
+
     stamps = Stamps { file: changed, sources: saved }
     sightings.push(Sighting { id: write.id, name, reading: Reading { stat, export }, stamps })
   }
@@ -494,7 +499,6 @@ fn Watcher.settle_glimpses(edit self) {
       if not is_heading { made = @appended(had, making.first_era, glimpse) }
       made.may_be_append = @glimpses.is_suspect(export)
       @past.records.amend(export, had, made)
-
       @note_news()
     }
   }
