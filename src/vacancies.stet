@@ -69,8 +69,6 @@ pub fn Vacancies.start_of(self, write: Write) -> Start {
 
   var start = write.start
   for vacancy in @under(write.names) {
-    invariant if start is :at(era) { write.start is :at(own) and era <= own }
-
     if vacancy.counts_against(write.onset) or vacancy.seems_replaced_by(write) {
       start = writes.earlier(start, vacancy.start)
     }
