@@ -571,9 +571,7 @@ type Repeat =
   | remove_spare
   | clean
 
-test "a version is kept whenever an export that needs it is there, and only its loss is a reason" (
-  steps: List<Repeat>,
-) with scenarios {
+fn play_repeats(steps: [Repeat]) {
   with_new_shirt(() => {
     var watcher = start_watcher(), today = 61, large = 61, spare: Int? = none
     for length in 61..=64 {
@@ -631,4 +629,14 @@ test "a version is kept whenever an export that needs it is there, and only its 
         }
     }
   })
+}
+
+test "a version is kept whenever an export that needs it is there, and only its loss is a reason" (
+  steps: List<Repeat>,
+) with scenarios {
+  play_repeats(steps)
+}
+
+test "it isn't kept for an export that has just been written over" with scenarios {
+  play_repeats([:bring_back(61, is_listed: true), :export_and_save(61)])
 }

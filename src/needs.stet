@@ -23,7 +23,14 @@ pub fn Needs.meet(edit self, snapshot: Snapshot, tracked: Tracker, kept: Records
 
 fn Needs.meet_one(edit self, digest: Str, text: Str, tracked: Tracker, kept: Records) {
   exports = @by_text.swap_remove(digest) else return
-  is_needed =
-    tracked.shelf.any((_, reading) => reading.export is :whole(scan) and exports.has(scan.digest))
+
+  // A file that's being written over may no longer need it. If it does, that's noted when it's
+  // read.
+  is_needed = tracked.shelf.any((name, reading) => {
+    reading.export is :whole(scan)
+      and exports.has(scan.digest)
+      and not tracked.writes.is_exporting(name)
+  })
+
   if is_needed { kept.keep_text(digest, text) }
 }
