@@ -138,7 +138,7 @@ uncertain if you've since saved something in that bundle, saved a mistake, or re
 To avoid that, **remove the empty file, and wait two seconds before you export again.** If you forgot,
 export once more.
 
-If the watcher is restarted after an empty file has left, that counts only against the temporary files
+If the watcher is started after an empty file has left, that counts only against the temporary files
 that were already recorded. A watcher that's paused can't time your wait, and assumes that you waited,
 unless the new file's date or mode is set before it's closed, as `install` and `mv` do.
 

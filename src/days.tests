@@ -583,3 +583,13 @@ test "a watcher and a clean that start together may go in either order" with sce
     lead: each(Lead.all),
   )
 }
+
+test "an empty file that leaves as the watcher starts may be missed, but not a moment later"
+    with scenarios {
+  replacing: List<Act> = [:empty(:first), :remove(:first), :add_or_drop_medium, :export(:first)]
+  play(
+    [(:kill_or_start, :instant), (:kill_or_start, each(Pause.long, :brief, :instant))]
+      + paced(replacing, :instant),
+    each(BatchSize.all),
+  )
+}

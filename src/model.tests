@@ -202,7 +202,9 @@ fn Model.disturb(edit self, name: Str) {
 }
 
 pub fn Model.remove(edit self, name: Str) {
-  if @empty_since.get(name) is some(start) and @run is not none {
+  // A watcher that was started in this very instant may not be watching yet.
+  is_watching = @run is not none and Clock.monotonic() - @started_at >= Pause.brief.time
+  if @empty_since.get(name) is some(start) and is_watching {
     @vacancies.push(Vacancy { name, start, left_at: Clock.monotonic(), run: @run })
   }
 
