@@ -1,14 +1,5 @@
 # Notes
 
-## Open questions about the spec
-- **What if an empty file is removed, and the next export begins, while the watcher is paused?** Linux
-  doesn't time its events, so "two seconds is always enough" and "under one never is" can't both be
-  kept. The watcher takes it for a replacement if the new file's date or mode is set before it's closed,
-  as `install` and a `mv` from another disk do. Otherwise it keeps rule 10, and assumes that I waited.
-- **What if a file is copied in with its date during a pause, and then renamed or touched in it?** That
-  looks just like a real export that's renamed later, and so does one that's only dated once it's closed.
-  It's taken for a real one, unless its date is from before the last save.
-
 ## Rules that must always hold
 1. A bundle is current only if each of its pieces and sizes is as it was exported or confirmed, or
    differs in just the ways that I've accepted.
