@@ -1,65 +1,16 @@
 // These tests run the real commands on a simulated machine, on README.md's shirt.
 import io
 import server/scenarios {
-  CommandResult, HostProcess, check_all_or_nothing, check_concurrent, main_host, read_file,
-  run_command, start_command, wait, write_file,
+  CommandResult, check_all_or_nothing, check_concurrent, run_command, wait, write_file,
 }
-import ./main
-
-const shirt = """
-  sizes: XS S M L XL
-  seam allowance 1 cm
-
-  piece: front
-    cut 1 on the fold
-  piece: sleeve
-    cut 2
-    [XS S] length 58
-    [M..XL] length 61
-
-  """
-const bundles = "small.pdf | * | XS S\nlarge.pdf | * | M..XL\nsleeves.pdf | sleeve | *\n"
-
-fn export(name: Str, pages: Str) {
-  write_file("shirt/exports/{name}", pages)
-  wait(2s)
-}
-
-fn change(from: Str, to: Str) {
-  text = read_file("shirt/master.txt") else panic("there's a master")
-  expect text.contains(from)
-  write_file("shirt/master.txt", text.replace(from, to))
-  wait(2s)
-}
-
-// Runs a scene in which the watcher has seen the three bundles exported.
-fn with_shirt(scene: fn(HostProcess)) {
-  files: List<(Str, [u8])> = [
-    ("shirt/master.txt", shirt.bytes),
-    ("shirt/contents.txt", bundles.bytes),
-    ("shirt/exports/notes", []),
-  ]
-  scenarios.run(main.main, autostart: false, files: files, () => {
-    watcher = start_command("watch shirt")
-    wait(2s)
-    for name in ["small.pdf", "large.pdf", "sleeves.pdf"] { export(name, "pages of {name}") }
-    scene(watcher)
-  })
-}
-
-fn printed() -> Text {
-  ran = run_command("changes shirt")
-  expect ran.exit_code == 0 and ran.stderr == ""
-  copy ran.stdout
-}
-
-fn codes() -> List<Text> {
-  printed().lines().filter(line => line.starts_with("[")).map(line => copy line[4..].cut(' ').0)
+import ./scene {
+  change, codes, export, listed, listed_changes, longer, on_disk, save, shirt, shown,
+  sleeve_changed, start_watcher, three_bundles, to_do, while_exporting, with_shirt,
 }
 
 // Returns what `changes` prints, with CODE for each code.
-fn shown() -> Text {
-  var text = printed()
+fn masked_changes() -> Text {
+  var text = listed_changes()
   for code in codes() {
     expect 1 <= code.size <= 12 and code.bytes.all(byte => byte.is_letter() or byte.is_digit())
     text = text.replace(code, "CODE")
@@ -88,10 +39,10 @@ const seam_entry = """
   """
 
 test "entries go by today's order of pieces, and then by smallest size" with scenarios {
-  with_shirt(_ => {
+  with_shirt(three_bundles, _ => {
     change("piece: front\n  cut 1 on the fold\n", "")
     change("61\n", "62\n  [XS XL] notch\t3\u{1b}\npiece: front\n")
-    expect shown()
+    expect masked_changes()
       == [
         entry("sleeve, in size XS", ["+ notch\t3\u{fffd}"], "small.pdf and sleeves.pdf"),
         entry(
@@ -110,22 +61,22 @@ test "entries go by today's order of pieces, and then by smallest size" with sce
 }
 
 test "a code lasts as long as its differences, whichever bundles have them" with scenarios {
-  with_shirt(_ => {
+  with_shirt(three_bundles, _ => {
     change("61", "62")
     noted = codes()
     change("sizes: XS S M L XL", "sizes: XXS XS S M L XL\n# Graded")
     export("sleeves.pdf", "sleeves 2")
-    expect shown() == lengths(61, 62, "large.pdf") and codes() == noted
+    expect masked_changes() == lengths(61, 62, "large.pdf") and codes() == noted
     change("62", "63")
     expect not codes().has(noted[0])
   })
 }
 
 test "a line that moves into a piece has changed only for the other pieces" with scenarios {
-  with_shirt(_ => {
+  with_shirt(three_bundles, _ => {
     change("seam allowance 1 cm\n", "")
     change("piece: sleeve\n", "piece: sleeve\nseam allowance 1 cm\n")
-    expect shown() == entry(
+    expect masked_changes() == entry(
       "the common lines, in every size",
       ["- seam allowance 1 cm"],
       "small.pdf and large.pdf",
@@ -134,12 +85,12 @@ test "a line that moves into a piece has changed only for the other pieces" with
 }
 
 test "all three commands exit with 2 where list does" with scenarios {
-  with_shirt(_ => {
+  with_shirt(three_bundles, _ => {
     change("[XS S]", "[XS")
     folder = each("shirt", "skirt", "shirt/exports")
-    listed = run_command("list {folder}")
+    refusal = run_command("list {folder}")
     command = each("changes {folder}", "accept {folder} 1", "withdraw {folder} 1")
-    expect listed.exit_code == 2 and run_command(command) == listed
+    expect refusal.exit_code == 2 and run_command(command) == refusal
   })
 }
 
@@ -150,17 +101,8 @@ fn send(command: Str, code: Str) {
   wait(2s)
 }
 
-// Returns the watcher's latest checklist, which has to be what `list` prints.
-fn checklist(watcher: HostProcess) -> Text {
-  listed = run_command("list shirt")
-  expect watcher.stdout().ends_with(" ==\n{listed.stdout}\n")
-  expect listed.exit_code == if listed.stdout.starts_with("Current") { 0 } else { 1 }
-  copy listed.stdout
-}
-
-const sleeve_reason = "sleeve changed in the three largest sizes (M, L, XL)"
-const large_is_stale = "[ ] large.pdf is stale\n      {sleeve_reason}\n"
-const sleeves_is_stale = "[ ] sleeves.pdf is stale\n      {sleeve_reason}\n"
+const large_is_stale = to_do("large.pdf", "stale", sleeve_changed)
+const sleeves_is_stale = to_do("sleeves.pdf", "stale", sleeve_changed)
 
 const only_small_passes =
   "{large_is_stale}{sleeves_is_stale}Current: 1 of 3 bundles (1 by accepted changes).\n"
@@ -169,69 +111,69 @@ const all_pass = "Current: 3 of 3 bundles (2 by accepted changes).\n"
 
 test "accepting the common lines leaves the sleeve, through a crash, until it's withdrawn"
     with scenarios {
-  with_shirt(watcher => {
-    expect shown() == "No changes.\n"
+  with_shirt(three_bundles, watcher => {
+    expect masked_changes() == "No changes.\n"
     change("1 cm", "10 mm")
     change("61", "62")
-    expect shown() == seam_entry + lengths(61, 62)
-    (before, noted) = (checklist(watcher), codes())
+    expect masked_changes() == seam_entry + lengths(61, 62)
+    (before, noted) = (shown(watcher), codes())
     expect before.ends_with("Current: 0 of 3 bundles.\n")
 
     for _ in 0..each(1, 2) { send("accept", noted[0]) }
-    expect shown() == marked(seam_entry) + lengths(61, 62) and codes() == noted
-    expect checklist(watcher) == only_small_passes
+    expect masked_changes() == marked(seam_entry) + lengths(61, 62) and codes() == noted
+    expect shown(watcher) == only_small_passes
 
     watcher.signal(:kill)
-    restarted = start_command("watch shirt")
-    wait(2s)
-    expect checklist(restarted) == only_small_passes
+    restarted = start_watcher()
+    expect shown(restarted) == only_small_passes
     for _ in 0..each(1, 2) { send("withdraw", noted[0]) }
-    expect checklist(restarted) == before
+    expect shown(restarted) == before
   })
 }
 
 test "an acceptance doesn't cover the same edit in other sizes" with scenarios {
-  with_shirt(watcher => {
+  with_shirt(three_bundles, watcher => {
     change("cut 2", "cut two")
     change("61", "62")
     spelling = ["- cut 2", "+ cut two"]
     in_small = entry(small_sleeves, spelling, "small.pdf and sleeves.pdf")
     both = ["- cut 2", "- length 61", "+ cut two", "+ length 62"]
-    expect shown() == in_small + entry(large_sleeves, both, "large.pdf and sleeves.pdf")
+    expect masked_changes() == in_small + entry(large_sleeves, both, "large.pdf and sleeves.pdf")
     send("accept", codes()[0])
-    expect checklist(watcher) == only_small_passes
+    expect shown(watcher) == only_small_passes
 
     change("62", "61")
-    expect checklist(watcher) == only_small_passes
-    expect shown() == marked(in_small) + entry(large_sleeves, spelling, "large.pdf and sleeves.pdf")
+    expect shown(watcher) == only_small_passes
+    expect masked_changes()
+      == marked(in_small) + entry(large_sleeves, spelling, "large.pdf and sleeves.pdf")
 
     // Once they have the same mark, they're one entry.
     send("accept", codes()[1])
-    expect shown()
+    expect masked_changes()
       == marked(entry("sleeve, in every size", spelling, "small.pdf, large.pdf and sleeves.pdf"))
   })
 }
 
 test "nor does it cover a further edit or the reverse, but it outlasts them" with scenarios {
-  with_shirt(watcher => {
+  with_shirt(three_bundles, watcher => {
     change("61", "62")
     send("accept", codes()[0])
-    expect checklist(watcher) == all_pass
+    expect shown(watcher) == all_pass
     change("62", "63")
-    expect checklist(watcher) == "{large_is_stale}{sleeves_is_stale}Current: 1 of 3 bundles.\n"
-    expect shown() == lengths(61, 63)
+    expect shown(watcher) == "{large_is_stale}{sleeves_is_stale}Current: 1 of 3 bundles.\n"
+    expect masked_changes() == lengths(61, 63)
     change("63", "62")
-    expect checklist(watcher) == all_pass
+    expect shown(watcher) == all_pass
 
     export("large.pdf", "large 2")
     change("62", "61")
-    expect checklist(watcher) == "{large_is_stale}Current: 2 of 3 bundles.\n"
-    expect shown() == lengths(62, 61, "large.pdf")
+    expect shown(watcher) == "{large_is_stale}Current: 2 of 3 bundles.\n"
+    expect masked_changes() == lengths(62, 61, "large.pdf")
   })
 }
 
 test "one code that's out of date changes nothing" with scenarios {
-  with_shirt(watcher => {
+  with_shirt(three_bundles, watcher => {
     change("61", "62")
     noted = copy codes()[0]
     change("62", "63")
@@ -239,52 +181,37 @@ test "one code that's out of date changes nothing" with scenarios {
     command = each("accept", "withdraw")
     if command == "withdraw" { send("accept", today) }
 
-    (listed, changes) = (checklist(watcher), printed())
+    before = (shown(watcher), listed_changes())
     expect run_command("{command} shirt {each("{noted}", "{today} {noted}")}") == CommandResult {
       exit_code: 2,
       stderr: "printouts: `printouts changes` doesn't list {noted} now, so nothing was done\n",
     }
 
     wait(2s)
-    expect checklist(watcher) == listed and printed() == changes
+    expect (shown(watcher), listed_changes()) == before
   })
 }
 
 test "two acceptances don't chain" with scenarios {
-  with_shirt(watcher => {
+  with_shirt(three_bundles, watcher => {
     change("61", "62")
     send("accept", codes()[0])
     export("large.pdf", "large 2")
     change("62", "63")
-    expect shown() == lengths(62, 63, "large.pdf") + lengths(61, 63, "sleeves.pdf")
+    expect masked_changes() == lengths(62, 63, "large.pdf") + lengths(61, 63, "sleeves.pdf")
     send("accept", codes()[0])
-    expect checklist(watcher)
-      == "{sleeves_is_stale}Current: 2 of 3 bundles (1 by accepted changes).\n"
+    expect shown(watcher) == "{sleeves_is_stale}Current: 2 of 3 bundles (1 by accepted changes).\n"
   })
 }
 
 test "an uncertain export has no differences, and stays uncertain" with scenarios {
-  with_shirt(watcher => {
-    main_host().run_function(() => {
-      {
-        file = io.open_to_write("shirt/exports/large.pdf")
-        file.resize(0)
-        file.add("large")
-        wait(2s)
-        io.save("shirt/master.txt", shirt.replace("61", "62"))
-        wait(2s)
-        file.add(" 2")
-      } catch e {
-        panic("{e}")
-      }
-    })
-
-    wait(2s)
-    expect shown() == lengths(61, 62, "sleeves.pdf")
+  with_shirt(three_bundles, watcher => {
+    while_exporting(() => save("master.txt", longer))
+    expect masked_changes() == lengths(61, 62, "sleeves.pdf")
     send("accept", codes()[0])
-    expect checklist(watcher) == """
+    expect shown(watcher) == """
       [ ] large.pdf is uncertain
-            {sleeve_reason} during the export
+            {sleeve_changed} during the export
       Current: 2 of 3 bundles (1 by accepted changes).
 
       """
@@ -292,13 +219,13 @@ test "an uncertain export has no differences, and stays uncertain" with scenario
 }
 
 test "a piece that must be added has no differences, and no watcher is needed" with scenarios {
-  with_shirt(watcher => {
+  with_shirt(three_bundles, watcher => {
     watcher.signal(:kill)
     change("1 cm", "10 mm")
     change("61\n", "61\npiece: cuff\ncut 2\n")
-    expect shown() == seam_entry
+    expect masked_changes() == seam_entry
     send("accept", codes()[0])
-    expect run_command("list shirt").stdout == """
+    expect listed() == """
       [ ] small.pdf is stale
             cuff must be added in the two smallest sizes (XS, S)
       [ ] large.pdf is stale
@@ -310,25 +237,24 @@ test "a piece that must be added has no differences, and no watcher is needed" w
 }
 
 test "the watcher notices when acceptances are damaged or removed" with scenarios {
-  with_shirt(watcher => {
+  with_shirt(three_bundles, watcher => {
     change("61", "62")
-    before = checklist(watcher)
+    before = shown(watcher)
     send("accept", codes()[0])
     if each(true, false) {
       write_file("shirt/.printouts/accepted", [0xff, 0])
     } else {
-      main_host()
-        .run_function(() => io.remove("shirt/.printouts/accepted") catch e { panic("{e}") })
+      on_disk(() => io.remove("shirt/.printouts/accepted"))
     }
 
     wait(2s)
-    expect checklist(watcher) == before
+    expect shown(watcher) == before
   })
 }
 
 // Runs a scene with no watcher, in which the first of two entries has been accepted.
 fn with_two_entries(scene: fn(Str, Str)) {
-  with_shirt(watcher => {
+  with_shirt(three_bundles, watcher => {
     watcher.signal(:kill)
     change("1 cm", "10 mm")
     change("61", "62")

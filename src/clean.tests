@@ -2,34 +2,19 @@
 import file_details
 import sim
 import server/scenarios {
-  CommandResult, HostProcess, check_all_or_nothing, check_concurrent, main_host, read_file,
-  run_command, start_command, wait, write_file,
+  CommandResult, check_all_or_nothing, check_concurrent, run_command, wait, write_file,
 }
-import ./main
+import ./scene {
+  change, codes, export, listed, listed_changes, longer, on_disk, refused, rename, save, shirt,
+  shown, sleeve_changed, start_watcher, text_of, three_bundles, to_do, while_exporting,
+  with_new_shirt, with_shirt,
+}
 
-const shirt = """
-  sizes: XS S M L XL
-  seam allowance 1 cm
-
-  piece: front
-    cut 1 on the fold
-  piece: sleeve
-    cut 2
-    [XS S] length 58
-    [M..XL] length 61
-
-  """
-const bundles = "small.pdf | * | XS S\nlarge.pdf | * | M..XL\nsleeves.pdf | sleeve | *\n"
 const all_three = "small.pdf large.pdf sleeves.pdf"
 const all_current = "Current: 3 of 3 bundles.\n"
-const sleeve_changed = "sleeve changed in the three largest sizes (M, L, XL)"
 
-fn on_disk(change: fn() fails io.Error) {
-  main_host().run_function(() => change() catch e { panic("{e}") })
-}
-
-// Each export has bytes of its own.
-fn export(names: Str) {
+// Gives each of these files bytes of its own, which outlast a power cut.
+fn export_anew(names: Str) {
   for name in names.words() {
     write_file("shirt/exports/{name}", "{name} at {Clock.now()}.")
   }
@@ -37,87 +22,22 @@ fn export(names: Str) {
   wait(2s)
 }
 
-fn text_of(name: Str) -> Text {
-  read_file("shirt/{name}") else panic("the scene has that file")
-}
-
-fn change(from: Str, to: Str) {
-  expect text_of("master.txt").contains(from)
-  write_file("shirt/master.txt", text_of("master.txt").replace(from, to))
-  wait(2s)
-}
-
-fn rename(from: Str, to: Str) {
-  on_disk(() => io.Folder.open_to_edit("shirt/exports").rename(from, to))
-}
-
-// Exports large.pdf, and keeps it open meanwhile.
-fn while_exporting(meanwhile: fn()) {
-  on_disk(() => {
-    file = io.open_to_write("shirt/exports/large.pdf")
-    file.resize(0)
-    file.add("slowly")
-    wait(2s)
-    meanwhile()
-    file.add(" until {Clock.now()}.")
-  })
-
-  wait(2s)
-}
-
-fn start_watcher() -> HostProcess {
-  watcher = start_command("watch shirt")
-  wait(2s)
-  watcher
-}
-
-// Runs a scene in which there's no .printouts yet.
-fn with_new_shirt(scene: fn()) {
-  files: List<(Str, [u8])> = [
-    ("shirt/master.txt", shirt.bytes),
-    ("shirt/contents.txt", bundles.bytes),
-    ("shirt/exports/notes", []),
-  ]
-  scenarios.run(main.main, autostart: false, files: files, scene)
-}
-
-// Runs a scene in which the watcher has seen the three bundles exported.
-fn with_shirt(scene: fn(HostProcess)) {
-  with_new_shirt(() => {
-    watcher = start_watcher()
-    export(all_three)
-    scene(watcher)
-  })
-}
-
 fn expect_clean(line: Str) {
   expect run_command("clean shirt") == CommandResult { stdout: "{line}\n" }
 }
 
-fn refusal(message: Str) -> CommandResult {
-  CommandResult { exit_code: 2, stderr: "printouts: {message}\n" }
-}
-
-fn expect_refusal(message: Str) { expect run_command("clean shirt") == refusal(message) }
-
-fn listed() -> Text { copy run_command("list shirt").stdout }
-
-fn changes() -> Text { copy run_command("changes shirt").stdout }
-
-fn first_code() -> Text { copy changes()[4..].cut(' ').0 }
-
-fn to_do(name: Str, status: Str, reason: Str) -> Text { "[ ] {name} is {status}\n      {reason}\n" }
+fn expect_refusal(message: Str) { expect run_command("clean shirt") == refused(message) }
 
 fn only(name: Str, status: Str, reason: Str) -> Text {
   "{to_do(name, status, reason)}Current: 2 of 3 bundles.\n"
 }
 
 test "old versions are removed once, and one is kept again when it's next exported" with scenarios {
-  with_shirt(watcher => {
+  with_shirt(three_bundles, watcher => {
     change("61", "62")
-    export(all_three)
+    export_anew(all_three)
     change("62", "63")
-    export(all_three)
+    export_anew(all_three)
     watcher.signal(:term)
     expect_clean("Removed 2 old versions.")
     expect_clean("Nothing to remove.")
@@ -125,7 +45,7 @@ test "old versions are removed once, and one is kept again when it's next export
 
     _ = start_watcher()
     change("63", "61")
-    export("large.pdf")
+    export_anew("large.pdf")
     expect listed() == only("sleeves.pdf", "stale", sleeve_changed)
     change("61", "63")
     expect listed() == only("large.pdf", "stale", sleeve_changed)
@@ -133,11 +53,11 @@ test "old versions are removed once, and one is kept again when it's next export
 }
 
 test "a current export's version stays, for when a later edit makes it stale" with scenarios {
-  with_shirt(watcher => {
+  with_shirt(three_bundles, watcher => {
     change("61", "62")
-    export("large.pdf sleeves.pdf")
+    export_anew("large.pdf sleeves.pdf")
     change("62", "63")
-    export("large.pdf sleeves.pdf")
+    export_anew("large.pdf sleeves.pdf")
     watcher.signal(:term)
     expect_clean("Removed 1 old version.")
 
@@ -147,8 +67,8 @@ test "a current export's version stays, for when a later edit makes it stale" wi
       == to_do("small.pdf", "stale", reason)
         + to_do("sleeves.pdf", "stale", reason)
         + "Current: 1 of 3 bundles.\n"
-    expect changes() == """
-      [ ] {first_code()} sleeve, in the two smallest sizes (XS, S)
+    expect listed_changes() == """
+      [ ] {codes()[0]} sleeve, in the two smallest sizes (XS, S)
             - length 58
             + length 59
             affects small.pdf and sleeves.pdf
@@ -158,26 +78,26 @@ test "a current export's version stays, for when a later edit makes it stale" wi
 }
 
 test "an acceptance stays, with its code" with scenarios {
-  with_shirt(watcher => {
+  with_shirt(three_bundles, watcher => {
     change("61", "62")
-    export("large.pdf")
+    export_anew("large.pdf")
     change("62", "63")
-    export("large.pdf")
-    expect run_command("accept shirt {first_code()}") == CommandResult {}
-    before = changes()
+    export_anew("large.pdf")
+    expect run_command("accept shirt {codes()[0]}") == CommandResult {}
+    before = listed_changes()
     watcher.signal(:term)
     expect_clean("Removed 1 old version.")
     expect listed() == "Current: 3 of 3 bundles (1 by accepted changes).\n"
-    expect before.starts_with("[x]") and changes() == before
+    expect before.starts_with("[x]") and listed_changes() == before
   })
 }
 
 test "a version that an export overlapped stays" with scenarios {
-  with_shirt(watcher => {
+  with_shirt(three_bundles, watcher => {
     change("61", "62")
     while_exporting(() => change("62", "63"))
     change("63", "64")
-    export("small.pdf sleeves.pdf")
+    export_anew("small.pdf sleeves.pdf")
     watcher.signal(:term)
     expect_clean("Removed 1 old version.")
     expect listed() == only("large.pdf", "uncertain", "{sleeve_changed} during the export")
@@ -185,7 +105,7 @@ test "a version that an export overlapped stays" with scenarios {
 }
 
 test "an export that isn't listed keeps its version until it's removed" with scenarios {
-  with_shirt(watcher => {
+  with_shirt(three_bundles, watcher => {
     on_disk(() => {
       io.make_folders("shirt/exports/old")
       io.rename("shirt/exports/large.pdf", "shirt/exports/old/large.pdf")
@@ -193,7 +113,7 @@ test "an export that isn't listed keeps its version until it's removed" with sce
 
     wait(2s)
     change("61", "62")
-    export(all_three)
+    export_anew(all_three)
     watcher.signal(:term)
     expect_clean("Nothing to remove.")
     on_disk(() => io.remove_tree("shirt/exports/old"))
@@ -202,9 +122,9 @@ test "an export that isn't listed keeps its version until it's removed" with sce
 }
 
 test "a running watcher, or a master that can't be used, stops it" with scenarios {
-  with_shirt(watcher => {
+  with_shirt(three_bundles, watcher => {
     change("61", "62")
-    export(all_three)
+    export_anew(all_three)
     expect_refusal("a watcher is running in this folder, so stop it first")
     expect watcher.exit_code() is none
 
@@ -217,7 +137,7 @@ test "a running watcher, or a master that can't be used, stops it" with scenario
 }
 
 test "a project with no records has nothing to remove, and is given none" with scenarios {
-  with_new_shirt(() => {
+  with_new_shirt(three_bundles, () => {
     expect_clean("Nothing to remove.")
     on_disk(() => { expect not io.exists("shirt/.printouts") })
     folder = each("skirt", "shirt/exports")
@@ -228,11 +148,11 @@ test "a project with no records has nothing to remove, and is given none" with s
 // Runs a scene with no watcher. Lengths 61 and 62 are kept for exports that are gone, 63 for
 // large.pdf, which is stale, and today's 64 for the others.
 fn with_two_old_versions(scene: fn()) {
-  with_new_shirt(() => {
+  with_new_shirt(three_bundles, () => {
     for length in 61..=64 {
       write_file("shirt/master.txt", shirt.replace("61", "{length}"))
       names = if length < 64 { all_three } else { "small.pdf sleeves.pdf" }
-      export(names)
+      export_anew(names)
       expect run_command("confirm shirt {names}") == CommandResult {}
     }
 
@@ -291,7 +211,7 @@ test "a watcher that's started during a clean waits for it" with scenarios {
     ran = interrupt("clean shirt", () => { _ = start_watcher() })
     expect ran.stdout == "Removed 2 old versions.\n" or ran.stderr.contains("a watcher is running")
     wait(2s)
-    export("large.pdf")
+    export_anew("large.pdf")
     expect listed() == all_current
   })
 }
@@ -304,14 +224,14 @@ test "an export that's moved during a clean isn't taken to be gone" with scenari
   with_two_old_versions(() => {
     (from, to) = each(("a/1", "z/1"), ("z/1", "a/1"), ("z/1", "1"), ("1", "2"))
     for name in ["a/notes", "z/notes"] { write_file("shirt/exports/{name}", "") }
-    rename("large.pdf", from)
-    ran = interrupt("clean shirt", () => rename(from, to))
+    rename("large.pdf", from, pause: 0s)
+    ran = interrupt("clean shirt", () => rename(from, to, pause: 0s))
     if ran != CommandResult { stdout: "Removed 2 old versions.\n" } {
-      expect ran == refusal("exports/ changed while it was being read")
+      expect ran == refused("exports/ changed while it was being read")
       expect_clean("Removed 2 old versions.")
     }
 
-    rename(to, "large.pdf")
+    rename(to, "large.pdf", pause: 0s)
     expect listed() == only("large.pdf", "stale", sleeve_changed)
   })
 }
@@ -324,10 +244,10 @@ fn kept_texts() -> List<Text> {
 
 test "nothing is removed while an export or a record can't be read" with scenarios {
   with_two_old_versions(() => {
-    export("old/a.pdf")
+    write_file("shirt/exports/old/a.pdf", "old pages")
     before = kept_texts()
     record = ".printouts/origins/{records.digest_of(text_of("exports/large.pdf"))}"
-    rename("large.pdf", "unlisted.pdf")
+    rename("large.pdf", "unlisted.pdf", pause: 0s)
     name = each("exports", "exports/old", "exports/old/a.pdf", ".printouts/accepted", record[..])
     write_file("shirt/.printouts/accepted", "")
     on_disk(() => file_details.set_metadata(io.Folder.open_to_edit("shirt"), name, mode: 0))
@@ -365,29 +285,27 @@ test "whatever fails during a clean, the checklist and the changes stay as they 
 }
 
 test "an export that comes back is no fresher for having been cleared" with scenarios {
-  with_shirt(watcher => {
+  with_shirt(three_bundles, watcher => {
     pages = text_of("exports/large.pdf")
     change("61", "62")
-    write_file("shirt/contents.txt", "# Checked\n{bundles}")
+    write_file("shirt/contents.txt", "# Checked\n{three_bundles}")
     wait(2s)
-    export(all_three)
+    export_anew(all_three)
     watcher.signal(:term)
     expect_clean("Removed 1 old version.")
 
     restarted = start_watcher()
-    write_file("shirt/exports/large.pdf", pages)
-    wait(2s)
+    export("large.pdf", pages)
     expect listed() == only("large.pdf", "uncertain", not_kept)
     change("62", "61")
     expect listed() == only("sleeves.pdf", "stale", sleeve_changed)
     change("61", "62")
-    stale = only("large.pdf", "stale", sleeve_changed)
-    expect listed() == stale and restarted.stdout().ends_with("==\n{stale}\n")
+    expect shown(restarted) == only("large.pdf", "stale", sleeve_changed)
   })
 }
 
 test "an empty master isn't removed while it stands for a missing contents list" with scenarios {
-  with_shirt(watcher => {
+  with_shirt(three_bundles, watcher => {
     while_exporting(() => {
       change(shirt, "")
       write_file("shirt/master.txt", shirt)
@@ -396,8 +314,8 @@ test "an empty master isn't removed while it stands for a missing contents list"
 
     on_disk(() => io.rename("shirt/contents.txt", "shirt/later.txt"))
     wait(2s)
-    export("large.pdf")
-    write_file("shirt/contents.txt", bundles)
+    export_anew("large.pdf")
+    write_file("shirt/contents.txt", three_bundles)
     wait(2s)
     watcher.signal(:term)
     expect_clean("Nothing to remove.")
@@ -408,11 +326,11 @@ test "an empty master isn't removed while it stands for a missing contents list"
 }
 
 test "texts that no record names are removed, and only the masters are counted" with scenarios {
-  with_new_shirt(() => {
+  with_new_shirt(three_bundles, () => {
     watcher = start_watcher()
     while_exporting(() => change("sizes:", "sizes"))
     change("sizes", "sizes: XXS")
-    write_file("shirt/contents.txt", "# Checked\n{bundles}")
+    write_file("shirt/contents.txt", "# Checked\n{three_bundles}")
     expect run_command("confirm shirt large.pdf") == CommandResult {}
     watcher.signal(:term)
     write_file("shirt/.printouts/texts/mine.txt", shirt)
@@ -481,7 +399,7 @@ fn Model.clean(edit self) -> Text {
 
 test "it removes just what a plain model does, and no command can tell" (steps: List<Step>)
     with scenarios {
-  with_new_shirt(() => {
+  with_new_shirt(three_bundles, () => {
     var watcher = start_watcher(), model = Model {}
     for step in [Step.export_all] + steps + [Step.clean] {
       began = model.today
@@ -489,7 +407,7 @@ test "it removes just what a plain model does, and no command can tell" (steps: 
         :save(length) => model.save(length)
         :export(_) | :export_all => {
           names = if step is :export(file) { file.name } else { every_file }
-          export(names)
+          export_anew(names)
           model.note(names, [began])
         }
         :overlap(length) => {
@@ -506,11 +424,12 @@ test "it removes just what a plain model does, and no command can tell" (steps: 
         }
         :clean => {
           watcher.signal(:kill)
-          before = (listed(), changes())
+          before = (listed(), listed_changes())
           expect_clean(model.clean())
-          expect (listed(), changes()) == before
+          expect (listed(), listed_changes()) == before
           masters = model.kept.map(length => shirt.replace("61", "{length}"))
-          expect kept_texts() == (masters + [bundles]).map(text => records.digest_of(text)).sorted()
+          expect kept_texts()
+            == (masters + [three_bundles]).map(text => records.digest_of(text)).sorted()
           watcher = start_watcher()
         }
       }
@@ -520,40 +439,35 @@ test "it removes just what a plain model does, and no command can tell" (steps: 
 
 const not_kept = "the version it was made from is no longer kept"
 
-fn export_large(pages: Str) {
-  write_file("shirt/exports/large.pdf", pages)
-  wait(2s)
-}
-
-fn large_entry() -> Text {
-  (_, some(rest)) = listed().cut_text("[ ] large.pdf ") else return "is current"
+fn large_entry(checklist: Str) -> Text {
+  (_, some(rest)) = checklist.cut_text("[ ] large.pdf ") else return "is current"
   rest.lines()[..2].map(line => line.trim()).join(": ")
 }
 
 test "an export that's made again with its old bytes keeps its version again" with scenarios {
-  with_new_shirt(() => {
+  with_new_shirt(three_bundles, () => {
     watcher = start_watcher()
-    export_large("large at 61")
+    export("large.pdf", "large at 61")
     change("61", "62")
-    export_large("large at 62")
+    export("large.pdf", "large at 62")
     watcher.signal(:term)
     expect_clean("Removed 1 old version.")
     _ = start_watcher()
     is_early = each(false, true)
     if is_early {
-      export_large("large at 61")
-      expect large_entry() == "is uncertain: {not_kept}"
+      export("large.pdf", "large at 61")
+      expect large_entry(listed()) == "is uncertain: {not_kept}"
     }
 
     change("62", "61")
-    if not is_early { export_large("large at 61") }
-    expect large_entry() == "is current"
+    if not is_early { export("large.pdf", "large at 61") }
+    expect large_entry(listed()) == "is current"
     change("58", "59")
-    expect large_entry() == "is current"
+    expect large_entry(listed()) == "is current"
     change("61", "63")
-    expect large_entry() == "is stale: {sleeve_changed}"
-    expect changes() == """
-      [ ] {first_code()} sleeve, in the three largest sizes (M, L, XL)
+    expect large_entry(listed()) == "is stale: {sleeve_changed}"
+    expect listed_changes() == """
+      [ ] {codes()[0]} sleeve, in the three largest sizes (M, L, XL)
             - length 61
             + length 63
             affects large.pdf
@@ -572,12 +486,12 @@ type Repeat =
   | clean
 
 fn play_repeats(steps: [Repeat]) {
-  with_new_shirt(() => {
+  with_new_shirt(three_bundles, () => {
     var watcher = start_watcher(), today = 61, large = 61, spare: Int? = none
     for length in 61..=64 {
       if length != today { change("length {today}", "length {length}") }
       (today, large) = (length, length)
-      export_large("large at {length}")
+      export("large.pdf", "large at {length}")
     }
 
     var kept = Set.of([61, 62, 63, 64])
@@ -617,9 +531,9 @@ fn play_repeats(steps: [Repeat]) {
       wait(2s)
       if large == today or spare == today { kept.add(today) }
       masters = kept.map(length => shirt.replace("61", "{length}"))
-      expect kept_texts() == (masters + [bundles]).map(text => records.digest_of(text)).sorted()
-      expect watcher.stdout().ends_with("==\n{listed()}\n")
-      expect large_entry()
+      expect kept_texts()
+        == (masters + [three_bundles]).map(text => records.digest_of(text)).sorted()
+      expect large_entry(shown(watcher))
         == if large == today {
           "is current"
         } else if kept.has(large) {

@@ -2,26 +2,18 @@
 import server/scenarios {
   CommandResult, check_all_or_nothing, check_concurrent, run_command, write_file,
 }
+import ./scene { export, listed, refused, shirt, with_new_shirt }
 
-const shirt = "sizes: S M L\npiece: front\nwidth 40\npiece: sleeve\n[S] length 58\n[M L] length 61"
-const bundles = "small.pdf | * | S\nlarge.pdf | * | M L"
-
-fn with_shirt(scene: fn()) {
-  files: List<(Str, [u8])> = [
-    ("shirt/master.txt", shirt.bytes),
-    ("shirt/contents.txt", bundles.bytes),
-    ("shirt/exports/small.pdf", "small pages".bytes),
-    ("shirt/exports/large.pdf", "large pages".bytes),
-  ]
-  scenarios.run(main, autostart: false, files: files, scene)
-}
-
-fn refused(message: Str) -> CommandResult {
-  CommandResult { exit_code: 2, stderr: "printouts: {message}\n" }
+// Runs a scene in which both bundles were exported while no watcher ran.
+fn with_unseen_exports(scene: fn()) {
+  with_new_shirt(() => {
+    for name in ["small", "large"] { write_file("shirt/exports/{name}.pdf", "{name} pages") }
+    scene()
+  })
 }
 
 test "an export is uncertain until it's confirmed, and then follows the master" with scenarios {
-  with_shirt(() => {
+  with_unseen_exports(() => {
     expect run_command("confirm shirt large.pdf") == CommandResult {}
     expect run_command("list shirt") == CommandResult {
       exit_code: 1,
@@ -32,7 +24,7 @@ test "an export is uncertain until it's confirmed, and then follows the master" 
     write_file("shirt/master.txt", shirt.replace("58", "59"))
     expect run_command("list shirt") == CommandResult {
       exit_code: 1,
-      stdout: "[ ] small.pdf is stale\n      sleeve changed in size S\nCurrent: 1 of 2 bundles.\n",
+      stdout: "[ ] small.pdf is stale\n      sleeve changed in the two smallest sizes (XS, S)\nCurrent: 1 of 2 bundles.\n",
     }
 
     write_file("shirt/master.txt", shirt)
@@ -41,18 +33,18 @@ test "an export is uncertain until it's confirmed, and then follows the master" 
 }
 
 test "one wrong name confirms nothing" with scenarios {
-  with_shirt(() => {
+  with_unseen_exports(() => {
     expect run_command("confirm shirt small.pdf huge.pdf")
       == refused("can't confirm huge.pdf: it isn't in the contents list")
-    write_file("shirt/exports/large.pdf", "")
+    export("large.pdf", "")
     expect run_command("confirm shirt small.pdf large.pdf")
       == refused("can't confirm large.pdf: the file is empty")
-    expect run_command("list shirt").stdout.ends_with("Current: 0 of 2 bundles.\n")
+    expect listed().ends_with("Current: 0 of 2 bundles.\n")
   })
 }
 
 test "sources that can't be used are reported" with scenarios {
-  with_shirt(() => {
+  with_unseen_exports(() => {
     expect run_command("list skirt") == refused("\"skirt\": no such file or folder")
     expect run_command("list shirt/exports") == refused("master.txt: no such file or folder")
     write_file("shirt/contents.txt", "small.pdf")
@@ -64,18 +56,18 @@ test "sources that can't be used are reported" with scenarios {
 }
 
 test "whatever fails, an export is confirmed or is as it was" with scenarios {
-  with_shirt(() => check_all_or_nothing("confirm shirt small.pdf", reads: ["list shirt"]))
+  with_unseen_exports(() => check_all_or_nothing("confirm shirt small.pdf", reads: ["list shirt"]))
 }
 
 test "two confirmations at once are both kept" with scenarios {
-  with_shirt(() => {
+  with_unseen_exports(() => {
     check_concurrent("confirm shirt small.pdf", "confirm shirt large.pdf", reads: ["list shirt"])
   })
 }
 
 test "the same bytes can't be confirmed as two different bundles" with scenarios {
-  with_shirt(() => {
-    write_file("shirt/exports/large.pdf", "small pages")
+  with_unseen_exports(() => {
+    export("large.pdf", "small pages")
     expect run_command("confirm shirt small.pdf large.pdf") == refused(
       "can't confirm large.pdf: it has the same bytes as small.pdf, but is listed with other pieces or sizes"
     )
@@ -83,15 +75,17 @@ test "the same bytes can't be confirmed as two different bundles" with scenarios
 }
 
 test "confirm makes all of its bundles current, or none" with scenarios {
-  with_shirt(() => {
-    (pages, listing) =
-      (each("small pages", "large pages"), each("* | M L", "front | S", "sleeve, front | S"))
-    write_file("shirt/exports/large.pdf", pages)
-    write_file("shirt/contents.txt", "small.pdf | * | S\nlarge.pdf | {listing}")
+  with_unseen_exports(() => {
+    (pages, listing) = (
+      each("small pages", "large pages"),
+      each("* | M..XL", "front | XS S", "sleeve, front | XS S"),
+    )
+    export("large.pdf", pages)
+    write_file("shirt/contents.txt", "small.pdf | * | XS S\nlarge.pdf | {listing}")
     names = each("small.pdf large.pdf", "large.pdf small.pdf large.pdf")
-    is_possible = pages != "small pages" or listing == "sleeve, front | S"
+    is_possible = pages != "small pages" or listing == "sleeve, front | XS S"
     expect run_command("confirm shirt {names}").exit_code == if is_possible { 0 } else { 2 }
     current = if is_possible { 2 } else { 0 }
-    expect run_command("list shirt").stdout.ends_with("Current: {current} of 2 bundles.\n")
+    expect listed().ends_with("Current: {current} of 2 bundles.\n")
   })
 }
