@@ -4,74 +4,21 @@ import system { FileTime }
 import server/scenarios {
   HostProcess, main_host, read_file, run_command, set_disk_fault, start_command, wait, write_file,
 }
-import unix { FileInfo, Watch }
-import ./batches { Batches, BatchSize }
-import ./main
-import ./quirks { LateEvents, Quirk, Writers }
-
-const shirt = "sizes: S M L\npiece: front\nwidth 40\npiece: sleeve\n[S] length 58\n[M L] length 61"
-const longer = shirt.replace("61", "62")
-const bundles = "small.pdf | * | S\nlarge.pdf | * | M L"
+import ./batches { BatchSize }
+import ./quirks { Quirk }
+import ./scene {
+  export, listed, longer, on_disk, rename, save, shirt, shown, sleeve_changed, start_watcher,
+  three_bundles, to_do, two_bundles, with_shirt,
+}
 
 const all_current = "Current: 2 of 2 bundles.\n"
-const sleeve_changed = "sleeve changed in the two largest sizes (M, L)"
 
 fn only_large(status: Str, reason: Str) -> Text {
-  "[ ] large.pdf is {status}\n      {reason}\nCurrent: 1 of 2 bundles.\n"
-}
-
-fn on_disk(change: fn() fails io.Error) {
-  main_host().run_function(() => change() catch e { panic("{e}") })
-}
-
-fn save(name: Str, text: Str) {
-  on_disk(() => io.save("shirt/{name}", text))
-  wait(2s)
-}
-
-fn export(name: Str, pages: Str) {
-  write_file("shirt/exports/{name}", pages)
-  wait(2s)
-}
-
-fn rename(from: Str, to: Str, pause: Duration = 2s) {
-  on_disk(() => io.Folder.open_to_edit("shirt/exports").rename(from, to))
-  wait(pause)
-}
-
-// Returns the watcher's latest checklist, which has to be what `list` prints.
-fn shown(watcher: HostProcess) -> Text {
-  latest = watcher.stdout().split_text(" ==\n").last() else ""
-  expect latest == "{run_command("list shirt").stdout}\n"
-  copy latest.trim_suffix("\n")
-}
-
-// Runs a scene in which the watcher has seen both bundles exported.
-fn with_watcher(batch_size: BatchSize = :many, quirks: List<Quirk> = [], scene: fn(HostProcess)) {
-  files: List<(Str, [u8])> = [
-    ("shirt/master.txt", shirt.bytes),
-    ("shirt/contents.txt", bundles.bytes),
-    ("shirt/exports/notes", []),
-  ]
-  scenarios.run(
-    () => with Watch = LateEvents { quirks }, FileInfo = Writers { quirks } {
-      with Watch = Batches.of(batch_size) { main.main() }
-    },
-    autostart: false,
-    files: files,
-    () => {
-      watcher = start_command("watch shirt")
-      wait(2s)
-      export("small.pdf", "small 1")
-      export("large.pdf", "large 1")
-      expect shown(watcher) == all_current
-      scene(watcher)
-    },
-  )
+  "{to_do("large.pdf", status, reason)}Current: 1 of 2 bundles.\n"
 }
 
 test "a change makes its bundle stale until it's undone or exported again" with scenarios {
-  with_watcher(watcher => {
+  with_shirt(watcher => {
     save("master.txt", longer)
     expect shown(watcher) == only_large("stale", sleeve_changed)
     save("master.txt", shirt)
@@ -83,7 +30,7 @@ test "a change makes its bundle stale until it's undone or exported again" with 
 }
 
 test "renaming, copying and touching leave an old export stale" with scenarios {
-  with_watcher(watcher => {
+  with_shirt(watcher => {
     save("master.txt", longer)
     large: Path = "shirt/exports/large.pdf"
     spare: Path = "shirt/exports/spare.pdf"
@@ -106,7 +53,7 @@ test "renaming, copying and touching leave an old export stale" with scenarios {
 }
 
 test "a copy of another bundle is doubted, even if it's renamed over its original" with scenarios {
-  with_watcher(watcher => {
+  with_shirt(watcher => {
     for name in ["small.pdf", "large.pdf"] { write_file("shirt/exports/{name}", "small 2") }
     rename("large.pdf", "small.pdf", pause: 0s)
     rename("small.pdf", "large.pdf")
@@ -119,7 +66,7 @@ test "a copy of another bundle is doubted, even if it's renamed over its origina
 }
 
 test "a save during both exports makes only the relevant one uncertain" with scenarios {
-  with_watcher(watcher => {
+  with_shirt(watcher => {
     on_disk(() => {
       files = [
         io.create_new("shirt/exports/s.part", none),
@@ -140,19 +87,17 @@ test "a save during both exports makes only the relevant one uncertain" with sce
 }
 
 test "the records outlast a power cut, and what happened since is allowed for" with scenarios {
-  with_watcher(_ => {
+  with_shirt(_ => {
     on_disk(() => io.sync_tree("shirt"))
     main_host().power_loss()
     main_host().start()
     save("master.txt", longer)
-    watcher = start_command("watch shirt")
-    wait(2s)
+    watcher = start_watcher()
     expect shown(watcher) == only_large("stale", sleeve_changed)
 
     watcher.signal(:kill)
     export("large.pdf", "large 2")
-    again = start_command("watch shirt")
-    wait(2s)
+    again = start_watcher()
     export("large.pdf", "large 2")
     expect shown(again) == only_large("uncertain", "the watcher didn't see it being made")
     expect run_command("confirm shirt large.pdf").exit_code == 0
@@ -162,7 +107,7 @@ test "the records outlast a power cut, and what happened since is allowed for" w
 }
 
 test "an export that's listed afterward holds what it was first listed with" with scenarios {
-  with_watcher(watcher => {
+  with_shirt(watcher => {
     export("front.pdf", "front 1")
     save("contents.txt", "front.pdf | front | S")
     expect shown(watcher) == "Current: 1 of 1 bundle.\n"
@@ -172,7 +117,7 @@ test "an export that's listed afterward holds what it was first listed with" wit
 }
 
 test "a mistake in the master suspends the checklist until it's mended" with scenarios {
-  with_watcher(watcher => {
+  with_shirt(watcher => {
     save("master.txt", "sizes: S")
     expect watcher.stdout().contains("No bundle can be checked: master.txt: it has no line")
     save("master.txt", shirt)
@@ -181,7 +126,7 @@ test "a mistake in the master suspends the checklist until it's mended" with sce
 }
 
 test "a second watcher refuses, and the first stops if its records go" with scenarios {
-  with_watcher(watcher => {
+  with_shirt(watcher => {
     expect run_command("watch shirt").stderr
       == "printouts: another watcher is running in this folder\n"
     on_disk(() => io.rename("shirt/.printouts", "shirt/old"))
@@ -190,7 +135,7 @@ test "a second watcher refuses, and the first stops if its records go" with scen
 }
 
 test "adding to an old export doesn't freshen it" with scenarios {
-  with_watcher(watcher => {
+  with_shirt(watcher => {
     save("master.txt", longer)
     export("small.pdf", "small 1, and a note")
     export("large.pdf", "large 1, and a note")
@@ -207,7 +152,7 @@ fn restart_with_lead(first: HostProcess) -> HostProcess {
 }
 
 test "with --lead, a save shortly before a file appears counts as an overlap" with scenarios {
-  with_watcher(first => {
+  with_shirt(first => {
     watcher = restart_with_lead(first)
     save("master.txt", longer)
     wait(20s)
@@ -221,7 +166,7 @@ test "with --lead, a save shortly before a file appears counts as an overlap" wi
 }
 
 test "a disk that fails at any point stops the watcher, and freshens nothing" with scenarios {
-  with_watcher(watcher => {
+  with_shirt(watcher => {
     write_file("shirt/exports/large.pdf", "large 2")
     write_file("shirt/master.txt", longer)
 
@@ -231,8 +176,7 @@ test "a disk that fails at any point stops the watcher, and freshens nothing" wi
     expect watcher.wait_for_exit(1m) == 2
     set_disk_fault(:ok)
 
-    again = start_command("watch shirt")
-    wait(2s)
+    again = start_watcher()
     expect shown(again)
       == if good_syncs == 0 {
         only_large("uncertain", "the watcher didn't see it being made")
@@ -243,7 +187,7 @@ test "a disk that fails at any point stops the watcher, and freshens nothing" wi
 }
 
 test "an export is current though the halves of its rename are read apart" with scenarios {
-  with_watcher(batch_size: :one, watcher => {
+  with_shirt(batch_size: :one, watcher => {
     write_file("shirt/exports/large.part", "large 2")
     wait(50ms)
     rename("large.part", "large.pdf")
@@ -252,9 +196,9 @@ test "an export is current though the halves of its rename are read apart" with 
 }
 
 test "an export is followed into a new folder, and when its folder is renamed" with scenarios {
-  with_watcher(watcher => {
+  with_shirt(watcher => {
     on_disk(() => io.make_folders("shirt/exports/work"))
-    save("contents.txt", bundles.replace("large", "a4/large"))
+    save("contents.txt", two_bundles.replace("large", "a4/large"))
     write_file("shirt/exports/work/large.pdf", "large 2")
     wait(50ms)
     on_disk(() => if each("file", "folder") == "folder" {
@@ -305,7 +249,7 @@ test "an export's status doesn't depend on how it was renamed" (
   saved: Saved,
   renames: List<(Gap, Route)>,
 ) with scenarios {
-  with_watcher(batch_size, watcher => {
+  with_shirt(batch_size: batch_size, watcher => {
     on_disk(() => io.make_folders("shirt/exports/work"))
     wait(2s)
     if saved == :before { save("master.txt", longer) }
@@ -359,14 +303,8 @@ fn empty_large() {
   wait(2s)
 }
 
-fn start_watcher() -> HostProcess {
-  watcher = start_command("watch shirt")
-  wait(2s)
-  watcher
-}
-
 test "an export that fills an empty file began when that was made" with scenarios {
-  with_watcher(watcher => {
+  with_shirt(watcher => {
     empty_large()
     expect shown(watcher) == only_large("missing", "the file is empty")
     save("master.txt", longer)
@@ -379,7 +317,7 @@ test "an export that fills an empty file began when that was made" with scenario
 }
 
 test "a save while both files are empty makes only the relevant one uncertain" with scenarios {
-  with_watcher(watcher => {
+  with_shirt(watcher => {
     for name in ["small.pdf", "large.pdf"] { export(name, "") }
     save("master.txt", longer)
     for name in ["small.pdf", "large.pdf"] { append(name, "new {name}") }
@@ -388,7 +326,7 @@ test "a save while both files are empty makes only the relevant one uncertain" w
 }
 
 test "an export began when its temporary file, or the one it replaces, was empty" with scenarios {
-  with_watcher(watcher => {
+  with_shirt(watcher => {
     if each("temporary", "replaced") == "temporary" { export("x.tmp", "") } else { empty_large() }
     save("master.txt", longer)
     write_file("shirt/exports/x.tmp", "large 2")
@@ -399,7 +337,7 @@ test "an export began when its temporary file, or the one it replaces, was empty
 }
 
 test "an export that fills a file from before the watcher started is uncertain" with scenarios {
-  with_watcher(first => {
+  with_shirt(first => {
     empty_large()
     first.signal(:kill)
     save("master.txt", longer)
@@ -412,7 +350,7 @@ test "an export that fills a file from before the watcher started is uncertain" 
 }
 
 test "removing an empty file, and waiting two seconds, ends the matter" with scenarios {
-  with_watcher(watcher => {
+  with_shirt(watcher => {
     empty_large()
     save("master.txt", longer)
     remove("large.pdf")
@@ -428,7 +366,7 @@ test "removing an empty file, and waiting two seconds, ends the matter" with sce
 }
 
 test "an old export that's put on an empty file is judged as it always was" with scenarios {
-  with_watcher(watcher => {
+  with_shirt(watcher => {
     is_renamed = each(false, true)
     if is_renamed { export("kept.pdf", "large 1") }
     empty_large()
@@ -441,7 +379,7 @@ test "an old export that's put on an empty file is judged as it always was" with
 }
 
 test "a draft from before the empty file is an old export too" with scenarios {
-  with_watcher(watcher => {
+  with_shirt(watcher => {
     export("draft.pdf", "large 2")
     empty_large()
     save("master.txt", longer)
@@ -451,19 +389,19 @@ test "a draft from before the empty file is an old export too" with scenarios {
 }
 
 test "an empty file that's left alone casts no doubt on a rename that nobody saw" with scenarios {
-  with_watcher(first => {
+  with_shirt(first => {
     export("unrelated", "")
     save("master.txt", longer)
     export("x.tmp", "large 2")
     first.signal(:kill)
     rename("x.tmp", "large.pdf")
-    expect run_command("list shirt").stdout == all_current
+    expect listed() == all_current
     expect shown(start_watcher()) == all_current
   })
 }
 
 test "a save that's undone between two passes of an export overlaps it" with scenarios {
-  with_watcher(watcher => {
+  with_shirt(watcher => {
     export("large.pdf", "heading")
     save("master.txt", longer)
     save("master.txt", shirt)
@@ -473,7 +411,7 @@ test "a save that's undone between two passes of an export overlaps it" with sce
 }
 
 test "a save from before an export was confirmed doesn't overlap an append" with scenarios {
-  with_watcher(watcher => {
+  with_shirt(watcher => {
     save("master.txt", longer)
     expect run_command("confirm shirt large.pdf").exit_code == 0
     append("large.pdf", ", and a note")
@@ -482,7 +420,7 @@ test "a save from before an export was confirmed doesn't overlap an append" with
 }
 
 test "a save that's undone after a confirmation overlaps an append" with scenarios {
-  with_watcher(watcher => {
+  with_shirt(watcher => {
     save("master.txt", longer)
     expect run_command("confirm shirt large.pdf").exit_code == 0
     save("master.txt", shirt)
@@ -493,7 +431,7 @@ test "a save that's undone after a confirmation overlaps an append" with scenari
 }
 
 test "an append after a restart is uncertain, since a save may have been undone" with scenarios {
-  with_watcher(first => {
+  with_shirt(first => {
     first.signal(:kill)
     save("master.txt", longer)
     save("master.txt", shirt)
@@ -504,7 +442,7 @@ test "an append after a restart is uncertain, since a save may have been undone"
 }
 
 test "new exports that are written in quick passes are current" with scenarios {
-  with_watcher(watcher => {
+  with_shirt(watcher => {
     save("master.txt", longer)
     gap = each(Gap.all).time
     for name in ["small.pdf", "large.pdf"] {
@@ -521,7 +459,7 @@ test "new exports that are written in quick passes are current" with scenarios {
 type Pass = add_nothing | add_pages | change_or_undo | save_comment
 
 test "however an export is split into passes, just the relevant saves overlap it" with scenarios {
-  with_watcher(watcher => {
+  with_shirt(watcher => {
     export("large.pdf", each("", "heading"))
     passes = [each(Pass.all), each(Pass.all), each(Pass.all)]
     var master = copy shirt
@@ -544,7 +482,7 @@ test "however an export is split into passes, just the relevant saves overlap it
 
 test "an old export that's saved again with a note, by way of a temporary file, isn't new"
     with scenarios {
-  with_watcher(watcher => {
+  with_shirt(watcher => {
     save("master.txt", longer)
     export("x.tmp", "large 1, and a note")
     rename("x.tmp", "large.pdf")
@@ -553,7 +491,7 @@ test "an old export that's saved again with a note, by way of a temporary file, 
 }
 
 test "a symbolic link doesn't keep an export of its own size from being recorded" with scenarios {
-  with_watcher(watcher => {
+  with_shirt(watcher => {
     on_disk(() => file_details.make_symlink("large.pdf", "shirt/exports/latest"))
     export("large.pdf", "large two")
     expect shown(watcher) == all_current
@@ -563,7 +501,7 @@ test "a symbolic link doesn't keep an export of its own size from being recorded
 type NonFile = link | broken_link | pipe
 
 test "what isn't a file is neither an export in progress nor the start of one" with scenarios {
-  with_watcher(watcher => {
+  with_shirt(watcher => {
     large: Path = "shirt/exports/large.pdf"
     remove("large.pdf")
     on_disk(() => match each(NonFile.all) {
@@ -583,16 +521,16 @@ test "what isn't a file is neither an export in progress nor the start of one" w
 }
 
 test "a copy of an old export isn't current because its record was removed" with scenarios {
-  with_watcher(_ => {
+  with_shirt(_ => {
     save("master.txt", longer)
     on_disk(() => io.remove("shirt/.printouts/origins/{records.digest_of("large 1")}"))
     export("large.pdf", "large 1")
-    expect run_command("list shirt").stdout == unwatched
+    expect listed() == unwatched
   })
 }
 
 test "the watcher stops, however any of its origins go" with scenarios {
-  with_watcher(watcher => {
+  with_shirt(watcher => {
     lost = each(
       copy ".printouts",
       copy ".printouts/origins",
@@ -614,7 +552,7 @@ test "the watcher stops, however any of its origins go" with scenarios {
 }
 
 test "--lead counts though the watcher hears of the export late" with scenarios {
-  with_watcher(first => {
+  with_shirt(first => {
     watcher = restart_with_lead(first)
     save("master.txt", longer)
     watcher.signal(:stop)
@@ -627,7 +565,7 @@ test "--lead counts though the watcher hears of the export late" with scenarios 
 }
 
 test "--lead goes by when a file appeared, however late or busy the watcher is" with scenarios {
-  with_watcher(each(BatchSize.many, :one), first => {
+  with_shirt(batch_size: each(BatchSize.many, :one), first => {
     watcher = restart_with_lead(first)
     on_disk(() => io.save("shirt/master.txt", longer))
     (appears_after, is_busy) = (each(1s, 29s, 31s), each(false, true))
@@ -659,7 +597,7 @@ fn bring_in(name: Str, pages: Str, dated: Moment) {
 
 test "an export from just before the last save isn't new when it's brought in later"
     with scenarios {
-  with_watcher(watcher => {
+  with_shirt(watcher => {
     made = Clock.now()
     save("master.txt", longer)
     wait(1m)
@@ -670,7 +608,7 @@ test "an export from just before the last save isn't new when it's brought in la
 
 test "a file's age when it arrives decides whether it's new, however long all was quiet"
     with scenarios {
-  with_watcher(watcher => {
+  with_shirt(watcher => {
     wait(each(0s, 500ms, 5s, 10m))
     (name, age) = (each("large.pdf", "x.tmp"), each(0s, 2s, 4.5s, 5m, 24h))
     bring_in(name, "large 2", Clock.now() - age)
@@ -680,7 +618,7 @@ test "a file's age when it arrives decides whether it's new, however long all wa
 }
 
 test "a quick copy doesn't turn an outdated export into another bundle" with scenarios {
-  with_watcher(watcher => {
+  with_shirt(watcher => {
     export("x.tmp", "large 2")
     save("master.txt", longer)
     rename("x.tmp", "large.pdf", pause: 50ms)
@@ -698,7 +636,7 @@ fn rename_or_copy(from: Str, to: Str, pages: Str) {
 }
 
 test "a temporary file is the first bundle that it becomes, wherever it goes next" with scenarios {
-  with_watcher(watcher => {
+  with_shirt(watcher => {
     (first, second) = each(("small.pdf", "large.pdf"), ("large.pdf", "small.pdf"))
     write_file("shirt/exports/x.tmp", "new pages")
     wait(each(50ms, 2s))
@@ -720,7 +658,7 @@ fn swap_names(a: Str, b: Str) {
 }
 
 test "two new exports whose names are swapped aren't current" with scenarios {
-  with_watcher(watcher => {
+  with_shirt(watcher => {
     on_disk(() => io.save("shirt/exports/small.pdf", "small 2"))
     on_disk(() => io.save("shirt/exports/large.pdf", "large 2"))
     swap_names("small.pdf", "large.pdf")
@@ -729,7 +667,7 @@ test "two new exports whose names are swapped aren't current" with scenarios {
 }
 
 test "no swap passes one bundle off as the other, even by way of an unlisted name" with scenarios {
-  with_watcher(each(BatchSize.many, :one), watcher => {
+  with_shirt(batch_size: each(BatchSize.many, :one), watcher => {
     other = each("large.pdf", "x.tmp")
     for name in each(["small.pdf", "large.pdf"], ["large.pdf", "small.pdf"]) {
       on_disk(() => io.save("shirt/exports/{name}", "new {name}"))
@@ -746,10 +684,11 @@ test "no swap passes one bundle off as the other, even by way of an unlisted nam
 
 const unread = "the master or the contents list couldn't be read while it was being made"
 
-// Each of these changes large.pdf alone.
-table Edit  | file: Str      | text: Str {
-  of_master | "master.txt"   | longer
-  of_list   | "contents.txt" | "small.pdf | * | S\nlarge.pdf | front | M L"
+// Each of these changes large.pdf alone. It's written in two halves, and the first half of the
+// master could pass for a whole one.
+table Edit  | file: Str      | text: Str                                 | split_before: Str {
+  of_master | "master.txt"   | longer                                    | "piece: sleeve"
+  of_list   | "contents.txt" | two_bundles.replace("* | M", "front | M") | " | M..XL"
 }
 
 type Editor = empties_first | writes_over | renames_over
@@ -758,14 +697,15 @@ type Editor = empties_first | writes_over | renames_over
 fn save_in_steps(editor: Editor, change: Edit, between: fn(Int) fails io.Error) {
   source: Path = "shirt/{change.file}"
   draft: Path = if editor == :renames_over { "shirt/draft" } else { source }
+  half = change.text.cut_text(change.split_before).0.size
   between(0)
   on_disk(() => {
     file = io.open_to_write(draft, durable: false)
     if editor == :empties_first { file.resize(0) }
     between(1)
-    file.write_at(0, change.text[..35])
+    file.write_at(0, change.text[..half])
     between(2)
-    file.write_at(35, change.text[35..])
+    file.write_at(half, change.text[half..])
     between(3)
   })
 
@@ -784,7 +724,7 @@ fn export_around_a_save(begins: Int) {
     ([:late_emptying, :unknown_writers], :moment),
   ]
   (quirks, gap) = settings[each(0..settings.size)]
-  with_watcher(quirks: quirks, watcher => {
+  with_shirt(quirks: quirks, watcher => {
     (editor, change, ends) = (each(Editor.all), each(Edit.all), each(begins..=4))
     var files = List<io.File>()
     on_disk(() => save_in_steps(editor, change, done => {
@@ -831,7 +771,7 @@ test "so it does if the exports begin in the middle of it" with scenarios {
 }
 
 test "an empty master that's saved and then put back leaves an export uncertain" with scenarios {
-  with_watcher(quirks: List.filled(each(0, 1), Quirk.late_emptying), watcher => {
+  with_shirt(quirks: List.filled(each(0, 1), Quirk.late_emptying), watcher => {
     on_disk(() => {
       file = io.open_to_write("shirt/exports/small.pdf")
       file.write_at(0, "small 2")
@@ -854,7 +794,7 @@ test "an empty master that's saved and then put back leaves an export uncertain"
 
 test "an editor that saves twice without closing the master can't hide the first save"
     with scenarios {
-  with_watcher(watcher => {
+  with_shirt(watcher => {
     on_disk(() => {
       master = io.open_to_write("shirt/master.txt")
       master.write_at(0, longer)
@@ -869,13 +809,13 @@ test "an editor that saves twice without closing the master can't hide the first
 }
 
 test "nor can a slow save of the master hide two saves of the list" with scenarios {
-  with_watcher(watcher => {
+  with_shirt(watcher => {
     on_disk(() => {
       master = io.open_to_write("shirt/master.txt")
       master.write_at(0, shirt)
       save("contents.txt", Edit.of_list.text)
       export("large.pdf", "large 2")
-      save("contents.txt", bundles)
+      save("contents.txt", two_bundles)
     })
 
     wait(2s)
@@ -885,7 +825,7 @@ test "nor can a slow save of the master hide two saves of the list" with scenari
 
 test "a save through a hard link is found within a second, even if it's left open" with scenarios {
   quirks = [Quirk.hard_link] + List.filled(each(0, 1), Quirk.unknown_writers)
-  with_watcher(quirks: quirks, watcher => on_disk(() => {
+  with_shirt(quirks: quirks, watcher => on_disk(() => {
     wait(100ms * each(0..10))
     master = io.open_to_write("shirt/master.txt")
     master.write_at(0, longer)
@@ -897,7 +837,7 @@ test "a save through a hard link is found within a second, even if it's left ope
 
 test "an export that's overlapped through a hard link isn't recorded before that's found"
     with scenarios {
-  with_watcher(quirks: [:hard_link], watcher => {
+  with_shirt(quirks: [:hard_link], watcher => {
     on_disk(() => {
       master = io.open_to_write("shirt/master.txt")
       file = io.open_to_write("shirt/exports/large.pdf")
@@ -919,7 +859,7 @@ const heading = "%PDF-1.7\n"
 const small_missing = "[ ] small.pdf is missing\nCurrent: 1 of 2 bundles.\n"
 
 test "a failed export that's been removed does no harm to another bundle" with scenarios {
-  with_watcher(watcher => {
+  with_shirt(watcher => {
     export("small.pdf", heading)
     remove("small.pdf")
     wait(each(1s, 1m))
@@ -929,7 +869,7 @@ test "a failed export that's been removed does no harm to another bundle" with s
 }
 
 test "nor to its own, after a save" with scenarios {
-  with_watcher(watcher => {
+  with_shirt(watcher => {
     export("large.pdf", heading)
     remove("large.pdf")
     save("master.txt", longer)
@@ -939,7 +879,7 @@ test "nor to its own, after a save" with scenarios {
 }
 
 test "an append is still one if its original is removed at once" with scenarios {
-  with_watcher(watcher => {
+  with_shirt(watcher => {
     save("master.txt", longer)
     write_file("shirt/exports/t", "large 1, and a note")
     remove("large.pdf")
@@ -981,7 +921,7 @@ type Attention = idle | busy | held_up
 
 // Runs some steps after a heading has been left in work/old.pdf, and the sleeve has been changed.
 fn after_a_failed_export(expected: Str, steps: fn() fails io.Error) {
-  with_watcher(each(BatchSize.many, :one), watcher => {
+  with_shirt(batch_size: each(BatchSize.many, :one), watcher => {
     on_disk(() => io.make_folders("shirt/exports/work"))
     export("large.pdf", heading)
     rename("large.pdf", "work/old.pdf")
@@ -1002,19 +942,13 @@ fn after_a_failed_export(expected: Str, steps: fn() fails io.Error) {
   })
 }
 
-// Like `export`, whose events the simulator can put out of order while the watcher is held up.
-fn create(name: Str, pages: Str, pause: Duration = 2s) {
-  on_disk(() => io.Folder.open_to_edit("shirt/exports").open_to_write(name).add(pages))
-  wait(pause)
-}
-
 test "however a file left exports/, an export that begins 2 s later is judged on its own"
     with scenarios {
   after_a_failed_export(all_current, () => {
     get_rid_of_old(each(Exit.all))
     wait(each(2s, 1m))
     name = each("large.pdf", "x.tmp")
-    create(name, "{heading}new pages")
+    export(name, "{heading}new pages")
     if name == "x.tmp" { rename(name, "large.pdf") }
   })
 }
@@ -1036,16 +970,16 @@ test "a file that only seemed to leave, or came back, can still be added to" wit
       "folder renamed" => rename("work", "done")
       "swapped" => swap_names("work/other.pdf", "work/old.pdf")
       "copy removed" => {
-        create("copy.pdf", heading)
+        export("copy.pdf", heading)
         remove(each("copy.pdf", "work/old.pdf"))
       }
       else => {
         remove("work/old.pdf")
-        create("copy.pdf", heading)
+        export("copy.pdf", heading)
       }
     }
 
-    create("large.pdf", "{heading}a note")
+    export("large.pdf", "{heading}a note")
   })
 }
 
@@ -1053,12 +987,12 @@ test "an exact copy is recognized however long ago its original left" with scena
   after_a_failed_export(only_large("stale", sleeve_changed), () => {
     get_rid_of_old(each(Exit.all))
     wait(1m)
-    create("large.pdf", heading)
+    export("large.pdf", heading)
   })
 }
 
 test "an export that's removed and written back at once with a note isn't new" with scenarios {
-  with_watcher(watcher => {
+  with_shirt(watcher => {
     save("master.txt", longer)
     on_disk(() => io.remove("shirt/exports/large.pdf"))
     wait(each(0s, 500ms))
@@ -1068,12 +1002,12 @@ test "an export that's removed and written back at once with a note isn't new" w
 }
 
 test "nor is one that's made from a copy which was gone before it was read" with scenarios {
-  with_watcher(watcher => {
+  with_shirt(watcher => {
     save("master.txt", longer)
     watcher.signal(:stop)
-    create("copy.pdf", "large 1")
+    export("copy.pdf", "large 1")
     remove("large.pdf")
-    create("large.pdf", "large 1, and a note")
+    export("large.pdf", "large 1, and a note")
     remove("copy.pdf")
     watcher.signal(:cont)
     wait(2s)
@@ -1083,8 +1017,8 @@ test "nor is one that's made from a copy which was gone before it was read" with
 
 test "correcting a mistake writes nothing, and its exports stay uncertain under any name"
     with scenarios {
-  with_watcher(watcher => {
-    (source, text) = each(("master.txt", shirt), ("contents.txt", bundles))
+  with_shirt(watcher => {
+    (source, text) = each(("master.txt", shirt), ("contents.txt", two_bundles))
     save(source, "{text}\n[nope] x")
     export("small.pdf", "small 2")
     record = "shirt/.printouts/origins/{records.digest_of("small 2")}"
@@ -1110,7 +1044,7 @@ fn install(name: Str, pages: Str) {
 }
 
 test "an overlap isn't missed because the empty file is removed as it's replaced" with scenarios {
-  with_watcher(watcher => {
+  with_shirt(watcher => {
     for name in ["small.pdf", "large.pdf"] { export(name, "") }
     save("master.txt", longer)
     way = each("install", "mv -b", "rm and mv")
@@ -1132,7 +1066,7 @@ test "an overlap isn't missed because the empty file is removed as it's replaced
 }
 
 test "an empty file counts against an export that began before it was removed" with scenarios {
-  with_watcher(watcher => {
+  with_shirt(watcher => {
     empty_large()
     save("master.txt", longer)
     export("t", "large 2")
@@ -1168,9 +1102,9 @@ type Delivery = renamed | copied | installed | copied_and_removed | copied_with_
 fn deliver(way: Delivery, pages: Str) {
   match way {
     :renamed => rename("t", "large.pdf", pause: 0s)
-    :copied | :copied_and_removed => create("large.pdf", pages, pause: 0s)
+    :copied | :copied_and_removed => export("large.pdf", pages, pause: 0s)
     :installed => install("large.pdf", pages)
-    :copied_with_more => create("large.pdf", "{pages} and an index", pause: 0s)
+    :copied_with_more => export("large.pdf", "{pages} and an index", pause: 0s)
   }
 
   if way == :copied_and_removed { leave(:removed, "t") }
@@ -1194,7 +1128,7 @@ test "however it's put in place, an empty file counts unless that had left well 
   rest: Gap,
   delivery: Delivery,
 ) with scenarios {
-  with_watcher(watcher => {
+  with_shirt(watcher => {
     export("large.pdf", "")
     save("master.txt", longer)
     wait(4ms * Int(idle_ms))
@@ -1204,7 +1138,7 @@ test "however it's put in place, an empty file counts unless that had left well 
       wait(gap)
     }
 
-    create("t", if is_filled_late { "" } else { "large 2" }, pause: 0s)
+    export("t", if is_filled_late { "" } else { "large 2" }, pause: 0s)
     if gap < 0s {
       wait(0s - gap)
       leave(leaving, "large.pdf")
@@ -1212,7 +1146,7 @@ test "however it's put in place, an empty file counts unless that had left well 
 
     if is_filled_late {
       wait(5s)
-      create("t", "large 2", pause: 0s)
+      export("t", "large 2", pause: 0s)
     }
 
     wait(rest.time)
@@ -1227,19 +1161,19 @@ test "however it's put in place, an empty file counts unless that had left well 
 }
 
 test "under a second is never enough, whenever the watcher last looked" with scenarios {
-  with_watcher(watcher => {
+  with_shirt(watcher => {
     export("large.pdf", "")
     save("master.txt", longer)
     wait(50ms * each(0..20))
     leave(:removed, "large.pdf")
     wait(990ms)
-    create("large.pdf", "large 2")
+    export("large.pdf", "large 2")
     expect shown(watcher) == overlap
   })
 }
 
 test "it counts against the next new export to take its name, and no other" with scenarios {
-  with_watcher(watcher => {
+  with_shirt(watcher => {
     export("large.pdf", "")
     save("master.txt", longer)
     for name in ["t", "u"] { export(name, "by way of {name}") }
@@ -1254,7 +1188,7 @@ test "it counts against the next new export to take its name, and no other" with
 }
 
 test "a restart doesn't forget it" with scenarios {
-  with_watcher(first => {
+  with_shirt(first => {
     export("large.pdf", "")
     save("master.txt", longer)
     if each("before", "at once") == "before" { export("t", "large 2") }
@@ -1268,7 +1202,7 @@ test "a restart doesn't forget it" with scenarios {
 }
 
 test "a watcher that's held up tells a replacement from a fresh start" with scenarios {
-  with_watcher(watcher => {
+  with_shirt(watcher => {
     is_held_throughout = each(false, true)
     if is_held_throughout { watcher.signal(:stop) }
     on_disk(() => io.open_to_write("shirt/exports/large.pdf").resize(0))
@@ -1280,12 +1214,12 @@ test "a watcher that's held up tells a replacement from a fresh start" with scen
     if way == "installed" {
       install("large.pdf", "large 2")
     } else if way == "renamed" {
-      create("t", "large 2")
+      export("t", "large 2")
       leave(each(Leaving.all), "large.pdf")
       rename("t", "large.pdf")
     } else {
       remove("large.pdf")
-      create("large.pdf", "large 2")
+      export("large.pdf", "large 2")
     }
 
     watcher.signal(:cont)
@@ -1295,7 +1229,7 @@ test "a watcher that's held up tells a replacement from a fresh start" with scen
 }
 
 test "a file that had pages when it left holds nothing against the next" with scenarios {
-  with_watcher(watcher => {
+  with_shirt(watcher => {
     on_disk(() => {
       file = io.create_new("shirt/exports/t", none)
       file.add("small 2")
@@ -1317,28 +1251,28 @@ test "a file that had pages when it left holds nothing against the next" with sc
 }
 
 const twin = "it has the same bytes as a different bundle"
-const with_front = "{bundles}\nfront.pdf | front | *"
+const with_front = "{two_bundles}front.pdf | front | *"
 
 fn twins(names: Str) -> Text {
-  names.words().map(name => "[ ] {name} is uncertain\n      {twin}\n").join("")
+  names.words().map(name => to_do(name, "uncertain", twin)).join("")
 }
 
 test "a copy of a stale draft isn't current as another bundle" with scenarios {
-  with_watcher(first => {
+  with_shirt(first => {
     save("contents.txt", with_front)
     for name in ["small.pdf", "large.pdf"] { remove(name) }
     export("draft.pdf", "draft")
     first.signal(:kill)
     save("master.txt", longer)
     rename("draft.pdf", "large.pdf")
-    expect run_command("list shirt").stdout.contains("large.pdf is stale")
+    expect listed().contains("large.pdf is stale")
     export("small.pdf", "draft")
-    expect run_command("list shirt").stdout.starts_with(twins("small.pdf large.pdf"))
+    expect listed().starts_with(twins("small.pdf large.pdf"))
 
     save("master.txt", shirt)
     export("front.pdf", "draft")
     all_doubted = "{twins("small.pdf large.pdf front.pdf")}Current: 0 of 3 bundles.\n"
-    expect run_command("list shirt").stdout == all_doubted
+    expect listed() == all_doubted
     watcher = start_watcher()
     expect shown(watcher) == all_doubted
 
@@ -1356,18 +1290,18 @@ fn leave_draft(watcher: HostProcess) {
 }
 
 test "a draft may be several bundles that have the same pieces and sizes" with scenarios {
-  with_watcher(first => {
+  with_shirt(first => {
     save("contents.txt", "small.pdf | * | S M\nlarge.pdf | sleeve, front | S..M")
     leave_draft(first)
     for name in ["small.pdf", "large.pdf"] { export(name, "draft") }
-    expect run_command("list shirt").stdout == all_current
+    expect listed() == all_current
     expect shown(start_watcher()) == all_current
   })
 }
 
 test "a watcher doesn't choose between two bundles that it didn't see a draft become"
     with scenarios {
-  with_watcher(first => {
+  with_shirt(first => {
     leave_draft(first)
     for name in ["small.pdf", "large.pdf"] { export(name, "draft") }
     obstacle = each("none", "mistake", "unlisted", "small.pdf", "large.pdf")
@@ -1379,7 +1313,7 @@ test "a watcher doesn't choose between two bundles that it didn't see a draft be
       watcher = start_watcher()
       _ = take file
       save("master.txt", shirt)
-      save("contents.txt", bundles)
+      save("contents.txt", two_bundles)
       expect shown(watcher) == "{twins("small.pdf large.pdf")}Current: 0 of 2 bundles.\n"
 
       // The one that's left may be the copy.
@@ -1390,7 +1324,7 @@ test "a watcher doesn't choose between two bundles that it didn't see a draft be
 }
 
 test "a draft that's found as one bundle stays that, however soon it's copied" with scenarios {
-  with_watcher(first => {
+  with_shirt(first => {
     leave_draft(first)
     rename("draft.pdf", "large.pdf")
     remove("small.pdf")
@@ -1413,7 +1347,7 @@ fn holding_large(pages: Str, steps: fn() fails io.Error) {
 }
 
 test "a note doesn't freshen a stale export that was open when the watcher started" with scenarios {
-  with_watcher(first => {
+  with_shirt(first => {
     remove("small.pdf")
     first.signal(:kill)
     save("master.txt", longer)
@@ -1432,7 +1366,7 @@ test "a note doesn't freshen a stale export that was open when the watcher start
 }
 
 test "nor one that its exporter closes after the copy is made" with scenarios {
-  with_watcher(watcher => {
+  with_shirt(watcher => {
     holding_large("large 2", () => {
       save("master.txt", longer)
       export("t", "large 2, and a note")
@@ -1446,14 +1380,14 @@ test "nor one that its exporter closes after the copy is made" with scenarios {
 
 test "exports that only share a heading are current, and neither waits for the other"
     with scenarios {
-  with_watcher(watcher => {
+  with_shirt(watcher => {
     if each("fresh", "after a failure") != "fresh" { export("large.pdf", heading) }
     for name in ["small.pdf", "large.pdf"] { remove(name) }
     on_disk(() => {
       file = io.open_to_write("shirt/exports/large.pdf")
       file.add(heading)
       wait(2s)
-      create("small.pdf", "{heading}small pages")
+      export("small.pdf", "{heading}small pages")
       expect shown(watcher) == "[ ] large.pdf is being exported\nCurrent: 1 of 2 bundles.\n"
       file.add("large pages")
       wait(each(Gap.all).time)
@@ -1480,10 +1414,10 @@ test "whatever becomes of an outdated export that's open, a copy with a note isn
   is_for_another: Bool,
   is_installed: Bool,
 ) with scenarios {
-  with_watcher(first => {
+  with_shirt(first => {
     var watcher = first
     pages = if holder is :annotator | :copier { "large 1" } else { "large 2" }
-    save("contents.txt", "{bundles}\nsleeves.pdf | sleeve | *")
+    save("contents.txt", three_bundles)
     remove("small.pdf")
     if holder == :copier { remove("large.pdf") }
     if holder is :annotator | :annotator_of_unknown { watcher.signal(:kill) }
@@ -1500,7 +1434,7 @@ test "whatever becomes of an outdated export that's open, a copy with a note isn
       // If it's written to before its copy has been read, the two look like simultaneous exports.
       is_written_to = sequel is :touched | :exported_again
       if is_held_up and not is_written_to { watcher.signal(:stop) }
-      create(if is_direct and is_for_another { target } else { "t" }, noted, pause.time)
+      export(if is_direct and is_for_another { target } else { "t" }, noted, pause.time)
       if is_written_to { wait(2s) }
       match sequel {
         :closed => files.clear()
@@ -1529,7 +1463,7 @@ test "whatever becomes of an outdated export that's open, a copy with a note isn
 
 test "a note on an open export that's current does no harm, unless it's made another bundle"
     with scenarios {
-  with_watcher(watcher => {
+  with_shirt(watcher => {
     way = each("large.pdf", "small.pdf", "straight to small.pdf")
     holding_large("large 2", () => {
       save("master.txt", "{shirt}\n# Checked")
@@ -1548,13 +1482,13 @@ test "a note on an open export that's current does no harm, unless it's made ano
 
 test "a shared heading does no harm across a save or a restart, once both have gone on"
     with scenarios {
-  with_watcher(first => {
+  with_shirt(first => {
     for name in ["small.pdf", "large.pdf"] { remove(name) }
     on_disk(() => {
       file = io.open_to_write("shirt/exports/large.pdf")
       file.add(heading)
       save("master.txt", longer.replace("58", "59"))
-      create("small.pdf", "{heading}small pages")
+      export("small.pdf", "{heading}small pages")
       if each(false, true) { first.signal(:stop) }
       file.add("large pages")
     })
@@ -1578,7 +1512,7 @@ fn copy_with_date(name: Str, pages: Str, dated: Moment) {
 }
 
 test "a paused watcher doesn't take an old file for a new export" with scenarios {
-  with_watcher(watcher => {
+  with_shirt(watcher => {
     watcher.signal(:stop)
     made = Clock.now()
     wait(6s)
@@ -1602,7 +1536,7 @@ type Dating = undated | before_closing | after_closing
 type Handling = left_alone | renamed_into_place | given_a_mode | opened | master_touched
 
 test "a pause doesn't change which files are new, wherever the disk can show that" with scenarios {
-  with_watcher(watcher => {
+  with_shirt(watcher => {
     (dating, handling) = (each(Dating.all), each(Handling.all))
     age = if dating == :undated { 0s } else { each(1s, 4.5s, 20s) }
     is_saved_since = age > 4s and each(false, true)
@@ -1646,7 +1580,7 @@ test "a pause doesn't change which files are new, wherever the disk can show tha
 }
 
 test "an export is unseen if --lead reaches back before the watcher started" with scenarios {
-  with_watcher(first => {
+  with_shirt(first => {
     first.signal(:kill)
     watcher = start_command("watch shirt --lead 5s")
     wait(1s)
