@@ -1,10 +1,12 @@
 // What the tests of whole commands share: README.md's shirt on a simulated machine, the things that
 // a designer does to it, and ways to read the answers. A step waits until the watcher has dealt
 // with it, unless it's given a shorter pause.
+import file_details
 import io
 import server/scenarios {
   CommandResult, HostProcess, main_host, read_file, run_command, start_command, wait, write_file,
 }
+import system { FileTime }
 import unix { FileInfo, Watch }
 import ./batches { Batches, BatchSize }
 import ./main
@@ -26,6 +28,17 @@ pub const longer = shirt.replace("61", "62")
 
 pub const two_bundles = "small.pdf | * | XS S\nlarge.pdf | * | M..XL\n"
 pub const three_bundles = "{two_bundles}sleeves.pdf | sleeve | *\n"
+
+// What every export of some exporters begins with.
+pub const heading = "%PDF-1.7\n"
+
+// How long to pause between two steps.
+pub table Gap | time: Duration {
+  instant     | 0s
+  moment      | 50ms
+  settling    | 300ms
+  long        | 2s
+}
 
 // Runs a scene in which nothing has been exported, and there's no .printouts yet.
 pub fn with_new_shirt(
@@ -72,6 +85,14 @@ pub fn start_watcher() -> HostProcess {
   watcher
 }
 
+pub fn restart_with_lead(first: HostProcess) -> HostProcess {
+  first.signal(:kill)
+  wait(1s)
+  watcher = start_command("watch shirt --lead 30s")
+  wait(1m)
+  watcher
+}
+
 pub fn on_disk(steps: fn() fails io.Error) {
   main_host().run_function(() => steps() catch e { panic("{e}") })
 }
@@ -93,13 +114,53 @@ pub fn change(from: Str, to: Str) {
   wait(2s)
 }
 
-// Makes or empties a file in exports/, writes to it and closes it. `write_file` wouldn't do, since
-// the simulator can put its events out of order while the watcher is held up.
+fn open_empty(name: Str) -> io.File {
+  file = io.Folder.open_to_edit("shirt/exports").open_to_write(name)
+  if file.size() > 0 { file.resize(0) }
+  file
+}
+
+// `write_file` wouldn't do here, since the simulator can put its events out of order while the
+// watcher is held up.
 pub fn export(name: Str, pages: Str, pause: Duration = 2s) {
+  on_disk(() => open_empty(name).add(pages))
+  wait(pause)
+}
+
+pub fn append(name: Str, pages: Str) {
+  on_disk(() => io.open_to_write("shirt/exports/{name}").add(pages))
+  wait(2s)
+}
+
+// Puts pages in place as `install` and a move from another disk do. They remove the old file, write
+// a new one, and set its mode before they close it.
+pub fn install(name: Str, pages: Str) {
   on_disk(() => {
-    file = io.Folder.open_to_edit("shirt/exports").open_to_write(name)
-    if file.size() > 0 { file.resize(0) }
+    exports = io.Folder.open_to_edit("shirt/exports")
+    exports.remove(name, durable: false)
+    file = exports.open_to_write(name, durable: false)
     file.add(pages)
+    file_details.set_metadata(file, mode: 0o600)
+  })
+}
+
+// When a program sets a file's date, if it does. `cp -p` does so before it closes the file.
+pub type Dating = undated | before_closing | after_closing
+
+// Writes a file whose pages were made at an earlier time.
+pub fn bring_in(name: Str, pages: Str, made: Moment, dating: Dating, pause: Duration = 2s) {
+  on_disk(() => {
+    (exports, date) = (io.Folder.open_to_edit("shirt/exports"), FileTime.of(made))
+    file = open_empty(name)
+    file.add(pages)
+    if dating == :before_closing {
+      file_details.set_metadata(file, modified: date, accessed: date)
+    }
+
+    _ = take file
+    if dating == :after_closing {
+      file_details.set_metadata(exports, name, modified: date, accessed: date)
+    }
   })
 
   wait(pause)
@@ -108,8 +169,7 @@ pub fn export(name: Str, pages: Str, pause: Duration = 2s) {
 // Exports large.pdf, and keeps it open meanwhile.
 pub fn while_exporting(meanwhile: fn()) {
   on_disk(() => {
-    file = io.open_to_write("shirt/exports/large.pdf")
-    file.resize(0)
+    file = open_empty("large.pdf")
     file.add("slowly")
     wait(2s)
     meanwhile()
@@ -122,6 +182,52 @@ pub fn while_exporting(meanwhile: fn()) {
 pub fn rename(from: Str, to: Str, pause: Duration = 2s) {
   on_disk(() => io.Folder.open_to_edit("shirt/exports").rename(from, to))
   wait(pause)
+}
+
+pub fn remove(name: Str) {
+  on_disk(() => io.Folder.open_to_edit("shirt/exports").remove(name))
+  wait(2s)
+}
+
+pub fn swap_names(a: Str, b: Str) {
+  on_disk(() => { expect io.Folder.open_to_edit("shirt/exports").swap(a, b) })
+  wait(2s)
+}
+
+// The ways that a file's bytes can leave its name.
+pub type Exit =
+  | removed
+  | moved_aside  // which alone keeps them in exports/
+  | moved_out
+  | with_its_folder
+  | renamed_over  // by other.pdf, which has to be beside it
+  | replaced_at_once
+  | replaced_from_outside
+  | written_over
+
+// Those that leave the name free.
+pub const removals: List<Exit> = [:removed, :moved_aside, :moved_out]
+pub type Removal = Exit where removals.has(it)
+
+// This doesn't wait for the watcher.
+pub fn leave(exit: Exit, name: Str) {
+  on_disk(() => {
+    (top, path) = (io.Folder.open_to_edit("shirt"), "exports/{name}")
+    folder = path.cut_last('/').0
+    match exit {
+      :removed => top.remove(path, durable: false)
+      :moved_aside => top.rename(path, "{path}~", durable: false)
+      :moved_out => top.rename(path, "outside", durable: false)
+      :with_its_folder => top.rename(folder, "outside")
+      :renamed_over => top.rename("{folder}/other.pdf", path)
+      :replaced_at_once => top.save(path, "something else")
+      :replaced_from_outside => {
+        top.save("outside", "something else")
+        top.rename("outside", path)
+      }
+      :written_over => top.open_to_write(path).write_at(0, "something else")
+    }
+  })
 }
 
 // Returns what `list` prints.
@@ -151,10 +257,22 @@ pub fn codes() -> List<Text> {
 }
 
 pub const sleeve_changed = "sleeve changed in the three largest sizes (M, L, XL)"
+pub const unseen = "the watcher didn't see it being made"
+pub const unread = "the master or the contents list couldn't be read while it was being made"
 
 // Returns one entry of a checklist.
 pub fn to_do(name: Str, status: Str, reason: Str) -> Text {
   "[ ] {name} is {status}\n      {reason}\n"
+}
+
+// These are whole checklists of `two_bundles`.
+pub const both_current = "Current: 2 of 2 bundles.\n"
+pub const large_stale = only_large("stale", sleeve_changed)
+pub const large_overlapped = only_large("uncertain", "{sleeve_changed} during the export")
+pub const large_unseen = only_large("uncertain", unseen)
+
+pub fn only_large(status: Str, reason: Str) -> Text {
+  "{to_do("large.pdf", status, reason)}Current: 1 of 2 bundles.\n"
 }
 
 pub fn refused(message: Str) -> CommandResult {

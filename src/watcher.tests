@@ -7,25 +7,21 @@ import server/scenarios {
 import ./batches { BatchSize }
 import ./quirks { Quirk }
 import ./scene {
-  export, listed, longer, on_disk, rename, save, shirt, shown, sleeve_changed, start_watcher,
-  three_bundles, to_do, two_bundles, with_shirt,
-}
-
-const all_current = "Current: 2 of 2 bundles.\n"
-
-fn only_large(status: Str, reason: Str) -> Text {
-  "{to_do("large.pdf", status, reason)}Current: 1 of 2 bundles.\n"
+  Dating, Exit, Gap, Removal, append, both_current, bring_in, export, heading, install,
+  large_overlapped, large_stale, large_unseen, leave, listed, longer, on_disk, only_large, removals,
+  remove, rename, restart_with_lead, save, shirt, shown, sleeve_changed, start_watcher, swap_names,
+  three_bundles, to_do, two_bundles, unread, with_shirt,
 }
 
 test "a change makes its bundle stale until it's undone or exported again" with scenarios {
   with_shirt(watcher => {
     save("master.txt", longer)
-    expect shown(watcher) == only_large("stale", sleeve_changed)
+    expect shown(watcher) == large_stale
     save("master.txt", shirt)
-    expect shown(watcher) == all_current
+    expect shown(watcher) == both_current
     save("master.txt", longer)
     export("large.pdf", "large 2")
-    expect shown(watcher) == all_current
+    expect shown(watcher) == both_current
   })
 }
 
@@ -48,7 +44,7 @@ test "renaming, copying and touching leave an old export stale" with scenarios {
     })
 
     wait(2s)
-    expect shown(watcher) == only_large("stale", sleeve_changed)
+    expect shown(watcher) == large_stale
   })
 }
 
@@ -82,7 +78,7 @@ test "a save during both exports makes only the relevant one uncertain" with sce
     })
 
     wait(2s)
-    expect shown(watcher) == only_large("uncertain", "{sleeve_changed} during the export")
+    expect shown(watcher) == large_overlapped
   })
 }
 
@@ -93,16 +89,16 @@ test "the records outlast a power cut, and what happened since is allowed for" w
     main_host().start()
     save("master.txt", longer)
     watcher = start_watcher()
-    expect shown(watcher) == only_large("stale", sleeve_changed)
+    expect shown(watcher) == large_stale
 
     watcher.signal(:kill)
     export("large.pdf", "large 2")
     again = start_watcher()
     export("large.pdf", "large 2")
-    expect shown(again) == only_large("uncertain", "the watcher didn't see it being made")
+    expect shown(again) == large_unseen
     expect run_command("confirm shirt large.pdf").exit_code == 0
     wait(2s)
-    expect shown(again) == all_current
+    expect shown(again) == both_current
   })
 }
 
@@ -121,7 +117,7 @@ test "a mistake in the master suspends the checklist until it's mended" with sce
     save("master.txt", "sizes: S")
     expect watcher.stdout().contains("No bundle can be checked: master.txt: it has no line")
     save("master.txt", shirt)
-    expect shown(watcher) == all_current
+    expect shown(watcher) == both_current
   })
 }
 
@@ -139,16 +135,8 @@ test "adding to an old export doesn't freshen it" with scenarios {
     save("master.txt", longer)
     export("small.pdf", "small 1, and a note")
     export("large.pdf", "large 1, and a note")
-    expect shown(watcher) == only_large("uncertain", "{sleeve_changed} during the export")
+    expect shown(watcher) == large_overlapped
   })
-}
-
-fn restart_with_lead(first: HostProcess) -> HostProcess {
-  first.signal(:kill)
-  wait(1s)
-  watcher = start_command("watch shirt --lead 30s")
-  wait(1m)
-  watcher
 }
 
 test "with --lead, a save shortly before a file appears counts as an overlap" with scenarios {
@@ -158,10 +146,10 @@ test "with --lead, a save shortly before a file appears counts as an overlap" wi
     wait(20s)
     export("small.pdf", "small 2")
     export("large.pdf", "large 2")
-    expect shown(watcher) == only_large("uncertain", "{sleeve_changed} during the export")
+    expect shown(watcher) == large_overlapped
     wait(10s)
     export("large.pdf", "large 3")
-    expect shown(watcher) == all_current
+    expect shown(watcher) == both_current
   })
 }
 
@@ -177,12 +165,7 @@ test "a disk that fails at any point stops the watcher, and freshens nothing" wi
     set_disk_fault(:ok)
 
     again = start_watcher()
-    expect shown(again)
-      == if good_syncs == 0 {
-        only_large("uncertain", "the watcher didn't see it being made")
-      } else {
-        only_large("stale", sleeve_changed)
-      }
+    expect shown(again) == if good_syncs == 0 { large_unseen } else { large_stale }
   })
 }
 
@@ -191,7 +174,7 @@ test "an export is current though the halves of its rename are read apart" with 
     write_file("shirt/exports/large.part", "large 2")
     wait(50ms)
     rename("large.part", "large.pdf")
-    expect shown(watcher) == all_current
+    expect shown(watcher) == both_current
   })
 }
 
@@ -209,19 +192,12 @@ test "an export is followed into a new folder, and when its folder is renamed" w
     })
 
     wait(2s)
-    expect shown(watcher) == all_current
+    expect shown(watcher) == both_current
   })
 }
 
 type Saved = before | during | after
 type Route = beside | into_new_folder | with_its_folder
-
-table Gap  | time: Duration {
-  instant  | 0s
-  moment   | 50ms
-  settling | 300ms
-  long     | 2s
-}
 
 // Returns the file's new name. With no event to follow into a new folder, the watcher needs a
 // moment to look at the file on each side.
@@ -271,24 +247,11 @@ test "an export's status doesn't depend on how it was renamed" (
 
     rename(name, "large.pdf")
     expect shown(watcher) == match saved {
-      :before => all_current
-      :during => only_large("uncertain", "{sleeve_changed} during the export")
-      :after => only_large("stale", sleeve_changed)
+      :before => both_current
+      :during => large_overlapped
+      :after => large_stale
     }
   })
-}
-
-const overlap = only_large("uncertain", "{sleeve_changed} during the export")
-const unwatched = only_large("uncertain", "the watcher didn't see it being made")
-
-fn remove(name: Str) {
-  on_disk(() => io.Folder.open_to_edit("shirt/exports").remove(name))
-  wait(2s)
-}
-
-fn append(name: Str, pages: Str) {
-  on_disk(() => io.open_to_write("shirt/exports/{name}").add(pages))
-  wait(2s)
 }
 
 // Leaves large.pdf empty and closed, either by emptying it or by making it anew.
@@ -310,9 +273,9 @@ test "an export that fills an empty file began when that was made" with scenario
     save("master.txt", longer)
     wait(each(0s, 72h))
     export("large.pdf", "large 2")
-    expect shown(watcher) == overlap
+    expect shown(watcher) == large_overlapped
     export("large.pdf", "large 3")
-    expect shown(watcher) == all_current
+    expect shown(watcher) == both_current
   })
 }
 
@@ -321,7 +284,7 @@ test "a save while both files are empty makes only the relevant one uncertain" w
     for name in ["small.pdf", "large.pdf"] { export(name, "") }
     save("master.txt", longer)
     for name in ["small.pdf", "large.pdf"] { append(name, "new {name}") }
-    expect shown(watcher) == overlap
+    expect shown(watcher) == large_overlapped
   })
 }
 
@@ -332,7 +295,7 @@ test "an export began when its temporary file, or the one it replaces, was empty
     write_file("shirt/exports/x.tmp", "large 2")
     wait(each(Gap.all).time)
     rename("x.tmp", "large.pdf")
-    expect shown(watcher) == overlap
+    expect shown(watcher) == large_overlapped
   })
 }
 
@@ -345,7 +308,7 @@ test "an export that fills a file from before the watcher started is uncertain" 
     name = each("large.pdf", "x.tmp")
     export(name, "large 2")
     if name == "x.tmp" { rename(name, "large.pdf") }
-    expect shown(watcher) == unwatched
+    expect shown(watcher) == large_unseen
   })
 }
 
@@ -361,7 +324,7 @@ test "removing an empty file, and waiting two seconds, ends the matter" with sce
       rename("x.tmp", "large.pdf")
     }
 
-    expect shown(watcher) == all_current
+    expect shown(watcher) == both_current
   })
 }
 
@@ -372,9 +335,9 @@ test "an old export that's put on an empty file is judged as it always was" with
     empty_large()
     save("master.txt", longer)
     if is_renamed { rename("kept.pdf", "large.pdf") } else { export("large.pdf", "large 1") }
-    expect shown(watcher) == only_large("stale", sleeve_changed)
+    expect shown(watcher) == large_stale
     save("master.txt", shirt)
-    expect shown(watcher) == all_current
+    expect shown(watcher) == both_current
   })
 }
 
@@ -384,7 +347,7 @@ test "a draft from before the empty file is an old export too" with scenarios {
     empty_large()
     save("master.txt", longer)
     rename("draft.pdf", "large.pdf")
-    expect shown(watcher) == only_large("stale", sleeve_changed)
+    expect shown(watcher) == large_stale
   })
 }
 
@@ -395,8 +358,8 @@ test "an empty file that's left alone casts no doubt on a rename that nobody saw
     export("x.tmp", "large 2")
     first.signal(:kill)
     rename("x.tmp", "large.pdf")
-    expect listed() == all_current
-    expect shown(start_watcher()) == all_current
+    expect listed() == both_current
+    expect shown(start_watcher()) == both_current
   })
 }
 
@@ -406,7 +369,7 @@ test "a save that's undone between two passes of an export overlaps it" with sce
     save("master.txt", longer)
     save("master.txt", shirt)
     append("large.pdf", " and pages")
-    expect shown(watcher) == overlap
+    expect shown(watcher) == large_overlapped
   })
 }
 
@@ -415,7 +378,7 @@ test "a save from before an export was confirmed doesn't overlap an append" with
     save("master.txt", longer)
     expect run_command("confirm shirt large.pdf").exit_code == 0
     append("large.pdf", ", and a note")
-    expect shown(watcher) == all_current
+    expect shown(watcher) == both_current
   })
 }
 
@@ -426,7 +389,7 @@ test "a save that's undone after a confirmation overlaps an append" with scenari
     save("master.txt", shirt)
     save("master.txt", longer)
     append("large.pdf", ", and a note")
-    expect shown(watcher) == overlap
+    expect shown(watcher) == large_overlapped
   })
 }
 
@@ -437,7 +400,7 @@ test "an append after a restart is uncertain, since a save may have been undone"
     save("master.txt", shirt)
     watcher = start_watcher()
     append("large.pdf", " and more pages")
-    expect shown(watcher) == unwatched
+    expect shown(watcher) == large_unseen
   })
 }
 
@@ -452,7 +415,7 @@ test "new exports that are written in quick passes are current" with scenarios {
     }
 
     wait(2s)
-    expect shown(watcher) == all_current
+    expect shown(watcher) == both_current
   })
 }
 
@@ -476,7 +439,8 @@ test "however an export is split into passes, just the relevant saves overlap it
     }
 
     append("large.pdf", "the end")
-    expect shown(watcher) == if passes.has(:change_or_undo) { overlap } else { all_current }
+    expect shown(watcher)
+      == if passes.has(:change_or_undo) { large_overlapped } else { both_current }
   })
 }
 
@@ -486,7 +450,7 @@ test "an old export that's saved again with a note, by way of a temporary file, 
     save("master.txt", longer)
     export("x.tmp", "large 1, and a note")
     rename("x.tmp", "large.pdf")
-    expect shown(watcher) == overlap
+    expect shown(watcher) == large_overlapped
   })
 }
 
@@ -494,7 +458,7 @@ test "a symbolic link doesn't keep an export of its own size from being recorded
   with_shirt(watcher => {
     on_disk(() => file_details.make_symlink("large.pdf", "shirt/exports/latest"))
     export("large.pdf", "large two")
-    expect shown(watcher) == all_current
+    expect shown(watcher) == both_current
   })
 }
 
@@ -516,7 +480,7 @@ test "what isn't a file is neither an export in progress nor the start of one" w
     write_file("shirt/exports/x.tmp", "large 2")
     wait(each(Gap.all).time)
     rename("x.tmp", "large.pdf")
-    expect shown(watcher) == all_current
+    expect shown(watcher) == both_current
   })
 }
 
@@ -525,7 +489,7 @@ test "a copy of an old export isn't current because its record was removed" with
     save("master.txt", longer)
     on_disk(() => io.remove("shirt/.printouts/origins/{records.digest_of("large 1")}"))
     export("large.pdf", "large 1")
-    expect listed() == unwatched
+    expect listed() == large_unseen
   })
 }
 
@@ -560,7 +524,7 @@ test "--lead counts though the watcher hears of the export late" with scenarios 
     wait(1m)
     watcher.signal(:cont)
     wait(2s)
-    expect shown(watcher) == overlap
+    expect shown(watcher) == large_overlapped
   })
 }
 
@@ -583,16 +547,8 @@ test "--lead goes by when a file appeared, however late or busy the watcher is" 
     wait(each(0s, 1m))
     watcher.signal(:cont)
     wait(2s)
-    expect shown(watcher) == if appears_after < 30s { overlap } else { all_current }
+    expect shown(watcher) == if appears_after < 30s { large_overlapped } else { both_current }
   })
-}
-
-// Writes a file and gives it its old date, as `cp -p` and a move from another disk do.
-fn bring_in(name: Str, pages: Str, dated: Moment) {
-  write_file("shirt/exports/{name}", pages)
-  date = FileTime.of(dated)
-  on_disk(() => file_details.set_times("shirt/exports/{name}", date, date))
-  wait(2s)
 }
 
 test "an export from just before the last save isn't new when it's brought in later"
@@ -601,8 +557,8 @@ test "an export from just before the last save isn't new when it's brought in la
     made = Clock.now()
     save("master.txt", longer)
     wait(1m)
-    bring_in("large.pdf", "large from elsewhere", made)
-    expect shown(watcher) == unwatched
+    bring_in("large.pdf", "large from elsewhere", made, :after_closing)
+    expect shown(watcher) == large_unseen
   })
 }
 
@@ -611,9 +567,9 @@ test "a file's age when it arrives decides whether it's new, however long all wa
   with_shirt(watcher => {
     wait(each(0s, 500ms, 5s, 10m))
     (name, age) = (each("large.pdf", "x.tmp"), each(0s, 2s, 4.5s, 5m, 24h))
-    bring_in(name, "large 2", Clock.now() - age)
+    bring_in(name, "large 2", Clock.now() - age, :after_closing)
     if name == "x.tmp" { rename(name, "large.pdf") }
-    expect shown(watcher) == if age <= 2s { all_current } else { unwatched }
+    expect shown(watcher) == if age <= 2s { both_current } else { large_unseen }
   })
 }
 
@@ -652,11 +608,6 @@ test "a temporary file is the first bundle that it becomes, wherever it goes nex
   })
 }
 
-fn swap_names(a: Str, b: Str) {
-  on_disk(() => { expect io.Folder.open_to_edit("shirt/exports").swap(a, b) })
-  wait(2s)
-}
-
 test "two new exports whose names are swapped aren't current" with scenarios {
   with_shirt(watcher => {
     on_disk(() => io.save("shirt/exports/small.pdf", "small 2"))
@@ -681,8 +632,6 @@ test "no swap passes one bundle off as the other, even by way of an unlisted nam
     expect shown(watcher).ends_with("Current: 0 of 2 bundles.\n")
   })
 }
-
-const unread = "the master or the contents list couldn't be read while it was being made"
 
 // Each of these changes large.pdf alone. It's written in two halves, and the first half of the
 // master could pass for a whole one.
@@ -750,11 +699,11 @@ fn export_around_a_save(begins: Int) {
 
     expect shown(watcher)
       == if begins == 4 {
-        all_current
+        both_current
       } else if ends >= first {
-        overlap
+        large_overlapped
       } else if change == :of_master {
-        only_large("stale", sleeve_changed)
+        large_stale
       } else {
         only_large("stale", sleeve_changed.replace("changed", "must be dropped"))
       }
@@ -831,7 +780,7 @@ test "a save through a hard link is found within a second, even if it's left ope
     master.write_at(0, longer)
     if each("closed", "left open") == "closed" { _ = take master }
     wait(1s)
-    expect watcher.stdout().ends_with("==\n{only_large("stale", sleeve_changed)}\n")
+    expect watcher.stdout().ends_with("==\n{large_stale}\n")
   }))
 }
 
@@ -851,11 +800,10 @@ test "an export that's overlapped through a hard link isn't recorded before that
 
     wait(2s)
     save("master.txt", shirt)
-    expect shown(watcher) == overlap
+    expect shown(watcher) == large_overlapped
   })
 }
 
-const heading = "%PDF-1.7\n"
 const small_missing = "[ ] small.pdf is missing\nCurrent: 1 of 2 bundles.\n"
 
 test "a failed export that's been removed does no harm to another bundle" with scenarios {
@@ -874,7 +822,7 @@ test "nor to its own, after a save" with scenarios {
     remove("large.pdf")
     save("master.txt", longer)
     export("large.pdf", "{heading}new pages\n")
-    expect shown(watcher) == all_current
+    expect shown(watcher) == both_current
   })
 }
 
@@ -885,37 +833,11 @@ test "an append is still one if its original is removed at once" with scenarios 
     remove("large.pdf")
     wait(3s)
     rename("t", "large.pdf")
-    expect shown(watcher) == overlap
+    expect shown(watcher) == large_overlapped
   })
 }
 
-type Exit =
-  | removed
-  | moved_out
-  | with_its_folder
-  | renamed_over
-  | replaced_at_once
-  | replaced_from_outside
-  | written_over
-
-// Takes the bytes of work/old.pdf out of exports/.
-fn get_rid_of_old(exit: Exit) {
-  on_disk(() => {
-    (top, old) = (io.Folder.open_to_edit("shirt"), "exports/work/old.pdf")
-    match exit {
-      :removed => top.remove(old)
-      :moved_out => top.rename(old, "old.pdf")
-      :with_its_folder => top.rename("exports/work", "work")
-      :renamed_over => top.rename("exports/work/other.pdf", old)
-      :replaced_at_once => top.save(old, "something else")
-      :replaced_from_outside => {
-        top.save("outside.pdf", "something else")
-        top.rename("outside.pdf", old)
-      }
-      :written_over => top.open_to_write(old).write_at(0, "something else")
-    }
-  })
-}
+const exits_from_exports = Exit.all.filter(exit => exit != :moved_aside)
 
 type Attention = idle | busy | held_up
 
@@ -944,8 +866,8 @@ fn after_a_failed_export(expected: Str, steps: fn() fails io.Error) {
 
 test "however a file left exports/, an export that begins 2 s later is judged on its own"
     with scenarios {
-  after_a_failed_export(all_current, () => {
-    get_rid_of_old(each(Exit.all))
+  after_a_failed_export(both_current, () => {
+    leave(each(exits_from_exports), "work/old.pdf")
     wait(each(2s, 1m))
     name = each("large.pdf", "x.tmp")
     export(name, "{heading}new pages")
@@ -954,17 +876,17 @@ test "however a file left exports/, an export that begins 2 s later is judged on
 }
 
 test "one that began before it left is an append, however long it takes" with scenarios {
-  after_a_failed_export(overlap, () => {
+  after_a_failed_export(large_overlapped, () => {
     file = io.create_new("shirt/exports/large.pdf", none)
     wait(each(0s, 3s))
-    get_rid_of_old(each(Exit.all))
+    leave(each(exits_from_exports), "work/old.pdf")
     wait(each(0s, 10s))
     file.add("{heading}a note")
   })
 }
 
 test "a file that only seemed to leave, or came back, can still be added to" with scenarios {
-  after_a_failed_export(overlap, () => {
+  after_a_failed_export(large_overlapped, () => {
     match each("renamed", "folder renamed", "swapped", "copy removed", "copied back") {
       "renamed" => rename("work/old.pdf", "work/other.pdf")
       "folder renamed" => rename("work", "done")
@@ -984,8 +906,8 @@ test "a file that only seemed to leave, or came back, can still be added to" wit
 }
 
 test "an exact copy is recognized however long ago its original left" with scenarios {
-  after_a_failed_export(only_large("stale", sleeve_changed), () => {
-    get_rid_of_old(each(Exit.all))
+  after_a_failed_export(large_stale, () => {
+    leave(each(exits_from_exports), "work/old.pdf")
     wait(1m)
     export("large.pdf", heading)
   })
@@ -997,7 +919,7 @@ test "an export that's removed and written back at once with a note isn't new" w
     on_disk(() => io.remove("shirt/exports/large.pdf"))
     wait(each(0s, 500ms))
     export("large.pdf", "large 1, and a note")
-    expect shown(watcher) == overlap
+    expect shown(watcher) == large_overlapped
   })
 }
 
@@ -1011,7 +933,7 @@ test "nor is one that's made from a copy which was gone before it was read" with
     remove("copy.pdf")
     watcher.signal(:cont)
     wait(2s)
-    expect shown(watcher) == overlap
+    expect shown(watcher) == large_overlapped
   })
 }
 
@@ -1028,18 +950,6 @@ test "correcting a mistake writes nothing, and its exports stay uncertain under 
     rename("small.pdf", "large.pdf")
     export("small.pdf", "small 3")
     expect shown(watcher) == only_large("uncertain", unread)
-  })
-}
-
-// Puts pages in place as `install` and a move from another disk do. They remove the old file, write
-// a new one, and set its mode before they close it.
-fn install(name: Str, pages: Str) {
-  on_disk(() => {
-    exports = io.Folder.open_to_edit("shirt/exports")
-    exports.remove(name, durable: false)
-    file = exports.open_to_write(name, durable: false)
-    file.add(pages)
-    file_details.set_metadata(file, mode: 0o600)
   })
 }
 
@@ -1061,7 +971,7 @@ test "an overlap isn't missed because the empty file is removed as it's replaced
     }
 
     wait(2s)
-    expect shown(watcher) == overlap
+    expect shown(watcher) == large_overlapped
   })
 }
 
@@ -1073,26 +983,13 @@ test "an empty file counts against an export that began before it was removed" w
     remove("large.pdf")
     wait(3s)
     rename("t", "large.pdf")
-    expect shown(watcher) == overlap
+    expect shown(watcher) == large_overlapped
 
     export("large.pdf", "")
     save("master.txt", shirt.replace("61", "63"))
     remove("large.pdf")
     export("large.pdf", "large 3")
-    expect shown(watcher) == all_current
-  })
-}
-
-type Leaving = removed | moved_aside | moved_out
-
-fn leave(way: Leaving, name: Str) {
-  on_disk(() => {
-    top = io.Folder.open_to_edit("shirt")
-    match way {
-      :removed => top.remove("exports/{name}", durable: false)
-      :moved_aside => top.rename("exports/{name}", "exports/{name}~", durable: false)
-      :moved_out => top.rename("exports/{name}", name, durable: false)
-    }
+    expect shown(watcher) == both_current
   })
 }
 
@@ -1122,7 +1019,7 @@ table Beginning | after_leaving: Duration {
 
 test "however it's put in place, an empty file counts unless that had left well before" (
   idle_ms: u8,
-  leaving: Leaving,
+  leaving: Removal,
   beginning: Beginning,
   is_filled_late: Bool,
   rest: Gap,
@@ -1151,12 +1048,12 @@ test "however it's put in place, an empty file counts unless that had left well 
 
     wait(rest.time)
     deliver(delivery, "large 2")
-    expect shown(watcher) == if beginning == :well_after { all_current } else { overlap }
+    expect shown(watcher) == if beginning == :well_after { both_current } else { large_overlapped }
 
     // It counts against just that one export.
     write_file("shirt/exports/t", "large 3")
     deliver(:renamed, "large 3")
-    expect shown(watcher) == all_current
+    expect shown(watcher) == both_current
   })
 }
 
@@ -1168,7 +1065,7 @@ test "under a second is never enough, whenever the watcher last looked" with sce
     leave(:removed, "large.pdf")
     wait(990ms)
     export("large.pdf", "large 2")
-    expect shown(watcher) == overlap
+    expect shown(watcher) == large_overlapped
   })
 }
 
@@ -1179,11 +1076,11 @@ test "it counts against the next new export to take its name, and no other" with
     for name in ["t", "u"] { export(name, "by way of {name}") }
     remove("large.pdf")
     export("large.pdf", "large 1")
-    expect shown(watcher) == only_large("stale", sleeve_changed)
+    expect shown(watcher) == large_stale
     rename("t", "large.pdf")
-    expect shown(watcher) == overlap
+    expect shown(watcher) == large_overlapped
     rename("u", "large.pdf")
-    expect shown(watcher) == all_current
+    expect shown(watcher) == both_current
   })
 }
 
@@ -1192,12 +1089,12 @@ test "a restart doesn't forget it" with scenarios {
     export("large.pdf", "")
     save("master.txt", longer)
     if each("before", "at once") == "before" { export("t", "large 2") }
-    leave(each(Leaving.all), "large.pdf")
+    leave(each(removals), "large.pdf")
     export("t", "large 2")
     first.signal(:kill)
     watcher = start_watcher()
     deliver(each(Delivery.all), "large 2")
-    expect shown(watcher) == unwatched
+    expect shown(watcher) == large_unseen
   })
 }
 
@@ -1215,7 +1112,7 @@ test "a watcher that's held up tells a replacement from a fresh start" with scen
       install("large.pdf", "large 2")
     } else if way == "renamed" {
       export("t", "large 2")
-      leave(each(Leaving.all), "large.pdf")
+      leave(each(removals), "large.pdf")
       rename("t", "large.pdf")
     } else {
       remove("large.pdf")
@@ -1224,7 +1121,8 @@ test "a watcher that's held up tells a replacement from a fresh start" with scen
 
     watcher.signal(:cont)
     wait(2s)
-    expect shown(watcher) == if way is "installed" | "renamed" { overlap } else { all_current }
+    expect shown(watcher)
+      == if way is "installed" | "renamed" { large_overlapped } else { both_current }
   })
 }
 
@@ -1246,7 +1144,7 @@ test "a file that had pages when it left holds nothing against the next" with sc
 
     write_file("shirt/exports/t", "large 2")
     deliver(:renamed, "large 2")
-    expect shown(watcher) == all_current
+    expect shown(watcher) == both_current
   })
 }
 
@@ -1294,8 +1192,8 @@ test "a draft may be several bundles that have the same pieces and sizes" with s
     save("contents.txt", "small.pdf | * | S M\nlarge.pdf | sleeve, front | S..M")
     leave_draft(first)
     for name in ["small.pdf", "large.pdf"] { export(name, "draft") }
-    expect listed() == all_current
-    expect shown(start_watcher()) == all_current
+    expect listed() == both_current
+    expect shown(start_watcher()) == both_current
   })
 }
 
@@ -1361,7 +1259,7 @@ test "a note doesn't freshen a stale export that was open when the watcher start
 
     wait(2s)
     rename("t", "large.pdf")
-    expect shown(watcher) == unwatched
+    expect shown(watcher) == large_unseen
   })
 }
 
@@ -1374,7 +1272,7 @@ test "nor one that its exporter closes after the copy is made" with scenarios {
 
     wait(2s)
     rename("t", "large.pdf")
-    expect shown(watcher) == overlap
+    expect shown(watcher) == large_overlapped
   })
 }
 
@@ -1394,7 +1292,7 @@ test "exports that only share a heading are current, and neither waits for the o
     })
 
     wait(2s)
-    expect shown(watcher) == all_current
+    expect shown(watcher) == both_current
   })
 }
 
@@ -1473,7 +1371,7 @@ test "a note on an open export that's current does no harm, unless it's made ano
     wait(2s)
     if way != "straight to small.pdf" { rename("t", way) }
     expect shown(watcher).starts_with(match way {
-      "large.pdf" => all_current
+      "large.pdf" => both_current
       "small.pdf" => "[ ] small.pdf is stale\n"
       else => "[ ] small.pdf is uncertain\n      it may be a copy of another bundle, which was open"
     })
@@ -1495,19 +1393,9 @@ test "a shared heading does no harm across a save or a restart, once both have g
 
     first.signal(:cont)
     wait(2s)
-    expect shown(first) == overlap
+    expect shown(first) == large_overlapped
     first.signal(:kill)
-    expect shown(start_watcher()) == overlap
-  })
-}
-
-// Writes a file and gives it a date before it's closed, as `cp -p` does.
-fn copy_with_date(name: Str, pages: Str, dated: Moment) {
-  on_disk(() => {
-    file = io.Folder.open_to_edit("shirt/exports").open_to_write(name)
-    file.resize(0)
-    file.add(pages)
-    file_details.set_metadata(file, modified: FileTime.of(dated), accessed: FileTime.of(dated))
+    expect shown(start_watcher()) == large_overlapped
   })
 }
 
@@ -1519,18 +1407,14 @@ test "a paused watcher doesn't take an old file for a new export" with scenarios
     save("master.txt", longer)
     wait(4s)
     if each("cp -p", "mv") == "mv" { leave(:removed, "large.pdf") }
-    copy_with_date("large.pdf", "large from elsewhere", made)
-    wait(2s)
+    bring_in("large.pdf", "large from elsewhere", made, :before_closing)
     export("small.pdf", "small 2")
     wait(4s)
     watcher.signal(:cont)
     wait(2s)
-    expect shown(watcher) == unwatched
+    expect shown(watcher) == large_unseen
   })
 }
-
-// When a program sets a file's date, if it does.
-type Dating = undated | before_closing | after_closing
 
 // What's done to a file some time after it was written.
 type Handling = left_alone | renamed_into_place | given_a_mode | opened | master_touched
@@ -1547,18 +1431,7 @@ test "a pause doesn't change which files are new, wherever the disk can show tha
     if is_saved_since { on_disk(() => io.save("shirt/master.txt", longer)) }
 
     name = if handling == :renamed_into_place { "t" } else { "large.pdf" }
-    match dating {
-      :undated => on_disk(() => io.open_to_write("shirt/exports/{name}").write_at(0, "large 2"))
-      :before_closing => copy_with_date(name, "large 2", Clock.now() - age)
-      :after_closing => on_disk(() => {
-        exports = io.Folder.open_to_edit("shirt/exports")
-        exports.open_to_write(name).write_at(0, "large 2")
-        date = FileTime.of(Clock.now() - age)
-        file_details.set_metadata(exports, name, modified: date, accessed: date)
-      })
-    }
-
-    wait(10s)
+    bring_in(name, "large 2", Clock.now() - age, dating, pause: 10s)
     on_disk(() => match handling {
       :left_alone => {}
       :renamed_into_place => io.rename("shirt/exports/t", "shirt/exports/large.pdf")
@@ -1575,7 +1448,7 @@ test "a pause doesn't change which files are new, wherever the disk can show tha
     is_shown = not is_paused
       or (dating == :before_closing and handling is not :renamed_into_place | :given_a_mode)
       or (is_saved_since and handling != :master_touched)
-    expect shown(watcher) == if age > 4s and is_shown { unwatched } else { all_current }
+    expect shown(watcher) == if age > 4s and is_shown { large_unseen } else { both_current }
   })
 }
 
@@ -1587,6 +1460,6 @@ test "an export is unseen if --lead reaches back before the watcher started" wit
     export("large.pdf", "large 2")
     wait(5s)
     export("small.pdf", "small 2")
-    expect shown(watcher) == unwatched
+    expect shown(watcher) == large_unseen
   })
 }
