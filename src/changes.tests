@@ -84,7 +84,7 @@ test "a line that moves into a piece has changed only for the other pieces" with
   })
 }
 
-test "all three commands exit with 2 where list does" with scenarios {
+test "changes, accept and withdraw exit with 2 where list does" with scenarios {
   with_shirt(three_bundles, _ => {
     change("[XS S]", "[XS")
     folder = each("shirt", "skirt", "shirt/exports")
@@ -154,7 +154,7 @@ test "an acceptance doesn't cover the same edit in other sizes" with scenarios {
   })
 }
 
-test "nor does it cover a further edit or the reverse, but it outlasts them" with scenarios {
+test "an acceptance doesn't cover a further edit or the reverse, but outlasts them" with scenarios {
   with_shirt(three_bundles, watcher => {
     change("61", "62")
     send("accept", codes()[0])

@@ -109,7 +109,7 @@ test "an export whose record or texts are damaged is uncertain" {
     == to_do("is uncertain", [reason])
 }
 
-test "so is one that began while the list had a mistake" {
+test "an export that began while the list had a mistake is uncertain" {
   expect after([(shirt, "a.pdf")], shirt, list) == to_do("is uncertain", [Doubt.unread_save.reason])
 }
 

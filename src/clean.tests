@@ -77,7 +77,7 @@ test "a current export's version stays, for when a later edit makes it stale" wi
   })
 }
 
-test "an acceptance stays, with its code" with scenarios {
+test "an acceptance and its code outlast a clean" with scenarios {
   with_shirt(three_bundles, watcher => {
     change("61", "62")
     export_anew("large.pdf")
@@ -92,7 +92,7 @@ test "an acceptance stays, with its code" with scenarios {
   })
 }
 
-test "a version that an export overlapped stays" with scenarios {
+test "a version that an export overlapped outlasts a clean" with scenarios {
   with_shirt(three_bundles, watcher => {
     change("61", "62")
     while_exporting(() => change("62", "63"))
@@ -121,7 +121,7 @@ test "an export that isn't listed keeps its version until it's removed" with sce
   })
 }
 
-test "a running watcher, or a master that can't be used, stops it" with scenarios {
+test "a running watcher, or a master that can't be used, stops a clean" with scenarios {
   with_shirt(three_bundles, watcher => {
     change("61", "62")
     export_anew(all_three)
@@ -193,7 +193,7 @@ test "a confirmation during a clean keeps its version, even an old one" with sce
   })
 }
 
-test "so does one that a clean interrupts" with scenarios {
+test "a confirmation that a clean interrupts keeps its version" with scenarios {
   with_two_old_versions(() => {
     change("64", "61")
     ran = interrupt("confirm shirt sleeves.pdf", () => {
@@ -257,14 +257,14 @@ test "nothing is removed while an export or a record can't be read" with scenari
   })
 }
 
-test "nor while an export is being written" with scenarios {
+test "nothing is removed while an export is being written" with scenarios {
   with_two_old_versions(() => {
     while_exporting(() => expect_refusal("exports/large.pdf is being written"))
     expect_clean("Removed 3 old versions.")
   })
 }
 
-test "nor through a link" with scenarios {
+test "nothing is removed if exports/ or .printouts is a link" with scenarios {
   with_two_old_versions(() => {
     before = kept_texts()
     name = each("exports", ".printouts")
@@ -341,7 +341,7 @@ test "texts that no record names are removed, and only the masters are counted" 
   })
 }
 
-test "so is a version that a crash left half written" with scenarios {
+test "a version that a crash left half written is removed" with scenarios {
   with_two_old_versions(() => {
     expect_clean("Removed 2 old versions.")
     before = kept_texts()
@@ -370,8 +370,8 @@ type Step =
   | duplicate(from: File, to: File)
   | clean
 
-// The ticket's rule, by lengths: those that each export's bytes need, and those that have been
-// kept.
+// A version is known here by its sleeve's length. These are the lengths that each export's bytes
+// need, and those that have been kept.
 data Model { today: Int = 61, needs: Map<Text, List<Int>> = Map(), kept: Set<Int> = Set() }
 
 fn Model.note(edit self, names: Str, lengths: [Int]) {
@@ -397,7 +397,7 @@ fn Model.clean(edit self) -> Text {
   }
 }
 
-test "it removes just what a plain model does, and no command can tell" (steps: List<Step>)
+test "clean removes just what a plain model does, and no command can tell" (steps: List<Step>)
     with scenarios {
   with_new_shirt(three_bundles, () => {
     var watcher = start_watcher(), model = Model {}
@@ -551,6 +551,6 @@ test "a version is kept whenever an export that needs it is there, and only its 
   play_repeats(steps)
 }
 
-test "it isn't kept for an export that has just been written over" with scenarios {
+test "a version isn't kept again for an export that has just been written over" with scenarios {
   play_repeats([:bring_back(61, is_listed: true), :export_and_save(61)])
 }

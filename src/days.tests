@@ -284,15 +284,21 @@ test "at a person's pace, every status and reason is the model's" (
   play(paced(acts.filter(act => act is not :kill_or_start), :long), batch_size, lead)
 }
 
-test "so it is through crashes" (acts: List<Act>, batch_size: BatchSize, lead: Lead)
-    with scenarios {
+test "through crashes, every status and reason is the model's" (
+  acts: List<Act>,
+  batch_size: BatchSize,
+  lead: Lead,
+) with scenarios {
   play(paced(acts, :long), batch_size, lead)
 }
 
 // Each act with whether to clean after it, which takes four more.
 type CleanedActs = List<(Act, Bool)> where it.size <= 16
 
-test "and however often it's cleaned" (acts: CleanedActs, lead: Lead) with scenarios {
+test "however often a day is cleaned, every status and reason is the model's" (
+  acts: CleanedActs,
+  lead: Lead,
+) with scenarios {
   cleaning: List<Act> = [:kill_or_start, :clean, :kill_or_start, :clean]
   day = acts.flat_map(((act, is_cleaned)) => if is_cleaned { [act] + cleaning } else { [act] })
   play(paced(day, :long), lead: lead)
@@ -326,7 +332,7 @@ test "whatever else happens, an export over an empty file has the model's status
   play(paced(around_an_empty_file(others), :long), lead: lead)
 }
 
-test "so it has if the empty file is removed or moved aside at any point" (
+test "whenever an empty file is removed or moved aside, the next export has the model's status" (
   leaves_after: u8,
   is_moved: Bool,
   pause: Pause,
@@ -353,7 +359,7 @@ test "an export that's doubted for its empty file's start keeps that reason" wit
   )
 }
 
-test "a restart doesn't change that reason" with scenarios {
+test "a restart doesn't change why an export over an empty file is doubted" with scenarios {
   restart: List<Act> = [:kill_or_start, :kill_or_start]
   filling: List<Act> = [
     :empty(:second),
@@ -376,7 +382,8 @@ test "a temporary file keeps an empty file's start, even if its copy there is lo
   )
 }
 
-test "a new export that's lost in the same way can't be told from such a copy" with scenarios {
+test "an export that fills an empty file and is lost unread may be a temporary file's copy"
+    with scenarios {
   play(
     paced([:empty(:first), :save(front_small, false), :export(:spare)], :long)
       + paced([:export(:first), :remove(:first), :duplicate(:spare, :first)], :instant)
@@ -456,7 +463,8 @@ test "a copy of a temporary file that's gone unread may be the bundle it was cop
   play(paced(acts, :instant))
 }
 
-test "confirming a copy just after an append to its original" with scenarios {
+test "a copy that's confirmed just after an append to its original has the model's status"
+    with scenarios {
   stops = List.filled(each(0, 1), Act.kill_or_start)
   play(paced(stops + [:duplicate(:second, :first), :append(:second), :confirm(:first)], :instant))
 }
@@ -476,7 +484,8 @@ test "no three quick appends, copies or renames freshen an old export" with scen
   play(paced(kept, :long) + paced(List.filled_by(3, _ => moves[each(0..moves.size)]), :instant))
 }
 
-test "nor do they freshen one that the watcher hasn't read yet" with scenarios {
+test "a quick copy and an append don't freshen an export that the watcher hasn't read yet"
+    with scenarios {
   made = each(Slot.spare, Slot.second)
   acts: List<Act> = [:export(made), :save(front_small, false), :duplicate(made, :first)]
   last = each(Act.touch(made), Act.remove(made), Act.append(made))

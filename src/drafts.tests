@@ -248,7 +248,7 @@ test "through any edits, the entries and the checklist are the model's" (
   play(lines, steps)
 }
 
-test "so they are if something is accepted after each step" (
+test "with an acceptance after each step, the entries and the checklist are the model's" (
   lines: List<Line>,
   steps: List<(Step, u8)>,
 ) with scenarios {

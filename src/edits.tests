@@ -45,7 +45,7 @@ test "the rows have both lists, and keep all that can be kept" (before: List<u8>
   check(before.map(number => "{number % 4}"), after.map(number => "{number % 4}"))
 }
 
-test "so they do across blocks, and with more than 500 changes" {
+test "the rows keep all that can be kept across blocks, and with more than 500 changes" {
   (size, kinds) = (each(62, 63, 64, 126, 127, 700), each(2, 20, 1000))
   var rng = random.new(u64(size + kinds))
   before = List.filled_by(size + each(-30, 0, 30), _ => "{rng.below(kinds)}")

@@ -33,7 +33,7 @@ test "a version that was saved over before it was read is unknown" {
   expect timeline.masters(0) == "unknown" and timeline.masters(timeline.era) == "a"
 }
 
-test "so is whatever happened while events were lost, or while the master was missing" {
+test "an era is unknown if its events were lost, or the master was missing" {
   var timeline = started()
   if each(true, false) { timeline.note_gap() } else { timeline.note_reading(none) }
   timeline.see("a")

@@ -312,7 +312,8 @@ test "an export that fills a file from before the watcher started is uncertain" 
   })
 }
 
-test "removing an empty file, and waiting two seconds, ends the matter" with scenarios {
+test "an empty file that was removed two seconds ago doesn't count against an export"
+    with scenarios {
   with_shirt(watcher => {
     empty_large()
     save("master.txt", longer)
@@ -341,7 +342,7 @@ test "an old export that's put on an empty file is judged as it always was" with
   })
 }
 
-test "a draft from before the empty file is an old export too" with scenarios {
+test "a draft that's renamed over a later empty file is an old export" with scenarios {
   with_shirt(watcher => {
     export("draft.pdf", "large 2")
     empty_large()
@@ -715,7 +716,8 @@ test "one save counts against only the export that it changes, however late it's
   export_around_a_save(each(0, 4))
 }
 
-test "so it does if the exports begin in the middle of it" with scenarios {
+test "a save that both exports begin in the middle of counts against only the one it changes"
+    with scenarios {
   export_around_a_save(each(1..=3))
 }
 
@@ -757,7 +759,7 @@ test "an editor that saves twice without closing the master can't hide the first
   })
 }
 
-test "nor can a slow save of the master hide two saves of the list" with scenarios {
+test "a slow save of the master can't hide two saves of the list" with scenarios {
   with_shirt(watcher => {
     on_disk(() => {
       master = io.open_to_write("shirt/master.txt")
@@ -816,7 +818,8 @@ test "a failed export that's been removed does no harm to another bundle" with s
   })
 }
 
-test "nor to its own, after a save" with scenarios {
+test "a failed export that's been removed does no harm to its own bundle, even after a save"
+    with scenarios {
   with_shirt(watcher => {
     export("large.pdf", heading)
     remove("large.pdf")
@@ -875,7 +878,8 @@ test "however a file left exports/, an export that begins 2 s later is judged on
   })
 }
 
-test "one that began before it left is an append, however long it takes" with scenarios {
+test "a file that began before its original left is an append, however long it takes"
+    with scenarios {
   after_a_failed_export(large_overlapped, () => {
     file = io.create_new("shirt/exports/large.pdf", none)
     wait(each(0s, 3s))
@@ -923,7 +927,7 @@ test "an export that's removed and written back at once with a note isn't new" w
   })
 }
 
-test "nor is one that's made from a copy which was gone before it was read" with scenarios {
+test "a note on a copy that came and went during a pause isn't a new export" with scenarios {
   with_shirt(watcher => {
     save("master.txt", longer)
     watcher.signal(:stop)
@@ -1017,7 +1021,7 @@ table Beginning | after_leaving: Duration {
   well_after    | 2s
 }
 
-test "however it's put in place, an empty file counts unless that had left well before" (
+test "however an export is put in place, an empty file counts unless it had left well before" (
   idle_ms: u8,
   leaving: Removal,
   beginning: Beginning,
@@ -1057,7 +1061,8 @@ test "however it's put in place, an empty file counts unless that had left well 
   })
 }
 
-test "under a second is never enough, whenever the watcher last looked" with scenarios {
+test "an empty file that left under a second ago counts, whenever the watcher last looked"
+    with scenarios {
   with_shirt(watcher => {
     export("large.pdf", "")
     save("master.txt", longer)
@@ -1069,7 +1074,8 @@ test "under a second is never enough, whenever the watcher last looked" with sce
   })
 }
 
-test "it counts against the next new export to take its name, and no other" with scenarios {
+test "a removed empty file counts against just the next new export to take its name"
+    with scenarios {
   with_shirt(watcher => {
     export("large.pdf", "")
     save("master.txt", longer)
@@ -1084,7 +1090,7 @@ test "it counts against the next new export to take its name, and no other" with
   })
 }
 
-test "a restart doesn't forget it" with scenarios {
+test "a restart doesn't forget an empty file that has left" with scenarios {
   with_shirt(first => {
     export("large.pdf", "")
     save("master.txt", longer)
@@ -1098,7 +1104,7 @@ test "a restart doesn't forget it" with scenarios {
   })
 }
 
-test "a watcher that's held up tells a replacement from a fresh start" with scenarios {
+test "a paused watcher tells an empty file's replacement from a fresh start" with scenarios {
   with_shirt(watcher => {
     is_held_throughout = each(false, true)
     if is_held_throughout { watcher.signal(:stop) }
@@ -1126,7 +1132,8 @@ test "a watcher that's held up tells a replacement from a fresh start" with scen
   })
 }
 
-test "a file that had pages when it left holds nothing against the next" with scenarios {
+test "a file that had pages when it left holds nothing against the next to take its name"
+    with scenarios {
   with_shirt(watcher => {
     on_disk(() => {
       file = io.create_new("shirt/exports/t", none)
@@ -1263,7 +1270,8 @@ test "a note doesn't freshen a stale export that was open when the watcher start
   })
 }
 
-test "nor one that its exporter closes after the copy is made" with scenarios {
+test "a note doesn't freshen an export that its exporter closes after the copy is made"
+    with scenarios {
   with_shirt(watcher => {
     holding_large("large 2", () => {
       save("master.txt", longer)

@@ -67,7 +67,7 @@ test "a possible copy of bytes that were never read began when they did" {
   expect eras_of_b(events) == (:at(0), 1) and b_may_copy_a(events)
 }
 
-test "other writes are independent" {
+test "a write that can't have copied a lost one keeps its own start" {
   expect eras_of_b("write a, save, write b, write a, close a, rename a c") == (:at(1), 1)
   expect eras_of_b("write a, close a, remove a, save, write b") == (:at(1), 1)
   expect eras_of_b("create lock, close lock, save, write b, remove lock") == (:at(1), 1)
