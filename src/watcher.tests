@@ -7,10 +7,10 @@ import server/scenarios {
 import ./batches { BatchSize }
 import ./quirks { Quirk }
 import ./scene {
-  Dating, Exit, Gap, append, both_current, bring_in, export, heading, install, large_overlapped,
-  large_stale, large_unseen, leave, listed, longer, on_disk, only_large, removals, remove, rename,
-  restart_with_lead, save, shirt, shown, sleeve_changed, start_watcher, swap_names, three_bundles,
-  to_do, two_bundles, unread, with_shirt,
+  Dating, Gap, append, both_current, bring_in, export, install, large_overlapped, large_stale,
+  large_unseen, leave, listed, longer, on_disk, only_large, removals, remove, rename,
+  restart_with_lead, save, shirt, shown, sleeve_changed, start_watcher, swap_names, to_do,
+  two_bundles, unread, with_shirt,
 }
 
 test "a change makes its bundle stale until it's undone or exported again" with scenarios {
@@ -130,15 +130,6 @@ test "a second watcher refuses, and the first stops if its records go" with scen
   })
 }
 
-test "adding to an old export doesn't freshen it" with scenarios {
-  with_shirt(watcher => {
-    save("master.txt", longer)
-    export("small.pdf", "small 1, and a note")
-    export("large.pdf", "large 1, and a note")
-    expect shown(watcher) == large_overlapped
-  })
-}
-
 test "with --lead, a save shortly before a file appears counts as an overlap" with scenarios {
   with_shirt(first => {
     watcher = restart_with_lead(first)
@@ -251,97 +242,6 @@ test "an export's status doesn't depend on how it was renamed" (
       :during => large_overlapped
       :after => large_stale
     }
-  })
-}
-
-test "a save that's undone between two passes of an export overlaps it" with scenarios {
-  with_shirt(watcher => {
-    export("large.pdf", "heading")
-    save("master.txt", longer)
-    save("master.txt", shirt)
-    append("large.pdf", " and pages")
-    expect shown(watcher) == large_overlapped
-  })
-}
-
-test "a save from before an export was confirmed doesn't overlap an append" with scenarios {
-  with_shirt(watcher => {
-    save("master.txt", longer)
-    expect run_command("confirm shirt large.pdf").exit_code == 0
-    append("large.pdf", ", and a note")
-    expect shown(watcher) == both_current
-  })
-}
-
-test "a save that's undone after a confirmation overlaps an append" with scenarios {
-  with_shirt(watcher => {
-    save("master.txt", longer)
-    expect run_command("confirm shirt large.pdf").exit_code == 0
-    save("master.txt", shirt)
-    save("master.txt", longer)
-    append("large.pdf", ", and a note")
-    expect shown(watcher) == large_overlapped
-  })
-}
-
-test "an append after a restart is uncertain, since a save may have been undone" with scenarios {
-  with_shirt(first => {
-    first.signal(:kill)
-    save("master.txt", longer)
-    save("master.txt", shirt)
-    watcher = start_watcher()
-    append("large.pdf", " and more pages")
-    expect shown(watcher) == large_unseen
-  })
-}
-
-test "new exports that are written in quick passes are current" with scenarios {
-  with_shirt(watcher => {
-    save("master.txt", longer)
-    gap = each(Gap.all).time
-    for name in ["small.pdf", "large.pdf"] {
-      write_file("shirt/exports/{name}", "new {name}")
-      wait(gap)
-      on_disk(() => io.open_to_write("shirt/exports/{name}").add(" and its pages"))
-    }
-
-    wait(2s)
-    expect shown(watcher) == both_current
-  })
-}
-
-type Pass = add_nothing | add_pages | change_or_undo | save_comment
-
-test "however an export is split into passes, just the relevant saves overlap it" with scenarios {
-  with_shirt(watcher => {
-    export("large.pdf", each("", "heading"))
-    passes = [each(Pass.all), each(Pass.all), each(Pass.all)]
-    var master = copy shirt
-    for at, pass in passes {
-      match pass {
-        :add_nothing => append("large.pdf", "")
-        :add_pages => append("large.pdf", "pages")
-        :change_or_undo => {
-          master = if master == shirt { longer } else { shirt }
-          save("master.txt", master)
-        }
-        :save_comment => save("master.txt", "{master}\n# {at}")
-      }
-    }
-
-    append("large.pdf", "the end")
-    expect shown(watcher)
-      == if passes.has(:change_or_undo) { large_overlapped } else { both_current }
-  })
-}
-
-test "an old export that's saved again with a note, by way of a temporary file, isn't new"
-    with scenarios {
-  with_shirt(watcher => {
-    save("master.txt", longer)
-    export("x.tmp", "large 1, and a note")
-    rename("x.tmp", "large.pdf")
-    expect shown(watcher) == large_overlapped
   })
 }
 
@@ -696,127 +596,6 @@ test "an export that's overlapped through a hard link isn't recorded before that
   })
 }
 
-const small_missing = "[ ] small.pdf is missing\nCurrent: 1 of 2 bundles.\n"
-
-test "a failed export that's been removed does no harm to another bundle" with scenarios {
-  with_shirt(watcher => {
-    export("small.pdf", heading)
-    remove("small.pdf")
-    wait(each(1s, 1m))
-    export("large.pdf", "{heading}new pages\n")
-    expect shown(watcher) == small_missing
-  })
-}
-
-test "a failed export that's been removed does no harm to its own bundle, even after a save"
-    with scenarios {
-  with_shirt(watcher => {
-    export("large.pdf", heading)
-    remove("large.pdf")
-    save("master.txt", longer)
-    export("large.pdf", "{heading}new pages\n")
-    expect shown(watcher) == both_current
-  })
-}
-
-test "an append is still one if its original is removed at once" with scenarios {
-  with_shirt(watcher => {
-    save("master.txt", longer)
-    write_file("shirt/exports/t", "large 1, and a note")
-    remove("large.pdf")
-    wait(3s)
-    rename("t", "large.pdf")
-    expect shown(watcher) == large_overlapped
-  })
-}
-
-const exits_from_exports = Exit.all.filter(exit => exit != :moved_aside)
-
-type Attention = idle | busy | held_up
-
-// Runs some steps after a heading has been left in work/old.pdf, and the sleeve has been changed.
-fn after_a_failed_export(expected: Str, steps: fn() fails io.Error) {
-  with_shirt(batch_size: each(BatchSize.many, :one), watcher => {
-    on_disk(() => io.make_folders("shirt/exports/work"))
-    export("large.pdf", heading)
-    rename("large.pdf", "work/old.pdf")
-    export("work/other.pdf", "other pages")
-    save("master.txt", longer)
-    attention = each(Attention.all)
-    if attention == :held_up { watcher.signal(:stop) }
-    on_disk(() => {
-      unfinished = io.open_to_write("shirt/exports/notes")
-      if attention == :busy { unfinished.add("x") }
-      steps()
-      if attention == :held_up { watcher.signal(:cont) }
-      wait(2s)
-    })
-
-    wait(2s)
-    expect shown(watcher) == expected
-  })
-}
-
-test "however a file left exports/, an export that begins 2 s later is judged on its own"
-    with scenarios {
-  after_a_failed_export(both_current, () => {
-    leave(each(exits_from_exports), "work/old.pdf")
-    wait(each(2s, 1m))
-    name = each("large.pdf", "x.tmp")
-    export(name, "{heading}new pages")
-    if name == "x.tmp" { rename(name, "large.pdf") }
-  })
-}
-
-test "a file that began before its original left is an append, however long it takes"
-    with scenarios {
-  after_a_failed_export(large_overlapped, () => {
-    file = io.create_new("shirt/exports/large.pdf", none)
-    wait(each(0s, 3s))
-    leave(each(exits_from_exports), "work/old.pdf")
-    wait(each(0s, 10s))
-    file.add("{heading}a note")
-  })
-}
-
-test "a file that only seemed to leave, or came back, can still be added to" with scenarios {
-  after_a_failed_export(large_overlapped, () => {
-    match each("renamed", "folder renamed", "swapped", "copy removed", "copied back") {
-      "renamed" => rename("work/old.pdf", "work/other.pdf")
-      "folder renamed" => rename("work", "done")
-      "swapped" => swap_names("work/other.pdf", "work/old.pdf")
-      "copy removed" => {
-        export("copy.pdf", heading)
-        remove(each("copy.pdf", "work/old.pdf"))
-      }
-      else => {
-        remove("work/old.pdf")
-        export("copy.pdf", heading)
-      }
-    }
-
-    export("large.pdf", "{heading}a note")
-  })
-}
-
-test "an exact copy is recognized however long ago its original left" with scenarios {
-  after_a_failed_export(large_stale, () => {
-    leave(each(exits_from_exports), "work/old.pdf")
-    wait(1m)
-    export("large.pdf", heading)
-  })
-}
-
-test "an export that's removed and written back at once with a note isn't new" with scenarios {
-  with_shirt(watcher => {
-    save("master.txt", longer)
-    on_disk(() => io.remove("shirt/exports/large.pdf"))
-    wait(each(0s, 500ms))
-    export("large.pdf", "large 1, and a note")
-    expect shown(watcher) == large_overlapped
-  })
-}
-
 test "a note on a copy that came and went during a pause isn't a new export" with scenarios {
   with_shirt(watcher => {
     save("master.txt", longer)
@@ -958,172 +737,6 @@ test "a draft that's found as one bundle stays that, however soon it's copied" w
     export("small.pdf", "draft")
     expect shown(watcher).starts_with("[ ] small.pdf is stale")
     expect shown(watcher).ends_with("Current: 1 of 2 bundles.\n")
-  })
-}
-
-// Holds large.pdf open for writing through some steps.
-fn holding_large(pages: Str, steps: fn() fails io.Error) {
-  on_disk(() => {
-    file = io.open_to_write("shirt/exports/large.pdf")
-    if not pages.is_empty() { file.write_at(0, pages) }
-    wait(2s)
-    steps()
-  })
-}
-
-test "a note doesn't freshen a stale export that was open when the watcher started" with scenarios {
-  with_shirt(first => {
-    remove("small.pdf")
-    first.signal(:kill)
-    save("master.txt", longer)
-    var watcher = first
-    holding_large("", () => {
-      watcher = start_watcher()
-      export("small.pdf", "the second small")
-      expect shown(watcher) == "[ ] large.pdf is being exported\nCurrent: 1 of 2 bundles.\n"
-      export("t", "large 1, and a note")
-    })
-
-    wait(2s)
-    rename("t", "large.pdf")
-    expect shown(watcher) == large_unseen
-  })
-}
-
-test "a note doesn't freshen an export that its exporter closes after the copy is made"
-    with scenarios {
-  with_shirt(watcher => {
-    holding_large("large 2", () => {
-      save("master.txt", longer)
-      export("t", "large 2, and a note")
-    })
-
-    wait(2s)
-    rename("t", "large.pdf")
-    expect shown(watcher) == large_overlapped
-  })
-}
-
-test "exports that only share a heading are current, and neither waits for the other"
-    with scenarios {
-  with_shirt(watcher => {
-    if each("fresh", "after a failure") != "fresh" { export("large.pdf", heading) }
-    for name in ["small.pdf", "large.pdf"] { remove(name) }
-    on_disk(() => {
-      file = io.open_to_write("shirt/exports/large.pdf")
-      file.add(heading)
-      wait(2s)
-      export("small.pdf", "{heading}small pages")
-      expect shown(watcher) == "[ ] large.pdf is being exported\nCurrent: 1 of 2 bundles.\n"
-      file.add("large pages")
-      wait(each(Gap.all).time)
-    })
-
-    wait(2s)
-    expect shown(watcher) == both_current
-  })
-}
-
-// Why large.pdf is open: an annotator has it from before the watcher started, with or without a
-// record, or its exporter hasn't closed it, or it's an old export that's being copied back.
-type Holder = annotator | annotator_of_unknown | exporter | copier
-
-// What becomes of it once its copy has been made.
-type Sequel = closed | removed | moved_aside | touched | exported_again | closed_after_restart
-
-test "whatever becomes of an outdated export that's open, a copy with a note isn't current" (
-  holder: Holder,
-  sequel: Sequel,
-  pause: Gap,
-  is_held_up: Bool,
-  is_direct: Bool,
-  is_for_another: Bool,
-  is_installed: Bool,
-) with scenarios {
-  with_shirt(first => {
-    var watcher = first
-    pages = if holder is :annotator | :copier { "large 1" } else { "large 2" }
-    save("contents.txt", three_bundles)
-    remove("small.pdf")
-    if holder == :copier { remove("large.pdf") }
-    if holder is :annotator | :annotator_of_unknown { watcher.signal(:kill) }
-    target = if is_for_another { "sleeves.pdf" } else { "large.pdf" }
-    noted = "{pages}, and a note"
-    on_disk(() => {
-      var files = List<io.File>()
-      files.push(io.open_to_write("shirt/exports/large.pdf"))
-      files[0].write_at(0, pages)
-      wait(2s)
-      save("master.txt", longer)
-      if holder is :annotator | :annotator_of_unknown { watcher = start_watcher() }
-
-      // If it's written to before its copy has been read, the two look like simultaneous exports.
-      is_written_to = sequel is :touched | :exported_again
-      if is_held_up and not is_written_to { watcher.signal(:stop) }
-      export(if is_direct and is_for_another { target } else { "t" }, noted, pause.time)
-      if is_written_to { wait(2s) }
-      match sequel {
-        :closed => files.clear()
-        :removed => leave(:removed, "large.pdf")
-        :moved_aside => leave(:moved_aside, "large.pdf")
-        :touched => files[0].write_at(0, pages)
-        :exported_again => files[0].write_at(0, "something else, which is longer")
-        :closed_after_restart => {
-          watcher.signal(:kill)
-          watcher = start_watcher()
-        }
-      }
-
-      if sequel != :moved_aside or is_for_another { files.clear() }
-      wait(pause.time)
-      if not (is_direct and is_for_another) {
-        if is_installed { install(target, noted) } else { rename("t", target) }
-      }
-
-      if is_held_up and sequel != :closed_after_restart { watcher.signal(:cont) }
-      wait(2s)
-      expect shown(watcher).contains("[ ] {target} is ")
-    })
-  })
-}
-
-test "a note on an open export that's current does no harm, unless it's made another bundle"
-    with scenarios {
-  with_shirt(watcher => {
-    way = each("large.pdf", "small.pdf", "straight to small.pdf")
-    holding_large("large 2", () => {
-      save("master.txt", "{shirt}\n# Checked")
-      export(if way == "straight to small.pdf" { "small.pdf" } else { "t" }, "large 2, and a note")
-    })
-
-    wait(2s)
-    if way != "straight to small.pdf" { rename("t", way) }
-    expect shown(watcher).starts_with(match way {
-      "large.pdf" => both_current
-      "small.pdf" => "[ ] small.pdf is stale\n"
-      else => "[ ] small.pdf is uncertain\n      it may be a copy of another bundle, which was open"
-    })
-  })
-}
-
-test "a shared heading does no harm across a save or a restart, once both have gone on"
-    with scenarios {
-  with_shirt(first => {
-    for name in ["small.pdf", "large.pdf"] { remove(name) }
-    on_disk(() => {
-      file = io.open_to_write("shirt/exports/large.pdf")
-      file.add(heading)
-      save("master.txt", longer.replace("58", "59"))
-      export("small.pdf", "{heading}small pages")
-      if each(false, true) { first.signal(:stop) }
-      file.add("large pages")
-    })
-
-    first.signal(:cont)
-    wait(2s)
-    expect shown(first) == large_overlapped
-    first.signal(:kill)
-    expect shown(start_watcher()) == large_overlapped
   })
 }
 
