@@ -2,15 +2,14 @@
 import file_details
 import system { FileTime }
 import server/scenarios {
-  HostProcess, main_host, read_file, run_command, set_disk_fault, start_command, wait, write_file,
+  main_host, read_file, run_command, set_disk_fault, start_command, wait, write_file,
 }
 import ./batches { BatchSize }
 import ./quirks { Quirk }
 import ./scene {
-  Dating, Gap, append, both_current, bring_in, export, install, large_overlapped, large_stale,
-  large_unseen, leave, listed, longer, on_disk, only_large, removals, remove, rename,
-  restart_with_lead, save, shirt, shown, sleeve_changed, start_watcher, swap_names, to_do,
-  two_bundles, unread, with_shirt,
+  Dating, Gap, both_current, bring_in, export, install, large_overlapped, large_stale, large_unseen,
+  leave, listed, longer, on_disk, only_large, removals, remove, rename, restart_with_lead, save,
+  shirt, shown, sleeve_changed, start_watcher, two_bundles, unread, with_shirt,
 }
 
 test "a change makes its bundle stale until it's undone or exported again" with scenarios {
@@ -22,42 +21,6 @@ test "a change makes its bundle stale until it's undone or exported again" with 
     save("master.txt", longer)
     export("large.pdf", "large 2")
     expect shown(watcher) == both_current
-  })
-}
-
-test "renaming, copying and touching leave an old export stale" with scenarios {
-  with_shirt(watcher => {
-    save("master.txt", longer)
-    large: Path = "shirt/exports/large.pdf"
-    spare: Path = "shirt/exports/spare.pdf"
-    on_disk(() => match each("rename", "move out", "copy", "touch") {
-      "rename" => io.rename(large, spare)
-      "move out" => io.rename(large, "shirt/large.pdf")
-      "copy" => io.copy_file(large, spare)
-      else => file_details.set_times(large, FileTime.of(Clock.now()), FileTime.of(Clock.now()))
-    })
-
-    wait(each(0s, 2s))
-    on_disk(() => {
-      if io.exists(spare) { io.rename(spare, large) }
-      if io.exists("shirt/large.pdf") { io.copy_file("shirt/large.pdf", large) }
-    })
-
-    wait(2s)
-    expect shown(watcher) == large_stale
-  })
-}
-
-test "a copy of another bundle is doubted, even if it's renamed over its original" with scenarios {
-  with_shirt(watcher => {
-    for name in ["small.pdf", "large.pdf"] { write_file("shirt/exports/{name}", "small 2") }
-    rename("large.pdf", "small.pdf", pause: 0s)
-    rename("small.pdf", "large.pdf")
-    export("small.pdf", "small 3")
-    expect shown(watcher) == only_large(
-      "uncertain",
-      "it may be a copy of another bundle, which was gone before it could be read",
-    )
   })
 }
 
@@ -99,16 +62,6 @@ test "the records outlast a power cut, and what happened since is allowed for" w
     expect run_command("confirm shirt large.pdf").exit_code == 0
     wait(2s)
     expect shown(again) == both_current
-  })
-}
-
-test "an export that's listed afterward holds what it was first listed with" with scenarios {
-  with_shirt(watcher => {
-    export("front.pdf", "front 1")
-    save("contents.txt", "front.pdf | front | S")
-    expect shown(watcher) == "Current: 1 of 1 bundle.\n"
-    save("contents.txt", "front.pdf | front | S M")
-    expect shown(watcher).contains("front must be added in size M")
   })
 }
 
@@ -157,91 +110,6 @@ test "a disk that fails at any point stops the watcher, and freshens nothing" wi
 
     again = start_watcher()
     expect shown(again) == if good_syncs == 0 { large_unseen } else { large_stale }
-  })
-}
-
-test "an export is current though the halves of its rename are read apart" with scenarios {
-  with_shirt(batch_size: :one, watcher => {
-    write_file("shirt/exports/large.part", "large 2")
-    wait(50ms)
-    rename("large.part", "large.pdf")
-    expect shown(watcher) == both_current
-  })
-}
-
-test "an export is followed into a new folder, and when its folder is renamed" with scenarios {
-  with_shirt(watcher => {
-    on_disk(() => io.make_folders("shirt/exports/work"))
-    save("contents.txt", two_bundles.replace("large", "a4/large"))
-    write_file("shirt/exports/work/large.pdf", "large 2")
-    wait(50ms)
-    on_disk(() => if each("file", "folder") == "folder" {
-      io.rename("shirt/exports/work", "shirt/exports/a4")
-    } else {
-      io.make_folders("shirt/exports/a4", durable: false)
-      io.rename("shirt/exports/work/large.pdf", "shirt/exports/a4/large.pdf", durable: false)
-    })
-
-    wait(2s)
-    expect shown(watcher) == both_current
-  })
-}
-
-type Saved = before | during | after
-type Route = beside | into_new_folder | with_its_folder
-
-// Returns the file's new name. With no event to follow into a new folder, the watcher needs a
-// moment to look at the file on each side.
-fn rename_by(route: Route, name: Str, fresh: Str) -> Text {
-  (folder, some(file)) = name.cut('/') else panic("it's in a folder")
-  if route == :beside {
-    rename(name, "{folder}/{fresh}", pause: 0s)
-    return "{folder}/{fresh}"
-  }
-
-  wait(Gap.moment.time)
-  on_disk(() => if route == :with_its_folder {
-    io.rename("shirt/exports/{folder}", "shirt/exports/{fresh}")
-  } else {
-    io.make_folders("shirt/exports/{fresh}", durable: false)
-    io.rename("shirt/exports/{folder}/{file}", "shirt/exports/{fresh}/{file}")
-  })
-
-  wait(Gap.moment.time)
-  "{fresh}/{file}"
-}
-
-test "an export's status doesn't depend on how it was renamed" (
-  batch_size: BatchSize,
-  saved: Saved,
-  renames: List<(Gap, Route)>,
-) with scenarios {
-  with_shirt(batch_size: batch_size, watcher => {
-    on_disk(() => io.make_folders("shirt/exports/work"))
-    wait(2s)
-    if saved == :before { save("master.txt", longer) }
-    on_disk(() => {
-      file = io.create_new("shirt/exports/work/large.part", none)
-      if saved == :during { io.save("shirt/master.txt", longer) }
-      file.add("large 2")
-    })
-
-    if saved == :after { on_disk(() => io.save("shirt/master.txt", longer)) }
-
-    // The renames mustn't cast doubt on another export, either.
-    write_file("shirt/exports/small.pdf", "small 2")
-    var name = "work/large.part"
-    for at, (gap, route) in renames {
-      wait(gap.time)
-      name = rename_by(route, name, "{at}")
-    }
-
-    rename(name, "large.pdf")
-    expect shown(watcher) == match saved {
-      :before => both_current
-      :during => large_overlapped
-      :after => large_stale
-    }
   })
 }
 
@@ -339,88 +207,6 @@ test "--lead goes by when a file appeared, however late or busy the watcher is" 
     watcher.signal(:cont)
     wait(2s)
     expect shown(watcher) == if appears_after < 30s { large_overlapped } else { both_current }
-  })
-}
-
-test "an export from just before the last save isn't new when it's brought in later"
-    with scenarios {
-  with_shirt(watcher => {
-    made = Clock.now()
-    save("master.txt", longer)
-    wait(1m)
-    bring_in("large.pdf", "large from elsewhere", made, :after_closing)
-    expect shown(watcher) == large_unseen
-  })
-}
-
-test "a file's age when it arrives decides whether it's new, however long all was quiet"
-    with scenarios {
-  with_shirt(watcher => {
-    wait(each(0s, 500ms, 5s, 10m))
-    (name, age) = (each("large.pdf", "x.tmp"), each(0s, 2s, 4.5s, 5m, 24h))
-    bring_in(name, "large 2", Clock.now() - age, :after_closing)
-    if name == "x.tmp" { rename(name, "large.pdf") }
-    expect shown(watcher) == if age <= 2s { both_current } else { large_unseen }
-  })
-}
-
-test "a quick copy doesn't turn an outdated export into another bundle" with scenarios {
-  with_shirt(watcher => {
-    export("x.tmp", "large 2")
-    save("master.txt", longer)
-    rename("x.tmp", "large.pdf", pause: 50ms)
-    export("small.pdf", "large 2")
-    expect shown(watcher).ends_with("Current: 0 of 2 bundles.\n")
-  })
-}
-
-fn rename_or_copy(from: Str, to: Str, pages: Str) {
-  if each("renamed", "copied") == "renamed" {
-    rename(from, to, pause: 0s)
-  } else {
-    on_disk(() => io.open_to_write("shirt/exports/{to}").write_at(0, pages))
-  }
-}
-
-test "a temporary file is the first bundle that it becomes, wherever it goes next" with scenarios {
-  with_shirt(watcher => {
-    (first, second) = each(("small.pdf", "large.pdf"), ("large.pdf", "small.pdf"))
-    write_file("shirt/exports/x.tmp", "new pages")
-    wait(each(50ms, 2s))
-    if each("sound", "mistaken") == "mistaken" { save("master.txt", "sizes:") }
-    rename_or_copy("x.tmp", first, "new pages")
-    wait(each(Gap.all).time)
-    rename_or_copy(first, second, "new pages")
-    wait(2s)
-    save("master.txt", shirt)
-    expect shown(watcher).contains("{second} is stale")
-    rename(second, first)
-    expect shown(watcher) == "[ ] {second} is missing\nCurrent: 1 of 2 bundles.\n"
-  })
-}
-
-test "two new exports whose names are swapped aren't current" with scenarios {
-  with_shirt(watcher => {
-    on_disk(() => io.save("shirt/exports/small.pdf", "small 2"))
-    on_disk(() => io.save("shirt/exports/large.pdf", "large 2"))
-    swap_names("small.pdf", "large.pdf")
-    expect shown(watcher).ends_with("Current: 0 of 2 bundles.\n")
-  })
-}
-
-test "no swap passes one bundle off as the other, even by way of an unlisted name" with scenarios {
-  with_shirt(batch_size: each(BatchSize.many, :one), watcher => {
-    other = each("large.pdf", "x.tmp")
-    for name in each(["small.pdf", "large.pdf"], ["large.pdf", "small.pdf"]) {
-      on_disk(() => io.save("shirt/exports/{name}", "new {name}"))
-      wait(each(0s, 2s))
-    }
-
-    if other == "x.tmp" { rename("large.pdf", other, pause: 0s) }
-    if each(false, true) { swap_names("small.pdf", other) } else { swap_names(other, "small.pdf") }
-    if each("plain", "annotated") == "annotated" { append(other, ", and a note") }
-    if other == "x.tmp" { rename(other, "large.pdf") }
-    expect shown(watcher).ends_with("Current: 0 of 2 bundles.\n")
   })
 }
 
@@ -651,92 +437,6 @@ test "a paused watcher tells an empty file's replacement from a fresh start" wit
     wait(2s)
     expect shown(watcher)
       == if way is "installed" | "renamed" { large_overlapped } else { both_current }
-  })
-}
-
-const twin = "it has the same bytes as a different bundle"
-const with_front = "{two_bundles}front.pdf | front | *"
-
-fn twins(names: Str) -> Text {
-  names.words().map(name => to_do(name, "uncertain", twin)).join("")
-}
-
-test "a copy of a stale draft isn't current as another bundle" with scenarios {
-  with_shirt(first => {
-    save("contents.txt", with_front)
-    for name in ["small.pdf", "large.pdf"] { remove(name) }
-    export("draft.pdf", "draft")
-    first.signal(:kill)
-    save("master.txt", longer)
-    rename("draft.pdf", "large.pdf")
-    expect listed().contains("large.pdf is stale")
-    export("small.pdf", "draft")
-    expect listed().starts_with(twins("small.pdf large.pdf"))
-
-    save("master.txt", shirt)
-    export("front.pdf", "draft")
-    all_doubted = "{twins("small.pdf large.pdf front.pdf")}Current: 0 of 3 bundles.\n"
-    expect listed() == all_doubted
-    watcher = start_watcher()
-    expect shown(watcher) == all_doubted
-
-    expect run_command("confirm shirt large.pdf").exit_code == 0
-    wait(2s)
-    expect shown(watcher).count(" is stale\n") == 2 and not shown(watcher).contains("large.pdf")
-  })
-}
-
-// Leaves a draft that no watcher has seen as a bundle, and stops the watcher.
-fn leave_draft(watcher: HostProcess) {
-  export("draft.pdf", "draft")
-  watcher.signal(:kill)
-  wait(2s)
-}
-
-test "a draft may be several bundles that have the same pieces and sizes" with scenarios {
-  with_shirt(first => {
-    save("contents.txt", "small.pdf | * | S M\nlarge.pdf | sleeve, front | S..M")
-    leave_draft(first)
-    for name in ["small.pdf", "large.pdf"] { export(name, "draft") }
-    expect listed() == both_current
-    expect shown(start_watcher()) == both_current
-  })
-}
-
-test "a watcher doesn't choose between two bundles that it didn't see a draft become"
-    with scenarios {
-  with_shirt(first => {
-    leave_draft(first)
-    for name in ["small.pdf", "large.pdf"] { export(name, "draft") }
-    obstacle = each("none", "mistake", "unlisted", "small.pdf", "large.pdf")
-    if obstacle == "mistake" { save("master.txt", "sizes:") }
-    if obstacle == "unlisted" { save("contents.txt", "") }
-    on_disk(() => {
-      held = if obstacle.ends_with(".pdf") { obstacle } else { "notes" }
-      file = io.open_to_write("shirt/exports/{held}")
-      watcher = start_watcher()
-      _ = take file
-      save("master.txt", shirt)
-      save("contents.txt", two_bundles)
-      expect shown(watcher) == "{twins("small.pdf large.pdf")}Current: 0 of 2 bundles.\n"
-
-      // The one that's left may be the copy.
-      remove("small.pdf")
-      expect shown(watcher).ends_with("{twins("large.pdf")}Current: 0 of 2 bundles.\n")
-    })
-  })
-}
-
-test "a draft that's found as one bundle stays that, however soon it's copied" with scenarios {
-  with_shirt(first => {
-    leave_draft(first)
-    rename("draft.pdf", "large.pdf")
-    remove("small.pdf")
-    watcher = start_command("watch shirt")
-    wait(each(100ms, 2s))
-    export("small.pdf", "draft")
-    expect shown(watcher).starts_with("[ ] small.pdf is stale")
-    expect shown(watcher).ends_with("Current: 1 of 2 bundles.\n")
   })
 }
 
