@@ -4,8 +4,9 @@ import io
 import server/scenarios { run_command, wait, write_file }
 import ./batches { BatchSize }
 import ./scene {
-  Exit, Gap, append, both_current, export, heading, large_overlapped, large_stale, large_unseen,
-  leave, longer, on_disk, remove, rename, save, shirt, shown, start_watcher, swap_names, with_shirt,
+  Exit, Gap, all_current, append, both_current, export, heading, large_overlapped, large_stale,
+  large_unseen, leave, longer, on_disk, remove, rename, save, shirt, shown, start_watcher,
+  swap_names, three_bundles, with_shirt,
 }
 
 type Pass = add_nothing | add_pages | change_or_undo | save_comment
@@ -226,5 +227,18 @@ test "an exact copy is recognized however long ago its original left" with scena
     leave(each(exits_from_exports), "work/old.pdf")
     wait(1m)
     export("large.pdf", heading)
+  })
+}
+
+test "the watcher logs a copy and an append, and neither harms a current export" with scenarios {
+  with_shirt(three_bundles, watcher => {
+    export("large.pdf", "large 1")
+    append("large.pdf", ", and a note")
+    expect shown(watcher) == all_current
+    expect watcher.stderr() == """
+      "large.pdf" has the same bytes as an earlier export, so it counts as a copy
+      "large.pdf" counts as an addition to what was made as ["large.pdf"]
+
+      """
   })
 }

@@ -5,13 +5,12 @@ import server/scenarios {
   CommandResult, check_all_or_nothing, check_concurrent, run_command, wait, write_file,
 }
 import ./scene {
-  change, codes, export, listed, listed_changes, longer, on_disk, refused, rename, save, shirt,
-  shown, sleeve_changed, start_watcher, text_of, three_bundles, to_do, while_exporting,
-  with_new_shirt, with_shirt,
+  all_current, change, codes, export, listed, listed_changes, not_kept, on_disk, only, refused,
+  rename, save, shirt, shown, sleeve_changed, start_watcher, text_of, three_bundles, to_do,
+  while_exporting, with_new_shirt, with_shirt,
 }
 
 const all_three = "small.pdf large.pdf sleeves.pdf"
-const all_current = "Current: 3 of 3 bundles.\n"
 
 // Gives each of these files bytes of its own, which outlast a power cut.
 fn export_anew(names: Str) {
@@ -28,8 +27,51 @@ fn expect_clean(line: Str) {
 
 fn expect_refusal(message: Str) { expect run_command("clean shirt") == refused(message) }
 
-fn only(name: Str, status: Str, reason: Str) -> Text {
-  "{to_do(name, status, reason)}Current: 2 of 3 bundles.\n"
+// Runs a scene with no watcher. Lengths 61 and 62 are kept for exports that are gone, 63 for
+// large.pdf, which is stale, and today's 64 for the others.
+fn with_two_old_versions(scene: fn()) {
+  with_new_shirt(three_bundles, () => {
+    for length in 61..=64 {
+      write_file("shirt/master.txt", shirt.replace("61", "{length}"))
+      names = if length < 64 { all_three } else { "small.pdf sleeves.pdf" }
+      export_anew(names)
+      expect run_command("confirm shirt {names}") == CommandResult {}
+    }
+
+    scene()
+  })
+}
+
+const max_operations = 150
+
+// Runs a command, and pauses it before each of its file operations in turn. The pause is under 10
+// s, after which a wait for a lock is logged.
+fn interrupt(command: Str, meanwhile: concurrent fn()) -> CommandResult {
+  operation = each(1..=max_operations)
+  (ran, interruption) = sim.pause_at_file_operation(
+    operation,
+    8s,
+    () => run_command(command),
+    _ => {
+      meanwhile()
+      true
+    },
+  )
+
+  if operation == max_operations { expect interruption is none }
+  if interruption is none { meanwhile() }
+  ran
+}
+
+fn kept_texts() -> List<Text> {
+  var names = List<Text>()
+  on_disk(() => { names = io.list_names("shirt/.printouts/texts") })
+  names
+}
+
+fn large_entry(checklist: Str) -> Text {
+  (_, some(rest)) = checklist.cut_text("[ ] large.pdf ") else return "is current"
+  rest.lines()[..2].map(line => line.trim()).join(": ")
 }
 
 test "old versions are removed once, and one is kept again when it's next exported" with scenarios {
@@ -145,42 +187,6 @@ test "a project with no records has nothing to remove, and is given none" with s
   })
 }
 
-// Runs a scene with no watcher. Lengths 61 and 62 are kept for exports that are gone, 63 for
-// large.pdf, which is stale, and today's 64 for the others.
-fn with_two_old_versions(scene: fn()) {
-  with_new_shirt(three_bundles, () => {
-    for length in 61..=64 {
-      write_file("shirt/master.txt", shirt.replace("61", "{length}"))
-      names = if length < 64 { all_three } else { "small.pdf sleeves.pdf" }
-      export_anew(names)
-      expect run_command("confirm shirt {names}") == CommandResult {}
-    }
-
-    scene()
-  })
-}
-
-const max_operations = 150
-
-// Runs a command, and pauses it before each of its file operations in turn. The pause is under 10
-// s, after which a wait for a lock is logged.
-fn interrupt(command: Str, meanwhile: concurrent fn()) -> CommandResult {
-  operation = each(1..=max_operations)
-  (ran, interruption) = sim.pause_at_file_operation(
-    operation,
-    8s,
-    () => run_command(command),
-    _ => {
-      meanwhile()
-      true
-    },
-  )
-
-  if operation == max_operations { expect interruption is none }
-  if interruption is none { meanwhile() }
-  ran
-}
-
 test "a confirmation during a clean keeps its version, even an old one" with scenarios {
   with_two_old_versions(() => {
     ran = interrupt("clean shirt", () => {
@@ -234,12 +240,6 @@ test "an export that's moved during a clean isn't taken to be gone" with scenari
     rename(to, "large.pdf", pause: 0s)
     expect listed() == only("large.pdf", "stale", sleeve_changed)
   })
-}
-
-fn kept_texts() -> List<Text> {
-  var names = List<Text>()
-  on_disk(() => { names = io.list_names("shirt/.printouts/texts") })
-  names
 }
 
 test "nothing is removed while an export or a record can't be read" with scenarios {
@@ -435,13 +435,6 @@ test "clean removes just what a plain model does, and no command can tell" (step
       }
     }
   })
-}
-
-const not_kept = "the version it was made from is no longer kept"
-
-fn large_entry(checklist: Str) -> Text {
-  (_, some(rest)) = checklist.cut_text("[ ] large.pdf ") else return "is current"
-  rest.lines()[..2].map(line => line.trim()).join(": ")
 }
 
 test "an export that's made again with its old bytes keeps its version again" with scenarios {

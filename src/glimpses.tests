@@ -3,7 +3,8 @@
 import server/scenarios { wait }
 import ./scene {
   Gap, both_current, export, heading, install, large_overlapped, large_unseen, leave, longer,
-  on_disk, remove, rename, save, shirt, shown, start_watcher, three_bundles, with_shirt,
+  on_disk, only, remove, rename, save, shirt, shown, start_watcher, text_of, three_bundles, to_do,
+  unseen, while_exporting, with_shirt,
 }
 
 // Holds large.pdf open for writing through some steps.
@@ -169,5 +170,37 @@ test "a shared heading does no harm across a save or a restart, once both have g
     expect shown(first) == large_overlapped
     first.signal(:kill)
     expect shown(start_watcher()) == large_overlapped
+  })
+}
+
+test "an export is doubted if another bundle is closed with just their shared heading"
+    with scenarios {
+  with_shirt(three_bundles, watcher => {
+    export("large.pdf", "")
+    holding_large("head\n", () => {
+      export("small.pdf", "head\nsmall pages")
+      expect shown(watcher) == "[ ] large.pdf is being exported\nCurrent: 2 of 3 bundles.\n"
+    })
+
+    wait(2s)
+    reason = "it may be a copy of another bundle, which was open for writing"
+    expect shown(watcher) == only("small.pdf", "uncertain", reason)
+  })
+}
+
+test "a restart before a shared heading has been added to leaves both exports unseen"
+    with scenarios {
+  with_shirt(three_bundles, first => {
+    var watcher = first
+    while_exporting(() => {
+      export("small.pdf", "{text_of("exports/large.pdf")}, and small pages")
+      first.signal(:term)
+      watcher = start_watcher()
+    })
+
+    expect shown(watcher)
+      == to_do("small.pdf", "uncertain", unseen)
+        + to_do("large.pdf", "uncertain", unseen)
+        + "Current: 1 of 3 bundles.\n"
   })
 }

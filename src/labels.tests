@@ -4,7 +4,7 @@ import io
 import server/scenarios { HostProcess, run_command, start_command, wait, write_file }
 import ./scene {
   Gap, both_current, export, listed, longer, on_disk, remove, rename, save, shirt, shown,
-  start_watcher, to_do, two_bundles, with_shirt,
+  start_watcher, three_bundles, to_do, two_bundles, with_shirt,
 }
 
 const twin = "it has the same bytes as a different bundle"
@@ -126,5 +126,27 @@ test "a watcher doesn't choose between two bundles that it didn't see a draft be
       remove("small.pdf")
       expect shown(watcher).ends_with("{twins("large.pdf")}Current: 0 of 2 bundles.\n")
     })
+  })
+}
+
+test "a draft's twin does no lasting harm if it's removed before a watcher finds it"
+    with scenarios {
+  with_shirt(three_bundles, first => {
+    leave_draft(first)
+    rename("draft.pdf", "large.pdf")
+    export("small.pdf", "draft")
+    expect listed() == "{twins("small.pdf large.pdf")}Current: 1 of 3 bundles.\n"
+    remove("small.pdf")
+    expect listed() == "[ ] small.pdf is missing\nCurrent: 2 of 3 bundles.\n"
+
+    watcher = start_watcher()
+    export("small.pdf", "draft")
+    expect shown(watcher) == """
+      [ ] small.pdf is stale
+            front and sleeve must be added in the two smallest sizes (XS, S)
+            front and sleeve must be dropped in the three largest sizes (M, L, XL)
+      Current: 2 of 3 bundles.
+
+      """
   })
 }

@@ -2,7 +2,10 @@
 import server/scenarios {
   CommandResult, check_all_or_nothing, check_concurrent, run_command, write_file,
 }
-import ./scene { export, listed, refused, shirt, with_new_shirt }
+import ./scene {
+  export, listed, refused, remove, shirt, three_bundles, while_exporting, with_new_shirt,
+  with_shirt,
+}
 
 // Runs a scene in which both bundles were exported while no watcher ran.
 fn with_unseen_exports(scene: fn()) {
@@ -40,6 +43,18 @@ test "one wrong name confirms nothing" with scenarios {
     expect run_command("confirm shirt small.pdf large.pdf")
       == refused("can't confirm large.pdf: the file is empty")
     expect listed().ends_with("Current: 0 of 2 bundles.\n")
+  })
+}
+
+test "an export that's missing or still open can't be confirmed" with scenarios {
+  with_shirt(three_bundles, _ => {
+    remove("small.pdf")
+    while_exporting(() => {
+      expect run_command("confirm shirt sleeves.pdf small.pdf")
+        == refused("can't confirm small.pdf: there's no such export")
+      expect run_command("confirm shirt large.pdf")
+        == refused("can't confirm large.pdf: it's being exported")
+    })
   })
 }
 

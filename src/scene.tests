@@ -259,6 +259,7 @@ pub fn codes() -> List<Text> {
 pub const sleeve_changed = "sleeve changed in the three largest sizes (M, L, XL)"
 pub const unseen = "the watcher didn't see it being made"
 pub const unread = "the master or the contents list couldn't be read while it was being made"
+pub const not_kept = "the version it was made from is no longer kept"
 
 // Returns one entry of a checklist.
 pub fn to_do(name: Str, status: Str, reason: Str) -> Text {
@@ -273,6 +274,13 @@ pub const large_unseen = only_large("uncertain", unseen)
 
 pub fn only_large(status: Str, reason: Str) -> Text {
   "{to_do("large.pdf", status, reason)}Current: 1 of 2 bundles.\n"
+}
+
+// These are of `three_bundles`.
+pub const all_current = "Current: 3 of 3 bundles.\n"
+
+pub fn only(name: Str, status: Str, reason: Str) -> Text {
+  "{to_do(name, status, reason)}Current: 2 of 3 bundles.\n"
 }
 
 pub fn refused(message: Str) -> CommandResult {

@@ -3,8 +3,9 @@
 import file_details
 import server/scenarios { main_host, run_command, set_disk_fault, wait, write_file }
 import ./scene {
-  Gap, both_current, export, large_stale, large_unseen, listed, longer, on_disk, remove, rename,
-  save, shirt, shown, start_watcher, with_shirt,
+  Gap, all_current, both_current, change, export, large_stale, large_unseen, listed, listed_changes,
+  longer, not_kept, on_disk, remove, rename, save, shirt, shown, sleeve_changed, start_watcher,
+  three_bundles, to_do, with_shirt,
 }
 
 type NonFile = link | broken_link | pipe
@@ -122,5 +123,27 @@ test "a disk that fails at any point stops the watcher, and freshens nothing" wi
 
     again = start_watcher()
     expect shown(again) == if good_syncs == 0 { large_unseen } else { large_stale }
+  })
+}
+
+test "a damaged version makes its exports uncertain, until the watcher can keep it again"
+    with scenarios {
+  with_shirt(three_bundles, first => {
+    change("61", "62")
+    first.signal(:term)
+    write_file("shirt/.printouts/texts/{records.digest_of(shirt)}", "{shirt}another line\n")
+    names = ["small.pdf", "large.pdf", "sleeves.pdf"]
+    entries = names.map(name => to_do(name, "uncertain", not_kept))
+    expect listed() == "{entries.join("")}Current: 0 of 3 bundles.\n"
+    expect listed_changes() == "No changes.\n"
+
+    watcher = start_watcher()
+    change("62", "61")
+    expect shown(watcher) == all_current
+    change("61", "62")
+    expect shown(watcher)
+      == to_do("large.pdf", "stale", sleeve_changed)
+        + to_do("sleeves.pdf", "stale", sleeve_changed)
+        + "Current: 1 of 3 bundles.\n"
   })
 }
