@@ -7,9 +7,7 @@ set -eu
 mkdir -p shirt/exports
 printf 'sizes: S M L XL\npiece: front\nwidth 40\npiece: sleeve\nlength 60\n' > shirt/master.txt
 for n in $(seq 600); do echo "$n.pdf | * | *"; done > shirt/contents.txt
-echo 'notes' > shirt/exports/notes
-start_watcher
-expect_recorded shirt/exports/notes
+start_watcher_and_wait
 
 for n in $(seq 600); do
   echo "pages $n" > "shirt/exports/$n.part"

@@ -24,14 +24,13 @@ show_changes() {
   expect_quick changes 10000
 }
 
+is_last_line() { [ "$(latest | tail -n 1)" = "$1" ]; }
+
 # Runs accept or withdraw on every entry, and expects the watcher's last line.
 mark_all() {
   "$PROGRAM" "$1" shirt $(codes)
   began=$(now_ms)
-  for _ in $(seq 100); do
-    if [ "$(latest | tail -n 1)" = "$2" ]; then break; fi
-    sleep 0.02
-  done
+  poll 20 is_last_line "$2"
   expect_quick "The watcher's checklist" 2000
 }
 
@@ -44,9 +43,7 @@ expect_all_pass() {
 mkdir -p shirt/exports
 master '' point
 for n in $(seq 400); do echo "$n.pdf | p$((n % 100)) | *"; done > shirt/contents.txt
-echo 'notes' > shirt/exports/notes
-start_watcher
-expect_recorded shirt/exports/notes
+start_watcher_and_wait
 for n in $(seq 400); do echo "pages $n" > "shirt/exports/$n.pdf"; done
 expect_list 'Current: 400 of 400 bundles.'
 

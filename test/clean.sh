@@ -21,9 +21,7 @@ kept_bytes() { cat shirt/.printouts/*/* | wc -c; }
 mkdir -p shirt/exports
 for n in $(seq 16); do echo "$n.pdf | p$n | *"; done > shirt/contents.txt
 master 0
-echo 'notes' > shirt/exports/notes
-start_watcher
-expect_recorded shirt/exports/notes
+start_watcher_and_wait
 for round in $(seq 50); do
   master "$round"
   for n in $(seq 16); do echo "pages $n of round $round" > "shirt/exports/$n.pdf"; done

@@ -6,15 +6,33 @@ start_watcher() {
   trap 'kill -KILL $watcher 2> /dev/null || true' EXIT
 }
 
+# Starts the watcher, and waits until it has found a file, which shows that it's watching.
+start_watcher_and_wait() {
+  echo 'notes' > shirt/exports/notes
+  start_watcher
+  expect_recorded shirt/exports/notes
+}
+
+# Tries a command every $1 ms, for at least a minute, until it succeeds.
+poll() {
+  tries_left=$((60000 / $1))
+  interval=$(printf '0.%03d' "$1")
+  shift
+  until "$@"; do
+    tries_left=$((tries_left - 1))
+    if [ $tries_left = 0 ]; then return 1; fi
+    sleep "$interval"
+  done
+}
+
 latest() { awk '/^== / { text = ""; next } NF { text = text $0 "\n" } END { printf "%s", text }' printed; }
+
+is_listed() { [ "$(latest)" = "$1" ] && [ "$("$PROGRAM" list shirt)" = "$1" ]; }
 
 # Waits until the watcher's latest checklist, and what `list` prints, are exactly these lines.
 expect_list() {
   expected=$(printf '%s\n' "$@")
-  for _ in $(seq 600); do
-    if [ "$(latest)" = "$expected" ] && [ "$("$PROGRAM" list shirt)" = "$expected" ]; then return; fi
-    sleep 0.1
-  done
+  if poll 100 is_listed "$expected"; then return; fi
   printf 'expected:\n%s\nbut the watcher printed:\n%s\n' "$expected" "$(latest)"
   tail log
   exit 1
@@ -23,12 +41,17 @@ expect_list() {
 # Waits until the watcher has recorded a file's bytes.
 expect_recorded() {
   record=shirt/.printouts/origins/$(sha256sum < "$1" | cut -d ' ' -f 1)
-  for _ in $(seq 600); do
-    if [ -e "$record" ]; then return; fi
-    sleep 0.1
-  done
+  if poll 100 test -e "$record"; then return; fi
   echo "$1 wasn't recorded"
   exit 1
+}
+
+# Waits until the watcher has dealt with everything so far.
+fences=0
+fence() {
+  fences=$((fences + 1))
+  echo "fence $fences" > shirt/exports/fence
+  expect_recorded shirt/exports/fence
 }
 
 now_ms() { date +%s%3N; }

@@ -10,20 +10,14 @@ awk 'BEGIN {
 }' > corrected.txt
 { cat corrected.txt; echo '[nope] x'; } > shirt/master.txt
 for n in $(seq 400); do echo "$n.pdf | p$((n % 100)) | *"; done > shirt/contents.txt
-echo 'notes' > shirt/exports/notes
-start_watcher
-expect_recorded shirt/exports/notes
+start_watcher_and_wait
 for n in $(seq 400); do echo "pages $n" > "shirt/exports/$n.pdf"; done
 expect_recorded shirt/exports/400.pdf
-echo 'more notes' > shirt/exports/notes
-expect_recorded shirt/exports/notes
+fence
 
 began=$(now_ms)
 mv corrected.txt shirt/master.txt
-for _ in $(seq 3000); do
-  if grep -q '^Current' printed; then break; fi
-  sleep 0.02
-done
+poll 20 grep -q '^Current' printed
 expect_quick "The watcher's checklist"
 
 began=$(now_ms)

@@ -7,9 +7,7 @@ set -eu
 mkdir -p shirt/exports
 printf 'sizes: S M\npiece: front\nwidth 40\n' > shirt/master.txt
 for n in $(seq 8); do mkdir "shirt/exports/$n"; echo "$n/all.pdf | * | *"; done > shirt/contents.txt
-echo 'notes' > shirt/exports/notes
-start_watcher
-expect_recorded shirt/exports/notes
+start_watcher_and_wait
 
 exporters=
 for n in $(seq 8); do

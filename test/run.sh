@@ -12,10 +12,6 @@ large_is() { expect_list "[ ] a4/large.pdf is $1" "$2" 'Current: 1 of 2 bundles.
 large_is_unwatched() { large_is uncertain "      the watcher didn't see it being made"; }
 large_is_open() { expect_list '[ ] a4/large.pdf is being exported' 'Current: 1 of 2 bundles.'; }
 
-# Shows that the watcher has dealt with everything so far.
-fences=0
-fence() { fences=$((fences + 1)); echo "fence $fences" > shirt/exports/fence; expect_recorded shirt/exports/fence; }
-
 mkdir -p shirt/exports/a4
 master 60 > shirt/master.txt
 printf 'small.pdf | * | S\na4/large.pdf | * | M..XL\n' > shirt/contents.txt

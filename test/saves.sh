@@ -12,9 +12,7 @@ mkdir -p shirt/exports
 master 61 > shirt/master.txt
 seq -f 'small%g.pdf | * | XS S' "$tries" > shirt/contents.txt
 seq -f 'large%g.pdf | * | M..XL' "$tries" >> shirt/contents.txt
-echo 'notes' > shirt/exports/notes
-start_watcher
-expect_recorded shirt/exports/notes
+start_watcher_and_wait
 
 for n in $(seq "$tries"); do
   write_steadily "small $n" > "shirt/exports/small$n.pdf" &
