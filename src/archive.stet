@@ -1,57 +1,9 @@
 // Works out what an export holds, from the versions that its origin refers to.
 import ./contents { Contents, Selection }
-import ./master { Drawings, Master, Mistake, Part }
+import ./designs { Design, is_list, is_master }
+import ./master { Drawings, Master, Part }
 import ./origin { Digest, Doubt, Label, Origin, Version }
-import ./project { Sources }
 import ./records { Records, Snapshot }
-
-// Whether this was parsed from the text that has this digest.
-pub spec fn is_master(pattern: Master, digest: Digest) -> Bool {
-  any text: Text {
-    records.is_digest(digest, text)
-      and master.parse(text) returns parsed
-      and identical(parsed, pattern)
-  }
-}
-
-pub spec fn is_list(list: Contents, digest: Digest) -> Bool {
-  any text: Text {
-    records.is_digest(digest, text)
-      and contents.parse(text) returns parsed
-      and identical(parsed, list)
-  }
-}
-
-// A version that has been parsed.
-pub type Design {
-  pub readonly version: Version,
-  pub readonly master: Master,
-  pub readonly contents: Contents,
-}
-  claim is_master(@master, @version.master) and is_list(@contents, @version.contents)
-
-pub fn Design.parse(snapshot: Snapshot) -> Design {
-  require snapshot.version == records.version_of(snapshot.master, snapshot.contents)
-
-  Design {
-    version: snapshot.version,
-    master: master.parse(snapshot.master) catch e {
-      fail Mistake { message: "{project.master_name}: {e.message}" }
-    },
-    contents: contents.parse(snapshot.contents) catch e {
-      fail Mistake { message: "{project.contents_name}: {e.message}" }
-    },
-  }
-}
-
-// Whether these bundles don't all have the same pieces and sizes.
-pub fn Design.are_unlike(self, bundles: [Text]) -> Bool {
-  bundles.size > 1 and bundles[1..].any(other => @parts_of(other) != @parts_of(bundles[0]))
-}
-
-fn Design.parts_of(self, bundle: Str) -> Set<Part> {
-  contents.resolve(@contents.bundles[bundle], @master).parts
-}
 
 // The records, and the texts that have been parsed lately. A digest always names the same text, so
 // these never go out of date. One that has a mistake is kept as none.
@@ -223,13 +175,4 @@ pub fn Archive.held(edit self, made: Origin, label: Label, version: Version) -> 
   }
 
   contents.drawings_of(contents.resolve(selections, pattern).parts, pattern.drawings)
-}
-
-// Fails with what keeps the bundles from being checked, unless both sources can be used.
-pub fn usable(sources: Sources) -> (Snapshot, Design) {
-  match sources {
-    :found(snapshot) => (snapshot, Design.parse(snapshot))
-    :unreadable(name, reason) => fail Mistake { message: "{name}: {reason}" }
-    :being_saved => fail Mistake { message: "the master or the contents list is being saved" }
-  }
 }

@@ -1,8 +1,9 @@
 // The checklist: each bundle's status, and the reasons for it.
 import io
 import printf
-import ./archive { Archive, Design }
+import ./archive { Archive }
 import ./contents
+import ./designs { Design }
 import ./differences { Accepted }
 import ./master { Drawings, Master, Part }
 import ./origin { Digest, Doubt, Origin, Version }
@@ -68,7 +69,7 @@ spec fn is_at_fault(part: Part, held: Drawings, exported: Master, standard: Stan
 }
 
 spec fn began_with(made: Origin, exported: Master) -> Bool {
-  made.history is :seen(seen) and archive.is_master(exported, seen.began.master)
+  made.history is :seen(seen) and designs.is_master(exported, seen.began.master)
 }
 
 // What each status says of an export.

@@ -1,6 +1,6 @@
 // Takes the designer's word that some exports match the master as it is now.
 import io
-import ./archive
+import ./designs
 import ./master { Mistake }
 import ./origin { Origin, Seen }
 import ./project
@@ -8,7 +8,7 @@ import ./records { Records }
 
 pub fn run(top: Path, bundles: [Text]) {
   folder = io.Folder.open_to_read(top)
-  (snapshot, design) = archive.usable(project.read_sources_at_rest(folder))
+  (snapshot, design) = designs.usable(project.read_sources_at_rest(folder))
 
   // Every name is checked before any is recorded.
   var names_by_digest = Map<Text, Text>(), sizes = Map<Text, Int>()

@@ -1,7 +1,8 @@
 // The checklist as a command finds it, with or without a watcher.
 import io
-import ./archive { Archive, Design }
+import ./archive { Archive }
 import ./checklist { Checklist }
+import ./designs { Design }
 import ./differences { Accepted }
 import ./project
 import ./records { Records, Snapshot }
@@ -16,7 +17,7 @@ pub data Survey {
 
 pub fn Survey.of(top: Path) -> Survey {
   folder = io.Folder.open_to_read(top)
-  (snapshot, design) = archive.usable(project.read_sources_at_rest(folder))
+  (snapshot, design) = designs.usable(project.read_sources_at_rest(folder))
   var past = Archive.new(Records.of(top))
   accepted = past.records.accepted()
   found = checklist.build(

@@ -4,9 +4,10 @@ import printf
 import system
 import unix { Change }
 import zone { Zone }
-import ./archive { Archive, Design }
+import ./archive { Archive }
 import ./checklist
 import ./contents { Contents }
+import ./designs { Design }
 import ./events { Events }
 import ./glimpses { Glimpse, Glimpses, Outcome }
 import ./master { Mistake }
@@ -610,7 +611,7 @@ fn Watcher.print_checklist(edit self) {
 }
 
 fn Watcher.checklist(edit self) -> Text {
-  (snapshot, design) = archive.usable(@tracker.sources)
+  (snapshot, design) = designs.usable(@tracker.sources)
   folder = @folder()
   var exports = Map<Text, Export>()
   for name, _ in design.contents.bundles { exports[name] = @shelved(folder, name) }
