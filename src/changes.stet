@@ -6,9 +6,11 @@ import printf
 import sha256
 import ./differences { Difference }
 import ./edits
-import ./master { Mistake, Place }
+import ./master { Place }
 import ./origin { Digest }
+import ./outline { Outline }
 import ./records { Records }
+import ./refusal { Refusal }
 import ./survey { Survey }
 import ./wording
 
@@ -50,16 +52,20 @@ fn printed_lines(before: [Text], after: [Text]) -> Text {
   rows.map(row => "      {row.fate.sign} {printable(row.line)}\n").join("")
 }
 
+fn outline_of(text: Str) -> Outline {
+  master.parse_outline(text) catch _ { panic("the checklist has just parsed it") }
+}
+
 // The archive keeps only fingerprints, so this reads each old master again, one at a time. Sizes
 // that have the same lines are compared once, so the result's keys are the two fingerprints.
 fn lines_of(by_difference: Map<Difference, Occurrence>, found: Survey) -> Map<(Text, Text), Text> {
-  today = master.parse_outline(found.snapshot.master)
+  today = outline_of(found.snapshot.master)
   var lines = Map<(Text, Text), Text>()
   for digest, group in by_difference.keys().group_by(one => copy by_difference[one].master) {
     text = found.past.records.text(digest)
-      else fail Mistake { message: "the records changed while they were being read" }
+      else fail Refusal { message: "the records changed while they were being read" }
 
-    exported = master.parse_outline(text)
+    exported = outline_of(text)
     for one in group {
       _ = lines.get_or_insert_by((one.before, one.after), () => {
         printed_lines(exported.texts_in(one.section), today.texts_in(one.section))
@@ -144,7 +150,7 @@ fn chosen_by(codes: [Text], shown: [Entry]) -> Set<Difference> {
   unknown = given.difference(known)
   if not unknown.is_empty() {
     named = wording.in_series(unknown.keys())
-    fail Mistake { message: "`printouts changes` doesn't list {named} now, so nothing was done" }
+    fail Refusal { message: "`printouts changes` doesn't list {named} now, so nothing was done" }
   }
 
   var chosen = Set<Difference>()

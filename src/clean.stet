@@ -1,10 +1,11 @@
 // Removes the texts that are only kept for exports that are gone. Their origins stay, or a copy of
 // such an export would pass for a new one.
 import io
-import ./master { Mistake }
+import ./master
 import ./origin { Digest, Mentions }
 import ./project
 import ./records { Records }
+import ./refusal { Refusal }
 import ./survey { Survey }
 
 pub fn run(top: Path) {
@@ -55,7 +56,7 @@ fn remove_old_versions(top: Path) -> Int {
   kept = Records.of(top)
   _turn = kept.lock_for_cleaning()
   _lock = kept.lock_out_watchers()
-    else fail Mistake { message: "a watcher is running in this folder, so stop it first" }
+    else fail Refusal { message: "a watcher is running in this folder, so stop it first" }
 
   needed = needed_texts(top)
   mentioned = mentions_of(kept.exports(), kept)

@@ -1,10 +1,10 @@
 // Takes the designer's word that some exports match the master as it is now.
 import io
 import ./designs
-import ./master { Mistake }
 import ./origin { Origin, Seen }
 import ./project
 import ./records { Records }
+import ./refusal { Refusal }
 
 pub fn run(top: Path, bundles: [Text]) {
   folder = io.Folder.open_to_read(top)
@@ -47,6 +47,6 @@ pub fn run(top: Path, bundles: [Text]) {
   }
 }
 
-fn refusal(name: Str, reason: Str) -> Mistake {
-  Mistake { message: "can't confirm {name}: {reason}" }
+fn refusal(name: Str, reason: Str) -> Refusal {
+  Refusal { message: "can't confirm {name}: {reason}" }
 }

@@ -1,9 +1,10 @@
 // A version of the master and the contents list that has been parsed.
 import ./contents { Contents }
-import ./master { Master, Mistake, Part }
+import ./master { Master, Part }
 import ./origin { Digest, Version }
 import ./project { Sources }
 import ./records { Snapshot }
+import ./refusal { Refusal }
 
 // Whether this was parsed from the text that has this digest.
 pub spec fn is_master(pattern: Master, digest: Digest) -> Bool {
@@ -35,10 +36,10 @@ pub fn Design.parse(snapshot: Snapshot) -> Design {
   Design {
     version: snapshot.version,
     master: master.parse(snapshot.master) catch e {
-      fail Mistake { message: "{project.master_name}: {e.message}" }
+      fail Refusal { message: "{project.master_name}: {e.message}" }
     },
     contents: contents.parse(snapshot.contents) catch e {
-      fail Mistake { message: "{project.contents_name}: {e.message}" }
+      fail Refusal { message: "{project.contents_name}: {e.message}" }
     },
   }
 }
@@ -56,7 +57,7 @@ fn Design.parts_of(self, bundle: Str) -> Set<Part> {
 pub fn usable(sources: Sources) -> (Snapshot, Design) {
   match sources {
     :found(snapshot) => (snapshot, Design.parse(snapshot))
-    :unreadable(name, reason) => fail Mistake { message: "{name}: {reason}" }
-    :being_saved => fail Mistake { message: "the master or the contents list is being saved" }
+    :unreadable(name, reason) => fail Refusal { message: "{name}: {reason}" }
+    :being_saved => fail Refusal { message: "the master or the contents list is being saved" }
   }
 }

@@ -8,7 +8,7 @@ import ./changes
 import ./checklist
 import ./clean
 import ./confirm
-import ./master { Mistake }
+import ./refusal { Refusal }
 import ./survey { Survey }
 import ./watcher
 
@@ -68,7 +68,7 @@ fn main() -> u8 {
   options = cli.read<Printouts>("printouts") catch e { return cli.report(e) }
   run(options.command) catch e {
     match e {
-      Mistake(found) => io.report(2, "printouts: {system.unquoted_line(found.message)}")
+      Refusal(found) => io.report(2, "printouts: {system.unquoted_line(found.message)}")
       io.Error(failure) => io.report(2, "printouts: {failure}")
     }
   }

@@ -22,7 +22,7 @@ pub data Master {
   sections: Map<Section, Text>,  // a fingerprint for each
 }
 
-// What's wrong with a file that the designer wrote.
+// Why the master or the contents list can't be parsed.
 pub data Mistake { message: Text }
 
 pub fn mistake(line_number: Int, message: Str) -> Mistake {

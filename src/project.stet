@@ -4,9 +4,9 @@ import file_details
 import io
 import sha256 { Sha256 }
 import system { FsError }
-import ./master { Mistake }
 import ./origin { Digest }
 import ./records { Snapshot }
+import ./refusal { Refusal }
 
 pub const master_name = "master.txt"
 pub const contents_name = "contents.txt"
@@ -166,8 +166,8 @@ pub fn present_exports(folder: io.Folder) -> Set<Digest> {
     path = export_path(name)
     match read_export_at_rest(folder, name) {
       :whole(whole) => digests.add(whole.digest)
-      :unfinished => fail Mistake { message: "{path} is being written" }
-      :unreadable(reason) => fail Mistake { message: "{path} can't be read: {reason}" }
+      :unfinished => fail Refusal { message: "{path} is being written" }
+      :unreadable(reason) => fail Refusal { message: "{path} can't be read: {reason}" }
       :absent => fail exports_changed()
     }
   }
@@ -177,6 +177,6 @@ pub fn present_exports(folder: io.Folder) -> Set<Digest> {
   digests
 }
 
-fn exports_changed() -> Mistake {
-  Mistake { message: "{exports_name}/ changed while it was being read" }
+fn exports_changed() -> Refusal {
+  Refusal { message: "{exports_name}/ changed while it was being read" }
 }

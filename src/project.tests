@@ -81,13 +81,13 @@ test "a file that can't be read, or is being written, isn't taken to be gone" {
   expect present_exports(folder) fails io.Error { reason: :denied, .. }
   Fs.denied = []
   file_details.chmod("shirt/exports/old/a.pdf", 0)
-  expect present_exports(folder) fails Mistake {
+  expect present_exports(folder) fails Refusal {
     message: "exports/old/a.pdf can't be read: access is denied",
   }
 
   io.remove("shirt/exports/old/a.pdf")
   _export = io.open_to_write("shirt/exports/old/b.pdf")
-  expect present_exports(folder) fails Mistake { message: "exports/old/b.pdf is being written" }
+  expect present_exports(folder) fails Refusal { message: "exports/old/b.pdf is being written" }
 }
 
 test "a file that begins with another is never ruled out by a sample" {

@@ -10,11 +10,11 @@ import ./contents { Contents }
 import ./designs { Design }
 import ./events { Events }
 import ./glimpses { Glimpse, Glimpses, Outcome }
-import ./master { Mistake }
 import ./needs { Needs }
 import ./origin { Digest, EmptyFiles, History, Origin }
 import ./project { Beginnings, Export }
 import ./records { Records, Snapshot }
+import ./refusal { Refusal }
 import ./tracker { Finished, Reading, Sighting, Stamps, Tracker }
 import ./writes { Onset, Start, Write }
 
@@ -91,7 +91,7 @@ pub fn run(top: Path, lead: Duration) {
 
   turn = kept.lock_out_cleaning()  // A `clean` would look like another watcher.
   _lock = kept.lock_out_watchers()
-    else fail Mistake { message: "another watcher is running in this folder" }
+    else fail Refusal { message: "another watcher is running in this folder" }
   _ = take turn
 
   time_zone = zone.local(system.time_zone()) catch e {
@@ -601,7 +601,7 @@ fn may_copy_another_bundle(finished: Finished) -> Bool {
 }
 
 fn Watcher.print_checklist(edit self) {
-  text = @checklist() catch Mistake(found) {
+  text = @checklist() catch Refusal(found) {
     "No bundle can be checked: {printf.replace_control_chars(found.message)}\n"
   }
 
