@@ -5,83 +5,74 @@ import ./master { Drawings, Master, Part }
 import ./origin { Digest, Doubt, Label, Origin, Version }
 import ./records { Records, Snapshot }
 
-// The records, and the texts that have been parsed lately. A digest always names the same text, so
-// these never go out of date. One that has a mistake is kept as none.
+// Why an old version can't be used. A text that isn't kept was cleared by `clean`, or is damaged.
+pub table Flaw | reason: Str {
+  mistaken     | Doubt.unread_save.reason
+  not_kept     | "the version it was made from is no longer kept"
+}
+
+pub type Recalled<T> = usable(T) | flawed(Flaw)
+
+// The records, and the texts that have been looked up lately. A digest always names the same text,
+// so what's been parsed never goes out of date.
 pub type Archive {
   pub readonly records: Records,
-  masters: Map<Digest, Frozen<Master>?> = Map(),
-  lists: Map<Digest, Frozen<Contents>?> = Map(),
+  masters: Map<Digest, Recalled<Frozen<Master>>> = Map(),
+  lists: Map<Digest, Recalled<Frozen<Contents>>> = Map(),
   used: Set<Digest> = Set(),
-  damaged: Set<Digest> = Set(),  // or missing. They may be mended before the next checklist.
 }
   claim every digest, parsed in @masters {
-    if parsed is some(pattern) { is_master(pattern.value, digest) }
+    if parsed is :usable(pattern) { is_master(pattern.value, digest) }
   }
   claim every digest, parsed in @lists {
-    if parsed is some(list) { is_list(list.value, digest) }
+    if parsed is :usable(list) { is_list(list.value, digest) }
   }
 
 pub fn Archive.new(take kept: Records) -> Archive { Archive { records: kept } }
 
-// Drops what the last checklist didn't use, and adds today's version, which may not be on the disk.
+// Drops what the last checklist didn't use, and what it found not to be kept, which may be by now.
+// Adds today's version, which may not be on the disk.
 pub fn Archive.begin_checklist(edit self, design: Design) {
   used = replace(edit @used, Set())
-  @damaged.clear()
 
   // A master that `clean` removed can be cached while it's today's. After that, `list` won't have
   // it.
   kept = Set.of(used.keys().filter(digest => @records.has_text(digest)))
-  @masters.retain((digest, _) => kept.has(digest))
-  @lists.retain((digest, _) => used.has(digest))
-  @masters[design.version.master] = Frozen.of(design.master)
-  @lists[design.version.contents] = Frozen.of(design.contents)
+  @masters.retain((digest, parsed) => kept.has(digest) and parsed is not :flawed(:not_kept))
+  @lists.retain((digest, parsed) => used.has(digest) and parsed is not :flawed(:not_kept))
+  @masters[design.version.master] = :usable(Frozen.of(design.master))
+  @lists[design.version.contents] = :usable(Frozen.of(design.contents))
 }
 
-fn Archive.text(edit self, digest: Str) -> Text? {
-  if @damaged.has(digest) { return none }
-  text = @records.text(digest)
-  if text is none { @damaged.add(digest) }
-  text
-}
-
-pub fn Archive.master_at(edit self, digest: Str) -> Frozen<Master>? {
-  claim if succeeds and result is some(pattern) { is_master(pattern.value, digest) }
+pub fn Archive.master_at(edit self, digest: Str) -> Recalled<Frozen<Master>> {
+  claim if succeeds and result is :usable(pattern) { is_master(pattern.value, digest) }
 
   @used.add(digest)
-  if not @masters.has(digest) {
-    text = try @text(digest)
-    @masters[digest] = Frozen.of(master.parse(text)) catch _ { none }
-  }
-
+  if not @masters.has(digest) { @masters[digest] = read_master(@records, digest) }
   copy @masters[digest]
 }
 
-fn Archive.list_at(edit self, digest: Str) -> Frozen<Contents>? {
-  claim if succeeds and result is some(list) { is_list(list.value, digest) }
+fn read_master(kept: Records, digest: Str) -> Recalled<Frozen<Master>> {
+  text = kept.text(digest) else return :flawed(:not_kept)
+  :usable(Frozen.of(master.parse(text) catch _ { return :flawed(:mistaken) }))
+}
+
+fn Archive.list_at(edit self, digest: Str) -> Recalled<Frozen<Contents>> {
+  claim if succeeds and result is :usable(list) { is_list(list.value, digest) }
 
   @used.add(digest)
-  if not @lists.has(digest) {
-    text = try @text(digest)
-    @lists[digest] = Frozen.of(contents.parse(text)) catch _ { none }
-  }
-
+  if not @lists.has(digest) { @lists[digest] = read_list(@records, digest) }
   copy @lists[digest]
 }
 
-fn Archive.has_mistake(edit self, version: Version) -> Bool {
-  (@master_at(version.master) is none and not @damaged.has(version.master))
-    or (@list_at(version.contents) is none and not @damaged.has(version.contents))
+fn read_list(kept: Records, digest: Str) -> Recalled<Frozen<Contents>> {
+  text = kept.text(digest) else return :flawed(:not_kept)
+  :usable(Frozen.of(contents.parse(text) catch _ { return :flawed(:mistaken) }))
 }
 
-// Says why `held` has just returned none for this version.
-pub fn Archive.reason_against(self, version: Version) -> Str {
-  is_mistaken =
-    @masters.get(version.master) is some(none) or @lists.get(version.contents) is some(none)
-  if is_mistaken {
-    Doubt.unread_save.reason
-  } else {
-    "the version it was made from is no longer kept"
-  }
+fn Archive.has_mistake(edit self, version: Version) -> Bool {
+  @master_at(version.master) is :flawed(:mistaken)
+    or @list_at(version.contents) is :flawed(:mistaken)
 }
 
 // Whether an export was seen being made, but only the name that it's found under says which bundle
@@ -92,7 +83,7 @@ pub fn Archive.is_draft(edit self, made: Origin, list: Contents) -> Bool {
   made.label is none
     and made.bundle_in(list) is none
     and made.history is :seen(seen)
-    and not (@list_at(seen.began.contents) is some(then) and made.bundle_in(then) is not none)
+    and not (@list_at(seen.began.contents) is :usable(then) and made.bundle_in(then) is not none)
 }
 
 // Labels an export that has no label. That waits for the disk, so it's left out if the export will
@@ -152,27 +143,39 @@ pub spec fn would_hold(names: [Text], label: Label, version: Version, drawings: 
   }
 }
 
-// Returns what the export would hold if it were made wholly from this version, or none if that
-// version had a mistake in it or its text is damaged.
-pub fn Archive.held(edit self, made: Origin, label: Label, version: Version) -> Drawings? {
-  claim if succeeds and result is some(drawings) {
+// Returns what the export would hold if it were made wholly from this version.
+pub fn Archive.held(edit self, made: Origin, label: Label, version: Version) -> Recalled<Drawings> {
+  claim if succeeds and result is :usable(drawings) {
     would_hold(made.names, label, version, drawings)
   }
 
-  claim if succeeds and result is none {
-    Archive.master_at returned none or Archive.list_at returned none or any list: Contents {
-      is_list(list, label.contents) and not list.bundles.has(label.bundle)
-    }
+  claim if succeeds and result is :flawed(_) {
+    Archive.master_at returned :flawed(_)
+      or Archive.list_at returned :flawed(_)
+      or any list: Contents {
+        is_list(list, label.contents) and not list.bundles.has(label.bundle)
+      }
   }
 
-  pattern = try @master_at(version.master)
-  list = try @list_at(version.contents)
+  pattern = match @master_at(version.master) {
+    :usable(found) => found
+    // The list isn't worth reading now, but a mistake that's been found in it is the better reason.
+    :flawed(_) if @lists.get(version.contents) is some(:flawed(:mistaken)) =>
+      return :flawed(:mistaken)
+    :flawed(flaw) => return :flawed(flaw)
+  }
+
+  list = match @list_at(version.contents) {
+    :usable(found) => found
+    :flawed(flaw) => return :flawed(flaw)
+  }
+
   selections = if list.bundles.get(made.bundle_in(list) else label.bundle) is some(listed) {
     copy listed
   } else {
-    labeling_list = try @list_at(label.contents)
-    copy (try labeling_list.bundles.get(label.bundle))
+    :usable(labeling_list) = @list_at(label.contents) else return :flawed(:not_kept)
+    copy (labeling_list.bundles.get(label.bundle) else return :flawed(:not_kept))
   }
 
-  contents.drawings_of(contents.resolve(selections, pattern).parts, pattern.drawings)
+  :usable(contents.drawings_of(contents.resolve(selections, pattern).parts, pattern.drawings))
 }

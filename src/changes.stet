@@ -30,7 +30,8 @@ fn occurrences(edit found: Survey) -> Map<Difference, Occurrence> {
   var by_difference = Map<Difference, Occurrence>()
   for name, finding in found.checklist.findings {
     changed = finding.changed else continue
-    exported = found.past.master_at(changed.since) else panic("the checklist has just used it")
+    :usable(exported) =
+      found.past.master_at(changed.since) else panic("the checklist has just used it")
     for part in changed.parts {
       for difference in differences.between(exported.value, found.design.master, part) {
         by_difference.get_or_insert(difference, Occurrence { master: changed.since }).bundles

@@ -197,7 +197,7 @@ fn examine(
 
   // A recorded export isn't called uncertain without cause.
   claim if succeeds and result.status == :uncertain and export is :whole(scan) {
-    Archive.held returned none
+    Archive.held returned :flawed(_)
       or any Records.origin(_, digest) returned known {
         digest == scan.digest
           and if known is :found(made) {
@@ -247,7 +247,7 @@ fn judge(
 ) -> Finding {
   claim if succeeds {
     is_true_of(result.status, made, Standard { wanted, today, accepted })
-      or (result.status == :uncertain and Archive.held returned none)
+      or (result.status == :uncertain and Archive.held returned :flawed(_))
   }
 
   // It looks up only the texts that the origin refers to, which are those that `clean` keeps.
@@ -261,7 +261,11 @@ fn judge(
   }
 
   label = made.label else panic("examine labels every origin")
-  began = past.held(made, label, seen.began) else return uncertain(past.reason_against(seen.began))
+  began = match past.held(made, label, seen.began) {
+    :usable(drawings) => drawings
+    :flawed(flaw) => return uncertain(flaw.reason)
+  }
+
   var during = List<Drawings>()
   for done, version in seen.during {
     invariant during.size == done
@@ -269,7 +273,10 @@ fn judge(
       archive.would_hold(made.names, label, seen.during[at], during[at])
     }
 
-    during.push(past.held(made, label, version) else return uncertain(past.reason_against(version)))
+    match past.held(made, label, version) {
+      :usable(drawings) => during.push(drawings)
+      :flawed(flaw) => return uncertain(flaw.reason)
+    }
   }
 
   comparison = verdict.compare(began, during, wanted)
@@ -288,7 +295,7 @@ fn judge(
 
   prove if comparison.overlapped.is_empty() { surely_holds(made, began) }
 
-  exported = past.master_at(seen.began.master) else panic("`held` has just used it")
+  :usable(exported) = past.master_at(seen.began.master) else panic("`held` has just used it")
   changed = comparison.outdated.keys().filter(part => began.has(part) and wanted.has(part))
   harmless = changed.filter(part => differences.are_accepted(exported.value, today, part, accepted))
   is_stale = comparison.verdict() == :stale

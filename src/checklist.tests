@@ -113,6 +113,26 @@ test "an export that began while the list had a mistake is uncertain" {
   expect after([(shirt, "a.pdf")], shirt, list) == to_do("is uncertain", [Doubt.unread_save.reason])
 }
 
+test "a lost master is the reason given, unless a mistake has been found in its list" {
+  kept = Records.of("shirt")
+  kept.create()
+  for (name, master_text) in [("lost.pdf", longer), ("kept.pdf", copy shirt)] {
+    snapshot = Snapshot.new(master_text, "nope")
+    if name == "kept.pdf" { kept.keep_texts(snapshot) }
+    made = Origin { history: :seen(Seen { began: snapshot.version }), names: [name] }
+    kept.overrule(name, 1, made)
+  }
+
+  (listed, reason) = each(
+    ("lost.pdf | * | *", "the version it was made from is no longer kept"),
+    ("kept.pdf | * | *\nlost.pdf | * | *", Doubt.unread_save.reason),
+  )
+  var past = Archive.new(kept)
+  today = Design.parse(Snapshot.new(shirt, listed))
+  found = build(edit past, today, Set(), name => :whole(Scan { digest: name, size: 1 }), _ => none)
+  expect found.findings["lost.pdf"] == uncertain(reason)
+}
+
 test "a name can't move the cursor" {
   expect not checklist_of(:absent, shirt, "\u{1b}[2J | * | *").contains("\u{1b}")
 }
