@@ -1,32 +1,25 @@
 // When the bytes of each export were last in exports/. A new file can't be an append to bytes that
 // had gone before it began.
 import ./origin { Digest }
+import ./timing { Timing }
 import ./writes { Write }
 
 // A program may remove a file, and then write it back with more added, within this long. It's
 // under the 2 s that README.md promises, since an event takes a moment to be heard.
 const grace = 1.8s
 
-// The bytes had left by this event, which doesn't say when it happened. If the watcher was held
-// up, the two times that it came between are far apart.
-pub data Departure {
-  event: Int,
-  heard: MonotonicTime,
-  not_before: MonotonicTime = MonotonicTime.distant_past(),
-}
-
 data Rename { from: Text, to: Text, replaced: Digest? }
 
 pub type Departures {
-  pub readonly by_digest: Map<Digest, Departure> = Map(),
+  pub readonly by_digest: Map<Digest, Timing> = Map(),
   last_rename: Rename? = none,
 }
 
 pub fn Departures.new() -> Departures { Departures {} }
 
 // Several files may have had the bytes, and the last to leave counts.
-pub fn Departures.note(edit self, digest: Str, departure: Departure) {
-  if @by_digest.get(digest) is some(known) and known.event > departure.event { return }
+pub fn Departures.note(edit self, digest: Str, departure: Timing) {
+  if @by_digest.get(digest) is some(known) and known.number > departure.number { return }
   @by_digest[digest] = departure
 }
 
@@ -49,20 +42,20 @@ pub fn Departures.left_before(self, digest: Str, write: Write) -> Bool {
   // write that was lost may have carried them over.
   claim every left: MonotonicTime, began: MonotonicTime {
     if @by_digest.get(digest) is some(known)
-        and known.event < write.oldest_id <= write.id
+        and known.number < write.oldest_id <= write.id()
         and known.not_before <= left
         and began - left >= 2s
-        and began <= write.first_heard {
+        and began <= write.first.heard {
       result
     }
   }
 
   // It's false if they were still there at its first event.
   claim if result {
-    @by_digest.get(digest) is some(known) and known.event < write.id
+    @by_digest.get(digest) is some(known) and known.number < write.id()
   }
 
   departure = @by_digest.get(digest) else return false
-  gone_at = if write.oldest_id <= departure.event { departure.heard } else { departure.not_before }
-  departure.event < write.id and write.first_heard - gone_at >= grace
+  gone_at = if write.oldest_id <= departure.number { departure.heard } else { departure.not_before }
+  departure.number < write.id() and write.first.heard - gone_at >= grace
 }

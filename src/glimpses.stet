@@ -26,13 +26,13 @@ pub fn Glimpses.look(
   size: Int,
   later: Str,
 ) -> Scan? {
-  if not @by_write.has(write.id) {
+  if not @by_write.has(write.id()) {
     if not project.may_begin_with(folder, later, name, size) { return none }
     :whole(scan) = project.read_export(folder, name) else return none
-    @by_write[write.id] = Glimpse { write, scan }
+    @by_write[write.id()] = Glimpse { write, scan }
   }
 
-  copy @by_write[write.id].scan
+  copy @by_write[write.id()].scan
 }
 
 pub fn Glimpses.suspect(edit self, export: Str, beginnings: [Digest]) {
@@ -48,7 +48,7 @@ pub fn Glimpses.is_suspect(self, export: Str) -> Bool {
 // Returns those that are no longer in doubt, and forgets them.
 pub fn Glimpses.settle(edit self, folder: io.Folder, tracked: Tracker) -> List<Outcome> {
   if @by_write.is_empty() { return [] }
-  names = Map.of_pairs(tracked.writes.by_name.map((name, write) => (write.id, copy name)))
+  names = Map.of_pairs(tracked.writes.by_name.map((name, write) => (write.id(), copy name)))
   var outcomes = List<Outcome>()
   for id, glimpse in @by_write {
     // If it has been closed and read, or has gone, it can't go on.
@@ -61,7 +61,7 @@ pub fn Glimpses.settle(edit self, folder: io.Folder, tracked: Tracker) -> List<O
     if answer is some(is_heading) { outcomes.push(Outcome { glimpse, is_heading }) }
   }
 
-  for outcome in outcomes { @by_write.swap_remove(outcome.glimpse.write.id) }
+  for outcome in outcomes { @by_write.swap_remove(outcome.glimpse.write.id()) }
   outcomes
 }
 

@@ -6,14 +6,15 @@
 import io
 import system
 import unix { Change }
-import ./departures { Departure, Departures }
+import ./departures { Departures }
 import ./events { Time }
 import ./origin { Digest, Doubt, History, Seen, Version }
 import ./project { Beginnings, Export, Scan, Sources }
 import ./records
 import ./timeline { Edition, Source, Timeline }
+import ./timing { Instant, Timing }
 import ./vacancies { Vacancies }
-import ./writes { Instant, Onset, Start, Write, Writes }
+import ./writes { Write, Writes }
 
 // A program may close a file and go on with it, so it's read only after this long with no event.
 pub const settling_time = 300ms
@@ -117,8 +118,12 @@ fn Tracker.next_instant(edit self, time: MonotonicTime) -> Instant {
   claim if @timeline.is_saving() { result.reaches(@timeline.era - 1) }
 
   @event_count += 1
-  start = Start.at(@oldest_era_in_reach())
-  Instant { number: @event_count, time, not_before: @heard_until, era: @timeline.era, start }
+  Instant {
+    event: Timing { number: @event_count, not_before: @heard_until.monotonic, heard: time },
+    earliest_date: @heard_until.calendar,
+    era: @timeline.era,
+    start: :at(@oldest_era_in_reach()),
+  }
 }
 
 // Takes a batch of events, in the order in which they happened. It has both halves of each rename.
@@ -212,7 +217,7 @@ fn Tracker.note_event(edit self, path: Str, change: Change, now: Instant, edit m
 
     // It may be added to, or be gone, before the watcher has read it.
     @lately_read[export] = size
-    @departures.note(export, @departure_at(now))
+    @departures.note(export, now.event)
   } else if change.is_folder {
     if change.kind is :removed | :moved_away | :unreadable {
       @leave_folder(path, moves.listed_as, now)
@@ -244,7 +249,7 @@ fn Tracker.recognize_listed(self, changes: [Change], stats: Map<Text, io.Stat>) 
 
   for _, write in @writes.by_name {
     if write.stat is some(stat) and by_inode.get(stat.inode) is some(name) and stats[name] == stat {
-      listed_as[write.id] = name
+      listed_as[write.id()] = name
     }
   }
 
@@ -253,26 +258,27 @@ fn Tracker.recognize_listed(self, changes: [Change], stats: Map<Text, io.Stat>) 
 
 fn Tracker.rename(edit self, from: Str, to: Str, now: Instant) {
   replaced = @last_scan(to)?.digest
-  @unshelve(to, @departure_at(now))
+  @unshelve(to, now.event)
   @departures.note_rename(from, to, replaced)
   if @shelf.swap_remove(from) is some(reading) { @shelf[to] = reading }
-  @vacate(from, @departure_at(now))
+  @vacate(from, now.event)
   @writes.renamed(from, to, now)
 }
 
-fn Tracker.vacate(edit self, name: Str, departure: Departure) {
+fn Tracker.vacate(edit self, name: Str, departure: Timing) {
   if @writes.by_name.get(name) is some(write) { @vacancies.note(name, write, departure) }
 }
 
 fn Tracker.note_source(edit self, source: Source, change: Change, now: Instant) {
   if change.kind is :created | :written | :removed | :moved_away | :moved_here {
     @timeline.note_change(source)
-    @note_recent_save(now.time)
+    @note_recent_save(now.event.heard)
     @sources = :being_saved
   }
 
   if change.kind is :closed_after_write | :moved_here { @timeline.note_end(source) }
-  (@sources_need_reading, @last_source_event, @sources_quiet_since) = (true, now.number, now.time)
+  @sources_need_reading = true
+  (@last_source_event, @sources_quiet_since) = (now.event.number, now.event.heard)
 }
 
 fn Tracker.note_export(edit self, name: Str, change: Change, now: Instant) {
@@ -287,7 +293,7 @@ fn Tracker.note_export(edit self, name: Str, change: Change, now: Instant) {
     }
     :closed_after_write => @writes.closed(name, now)
     :metadata_changed => @writes.given_metadata(name, now)
-    :removed | :moved_away => @forget(name, @departure_at(now))
+    :removed | :moved_away => @forget(name, now.event)
     :moved_here => {
       @writes.removed(name)
       @writes.found(name, now)
@@ -296,17 +302,13 @@ fn Tracker.note_export(edit self, name: Str, change: Change, now: Instant) {
   }
 }
 
-fn Tracker.departure_at(self, now: Instant) -> Departure {
-  Departure { event: now.number, heard: now.time, not_before: @heard_until.monotonic }
-}
-
-fn Tracker.forget(edit self, name: Str, departure: Departure) {
+fn Tracker.forget(edit self, name: Str, departure: Timing) {
   @vacate(name, departure)
   @writes.removed(name)
   @unshelve(name, departure)
 }
 
-fn Tracker.unshelve(edit self, name: Str, departure: Departure) {
+fn Tracker.unshelve(edit self, name: Str, departure: Timing) {
   if @shelf.swap_remove(name)?.export is some(:whole(scan)) {
     @departures.note(scan.digest, departure)
   }
@@ -314,10 +316,10 @@ fn Tracker.unshelve(edit self, name: Str, departure: Departure) {
 
 // A file has left its name, and no event says where it went.
 fn Tracker.leave(edit self, name: Str, listed_as: Map<Int, Text>, now: Instant) {
-  if @writes.by_name.get(name)?.id is some(id) and listed_as.get(id) is some(to) and to != name {
+  if @writes.by_name.get(name)?.id() is some(id) and listed_as.get(id) is some(to) and to != name {
     @rename(name, to, now)
   } else {
-    @forget(name, @departure_at(now))
+    @forget(name, now.event)
   }
 }
 
@@ -328,9 +330,9 @@ fn Tracker.leave_folder(edit self, folder: Str, listed_as: Map<Int, Text>, now: 
 
   // If one write is unaccounted for, another may have been renamed over it, unseen.
   is_whole =
-    names.all(name => @writes.by_name.get(name).map(write => listed_as.has(write.id)) else true)
+    names.all(name => @writes.by_name.get(name).map(write => listed_as.has(write.id())) else true)
   for name in names {
-    if is_whole { @leave(name, listed_as, now) } else { @forget(name, @departure_at(now)) }
+    if is_whole { @leave(name, listed_as, now) } else { @forget(name, now.event) }
   }
 }
 
@@ -342,10 +344,10 @@ pub fn Tracker.note_gap(edit self, names: [Text], time: MonotonicTime) {
   for name in @writes.by_name.keys() + names { @writes.found(name, @next_instant(time)) }
   now = @next_instant(time)
   for name in Set.of(@shelf.keys()).difference(Set.of(names)) {
-    @unshelve(name, Departure { event: now.number, heard: now.time })
+    @unshelve(name, now.event.or_any_time_before())
   }
 
-  (@sources, @sources_need_reading, @last_source_event) = (:being_saved, true, now.number)
+  (@sources, @sources_need_reading, @last_source_event) = (:being_saved, true, now.event.number)
 }
 
 // Asks for a file to be read again, though it has had no event.
@@ -359,8 +361,8 @@ pub fn Tracker.note_filled(edit self, name: Str, time: MonotonicTime) {
 }
 
 // A new export has taken these names, so the empty files that had them count against no other.
-pub fn Tracker.fill_vacancies(edit self, names: [Text], export: Onset) {
-  @vacancies.forget(names, vacancy => vacancy.onset.event <= export.event)
+pub fn Tracker.fill_vacancies(edit self, names: [Text], export: Timing) {
+  @vacancies.forget(names, vacancy => vacancy.onset.number <= export.number)
 }
 
 pub fn Tracker.recheck_sources(edit self) { @sources_need_reading = true }
@@ -446,7 +448,7 @@ spec fn Tracker.accounts_for(self, history: History, write: Write) -> Bool {
 // Whether this accounts for one of `pending`, which has had no event since `as_of`.
 spec fn Tracker.is_end_of(self, one: Finished, pending: Writes, as_of: Int) -> Bool {
   pending.by_name.get(one.name) is some(write)
-    and write.last_event <= as_of
+    and write.latest.number <= as_of
     and @accounts_for(one.history, write)
 }
 
@@ -470,7 +472,7 @@ pub fn Tracker.accept_exports(edit self, as_of: Int, sightings: [Sighting]) -> L
   for at, sighting in sightings {
     invariant every file, later in @writes.by_name {
       (old @writes).by_name.get(file) is some(first)
-        and later.last_event == first.last_event
+        and later.latest.number == first.latest.number
         and (first.is_seen() or not later.is_seen())
         and every era: Int {
           if first.spans(era) { later.spans(era) }
@@ -479,11 +481,11 @@ pub fn Tracker.accept_exports(edit self, as_of: Int, sightings: [Sighting]) -> L
 
     Sighting { id, name, reading, stamps } = sighting
     write = copy (@writes.by_name.get(name) else break)
-    if write.id != id { break }  // It has been renamed, so its size isn't known.
+    if write.id() != id { break }  // It has been renamed, so its size isn't known.
 
     size = reading.stat?.size else 0
-    departure = Departure { event: write.last_event, heard: write.quiet_since }
-    if write.last_event > as_of or reading.export is :unfinished or waiting_sizes.has(size) {
+    departure = write.latest.or_any_time_before()
+    if write.latest.number > as_of or reading.export is :unfinished or waiting_sizes.has(size) {
       if size > 0 { waiting_sizes.add(size) }
     } else if reading.export is :absent {
       @forget(name, departure)
@@ -572,8 +574,8 @@ fn Tracker.finish(
 // Returns a time that a write's bytes didn't arrive before. Its events say that closely enough,
 // unless the watcher was held up, and then the stamps on the disk may say more.
 fn Tracker.arrival(self, write: Write, stamps: Stamps) -> Moment {
-  earliest = write.not_before.calendar
-  latest = earliest + (write.first_heard - write.not_before.monotonic)
+  earliest = write.earliest_date
+  latest = earliest + (write.first.heard - write.first.not_before)
 
   // A stamp is from a file's last change, which has to be one that this write didn't come before.
   own = if write.was_handled { none } else { stamps.file }

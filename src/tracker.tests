@@ -36,7 +36,7 @@ fn Tracker.sight(self, open: [Str] = []) -> List<Sighting> {
       :whole(Scan { digest: "1f", size: 5 })
     }
 
-    Sighting { id: @writes.by_name[name].id, name, reading: Reading { stat, export } }
+    Sighting { id: @writes.by_name[name].id(), name, reading: Reading { stat, export } }
   })
 }
 

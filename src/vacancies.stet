@@ -1,19 +1,19 @@
 // The empty files that have left their names. Many programs remove a file, or move it aside, just
 // before they put another in its place, so each still counts against the next new export there.
-import ./departures { Departure }
-import ./writes { Onset, Start, Write }
+import ./timing { Start, Timing, earlier }
+import ./writes { Write }
 
 // README.md says to wait this long after removing an empty file.
 const long_enough = 2s
 
 // `onset` and `start` are the empty file's own.
-pub data Vacancy { name: Text, onset: Onset, start: Start, departure: Departure }
+pub data Vacancy { name: Text, onset: Timing, start: Start, departure: Timing }
 
 // Whether an export began after the empty file did, and before that had been gone for long.
-pub fn Vacancy.counts_against(self, export: Onset) -> Bool {
+pub fn Vacancy.counts_against(self, export: Timing) -> Bool {
   // Two seconds is always enough, however late the watcher heard of either.
   claim every left: MonotonicTime, began: MonotonicTime {
-    if @departure.event <= export.event
+    if @departure.number <= export.number
         and @departure.not_before <= left
         and began - left >= 2s
         and began <= export.heard {
@@ -23,7 +23,7 @@ pub fn Vacancy.counts_against(self, export: Onset) -> Bool {
 
   // Under one never is, unless the watcher's timing of the two is out by over a second in all.
   claim every left: MonotonicTime, began: MonotonicTime {
-    if @onset.event <= export.event
+    if @onset.number <= export.number
         and began - left < 1s
         and left - @departure.not_before <= 900ms
         and export.heard - began <= 100ms {
@@ -31,10 +31,10 @@ pub fn Vacancy.counts_against(self, export: Onset) -> Bool {
     }
   }
 
-  claim if @onset.event <= export.event < @departure.event { result }
+  claim if @onset.number <= export.number < @departure.number { result }
 
-  @onset.event <= export.event
-    and (export.event < @departure.event or export.heard - @departure.not_before < long_enough)
+  @onset.number <= export.number
+    and (export.number < @departure.number or export.heard - @departure.not_before < long_enough)
 }
 
 // A watcher that was held up can't time the gap. `install`, and a move from another disk, leave
@@ -42,8 +42,8 @@ pub fn Vacancy.counts_against(self, export: Onset) -> Bool {
 fn Vacancy.seems_replaced_by(self, write: Write) -> Bool {
   write.was_stamped
     and write.names[0] == @name
-    and @onset.event <= write.id
-    and write.not_before.monotonic < @departure.heard
+    and @onset.number <= write.id()
+    and write.first.not_before < @departure.heard
 }
 
 pub type Vacancies { by_name: Map<Text, List<Vacancy>> = Map() }
@@ -51,7 +51,7 @@ pub type Vacancies { by_name: Map<Text, List<Vacancy>> = Map() }
 pub fn Vacancies.new() -> Vacancies { Vacancies {} }
 
 // Notes that a write has left a name.
-pub fn Vacancies.note(edit self, name: Str, write: Write, departure: Departure) {
+pub fn Vacancies.note(edit self, name: Str, write: Write, departure: Timing) {
   if not write.may_be_empty(departure.not_before) { return }
 
   // One that has been written is probably a scratch file, whose name may be used over and over.
@@ -70,7 +70,7 @@ pub fn Vacancies.start_of(self, write: Write) -> Start {
   var start = write.start
   for vacancy in @under(write.names) {
     if vacancy.counts_against(write.onset) or vacancy.seems_replaced_by(write) {
-      start = writes.earlier(start, vacancy.start)
+      start = earlier(start, vacancy.start)
     }
   }
 
@@ -81,8 +81,7 @@ pub fn Vacancies.start_of(self, write: Write) -> Start {
 pub fn Vacancies.ahead_of(self, export: Write) -> List<Text> {
   @by_name.filter_map((name, left) => {
     is_ahead = left.any(vacancy => {
-      vacancy.counts_against(export.onset)
-        and writes.earlier(export.start, vacancy.start) != export.start
+      vacancy.counts_against(export.onset) and earlier(export.start, vacancy.start) != export.start
     })
 
     if is_ahead { copy name } else { none }

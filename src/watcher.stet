@@ -15,8 +15,9 @@ import ./origin { Digest, EmptyFiles, History, Origin }
 import ./project { Beginnings, Export }
 import ./records { Records, Snapshot }
 import ./refusal { Refusal }
+import ./timing { Start, Timing }
 import ./tracker { Finished, Reading, Sighting, Stamps, Tracker }
-import ./writes { Onset, Start, Write }
+import ./writes { Write }
 
 // How often to look again while a file is unfinished, or a save's lead is running out.
 const tick = 100ms
@@ -34,7 +35,7 @@ const reading_time_per_round = 100ms
 const files_per_round = 50
 
 // When an export was being written. Eras mean nothing to another run, so this isn't saved.
-data Making { write_id: Int, onset: Onset, first_era: Int, last_era: Int }
+data Making { write_id: Int, onset: Timing, first_era: Int, last_era: Int }
 
 // A name that an export has had. If it was found there, nobody knows when it came.
 data Arrival { name: Text, size: Int, was_found: Bool }
@@ -250,7 +251,7 @@ fn Watcher.read_exports(edit self) -> Bool {
     }
 
     stamps = Stamps { file: changed, sources: saved }
-    sightings.push(Sighting { id: write.id, name, reading: Reading { stat, export }, stamps })
+    sightings.push(Sighting { id: write.id(), name, reading: Reading { stat, export }, stamps })
   }
 
   if read_count == 0 { return false }
@@ -289,7 +290,7 @@ fn Watcher.read_new_export(
     glimpsed[held.digest] = held.size
 
     // A recorded export that's only been opened is an original like any other.
-    is_only_opened = write.was_found() and write.last_written == write.id
+    is_only_opened = write.was_found() and write.last_written == write.id()
     is_original = originals.has(held.digest)
       or (is_only_opened and @past.records.origin(held.digest) is not :absent)
     if not is_original { may_be_headings.push(held.digest) }
@@ -311,7 +312,7 @@ fn Watcher.read_new_export(
 }
 
 fn is_quiet(write: Write, now: MonotonicTime) -> Bool {
-  now - write.quiet_since >= tracker.settling_time
+  now - write.latest.heard >= tracker.settling_time
 }
 
 fn has_settled(folder: io.Folder, name: Str, write: Write, now: MonotonicTime) -> Bool {
@@ -391,7 +392,7 @@ fn Watcher.record(edit self, finished: Finished) {
   if finished.write.start is :at(first_era) and finished.history is :seen(_) {
     first_pass = if finished.extends is some(earlier) { @makings.get(earlier)?.onset } else { none }
     @makings[finished.scan.digest] = Making {
-      write_id: finished.write.id,
+      write_id: finished.write.id(),
       onset: finished.write.onset.or_earlier(first_pass else finished.write.onset),
       first_era,
       last_era: finished.write.last_era,
@@ -466,7 +467,7 @@ fn Watcher.record_filling(self, digest: Str, had: Origin, name: Str, start: Star
 }
 
 // A temporary file that's already recorded may have taken the name of an empty file that has left.
-fn Watcher.record_vacancies(edit self, finished: Finished, onset: Onset) {
+fn Watcher.record_vacancies(edit self, finished: Finished, onset: Timing) {
   (digest, names, kept) = (finished.scan.digest, finished.write.names, @past.records)
   for vacancy in @tracker.vacancies.under(names) {
     :found(had) = kept.origin(digest) else return

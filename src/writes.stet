@@ -1,42 +1,6 @@
 // The files in exports/ that have changed and haven't been read since, and those that are empty.
 import io
-import ./events { Time }
-import ./origin { Doubt }
-
-// The era in which a write began, or why that isn't known.
-pub type Start = at(Int) | doubted(Doubt)
-
-// A doubted start may be as early as any.
-spec fn is_by(start: Start, era: Int) -> Bool {
-  if start is :at(first) { first <= era }
-}
-
-pub fn earlier(a: Start, b: Start) -> Start {
-  // Combining two starts never makes either of them look later or surer.
-  claim if result is :at(era) {
-    a is :at(first) and b is :at(second) and era == min(first, second)
-  }
-
-  match (a, b) {
-    (:at(first), :at(second)) => :at(min(first, second))
-    (:doubted(_), _) => a
-    (_, :doubted(_)) => b
-  }
-}
-
-// When an event came. `number` counts the events, and `not_before` is the earliest that it could
-// have happened.
-pub data Instant { number: Int, time: MonotonicTime, not_before: Time, era: Int, start: Start }
-
-// Whether an export that begins now may be made from this era.
-pub spec fn Instant.reaches(self, era: Int) -> Bool { is_by(@start, era) and era <= @era }
-
-// The event that an export's start goes back to, and when that was read.
-pub data Onset { event: Int, heard: MonotonicTime }
-
-pub fn Onset.or_earlier(self, other: Onset) -> Onset {
-  if other.event < @event { other } else { self }
-}
+import ./timing { Instant, Start, Timing, earlier, is_by }
 
 pub type Stage =
   | touched  // It was renamed, opened or given other metadata, so its bytes are likely the same.
@@ -54,28 +18,38 @@ fn Stretch.joined(self, other: Stretch?) -> Stretch {
   Stretch { first: min(@first, more.first), end: max(@end, more.end) }
 }
 
+// What's known of one file, from its first event until it has been read.
 pub data Write {
-  id: Int,                     // the number of its first event
-  first_heard: MonotonicTime,  // when that was read
   stage: Stage,
-  start: Start,
-  onset: Onset,  // its own, or that of an empty file that it fills or a lost one that it may copy
-  not_before: Time,
-  last_era: Int,
   names: List<Text>,
-  // The names of earlier writes that were gone before they were read. This may have their bytes.
-  may_copy: Stretch? = none,
-  oldest_id: Int,  // of those writes and this one
   is_closed: Bool,
-  was_stamped: Bool = false,  // its date or mode was set between its last write and its close
-  filled_by: MonotonicTime? = none,  // when it was first seen to have bytes, since its last write
-  was_handled: Bool = false,  // since its last write, it's been renamed, or touched once closed
   needs_reading: Bool = true,
   stat: io.Stat? = none,  // what it's known by, if it's renamed to where there's no watch yet
-  last_written: Int,      // the number of the last event that gave it bytes
-  last_event: Int,
-  quiet_since: MonotonicTime,
+
+  // Its own events.
+  first: Timing,
+  latest: Timing,
+  last_written: Int,                 // the number of the last one that gave it bytes
+  filled_by: MonotonicTime? = none,  // when it was first seen to have bytes, since that one
+
+  // How long the export lasted. `start` and `onset` go back to an empty file that it fills, or to a
+  // lost write that it may copy.
+  start: Start,
+  onset: Timing,
+  last_era: Int,
+
+  // The earlier writes that were gone before they were read. This may have their bytes.
+  may_copy: Stretch? = none,  // their names
+  oldest_id: Int,             // of those writes and this one
+
+  // What shows whether it was made here or brought in.
+  earliest_date: Moment,      // of its first event
+  was_stamped: Bool = false,  // its date or mode was set between its last write and its close
+  was_handled: Bool = false,  // since its last write, it's been renamed, or touched once closed
 }
+
+// A write keeps this through any renames.
+pub fn Write.id(self) -> Int { @first.number }
 
 pub spec fn Write.began_by(self, era: Int) -> Bool { @stage != :touched and is_by(@start, era) }
 
@@ -96,25 +70,21 @@ pub fn Write.may_be_empty(self, since: MonotonicTime) -> Bool {
 
 fn Write.new(name: Str, stage: Stage, start: Start, now: Instant) -> Write {
   Write {
-    id: now.number,
-    first_heard: now.time,
     stage,
-    start,
-    onset: Onset { event: now.number, heard: now.time },
-    not_before: now.not_before,
-    last_era: now.era,
     names: [copy name],
-    oldest_id: now.number,
     is_closed: true,
-    last_written: now.number,
-    last_event: now.number,
-    quiet_since: now.time,
+    first: now.event,
+    latest: now.event,
+    last_written: now.event.number,
+    start,
+    onset: now.event,
+    last_era: now.era,
+    oldest_id: now.event.number,
+    earliest_date: now.earliest_date,
   }
 }
 
-fn Write.stir(edit self, now: Instant) {
-  (@last_event, @quiet_since, @needs_reading) = (now.number, now.time, true)
-}
+fn Write.stir(edit self, now: Instant) { (@latest, @needs_reading) = (now.event, true) }
 
 // A file that's renamed over an empty one, or one that may be empty, began no later than that did.
 fn Write.take_place_of(edit self, replaced: Write) {
@@ -184,7 +154,11 @@ pub fn Writes.empty_before(self, export: Write) -> List<Text> {
   })
 
   present + @losses.filter_map((name, loss) => {
-    if loss.may_copy(export.id) and earlier(start, loss.start) != start { copy name } else { none }
+    if loss.may_copy(export.id()) and earlier(start, loss.start) != start {
+      copy name
+    } else {
+      none
+    }
   })
 }
 
@@ -257,7 +231,7 @@ pub fn Writes.written(edit self, name: Str, now: Instant) {
 
   edit write = @by_name[name]
   (write.stage, write.last_era, write.is_closed) = (:written, now.era, false)
-  (write.last_written, write.filled_by) = (now.number, none)
+  (write.last_written, write.filled_by) = (now.event.number, none)
   (write.was_stamped, write.was_handled) = (false, false)
   write.stir(now)
 }
@@ -373,7 +347,7 @@ fn Writes.pass_on(edit self, take lost: Write) {
       and write.start
         == if lost.stage is :written | :placed
             and before.stage is :created | :written
-            and before.last_written > lost.id {
+            and before.last_written > lost.id() {
               earlier(before.start, lost.start)
             } else {
               before.start
@@ -394,14 +368,14 @@ fn Writes.pass_on(edit self, take lost: Write) {
       @by_name.get(name)?.start
         == if not _rest.has(name)
             and before.stage is :created | :written
-            and before.last_written > lost.id {
+            and before.last_written > lost.id() {
               earlier(before.start, lost.start)
             } else {
               before.start
             }
     }
 
-    if write.last_written > lost.id and write.stage is :created | :written {
+    if write.last_written > lost.id() and write.stage is :created | :written {
       write.start = earlier(write.start, lost.start)
       write.onset = write.onset.or_earlier(lost.onset)
       write.may_copy = names.joined(write.may_copy)

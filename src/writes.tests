@@ -1,11 +1,12 @@
+const time = MonotonicTime.distant_past()
+
 // Plays events such as "write a" or "rename a b". The word "save" starts a new era.
 fn play(events: Str) -> Writes {
   var writes = Writes.new(), era = 0
   for number, event in events.split(',').list() {
     now = Instant {
-      number,
-      time: MonotonicTime.distant_past(),
-      not_before: Time { monotonic: MonotonicTime.distant_past(), calendar: Moment.epoch() },
+      event: Timing { number, not_before: time, heard: time },
+      earliest_date: Moment.epoch(),
       era,
       start: :at(era),
     }
