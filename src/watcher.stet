@@ -12,12 +12,12 @@ import ./events { Events }
 import ./glimpses { Glimpse, Glimpses, Outcome }
 import ./needs { Needs }
 import ./origin { Digest, EmptyFiles, History, Origin }
-import ./project { Beginnings, Export }
+import ./project { Export }
+import ./reader
 import ./records { Records, Snapshot }
 import ./refusal { Refusal }
 import ./timing { Start, Timing }
-import ./tracker { Finished, Reading, Sighting, Stamps, Tracker }
-import ./writes { Write }
+import ./tracker { Finished, Tracker }
 
 // How often to look again while a file is unfinished, or a save's lead is running out.
 const tick = 100ms
@@ -29,10 +29,6 @@ const resting_tick = 400ms
 
 // How long the checklist waits for unfinished files before it's printed without them.
 const patience = 1s
-
-// A round reads at most this much, so that a large backlog doesn't keep saves from being read.
-const reading_time_per_round = 100ms
-const files_per_round = 50
 
 // When an export was being written. Eras mean nothing to another run, so this isn't saved.
 data Making { write_id: Int, onset: Timing, first_era: Int, last_era: Int }
@@ -212,54 +208,14 @@ fn Watcher.read_exports(edit self) -> Bool {
   }
 
   if @tracker.writes.are_all_read() { return false }
-  (folder, as_of, began) = (@folder(), @tracker.event_count, Clock.monotonic())
-  var sightings = List<Sighting>(), read_count = 0, has_backlog = false
-  var originals = copy @tracker.lately_read, is_original_settling = false
-  saved = project.sources_last_changed(folder)
-  var open = Map<Text, Int>()  // the sizes of the files that have been passed over
-  for name in @tracker.writes.in_order() {
-    has_backlog = read_count >= files_per_round
-      or (read_count > 0 and Clock.monotonic() - began >= reading_time_per_round)
-    if has_backlog { break }
-
-    stat = project.stat_export(folder, name)
-    if stat is some(found) and found.size > 0 { @tracker.note_filled(name, Clock.monotonic()) }
-    write = @tracker.writes.by_name[name]
-
-    // What looks like a new export may be a copy of any other file, with more added. Its original
-    // has to be read first.
-    is_due =
-      has_settled(folder, name, write, began) and not (is_original_settling and write.is_seen())
-    export: Export = if not is_due {
-      :unfinished
-    } else if write.is_seen() {
-      @read_new_export(folder, name, stat?.size else 0, originals, open)
-    } else {
-      project.read_export(folder, name, @tracker.last_sizes([name]))
-    }
-
-    if is_due { read_count += 1 } else { open[name] = stat?.size else 0 }
-    if export is :whole(scan) { originals[scan.digest] = scan.size }
-    if write.stage == :written and write.is_closed and not is_quiet(write, began) {
-      is_original_settling = true
-    }
-
-    changed = if is_due and write.is_seen() {
-      project.last_changed(folder, project.export_path(name))
-    } else {
-      none
-    }
-
-    stamps = Stamps { file: changed, sources: saved }
-    sightings.push(Sighting { id: write.id(), name, reading: Reading { stat, export }, stamps })
-  }
-
-  if read_count == 0 { return false }
+  as_of = @tracker.event_count
+  pass = reader.read_settled(@folder(), edit @tracker, edit @glimpses, @past.records)
+  if pass.read_count == 0 { return false }
 
   // The sources are read again, in case they were saved in a way that makes no event. That also
   // catches up with the exports' events.
   if not @read_sources() { return false }
-  finished = @tracker.accept_exports(as_of, sightings)
+  finished = @tracker.accept_exports(as_of, pass.sightings)
   for one in finished {
     @record(one)
     if @makings.get(one.scan.digest) is some(making) {
@@ -270,56 +226,7 @@ fn Watcher.read_exports(edit self) -> Bool {
   }
 
   @keep_today_if_needed()
-  has_backlog and not finished.is_empty()
-}
-
-// Reads what looks like a new export. It may begin with one of `originals`, or with an open file.
-fn Watcher.read_new_export(
-  edit self,
-  folder: io.Folder,
-  name: Str,
-  size: Int,
-  originals: Beginnings,
-  open: Map<Text, Int>,
-) -> Export {
-  var glimpsed: Beginnings = Map(), may_be_headings = List<Digest>()
-  for other, other_size in open {
-    if not 0 < other_size < size { continue }
-    write = @tracker.writes.by_name[other]
-    held = @glimpses.look(folder, other, write, other_size, name) else continue
-    glimpsed[held.digest] = held.size
-
-    // A recorded export that's only been opened is an original like any other.
-    is_only_opened = write.was_found() and write.last_written == write.id()
-    is_original = originals.has(held.digest)
-      or (is_only_opened and @past.records.origin(held.digest) is not :absent)
-    if not is_original { may_be_headings.push(held.digest) }
-  }
-
-  var export = if glimpsed.is_empty() {
-    project.read_export(folder, name, originals)
-  } else {
-    for digest, bytes in originals { glimpsed[digest] = bytes }
-    project.read_export(folder, name, glimpsed)
-  }
-
-  if edit export is :whole(scan) {
-    @glimpses.suspect(scan.digest, scan.begins_with)
-    scan.begins_with.retain(digest => not may_be_headings.has(digest))
-  }
-
-  export
-}
-
-fn is_quiet(write: Write, now: MonotonicTime) -> Bool {
-  now - write.latest.heard >= tracker.settling_time
-}
-
-fn has_settled(folder: io.Folder, name: Str, write: Write, now: MonotonicTime) -> Bool {
-  // A link or a pipe is created and never closed, so only a write shows that a close is to come.
-  seems_open = write.stage == :written and not write.is_closed
-  is_quiet(write, now)
-    and not (project.is_open_for_writing(folder, project.export_path(name)) else seems_open)
+  pass.has_backlog and not finished.is_empty()
 }
 
 fn Watcher.record(edit self, finished: Finished) {
