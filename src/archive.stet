@@ -3,7 +3,7 @@ import ./contents { Contents, Selection }
 import ./designs { Design, is_list, is_master }
 import ./master { Drawings, Master, Part }
 import ./origin { Digest, Doubt, Label, Origin, Version }
-import ./records { Records, Snapshot }
+import ./records { Records }
 
 // Why an old version can't be used. A text that isn't kept was cleared by `clean`, or is damaged.
 pub table Flaw | reason: Str {
@@ -70,7 +70,7 @@ fn read_list(kept: Records, digest: Str) -> Recalled<Frozen<Contents>> {
   :usable(Frozen.of(contents.parse(text) catch _ { return :flawed(:mistaken) }))
 }
 
-fn Archive.has_mistake(edit self, version: Version) -> Bool {
+pub fn Archive.has_mistake(edit self, version: Version) -> Bool {
   @master_at(version.master) is :flawed(:mistaken)
     or @list_at(version.contents) is :flawed(:mistaken)
 }
@@ -84,24 +84,6 @@ pub fn Archive.is_draft(edit self, made: Origin, list: Contents) -> Bool {
     and made.bundle_in(list) is none
     and made.history is :seen(seen)
     and not (@list_at(seen.began.contents) is :usable(then) and made.bundle_in(then) is not none)
-}
-
-// Labels an export that has no label. That waits for the disk, so it's left out if the export will
-// always be uncertain, for the same reason. `has_twin` says that it was found as a different bundle
-// too, and then a draft is neither, even if one of them is later removed.
-pub fn Archive.label(
-  edit self,
-  export: Str,
-  name: Str,
-  has_twin: Bool,
-  snapshot: Snapshot,
-  list: Contents,
-) {
-  :found(had) = @records.origin(export) else return
-  :seen(seen) = had.history else return
-  if has_twin and @is_draft(had, list) { return @records.doubt(export, had, :twin) }
-  if had.label is not none or (not had.can_fill() and @has_mistake(seen.began)) { return }
-  @records.label(export, had, name, snapshot, list)
 }
 
 // Whether these are the lines that an export was made by: those of its first name that `list` has,

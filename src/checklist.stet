@@ -104,12 +104,8 @@ pub proof fn amending_never_freshens(had: Origin, amended: Origin, standard: Sta
 }
 
 // Returns the digests of the bytes that are there as bundles with different pieces or sizes.
-pub fn twins_among(exports: Map<Text, Export>, design: Design) -> Set<Digest> {
-  var bundles = Map<Digest, List<Text>>()
-  for name, export in exports {
-    if export is :whole(scan) { bundles.get_or_insert(scan.digest, []).push(name) }
-  }
-
+fn twins_among(exports: Map<Text, Export>, design: Design) -> Set<Digest> {
+  bundles = project.names_by_digest(exports)
   Set.of(bundles.keys().filter(digest => design.are_unlike(bundles[digest])))
 }
 

@@ -44,7 +44,8 @@ pub fn Design.parse(snapshot: Snapshot) -> Design {
   }
 }
 
-// Whether these bundles don't all have the same pieces and sizes.
+// Whether these bundles don't all have the same pieces and sizes. If they have the same bytes even
+// so, they're *twins*, and at most one of them can be right.
 pub fn Design.are_unlike(self, bundles: [Text]) -> Bool {
   bundles.size > 1 and bundles[1..].any(other => @parts_of(other) != @parts_of(bundles[0]))
 }

@@ -72,6 +72,16 @@ pub type Beginnings = Map<Digest, Int>
 // What's under a name in exports/.
 pub type Export = absent | unfinished | unreadable(FsError) | whole(Scan)
 
+// Groups the files that have the same bytes.
+pub fn names_by_digest(exports: Map<Text, Export>) -> Map<Digest, List<Text>> {
+  var names = Map<Digest, List<Text>>()
+  for name, export in exports {
+    if export is :whole(whole) { names.get_or_insert(whole.digest, []).push(name) }
+  }
+
+  names
+}
+
 pub fn export_path(name: Str) -> Text { "{exports_name}/{name}" }
 
 pub fn export_at(path: Str) -> Str? { path.strip_prefix("{exports_name}/") }

@@ -1,20 +1,20 @@
 // The event loop: it reads what has changed, records the exports and prints the checklist.
 import io
-import printf
 import system
 import unix { Change }
-import zone { Zone }
 import ./archive { Archive }
 import ./checklist
-import ./contents { Contents }
-import ./designs { Design }
+import ./contents
+import ./designs
+import ./display { Display }
 import ./events { Events }
 import ./glimpses { Glimpse, Glimpses, Outcome }
+import ./labels { Labels }
 import ./needs { Needs }
 import ./origin { Digest, EmptyFiles, History, Origin }
 import ./project { Export }
 import ./reader
-import ./records { Records, Snapshot }
+import ./records { Records }
 import ./refusal { Refusal }
 import ./timing { Start, Timing }
 import ./tracker { Finished, Tracker }
@@ -33,23 +33,18 @@ const patience = 1s
 // When an export was being written. Eras mean nothing to another run, so this isn't saved.
 data Making { write_id: Int, onset: Timing, first_era: Int, last_era: Int }
 
-// A name that an export has had. If it was found there, nobody knows when it came.
-data Arrival { name: Text, size: Int, was_found: Bool }
-
 type Watcher {
   top: Path,
   events: Events,
   tracker: Tracker,
   past: Archive,
-  time_zone: Zone,
+  display: Display,
   news_since: MonotonicTime? = none,  // when the printed checklist may have gone out of date
-  printed: Text = "",
   source_stats: List<io.Stat?> = [],
   makings: Map<Digest, Making> = Map(),
   needs: Needs = Needs.new(),
   glimpses: Glimpses = Glimpses.new(),
-  // The names that exports with no label have been given since the last checklist, in order.
-  arrivals: Map<Digest, List<Arrival>> = Map(),
+  labels: Labels = Labels.new(),
 }
 
 // Whether a path is this prefix and then no more than a name.
@@ -91,18 +86,13 @@ pub fn run(top: Path, lead: Duration) {
     else fail Refusal { message: "another watcher is running in this folder" }
   _ = take turn
 
-  time_zone = zone.local(system.time_zone()) catch e {
-    Log.line("times are in UTC: {e}")
-    Zone.new_utc()
-  }
-
   // The watch begins before the listing, so that no file can arrive unseen between the two.
   var watcher = Watcher {
     top,
+    display: Display.new(),
     tracker: Tracker.new(Clock.now(), lead),
     events: Events.start(top),
     past: Archive.new(kept),
-    time_zone,
   }
 
   watcher.list_exports()
@@ -126,8 +116,7 @@ fn Watcher.round(edit self) {
     @news_since = none
     @settle_glimpses()
     @record_losses()
-    @label_arrivals()
-    @print_checklist()
+    @label_and_print()
   }
 
   is_at_rest = @tracker.is_idle() and not @tracker.is_within_lead() and @news_since is none
@@ -265,7 +254,7 @@ fn Watcher.record(edit self, finished: Finished) {
   }
 
   if known is :found(had) {
-    if had.label is none { @note_arrivals(finished) }
+    if had.label is none { @labels.note_arrivals(finished) }
 
     // It may have been exported again, from a version that has been saved over since.
     @needs.note(finished.scan.digest, had)
@@ -445,59 +434,6 @@ fn Watcher.record_losses(edit self) {
   @tracker.forget_losses()
 }
 
-fn Watcher.note_arrivals(edit self, finished: Finished) {
-  for at, name in finished.write.names {
-    was_found = at == 0 and finished.write.was_found()
-    arrival = Arrival { name, size: finished.scan.size, was_found }
-    @arrivals.get_or_insert(finished.scan.digest, []).push(arrival)
-  }
-}
-
-// An export is the first bundle whose name it had, even if it has moved on, or the master has a
-// mistake that keeps the checklist from being made.
-fn Watcher.label_arrivals(edit self) {
-  :found(snapshot) = @tracker.sources else return
-  list = contents.parse(snapshot.contents) catch _ { return }  // They wait until it's mended.
-  unread_sizes = @sizes_of_unread_finds(list)
-  for digest, arrivals in replace(edit @arrivals, Map()) {
-    listed = arrivals.filter(one => list.bundles.has(one.name))
-    first = listed.first() else continue
-    has_twin: Bool? = if not first.was_found {
-      false
-    } else if unread_sizes.has(first.size) {
-      none
-    } else {
-      // Of the names that it was found under, none came before another.
-      are_unlike(listed.filter(one => one.was_found).map(one => copy one.name), snapshot)
-    }
-
-    if has_twin is some(answer) {
-      @past.label(digest, first.name, answer, snapshot, list)
-    } else {
-      @arrivals[digest] = arrivals
-    }
-  }
-}
-
-// Returns none if that has to wait for the master to be mended.
-fn are_unlike(bundles: [Text], snapshot: Snapshot) -> Bool? {
-  if bundles.size == 1 { return false }
-  design = Design.parse(snapshot) catch _ { return none }
-  design.are_unlike(bundles)
-}
-
-// A bundle that was found, and hasn't been read yet, may be the twin of any other of its size.
-fn Watcher.sizes_of_unread_finds(self, list: Contents) -> Set<Int> {
-  folder = @folder()
-  Set.of(@tracker.writes.by_name.filter_map((name, write) => {
-    if write.was_found() and list.bundles.has(name) {
-      project.stat_export(folder, name)?.size
-    } else {
-      none
-    }
-  }))
-}
-
 fn may_copy_another_bundle(finished: Finished) -> Bool {
   (names, may_copy) = (finished.write.names, finished.may_copy)
   may_copy.any(name => names != [name]) and finished.editions.any(edition => {
@@ -508,38 +444,28 @@ fn may_copy_another_bundle(finished: Finished) -> Bool {
   })
 }
 
-fn Watcher.print_checklist(edit self) {
-  text = @checklist() catch Refusal(found) {
-    "No bundle can be checked: {printf.replace_control_chars(found.message)}\n"
+// Labels the exports, and then prints the checklist if that has changed.
+fn Watcher.label_and_print(edit self) {
+  folder = @folder()
+  (snapshot, design) = designs.usable(@tracker.sources) catch reason {
+    @labels.label_arrivals(edit @past, folder, @tracker, none)
+    return @display.show_refusal(reason)
   }
 
-  if text == @printed { return }
-  io.write_stdout("== {@time_zone.format("%Y-%m-%d %H:%M:%S", Clock.now())} ==\n{text}\n")
-  @printed = text
-}
-
-fn Watcher.checklist(edit self) -> Text {
-  (snapshot, design) = designs.usable(@tracker.sources)
-  folder = @folder()
+  @labels.label_arrivals(edit @past, folder, @tracker, design)
   var exports = Map<Text, Export>()
   for name, _ in design.contents.bundles { exports[name] = @shelved(folder, name) }
-  twins = checklist.twins_among(exports, design)
-  for name, export in exports {
-    if export is :whole(scan) and not @arrivals.has(scan.digest) {
-      @past.label(scan.digest, name, twins.has(scan.digest), snapshot, design.contents)
-    }
-  }
+  @labels.label_bundles(edit @past, exports, snapshot, design)
 
   accepted = @past.records.accepted()
-  checklist
-    .build(
-      edit @past,
-      design,
-      accepted,
-      name => copy exports[name],
-      name => project.stat_export(folder, name),
-    )
-    .text()
+  found = checklist.build(
+    edit @past,
+    design,
+    accepted,
+    name => copy exports[name],
+    name => project.stat_export(folder, name),
+  )
+  @display.show(found.text())
 }
 
 // Returns the last reading of a file, if that still holds.
