@@ -1,4 +1,6 @@
 // Gives each new export a record, and amends a record when more is learned about its making.
+part appends, backdating
+
 import io
 import ./contents
 import ./glimpses { Glimpse, Glimpses, Outcome }
@@ -90,8 +92,12 @@ pub fn Recorder.record(
 fn Recorder.record_new(edit self, finished: Finished, tracked: Tracker, glimpsed: Glimpses) {
   for edition in finished.editions { @kept.keep_texts(edition.snapshot()) }
   history = if may_copy_another_bundle(finished) { :doubted(:maybe_copy) } else { finished.history }
-  var made = Origin { history, names: finished.write.names, may_fill: may_fill(finished) }
-  if finished.extends is some(original) { made = @as_append(made, finished, original, tracked) }
+  own = Origin { history, names: finished.write.names, may_fill: may_fill(finished) }
+  var made = match finished.extends {
+    some(original) => @as_append(own, finished, original, tracked)
+    none => own
+  }
+
   made.may_be_append = glimpsed.is_suspect(finished.scan.digest)
   _ = @kept.add(finished.scan.digest, made)
   @note_making(finished)
@@ -161,151 +167,4 @@ fn Recorder.kept_history(self, first: Int, last: Int, tracked: Tracker) -> Histo
   (history, editions) = tracked.history(first, last)
   for edition in editions { @kept.keep_texts(edition.snapshot()) }
   history
-}
-
-// Returns the origin of a new file that's `original` with more added. `own` is what it would have
-// had otherwise.
-fn Recorder.as_append(
-  edit self,
-  own: Origin,
-  finished: Finished,
-  original: Digest,
-  tracked: Tracker,
-) -> Origin {
-  :found(beginning) = @kept.origin(original)
-    else return Origin { ..own, history: :doubted(:unwatched) }
-
-  Log.line("{finished.name} counts as an addition to what was made as {beginning.names}")
-  @needs.note(finished.scan.digest, beginning)
-  @continued(original, beginning, finished.write.start, tracked).extended(own.history)
-}
-
-// Whether a history has every save since an export was finished or confirmed, until `resumed`.
-spec fn Recorder.has_saves_between(
-  self,
-  history: History,
-  export: Digest,
-  resumed: Start,
-  tracked: Tracker,
-) -> Bool {
-  if history is :seen(_) and resumed is :at(last) {
-    (tracked.confirmed_in.get(export) else @makings.get(export)?.last_era) is some(ended)
-      and every era in ended + 1..last + 1 { tracked.is_in(era, history) }
-  }
-}
-
-// Returns an export's origin with the saves between its end and an append that begins at `resumed`.
-fn Recorder.continued(self, export: Str, made: Origin, resumed: Start, tracked: Tracker) -> Origin {
-  claim if succeeds {
-    result.is_no_fresher_than(made) and @has_saves_between(result.history, export, resumed, tracked)
-  }
-
-  :at(era) = resumed else return made
-
-  // If it was finished before this run, nobody knows what has been saved and undone since.
-  ended = tracked.confirmed_in.get(export) else @makings.get(export)?.last_era
-  last_era = ended else return made.extended(:doubted(:unwatched))
-  if last_era < era { made.extended(@kept_history(last_era, era, tracked)) } else { made }
-}
-
-// An export that begins with an open file is an append after all, unless that was just a heading.
-// Returns whether any record was amended.
-pub fn Recorder.note_outcome(self, outcome: Outcome, tracked: Tracker, glimpsed: Glimpses) -> Bool {
-  var has_amended = false
-  for export in outcome.glimpse.suspects {
-    // A record that's older than the glimpse, or has been confirmed since, isn't in question.
-    making = @makings.get(export) else continue
-    :found(had) = @kept.origin(export) else continue
-    if not had.may_be_append { continue }
-
-    var made = copy had
-    if not outcome.is_heading {
-      made = @as_late_append(had, making.first_era, outcome.glimpse, tracked)
-    }
-
-    made.may_be_append = glimpsed.is_suspect(export)
-    @kept.amend(export, had, made)
-    has_amended = true
-  }
-
-  has_amended
-}
-
-// Returns the origin of an export that began in this era as a copy of what was glimpsed.
-fn Recorder.as_late_append(
-  self,
-  had: Origin,
-  era: Int,
-  glimpse: Glimpse,
-  tracked: Tracker,
-) -> Origin {
-  claim if succeeds { result.is_no_fresher_than(had) }
-
-  (digest, names) = (glimpse.scan.digest, glimpse.write.names)
-  original = match (@kept.origin(digest), glimpse.write.start) {
-    (:found(known), _) => @continued(digest, known, :at(era), tracked)
-    (:absent, :at(first)) => Origin {
-      history: @kept_history(first, max(first, era), tracked),
-      names,
-    }
-    (:absent, :doubted(doubt)) => Origin { history: :doubted(doubt), names }
-    (:damaged, _) => Origin { history: :doubted(:unwatched), names }
-  }
-
-  edition = tracked.history(era, era).1.first() else panic("its making was seen")
-  list = contents.parse(edition.contents.value) catch _ { return had }  // That's uncertain anyway.
-  had.appended_to(original, list, edition.version.contents)
-}
-
-// Gives a draft that's already recorded the start of an empty file whose place it may have taken.
-fn Recorder.backdate(self, digest: Str, had: Origin, name: Str, start: Start, tracked: Tracker) {
-  proved require had.label is none
-
-  claim if succeeds
-      and start is :at(emptied)
-      and @makings.get(digest) is some(making)
-      and emptied < making.first_era {
-    any Records.add_beginning(_, export, _, beginning) returned _ {
-      export == digest and every era in emptied..making.first_era { tracked.is_in(era, beginning) }
-    }
-  }
-
-  folder = io.Folder.open_to_read(@top)
-  match start {
-    :at(emptied) => if @makings.get(digest) is some(making) and emptied < making.first_era {
-      @kept.add_beginning(digest, had, @kept_history(emptied, making.first_era, tracked))
-    }
-    :doubted(doubt) => if had.may_have_filled(name, file => project.stat_export(folder, file)) {
-      @kept.add_beginning(digest, had, :doubted(doubt))
-    }
-  }
-}
-
-// A draft that's already recorded may have taken the name of an empty file that has left.
-fn Recorder.backdate_for_vacancies(self, finished: Finished, onset: Timing, edit tracked: Tracker) {
-  (digest, names) = (finished.scan.digest, finished.write.names)
-  for vacancy in tracked.vacancies.under(names) {
-    :found(had) = @kept.origin(digest) else return
-    if had.label is not none { return }  // An old export leaves them for the next new one.
-    if had.can_fill() and vacancy.counts_against(onset) {
-      @backdate(digest, had, vacancy.name, vacancy.start, tracked)
-    }
-  }
-
-  tracked.fill_vacancies(names, onset)
-}
-
-// A write that was lost may have been any draft, put on an empty file. This has to come before that
-// draft is labeled as a bundle, which makes it an old export.
-pub fn Recorder.backdate_for_losses(self, edit tracked: Tracker) {
-  for digest, _ in tracked.lately_read {
-    for name, loss in tracked.writes.losses {
-      if @makings.get(digest) is some(making) and not loss.may_copy(making.write_id) { continue }
-      :found(had) = @kept.origin(digest) else break
-      if not had.can_fill() { break }
-      @backdate(digest, had, name, loss.start, tracked)
-    }
-  }
-
-  tracked.forget_losses()
 }
