@@ -20,8 +20,10 @@ fn Recorder.backdate(self, digest: Str, had: Origin, name: Str, start: Start, tr
     :at(emptied) => if @makings.get(digest) is some(making) and emptied < making.first_era {
       @kept.add_beginning(digest, had, @kept_history(emptied, making.first_era, tracked))
     }
-    :doubted(doubt) => if had.may_have_filled(name, file => project.stat_export(folder, file)) {
-      @kept.add_beginning(digest, had, :doubted(doubt))
+    :doubted(doubt) => {
+      if empties.may_have_filled_unseen(had, name, file => project.stat_export(folder, file)) {
+        @kept.add_beginning(digest, had, :doubted(doubt))
+      }
     }
   }
 }
@@ -32,7 +34,7 @@ fn Recorder.backdate_for_vacancies(self, finished: Finished, onset: Timing, edit
   for vacancy in tracked.vacancies.under(names) {
     :found(had) = @kept.origin(digest) else return
     if had.label is not none { return }  // An old export leaves them for the next new one.
-    if had.can_fill() and vacancy.counts_against(onset) {
+    if empties.can_count_against(had) and vacancy.counts_against(onset) {
       @backdate(digest, had, vacancy.name, vacancy.start, tracked)
     }
   }
@@ -45,9 +47,12 @@ fn Recorder.backdate_for_vacancies(self, finished: Finished, onset: Timing, edit
 pub fn Recorder.backdate_for_losses(self, edit tracked: Tracker) {
   for digest, _ in tracked.lately_read {
     for name, loss in tracked.writes.losses {
-      if @makings.get(digest) is some(making) and not loss.may_copy(making.write_id) { continue }
+      if @makings.get(digest) is some(making) and not loss.counts_against(making.write_id) {
+        continue
+      }
+
       :found(had) = @kept.origin(digest) else break
-      if not had.can_fill() { break }
+      if not empties.can_count_against(had) { break }
       @backdate(digest, had, name, loss.start, tracked)
     }
   }

@@ -5,6 +5,7 @@ import ./archive { Archive }
 import ./contents
 import ./designs { Design }
 import ./differences { Accepted }
+import ./empties
 import ./master { Drawings, Master, Part }
 import ./origin { Digest, Doubt, Origin, Version }
 import ./project { Export }
@@ -184,7 +185,9 @@ fn examine(
       }
   }
 
-  claim if succeeds and result.status is :current | :stale { Origin.may_have_filled returned false }
+  claim if succeeds and result.status is :current | :stale {
+    empties.may_have_filled_unseen returned false
+  }
 
   // Bytes that are there as two different bundles are judged only if they're known to be one.
   claim if succeeds and result.status is :current | :stale and export is :whole(scan) {
@@ -197,7 +200,7 @@ fn examine(
       or any Records.origin(_, digest) returned known {
         digest == scan.digest
           and if known is :found(made) {
-            Origin.may_have_filled returned true
+            empties.may_have_filled_unseen returned true
               or (twins.has(digest) and Archive.is_draft returned true)
               or is_true_of(
                 :uncertain,
@@ -222,8 +225,11 @@ fn examine(
   match past.records.origin(scan.digest) {
     :absent => uncertain(Doubt.unwatched.reason)
     :damaged => uncertain("its record is damaged")
-    :found(made) if made.may_have_filled(name, stat_of) => uncertain(Doubt.unwatched.reason)
     :found(made) => {
+      if empties.may_have_filled_unseen(made, name, stat_of) {
+        return uncertain(Doubt.unwatched.reason)
+      }
+
       if twins.has(scan.digest) and past.is_draft(made, design.contents) {
         return uncertain(Doubt.twin.reason)
       }

@@ -5,6 +5,7 @@ import io
 import ./archive { Archive }
 import ./contents { Contents }
 import ./designs { Design }
+import ./empties
 import ./origin { Digest }
 import ./project { Export }
 import ./records { Snapshot }
@@ -98,6 +99,6 @@ fn label(
   }
 
   // A label waits for the disk, so it's left out if the export will always be uncertain anyway.
-  if not had.can_fill() and past.has_mistake(seen.began) { return }
+  if not empties.can_count_against(had) and past.has_mistake(seen.began) { return }
   past.records.label(export, had, bundles[0], snapshot, list)
 }

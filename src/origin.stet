@@ -1,6 +1,5 @@
 // What's known about how an export was made. An origin belongs to the export's bytes, and not to
 // its name or its times, which is why renaming, copying and touching can't freshen it.
-import io
 import json { Json }
 import ./contents { Contents }
 
@@ -45,7 +44,7 @@ pub data Origin {
   history: History,
   names: List<Text>,  // the names that it had while it was being made
   label: Label? = none,
-  // only if it began under no bundle's name, as a temporary file does
+  // The empty files whose place it may yet take, if it's a draft. empties.stet has the rule.
   may_fill: EmptyFiles? = none,
   // It begins with all of a file that was open, and the watcher is waiting to see if that goes on.
   may_be_append: Bool = false,
@@ -142,29 +141,6 @@ pub fn Origin.appended_to(self, original: Origin, list: Contents, list_digest: S
   if own is none and list.bundles.has(bundle) { return whole.labeled(bundle, list, list_digest) }
   is_alike = own is some(name) and list.bundles.get(name) == list.bundles.get(bundle)
   if is_alike { whole } else { whole.extended(:doubted(:open_copy)) }
-}
-
-// Whether this is still a new export, which may yet take an empty file's place. Once it has been a
-// bundle, it's an old one. If it's doubted already, an earlier start would add nothing.
-pub fn Origin.can_fill(self) -> Bool {
-  @may_fill is not none and @label is none and @history is :seen(_)
-}
-
-// Whether it's still new, and one of these names was an empty file's when it was recorded.
-pub fn Origin.was_to_fill(self, names: [Text]) -> Bool {
-  @can_fill()
-    and @may_fill is some(empty)
-    and names.any(name => empty.names.has(name) and not @names.has(name))
-}
-
-// Whether it may have taken an empty file's place on its way to `name`, if nobody saw it get there.
-pub fn Origin.may_have_filled(self, name: Str, stat_of: fn(Str) -> io.Stat?) -> Bool {
-  @can_fill()
-    and not @names.has(name)
-    and @may_fill is some(empty)
-    and not empty.names.all(file => {
-      stat_of(file) is some(stat) and stat.size == 0 and stat.modified.moment() < empty.as_of
-    })
 }
 
 // Returns the origin of this export if it turns out to have begun sooner, with `beginning`.

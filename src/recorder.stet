@@ -3,9 +3,10 @@ part appends, backdating
 
 import io
 import ./contents
+import ./empties
 import ./glimpses { Glimpse, Glimpses, Outcome }
 import ./needs { Needs }
-import ./origin { Digest, EmptyFiles, History, Origin }
+import ./origin { Digest, History, Origin }
 import ./project
 import ./records { Lookup, Records }
 import ./timing { Start, Timing }
@@ -92,7 +93,12 @@ pub fn Recorder.record(
 fn Recorder.record_new(edit self, finished: Finished, tracked: Tracker, glimpsed: Glimpses) {
   for edition in finished.editions { @kept.keep_texts(edition.snapshot()) }
   history = if may_copy_another_bundle(finished) { :doubted(:maybe_copy) } else { finished.history }
-  own = Origin { history, names: finished.write.names, may_fill: may_fill(finished) }
+  may_fill = match finished.editions.last() {
+    some(latest) => empties.to_save(finished.may_fill, finished.write, latest.contents.value)
+    none => none
+  }
+
+  own = Origin { history, names: finished.write.names, may_fill }
   var made = match finished.extends {
     some(original) => @as_append(own, finished, original, tracked)
     none => own
@@ -113,15 +119,6 @@ fn may_copy_another_bundle(finished: Finished) -> Bool {
   })
 }
 
-fn may_fill(finished: Finished) -> EmptyFiles? {
-  edition = try finished.editions.last()
-  names = finished.empty_before
-  if names.is_empty() { return none }
-  list = contents.parse(edition.contents.value) catch _ { return none }  // That's uncertain anyway.
-  if list.bundles.has(finished.write.names[0]) { return none }
-  EmptyFiles { names, as_of: Clock.now() }
-}
-
 fn Recorder.note_making(edit self, finished: Finished) {
   :at(first_era) = finished.write.start else return
   if finished.history is not :seen(_) { return }
@@ -136,7 +133,7 @@ fn Recorder.note_making(edit self, finished: Finished) {
 
 // These bytes have a record already, so the file was copied, renamed, touched or exported again.
 fn Recorder.record_again(edit self, finished: Finished, had: Origin, tracked: Tracker) {
-  if had.can_fill() and not finished.is_unchanged {
+  if empties.can_count_against(had) and not finished.is_unchanged {
     @backdate(finished.scan.digest, had, finished.name, finished.write.start, tracked)
   }
 
@@ -153,7 +150,8 @@ pub fn Recorder.keep_today_if_needed(edit self, tracked: Tracker) {
 // that saw it being made can settle that, and this one didn't.
 fn Recorder.doubt_if_unsettled(self, finished: Finished) {
   :found(had) = @kept.origin(finished.scan.digest) else return
-  if had.was_to_fill(finished.write.names) or (had.may_be_append and had.history is :seen(_)) {
+  may_be_append = had.may_be_append and had.history is :seen(_)
+  if may_be_append or empties.took_saved_name(had, finished.write.names) {
     @kept.doubt(finished.scan.digest, had, :unwatched)
   }
 }

@@ -7,13 +7,13 @@ import io
 import system
 import unix { Change }
 import ./departures { Departures }
+import ./empties { Vacancies }
 import ./events { Time }
 import ./origin { Digest, Doubt, History, Seen, Version }
 import ./project { Beginnings, Export, Scan, Sources }
 import ./records
 import ./timeline { Edition, Source, Timeline }
 import ./timing { Instant, Timing }
-import ./vacancies { Vacancies }
 import ./writes { Write, Writes }
 
 // A program may close a file and go on with it, so it's read only after this long with no event.
@@ -47,8 +47,8 @@ pub data Finished {
   extends: Digest?,  // an earlier export, if this one is that with more added
   write: Write,
   may_copy: List<Text>,  // the names of lost writes, whose bytes it may have
-  // The files that it may fill. A copy onto one of them may be finished before this is recorded.
-  empty_before: List<Text>,
+  // The empty files whose place it may yet take. One may be filled before this is recorded.
+  may_fill: List<Text>,
   history: History,
   editions: List<Frozen<Edition>>,
   is_unchanged: Bool,  // it was read before, and has only been touched or plainly renamed since
@@ -560,11 +560,7 @@ fn Tracker.finish(
     extends,
     write,
     may_copy: @writes.may_copy(write),
-    empty_before: if write.is_seen() {
-      @writes.empty_before(write) + @vacancies.ahead_of(write)
-    } else {
-      []
-    },
+    may_fill: empties.names_ahead_of(write, @writes, @vacancies),
     history,
     editions,
     is_unchanged,

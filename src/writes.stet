@@ -1,11 +1,13 @@
 // The files in exports/ that have changed and haven't been read since, and those that are empty.
+// The top of empties.stet says how those count against an export.
 import io
+import ./empties { Loss }
 import ./timing { Instant, Start, Timing, earlier, is_by }
 
 pub type Stage =
   | touched  // It was renamed, opened or given other metadata, so its bytes are likely the same.
   | empty    // It was read, and had nothing in it. An export may have begun with it.
-  | placed   // It was renamed over an empty file, and has that file's start.
+  | placed   // It was only renamed, but over a file that may be empty, and has that one's start.
   | created  // Nothing has been written. If it has bytes, it's a link to a file from elsewhere.
   | written
 
@@ -62,12 +64,6 @@ pub fn Write.is_seen(self) -> Bool { @stage == :written and @start is :at(_) }
 // Whether it has, or may have, bytes that were there before anyone was watching.
 pub fn Write.was_found(self) -> Bool { @stage == :written and @start == :doubted(:unwatched) }
 
-// Whether it may have been empty at an event that came after `since`. A look at its name may have
-// found the next file there, unless it was over by then.
-pub fn Write.may_be_empty(self, since: MonotonicTime) -> Bool {
-  @stage is not :touched | :placed and not (@filled_by is some(look) and look < since)
-}
-
 fn Write.new(name: Str, stage: Stage, start: Start, now: Instant) -> Write {
   Write {
     stage,
@@ -95,12 +91,6 @@ fn Write.take_place_of(edit self, replaced: Write) {
     else => (@start, @onset) = (earlier(@start, replaced.start), @onset.or_earlier(replaced.onset))
   }
 }
-
-// The writes to one name whose bytes were lately gone before they were read.
-pub data Loss { start: Start, last_written: Int }
-
-// Whether those could have been the bytes of the write that has this id.
-pub fn Loss.may_copy(self, id: Int) -> Bool { id < @last_written }
 
 pub type Writes {
   pub readonly by_name: Map<Text, Write> = Map(),
@@ -144,23 +134,6 @@ pub fn Writes.is_exporting(self, name: Str) -> Bool {
 }
 
 pub fn Writes.are_all_read(self) -> Bool { @by_name.all((_, write) => not write.needs_reading) }
-
-// Returns the files that are empty, or may yet prove to be, or may have been until they were lost,
-// and would give an export an earlier start.
-pub fn Writes.empty_before(self, export: Write) -> List<Text> {
-  start = export.start
-  present = @by_name.filter_map((name, write) => {
-    if write.stage != :touched and earlier(start, write.start) != start { copy name } else { none }
-  })
-
-  present + @losses.filter_map((name, loss) => {
-    if loss.may_copy(export.id()) and earlier(start, loss.start) != start {
-      copy name
-    } else {
-      none
-    }
-  })
-}
 
 // A loss is remembered until every finished export that it could have been a copy of has been read.
 // One that's doubted anyway may stay open for good, so it isn't waited for.
