@@ -138,57 +138,121 @@ uncertain if you've since saved something in that bundle, saved a mistake, or re
 To avoid that, **remove the empty file, and wait two seconds before you export again.** If you forgot,
 export once more.
 
-If the watcher is started after an empty file has left, that counts only against the temporary files
-that were already recorded. A watcher that's paused can't time your wait, and assumes that you waited,
-unless the new file's date or mode is set before it's closed, as `install` and `mv` do.
+## Limits
 
-## What it can't see
+### An outdated export can be called current, or `list` can exit with 0
 
-An export is known by its bytes, and is taken to begin when its file first appears or is written. So
-these look like new exports, though they aren't:
-- a plain `cp` of an old file that the watcher has never read in exports/, or a `cp -p` or a link of
-  one that's touched at once
-- a file that's moved from another disk, or copied with its date, within 4 s of being finished
-- a file that's copied in with its date while the watcher is paused, and is then renamed or touched in
-  that pause, or is only dated once it's closed. It's still caught if it's dated 4 s before the last
-  save, and you haven't touched the master or the list since.
-- an old export that another program has rewritten, as by compressing it, or a copy that was cut short
-- an old export that has left exports/, and is written back with more added
-- an export from a program that still has an older master open, or that reads it half saved
+None of these gives a warning.
 
-It goes the other way too: a new file that begins with all the bytes of another in exports/ counts as
-that one with more added. So keep a cover sheet that you join to each bundle somewhere else, and
-**remove what a failed export has left, and wait two seconds.** An exact copy of a recorded export is
-recognized at any age, even if it's just a heading that the exporter has closed and will add to.
+**Changing an old export.** Export again before you add to a stale bundle, and keep any edited copies
+outside exports/. Each of these passes for a new export:
+- A ZIP that you add a file to, or any export that a program rewrites, as by compressing it or
+  updating its header.
+- A note that's saved twice, if your annotator writes the original and the latest note each time.
+- An export that's removed or emptied, and is written back with more added, even 0.7 s later.
+- A copy with a note, if its original has only just been made readable, or is open and gets written to
+  before the watcher has read the copy. That takes 0.3 s, unless the watcher is paused.
 
-If that other file is still open for writing, it may just hold a heading that the two share. So unless
-it's a recorded export that was open before the watcher started, the new file is judged on its own for
-now, and becomes an append once the open one is closed, removed or replaced with nothing added. If you
-stop the watcher before that, the next one calls the new file uncertain. The copy is missed if the open
-file is written to before the watcher has read that copy, which takes 0.3 s unless it's paused.
+**What your exporter does.**
+- Half an export is current if the exporter is killed, and so is a copy that was cut short. Remove
+  it, wait two seconds, and export again.
+- If the exporter reserves its file's space first, the zeros are current, and so are the pages that
+  replace them after a save. Don't save until it has finished.
+- It may still have an older master open, or read one that's half saved. Save, and reload the master
+  there, before you export.
 
-A draft, which is an export that was made under an unlisted name, is the first bundle that the watcher
-sees it become. If it's found as bundles with different pieces or sizes, and nothing shows which it was
-first, each is uncertain, with "it has the same bytes as a different bundle", until you `confirm` one.
-While no watcher runs, a draft that can be read under just one bundle's name is taken to be that one,
-even if it was another before.
+**Your two text files.**
+- If contents.txt is missing or misnamed, `list` says that it "lists no bundles", and exits with 0. The
+  same can happen while it's being saved in place. In a script, look for the "Current:" line too.
+- A line such as `#5 zipper` is a comment, so changing it makes nothing stale. Write `zipper #5`.
+- If your sizes are numbers, a line such as `[10, 12] notch` names two sizes. Write `notch [10, 12]`.
+- If you export a bundle before you list it, edits of its line don't count until a watcher has seen it
+  listed, while the master has no mistake. List it first.
 
-An export that has no name until it's linked in, as with O_TMPFILE, is uncertain, since the watcher
-can't see it begin. Use `confirm` for it.
+**How you save.** Use an editor that closes the master after each save, and save it by its own name.
+- Two saves with no close between them look like one if they're under 0.3 s apart. They do at any
+  distance if the first only cuts off the end of the file.
+- A save through a hard link is found within a second, but is missed if it's undone by then.
 
-A save through a hard link is found within a second, unless it's undone by then, and may leave an
-export that it overlaps uncertain. If an export is written through a link from outside exports/,
-`list` shows that at once, and the watcher at the next change.
+**Bringing in an old file that the watcher has never read.** Stop the watcher first, and the file will
+be uncertain. Otherwise these pass for new exports:
+- A plain `cp`, even if the old date is put back 0.6 s later, and a `cp -p` or a link that's touched at
+  once.
+- A file that keeps its date, as with `cp -p` or a `mv` from another disk, if that's under 4 s ago or
+  in the future.
 
-If an editor saves twice without closing the file, that looks like one save, unless the watcher had
-0.3 s to look in between. Linux won't say whether another user's file is open, so if the master isn't
-your own, a save in place that stalls for 0.3 s looks like two.
+**Pausing the watcher,** as with Ctrl-Z. Linux doesn't time its events, so stop the watcher instead.
+- It can't tell how long you waited after removing an empty file. It assumes that you waited, unless
+  the export had already begun, or the new file's date or mode is set before it's closed, as `install`
+  and a `mv` from another disk do.
+- An old file that's copied in with its date passes for new if it's renamed or touched in the same
+  pause, or is only dated once it's closed. It's still caught if it's dated 4 s before the last save,
+  and you haven't touched the master or the contents list since.
 
-Renames within exports/ are followed, with two exceptions that leave a new export uncertain:
-- A folder that has just been made or renamed isn't watched yet. A file that goes there is recognized
-  only if the watcher had a moment to look at it, closed, before the rename and after it. An old
-  export that's never found there counts as having left exports/.
-- A swap of two names, as by `mv --exchange`, looks like a rename there and back.
+**Changes that the watcher doesn't see.** Keep it running, and export straight into exports/.
+- While none runs, a draft that's under just one bundle's name is taken to be that bundle, even if it
+  was another before.
+- An empty file that left before the watcher started counts only against drafts that it had already
+  recorded.
+- If an export is written through a hard link from outside exports/, `list` calls it uncertain at once.
+  The watcher notices at its next checklist, and only if the file is listed. Until it has, `touch -m`
+  makes the file pass for a new export.
+
+### A good export can be sent back
+
+Unless it says otherwise, export it again or `confirm` it.
+
+**Timing.**
+- Straight after an export, `list` calls it uncertain, because the watcher hasn't recorded it yet. Wait
+  a second before you run `list` or stop the watcher.
+- An empty file that was replaced under two seconds ago, as by `install`, can make one more export
+  uncertain. Wait two seconds between the two exports.
+- With `--lead 30s`, exports in the watcher's first 30 s are uncertain. Start it earlier.
+
+**Several files at once.** Export one bundle at a time, and keep logs out of exports/.
+- A file that's closed and written again within 0.3 s, as a log or an export in quick passes is, can
+  make those that are written meanwhile uncertain.
+- So can a slow export that's canceled and removed, or one that goes on through a restart of the
+  watcher. The second can also affect a draft that's renamed afterward.
+
+**Shared beginnings.**
+- A new file that begins with all of another in exports/ counts as an append. So keep a cover sheet
+  that you join to each bundle somewhere else, and remove what a failed export has left.
+- If an exporter writes a fixed heading, closes the file and adds the pages later, each heading counts
+  as a copy of the first. Its bundles come out stale or uncertain, and need `confirm`.
+- A new file that begins with all of an open one is current at first, since they may only share a
+  heading. It can turn uncertain if the open one ends with nothing added, or you restart the watcher.
+
+**Saves during an export.** These can make it uncertain even if they change nothing in it:
+- A save that moves the master away for a moment, swaps it with another file, goes through a hard
+  link, or leaves the file open.
+- A save in place that stalls for 0.3 s, if the master belongs to another user.
+- A mistake anywhere in the master or the contents list, even once it's mended.
+
+**Unusual routes into place.** These make a new export uncertain:
+- It's linked in, by `ln` or O_TMPFILE, or written slowly into a file that's linked to another bundle.
+- Its name is swapped with another, as by `mv --exchange`.
+- It goes into a folder that has only just been made or renamed, unless the watcher had a moment to
+  look at it, closed, before and after. An old export that's never found there counts as gone.
+
+**New pieces.** A piece is in every size, even if its only line is `[XL] cut 2`. So adding it makes
+each bundle that has `*` for its pieces stale, and that can't be accepted.
+
+### A command can be held up
+
+- While a program has the master or the contents list open for writing, `list` says that it "is being
+  saved", and exits with 2. Close it there.
+- While a viewer has a bundle open for writing, `list` says that it's being exported, and `changes`
+  leaves it out. An open file also keeps later exports of the same size from being recorded, and all
+  later ones once fifty are waiting. Close it before you stop the watcher.
+- With an empty file such as .gitkeep in exports/, thousands of scratch files there can stall the
+  watcher for over a minute, and make exports uncertain. Remove the empty file. Even without one,
+  10,000 new files can take most of a minute, so keep scratch files elsewhere.
+- A copy of a project that's made by `cp -al` shares its lock, so a watcher in one blocks `watch` and
+  `clean` in the other. Copy it with `cp -a`.
+- With a master of 60,000 lines, `list` can take 16 s if half of them are common lines, and the watcher
+  grows with each save if they're all in one piece. Divide them among pieces. An export that overlapped
+  hundreds of saves, by way of an empty file, is slow too, and keeps all those versions. Export it again.
 
 ## What's proved and what's tested
 
