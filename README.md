@@ -1,11 +1,16 @@
 # Which printouts are stale
 
-`printouts` watches a sewing pattern's master file and the bundles that you export from it by hand,
-and keeps a checklist of the exports that need doing again. It runs on Linux, on a local disk.
+`printouts` is for a pattern designer who keeps a garment's pieces and sizes in one text file, the
+*master*, and exports printable *bundles* from it by hand. It watches you save and export, and keeps a
+checklist of the bundles that need exporting again, with the reasons. It never changes your own files.
 
-Build it with `stet release -o out/printouts`, and put out/ on your PATH.
+It runs on Linux, on a local disk. Build it with `stet release -o out/printouts`, and put out/ on your
+PATH.
 
 ## Try it
+
+A project is a folder that has the master, a *contents list* that says what belongs in each bundle, and
+a folder for the exports. Run this in an empty folder, to make a project for a shirt:
 
 ```sh
 mkdir -p shirt/exports
@@ -25,17 +30,23 @@ small.pdf   | *      | XS S
 large.pdf   | *      | M..XL
 sleeves.pdf | sleeve | *
 END
+```
 
-printouts watch shirt &
+Now start the watcher, export the three bundles, and lengthen the sleeve in the larger sizes. Here
+`echo` stands in for the program that you export with.
+
+```sh
+printouts watch shirt > watcher.log &
 sleep 1
 for name in small large sleeves; do echo "pages of $name" > shirt/exports/$name.pdf; done
-sleep 1
+sleep 2
 sed -i 's/length 61/length 62/' shirt/master.txt
 sleep 1
 kill $!
+printouts list shirt
 ```
 
-The watcher prints the checklist, under the time, whenever it changes. The last one is:
+That prints the checklist, which leaves out small.pdf because nothing in it has changed:
 
 ```text
 [ ] large.pdf is stale
@@ -45,12 +56,24 @@ The watcher prints the checklist, under the time, whenever it changes. The last 
 Current: 1 of 3 bundles.
 ```
 
-## Commands
+## Everyday use
+
+Leave `printouts watch shirt` running in a terminal while you work, and stop it with Ctrl-C. It prints
+the checklist, under the time, whenever that changes. A bundle that needs nothing is *current*, and each
+of the others has an entry:
+
+| The entry says | What it means | What to do |
+|-|-|-|
+| is stale | A piece in it has changed in one of its sizes, or has to be added or dropped. | Export it again, undo the change, or accept it. |
+| is uncertain | Something in it was saved while it was being made, or the watcher couldn't follow its making. | Export it again, or confirm it. |
+| is missing | It has no file, or an empty one. | Export it. If the file is empty, first remove it and wait two seconds. |
+| is being exported | It's still being written. | Wait. |
+| can't be checked | It's listed with a piece or a size that the master doesn't have. | Mend the contents list. |
 
 | Command | What it does |
 |-|-|
-| `printouts watch shirt` | Follows saves and exports. Keep it running while you export, and stop it with Ctrl-C. |
-| `printouts watch shirt --lead 30s` | The same, for an exporter that works for up to 30 s before its file appears. A save in that time counts as an overlap. |
+| `printouts watch shirt` | Follows your saves and exports, and prints the checklist. |
+| `printouts watch shirt --lead 30s` | Does the same, for an exporter that works for up to 30 s before its file appears. A save in that time counts as one during the export. |
 | `printouts list shirt` | Prints the checklist once, with or without a watcher. It exits with 0 if all is current, and otherwise with 1. |
 | `printouts confirm shirt large.pdf` | Takes your word that these exports match the master as it is now. |
 | `printouts changes shirt` | Shows the lines that have changed since the stale bundles were exported, with a code for each entry. |
@@ -58,20 +81,28 @@ Current: 1 of 3 bundles.
 | `printouts withdraw shirt CODE...` | Takes that back. |
 | `printouts clean shirt` | Removes the versions of the master that are only kept for exports that are gone. Stop the watcher first. |
 
-Each exits with 2 if it can't do its job. Use `confirm` for exports that were made while no watcher
-was running, and when exporting again gives exactly the old bytes, which counts as a copy.
+Each command exits with 2 if it can't do its job. Use `confirm` for exports that were made while no
+watcher was running, and when exporting again gives exactly the old bytes. Before you rely on the
+checklist, read its [limits](#limits).
 
-| A bundle that | Is one that |
-|-|-|
-| is stale | has a piece and size that changed since, in a way that you haven't accepted, or lacks one that belongs, or has one that doesn't |
-| is uncertain | overlapped a save of something in it, or whose making the watcher couldn't follow |
-| is missing | has no file, or an empty one |
-| is being exported | is still being written |
-| can't be checked | is listed with a piece or a size that the master doesn't have |
+### The files
 
-## Passing harmless changes
+In both text files, blank lines, indentation and lines that begin with `#` don't count.
 
-After the example above, `printouts changes shirt` prints:
+**master.txt** begins with `sizes:`, from the smallest to the largest. `piece: NAME` begins a piece,
+and the lines below it can say anything. A line that begins with `[S]`, `[S M]` or `[S..L]` is for
+those sizes, and any other is for all of them. Lines above the first piece are the *common lines*,
+and belong to every piece.
+
+**contents.txt** has lines of `FILE | PIECES | SIZES`. FILE is a path below exports/, commas separate
+the pieces, and `*` means all. A bundle may have several lines.
+
+**exports/** has the bundles, in any format. The program keeps its records in **.printouts/**.
+
+### Passing harmless changes
+
+Some changes, such as a corrected spelling, aren't worth a new export. After the example above,
+`printouts changes shirt` prints:
 
 ```text
 [ ] c4z2sxr37bx3 sleeve, in the three largest sizes (M, L, XL)
@@ -92,11 +123,11 @@ sizes that must be added or dropped, have no differences.
 A code changes whenever its entry's differences do. If any code isn't one that `changes` would print
 now, `accept` and `withdraw` name it, change nothing and exit with 2.
 
-## Clearing out old versions
+### Clearing out old versions
 
 .printouts/ keeps a copy of every version of the master that you export from, until you run
 `printouts clean shirt`. That removes them all, except today's and those that an export that's still
-there was made from, overlapped or was confirmed at. An export is still there if any file below
+there may have been made from, or was confirmed at. An export is still there if any file below
 exports/ has its bytes, listed or not. It prints "Removed 2 old versions." or "Nothing to remove."
 
 For those exports, `list` and `changes` say just what they'd have said anyway. Acceptances stay, and so
@@ -109,34 +140,36 @@ you restore an earlier length and export the same bytes, the version is kept aga
 can't be read, is being written or changes meanwhile, if a record can't be read, or where `list` would
 exit with 2. If it's cut short, run it again.
 
-## The files
+## How an export is judged
 
-In both text files, blank lines, indentation and lines that begin with `#` don't count.
+The watcher keeps a *record* of each export, which names the *versions* of the master and the contents
+list that it may have been made from. An export begins when its file first appears or is written. A save
+between then and its end *overlaps* it, and makes it uncertain if it changed anything in that bundle.
 
-**master.txt** begins with `sizes:`, from the smallest to the largest. `piece: NAME` begins a piece,
-and the lines below it can say anything. A line that begins with `[S]`, `[S M]` or `[S..L]` is for
-those sizes, and any other is for all of them. Lines above the first piece belong to every piece.
+**A record belongs to the export's bytes,** and not to its name or its date. So renaming, copying or
+touching an old export doesn't freshen it, and an exact copy is recognized at any age.
 
-**contents.txt** has lines of `FILE | PIECES | SIZES`. FILE is a path below exports/, commas separate
-the pieces, and `*` means all. A bundle may have several lines.
+**A *draft* is an export that was made under a name that isn't listed,** such as an exporter's temporary
+file. It's the first bundle that the watcher sees it become. If it's found as bundles with different
+pieces or sizes, and nothing shows which it was first, each is uncertain, with "it has the same bytes as
+a different bundle". Once a watcher has found that, only `confirm` clears it, even if you remove all but
+one of them.
 
-**exports/** has the bundles, in any format. The program keeps its records in **.printouts/**.
+**An *append* is an earlier export with more added,** such as a second pass or a note. Any new file that
+begins with all the bytes of another in exports/ counts as one. It's part of that export, so the saves in
+between overlap it.
 
-## Empty files
+**An empty file counts as the beginning of an export,** since some exporters make their file first and
+write the pages much later. So a new export that fills an empty file, or is renamed over one, began no
+later than when that file was made or emptied. If the running watcher didn't see that moment, the export
+is uncertain. Many programs, such as `install` and `mv -b`, take the old file away first. So an empty
+file that's removed or moved aside still counts against the next new export to take its name, unless it
+had left well before that export began. Two seconds is always enough, and under one never is.
 
-Some exporters make an empty file first, and write the pages much later. So a new export that fills
-an empty file, or is renamed over one, began no later than when that file was made or emptied,
-however long ago that was. If the running watcher didn't see that moment, the export is uncertain.
-
-Many programs, such as `install`, `mv -b` and a `mv` from another disk, take the old file away first.
-So an empty file that's removed or moved aside still counts against the next new export to take its
-name, unless it had left well before that export began. Two seconds is always enough, and under one
-never is.
-
-An empty file that a failed export left behind looks just the same. It makes the next export
-uncertain if you've since saved something in that bundle, saved a mistake, or restarted the watcher.
-To avoid that, **remove the empty file, and wait two seconds before you export again.** If you forgot,
-export once more.
+What a failed export leaves behind looks just like such a beginning, whether it's empty or not. It can
+make the next export uncertain if you've since saved something in that bundle, saved a mistake, or
+restarted the watcher. So **remove what a failed export has left, and wait two seconds before you export
+again.** If you forgot, do that and export once more.
 
 ## Limits
 
@@ -149,7 +182,8 @@ outside exports/. Each of these passes for a new export:
 - A ZIP that you add a file to, or any export that a program rewrites, as by compressing it or
   updating its header.
 - A note that's saved twice, if your annotator writes the original and the latest note each time.
-- An export that's removed or emptied, and is written back with more added, even 0.7 s later.
+- An export that's emptied or taken out of exports/, and is then written back with more added. A gap of
+  0.7 s can be enough.
 - A copy with a note, if its original has only just been made readable, or is open and gets written to
   before the watcher has read the copy. That takes 0.3 s, unless the watcher is paused.
 
@@ -195,8 +229,8 @@ be uncertain. Otherwise these pass for new exports:
 - An empty file that left before the watcher started counts only against drafts that it had already
   recorded.
 - If an export is written through a hard link from outside exports/, `list` calls it uncertain at once.
-  The watcher notices at its next checklist, and only if the file is listed. Until it has, `touch -m`
-  makes the file pass for a new export.
+  The watcher notices when it next makes a checklist, but not if the file is unlisted. Until it has,
+  `touch -m` makes the file pass for a new export.
 
 ### A good export can be sent back
 
@@ -224,8 +258,8 @@ Unless it says otherwise, export it again or `confirm` it.
   heading. It can turn uncertain if the open one ends with nothing added, or you restart the watcher.
 
 **Saves during an export.** These can make it uncertain even if they change nothing in it:
-- A save that moves the master away for a moment, swaps it with another file, goes through a hard
-  link, or leaves the file open.
+- A save that moves the master away for a moment, swaps it with another file, or goes through a hard link.
+- A save that leaves the file open, which counts against every export until it's closed.
 - A save in place that stalls for 0.3 s, if the master belongs to another user.
 - A mistake anywhere in the master or the contents list, even once it's mended.
 
@@ -256,9 +290,12 @@ each bundle that has `*` for its pieces stale, and that can't be accepted.
 
 ## What's proved and what's tested
 
-The watcher keeps a *record* of each export, which names the versions of the master and the contents
-list that it may have been made from. A record is *doubted* if the watcher couldn't tell which. The
-proofs know files and lines by their SHA-256 hashes, so they leave out collisions.
+In short, the step from an export's record to its status is proved, and so are most of the single steps
+that make a record. That those steps add up over a day of real work is only tested. Nothing proves what's
+really in a file. The proofs know files and lines by their SHA-256 hashes, so they leave out collisions.
+
+To check it all, run `stet prove --thorough` and then `stet test --thorough --scripts`. Below, a record
+is *doubted* if the watcher couldn't tell which versions its export may have been made from.
 
 **Proved, from an export's record to its status:**
 - A bundle is current only if every version in its record gives exactly the pieces and sizes that
@@ -279,10 +316,8 @@ proofs know files and lines by their SHA-256 hashes, so they leave out collision
 - `list` prints every bundle that isn't current, with its status, and exits with 0 only if there's
   none. A contents list that's missing or empty has none.
 
-Nothing proves what's really in a file. An export that was made under an unlisted name is taken to be
-whichever bundle it's named as, until the watcher sees it under a listed one. It's proved not to be
-judged once it's been found as two different bundles, but finding those, and telling that it's such a
-draft, are only tested.
+A draft is proved not to be called current or stale once it's been found as two different bundles.
+Finding those, and telling that it's a draft, are only tested.
 
 These are only tested: reading and parsing today's master and contents list, hashing the right file,
 reading its record back, the reasons, the count of bundles that are current by accepted changes, and
@@ -347,25 +382,19 @@ afterward.
 **Checked as it runs:** the program can write nowhere but .printouts/, the name of a marker or a kept
 copy can't lead out of its folder, and a kept copy is used only if it still has its hash.
 
-**Tested:** src/days.tests plays generated days of work on a simulated machine, with saves of both
-texts, appends, confirmations, acceptances, `--lead`, a subfolder and crashes. Every status and reason
-has to be that of src/model.tests. The model allows a few choices: an export may be
-uncertain if it raced the watcher, or could have replaced an empty file while none ran. A temporary
-file may be either bundle after such a race, and a
-confirmation that races an append may come first or second. An export that's written straight over
-an unread one may count as its second pass, and a copy onto an empty file while no watcher ran needn't
-count against its original. src/master.tests checks on generated masters that fingerprints differ
-exactly when their lines do. src/drafts.tests compares `changes`, its codes and the checklist with
-another model, through generated edits, acceptances and withdrawals. src/clean.tests compares what
-`clean` removes with a third, and interrupts it at each file operation with a crash, a rename, a
-confirmation or a new watcher. Crashes and disk failures are only tested.
+**Tested on a simulated machine:** most tests run the real commands on the shirt above, with the helpers
+in src/scene.tests and a file for each subject, such as src/empties.tests and src/appends.tests. Crashes
+and disk failures are only tested. Four files compare the program with plain models of its rules:
+- src/days.tests plays generated days of work, with saves of both texts, appends, confirmations,
+  acceptances, `--lead`, a subfolder and crashes. Every status and reason has to be that of
+  src/model.tests. That allows more than one answer only where an export raced the watcher or a
+  confirmation, or could have replaced an empty file while no watcher ran.
+- src/master.tests checks on generated masters that a piece counts as changed exactly when its lines do.
+- src/drafts.tests checks `changes`, its codes and the checklist, through generated edits, acceptances
+  and withdrawals.
+- src/clean.tests checks what `clean` removes, and interrupts it at each file operation with a crash, a
+  rename, a confirmation or a new watcher.
 
-test/run.sh uses the real kernel, with a watcher that's held up, flooded and killed. test/renames.sh
-races it with 8,000 renames, and slow/renames.sh, which is run by hand, with 600 exports.
-test/large.sh has a master of 60,000 lines and 400 bundles, one of 256 MB, which `list` checks in
-under a second. test/tiles.sh loses 3,000 files unread, and test/unreported.sh makes the changes that
-have no event. test/placing.sh puts exports in place with real programs.
-test/saves.sh races saves in place with exports, and slow/saves.sh does so 100 times.
-test/mistake.sh times the checklist of 400 bundles that were exported under a mistake.
-test/changes.sh times `changes`, and the checklist after `accept`, when up to 60,000 lines have changed.
-test/clean.sh times `clean` after fifty rounds of exports from a master of 1.1 MB.
+**Tested on the real kernel:** the scripts in test/ run the built program. They save and export with real
+tools, race the watcher, pause it, flood it and kill it. They also time the commands on a master of
+60,000 lines with up to 400 bundles. The scripts in slow/ are longer races, which are run by hand.
